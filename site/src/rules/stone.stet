@@ -1,0 +1,78 @@
+// What a digger can tell about a stone with a scale, a gauge and his own eyes.
+import json { Json }
+import ./measures { Length, Weight, carats, millimeters }
+
+// A kind is a mineral, which cutting can't change. So ruby, sapphire and geuda are one kind.
+pub table Kind | label: Str                 | noun: Str {
+  corundum     | "Sapphire, ruby or geuda"  | "sapphire"
+  spinel       | "Spinel"                   | "spinel"
+  chrysoberyl  | "Chrysoberyl or cat's eye" | "chrysoberyl"
+  garnet       | "Garnet"                   | "garnet"
+  tourmaline   | "Tourmaline"               | "tourmaline"
+  zircon       | "Zircon"                   | "zircon"
+  topaz        | "Topaz"                    | "topaz"
+  beryl        | "Aquamarine or beryl"      | "beryl"
+  quartz       | "Quartz or amethyst"       | "quartz"
+  moonstone    | "Moonstone"                | "moonstone"
+  unknown      | "Not sure"                 | "stone"
+}
+
+pub table Color | label: Str {
+  blue          | "Blue"
+  purple        | "Purple"
+  pink          | "Pink"
+  red           | "Red"
+  orange        | "Orange"
+  yellow        | "Yellow"
+  green         | "Green"
+  brown         | "Brown"
+  gray          | "Gray"
+  colorless     | "Colorless"
+  milky         | "Milky"
+}
+
+pub table Cut | label: Str {
+  oval        | "Oval"
+  round       | "Round"
+  cushion     | "Cushion"
+  pear        | "Pear"
+  step        | "Step cut"
+  cabochon    | "Cabochon"
+}
+
+pub data Dimensions { length: Length, width: Length, depth: Length }
+  where length >= width and width >= depth
+
+pub data Stone { kind: Kind, color: Color, weight: Weight, size: Dimensions?, note: Text = "" }
+
+pub Kind is Json
+pub Color is Json
+pub Cut is Json
+pub Dimensions is Json
+pub Stone is Json
+
+// A stone can be turned any way in the hand, so its measurements may come in any order.
+pub fn Dimensions.new(a: Length, b: Length, c: Length) -> Dimensions {
+  claim is_permutation([result.length, result.width, result.depth], [a, b, c])
+
+  Dimensions {
+    length: max(a, max(b, c)),
+    width: max(min(a, b), min(max(a, b), c)),
+    depth: min(a, min(b, c)),
+  }
+}
+
+pub fn Dimensions.text(self) -> Text {
+  "{millimeters(@length)} × {millimeters(@width)} × {millimeters(@depth)} mm"
+}
+
+// What the trade would call it, such as "blue sapphire" or "ruby".
+pub fn Stone.name(self) -> Text {
+  match (@kind, @color) {
+    (:corundum, :red) => "ruby"
+    (:corundum, :milky) => "geuda"
+    else => "{@color.name} {@kind.noun}"
+  }
+}
+
+pub fn Stone.summary(self) -> Text { "{carats(@weight)} {@name()}" }
