@@ -1,0 +1,151 @@
+// One parcel: what went out, what came back, and the pairs that the digger has confirmed. Only the
+// functions here can change a parcel, and a saved one is checked against its claims as it's read.
+import json { Json }
+import ./origin { could_give, obstacle }
+import ./stone { Cut, Stone }
+import ./yields { Norms }
+
+pub data Polished {
+  stone: Stone,
+  cut: Cut,
+  // The rough piece that it's confirmed to be from. There's room for only one.
+  origin: Int? = none,
+  // The pieces that the digger says it isn't from.
+  not_from: List<Int> = [],
+}
+
+// Stones are known by their numbers, which aren't reused, since they may be written on packets.
+pub type Parcel {
+  pub readonly rough: Map<Int, Stone> = Map(),
+  pub readonly polished: Map<Int, Polished> = Map(),
+  pub readonly next_rough: Int = 1,
+  pub readonly next_polished: Int = 1,
+  pub norms: Norms = Norms {},
+}
+  // The stones assigned to a rough piece never outweigh it.
+  // allow(slow-guard): A parcel has tens of stones.
+  claim every number, piece in @rough {
+    @polished.values().sum(gem => if gem.origin == number { gem.stone.weight } else { 0 })
+      <= piece.weight
+  }
+  // Every confirmed origin is a piece in this parcel that could have given the stone.
+  claim every _, gem in @polished { has_possible_origin(@rough, gem) }
+  claim every number, _ in @rough { number < @next_rough }
+  claim every number, _ in @polished { number < @next_polished }
+
+pub Polished is Json
+pub Parcel is Json
+
+pub type Refusal = no_such_stone | impossible | already_paired | no_room | breaks_pair
+
+pub fn Parcel.new() -> Parcel { Parcel {} }
+
+pub fn rough_tag(number: Int) -> Text { "R{number}" }
+
+pub fn polished_tag(number: Int) -> Text { "P{number}" }
+
+fn has_possible_origin(rough: Map<Int, Stone>, gem: Polished) -> Bool {
+  number = gem.origin else return true
+  piece = rough.get(number) else return false
+  obstacle(piece, gem.stone) is none
+}
+
+// The weight of the stones that are confirmed to be from a piece.
+pub fn Parcel.weight_back(self, piece: Int) -> Int {
+  @polished.values().sum(gem => if gem.origin == piece { gem.stone.weight } else { 0 })
+}
+
+pub fn Parcel.stones_from(self, piece: Int) -> List<Int> {
+  @polished.keys().filter(number => @polished[number].origin == piece)
+}
+
+pub fn Parcel.add_rough(edit self, take piece: Stone) -> ignorable Int {
+  claim not (old @rough).has(result) and @rough.get(result) == piece
+
+  @rough[@next_rough] = piece
+  @next_rough += 1
+  @next_rough - 1
+}
+
+pub fn Parcel.add_polished(edit self, take stone: Stone, cut: Cut) -> ignorable Int {
+  claim not (old @polished).has(result) and @polished.get(result) == Polished { stone, cut }
+
+  @polished[@next_polished] = Polished { stone, cut }
+  @next_polished += 1
+  @next_polished - 1
+}
+
+pub fn Parcel.confirm(edit self, number: Int, piece: Int) {
+  spec is_allowed = (old @polished).get(number) is some(gem)
+    and (old @rough).get(piece) is some(rough)
+    and gem.origin is none
+    and could_give(rough, gem.stone)
+    and old @weight_back(piece) + gem.stone.weight <= rough.weight
+  claim succeeds == is_allowed
+  claim if fails { identical(self, old self) } else { @polished.get(number)?.origin == piece }
+  claim every other, gem in old @polished { other == number or @polished.get(other) == gem }
+
+  rough = @rough.get(piece) else fail Refusal.no_such_stone
+  gem = @polished.get(number) else fail Refusal.no_such_stone
+  if gem.origin is not none { fail Refusal.already_paired }
+  if obstacle(rough, gem.stone) is not none { fail Refusal.impossible }
+  if @weight_back(piece) + gem.stone.weight > rough.weight { fail Refusal.no_room }
+  @polished[number].origin = piece
+}
+
+pub fn Parcel.unpair(edit self, number: Int) {
+  claim @polished.get(number)?.origin is none
+
+  if edit @polished.get(number) is some(gem) { gem.origin = none }
+}
+
+pub fn Parcel.unpair_piece(edit self, piece: Int) {
+  claim every _, gem in @polished { gem.origin != piece }
+
+  for number in @polished.keys() {
+    if @polished.get(number)?.origin == piece { @unpair(number) }
+  }
+}
+
+pub fn Parcel.set_aside(edit self, number: Int, piece: Int) {
+  if edit @polished.get(number) is some(gem) and not gem.not_from.has(piece) {
+    gem.not_from.push(piece)
+  }
+}
+
+pub fn Parcel.reconsider(edit self, number: Int, piece: Int) {
+  if edit @polished.get(number) is some(gem) { gem.not_from.retain(other => other != piece) }
+}
+
+// A correction that contradicts a confirmed pair is refused, since either could be the mistake.
+pub fn Parcel.correct_rough(edit self, number: Int, take piece: Stone) {
+  claim if fails { identical(self, old self) } else { @rough.get(number) == piece }
+
+  if not @rough.has(number) { fail Refusal.no_such_stone }
+  is_broken = @weight_back(number) > piece.weight
+    or @polished.any((_, gem) => gem.origin == number and obstacle(piece, gem.stone) is not none)
+  if is_broken { fail Refusal.breaks_pair }
+  @rough[number] = piece
+}
+
+pub fn Parcel.correct_polished(edit self, number: Int, take stone: Stone, cut: Cut) {
+  claim if fails { identical(self, old self) } else { @polished.get(number)?.stone == stone }
+
+  gem = @polished.get(number) else fail Refusal.no_such_stone
+  if gem.origin is some(piece) {
+    rough = @rough[piece]
+    weight = @weight_back(piece) - gem.stone.weight + stone.weight
+    if weight > rough.weight or obstacle(rough, stone) is not none { fail Refusal.breaks_pair }
+  }
+
+  @polished[number] = Polished { ..copy gem, stone, cut }
+}
+
+pub fn Parcel.remove_rough(edit self, number: Int) {
+  @unpair_piece(number)
+  @rough.retain((other, _) => other != number)
+}
+
+pub fn Parcel.remove_polished(edit self, number: Int) {
+  @polished.retain((other, _) => other != number)
+}

@@ -1,0 +1,50 @@
+import ./samples { gem, parcel_of }
+
+test "stones may add up to their piece, but not to a hundredth more" {
+  var parcel = parcel_of([gem(30)], [gem(10), gem(21), gem(20)])
+  parcel.confirm(1, 1)
+  expect parcel.confirm(2, 1) fails Refusal.no_room
+  parcel.confirm(3, 1)
+  expect parcel.weight_back(1) == 30 and parcel.stones_from(1) == [1, 3]
+}
+
+test "a stone has to be unpaired before it takes another origin" {
+  var parcel = parcel_of([gem(300), gem(300)], [gem(100)])
+  parcel.confirm(1, 1)
+  expect parcel.confirm(1, 2) fails Refusal.already_paired
+  parcel.unpair(1)
+  parcel.confirm(1, 2)
+  expect (parcel.weight_back(1), parcel.weight_back(2)) == (0, 100)
+}
+
+test "a correction is kept only if the confirmed pairs still hold" {
+  var parcel = parcel_of([gem(300)], [gem(100), gem(150)])
+  parcel.confirm(1, 1)
+  parcel.confirm(2, 1)
+  expect parcel.correct_rough(1, gem(249)) fails Refusal.breaks_pair
+  expect parcel.correct_rough(1, gem(300, kind: :topaz)) fails Refusal.breaks_pair
+  expect parcel.correct_polished(1, gem(151), :oval) fails Refusal.breaks_pair
+  parcel.correct_polished(1, gem(150), :pear)
+  parcel.correct_rough(1, gem(300, color: :milky))
+  expect parcel.weight_back(1) == 300
+}
+
+test "removing a piece frees its stones, and its number isn't used again" {
+  var parcel = parcel_of([gem(300), gem(400), gem(500)], [gem(100), gem(150)])
+  parcel.confirm(1, 1)
+  parcel.confirm(2, 2)
+  parcel.remove_rough(1)
+  expect parcel.polished.values().map(it => it.origin) == [none, some(2)]
+  parcel.add_rough(gem(300))
+  expect parcel.rough.keys() == [2, 3, 4]
+}
+
+test "a saved parcel that breaks a rule isn't read" {
+  var parcel = parcel_of([gem(300)], [gem(100), gem(150)])
+  parcel.confirm(1, 1)
+  parcel.confirm(2, 1)
+  saved = json.encode(parcel)
+  expect json.try_decode<Parcel>(saved) == parcel
+  expect json.try_decode<Parcel>(saved.replace("300", "249")) is none
+  expect json.try_decode<Parcel>(saved.replace(`"origin":1`, `"origin":7`)) is none
+}
