@@ -1,0 +1,50 @@
+// Turns the doubts about a stone's origins into what the page says about it.
+import ./doubt { tie_margin }
+
+// An origin of none means that the stone is from no piece on the list.
+pub data Choice { origin: Int?, doubt: Int }
+
+pub type Verdict = likely(piece: Int) | uncertain(origins: List<Int?>) | unexplained
+
+// If the doubts don't allow for the other stones' needs, no choice can be called likely.
+pub fn verdict_of(choices: [Choice], is_weighed_fully: Bool) -> Verdict {
+  // A likely origin is ahead of every other by more than the margin.
+  claim if result is :likely(piece) {
+    is_weighed_fully
+      and (any winner in choices {
+        winner.origin == piece
+          and (every other in choices {
+            other.origin == piece or other.doubt > winner.doubt + tie_margin
+          })
+      })
+  }
+
+  // If two origins are both as plausible as any, the stone is uncertain and both are named.
+  claim every a in choices {
+    every b in choices {
+      if a.origin != b.origin and is_contender(a, choices) and is_contender(b, choices) {
+        result is :uncertain(origins) and origins.has(a.origin) and origins.has(b.origin)
+      }
+    }
+  }
+
+  best = choices.min_by(choice => choice.doubt) else return :unexplained
+  close = choices.filter(choice => choice.doubt <= best.doubt + tie_margin)
+  if is_weighed_fully and close.all(choice => choice.origin == best.origin) {
+    return if best.origin is some(piece) { :likely(piece) } else { :unexplained }
+  }
+
+  :uncertain(close.map(choice => choice.origin))
+}
+
+spec fn is_contender(choice: Choice, choices: [Choice]) -> Bool {
+  every other in choices { choice.doubt <= other.doubt + tie_margin }
+}
+
+test "a lead of five points is a tie, and six is not" {
+  first = Choice { origin: 1, doubt: 10 }
+  expect verdict_of([first, Choice { origin: 2, doubt: 15 }], true) == :uncertain([1, 2])
+  expect verdict_of([first, Choice { origin: 2, doubt: 16 }], true) == :likely(1)
+  expect verdict_of([first, Choice { origin: none, doubt: 4 }], true) == :unexplained
+  expect verdict_of([first], false) == :uncertain([1])
+}
