@@ -1,0 +1,79 @@
+// Lists what may have become of each piece in a cluster, and weighs each story against the rest.
+import ./cluster { Cluster }
+import ./doubt { doubt_of, no_origin_doubt }
+import ./parcel { Parcel, Polished }
+import ./search { Offer, best_totals, is_affordable }
+
+// That a piece gave these unpaired stones, besides any that are confirmed. With no piece, it's the
+// story that a stone is from none of them.
+pub data Story { piece: Int?, stones: List<Int>, doubt: Int }
+
+// When `is_full`, each story's doubt is that of the best arrangement of the whole cluster that
+// includes it. A cluster that's too large for that has each story's own doubt.
+pub data Weighing { stories: List<Story>, is_full: Bool }
+
+pub fn weigh(parcel: Parcel, cluster: Cluster) -> Weighing {
+  count = cluster.stones.size
+  var rows =
+    cluster.stones.map(it => [Story { piece: none, stones: [it], doubt: no_origin_doubt }].list())
+  for piece, suitors in cluster.suitors {
+    rows.push(stories_of(parcel, piece, suitors, with_sawing: is_affordable(count, 1)))
+  }
+
+  if not is_affordable(count, rows.sum(row => Int(row.size))) {
+    return Weighing { stories: rows.flat_map(row => row), is_full: false }
+  }
+
+  totals = best_totals(rows.map(row => offers_for(row, cluster)), count)
+  var stories = List<Story>()
+  for row, its_stories in rows {
+    for index, story in its_stories {
+      if totals[row][index] is some(doubt) { stories.push(Story { ..story, doubt }) }
+    }
+  }
+
+  Weighing { stories, is_full: true }
+}
+
+// The stones that a piece would have given in all, if it gave these too.
+pub fn gems_with(parcel: Parcel, piece: Int, added: [Int]) -> List<Polished> {
+  (parcel.stones_from(piece) + added).map(number => parcel.polished[number])
+}
+
+fn stories_of(parcel: Parcel, piece: Int, suitors: [Int], with_sawing: Bool = true) -> List<Story> {
+  var groups = [List<Int>()] + suitors.map(number => [number].list())
+  if with_sawing and parcel.stones_from(piece).is_empty() {
+    groups.append(halves(parcel, piece, suitors))
+  }
+
+  groups.map(stones => {
+    doubt = doubt_of(parcel.norms, parcel.rough[piece], gems_with(parcel, piece, stones))
+    Story { piece, stones, doubt }
+  })
+}
+
+// Every two stones that a piece weighs enough to have given together.
+fn halves(parcel: Parcel, piece: Int, suitors: [Int]) -> List<List<Int>> {
+  var found = List<List<Int>>()
+  for index, first in suitors {
+    left = parcel.rough[piece].weight - parcel.polished[first].stone.weight
+    for second in suitors[index + 1..] {
+      if parcel.polished[second].stone.weight <= left { found.push([first, second]) }
+    }
+  }
+
+  found
+}
+
+// A row for a stone's having no origin needs an empty offer too, for when a piece takes the stone.
+// That comes last, so the others keep their stories' positions.
+fn offers_for(row: [Story], cluster: Cluster) -> List<Offer> {
+  var offers = row.map(story => {
+    bits =
+      story.stones.sum(number => 1 << (cluster.stones.find(number) else panic("not in cluster")))
+    Offer { stones: u32(bits), doubt: i32(story.doubt) }
+  })
+
+  if row[0].piece is none { offers.push(Offer { stones: 0, doubt: 0 }) }
+  offers
+}
