@@ -1,0 +1,83 @@
+// The questions to take back to the cutter. Each states a fact from the lists, and then asks.
+import ./account { fate }
+import ./doubt { Outcome }
+import ./parcel { Parcel, polished_tag, rough_tag }
+import ./ranking { Ranking }
+import ./wording { Topic, listed }
+import ./yields { percent_text }
+
+pub data Question { topic: Topic, fact: Text }
+
+pub fn Question.text(self) -> Text { "{@fact} {@topic.ask}" }
+
+pub fn questions(parcel: Parcel, ranking: Ranking) -> List<Question> {
+  // Nothing is missing while the whole parcel is still with the cutter.
+  if parcel.polished.is_empty() { return [] }
+
+  about_stones = parcel.polished.keys().filter_map(number => about_stone(parcel, ranking, number))
+  (about_pieces(parcel, ranking) + about_stones).sorted_by(question => Int(question.topic))
+}
+
+fn about_pieces(parcel: Parcel, ranking: Ranking) -> List<Question> {
+  var found = List<Question>(), unsure = List<Text>()
+  for piece, _ in parcel.rough {
+    match fate(parcel, ranking, piece) {
+      :unmatched => {
+        fact = "I haven't matched a polished stone to {piece_name(parcel, piece)}."
+        found.push(Question { topic: :unmatched, fact })
+      }
+      :maybe_unmatched => unsure.push(rough_tag(piece))
+      :cut(outcome) => if about_yield(parcel, piece, outcome) is some(it) { found.push(it) }
+      :cut_so_far(_) | :awaiting => {}
+    }
+  }
+
+  if not unsure.is_empty() {
+    fact = "I can't yet tell whether a stone came back from {listed(unsure, "or")}."
+    found.push(Question { topic: :maybe_unmatched, fact })
+  }
+
+  found
+}
+
+fn about_yield(parcel: Parcel, piece: Int, outcome: Outcome) -> Question? {
+  topic: Topic = match outcome.band.level(outcome.tenths) {
+    :low => :low_yield
+    :high => :high_yield
+    :ordinary => return none
+  }
+
+  stones = listed(parcel.stones_from(piece).map(polished_tag), "and")
+  share = percent_text(outcome.tenths)
+  Question {
+    topic,
+    fact: "{piece_name(parcel, piece)} came back as {stones}, at {share} of its weight.",
+  }
+}
+
+fn about_stone(parcel: Parcel, ranking: Ranking, number: Int) -> Question? {
+  gem = parcel.polished[number]
+  name = "{polished_tag(number)} ({gem.stone.summary()})"
+  if gem.origin is some(piece) {
+    if parcel.rough[piece].color == gem.stone.color { return none }
+    return Question { topic: :new_color, fact: "{piece_name(parcel, piece)} came back as {name}." }
+  }
+
+  match ranking.findings[number].verdict {
+    :likely(_) => none
+    :unexplained => Question { topic: :no_origin, fact: "I can't find the rough piece for {name}." }
+    :uncertain(origins) => {
+      Question { topic: :which_piece, fact: "{name} could be from {origins_text(origins)}." }
+    }
+  }
+}
+
+pub fn origins_text(origins: [Int?]) -> Text {
+  var names = origins.filter_map(origin => origin).sorted().map(rough_tag)
+  if origins.has(none) { names.push("a piece that isn't listed") }
+  listed(names, "or")
+}
+
+fn piece_name(parcel: Parcel, piece: Int) -> Text {
+  "{rough_tag(piece)} ({parcel.rough[piece].summary()})"
+}
