@@ -10,7 +10,7 @@ pub type Fate =
   // It has a confirmed stone, and an unpaired one may be from it too.
   | cut_so_far(Outcome)
   // Some stone is from it in every plausible arrangement, but none is confirmed.
-  | awaiting
+  | awaiting(likely_stones: List<Int>)
   | maybe_unmatched
   | unmatched
 
@@ -26,7 +26,10 @@ pub fn fate(parcel: Parcel, ranking: Ranking, piece: Int) -> Fate {
     return if is_in_running { :cut_so_far(so_far) } else { :cut(so_far) }
   }
 
-  if ranking.spoken_for.has(piece) { return :awaiting }
+  if ranking.spoken_for.has(piece) {
+    return :awaiting(ranking.likely_pairs().filter(pair => pair.1 == piece).map(pair => pair.0))
+  }
+
   if is_in_running { :maybe_unmatched } else { :unmatched }
 }
 

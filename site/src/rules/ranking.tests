@@ -1,5 +1,4 @@
 import ./doubt { color_match, doubt_of }
-import ./origin { obstacle }
 import ./samples { gem, parcel_of, sized }
 import ./stone { Stone }
 

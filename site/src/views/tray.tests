@@ -1,0 +1,26 @@
+import test_tabs { css, open_tab }
+
+with test_tabs
+
+test "the example's stones each show where they stand" {
+  tab = open_tab("/")
+  expect tab.texts(css("ul.polished .verdict")) == [
+    "Likely R4", "Uncertain", "Likely R1", "From R6", "Uncertain", "Likely R5", "Likely R4",
+    "No origin found",
+  ]
+  expect tab.texts(css("ul.rough .verdict")) == [
+    "Likely P3", "Uncertain", "Uncertain", "Likely P1 + P7", "Likely P6", "13.8% yield",
+    "No stone matched",
+  ]
+}
+
+test "a line runs from each piece's row to its stone's, and a tie gets one for each answer" {
+  tab = open_tab("/")
+  expect tab.count(css(".threads path")) == 9
+  expect tab.attribute(css("path[data-tone=confirmed]"), "d") == "M0 5.5 C0.5 5.5 0.5 3.5 1 3.5"
+  expect tab.attribute(css("[data-link=R4-P7]"), "data-tone") == "likely"
+  expect tab.attribute(css("[data-link=R2-P5]"), "data-tone") == "uncertain"
+  expect tab.attribute(css("[data-link=R3-P5]"), "data-tone") == "uncertain"
+  tab.click(css("[data-tag=R4]"))
+  expect tab.count(css("path.lit")) == 2
+}
