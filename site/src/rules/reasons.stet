@@ -1,0 +1,62 @@
+// Says why a piece is, or isn't, a good origin for a stone.
+import ./doubt { color_match, is_cramped, is_snug }
+import ./measures { carats }
+import ./parcel { Parcel, polished_tag }
+import ./ranking { Lead }
+import ./standing { Standing }
+import ./stone { Stone }
+import ./wording { listed }
+
+pub fn reasons_for(parcel: Parcel, number: Int, lead: Lead) -> List<Text> {
+  (piece, stone) = (parcel.rough[lead.piece], parcel.polished[number].stone)
+  [color_reason(piece, stone), size_reason(piece, stone)].list()
+    + sawing_reasons(parcel, stone, lead)
+}
+
+fn color_reason(piece: Stone, stone: Stone) -> Text {
+  if piece.color == stone.color { return "Same color" }
+  if piece.color == :milky { return "Milky rough can turn {stone.color.name} with heat" }
+  "The rough was {piece.color.name}, a nearby color"
+}
+
+fn size_reason(piece: Stone, stone: Stone) -> Text {
+  if piece.size is none or stone.size is none { return "Sizes weren't compared" }
+  if is_snug(piece, stone) { "Fits only if a measurement is a little off" } else { "Fits inside" }
+}
+
+fn sawing_reasons(parcel: Parcel, stone: Stone, lead: Lead) -> List<Text> {
+  halves = parcel.stones_from(lead.piece) + lead.partners.filter_map(partner => partner)
+  first = halves.first() else return []
+  names = listed(halves.map(polished_tag), "or")
+  var reasons = [
+    if lead.partners.has(none) and parcel.weight_back(lead.piece) == 0 {
+      "Cut whole, or sawn in two with {names}"
+    } else {
+      "Sawn in two, with {names}"
+    },
+  ].list()
+  if is_cramped(parcel.rough[lead.piece], stone, parcel.polished[first].stone) {
+    reasons.push("A tight fit beside {polished_tag(first)}")
+  }
+
+  reasons
+}
+
+// The other stones that a lead's yield includes.
+pub fn counted_with(parcel: Parcel, lead: Lead) -> List<Int> {
+  parcel.stones_from(lead.piece) + lead.partners[..1].filter_map(partner => partner)
+}
+
+// Why a piece isn't ranked. It's none for one that is.
+pub fn reason_against(piece: Stone, standing: Standing) -> Text? {
+  match standing {
+    :open => none
+    :far_color => "Its color is very different."
+    :third_stone => "It has already given two stones or more."
+    :set_aside => "You said it isn't this one."
+    :no_room(left) => "Only {carats(left)} of it is left after its confirmed stones."
+    :impossible(:other_kind) => "It's a different kind of gem."
+    :impossible(:too_heavy) => "It weighed less than this stone."
+    :impossible(:too_large) => "This stone wouldn't fit inside {piece.size?.text() else "it"}."
+  }
+}

@@ -1,0 +1,84 @@
+// The step where pairs are confirmed: the tray, and a panel for whatever is picked on it.
+import icons { Icon }
+import widgets/dialog
+import ../desk
+import ./piece_panel { PiecePanel }
+import ./stone_panel { StonePanel }
+import ./tray { Pick, Tray }
+
+// Below this width the style sheet hides the side panel, and a sheet takes its place.
+const narrow = "(max-width: 56rem)"
+
+pub view PairingStep() {
+  var chosen: Pick? = none
+  var is_sheet_open = false
+
+  live waiting = desk.ranking.findings.keys().sorted()
+  live likely = desk.ranking.likely_pairs()
+  live picked = if @chosen is some(pick) and exists(pick) {
+    some(pick)
+  } else {
+    first_pick(@waiting)
+  }
+
+  fn pick(it: Pick) {
+    @chosen = it
+    @is_sheet_open = Window.matches_media(narrow)
+  }
+
+  count = desk.parcel.polished.size
+
+  <div class="row progress">
+    <p role="status"><b>"{count - @waiting.size} of {count}"</b> " polished stones confirmed"</p>
+    if not @likely.is_empty() {
+      <button class="end" on.click={desk.confirm(@likely)}>
+        <Icon name={icons.check_check}/>
+        "Confirm {@likely.size.with_noun("likely pair", "likely pairs")}"
+      </button>
+    }
+  </div>
+  <div class="bench">
+    <Tray picked={@picked} on.pick={pick(value)}/>
+    if @picked is some(it) {
+      if @is_sheet_open {
+        <dialog.Sheet side={:bottom} aria-label="Details" on.close={@is_sheet_open = false}>
+          <Panel picked={it} waiting={@waiting} on.pick={@chosen = value}/>
+          <button class="back" on.click={@is_sheet_open = false}>"Back to the tray"</button>
+        </dialog.Sheet>
+      } else {
+        <aside aria-label="Details">
+          <Panel picked={it} waiting={@waiting} on.pick={@chosen = value}/>
+        </aside>
+      }
+    }
+  </div>
+}
+
+fn exists(pick: Pick) -> Bool {
+  match pick {
+    :rough(number) => desk.parcel.rough.has(number)
+    :polished(number) => desk.parcel.polished.has(number)
+  }
+}
+
+fn first_pick(waiting: [Int]) -> Pick? {
+  :polished(try (waiting + desk.parcel.polished.keys()).first())
+}
+
+// The panel stays on a stone once it's confirmed, so a second click can't confirm a different one.
+view Panel(picked: Pick, waiting: [Int], on.pick: Pick) {
+  <div class="panel" tabindex="-1">
+    match picked {
+      :rough(piece) => <PiecePanel piece={piece} on.pick_stone={on.pick(:polished(value))}/>
+      :polished(number) => {
+        <StonePanel key={number} number={number} on.decide={on.pick(picked)}/>
+        others = waiting.filter(other => other > number) + waiting.filter(other => other < number)
+        if others.first() is some(next) {
+          <button class.primary={not waiting.has(number)} on.click={on.pick(:polished(next))}>
+            "Next stone"<Icon name={icons.arrow_right}/>
+          </button>
+        }
+      }
+    }
+  </div>
+}

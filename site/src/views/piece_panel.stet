@@ -1,0 +1,59 @@
+// One rough piece: what it has given, and the stones that may yet be from it.
+import ../desk
+import ../drawing/gems { PolishedGem, RoughGem, longest }
+import ../rules/account { Fate, fate }
+import ../rules/measures { carats }
+import ../rules/parcel { polished_tag, rough_tag }
+import ./labels { StatusBadge, stone_status }
+import ./stone_panel { PanelHeading }
+import ./yield_bar { YieldGauge }
+
+pub view PiecePanel(piece: Int, on.pick_stone: Int) {
+  live suitors = desk.ranking.findings.keys().sorted().filter(number => {
+    desk.ranking.findings[number].leads.any(lead => lead.piece == piece)
+  })
+
+  rough = desk.parcel.rough.get(piece) else return
+  its_fate = fate(desk.parcel, desk.ranking, piece)
+
+  <PanelHeading tag={rough_tag(piece)} stone={rough}>
+    <RoughGem stone={rough} number={piece} span={longest([rough])}/>
+  </PanelHeading>
+  if its_fate.outcome() is some(outcome) {
+    back = desk.parcel.weight_back(piece)
+    <YieldGauge outcome={outcome} caption="yield, {carats(back)} of {carats(rough.weight)}"/>
+  }
+  <p>{advice(its_fate)}</p>
+  <Stones
+    title="Confirmed"
+    numbers={desk.parcel.stones_from(piece)}
+    on.pick={on.pick_stone(value)}
+  />
+  <Stones title="Could have given" numbers={@suitors} on.pick={on.pick_stone(value)}/>
+}
+
+fn advice(its_fate: Fate) -> Str {
+  match its_fate {
+    :cut(_) => "No other stone looks likely to be from this piece."
+    :cut_so_far(_) => "Another stone may be from this piece too, so its yield could rise."
+    :awaiting(_) => "A stone seems to have come back from this piece. Open one to confirm it."
+    :maybe_unmatched => "The numbers can't tell whether a stone came back from this piece."
+    :unmatched =>
+      "No polished stone looks likely to be from this piece. It may still be with the cutter."
+  }
+}
+
+view Stones(title: Str, numbers: [Int], on.pick: Int) {
+  if numbers.is_empty() { return }
+  <div>
+    <h3>{title}</h3>
+    for number in numbers {
+      gem = desk.parcel.polished.get(number) else continue
+      <button class="plain suitor" on.click={on.pick(number)}>
+        <PolishedGem stone={gem.stone} cut={gem.cut} span={longest([gem.stone])}/>
+        <span class="name">"{polished_tag(number)} · {gem.stone.summary()} "</span>
+        <StatusBadge status={stone_status(desk.parcel, desk.ranking, number)}/>
+      </button>
+    }
+  </div>
+}

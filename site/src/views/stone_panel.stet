@@ -1,0 +1,188 @@
+// One polished stone: the pieces that it may be from, and why it isn't from the rest.
+import icons { Icon }
+import ../desk
+import ../drawing/gems { GemInRough, PolishedGem, longest }
+import ../rules/account { fate }
+import ../rules/parcel { polished_tag, rough_tag }
+import ../rules/questions { origins_text }
+import ../rules/ranking { Finding, Lead }
+import ../rules/reasons { counted_with, reason_against, reasons_for }
+import ../rules/standing { standing }
+import ../rules/stone { Stone }
+import ../rules/wording { listed }
+import ./labels { Status, StatusBadge }
+import ./yield_bar { YieldGauge }
+
+// `on.decide` comes just before a change, which may take this stone off the list of those waiting.
+pub view StonePanel(number: Int, on.decide) {
+  gem = desk.parcel.polished.get(number) else return
+
+  <PanelHeading tag={polished_tag(number)} stone={gem.stone}>
+    <PolishedGem stone={gem.stone} cut={gem.cut} span={longest([gem.stone])}/>
+  </PanelHeading>
+  if gem.origin is some(piece) {
+    <Confirmed number={number} piece={piece}/>
+  } else if desk.ranking.findings.get(number) is some(finding) {
+    <p class="advice">{advice(finding)}</p>
+    for lead in finding.leads key lead.piece {
+      <LeadCard
+        number={number}
+        lead={lead}
+        status={lead_status(finding, lead)}
+        on.decide={on.decide()}
+      />
+    }
+    <OtherPieces number={number} is_open={finding.leads.is_empty()} on.decide={on.decide()}/>
+  }
+}
+
+pub view PanelHeading(tag: Str, stone: Stone, children: view()) {
+  <header class="panel-heading">
+    children()
+    <div>
+      <h2>"{tag} · {stone.summary()}"</h2>
+      <p>{stone.size?.text() else "Not measured"}</p>
+      if not stone.note.is_empty() { <p>{stone.note}</p> }
+    </div>
+  </header>
+}
+
+fn advice(finding: Finding) -> Text {
+  match finding.verdict {
+    _ if not finding.is_weighed_fully => "Too many similar stones are waiting for the page to weigh them all together, so these are ranked by this stone's own fit. Confirm the ones you know, and the rest will be compared as a whole."
+    :likely(piece) => "Looking at the whole parcel, {rough_tag(piece)} fits best. Check it by eye before you confirm."
+    :uncertain(origins) => "It could equally be from {origins_text(origins)}. The numbers can't decide, so go by what you remember, or ask the cutter."
+    :unexplained if finding.leads.is_empty() => "No rough piece on your list looks like its origin. Check both lists for a slip, or ask the cutter."
+    :unexplained => "It could be from a piece below, but the parcel makes more sense if it isn't. Check both lists for a slip, or ask the cutter."
+  }
+}
+
+fn lead_status(finding: Finding, lead: Lead) -> Status {
+  if not finding.front_runners().has(lead.piece) {
+    return Status { tone: :quiet, text: "Less likely" }
+  }
+
+  if finding.verdict is :likely(_) { return Status { tone: :likely, text: "Likely" } }
+  Status { tone: :uncertain, text: "Uncertain" }
+}
+
+view LeadCard(number: Int, lead: Lead, status: Status, on.decide) {
+  fn confirm() {
+    on.decide()
+    desk.confirm([(number, lead.piece)])
+  }
+
+  fn set_aside() {
+    on.decide()
+    desk.set_aside(number, lead.piece)
+  }
+
+  (stone, piece) = (polished_tag(number), rough_tag(lead.piece))
+  others = counted_with(desk.parcel, lead).map(polished_tag)
+
+  <Pairing number={number} piece={lead.piece} status={status}>
+    <YieldGauge
+      outcome={lead.outcome}
+      caption={if others.is_empty() { "yield" } else { "yield with {listed(others, "and")}" }}
+    />
+    <ul class="reasons">
+      for reason in reasons_for(desk.parcel, number, lead) { <li>{reason}</li> }
+    </ul>
+    <div class="row">
+      <button
+        class.primary={status.tone == :likely}
+        aria-label="Confirm {stone} is from {piece}"
+        on.click={confirm()}
+      >
+        <Icon name={icons.check}/>"Confirm"
+      </button>
+      <button class="ghost" aria-label="Not this one: {stone} from {piece}" on.click={set_aside()}>
+        "Not this one"
+      </button>
+    </div>
+  </Pairing>
+}
+
+view Confirmed(number: Int, piece: Int) {
+  stones = desk.parcel.stones_from(piece)
+
+  <Pairing number={number} piece={piece} status={Status { tone: :confirmed, text: "Confirmed" }}>
+    if fate(desk.parcel, desk.ranking, piece).outcome() is some(outcome) {
+      <YieldGauge outcome={outcome} caption="yield from {listed(stones.map(polished_tag), "and")}"/>
+    }
+    <div class="row">
+      <button class="small" on.click={desk.unpair(number)}>
+        <Icon name={icons.unlink}/>"Unpair {polished_tag(number)}"
+      </button>
+    </div>
+  </Pairing>
+}
+
+view Pairing(number: Int, piece: Int, status: Status, children: view()) {
+  gem = desk.parcel.polished.get(number) else return
+  rough = desk.parcel.rough.get(piece) else return
+
+  <article class="pairing" data-tone={status.tone.name}>
+    <header>
+      <h3>"{rough_tag(piece)} · {rough.summary()}"</h3>
+      <StatusBadge status={status}/>
+    </header>
+    <GemInRough piece={rough} number={piece} stone={gem.stone} cut={gem.cut}/>
+    <div class="details">children()</div>
+  </article>
+}
+
+view OtherPieces(number: Int, is_open: Bool, on.decide) {
+  live pieces =
+    desk.parcel.rough.keys().filter(piece => standing(desk.parcel, number, piece) != :open)
+
+  if @pieces.is_empty() { return }
+  <details open={is_open}>
+    <summary>
+      "Why not the {if @pieces.size == 1 { "other piece" } else { "other {@pieces.size} pieces" }}?"
+    </summary>
+    <ul class="others">
+      for piece in @pieces {
+        <OtherPiece number={number} piece={piece} on.decide={on.decide()}/>
+      }
+    </ul>
+  </details>
+}
+
+view OtherPiece(number: Int, piece: Int, on.decide) {
+  rough = desk.parcel.rough.get(piece) else return
+  its_standing = standing(desk.parcel, number, piece)
+  tag = rough_tag(piece)
+
+  <li>
+    <span>
+      <b>"{tag} · {rough.summary()}"</b> <small>
+        {reason_against(rough, its_standing) else ""}
+      </small>
+    </span>
+    match its_standing {
+      :far_color | :third_stone => {
+        <button
+          class="small"
+          aria-label="Confirm anyway: {tag}"
+          on.click={
+            on.decide()
+            desk.confirm([(number, piece)])
+          }
+        >
+          "Confirm anyway"
+        </button>
+      }
+      :set_aside => {
+        <button
+          class="small"
+          aria-label="Reconsider {tag}"
+          on.click={desk.reconsider(number, piece)}
+        >
+          "Reconsider"
+        </button>
+      }
+      else => {}
+    }
+  </li>
+}

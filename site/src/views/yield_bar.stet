@@ -1,0 +1,22 @@
+// A yield as a figure, and as a mark on a bar that shows the usual range.
+import ../rules/doubt { Outcome }
+import ../rules/yields { percent_text }
+
+pub view YieldBar(outcome: Outcome) {
+  <span class="yield-bar" aria-hidden="true">
+    <span
+      class="usual"
+      style.left="{outcome.band.low}%"
+      style.width="{outcome.band.high - outcome.band.low}%"
+    ></span>
+    <span class="mark" style.left="{F64(outcome.tenths) / 10.0}%"></span>
+  </span>
+}
+
+pub view YieldGauge(outcome: Outcome, caption: Str) {
+  <div class="gauge">
+    <p class="figure"><b>{percent_text(outcome.tenths)}</b> " {caption}"</p>
+    <YieldBar outcome={outcome}/>
+    <small>"{outcome.band.level(outcome.tenths).label} of {outcome.band.text()}"</small>
+  </div>
+}
