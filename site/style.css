@@ -18,3 +18,12 @@ main { max-width: 76rem; margin-inline: auto; padding: 1.25rem 1rem 4rem; }
 [data-tone="quiet"] { --tone: light-dark(#5d5b55, #c3c7d1); }
 
 .verdict { color: var(--tone); font-size: 0.82em; font-weight: 600; white-space: nowrap; }
+
+.sheet { --row-background: var(--card); --table-background: var(--card); min-width: 0; margin: 0; padding: 1.1rem; border: 1px solid var(--border); border-radius: 1.1rem; background: var(--card); }
+.sheet > header { display: flex; flex-wrap: wrap; align-items: center; justify-content: space-between; gap: 0.5rem 1rem; margin-bottom: 0.75rem; }
+.sheet > header :is(h2, p) { margin: 0; }
+.sheet h2 { font-size: 1.35rem; }
+
+/* A small picture of a stone, with its words beside it. */
+.pictured { display: flex; align-items: center; gap: 0.7rem; --gem-size: 2.9rem; }
+.pictured > .gem { border-radius: 0.5rem; background: #172138; print-color-adjust: exact; }

@@ -1,9 +1,18 @@
 import icons { Icon }
+import widgets/tabs
 import widgets/toasts
 import ./desk
 import ./views/pairing_step { PairingStep }
+import ./views/stones_step { StonesStep }
+
+table Step | label: Str {
+  stones   | "Stones"
+  pairing  | "Pairing"
+}
 
 view Page() {
+  var step = Step.pairing
+
   <main>
     <h1>"Rough Out, Polished Back"</h1>
     <button disabled={not desk.can_undo} on.click={desk.undo_step()}>
@@ -12,7 +21,21 @@ view Page() {
     <button disabled={not desk.can_redo} on.click={desk.redo_step()}>
       <Icon name={icons.redo_2}/>"Redo"
     </button>
-    <PairingStep/>
+    <tabs.Tabs
+      id="steps"
+      aria-label="Steps"
+      items={Step.all}
+      selected={@step}
+      on.select={@step = value}
+    >
+      view label(it) { {it.label} }
+    </tabs.Tabs>
+    <tabs.Panel id="steps">
+      match @step {
+        :stones => <StonesStep/>
+        :pairing => <PairingStep/>
+      }
+    </tabs.Panel>
     <toasts.ToastList/>
   </main>
 }

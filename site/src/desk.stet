@@ -3,8 +3,9 @@ import extra/undo
 import widgets/toasts
 import ./drawing/gems { longest }
 import ./rules/example { example_parcel }
-import ./rules/parcel { Parcel }
+import ./rules/parcel { Parcel, polished_tag, rough_tag }
 import ./rules/ranking { rank }
+import ./rules/stone { Cut, Stone }
 
 pub var parcel = example_parcel()
 pub live ranking = rank(@parcel)
@@ -41,3 +42,45 @@ pub fn unpair(number: Int) { change(it => it.unpair(number)) }
 pub fn set_aside(number: Int, piece: Int) { change(it => it.set_aside(number, piece)) }
 
 pub fn reconsider(number: Int, piece: Int) { change(it => it.reconsider(number, piece)) }
+
+pub table Side | noun: Str        | title: Str {
+  rough        | "rough piece"    | "Rough out"
+  polished     | "polished stone" | "Polished back"
+}
+
+pub fn Side.tag(self, number: Int) -> Text {
+  if self == :rough { rough_tag(number) } else { polished_tag(number) }
+}
+
+pub fn next_number(side: Side) -> Int {
+  if side == :rough { @parcel.next_rough } else { @parcel.next_polished }
+}
+
+// A rough piece has no cut, so here and in `correct` it's ignored for that side.
+pub fn add(side: Side, stone: Stone, cut: Cut) {
+  change(it => if side == :rough { it.add_rough(stone) } else { it.add_polished(stone, cut) })
+}
+
+// Returns false, and changes nothing, if the correction would make a confirmed pair impossible.
+pub fn correct(side: Side, number: Int, stone: Stone, cut: Cut, unpairs: Bool) -> Bool {
+  change(it => match side {
+    :rough => {
+      if unpairs { it.unpair_piece(number) }
+      it.correct_rough(number, stone)
+    }
+    :polished => {
+      if unpairs { it.unpair(number) }
+      it.correct_polished(number, stone, cut)
+    }
+  }) catch refusal {
+    if refusal == :breaks_pair { return false }
+    toasts.show("{side.tag(number)} is no longer on the list.", kind: :warning)
+  }
+
+  true
+}
+
+pub fn remove(side: Side, number: Int) {
+  change(it => if side == :rough { it.remove_rough(number) } else { it.remove_polished(number) })
+  toasts.show("Removed {side.tag(number)}. Undo brings it back.")
+}

@@ -3,18 +3,19 @@ import json { Json }
 import ./measures { Length, Weight, carats, millimeters }
 
 // A kind is a mineral, which cutting can't change. So ruby, sapphire and geuda are one kind.
-pub table Kind | label: Str                 | noun: Str {
-  corundum     | "Sapphire, ruby or geuda"  | "sapphire"
-  spinel       | "Spinel"                   | "spinel"
-  chrysoberyl  | "Chrysoberyl or cat's eye" | "chrysoberyl"
-  garnet       | "Garnet"                   | "garnet"
-  tourmaline   | "Tourmaline"               | "tourmaline"
-  zircon       | "Zircon"                   | "zircon"
-  topaz        | "Topaz"                    | "topaz"
-  beryl        | "Aquamarine or beryl"      | "beryl"
-  quartz       | "Quartz or amethyst"       | "quartz"
-  moonstone    | "Moonstone"                | "moonstone"
-  unknown      | "Not sure"                 | "stone"
+// Its density is the most that's usual, in hundredths of a gram for each cubic centimeter.
+pub table Kind | label: Str            | noun: Str     | density: Int {
+  corundum     | "Sapphire or ruby"    | "sapphire"    | 405
+  spinel       | "Spinel"              | "spinel"      | 365
+  chrysoberyl  | "Chrysoberyl"         | "chrysoberyl" | 375
+  garnet       | "Garnet"              | "garnet"      | 430
+  tourmaline   | "Tourmaline"          | "tourmaline"  | 325
+  zircon       | "Zircon"              | "zircon"      | 475
+  topaz        | "Topaz"               | "topaz"       | 360
+  beryl        | "Aquamarine or beryl" | "beryl"       | 290
+  quartz       | "Quartz or amethyst"  | "quartz"      | 266
+  moonstone    | "Moonstone"           | "moonstone"   | 262
+  unknown      | "Not sure"            | "stone"       | 600
 }
 
 pub table Color | label: Str {
@@ -28,7 +29,7 @@ pub table Color | label: Str {
   brown         | "Brown"
   gray          | "Gray"
   colorless     | "Colorless"
-  milky         | "Milky"
+  milky         | "Milky, as geuda"
 }
 
 pub table Cut | label: Str {

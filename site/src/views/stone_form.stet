@@ -1,0 +1,168 @@
+// The dialog that adds stones to either list, or corrects one.
+import widgets/dialog
+import ../desk { Side }
+import ../drawing/gems { PolishedGem, RoughGem, longest }
+import ../rules/draft { Draft, Mistake, weight_hint }
+import ../rules/stone { Color, Cut, Kind, Stone }
+
+// With no number, it adds stones one after another until it's closed.
+pub view StoneForm(side: Side, number: Int?, start: Draft, on.close) {
+  var draft = copy start
+  var mistake: Mistake? = none
+  var clashing: Draft? = none
+  var notice = ""
+
+  live stone = try_stone(@draft)
+  live shown_number = number else desk.next_number(side)
+  live tag = side.tag(@shown_number)
+
+  // The offer to unpair only stands for the very draft that was refused.
+  live is_clashing = @clashing == @draft
+
+  fn save(unpairs: Bool) {
+    (@mistake, @notice) = (none, "")
+    entered = @draft.stone() catch found {
+      @mistake = found
+      Window.focus(if found == :weight { "weight" } else { "length" })
+      return
+    }
+
+    if number is some(existing) { correct(existing, entered, unpairs) } else { add(entered) }
+  }
+
+  fn add(entered: Stone) {
+    @notice = "Added {@tag}, {entered.summary()}."
+    desk.add(side, entered, @draft.cut)
+    @draft = @draft.next()
+    Window.focus("weight")
+  }
+
+  fn correct(existing: Int, entered: Stone, unpairs: Bool) {
+    if desk.correct(side, existing, entered, @draft.cut, unpairs) {
+      on.close()
+    } else {
+      @clashing = @draft
+    }
+  }
+
+  // "Done" is easily taken for "save and close", so it never drops a stone that's been typed.
+  fn finish() {
+    if not @draft.is_blank() { save(false) }
+    if @draft.is_blank() { on.close() }
+  }
+
+  title = "{if number is none { "Add" } else { "Correct" }} {side.noun} {@tag}"
+
+  <dialog.AlertDialog aria-label={title} on.close={on.close()}>
+    <form novalidate on.submit={save(false)}>
+      <header>
+        <h2>{title}</h2>
+        <Preview side={side} number={@shown_number} draft={@draft} stone={@stone}/>
+      </header>
+      <Fields side={side} draft={edit @draft} mistake={@mistake}/>
+      if @mistake is some(it) and @stone is none {
+        <p class="alert danger" role="alert">{it.message}</p>
+      }
+      if @stone is some(it) and weight_hint(it) is some(hint) {
+        <p class="alert warning">{hint}</p>
+      }
+      if @is_clashing {
+        <div class="alert warning clash" role="alert">
+          <p>"With these figures, a pair that you confirmed for {@tag} would be impossible."</p>
+          <button type="button" class="small" on.click={save(true)}>"Unpair it and save"</button>
+        </div>
+      }
+      <p class="notice" role="status">{@notice}</p>
+      <footer>
+        if number is none {
+          if not @draft.is_blank() {
+            <button type="button" class="ghost" on.click={on.close()}>"Discard"</button>
+          }
+          <button type="button" on.click={finish()}>"Done"</button>
+          <button class="primary">"Add {@tag}"</button>
+        } else {
+          <button type="button" on.click={on.close()}>"Cancel"</button>
+          <button class="primary">"Save"</button>
+        }
+      </footer>
+    </form>
+  </dialog.AlertDialog>
+}
+
+fn try_stone(draft: Draft) -> Stone? {
+  some(draft.stone()) catch _ { none }
+}
+
+view Preview(side: Side, number: Int, draft: Draft, stone: Stone?) {
+  shown = stone else Stone { kind: draft.kind, color: draft.color, weight: 100, size: none }
+
+  <div class="preview">
+    match side {
+      :rough => <RoughGem stone={shown} number={number} span={longest([shown])}/>
+      :polished => <PolishedGem stone={shown} cut={draft.cut} span={longest([shown])}/>
+    }
+  </div>
+}
+
+view Fields(side: Side, edit draft: Draft, mistake: Mistake?) {
+  <div class="fields">
+    <label>
+      "Weight in carats"
+      <input
+        id="weight"
+        inputmode="decimal"
+        autocomplete="off"
+        autofocus
+        aria-invalid={mistake == :weight}
+        value={edit @draft.weight}
+      />
+    </label>
+    <label>
+      "Kind"
+      <select value={edit @draft.kind}>
+        for kind in Kind.all { <option value={kind.name}>{kind.label}</option> }
+      </select>
+    </label>
+    <label>
+      "Color"
+      <select value={edit @draft.color}>
+        for color in Color.all { <option value={color.name}>{color.label}</option> }
+      </select>
+    </label>
+    if side == :polished {
+      <label>
+        "Cut"
+        <select value={edit @draft.cut}>
+          for cut in Cut.all { <option value={cut.name}>{cut.label}</option> }
+        </select>
+      </label>
+    }
+  </div>
+  <fieldset>
+    <legend>"Size in millimeters, if you measured it"</legend>
+    <div class="fields three">
+      <label>
+        "Length"
+        <input id="length" inputmode="decimal" autocomplete="off" value={edit @draft.length}/>
+      </label>
+      <label>
+        "Width" <input inputmode="decimal" autocomplete="off" value={edit @draft.width}/>
+      </label>
+      <label>
+        "Depth" <input inputmode="decimal" autocomplete="off" value={edit @draft.depth}/>
+      </label>
+    </div>
+    <small class="muted">
+      "Measure the longest way, the widest way across that, and then the thickness."
+    </small>
+  </fieldset>
+  <label>
+    "Note"
+    <input
+      maxlength="120"
+      autocomplete="off"
+      placeholder="Cracks, silk, which packet it's in…"
+      value={edit @draft.note}
+    />
+  </label>
+}
