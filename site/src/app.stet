@@ -3,11 +3,13 @@ import widgets/tabs
 import widgets/toasts
 import ./desk
 import ./views/pairing_step { PairingStep }
+import ./views/report_step { ReportStep }
 import ./views/stones_step { StonesStep }
 
 table Step | label: Str {
   stones   | "Stones"
   pairing  | "Pairing"
+  report   | "Yields"
 }
 
 view Page() {
@@ -34,6 +36,7 @@ view Page() {
       match @step {
         :stones => <StonesStep/>
         :pairing => <PairingStep/>
+        :report => <ReportStep/>
       }
     </tabs.Panel>
     <toasts.ToastList/>

@@ -6,6 +6,7 @@ import ./rules/example { example_parcel }
 import ./rules/parcel { Parcel, polished_tag, rough_tag }
 import ./rules/ranking { rank }
 import ./rules/stone { Cut, Stone }
+import ./rules/yields { Norms }
 
 pub var parcel = example_parcel()
 pub live ranking = rank(@parcel)
@@ -84,3 +85,5 @@ pub fn remove(side: Side, number: Int) {
   change(it => if side == :rough { it.remove_rough(number) } else { it.remove_polished(number) })
   toasts.show("Removed {side.tag(number)}. Undo brings it back.")
 }
+
+pub fn set_norms(norms: Norms) { change(it => it.norms = norms) }

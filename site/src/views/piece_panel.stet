@@ -6,7 +6,7 @@ import ../rules/measures { carats }
 import ../rules/parcel { polished_tag, rough_tag }
 import ./labels { StatusBadge, stone_status }
 import ./stone_panel { PanelHeading }
-import ./yield_bar { YieldGauge }
+import ./yield_bar { LowYieldNote, YieldGauge }
 
 pub view PiecePanel(piece: Int, on.pick_stone: Int) {
   live suitors = desk.ranking.findings.keys().sorted().filter(number => {
@@ -22,6 +22,7 @@ pub view PiecePanel(piece: Int, on.pick_stone: Int) {
   if its_fate.outcome() is some(outcome) {
     back = desk.parcel.weight_back(piece)
     <YieldGauge outcome={outcome} caption="yield, {carats(back)} of {carats(rough.weight)}"/>
+    <LowYieldNote outcome={outcome}/>
   }
   <p>{advice(its_fate)}</p>
   <Stones

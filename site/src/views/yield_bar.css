@@ -3,4 +3,5 @@
 .mark { position: absolute; top: 50%; width: 0.75rem; height: 0.75rem; translate: -50% -50%; rotate: 45deg; border: 2px solid var(--card); border-radius: 2px; background: var(--foreground); }
 .figure { margin: 0; }
 .figure b { font-size: 1.2rem; font-variant-numeric: tabular-nums; }
-small { color: var(--muted-foreground); }
+.note { margin: 0; font-size: 0.9em; }
+small, .note { color: var(--muted-foreground); }

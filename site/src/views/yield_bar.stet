@@ -1,5 +1,6 @@
 // A yield as a figure, and as a mark on a bar that shows the usual range.
 import ../rules/doubt { Outcome }
+import ../rules/wording { about_yields }
 import ../rules/yields { percent_text }
 
 pub view YieldBar(outcome: Outcome) {
@@ -19,4 +20,8 @@ pub view YieldGauge(outcome: Outcome, caption: Str) {
     <YieldBar outcome={outcome}/>
     <small>"{outcome.band.level(outcome.tenths).label} of {outcome.band.text()}"</small>
   </div>
+}
+
+pub view LowYieldNote(outcome: Outcome) {
+  if outcome.band.level(outcome.tenths) == :low { <p class="note">{about_yields}</p> }
 }

@@ -1,0 +1,105 @@
+// The last step: what the parcel yielded, and what to ask the cutter.
+import browser
+import icons { Icon }
+import widgets/toasts
+import ../desk
+import ../rules/account { totals }
+import ../rules/measures { carats }
+import ../rules/questions { Question, questions }
+import ../rules/wording { about_yields }
+import ../rules/yields { percent_text, yield_of }
+import ./norms_form { NormsForm }
+import ./yields_table { YieldsTable }
+
+pub view ReportStep() {
+  var is_setting_norms = false
+
+  norms = desk.parcel.norms
+
+  <Summary/>
+  <div class="report">
+    <section class="sheet">
+      <header>
+        <h2>"Yields"</h2>
+        <button class="ghost" on.click={Window.print()}><Icon name={icons.printer}/>"Print"</button>
+      </header>
+      <YieldsTable/>
+      <p class="muted norms">
+        "Usual yields are taken as {norms.faceted.text()} for faceted stones and {norms.cabochon.text()} for cabochons. "
+        <button class="link" on.click={@is_setting_norms = true}>"Change these"</button>
+      </p>
+    </section>
+    <Questions/>
+  </div>
+  if @is_setting_norms { <NormsForm on.close={@is_setting_norms = false}/> }
+}
+
+view Summary() {
+  live sums = totals(desk.parcel)
+
+  <dl class="stats">
+    <div>
+      <dt>"Rough out"</dt>
+      <dd>{carats(@sums.out)}</dd>
+      <dd>{desk.parcel.rough.size.with_noun("piece", "pieces")}</dd>
+    </div>
+    <div>
+      <dt>"Polished back"</dt>
+      <dd>{carats(@sums.back)}</dd>
+      <dd>"{@sums.paired_count} of {desk.parcel.polished.size} confirmed"</dd>
+    </div>
+    <div>
+      <dt>"Yield of confirmed pairs"</dt>
+      if @sums.paired_out == 0 {
+        <dd>"–"</dd>
+        <dd>"Confirm a pair to see it"</dd>
+      } else {
+        <dd>{percent_text(yield_of(@sums.paired_back, @sums.paired_out))}</dd>
+        <dd>"{carats(@sums.paired_back)} from {carats(@sums.paired_out)}"</dd>
+      }
+    </div>
+  </dl>
+}
+
+action copy_questions(asked: List<Question>) {
+  skip if running
+
+  var lines = List<Text>()
+  for index, question in asked { lines.push("{index + 1}. {question.text()}") }
+  if await Clipboard.write(lines.join("\n\n")) {
+    toasts.show("Copied, ready to paste into a message.", kind: :success)
+  } else {
+    toasts.show("This browser wouldn't copy them.", kind: :warning)
+  }
+}
+
+view Questions() {
+  live asked = questions(desk.parcel, desk.ranking)
+
+  <section class="sheet">
+    <header>
+      <h2>"To ask the cutter"</h2>
+      if not @asked.is_empty() {
+        <button class="ghost" aria-label="Copy the questions" on.click={copy_questions(@asked)}>
+          <Icon name={icons.copy_icon}/>"Copy"
+        </button>
+      }
+    </header>
+    if desk.parcel.polished.is_empty() {
+      <p class="empty">"There's nothing to ask until the polished stones are entered."</p>
+    } else if not @asked.is_empty() {
+      <ol class="questions">
+        for index, question in @asked key index {
+          <li><h3>{question.topic.heading}</h3><p>{question.text()}</p></li>
+        }
+      </ol>
+    } else if desk.ranking.findings.is_empty() {
+      <p class="empty">"Every stone is accounted for, and there's nothing to ask."</p>
+    } else {
+      <p class="empty">
+        "There's nothing to ask so far. Confirm the rest of the pairs to be sure."
+      </p>
+    }
+    <p class="about">{about_yields}</p>
+  </section>
+}

@@ -1,0 +1,62 @@
+import test_tabs { BrowserTab, css, open_tab, role }
+import ../rules/wording { is_accusing }
+
+with test_tabs
+
+fn open_report() -> BrowserTab {
+  tab = open_tab("/")
+  tab.click("Confirm 4 likely pairs")
+  tab.click("Yields")
+  tab
+}
+
+test "each stone and each piece has its yield, and the total counts only confirmed pairs" {
+  tab = open_report()
+  expect tab.texts(css(".stats dd"))
+    == ["45.75 ct", "7 pieces", "16.87 ct", "5 of 8 confirmed", "36.9%", "12.05 ct from 32.65 ct"]
+  expect tab.texts(css(".back small"))
+    == ["37.3% of R1", "19.9% of R4", "17.2% of R4", "50.4% of R5", "13.8% of R6"]
+  expect tab.texts(css(".yield .verdict")) == [
+    "37.3% yield", "Uncertain", "Uncertain", "37.1% yield", "50.4% yield", "13.8% yield",
+    "No stone matched",
+  ]
+  (usual, below) = ("In the usual range", "Below the usual range")
+  expect tab.texts(css(".yield small")) == [usual, usual, usual, below]
+}
+
+test "the questions cover what's left over, and can be copied" {
+  tab = open_report()
+  expect tab.texts(css(".questions h3")) == [
+    "No stone matched", "No origin found", "More than one answer", "More than one answer",
+    "Smaller than usual", "A change of color",
+  ]
+  low = "R6 (4.20 ct pink sapphire) came back as P4, at 13.8% of its weight. Cracks, inclusions or cutting for the best color often cost this much. What did you find inside it?"
+  expect tab.texts(css(".questions p"))[4] == low
+  tab.click("Copy the questions")
+  expect (tab.copied() else "").contains("\n\n5. {low}\n\n6. R1")
+}
+
+test "a low yield comes with the reminder that it proves nothing, and no screen accuses anyone" {
+  tab = open_report()
+  expect tab.has_text(css(".about"), "A low one isn't proof that anyone did wrong")
+  expect not is_accusing(tab.screen().lower_ascii())
+  tab.click("Pairing")
+  for tag in ["P4", "R6"] {
+    tab.click(css("b", text: tag))
+    expect tab.has_text(css("aside"), "Below the usual range")
+    expect tab.has_text(css("aside"), "A low one isn't proof that anyone did wrong")
+    expect not is_accusing(tab.screen().lower_ascii())
+  }
+}
+
+test "changing the usual range changes what's asked, and a backward range is refused" {
+  tab = open_report()
+  tab.click("Change these")
+  tab.type("Faceted from, %", "50")
+  tab.click("Save")
+  expect tab.has_text(role(:alert), "lower one first")
+  tab.type("Faceted from, %", "10")
+  tab.click("Save")
+  expect tab.has_text(css(".norms"), "10–50% for faceted stones and 35–65% for cabochons")
+  expect not tab.texts(css(".questions h3")).has("Smaller than usual")
+}
