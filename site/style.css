@@ -9,7 +9,7 @@
 
 h2 { font-family: var(--font-heading); }
 body { background: light-dark(#f7f4ec, #14161c); }
-main { max-width: 76rem; margin-inline: auto; padding: 1.25rem 1rem 4rem; }
+main { max-width: 76rem; margin-inline: auto; padding: 0.9rem 1rem 2rem; }
 
 /* No tone is red, since nothing that the page finds is an alarm. */
 [data-tone="confirmed"] { --tone: light-dark(#14683f, #6fdca4); }

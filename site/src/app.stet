@@ -1,44 +1,65 @@
-import icons { Icon }
-import widgets/tabs
+import widgets/dialog
 import widgets/toasts
-import ./desk
-import ./views/pairing_step { PairingStep }
-import ./views/report_step { ReportStep }
-import ./views/stones_step { StonesStep }
+import ./drawing/gems { PolishedGem, RoughGem }
+import ./rules/stone { Stone }
+import ./store
+import ./views/parcel_menu { NewParcelForm }
+import ./views/workbench { Workbench }
 
-table Step | label: Str {
-  stones   | "Stones"
-  pairing  | "Pairing"
-  report   | "Yields"
-}
+// A parcel can't be brought back, so it's never deleted without asking.
+claim before store.discard(_) { dialog.confirm returned true }
 
 view Page() {
-  var step = Step.pairing
+  var is_starting = false
 
+  <Masthead/>
   <main>
-    <h1>"Rough Out, Polished Back"</h1>
-    <button disabled={not desk.can_undo} on.click={desk.undo_step()}>
-      <Icon name={icons.undo_2}/>"Undo"
-    </button>
-    <button disabled={not desk.can_redo} on.click={desk.redo_step()}>
-      <Icon name={icons.redo_2}/>"Redo"
-    </button>
-    <tabs.Tabs
-      id="steps"
-      aria-label="Steps"
-      items={Step.all}
-      selected={@step}
-      on.select={@step = value}
-    >
-      view label(it) { {it.label} }
-    </tabs.Tabs>
-    <tabs.Panel id="steps">
-      match @step {
-        :stones => <StonesStep/>
-        :pairing => <PairingStep/>
-        :report => <ReportStep/>
-      }
-    </tabs.Panel>
-    <toasts.ToastList/>
+    if store.is_unreadable {
+      <p class="alert warning" role="alert">
+        "The parcels saved in this browser couldn't be read. If you have a copy in a file, open that."
+      </p>
+    }
+    if store.current is some(folder) {
+      if folder.is_example { <ExampleNotice on.start={@is_starting = true}/> }
+      <Workbench key={folder.id} folder={folder} on.start={@is_starting = true}/>
+    } else {
+      <NoParcels on.start={@is_starting = true}/>
+    }
   </main>
+  <footer>"Your parcels stay in this browser, and nothing is sent anywhere."</footer>
+  if @is_starting { <NewParcelForm on.close={@is_starting = false}/> }
+  <dialog.ConfirmDialog/>
+  <toasts.ToastList/>
+}
+
+view Masthead() {
+  sapphire = Stone { kind: :corundum, color: :blue, weight: 100, size: none }
+
+  <header class="masthead">
+    <div class="emblem">
+      <RoughGem stone={sapphire} number={3} span={600.0}/>
+      <PolishedGem stone={sapphire} cut={:cushion} span={800.0}/>
+    </div>
+    <div>
+      <h1>"Rough Out, " <em>"Polished Back"</em></h1>
+      <p>"Work out which stone came from which piece, and what to ask the cutter."</p>
+    </div>
+  </header>
+}
+
+view ExampleNotice(on.start) {
+  <div class="example">
+    <p>"This is a made-up parcel to try. Pick any stone to see where it may have come from."</p>
+    <button class="primary" on.click={on.start()}>"Start my own parcel"</button>
+  </div>
+}
+
+view NoParcels(on.start) {
+  <div class="empty">
+    <p>"There are no parcels here. Start one when you next take rough to the cutter."</p>
+    <div class="row">
+      <button class="primary" on.click={on.start()}>"Start a parcel"</button>
+      <button on.click={store.add_example()}>"Show the example"</button>
+    </div>
+  </div>
 }

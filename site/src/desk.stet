@@ -1,34 +1,17 @@
-// The parcel that's open, and what's worked out from it.
-import extra/undo
+// The parcel that's open, what's worked out from it, and the changes that can be made to it.
 import widgets/toasts
 import ./drawing/gems { longest }
-import ./rules/example { example_parcel }
 import ./rules/parcel { Parcel, polished_tag, rough_tag }
 import ./rules/ranking { rank }
 import ./rules/stone { Cut, Stone }
 import ./rules/yields { Norms }
+import ./store { change }
 
-pub var parcel = example_parcel()
+pub live parcel = store.current?.parcel else Parcel()
 pub live ranking = rank(@parcel)
 
 // The length that fills a picture, so that all of a parcel's stones are drawn to one scale.
 pub live span = longest(@parcel.rough.values() + @parcel.polished.values().map(gem => gem.stone))
-
-var history = undo.History<Parcel>.new(max_steps: 100)
-
-pub live can_undo = @history.can_undo()
-pub live can_redo = @history.can_redo()
-
-// Every change to the open parcel comes through here, as one step for Undo.
-pub fn change<E>(make_change: pure fn(edit Parcel) fails E) fails E {
-  var next = copy @parcel
-  make_change(edit next)
-  if next != @parcel { @history.record(replace(edit @parcel, next)) }
-}
-
-pub fn undo_step() { @history.undo(edit @parcel) }
-
-pub fn redo_step() { @history.redo(edit @parcel) }
 
 // Only pairs that the parcel allows are offered, so a refusal means that the screen was out of
 // date.

@@ -1,0 +1,125 @@
+import test_tabs { BrowserTab, css, open_tab, role, wait }
+
+with test_tabs
+
+fn start_parcel(tab: BrowserTab, name: Str) {
+  tab.click(css(".parcel-name"))
+  tab.click("New parcel…")
+  tab.type("Name", name)
+  tab.click("Start")
+}
+
+fn enter(tab: BrowserTab, side: Str, weights: [Str]) {
+  tab.click("Add {side}")
+  for weight in weights {
+    tab.type("Weight in carats", weight)
+    tab.press_in("Weight in carats", "enter")
+  }
+
+  tab.click("Done")
+}
+
+test "a parcel goes from rough to yields, and outlasts a reload" {
+  tab = open_tab("/")
+  tab.click("Start my own parcel")
+  expect tab.is_disabled("Start")
+  tab.type("Name", " To Nimal ")
+  tab.click("Start")
+  enter(tab, "rough", ["10", "3"])
+  tab.click("Pairing")
+  expect tab.has_text(css(".empty"), "Pairing needs both lists")
+
+  tab.reload()
+  enter(tab, "polished", ["1.1", "3.8"])
+  tab.click("Pair them up")
+  expect tab.texts(css("ul.polished .verdict")) == ["Likely R2", "Likely R1"]
+  tab.click("Confirm 2 likely pairs")
+
+  tab.reload()
+  tab.click("See yields and questions")
+  expect tab.texts(css(".parcel-name")) == ["To Nimal"]
+  expect tab.texts(css(".yield .verdict")) == ["38.0% yield", "36.7% yield"]
+  expect tab.is_visible("Every stone is accounted for, and there's nothing to ask.")
+}
+
+test "an empty parcel has no yield and no questions" {
+  tab = open_tab("/")
+  start_parcel(tab, "Empty")
+  tab.click("Yields")
+  expect tab.is_visible("Confirm a pair to see it")
+  expect tab.is_visible("There's nothing to ask until the polished stones are entered.")
+}
+
+test "Undo never reaches into another parcel" {
+  tab = open_tab("/")
+  tab.click("Confirm 4 likely pairs")
+  start_parcel(tab, "Second")
+  expect tab.is_disabled("Undo")
+  enter(tab, "rough", ["4"])
+  tab.click("Parcel: Second")
+  tab.click("Example from Ratnapura")
+  expect tab.is_disabled("Undo") and tab.is_visible("5 of 8 polished stones confirmed")
+}
+
+test "a parcel is renamed, and is deleted only after a yes" {
+  tab = open_tab("/")
+  tab.click(css(".parcel-name"))
+  tab.click("Rename…")
+  tab.type("Name", "Old")
+  tab.click("Rename")
+  for answer in ["Cancel", "Delete"] {
+    tab.click("Parcel: Old")
+    tab.click("Delete…")
+    tab.click(answer)
+  }
+
+  tab.reload()
+  expect tab.has_text(css(".empty"), "There are no parcels here")
+  tab.click("Show the example")
+  expect tab.is_visible("1 of 8 polished stones confirmed")
+}
+
+test "two tabs work on one parcel without undoing each other" {
+  (first, second) = (open_tab("/"), open_tab("/"))
+  first.click("Confirm P1 is from R4")
+  second.click(css("[data-tag=P3]"))
+  second.click("Confirm P3 is from R1")
+  expect first.is_visible("3 of 8 polished stones confirmed") and first.is_disabled("Undo")
+  second.click("Undo")
+  expect first.texts(css("ul.polished .verdict"))[..3] == ["From R4", "Uncertain", "Likely R1"]
+
+  start_parcel(second, "Another")
+  expect first.texts(css(".parcel-name")) == ["Example from Ratnapura"]
+}
+
+test "correcting a stone that another tab has removed doesn't bring it back" {
+  (first, second) = (open_tab("/"), open_tab("/"))
+  first.click("Stones")
+  first.click("Correct R7")
+  second.click("Stones")
+  second.click("Remove R7")
+  first.click("Save")
+  expect first.is_visible("R7 is no longer on the list.")
+  expect first.texts(css(".total"))[0] == "6 rough pieces, 42.60 ct"
+}
+
+test "saved text that can't be read is reported" {
+  tab = open_tab("/")
+  tab.store(:unsent, "parcels", "\{")
+  tab.reload()
+  expect tab.has_text(role(:alert), "couldn't be read")
+}
+
+test "random use never breaks the page" {
+  set_time_limit(120s)
+  open_tab("/").run_random_steps(120)
+}
+
+test "every step fits a phone" {
+  tab = open_tab("/")
+  tab.resize(360, 740)
+  for step in ["Stones", "Pairing", "Yields"] {
+    tab.click(step)
+    expect not tab.overflows_horizontally(css("html"))
+  }
+}

@@ -1,0 +1,80 @@
+// The saved parcels, and which of them this tab has open.
+import page
+import storage
+import extra/undo
+import ./rules/parcel { Parcel }
+import ./rules/shelf { Folder, example_folder, first_shelf }
+
+// Undo is for the open parcel, and is forgotten when another tab saves, so it can't erase that
+// work.
+var history = undo.History<Parcel>.new(max_steps: 100)
+
+live slot =
+  storage.slot("parcels", first_shelf(), area: :unsent, on.outside_change: @history.clear())
+
+live open_id = storage.slot("open-parcel", "", area: :session)
+
+pub live folders = @slot.value.folders
+pub live current = @folders.first_where(it => it.id == @open_id.value) else @folders.last()
+pub live is_unreadable = @slot.is_unreadable
+pub live can_undo = @history.can_undo()
+pub live can_redo = @history.can_redo()
+
+// A new tab starts on the newest parcel, and then stays there even if another tab adds one.
+task stay_on_parcel {
+  if @current is some(folder) { @open_id.set(folder.id) }
+}
+
+pub fn open(id: Str) {
+  if @current?.id != id { @history.clear() }
+  @open_id.set(id)
+}
+
+pub fn add(name: Str, parcel: Parcel) { shelve(Folder { id: page.uuid(), name, parcel }) }
+
+pub fn add_example() { shelve(example_folder(page.uuid())) }
+
+fn shelve(folder: Folder) {
+  @slot.change(shelf => shelf.folders.push(folder))
+  @history.clear()
+  @open_id.set(folder.id)
+}
+
+pub fn rename(id: Str, name: Str) {
+  @slot.change(shelf => if edit shelf.find(id) is some(folder) { folder.name = name })
+}
+
+pub fn discard(id: Str) {
+  @slot.change(shelf => shelf.folders.retain(folder => folder.id != id))
+  @history.clear()
+}
+
+// Every change to the open parcel comes through here, as one step for Undo. It's made to the newest
+// saved parcel, and one that fails leaves nothing half done.
+pub fn change<E>(make_change: pure fn(edit Parcel) fails E) fails E {
+  id = copy (@current?.id else return)
+  before = @slot.change(shelf => {
+    edit folder = shelf.find(id) else return none
+    var next = copy folder.parcel
+    make_change(edit next)
+    if next == folder.parcel { none } else { some(replace(edit folder.parcel, next)) }
+  })
+
+  if before is some(parcel) { @history.record(parcel) }
+}
+
+pub fn undo_step() {
+  var folder = copy (@current else return)
+  if @history.undo(edit folder.parcel) { restore(folder) }
+}
+
+pub fn redo_step() {
+  var folder = copy (@current else return)
+  if @history.redo(edit folder.parcel) { restore(folder) }
+}
+
+fn restore(folder: Folder) {
+  @slot.change(shelf => if edit shelf.find(folder.id) is some(saved) {
+    saved.parcel = folder.parcel
+  })
+}
