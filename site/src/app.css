@@ -7,7 +7,8 @@
 
 .example { display: flex; flex-wrap: wrap; align-items: center; justify-content: space-between; gap: 0.5rem 1rem; margin-bottom: 0.4rem; padding: 0.5rem 0.5rem 0.5rem 1rem; border-radius: 0.8rem; background: light-dark(#efe6cd, #2b2a24); }
 .example p { margin: 0; }
-footer { padding: 0 1rem 2rem; text-align: center; font-size: 0.9em; color: var(--muted-foreground); }
+footer { display: flex; flex-wrap: wrap; align-items: center; justify-content: space-between; gap: 0.5rem 1rem; max-width: 76rem; margin-inline: auto; padding: 0 1rem 2rem; }
+footer p { margin: 0; color: var(--muted-foreground); }
 
 @media print {
   .example, footer { display: none; }

@@ -3,6 +3,7 @@ import widgets/toasts
 import ./drawing/gems { PolishedGem, RoughGem }
 import ./rules/stone { Stone }
 import ./store
+import ./views/parcel_files { ParcelFiles }
 import ./views/parcel_menu { NewParcelForm }
 import ./views/workbench { Workbench }
 
@@ -26,7 +27,10 @@ view Page() {
       <NoParcels on.start={@is_starting = true}/>
     }
   </main>
-  <footer>"Your parcels stay in this browser, and nothing is sent anywhere."</footer>
+  <footer>
+    <p>"Your parcels stay in this browser, and nothing is sent anywhere."</p>
+    <ParcelFiles/>
+  </footer>
   if @is_starting { <NewParcelForm on.close={@is_starting = false}/> }
   <dialog.ConfirmDialog/>
   <toasts.ToastList/>

@@ -1,0 +1,45 @@
+// A copy of a parcel in a file, to keep safe or to move to another device.
+import browser
+import icons { Icon }
+import json
+import uploads
+import widgets/toasts
+import ../rules/shelf { Folder }
+import ../store
+
+const max_file_bytes = 1_000_000
+
+pub view ParcelFiles() {
+  <div class="row">
+    if store.current is some(folder) {
+      <button
+        class="ghost"
+        on.click={Files.download(File([json.encode(folder)], "{folder.name}.json"))}
+      >
+        <Icon name={icons.download}/>"Save a copy"
+      </button>
+    }
+    <uploads.FileButton
+      class="ghost"
+      accept=".json,application/json"
+      multiple={false}
+      on.files={for file in value { open_copy(file) }}
+    >
+      <Icon name={icons.folder_open}/>"Open a copy"
+    </uploads.FileButton>
+  </div>
+}
+
+// The copy is added beside the other parcels, so opening an old one never overwrites newer work.
+action open_copy(file: File) {
+  queue if running
+
+  text = if Files.size(file) <= max_file_bytes { await Files.read_text(file) } else { none }
+  if text is some(saved) and json.try_decode<Folder>(saved) is some(folder) {
+    is_name_taken = store.folders.any(other => other.name == folder.name)
+    store.add(if is_name_taken { "{folder.name} (copy)" } else { folder.name }, folder.parcel)
+    toasts.show("Opened “{folder.name}”.", kind: :success)
+  } else {
+    toasts.show("That file isn't a parcel that this page can read.", kind: :error)
+  }
+}
