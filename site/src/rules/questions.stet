@@ -15,7 +15,8 @@ pub fn questions(parcel: Parcel, ranking: Ranking) -> List<Question> {
   if parcel.polished.is_empty() { return [] }
 
   about_stones = parcel.polished.keys().filter_map(number => about_stone(parcel, ranking, number))
-  (about_pieces(parcel, ranking) + about_stones).sorted_by(question => Int(question.topic))
+  all = about_pieces(parcel, ranking) + about_stones + about_crowd(ranking)
+  all.sorted_by(question => Int(question.topic))
 }
 
 fn about_pieces(parcel: Parcel, ranking: Ranking) -> List<Question> {
@@ -63,13 +64,23 @@ fn about_stone(parcel: Parcel, ranking: Ranking, number: Int) -> Question? {
     return Question { topic: :new_color, fact: "{piece_name(parcel, piece)} came back as {name}." }
   }
 
-  match ranking.findings[number].verdict {
+  finding = ranking.findings[number]
+  if not finding.is_weighed_fully { return none }
+  match finding.verdict {
     :likely(_) => none
     :unexplained => Question { topic: :no_origin, fact: "I can't find the rough piece for {name}." }
     :uncertain(origins) => {
       Question { topic: :which_piece, fact: "{name} could be from {origins_text(origins)}." }
     }
   }
+}
+
+// Stones that weren't weighed together have no dependable short list, so none is put to the cutter.
+fn about_crowd(ranking: Ranking) -> List<Question> {
+  crowd = ranking.findings.keys().filter(number => not ranking.findings[number].is_weighed_fully)
+  if crowd.is_empty() { return [] }
+  names = listed(crowd.sorted().map(polished_tag), "and")
+  [Question { topic: :crowded, fact: "I haven't yet placed {names}." }]
 }
 
 pub fn origins_text(origins: [Int?]) -> Text {

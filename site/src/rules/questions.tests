@@ -56,6 +56,11 @@ test "a sawn piece counts once in the totals, and an unpaired one isn't part of 
     == Totals { out: 1700, back: 370, paired_out: 1000, paired_back: 330, paired_count: 2 }
 }
 
+test "a crowd of look-alikes gets one question, and no piece is called missing" {
+  parcel = parcel_of(List.filled(20, gem(500)) + [gem(5000)], List.filled(20, gem(200)))
+  expect asked(parcel).map(it => it.0) == [Topic.maybe_unmatched, :crowded]
+}
+
 type Few = List<Stone> where it.size <= 5
 
 test "no parcel gets an accusing question" (rough: Few, polished: Few) {

@@ -6,6 +6,7 @@ pub table Topic   | heading: Str            | ask: Str {
   maybe_unmatched | "Not yet accounted for" | "Is anything still being worked on, or set aside?"
   no_origin       | "No origin found"       | "Do you remember which piece it was cut from, in case my list has a mistake?"
   which_piece     | "More than one answer"  | "Do you remember which piece it was cut from?"
+  crowded         | "Many stones alike"     | "Do you remember which pieces any of them were cut from?"
   low_yield       | "Smaller than usual"    | "Cracks, inclusions or cutting for the best color often cost this much. What did you find inside it?"
   high_yield      | "Larger than usual"     | "That would be a very good result. Could we check that I have the right pair?"
   new_color       | "A change of color"     | "Cutting can bring out a different color, and so can heat. Do you know which it was?"

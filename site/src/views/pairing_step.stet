@@ -21,6 +21,12 @@ pub view PairingStep() {
     first_pick(@waiting)
   }
 
+  task start_panel_at_top {
+    restart on @picked
+
+    Window.scroll("details", 0, 0)
+  }
+
   fn pick(it: Pick) {
     @chosen = it
     @is_sheet_open = Window.matches_media(narrow)
@@ -46,7 +52,7 @@ pub view PairingStep() {
           <button class="back" on.click={@is_sheet_open = false}>"Back to the tray"</button>
         </dialog.Sheet>
       } else {
-        <aside aria-label="Details">
+        <aside id="details" aria-label="Details">
           <Panel picked={it} waiting={@waiting} on.pick={@chosen = value}/>
         </aside>
       }

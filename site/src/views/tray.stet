@@ -2,11 +2,14 @@
 import ../desk
 import ../drawing/gems { PolishedGem, RoughGem }
 import ../rules/account { fate }
-import ../rules/links { Link, links }
+import ../rules/links { links }
 import ../rules/measures { carats }
 import ../rules/parcel { polished_tag, rough_tag }
 import ../rules/stone { Stone }
 import ./labels { Status, StatusBadge, piece_status, stone_status }
+
+// Beyond this many lines the tray is a tangle, so uncertain ones are drawn only for what's picked.
+const max_threads = 30
 
 pub type Pick = rough(Int) | polished(Int)
 
@@ -72,17 +75,20 @@ view Tile(tag: Str, stone: Stone, status: Status, is_picked: Bool, on.pick, chil
 view Threads(picked: Pick?) {
   live pieces = desk.parcel.rough.keys()
   live stones = desk.parcel.polished.keys()
+  live threads = links(desk.parcel, desk.ranking)
   live rows = max(1, max(@pieces.size, @stones.size))
 
   <svg class="threads" viewBox="0 0 1 {@rows}" preserveAspectRatio="none" aria-hidden="true">
-    for link in links(desk.parcel, desk.ranking) key (link.piece, link.stone) {
+    for link in @threads key (link.piece, link.stone) {
+      is_lit = picked == :rough(link.piece) or picked == :polished(link.stone)
+      if link.strength == :uncertain and not is_lit and @threads.size > max_threads { continue }
       from = F64(@pieces.find(link.piece) else continue) + 0.5
       to = F64(@stones.find(link.stone) else continue) + 0.5
       <path
         d="M0 {from} C0.5 {from} 0.5 {to} 1 {to}"
         data-link="{rough_tag(link.piece)}-{polished_tag(link.stone)}"
         data-tone={link.strength.name}
-        class.lit={picked == :rough(link.piece) or picked == :polished(link.stone)}
+        class.lit={is_lit}
       />
     }
   </svg>
