@@ -13,6 +13,7 @@ test "a sawn piece is confirmed a half at a time, and its yield follows" {
   expect tab.attribute(css(".mark"), "style")?.contains("37.1%") == true
   tab.click("Confirm P1 is from R4")
   expect tab.texts(css(".figure")) == ["19.9% yield from P1"]
+  expect tab.has_text(css(".note"), "its yield could rise")
   expect status(tab, "R4") == "19.9% so far"
 
   tab.click(css("[data-tag=R4]"))

@@ -6,7 +6,7 @@ import ../rules/measures { carats }
 import ../rules/parcel { polished_tag, rough_tag }
 import ./labels { StatusBadge, stone_status }
 import ./stone_panel { PanelHeading }
-import ./yield_bar { LowYieldNote, YieldGauge }
+import ./yield_bar { YieldGauge, YieldNote }
 
 pub view PiecePanel(piece: Int, on.pick_stone: Int) {
   live suitors = desk.ranking.findings.keys().sorted().filter(number => {
@@ -22,9 +22,9 @@ pub view PiecePanel(piece: Int, on.pick_stone: Int) {
   if its_fate.outcome() is some(outcome) {
     back = desk.parcel.weight_back(piece)
     <YieldGauge outcome={outcome} caption="yield, {carats(back)} of {carats(rough.weight)}"/>
-    <LowYieldNote outcome={outcome}/>
+    <YieldNote fate={its_fate}/>
   }
-  <p>{advice(its_fate)}</p>
+  if advice(its_fate) is some(text) { <p>{text}</p> }
   <Stones
     title="Confirmed"
     numbers={desk.parcel.stones_from(piece)}
@@ -33,10 +33,9 @@ pub view PiecePanel(piece: Int, on.pick_stone: Int) {
   <Stones title="Could have given" numbers={@suitors} on.pick={on.pick_stone(value)}/>
 }
 
-fn advice(its_fate: Fate) -> Str {
+fn advice(its_fate: Fate) -> Str? {
   match its_fate {
-    :cut(_) => "No other stone looks likely to be from this piece."
-    :cut_so_far(_) => "Another stone may be from this piece too, so its yield could rise."
+    :cut(_) | :cut_so_far(_) => none
     :awaiting(_) => "A stone seems to have come back from this piece. Open one to confirm it."
     :maybe_unmatched => "The numbers can't tell whether a stone came back from this piece."
     :unmatched =>

@@ -11,7 +11,7 @@ import ../rules/standing { standing }
 import ../rules/stone { Stone }
 import ../rules/wording { listed }
 import ./labels { Status, StatusBadge }
-import ./yield_bar { LowYieldNote, YieldGauge }
+import ./yield_bar { YieldGauge, YieldNote }
 
 // `on.decide` comes just before a change, which may take this stone off the list of those waiting.
 pub view StonePanel(number: Int, on.decide) {
@@ -107,9 +107,10 @@ view Confirmed(number: Int, piece: Int) {
   stones = desk.parcel.stones_from(piece)
 
   <Pairing number={number} piece={piece} status={Status { tone: :confirmed, text: "Confirmed" }}>
-    if fate(desk.parcel, desk.ranking, piece).outcome() is some(outcome) {
+    its_fate = fate(desk.parcel, desk.ranking, piece)
+    if its_fate.outcome() is some(outcome) {
       <YieldGauge outcome={outcome} caption="yield from {listed(stones.map(polished_tag), "and")}"/>
-      <LowYieldNote outcome={outcome}/>
+      <YieldNote fate={its_fate}/>
     }
     <div class="row">
       <button class="small" on.click={desk.unpair(number)}>

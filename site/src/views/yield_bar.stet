@@ -1,4 +1,5 @@
 // A yield as a figure, and as a mark on a bar that shows the usual range.
+import ../rules/account { Fate }
 import ../rules/doubt { Outcome }
 import ../rules/wording { about_yields }
 import ../rules/yields { percent_text }
@@ -22,6 +23,13 @@ pub view YieldGauge(outcome: Outcome, caption: Str) {
   </div>
 }
 
-pub view LowYieldNote(outcome: Outcome) {
-  if outcome.band.level(outcome.tenths) == :low { <p class="note">{about_yields}</p> }
+// Says what a confirmed yield doesn't: that it may not be final, or that a low one proves nothing.
+pub view YieldNote(fate: Fate) {
+  match fate {
+    :cut_so_far(_) => <p class="note">
+      "Another stone may be from this piece too, so its yield could rise."
+    </p>
+    :cut(it) if it.band.level(it.tenths) == :low => <p class="note">{about_yields}</p>
+    else => {}
+  }
 }
