@@ -1,9 +1,35 @@
 .progress { min-height: 2.5rem; margin-bottom: 0.6rem; }
 .progress p { margin: 0; }
-.bench { display: grid; grid-template-columns: minmax(0, 1fr) min(26rem, 40%); align-items: start; gap: 1.25rem; }
-aside { position: sticky; top: 1rem; max-height: calc(100dvh - 2rem); overflow: auto; padding: 1.1rem; border: 1px solid var(--border); border-radius: 1.1rem; background: var(--card); }
+
+.bench {
+  display: grid;
+  grid-template-columns: minmax(0, 1fr) min(26rem, 40%);
+  align-items: start;
+  gap: 1.25rem;
+}
+
+aside {
+  position: sticky;
+  top: 1rem;
+  max-height: calc(100dvh - 2rem);
+  overflow: auto;
+  padding: 1.1rem;
+  border: 1px solid var(--border);
+  border-radius: 1.1rem;
+  background: var(--card);
+}
+
 .panel { display: grid; gap: 0.8rem; outline: none; }
-.back { width: 100%; margin-top: 0.6rem; }
+
+.back {
+  position: sticky;
+  top: 0;
+  z-index: 1;
+  width: 100%;
+  margin-bottom: 0.6rem;
+  background: var(--well);
+  box-shadow: 0 2px 8px rgb(0 0 0 / 15%);
+}
 
 @media (max-width: 56rem) {
   .bench { grid-template-columns: minmax(0, 1fr); }

@@ -47,9 +47,16 @@ pub view PairingStep() {
     <Tray picked={@picked} on.pick={pick(value)}/>
     if @picked is some(it) {
       if @is_sheet_open {
-        <dialog.Sheet side={:bottom} aria-label="Details" on.close={@is_sheet_open = false}>
+        <dialog.Sheet
+          id="details"
+          side={:bottom}
+          aria-label="Details"
+          on.close={@is_sheet_open = false}
+        >
+          <button class="back" on.click={@is_sheet_open = false}>
+            <Icon name={icons.arrow_left}/>"Back to the tray"
+          </button>
           <Panel picked={it} waiting={@waiting} on.pick={@chosen = value}/>
-          <button class="back" on.click={@is_sheet_open = false}>"Back to the tray"</button>
         </dialog.Sheet>
       } else {
         <aside id="details" aria-label="Details">

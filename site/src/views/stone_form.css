@@ -1,6 +1,14 @@
 header { display: flex; align-items: center; justify-content: space-between; gap: 1rem; }
 h2 { margin: 0; font-size: 1.35rem; }
-.preview { display: flex; padding: 0.25rem; border-radius: 0.7rem; background: #172138; --gem-size: 3.75rem; }
+
+.preview {
+  display: flex;
+  padding: 0.25rem;
+  border-radius: 0.7rem;
+  background: var(--velvet);
+  --gem-size: 3.75rem;
+}
+
 .fields { display: grid; grid-template-columns: repeat(2, minmax(0, 1fr)); gap: 0.75rem; }
 .fields.three { grid-template-columns: repeat(3, minmax(0, 1fr)); }
 .fields :is(input, select) { width: 100%; min-width: 0; }

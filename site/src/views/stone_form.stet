@@ -8,11 +8,12 @@ import ../rules/stone { Color, Cut, Kind, Stone }
 // With no number, it adds stones one after another until it's closed.
 pub view StoneForm(side: Side, number: Int?, start: Draft, on.close) {
   var draft = copy start
-  var mistake: Mistake? = none
+  var was_refused = false
   var clashing: Draft? = none
   var notice = ""
 
   live stone = try_stone(@draft)
+  live mistake = if @was_refused { mistake_in(@draft) } else { none }
   live shown_number = number else desk.next_number(side)
   live tag = side.tag(@shown_number)
 
@@ -20,9 +21,9 @@ pub view StoneForm(side: Side, number: Int?, start: Draft, on.close) {
   live is_clashing = @clashing == @draft
 
   fn save(unpairs: Bool) {
-    (@mistake, @notice) = (none, "")
+    (@was_refused, @notice) = (false, "")
     entered = @draft.stone() catch found {
-      @mistake = found
+      @was_refused = true
       Window.focus(if found == :weight { "weight" } else { "length" })
       return
     }
@@ -60,7 +61,7 @@ pub view StoneForm(side: Side, number: Int?, start: Draft, on.close) {
         <Preview side={side} number={@shown_number} draft={@draft} stone={@stone}/>
       </header>
       <Fields side={side} draft={edit @draft} mistake={@mistake}/>
-      if @mistake is some(it) and @stone is none {
+      if @mistake is some(it) {
         <p class="alert danger" role="alert">{it.message}</p>
       }
       if @stone is some(it) and weight_hint(it) is some(hint) {
@@ -69,7 +70,9 @@ pub view StoneForm(side: Side, number: Int?, start: Draft, on.close) {
       if @is_clashing {
         <div class="alert warning clash" role="alert">
           <p>"With these figures, a pair that you confirmed for {@tag} would be impossible."</p>
-          <button type="button" class="small" on.click={save(true)}>"Unpair it and save"</button>
+          <button type="button" class="small" on.click={save(true)}>
+            "Unpair {@tag} and save"
+          </button>
         </div>
       }
       <p class="notice" role="status">{@notice}</p>
@@ -91,6 +94,11 @@ pub view StoneForm(side: Side, number: Int?, start: Draft, on.close) {
 
 fn try_stone(draft: Draft) -> Stone? {
   some(draft.stone()) catch _ { none }
+}
+
+fn mistake_in(draft: Draft) -> Mistake? {
+  _ = draft.stone() catch found { return found }
+  none
 }
 
 view Preview(side: Side, number: Int, draft: Draft, stone: Stone?) {

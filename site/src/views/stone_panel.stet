@@ -50,7 +50,7 @@ pub view PanelHeading(tag: Str, stone: Stone, children: view()) {
 fn advice(finding: Finding) -> Text {
   match finding.verdict {
     _ if not finding.is_weighed_fully => "Too many similar stones are waiting for the page to weigh them all together, so these are ranked by this stone's own fit, and a sawn pair may be missed. Confirm the ones you know, and the rest will be compared as a whole."
-    :likely(piece) => "Looking at the whole parcel, {rough_tag(piece)} fits best. Check it by eye before you confirm."
+    :likely(piece) => "Looking at the whole parcel, {rough_tag(piece)} fits best. Confirm it if that agrees with what you remember."
     :uncertain(origins) => "It could equally be from {origins_text(origins)}. The numbers can't decide, so go by what you remember, or ask the cutter."
     :unexplained if finding.leads.is_empty() => "No rough piece on your list looks like its origin. Check both lists for a slip, or ask the cutter."
     :unexplained => "It could be from a piece below, but the parcel makes more sense if it isn't. Check both lists for a slip, or ask the cutter."

@@ -37,6 +37,7 @@ test "a mistake is explained, and nothing is added until it's mended" {
   tab.click("Add P9")
   expect tab.has_text(role(:alert), "at most two decimal places")
   tab.type("Weight in carats", "12.5")
+  expect tab.count(role(:alert)) == 0
   tab.type("Length", "7")
   tab.click("Done")
   expect tab.has_text(role(:alert), "all three measurements")
@@ -55,7 +56,7 @@ test "a correction that contradicts a confirmed pair needs the pair undone" {
   tab.click("Save")
   expect tab.has_text(role(:alert), "would be impossible")
   expect tab.texts(css("[data-side=rough] .weight"))[5] == "4.20 ct"
-  tab.click("Unpair it and save")
+  tab.click("Unpair R6 and save")
   expect tab.texts(css("[data-side=rough] .weight"))[5] == "0.57 ct"
   tab.click("Pairing")
   expect tab.is_visible("0 of 8 polished stones confirmed")

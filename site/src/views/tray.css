@@ -31,7 +31,11 @@ li { height: var(--row); margin: 0; padding-block: 0.15rem; }
   --gem-size: 4rem;
 }
 .tile:hover { background: rgb(255 255 255 / 9%); }
-.tile[aria-pressed="true"] { background: rgb(255 255 255 / 13%); box-shadow: inset 0 0 0 1.5px #e9d9ae; }
+
+.tile[aria-pressed="true"] {
+  background: rgb(255 255 255 / 13%);
+  box-shadow: inset 0 0 0 1.5px #e9d9ae;
+}
 
 .words { display: grid; min-width: 0; line-height: 1.25; font-variant-numeric: tabular-nums; }
 .words > * { overflow: hidden; text-overflow: ellipsis; white-space: nowrap; }
@@ -39,17 +43,50 @@ li { height: var(--row); margin: 0; padding-block: 0.15rem; }
 
 /* The picture takes its height from the longer list, and adds none of its own. */
 .threads { grid-area: 2 / 2; width: 100%; height: 0; min-height: 100%; overflow: visible; }
-path { fill: none; stroke: var(--tone); stroke-width: 2; stroke-linecap: round; opacity: 0.6; vector-effect: non-scaling-stroke; }
+
+path {
+  fill: none;
+  stroke: var(--tone);
+  stroke-width: 2;
+  stroke-linecap: round;
+  opacity: 0.6;
+  vector-effect: non-scaling-stroke;
+}
+
 path[data-tone="likely"] { stroke-dasharray: 9 6; }
 path[data-tone="uncertain"] { stroke-dasharray: 1 6; stroke-width: 2.5; }
 path.lit { stroke-width: 3.5; opacity: 1; }
 
-.legend { grid-area: 3 / 1 / auto / -1; display: flex; flex-wrap: wrap; justify-content: center; gap: 0.25rem 1.25rem; margin: 0.9rem 0 0; font-size: 0.82rem; color: #b4bdd0; }
-.legend span::before { content: ""; display: inline-block; width: 1.6rem; margin-inline-end: 0.4rem; vertical-align: middle; border-top: 2.5px solid var(--tone); }
+.legend {
+  grid-area: 3 / 1 / auto / -1;
+  display: flex;
+  flex-wrap: wrap;
+  justify-content: center;
+  gap: 0.25rem 1.25rem;
+  margin: 0.9rem 0 0;
+  font-size: 0.82rem;
+  color: #b4bdd0;
+}
+
+.legend span::before {
+  content: "";
+  display: inline-block;
+  width: 1.6rem;
+  margin-inline-end: 0.4rem;
+  vertical-align: middle;
+  border-top: 2.5px solid var(--tone);
+}
+
 .legend [data-tone="likely"]::before { border-top-style: dashed; }
 .legend [data-tone="uncertain"]::before { border-top-style: dotted; }
 
 @media (max-width: 36rem) {
-  .tray { margin-inline: -0.5rem; padding: 0.75rem 0.4rem; font-size: 0.85rem; grid-template-columns: minmax(0, 1fr) 2.25rem minmax(0, 1fr); }
+  .tray {
+    margin-inline: -0.5rem;
+    padding: 0.75rem 0.4rem;
+    font-size: 0.85rem;
+    grid-template-columns: minmax(0, 1fr) 2.25rem minmax(0, 1fr);
+  }
+
   .tile { --gem-size: 2.5rem; gap: 0.2rem; padding: 0 0.2rem; }
 }
