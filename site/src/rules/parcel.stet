@@ -102,7 +102,9 @@ pub fn Parcel.unpair(edit self, number: Int) {
 pub fn Parcel.unpair_piece(edit self, piece: Int) {
   claim every _, gem in @polished { gem.origin != piece }
 
-  for number in @polished.keys() {
+  numbers = @polished.keys()
+  for at, number in numbers {
+    invariant every other, gem in @polished { gem.origin != piece or numbers[at..].has(other) }
     if @polished.get(number)?.origin == piece { @unpair(number) }
   }
 }

@@ -28,6 +28,15 @@ pub fn verdict_of(choices: [Choice], is_weighed_fully: Bool) -> Verdict {
     }
   }
 
+  // A piece that's clearly ahead isn't hidden among the uncertain ones.
+  claim every winner in choices {
+    is_clear = every other in choices {
+      other.origin == winner.origin or other.doubt > winner.doubt + tie_margin
+    }
+
+    if is_weighed_fully and is_clear and winner.origin is some(piece) { result == :likely(piece) }
+  }
+
   best = choices.min_by(choice => choice.doubt) else return :unexplained
   close = choices.filter(choice => choice.doubt <= best.doubt + tie_margin)
   if is_weighed_fully and close.all(choice => choice.origin == best.origin) {
