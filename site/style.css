@@ -11,7 +11,7 @@
 }
 
 h2 { font-family: var(--font-heading); }
-body { background: var(--paper); }
+html, body { background: var(--paper); }
 main { max-width: 76rem; margin-inline: auto; padding: 0.9rem 1rem 2rem; }
 
 /* No tone is red, since nothing that the page finds is an alarm. */

@@ -26,9 +26,7 @@ pub fn fate(parcel: Parcel, ranking: Ranking, piece: Int) -> Fate {
     return if is_in_running { :cut_so_far(so_far) } else { :cut(so_far) }
   }
 
-  if ranking.spoken_for.has(piece) {
-    return :awaiting(ranking.likely_pairs().filter(pair => pair.1 == piece).map(pair => pair.0))
-  }
+  if ranking.spoken_for.has(piece) { return :awaiting(ranking.likely_stones(piece)) }
 
   if is_in_running { :maybe_unmatched } else { :unmatched }
 }

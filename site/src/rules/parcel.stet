@@ -105,6 +105,7 @@ pub fn Parcel.unpair_piece(edit self, piece: Int) {
   numbers = @polished.keys()
   for at, number in numbers {
     invariant every other, gem in @polished { gem.origin != piece or numbers[at..].has(other) }
+
     if @polished.get(number)?.origin == piece { @unpair(number) }
   }
 }

@@ -93,3 +93,7 @@ pub fn Ranking.likely_pairs(self) -> List<(Int, Int)> {
 
   pairs.sorted()
 }
+
+pub fn Ranking.likely_stones(self, piece: Int) -> List<Int> {
+  @likely_pairs().filter(pair => pair.1 == piece).map(pair => pair.0)
+}

@@ -2,7 +2,7 @@
 import ./doubt { color_match, is_cramped, is_snug }
 import ./measures { carats }
 import ./parcel { Parcel, polished_tag }
-import ./ranking { Lead }
+import ./ranking { Lead, Ranking }
 import ./standing { Standing }
 import ./stone { Stone }
 import ./wording { listed }
@@ -40,6 +40,14 @@ fn sawing_reasons(parcel: Parcel, stone: Stone, lead: Lead) -> List<Text> {
   }
 
   reasons
+}
+
+// A piece can suit a stone well and still rank low, because another stone needs it.
+pub fn rival_reason(ranking: Ranking, number: Int, piece: Int) -> Text? {
+  if ranking.findings[number].front_runners().has(piece) { return none }
+  rivals = ranking.likely_stones(piece)
+  if rivals.is_empty() { return none }
+  "It more likely gave {listed(rivals.map(polished_tag), "and")}, without this stone"
 }
 
 // The other stones that a lead's yield includes.

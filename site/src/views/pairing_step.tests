@@ -31,6 +31,7 @@ test "tied pieces are both uncertain, and settling one stone settles its twin" {
   expect tab.texts(css(".pairing h3"))
     == ["R2 · 5.10 ct blue sapphire", "R3 · 4.85 ct blue sapphire", "R1 · 12.40 ct geuda"]
   expect tab.texts(css(".pairing .verdict")) == ["Uncertain", "Uncertain", "Less likely"]
+  expect tab.texts(css(".reasons li")).last() == "It more likely gave P3, without this stone"
   expect tab.count(css(".pairing .primary")) == 0
   tab.click("Confirm P2 is from R3")
   expect status(tab, "P5") == "Likely R2"

@@ -6,7 +6,7 @@ import ../rules/account { fate }
 import ../rules/parcel { polished_tag, rough_tag }
 import ../rules/questions { origins_text }
 import ../rules/ranking { Finding, Lead }
-import ../rules/reasons { counted_with, reason_against, reasons_for }
+import ../rules/reasons { counted_with, reason_against, reasons_for, rival_reason }
 import ../rules/standing { standing }
 import ../rules/stone { Stone }
 import ../rules/wording { listed }
@@ -87,6 +87,7 @@ view LeadCard(number: Int, lead: Lead, status: Status, on.decide) {
     />
     <ul class="reasons">
       for reason in reasons_for(desk.parcel, number, lead) { <li>{reason}</li> }
+      if rival_reason(desk.ranking, number, lead.piece) is some(reason) { <li>{reason}</li> }
     </ul>
     <div class="row">
       <button
