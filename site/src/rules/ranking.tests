@@ -38,6 +38,25 @@ test "two stones that can't both be from the only piece are both uncertain" {
   expect verdicts(parcel) == [:uncertain([1, none]), :uncertain([1, none])]
 }
 
+test "two halves that outweigh a piece by a hundredth aren't offered together" {
+  parcel = parcel_of([gem(300)], [gem(151), gem(150)])
+  stories = weigh(parcel, clusters(parcel)[0]).stories
+  expect stories.all(story => story.stones.size < 2)
+}
+
+test "other halves that are about as good as each other are all named" {
+  parcel = parcel_of([gem(1000)], [gem(200), gem(180), gem(40)])
+  expect rank(parcel).findings[1].leads[0].partners == [some(2), some(3)]
+}
+
+test "a third stone from one piece is left for the digger to confirm" {
+  var parcel = parcel_of([gem(1000)], List.filled(3, gem(130)))
+  parcel.confirm(1, 1)
+  parcel.confirm(2, 1)
+  expect verdicts(parcel) == [:unexplained]
+  parcel.confirm(3, 1)
+}
+
 test "a very low yield is still a pairing, but a stone with no possible piece is unexplained" {
   parcel = parcel_of([gem(1000)], [gem(40), gem(100, kind: :topaz)])
   expect verdicts(parcel) == [:likely(1), :unexplained]

@@ -11,6 +11,7 @@ test "a sawn piece is confirmed a half at a time, and its yield follows" {
   expect tab.texts(css(".figure")) == ["37.1% yield with P7"]
   expect tab.texts(css(".reasons li")) == ["Same color", "Fits inside", "Sawn in two, with P7"]
   expect tab.attribute(css(".mark"), "style")?.contains("37.1%") == true
+  expect tab.attribute(css(".usual"), "style") == "left: 25%; width: 25%;"
   tab.click("Confirm P1 is from R4")
   expect tab.texts(css(".figure")) == ["19.9% yield from P1"]
   expect tab.has_text(css(".note"), "its yield could rise")
