@@ -32,7 +32,7 @@ It's written in Stet, whose pages are experimental. It has only been tried in Ch
   has it.
 - **Usual yields** start at 25–50% for faceted stones and 35–65% for cabochons, and can be changed for
   each parcel. They and the points are rules of thumb, which no cutter has checked.
-- **There's a limit.** Up to 14 to 16 unpaired stones that compete for the same pieces are weighed
+- **There's a limit.** About 15 unpaired stones that compete for the same pieces are weighed
   together, or fewer if there are very many pieces. Beyond that, each is ranked by its own fit, all
   are shown as uncertain, and a sawn pair may be missed until one half is confirmed. The page says so.
 
@@ -56,6 +56,6 @@ only tested.
 - `site/src/store.stet` saves the parcels, and `desk.stet` works on the open one.
 - `site/src/views` has the screens, and `site/src/drawing` draws the gems.
 
-The page uses Stet's look, data tables, dialogs, tabs, menus, toasts, icons, file button and undo.
-It leaves out the combobox, since the lists of kinds and colors are short enough for a phone's own
-picker, and the tooltips and shortcuts, since it's meant to work by touch.
+The page uses Stet's look, data tables, dialogs, tabs, menus, toasts, tooltips, icons, file button
+and undo. It leaves out the combobox, since the lists of kinds and colors are short enough for a
+phone's own picker, and the shortcuts, since every command is a button that's in sight.

@@ -1,5 +1,6 @@
 import widgets/dialog
 import widgets/toasts
+import widgets/tooltips
 import ./drawing/gems { PolishedGem, RoughGem }
 import ./rules/stone { Stone }
 import ./store
@@ -34,6 +35,7 @@ view Page() {
   if @is_starting { <NewParcelForm on.close={@is_starting = false}/> }
   <dialog.ConfirmDialog/>
   <toasts.ToastList/>
+  <tooltips.Tooltips/>
 }
 
 view Masthead() {

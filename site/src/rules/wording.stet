@@ -1,5 +1,5 @@
-// Everything that the page says about why something may be missing or small. It's all here, in
-// fixed sentences, so that the claims below can hold it to being neutral.
+// What the cutter is asked about something that's missing or small. The sentences are fixed, so
+// that the claims below can hold them to being neutral.
 
 pub table Topic   | heading: Str            | ask: Str {
   unmatched       | "No stone matched"      | "Is it still being worked on, was it set aside, or did it break up in cutting?"

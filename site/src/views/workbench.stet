@@ -36,7 +36,7 @@ pub view Workbench(folder: Folder, on.start) {
       <button
         class="ghost icon"
         aria-label="Undo"
-        title="Undo"
+        data-tip="Undo"
         disabled={not store.can_undo}
         on.click={store.undo_step()}
       >
@@ -45,7 +45,7 @@ pub view Workbench(folder: Folder, on.start) {
       <button
         class="ghost icon"
         aria-label="Redo"
-        title="Redo"
+        data-tip="Redo"
         disabled={not store.can_redo}
         on.click={store.redo_step()}
       >
