@@ -48,3 +48,24 @@ test "a saved parcel that breaks a rule isn't read" {
   expect json.try_decode<Parcel>(saved.replace("300", "249")) is none
   expect json.try_decode<Parcel>(saved.replace(`"origin":1`, `"origin":7`)) is none
 }
+
+test "correcting a stone keeps its origin, and the pieces that were turned down for it" {
+  var parcel = parcel_of([gem(300), gem(400), gem(500)], [gem(100)])
+  parcel.set_aside(1, 1)
+  parcel.set_aside(1, 3)
+  parcel.confirm(1, 2)
+  parcel.correct_polished(1, gem(110), :pear)
+  expect parcel.polished[1] == Polished { stone: gem(110), cut: :pear, origin: 2, not_from: [1, 3] }
+  parcel.unpair(1)
+  parcel.reconsider(1, 1)
+  expect parcel.polished[1] == Polished { stone: gem(110), cut: :pear, not_from: [3] }
+}
+
+// The form tells these apart, and offers to unpair only when a pair is in the way.
+test "a stone that has been removed can't be corrected" {
+  var parcel = parcel_of([gem(300)], [gem(100)])
+  parcel.remove_rough(1)
+  parcel.remove_polished(1)
+  expect parcel.correct_rough(1, gem(300)) fails Refusal.no_such_stone
+  expect parcel.correct_polished(1, gem(100), :oval) fails Refusal.no_such_stone
+}
