@@ -1,6 +1,6 @@
 // Where one rough piece stands as the origin of one unpaired stone, before any ranking.
 import ./doubt { color_match }
-import ./origin { Obstacle, obstacle }
+import ./origin { Obstacle, could_give, obstacle }
 import ./parcel { Parcel }
 
 pub type Standing =
@@ -13,6 +13,21 @@ pub type Standing =
   | impossible(Obstacle)
 
 pub fn standing(parcel: Parcel, number: Int, piece: Int) -> Standing {
+  require parcel.polished.has(number) and parcel.rough.has(piece)
+  claim (result == :open) == is_suggestible(parcel, number, piece)
+
+  // Whatever isn't ruled out can be confirmed, so the page never offers a pair that's refused.
+  claim (result is :no_room(_) | :impossible(_)) == not has_room_for(parcel, number, piece)
+  claim if result is :no_room(left) {
+    left == parcel.rough[piece].weight - parcel.weight_back(piece)
+      and left < parcel.polished[number].stone.weight
+  }
+
+  // A piece that was turned down can always be reconsidered, and nothing else is blamed on the
+  // digger.
+  claim (result == :set_aside)
+    == (has_room_for(parcel, number, piece) and parcel.polished[number].not_from.has(piece))
+
   (gem, rough) = (parcel.polished[number], parcel.rough[piece])
   if obstacle(rough, gem.stone) is some(reason) { return :impossible(reason) }
 
@@ -22,4 +37,31 @@ pub fn standing(parcel: Parcel, number: Int, piece: Int) -> Standing {
   if color_match(rough.color, gem.stone.color) == :far { return :far_color }
   if parcel.stones_from(piece).size >= 2 { return :third_stone }
   :open
+}
+
+// The piece could have given this stone as well as those that are confirmed from it.
+pub spec fn has_room_for(parcel: Parcel, number: Int, piece: Int) -> Bool {
+  parcel.polished.get(number) is some(gem)
+    and parcel.rough.get(piece) is some(rough)
+    and could_give(rough, gem.stone)
+    and parcel.weight_back(piece) + gem.stone.weight <= rough.weight
+}
+
+pub spec fn is_suggestible(parcel: Parcel, number: Int, piece: Int) -> Bool {
+  has_room_for(parcel, number, piece)
+    and not parcel.polished[number].not_from.has(piece)
+    and color_match(parcel.rough[piece].color, parcel.polished[number].stone.color) != :far
+    and parcel.stones_from(piece).size < 2
+}
+
+// An unpaired stone can be confirmed from exactly the pieces that aren't ruled out.
+pub fn agrees_with_confirming(parcel: Parcel, number: Int, piece: Int) -> Bool {
+  require parcel.polished.has(number) and parcel.rough.has(piece)
+  require parcel.polished[number].origin is none
+  claim result
+
+  is_ruled_out = standing(parcel, number, piece) is :no_room(_) | :impossible(_)
+  var after = copy parcel
+  after.confirm(number, piece) catch _ { return is_ruled_out }
+  not is_ruled_out
 }
