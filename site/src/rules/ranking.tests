@@ -1,6 +1,8 @@
-import ./doubt { color_match, doubt_of }
-import ./samples { gem, parcel_of, sized }
-import ./stone { Stone }
+import ./model { Arrangement, PlainYield, arrangements, both_fit, plain_yield, plausible }
+import ./origin { overhang }
+import ./samples { drawn_parcel, gem, parcel_of, sized }
+import ./stone { Cut, Dimensions, Kind, Stone }
+import ./yields { Norms }
 
 fn verdicts(parcel: Parcel) -> List<Verdict> {
   findings = rank(parcel).findings
@@ -71,80 +73,129 @@ test "a cluster that's too large to search has no likely pairs, and spoils no ot
 
 // The rest compares the ranking with trying every origin for every stone.
 
+fn expect_same_as_model(take parcel: Parcel) {
+  all = arrangements(parcel)
+  close = plausible(all)
+  ranking = rank(parcel)
+  expect ranking.findings.size == parcel.polished.count((_, it) => it.origin is none)
+  for number, finding in ranking.findings {
+    origins = Set.of(close.map(it => it.origins[number]))
+    match finding.verdict {
+      :likely(piece) => expect origins == Set.of([some(piece)])
+      :unexplained => expect origins.size == 1 and origins.has(none)
+      :uncertain(tied) =>
+        expect origins == Set.of(tied) and tied.size == origins.size and tied.size > 1
+    }
+
+    expect_same_leads(parcel, number, finding.leads, all)
+  }
+
+  for piece, _ in parcel.rough {
+    if parcel.weight_back(piece) > 0 { continue }
+    expect ranking.spoken_for.has(piece) == close.all(it => not it.stones_from(piece).is_empty())
+  }
+
+  // This would fail if two likely pairs clashed.
+  for (number, piece) in ranking.likely_pairs() { parcel.confirm(number, piece) }
+}
+
+fn expect_same_leads(parcel: Parcel, number: Int, leads: [Lead], all: [Arrangement]) {
+  pieces = parcel.rough.keys().filter(piece => all.any(it => it.origins[number] == piece))
+  expect leads.map(it => it.piece).sorted() == pieces
+
+  var doubts = List<Int>()
+  for lead in leads {
+    close = plausible(all.filter(it => it.origins[number] == lead.piece))
+    doubts.push(close.map(it => it.doubt).min() else panic("a lead is in some arrangement"))
+    partners = close.map(it => it.stones_from(lead.piece)
+      .first_where(other => { other != number and parcel.polished[other].origin is none }))
+    expect Set.of(lead.partners) == Set.of(partners)
+
+    stones = parcel.stones_from(lead.piece) + [number] + lead.partners[..1].filter_map(it => it)
+    (tenths, band) = (lead.outcome.tenths, lead.outcome.band)
+    expect PlainYield { tenths, low: band.low * 10, high: band.high * 10 }
+      == plain_yield(parcel, lead.piece, stones)
+  }
+
+  // The model counts other clusters' doubts too, so only the gaps between leads are the same.
+  expect doubts == doubts.sorted()
+  expect leads.map(it => it.doubt - leads[0].doubt) == doubts.map(it => it - doubts[0])
+}
+
 type Tenths = Int where 1 <= it <= 12
-type Look = blue | purple | red | spinel
-type Few = List<(Tenths, Look)> where it.size <= 4
+type Look = blue | purple | red | spinel | not_sure
+data Drawn { tenths: Tenths, look: Look, size: (Tenths, Tenths, Tenths)?, cut: Cut }
+type Few = List<Drawn> where it.size <= 4
 type Place = Int where 1 <= it <= 4
 
-fn stone_for(weight: Int, look: Look) -> Stone {
-  match look {
+fn Drawn.stone(self, weight_step: Int, size_step: Int) -> Stone {
+  weight = @tenths * weight_step
+  stone = match @look {
     :blue => gem(weight)
     :purple => gem(weight, color: :purple)
     :red => gem(weight, color: :red)
     :spinel => gem(weight, kind: :spinel)
-  }
-}
-
-// Each arrangement is a copy of the parcel, with more pairs confirmed.
-fn arrangements(parcel: Parcel) -> List<Parcel> {
-  var all = [parcel].list()
-  for number, it in parcel.polished {
-    for before in copy all {
-      for piece, rough in parcel.rough {
-        if it.not_from.has(piece) or color_match(rough.color, it.stone.color) == :far { continue }
-        if before.stones_from(piece).size >= 2 { continue }
-        var after = copy before
-        after.confirm(number, piece) catch _ { continue }
-        all.push(after)
-      }
-    }
+    :not_sure => gem(weight, kind: :unknown)
   }
 
-  all
-}
-
-fn total_doubt(parcel: Parcel) -> Int {
-  gems = parcel.polished.values()
-  no_origin_doubt * gems.count(it => it.origin is none) + parcel.rough.keys().sum(piece => {
-    doubt_of(parcel.norms, parcel.rough[piece], gems.filter(it => it.origin == piece))
-  })
+  Stone {
+    ..stone,
+    size: @size.map(((a, b, c)) => Dimensions(a * size_step, b * size_step, c * size_step)),
+  }
 }
 
 test "verdicts agree with trying every arrangement" (
   rough: Few,
   polished: Few,
+  norms: Norms,
   confirmed: (Place, Place)?,
   set_aside: (Place, Place),
 ) {
-  var parcel = parcel_of(
-    rough.map(((weight, look)) => stone_for(weight * 25, look)),
-    polished.map(((weight, look)) => stone_for(weight * 10, look)),
-  )
+  var parcel = parcel_of(rough.map(it => it.stone(25, 100)), [])
+  for it in polished { parcel.add_polished(it.stone(10, 50), it.cut) }
+  parcel.norms = norms
   if confirmed is some((number, piece)) {
     _ = parcel.confirm(number, piece) catch _ {}
   }
 
   parcel.set_aside(set_aside.0, set_aside.1)
+  expect_same_as_model(parcel)
+}
 
-  all = arrangements(parcel)
-  best = all.map(total_doubt).min() else panic("leaving every stone unpaired is an arrangement")
-  plausible = all.filter(it => total_doubt(it) <= best + 5)
-  ranking = rank(parcel)
-  expect ranking.findings.size == parcel.polished.count((_, it) => it.origin is none)
-  for number, finding in ranking.findings {
-    origins = Set.of(plausible.map(it => it.polished[number].origin))
-    match finding.verdict {
-      :likely(piece) => expect origins == Set.of([some(piece)])
-      :unexplained => expect origins.size == 1 and origins.has(none)
-      :uncertain(tied) => expect origins == Set.of(tied) and tied.size > 1
-    }
+test "busy parcels agree with trying every arrangement too" (seed: Int) {
+  expect_same_as_model(drawn_parcel(seed))
+}
+
+// Generated parcels differ from run to run. These don't, and are known to have the hard cases.
+test "three thousand fixed parcels agree, among them each kind of hard case" {
+  set_time_limit(120s)
+  var seen = Map<Text, Int>()
+  for seed in 0..3000 {
+    parcel = drawn_parcel(seed)
+    expect_same_as_model(parcel)
+    for name in hard_cases(parcel) { seen.get_or_insert(name, 0) += 1 }
   }
 
-  for piece, _ in parcel.rough {
-    if parcel.weight_back(piece) > 0 { continue }
-    expect ranking.spoken_for.has(piece) == plausible.all(it => it.weight_back(piece) > 0)
+  expect seen.size == 9 and seen.all((_, count) => count >= 10)
+}
+
+fn hard_cases(parcel: Parcel) -> Set<Text> {
+  var found = Set<Text>()
+  for number, finding in rank(parcel).findings {
+    it = parcel.polished[number]
+    if finding.front_runners().size > 1 { found.add("tied pieces") }
+    lead = finding.leads.first() else continue
+    rough = parcel.rough[lead.piece]
+    if it.cut == :cabochon { found.add("a cabochon") }
+    if it.stone.kind == :unknown { found.add("a stone of no known kind") }
+    if rough.kind == :unknown { found.add("a piece of no known kind") }
+    if parcel.norms != Norms {} { found.add("other usual yields") }
+    if overhang(rough, it.stone) > 0 { found.add("a snug fit") }
+    if parcel.weight_back(lead.piece) > 0 { found.add("a confirmed other half") }
+    other = parcel.polished[lead.partners[0] else continue]
+    if not both_fit(rough, it.stone, other.stone) { found.add("cramped halves") }
+    if (it.cut == :cabochon) != (other.cut == :cabochon) { found.add("halves of two styles") }
   }
 
-  // This would fail if two likely pairs clashed.
-  for (number, piece) in ranking.likely_pairs() { parcel.confirm(number, piece) }
+  found
 }

@@ -1,7 +1,9 @@
 // Short ways for tests to describe stones.
+import random
 import ./measures { Length, Weight }
 import ./parcel { Parcel }
-import ./stone { Color, Dimensions, Kind, Stone }
+import ./stone { Color, Cut, Dimensions, Kind, Stone }
+import ./yields { Band, Norms }
 
 pub fn gem(weight: Weight, color: Color = :blue, kind: Kind = :corundum) -> Stone {
   Stone { kind, color, weight, size: none }
@@ -18,3 +20,53 @@ pub fn parcel_of(rough: [Stone], polished: [Stone]) -> Parcel {
   for stone in polished { parcel.add_polished(stone, :oval) }
   parcel
 }
+
+// A small parcel, partway through pairing. Each thing has only a few values, some of them a
+// hundredth apart, so that stones often compete, tie and land on a limit.
+pub fn drawn_parcel(seed: Int) -> Parcel {
+  var rng = random.new(seed), parcel = Parcel()
+  for _ in 0..1 + rng.below(4) {
+    parcel.add_rough(drawn_stone(edit rng, [200, 300, 310, 500, 1000], [600, 600, 600, 750, 1200]))
+  }
+
+  for _ in 0..1 + rng.below(5) {
+    stone = drawn_stone(edit rng, [40, 100, 101, 150, 200, 250], [400, 400, 500, 600, 650, 651])
+    parcel.add_polished(stone, one_of<Cut>(edit rng, [:oval, :step, :cabochon]))
+  }
+
+  if rng.below(2) == 0 {
+    parcel.norms = Norms { faceted: drawn_band(edit rng), cabochon: drawn_band(edit rng) }
+  }
+
+  for _ in 0..rng.below(6) {
+    number = one_of(edit rng, parcel.polished.keys())
+    piece = one_of(edit rng, parcel.rough.keys())
+    if rng.below(4) == 0 {
+      parcel.set_aside(number, piece)
+    } else {
+      _ = parcel.confirm(number, piece) catch _ {}
+    }
+  }
+
+  // After a removal, a stone's number no longer gives its place in the list.
+  if rng.below(4) == 0 and parcel.rough.size > 1 { parcel.remove_rough(1) }
+  if rng.below(4) == 0 and parcel.polished.size > 1 { parcel.remove_polished(1) }
+  parcel
+}
+
+fn drawn_stone(edit rng: random.Rng, weights: [Weight], sides: [Length]) -> Stone {
+  size = Dimensions(one_of(edit rng, sides), one_of(edit rng, sides), one_of(edit rng, sides))
+  Stone {
+    kind: one_of<Kind>(edit rng, [:corundum, :corundum, :corundum, :spinel, :unknown]),
+    color: one_of<Color>(edit rng, [:blue, :blue, :blue, :blue, :purple, :red]),
+    weight: one_of(edit rng, weights),
+    size: if rng.below(4) == 0 { none } else { size },
+  }
+}
+
+fn drawn_band(edit rng: random.Rng) -> Band {
+  (low, high) = one_of(edit rng, [(1, 2), (10, 20), (20, 50), (45, 80), (98, 99), (1, 99)])
+  Band { low, high }
+}
+
+fn one_of<T: Copy>(edit rng: random.Rng, choices: [T]) -> T { choices[rng.below(choices.size)] }
