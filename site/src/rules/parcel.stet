@@ -84,6 +84,8 @@ pub fn Parcel.stones_from(self, piece: Int) -> List<Int> {
     result.has(number) == (@polished.get(number)?.origin == piece)
   }
 
+  claim result.is_empty() == (@weight_back(piece) == 0)
+
   @polished.keys().filter(number => @polished[number].origin == piece)
 }
 

@@ -1,9 +1,10 @@
 // Ranks the origins of every unpaired stone, looking at the parcel as a whole.
-import ./cluster { clusters }
+import ./cluster { clusters, has_stone, is_waiting }
 import ./doubt { Outcome, no_origin_doubt, outcome, tie_margin }
 import ./parcel { Parcel }
-import ./stories { Story, Weighing, gems_with, weigh }
-import ./verdict { Choice, Verdict, verdict_of }
+import ./standing { has_room_for_both, is_suggestible }
+import ./stories { Story, Weighing, gems_with, has_story, is_possible, weigh }
+import ./verdict { Choice, Verdict, names, verdict_of }
 
 // A piece that a stone may be from.
 pub data Lead {
@@ -24,11 +25,52 @@ pub data Ranking {
   spoken_for: Set<Int>,
 }
 
+// The piece weighs enough for the stone, and for any other half that's named along with it.
+spec fn is_offerable(parcel: Parcel, number: Int, lead: Lead) -> Bool {
+  is_suggestible(parcel, number, lead.piece) and every partner in lead.partners {
+    if partner is some(other) { has_room_for_both(parcel, number, other, lead.piece) }
+  }
+}
+
+pub spec fn has_lead(finding: Finding, piece: Int) -> Bool {
+  any lead in finding.leads { lead.piece == piece }
+}
+
+// Whatever is suggested could be confirmed. In a cluster that's too large to search, nothing is
+// likely, and no piece that's open to the stone is left out.
+pub spec fn is_sound(parcel: Parcel, number: Int, finding: Finding) -> Bool {
+  (every lead in finding.leads { is_offerable(parcel, number, lead) })
+    and (every piece: Int {
+      if names(finding.verdict, piece) { has_lead(finding, piece) }
+    })
+    and (finding.is_weighed_fully
+      or (finding.verdict is not :likely(_) and every piece, _ in parcel.rough {
+        if is_suggestible(parcel, number, piece) { has_lead(finding, piece) }
+      }))
+}
+
 pub fn rank(parcel: Parcel) -> Ranking {
+  claim every number: Int { result.findings.has(number) == is_waiting(parcel, number) }
+  claim every number, it in result.findings { is_sound(parcel, number, it) }
+
   var ranking = Ranking { findings: Map(), spoken_for: Set() }
-  for cluster in clusters(parcel) {
+  all = clusters(parcel)
+  for at, cluster in all {
+    invariant every number: Int { ranking.findings.has(number) == has_stone(all[..at], number) }
+    invariant every number, it in ranking.findings { is_sound(parcel, number, it) }
+
     weighing = weigh(parcel, cluster)
-    for number in cluster.stones { ranking.findings[number] = finding(parcel, number, weighing) }
+    for done, number in cluster.stones {
+      invariant every other: Int {
+        ranking.findings.has(other)
+          == (has_stone(all[..at], other) or cluster.stones[..done].has(other))
+      }
+
+      invariant every other, it in ranking.findings { is_sound(parcel, other, it) }
+
+      ranking.findings[number] = finding(parcel, number, weighing)
+    }
+
     if not weighing.is_full { continue }
 
     best = weighing.stories.map(story => story.doubt).min() else 0
@@ -44,15 +86,53 @@ pub fn rank(parcel: Parcel) -> Ranking {
   ranking
 }
 
-fn finding(parcel: Parcel, number: Int, weighing: Weighing) -> Finding {
-  stories = weighing.stories.filter(story => story.stones.has(number)).sorted_by(it => it.doubt)
-  var leads = parcel.rough.keys().filter_map(piece => {
-    lead(parcel, number, piece, stories.filter(story => story.piece == piece))
-  })
+spec fn is_plausible(story: Story, number: Int, stories: [Story]) -> Bool {
+  story.stones.has(number) and every other in stories {
+    if other.stones.has(number) { story.doubt <= other.doubt + 5 }
+  }
+}
 
-  leads.sort_by(it => (it.doubt, it.outcome.distance_from_middle()))
+fn finding(parcel: Parcel, number: Int, weighing: Weighing) -> Finding {
+  proved require every story in weighing.stories { is_possible(parcel, story) }
+  claim result.is_weighed_fully == weighing.is_full
+  claim weighing.is_full or result.verdict is not :likely(_)
+  claim every it in result.leads { is_offerable(parcel, number, it) }
+  claim every piece: Int {
+    if names(result.verdict, piece) { has_lead(result, piece) }
+  }
+
+  claim every piece, _ in parcel.rough {
+    if has_story(weighing.stories, number, piece) { has_lead(result, piece) }
+  }
+
+  // Every story that's as plausible as any has its origin named, so two that differ make it
+  // uncertain.
+  claim every story in weighing.stories {
+    if is_plausible(story, number, weighing.stories) { names(result.verdict, story.piece) }
+  }
+
+  stories = weighing.stories.filter(story => story.stones.has(number)).sorted_by(it => it.doubt)
+  prove every story in weighing.stories {
+    if story.stones.has(number) { stories.has(story) }
+  }
+
+  leads = leads_in(parcel, number, stories)
   choices = leads.map(it => Choice { origin: it.piece, doubt: it.doubt })
     + stories.filter(it => it.piece is none).map(it => Choice { origin: none, doubt: it.doubt })
+  prove every choice in choices {
+    any story in weighing.stories { story.stones.has(number) and story.doubt == choice.doubt }
+  }
+
+  prove every story in stories {
+    any choice in choices { choice.origin == story.piece and choice.doubt <= story.doubt }
+  }
+
+  prove every choice in choices {
+    if choice.origin is some(piece) {
+      any it in leads { it.piece == piece }
+    }
+  }
+
   Finding {
     verdict: verdict_of(choices, weighing.is_full),
     leads,
@@ -60,8 +140,62 @@ fn finding(parcel: Parcel, number: Int, weighing: Weighing) -> Finding {
   }
 }
 
-// `stories` are those in which the piece gave this stone, with the best first.
-fn lead(parcel: Parcel, number: Int, piece: Int, stories: [Story]) -> Lead? {
+// `stories` are all those about this stone, with the best first. Each piece's lead has the doubt of
+// its best one.
+fn leads_in(parcel: Parcel, number: Int, stories: [Story]) -> List<Lead> {
+  proved require every story in stories { story.stones.has(number) and is_possible(parcel, story) }
+  proved require is_in_order(stories)
+  claim every it in result { is_offerable(parcel, number, it) }
+  claim every it in result {
+    any story in stories { story.piece == it.piece and story.doubt == it.doubt }
+  }
+
+  claim every story in stories {
+    if story.piece is some(piece) {
+      any it in result { it.piece == piece and it.doubt <= story.doubt }
+    }
+  }
+
+  var leads = List<Lead>()
+  for piece, _ in parcel.rough {
+    invariant every it in leads { is_offerable(parcel, number, it) }
+    invariant every it in leads {
+      any story in stories { story.piece == it.piece and story.doubt == it.doubt }
+    }
+
+    invariant every story in stories {
+      if story.piece is some(other) and not _rest.has(other) {
+        any it in leads { it.piece == other and it.doubt <= story.doubt }
+      }
+    }
+
+    if lead(parcel, number, piece, stories) is some(it) { leads.push(it) }
+  }
+
+  leads.sort_by(it => (it.doubt, it.outcome.distance_from_middle()))
+  leads
+}
+
+spec fn is_in_order(stories: [Story]) -> Bool {
+  every later in 0..stories.size {
+    every earlier in 0..later { stories[earlier].doubt <= stories[later].doubt }
+  }
+}
+
+fn lead(parcel: Parcel, number: Int, piece: Int, all: [Story]) -> Lead? {
+  proved require every story in all { story.stones.has(number) and is_possible(parcel, story) }
+  proved require is_in_order(all)
+  claim every story in all {
+    if story.piece == piece { result is some(it) and it.doubt <= story.doubt }
+  }
+
+  claim if result is some(it) {
+    it.piece == piece
+      and is_offerable(parcel, number, it)
+      and any story in all { story.piece == piece and story.doubt == it.doubt }
+  }
+
+  stories = all.filter(story => story.piece == piece)
   best = try stories.first()
   partners = stories
     .filter(story => story.doubt <= best.doubt + tie_margin)
@@ -77,6 +211,8 @@ fn lead(parcel: Parcel, number: Int, piece: Int, stories: [Story]) -> Lead? {
 
 // The pieces that are in the running for a stone: its likely one, or those that are tied.
 pub fn Finding.front_runners(self) -> List<Int> {
+  claim every piece: Int { result.has(piece) == names(@verdict, piece) }
+
   match @verdict {
     :likely(piece) => [piece]
     :uncertain(origins) => origins.filter_map(origin => origin)
@@ -86,6 +222,11 @@ pub fn Finding.front_runners(self) -> List<Int> {
 
 // Each is a stone and its likely piece. They all belong to one arrangement, so none clashes.
 pub fn Ranking.likely_pairs(self) -> List<(Int, Int)> {
+  claim every (number, piece) in result { @findings.get(number)?.verdict == :likely(piece) }
+  claim every number, finding in @findings {
+    if finding.verdict is :likely(piece) { result.has((number, piece)) }
+  }
+
   var pairs = List<(Int, Int)>()
   for number, finding in @findings {
     if finding.verdict is :likely(piece) { pairs.push((number, piece)) }

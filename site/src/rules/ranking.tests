@@ -71,6 +71,19 @@ test "a cluster that's too large to search has no likely pairs, and spoils no ot
   expect rank(parcel).findings[1].front_runners().size == 30
 }
 
+test "fifteen stones that compete are weighed together, and seventeen aren't" {
+  set_time_limit(120s)
+  rough = List.filled(7, gem(1000)) + [gem(1000, color: :purple)]
+  polished = List.filled(14, gem(200)) + [gem(400, color: :purple)]
+  expect verdicts(parcel_of(rough, polished))
+    == List.filled(14, Verdict.uncertain([1, 2, 3, 4, 5, 6, 7])) + [Verdict.likely(8)]
+
+  crowd = rank(parcel_of(rough, polished + [gem(200), gem(200)]))
+  expect crowd.findings.all((_, it) => not it.is_weighed_fully and it.verdict is :uncertain(_))
+  expect crowd.findings[15].leads.map(it => it.piece) == [8, 1, 2, 3, 4, 5, 6, 7]
+  expect crowd.spoken_for.is_empty()
+}
+
 // The rest compares the ranking with trying every origin for every stone.
 
 fn expect_same_as_model(take parcel: Parcel) {

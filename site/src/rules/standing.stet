@@ -47,6 +47,15 @@ pub spec fn has_room_for(parcel: Parcel, number: Int, piece: Int) -> Bool {
     and parcel.weight_back(piece) + gem.stone.weight <= rough.weight
 }
 
+pub spec fn has_room_for_both(parcel: Parcel, first: Int, second: Int, piece: Int) -> Bool {
+  has_room_for(parcel, first, piece)
+    and has_room_for(parcel, second, piece)
+    and parcel.weight_back(piece)
+        + parcel.polished[first].stone.weight
+        + parcel.polished[second].stone.weight
+      <= parcel.rough[piece].weight
+}
+
 pub spec fn is_suggestible(parcel: Parcel, number: Int, piece: Int) -> Bool {
   has_room_for(parcel, number, piece)
     and not parcel.polished[number].not_from.has(piece)

@@ -1,8 +1,9 @@
 // Lists what may have become of each piece in a cluster, and weighs each story against the rest.
-import ./cluster { Cluster }
+import ./cluster { Cluster, are_suitors, is_cluster_of, is_waiting }
 import ./doubt { doubt_of, no_origin_doubt }
 import ./parcel { Parcel, Polished }
 import ./search { Offer, best_totals, is_affordable }
+import ./standing { has_room_for_both, is_suggestible }
 
 // That a piece gave these unpaired stones, besides any that are confirmed. With no piece, it's the
 // story that a stone is from none of them.
@@ -12,11 +13,47 @@ pub data Story { piece: Int?, stones: List<Int>, doubt: Int }
 // includes it. A cluster that's too large for that has each story's own doubt.
 pub data Weighing { stories: List<Story>, is_full: Bool }
 
+// The piece is open to each of the story's stones, and weighs enough for them all and those that
+// are confirmed.
+pub spec fn is_possible(parcel: Parcel, story: Story) -> Bool {
+  piece = story.piece else return true
+  parcel.rough.has(piece)
+    and (every number in story.stones {
+      is_waiting(parcel, number) and is_suggestible(parcel, number, piece)
+    })
+    and story.stones.size <= 2
+    and (if story.stones is [first, second] { has_room_for_both(parcel, first, second, piece) })
+}
+
+pub spec fn has_story(stories: [Story], number: Int, piece: Int) -> Bool {
+  any story in stories { story.piece == piece and story.stones.has(number) }
+}
+
 pub fn weigh(parcel: Parcel, cluster: Cluster) -> Weighing {
+  proved require is_cluster_of(parcel, cluster)
+  claim every story in result.stories { is_possible(parcel, story) }
+
+  // Nothing is ruled out just because the cluster is too large to search.
+  claim if not result.is_full {
+    every piece, suitors in cluster.suitors {
+      every number in suitors { has_story(result.stories, number, piece) }
+    }
+  }
+
   count = cluster.stones.size
   var rows =
     cluster.stones.map(it => [Story { piece: none, stones: [it], doubt: no_origin_doubt }].list())
   for piece, suitors in cluster.suitors {
+    invariant every row in rows {
+      every story in row { is_possible(parcel, story) }
+    }
+
+    invariant every other, its_suitors in cluster.suitors {
+      _rest.has(other) or every number in its_suitors {
+        any row in rows { has_story(row, number, other) }
+      }
+    }
+
     rows.push(stories_of(parcel, piece, suitors, with_sawing: is_affordable(count, 1)))
   }
 
@@ -41,6 +78,10 @@ pub fn gems_with(parcel: Parcel, piece: Int, added: [Int]) -> List<Polished> {
 }
 
 fn stories_of(parcel: Parcel, piece: Int, suitors: [Int], with_sawing: Bool = true) -> List<Story> {
+  proved require are_suitors(parcel, piece, suitors)
+  claim every story in result { is_possible(parcel, story) }
+  claim every number in suitors { has_story(result, number, piece) }
+
   var groups = [List<Int>()] + suitors.map(number => [number].list())
   if with_sawing and parcel.stones_from(piece).is_empty() {
     groups.append(halves(parcel, piece, suitors))
@@ -52,12 +93,27 @@ fn stories_of(parcel: Parcel, piece: Int, suitors: [Int], with_sawing: Bool = tr
   })
 }
 
+spec fn are_halves(parcel: Parcel, piece: Int, suitors: [Int], pair: [Int]) -> Bool {
+  pair is [first, second]
+    and suitors.has(first)
+    and suitors.has(second)
+    and has_room_for_both(parcel, first, second, piece)
+}
+
 // Every two stones that a piece weighs enough to have given together.
 fn halves(parcel: Parcel, piece: Int, suitors: [Int]) -> List<List<Int>> {
+  proved require are_suitors(parcel, piece, suitors)
+  proved require parcel.weight_back(piece) == 0
+  claim every pair in result { are_halves(parcel, piece, suitors, pair) }
+
   var found = List<List<Int>>()
   for index, first in suitors {
+    invariant every pair in found { are_halves(parcel, piece, suitors, pair) }
+
     left = parcel.rough[piece].weight - parcel.polished[first].stone.weight
     for second in suitors[index + 1..] {
+      invariant every pair in found { are_halves(parcel, piece, suitors, pair) }
+
       if parcel.polished[second].stone.weight <= left { found.push([first, second]) }
     }
   }

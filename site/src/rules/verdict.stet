@@ -6,6 +6,15 @@ pub data Choice { origin: Int?, doubt: Int }
 
 pub type Verdict = likely(piece: Int) | uncertain(origins: List<Int?>) | unexplained
 
+// The verdict gives this origin, as its only one or as one of those that are tied.
+pub spec fn names(verdict: Verdict, origin: Int?) -> Bool {
+  match verdict {
+    :likely(piece) => origin == piece
+    :uncertain(origins) => origins.has(origin)
+    :unexplained => origin is none
+  }
+}
+
 // If the doubts don't allow for the other stones' needs, no choice can be called likely.
 pub fn verdict_of(choices: [Choice], is_weighed_fully: Bool) -> Verdict {
   // A likely origin is ahead of every other by more than the margin.
@@ -35,6 +44,17 @@ pub fn verdict_of(choices: [Choice], is_weighed_fully: Bool) -> Verdict {
     }
 
     if is_weighed_fully and is_clear and winner.origin is some(piece) { result == :likely(piece) }
+  }
+
+  // It names every origin that's in the running, and no other.
+  claim every choice in choices {
+    if is_contender(choice, choices) { names(result, choice.origin) }
+  }
+
+  claim every origin: Int? {
+    if names(result, origin) and not choices.is_empty() {
+      any choice in choices { choice.origin == origin and is_contender(choice, choices) }
+    }
   }
 
   best = choices.min_by(choice => choice.doubt) else return :unexplained
