@@ -1,9 +1,12 @@
 // What became of each rough piece, and of the parcel as a whole. Only confirmed pairs count as
 // yield.
+import ./cluster { is_waiting }
 import ./doubt { Outcome, outcome }
 import ./parcel { Parcel }
-import ./ranking { Ranking }
+import ./ranking { Ranking, has_lead, rank }
+import ./standing { is_suggestible }
 import ./stories { gems_with }
+import ./verdict { names }
 
 pub type Fate =
   | cut(Outcome)
@@ -14,7 +17,21 @@ pub type Fate =
   | maybe_unmatched
   | unmatched
 
+// An unpaired stone may be from the piece. In a cluster that's too large to search, any lead
+// counts.
+pub spec fn may_give_more(ranking: Ranking, piece: Int) -> Bool {
+  any _, finding in ranking.findings {
+    if finding.is_weighed_fully { names(finding.verdict, piece) } else { has_lead(finding, piece) }
+  }
+}
+
 pub fn fate(parcel: Parcel, ranking: Ranking, piece: Int) -> Fate {
+  spec is_cut = parcel.weight_back(piece) > 0
+  claim (result is :cut(_)) == (is_cut and not may_give_more(ranking, piece))
+  claim (result is :cut_so_far(_)) == (is_cut and may_give_more(ranking, piece))
+  claim (result is :unmatched)
+    == not (is_cut or may_give_more(ranking, piece) or ranking.spoken_for.has(piece))
+
   is_in_running = ranking.findings.any((_, finding) => {
     if finding.is_weighed_fully { return finding.front_runners().has(piece) }
     finding.leads.any(lead => lead.piece == piece)
@@ -29,6 +46,18 @@ pub fn fate(parcel: Parcel, ranking: Ranking, piece: Int) -> Fate {
   if ranking.spoken_for.has(piece) { return :awaiting(ranking.likely_stones(piece)) }
 
   if is_in_running { :maybe_unmatched } else { :unmatched }
+}
+
+// A piece is never called finished or missing while the page suggests it for a stone, or hasn't
+// been able to work out whether it should.
+pub proof fn nothing_is_final_too_soon(parcel: Parcel, number: Int, piece: Int) {
+  require is_waiting(parcel, number) and is_suggestible(parcel, number, piece)
+  claim if rank(parcel) returns ranking {
+    finding = ranking.findings[number]
+    if names(finding.verdict, piece) or not finding.is_weighed_fully {
+      if fate(parcel, ranking, piece) returns its_fate { its_fate is not :cut(_) | :unmatched }
+    }
+  }
 }
 
 pub fn Fate.outcome(self) -> Outcome? {

@@ -1,5 +1,5 @@
 // The questions to take back to the cutter. Each states a fact from the lists, and then asks.
-import ./account { fate }
+import ./account { fate, may_give_more }
 import ./doubt { Outcome }
 import ./parcel { Parcel, polished_tag, rough_tag }
 import ./ranking { Ranking }
@@ -8,9 +8,24 @@ import ./yields { percent_text }
 
 pub data Question { topic: Topic, fact: Text }
 
-pub fn Question.text(self) -> Text { "{@fact} {@topic.ask}" }
+pub fn Question.text(self) -> Text {
+  claim result.ends_with(@topic.ask)
+
+  "{@fact} {@topic.ask}"
+}
+
+// A low yield is only raised for a piece that has no other stone in the running.
+spec fn is_fair(parcel: Parcel, ranking: Ranking, question: Question) -> Bool {
+  question.topic != :low_yield or any piece, _ in parcel.rough {
+    question.fact.starts_with("R{piece} ")
+      and parcel.weight_back(piece) > 0
+      and not may_give_more(ranking, piece)
+  }
+}
 
 pub fn questions(parcel: Parcel, ranking: Ranking) -> List<Question> {
+  claim every question in result { is_fair(parcel, ranking, question) }
+
   // Nothing is missing while the whole parcel is still with the cutter.
   if parcel.polished.is_empty() { return [] }
 
@@ -20,8 +35,12 @@ pub fn questions(parcel: Parcel, ranking: Ranking) -> List<Question> {
 }
 
 fn about_pieces(parcel: Parcel, ranking: Ranking) -> List<Question> {
+  claim every question in result { is_fair(parcel, ranking, question) }
+
   var found = List<Question>(), unsure = List<Text>()
   for piece, _ in parcel.rough {
+    invariant every question in found { is_fair(parcel, ranking, question) }
+
     match fate(parcel, ranking, piece) {
       :unmatched => {
         fact = "I haven't matched a polished stone to {piece_name(parcel, piece)}."
@@ -42,6 +61,9 @@ fn about_pieces(parcel: Parcel, ranking: Ranking) -> List<Question> {
 }
 
 fn about_yield(parcel: Parcel, piece: Int, outcome: Outcome) -> Question? {
+  claim (result?.topic == :low_yield) == (outcome.tenths < outcome.band.low * 10)
+  claim if result is some(question) { question.fact.starts_with("R{piece} ") }
+
   topic: Topic = match outcome.band.level(outcome.tenths) {
     :low => :low_yield
     :high => :high_yield

@@ -1,6 +1,7 @@
 import ./account { Totals, totals }
+import ./model { arrangements, plain_yield, plausible }
 import ./ranking { rank }
-import ./samples { gem, parcel_of }
+import ./samples { drawn_parcel, gem, parcel_of }
 import ./stone { Stone }
 import ./wording { is_accusing }
 
@@ -59,6 +60,76 @@ test "a sawn piece counts once in the totals, and an unpaired one isn't part of 
 test "a crowd of look-alikes gets one question, and no piece is called missing" {
   parcel = parcel_of(List.filled(20, gem(500)) + [gem(5000)], List.filled(20, gem(200)))
   expect asked(parcel).map(it => it.0) == [Topic.maybe_unmatched, :crowded]
+}
+
+test "a low yield isn't raised while the other half may be in a crowd" {
+  var parcel = parcel_of([gem(1000)] + List.filled(20, gem(500)), List.filled(21, gem(150)))
+  parcel.confirm(1, 1)
+  expect fate(parcel, rank(parcel), 1) is :cut_so_far(_)
+  expect asked(parcel).map(it => it.0) == [Topic.maybe_unmatched, :crowded]
+  expect asked(parcel)[1].1.starts_with("I haven't yet placed P2, P3, P4, ")
+
+  for number in 2..=21 { parcel.set_aside(number, 1) }
+  expect asked(parcel).map(it => it.0) == [Topic.maybe_unmatched, :crowded, :low_yield]
+}
+
+test "a stone that may be from no listed piece is asked about that way" {
+  expect asked(parcel_of([gem(300)], [gem(151), gem(150)]))[0]
+    == (:which_piece, "P1 (1.51 ct blue sapphire) could be from R1 or a piece that isn't listed.")
+}
+
+// Each question that's due, with the pieces and stones that it has to name.
+fn due_questions(parcel: Parcel) -> List<(Topic, List<Text>)> {
+  close = plausible(arrangements(parcel))
+  var due = List<(Topic, List<Text>)>(), unsure = List<Text>()
+  for piece, _ in parcel.rough {
+    confirmed = parcel.stones_from(piece)
+    giving_more = close.count(it => it.stones_from(piece).size > confirmed.size)
+    if confirmed.is_empty() {
+      if giving_more == 0 { due.push((:unmatched, ["R{piece}"])) }
+      if 0 < giving_more < close.size { unsure.push("R{piece}") }
+    } else if giving_more == 0 {
+      it = plain_yield(parcel, piece, confirmed)
+      tags = ["R{piece}"] + confirmed.map(number => "P{number}")
+      if it.tenths < it.low { due.push((:low_yield, tags)) }
+      if it.tenths > it.high { due.push((:high_yield, tags)) }
+    }
+  }
+
+  if not unsure.is_empty() { due.push((:maybe_unmatched, unsure)) }
+  for number, it in parcel.polished {
+    origins = Set.of(close.map(arrangement => arrangement.origins[number]))
+    pieces = parcel.rough.keys().filter(piece => origins.has(piece)).map(piece => "R{piece}")
+    if it.origin is some(piece) and parcel.rough[piece].color != it.stone.color {
+      due.push((:new_color, pieces + ["P{number}"]))
+    }
+
+    if pieces.is_empty() { due.push((:no_origin, ["P{number}"])) }
+    if origins.size > 1 { due.push((:which_piece, ["P{number}"] + pieces)) }
+  }
+
+  due.sorted_by(it => Int(it.0))
+}
+
+fn tags_in(fact: Str) -> List<Text> {
+  var tags = List<Text>()
+  for word in fact.replace(",", "").replace(".", "").split(' ') {
+    if word.size > 1 and word[0] is 'R' | 'P' and word[1].is_digit() { tags.push(word) }
+  }
+
+  tags
+}
+
+test "the questions are those that trying every arrangement calls for" {
+  set_time_limit(120s)
+  var topics = Set<Topic>()
+  for seed in 0..2000 {
+    parcel = drawn_parcel(seed)
+    expect asked(parcel).map(((topic, fact)) => (topic, tags_in(fact))) == due_questions(parcel)
+    for (topic, _) in asked(parcel) { topics.add(topic) }
+  }
+
+  expect Topic.all.filter(topic => not topics.has(topic)) == [Topic.crowded]
 }
 
 type Few = List<Stone> where it.size <= 5
