@@ -1,9 +1,9 @@
 import ./account { Totals, totals }
+import ./accusing { is_accusing }
 import ./model { arrangements, plain_yield, plausible }
 import ./ranking { rank }
 import ./samples { drawn_parcel, gem, parcel_of }
 import ./stone { Stone }
-import ./wording { is_accusing }
 
 fn asked(parcel: Parcel) -> List<(Topic, Text)> {
   questions(parcel, rank(parcel)).map(question => (question.topic, question.fact))

@@ -1,5 +1,6 @@
 // What the cutter is asked about something that's missing or small. The sentences are fixed, so
 // that the claims below can hold them to being neutral.
+import ./accusing { is_accusing }
 
 pub table Topic   | heading: Str            | ask: Str {
   unmatched       | "No stone matched"      | "Is it still being worked on, was it set aside, or did it break up in cutting?"
@@ -14,25 +15,19 @@ pub table Topic   | heading: Str            | ask: Str {
 
 pub const about_yields = "A yield shows how much weight came back, and can't show why the rest didn't. A low one isn't proof that anyone did wrong: cracks, inclusions and an awkward shape all cost weight."
 
-pub fn is_accusing(text: Str) -> Bool {
-  text.contains("theft")
-    or text.contains("thief")
-    or text.contains("steal")
-    or text.contains("stole")
-    or text.contains("cheat")
-    or text.contains("fraud")
-    or text.contains("suspic")
-    or text.contains("dishonest")
-    or text.contains("swap")
-}
-
 claim every topic: Topic { topic.ask.ends_with("?") }
 
-claim every topic: Topic {
-  not is_accusing(topic.heading) and not is_accusing(topic.ask)
-}
+// The build works these out, since that's too long a search for a proof to follow.
+const neutral_topics =
+  Topic.all.filter(it => not is_accusing(it.heading) and not is_accusing(it.ask))
+
+const is_reminder_neutral = not is_accusing(about_yields)
+
+claim every topic: Topic { neutral_topics.has(topic) }
 
 claim Topic.low_yield.ask.starts_with("Cracks, inclusions")
+
+claim about_yields.contains("A low one isn't proof that anyone did wrong") and is_reminder_neutral
 
 // Joins names as in "R1, R2 or R3".
 pub fn listed(names: [Text], conjunction: Str) -> Text {

@@ -1,5 +1,5 @@
 import test_tabs { BrowserTab, css, open_tab, role }
-import ../rules/wording { is_accusing }
+import ../rules/accusing { is_accusing }
 
 with test_tabs
 
