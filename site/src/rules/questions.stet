@@ -106,6 +106,10 @@ fn about_crowd(ranking: Ranking) -> List<Question> {
 }
 
 pub fn origins_text(origins: [Int?]) -> Text {
+  claim every origin in origins {
+    result.contains(if origin is some(piece) { "R{piece}" } else { "a piece that isn't listed" })
+  }
+
   var names = origins.filter_map(origin => origin).sorted().map(rough_tag)
   if origins.has(none) { names.push("a piece that isn't listed") }
   listed(names, "or")

@@ -31,6 +31,8 @@ claim about_yields.contains("A low one isn't proof that anyone did wrong") and i
 
 // Joins names as in "R1, R2 or R3".
 pub fn listed(names: [Text], conjunction: Str) -> Text {
+  claim every name in names { result.contains(name) }
+
   if names.size < 2 { return names.join("") }
   "{names[..names.size - 1].join(", ")} {conjunction} {names[names.size - 1]}"
 }

@@ -1,10 +1,11 @@
 // One rough piece: what it has given, and the stones that may yet be from it.
 import ../desk
 import ../drawing/gems { PolishedGem, RoughGem, longest }
-import ../rules/account { Fate, fate }
+import ../rules/account { fate }
 import ../rules/measures { carats }
 import ../rules/parcel { polished_tag, rough_tag }
-import ./labels { StatusBadge, stone_status }
+import ../rules/status { piece_advice, stone_status }
+import ./labels { StatusBadge }
 import ./stone_panel { PanelHeading }
 import ./yield_bar { YieldGauge, YieldNote }
 
@@ -24,23 +25,13 @@ pub view PiecePanel(piece: Int, on.pick_stone: Int) {
     <YieldGauge outcome={outcome} caption="yield, {carats(back)} of {carats(rough.weight)}"/>
     <YieldNote fate={its_fate}/>
   }
-  if advice(its_fate) is some(text) { <p>{text}</p> }
+  if piece_advice(its_fate) is some(text) { <p>{text}</p> }
   <Stones
     title="Confirmed"
     numbers={desk.parcel.stones_from(piece)}
     on.pick={on.pick_stone(value)}
   />
   <Stones title="Could have given" numbers={@suitors} on.pick={on.pick_stone(value)}/>
-}
-
-fn advice(its_fate: Fate) -> Str? {
-  match its_fate {
-    :cut(_) | :cut_so_far(_) => none
-    :awaiting(_) => "A stone seems to have come back from this piece. Open one to confirm it."
-    :maybe_unmatched => "The numbers can't tell whether a stone came back from this piece."
-    :unmatched =>
-      "No polished stone looks likely to be from this piece. It may still be with the cutter."
-  }
 }
 
 view Stones(title: Str, numbers: [Int], on.pick: Int) {

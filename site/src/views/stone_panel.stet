@@ -4,13 +4,13 @@ import ../desk
 import ../drawing/gems { GemInRough, PolishedGem, longest }
 import ../rules/account { fate }
 import ../rules/parcel { polished_tag, rough_tag }
-import ../rules/questions { origins_text }
-import ../rules/ranking { Finding, Lead }
+import ../rules/ranking { Lead }
 import ../rules/reasons { counted_with, reason_against, reasons_for, rival_reason }
 import ../rules/standing { standing }
+import ../rules/status { Status, lead_status, stone_advice }
 import ../rules/stone { Stone }
 import ../rules/wording { listed }
-import ./labels { Status, StatusBadge }
+import ./labels { StatusBadge }
 import ./yield_bar { YieldGauge, YieldNote }
 
 // `on.decide` comes just before a change, which may take this stone off the list of those waiting.
@@ -23,12 +23,12 @@ pub view StonePanel(number: Int, on.decide) {
   if gem.origin is some(piece) {
     <Confirmed number={number} piece={piece}/>
   } else if desk.ranking.findings.get(number) is some(finding) {
-    <p class="advice">{advice(finding)}</p>
+    <p class="advice">{stone_advice(finding)}</p>
     for lead in finding.leads key lead.piece {
       <LeadCard
         number={number}
         lead={lead}
-        status={lead_status(finding, lead)}
+        status={lead_status(finding, lead.piece)}
         on.decide={on.decide()}
       />
     }
@@ -45,25 +45,6 @@ pub view PanelHeading(tag: Str, stone: Stone, children: view()) {
       if not stone.note.is_empty() { <p>{stone.note}</p> }
     </div>
   </header>
-}
-
-fn advice(finding: Finding) -> Text {
-  match finding.verdict {
-    _ if not finding.is_weighed_fully => "Too many similar stones are waiting for the page to weigh them all together, so these are ranked by this stone's own fit, and a sawn pair may be missed. Confirm the ones you know, and the rest will be compared as a whole."
-    :likely(piece) => "Looking at the whole parcel, {rough_tag(piece)} fits best. Confirm it if that agrees with what you remember."
-    :uncertain(origins) => "It could equally be from {origins_text(origins)}. The numbers can't decide, so go by what you remember, or ask the cutter."
-    :unexplained if finding.leads.is_empty() => "No rough piece on your list looks like its origin. Check both lists for a slip, or ask the cutter."
-    :unexplained => "It could be from a piece below, but the parcel makes more sense if it isn't. Check both lists for a slip, or ask the cutter."
-  }
-}
-
-fn lead_status(finding: Finding, lead: Lead) -> Status {
-  if not finding.front_runners().has(lead.piece) {
-    return Status { tone: :quiet, text: "Less likely" }
-  }
-
-  if finding.verdict is :likely(_) { return Status { tone: :likely, text: "Likely" } }
-  Status { tone: :uncertain, text: "Uncertain" }
 }
 
 view LeadCard(number: Int, lead: Lead, status: Status, on.decide) {

@@ -5,8 +5,9 @@ import ../rules/account { fate }
 import ../rules/links { links }
 import ../rules/measures { carats }
 import ../rules/parcel { polished_tag, rough_tag }
+import ../rules/status { Status, piece_status, stone_status }
 import ../rules/stone { Stone }
-import ./labels { Status, StatusBadge, piece_status, stone_status }
+import ./labels { StatusBadge }
 
 // Beyond this many lines the tray is a tangle, so uncertain ones are drawn only for what's picked.
 const max_threads = 30

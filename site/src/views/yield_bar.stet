@@ -1,7 +1,7 @@
 // A yield as a figure, and as a mark on a bar that shows the usual range.
 import ../rules/account { Fate }
 import ../rules/doubt { Outcome }
-import ../rules/wording { about_yields }
+import ../rules/status { yield_note }
 import ../rules/yields { percent_text }
 
 pub view YieldBar(outcome: Outcome) {
@@ -23,13 +23,6 @@ pub view YieldGauge(outcome: Outcome, caption: Str) {
   </div>
 }
 
-// Says what a confirmed yield doesn't: that it may not be final, or that a low one proves nothing.
 pub view YieldNote(fate: Fate) {
-  match fate {
-    :cut_so_far(_) => <p class="note">
-      "Another stone may be from this piece too, so its yield could rise."
-    </p>
-    :cut(it) if it.band.level(it.tenths) == :low => <p class="note">{about_yields}</p>
-    else => {}
-  }
+  if yield_note(fate) is some(note) { <p class="note">{note}</p> }
 }

@@ -6,8 +6,9 @@ import ../drawing/gems { PolishedGem, RoughGem }
 import ../rules/account { fate }
 import ../rules/measures { carats }
 import ../rules/parcel { polished_tag, rough_tag }
+import ../rules/status { piece_status }
 import ../rules/yields { percent_text, yield_of }
-import ./labels { StatusBadge, piece_status }
+import ./labels { StatusBadge }
 import ./yield_bar { YieldBar }
 
 data Row { piece: Text, number: Int, tenths: Int? }

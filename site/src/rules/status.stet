@@ -1,0 +1,95 @@
+// What the page says about where a stone or a piece stands, in a badge or in a sentence.
+import ./account { Fate }
+import ./parcel { Parcel, polished_tag, rough_tag }
+import ./questions { origins_text }
+import ./ranking { Finding, Ranking }
+import ./verdict { names }
+import ./wording { about_yields }
+import ./yields { percent_text }
+
+pub type Tone = confirmed | likely | uncertain | quiet
+
+pub data Status { tone: Tone, text: Text }
+
+pub fn stone_status(parcel: Parcel, ranking: Ranking, number: Int) -> Status {
+  spec is_paired = parcel.polished.get(number)?.origin is not none
+  spec verdict = ranking.findings.get(number)?.verdict
+  claim (result.tone == :confirmed) == is_paired
+  claim (result == Status { tone: :uncertain, text: "Uncertain" })
+    == (not is_paired and verdict is some(:uncertain(_)))
+  claim if result.tone == :likely {
+    verdict is some(:likely(piece)) and result.text == "Likely R{piece}"
+  }
+
+  if parcel.polished.get(number)?.origin is some(piece) {
+    return Status { tone: :confirmed, text: "From {rough_tag(piece)}" }
+  }
+
+  match ranking.findings.get(number)?.verdict else :unexplained {
+    :likely(piece) => Status { tone: :likely, text: "Likely {rough_tag(piece)}" }
+    :uncertain(_) => Status { tone: :uncertain, text: "Uncertain" }
+    :unexplained => Status { tone: :quiet, text: "No origin found" }
+  }
+}
+
+// How one piece stands as the origin of the stone that the finding is about.
+pub fn lead_status(finding: Finding, piece: Int) -> Status {
+  claim (result.tone == :likely) == (finding.verdict == :likely(piece))
+  claim (result == Status { tone: :uncertain, text: "Uncertain" })
+    == (finding.verdict is :uncertain(_) and names(finding.verdict, piece))
+
+  if not finding.front_runners().has(piece) { return Status { tone: :quiet, text: "Less likely" } }
+  if finding.verdict is :likely(_) { return Status { tone: :likely, text: "Likely" } }
+  Status { tone: :uncertain, text: "Uncertain" }
+}
+
+pub fn piece_status(fate: Fate) -> Status {
+  match fate {
+    :cut(it) => Status { tone: :confirmed, text: "{percent_text(it.tenths)} yield" }
+    :cut_so_far(it) => Status { tone: :confirmed, text: "{percent_text(it.tenths)} so far" }
+    :awaiting(stones) if not stones.is_empty() => {
+      Status { tone: :likely, text: "Likely {stones.map(polished_tag).join(" + ")}" }
+    }
+    :awaiting(_) | :maybe_unmatched => Status { tone: :uncertain, text: "Uncertain" }
+    :unmatched => Status { tone: :quiet, text: "No stone matched" }
+  }
+}
+
+pub fn stone_advice(finding: Finding) -> Text {
+  // A tie is put as a tie, with all of its origins.
+  claim if finding.is_weighed_fully and finding.verdict is :uncertain(origins) {
+    result.starts_with("It could equally be from {origins_text(origins)}. ")
+  }
+
+  match finding.verdict {
+    _ if not finding.is_weighed_fully => "Too many similar stones are waiting for the page to weigh them all together, so these are ranked by this stone's own fit, and a sawn pair may be missed. Confirm the ones you know, and the rest will be compared as a whole."
+    :likely(piece) => "Looking at the whole parcel, {rough_tag(piece)} fits best. Confirm it if that agrees with what you remember."
+    :uncertain(origins) => "It could equally be from {origins_text(origins)}. The numbers can't decide, so go by what you remember, or ask the cutter."
+    :unexplained if finding.leads.is_empty() => "No rough piece on your list looks like its origin. Check both lists for a slip, or ask the cutter."
+    :unexplained => "It could be from a piece below, but the parcel makes more sense if it isn't. Check both lists for a slip, or ask the cutter."
+  }
+}
+
+pub fn piece_advice(fate: Fate) -> Str? {
+  match fate {
+    :cut(_) | :cut_so_far(_) => none
+    :awaiting(_) => "A stone seems to have come back from this piece. Open one to confirm it."
+    :maybe_unmatched => "The numbers can't tell whether a stone came back from this piece."
+    :unmatched =>
+      "No polished stone looks likely to be from this piece. It may still be with the cutter."
+  }
+}
+
+// Says what a confirmed yield doesn't: that it may not be final, or that a low one proves nothing.
+pub fn yield_note(fate: Fate) -> Str? {
+  claim if fate is :cut(it) and it.tenths < it.band.low * 10 { result == about_yields }
+  claim if fate is :cut_so_far(_) {
+    result is some(note) and note.ends_with("its yield could rise.")
+  }
+
+  match fate {
+    :cut_so_far(_) => "Another stone may be from this piece too, so its yield could rise."
+    :cut(it) if it.band.level(it.tenths) == :low => about_yields
+    else => none
+  }
+}
