@@ -1,7 +1,6 @@
-import json
 import test_tabs { css, open_tab }
 import ../rules/samples { gem, parcel_of }
-import ../rules/shelf { Folder, Shelf }
+import ./saved { open_parcel }
 
 with test_tabs
 
@@ -30,12 +29,7 @@ test "a line runs from each piece's row to its stone's, and a tie gets one for e
 
 test "among many look-alikes, only the picked stone's lines are drawn" {
   crowd = parcel_of(List.filled(20, gem(500)), List.filled(20, gem(200)))
-  tab = open_tab("/")
-  tab.store(:unsent, "parcels", json.encode(Shelf {
-    folders: [Folder { id: "a", name: "Crowd", parcel: crowd }],
-  }))
-
-  tab.reload()
+  tab = open_parcel(crowd)
   expect tab.texts(css("ul.polished .verdict")) == List.filled(20, "Uncertain")
   expect tab.count(css(".threads path")) == 20
   expect tab.has_text(css(".advice"), "Too many similar stones")
