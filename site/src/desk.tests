@@ -1,0 +1,158 @@
+// Each control has to save just the change that it names, even in a tab that's out of date.
+import test_tabs { BrowserTab, css, role }
+import ./rules/samples { gem, parcel_of, sized }
+import ./rules/yields { Band }
+import ./views/saved { open_parcel, saved_parcel, shelf_text }
+
+with test_tabs
+
+// R1 to R3 could each have given P1 to P3, and P4 is too red for any of them to be suggested.
+fn look_alikes() -> Parcel {
+  parcel_of([gem(500), gem(510), gem(520)], [gem(190), gem(200), gem(210), gem(100, color: :red)])
+}
+
+fn pick(tab: BrowserTab, number: Int) { tab.click(css("[data-tag=P{number}]")) }
+
+test "the pairing buttons save the stone and the piece that they name" {
+  set_time_limit(120s)
+  var expected = look_alikes()
+  tab = open_parcel(expected)
+  pick(tab, 2)
+  for piece in [3, 1] {
+    tab.click("Not this one: P2 from R{piece}")
+    expected.set_aside(2, piece)
+    expect saved_parcel(tab) == expected
+  }
+
+  tab.click("Why not the other 2 pieces?")
+  tab.click("Reconsider R3")
+  expected.reconsider(2, 3)
+  expect saved_parcel(tab) == expected
+
+  tab.click("Confirm P2 is from R3")
+  expected.confirm(2, 3)
+  expect saved_parcel(tab) == expected
+
+  pick(tab, 4)
+  tab.click("Confirm anyway: R3")
+  expected.confirm(4, 3)
+  expect saved_parcel(tab) == expected
+
+  tab.click("Unpair P4")
+  expected.unpair(4)
+  expect saved_parcel(tab) == expected
+
+  pick(tab, 3)
+  tab.click("Confirm P3 is from R1")
+  expected.confirm(3, 1)
+  expect saved_parcel(tab) == expected
+}
+
+test "the lists' forms save what was typed, and keep the digger's other decisions" {
+  set_time_limit(120s)
+  var expected = look_alikes()
+  expected.set_aside(2, 1)
+  expected.confirm(2, 3)
+  expected.confirm(3, 3)
+  expected.confirm(1, 2)
+  tab = open_parcel(expected)
+  tab.click("Stones")
+
+  tab.click("Correct P2")
+  tab.type("Weight in carats", "3.10")
+  tab.type("Cut", "Cabochon")
+  tab.click("Save")
+  expected.correct_polished(2, gem(310), :cabochon)
+  expect saved_parcel(tab) == expected
+
+  // With P3, this is a hundredth more than R3. Only P2 is unpaired.
+  tab.click("Correct P2")
+  tab.type("Weight in carats", "3.11")
+  tab.click("Save")
+  expect saved_parcel(tab) == expected
+  tab.click("Unpair P2 and save")
+  expected.unpair(2)
+  expected.correct_polished(2, gem(311), :cabochon)
+  expect saved_parcel(tab) == expected
+
+  tab.click("Correct R3")
+  tab.type("Color", "Purple")
+  tab.click("Save")
+  expected.correct_rough(3, gem(520, color: :purple))
+  expect saved_parcel(tab) == expected
+
+  tab.click("Remove P2")
+  expected.remove_polished(2)
+  expect saved_parcel(tab) == expected
+
+  tab.click("Add polished")
+  for (field, text) in [
+    ("Weight in carats", "1.5"), ("Kind", "Not sure"), ("Cut", "Pear"), ("Length", "5"),
+    ("Width", "7.25"), ("Depth", "4"), ("Note", "Chipped"),
+  ] {
+    tab.type(field, text)
+  }
+
+  tab.click("Done")
+  expected.add_polished(
+    Stone { ..sized(150, 725, 500, 400), kind: :unknown, note: "Chipped" },
+    :pear,
+  )
+  expect saved_parcel(tab) == expected
+}
+
+test "each usual range is saved for its own style of cut" {
+  var expected = look_alikes()
+  tab = open_parcel(expected)
+  tab.click("Yields")
+  tab.click("Change these")
+  tab.type("Faceted up to, %", "45")
+  tab.type("Cabochon from, %", "40")
+  tab.click("Save")
+  expected.norms = Norms {
+    faceted: Band { low: 25, high: 45 },
+    cabochon: Band { low: 40, high: 65 },
+  }
+
+  expect saved_parcel(tab) == expected
+}
+
+// A tab that's frozen in the background doesn't hear of another tab's saves.
+fn save_elsewhere(tab: BrowserTab, newest: Parcel) {
+  tab.store(:unsent, "parcels", shelf_text(newest), is_heard: false)
+}
+
+const too_late = "That pair is no longer possible, so nothing was changed."
+
+test "a tab that's out of date can't overload a piece, or give a stone a second origin" {
+  var newest = parcel_of([gem(500), gem(510)], [gem(200), gem(301)])
+  tab = open_parcel(newest)
+  (number, piece) = each((2, 1), (1, 2))
+  newest.confirm(number, piece)
+  save_elsewhere(tab, newest)
+  tab.click("Confirm P1 is from R1")
+  expect tab.is_visible(too_late)
+  expect saved_parcel(tab) == newest
+}
+
+test "if one of the likely pairs is no longer possible, none of them is confirmed" {
+  var newest = parcel_of([gem(1000), gem(300)], [gem(110), gem(380)])
+  tab = open_parcel(newest)
+  newest.remove_polished(2)
+  save_elsewhere(tab, newest)
+  tab.click("Confirm 2 likely pairs")
+  expect tab.is_visible(too_late)
+  expect saved_parcel(tab) == newest
+}
+
+test "a saved parcel whose stones together outweigh their piece isn't shown" {
+  var newest = parcel_of([gem(300)], [gem(120), gem(180)])
+  newest.confirm(1, 1)
+  newest.confirm(2, 1)
+  tab = open_parcel(newest)
+  expect tab.is_visible("2 of 2 polished stones confirmed")
+  tab.store(:unsent, "parcels", shelf_text(newest).replace(`"weight":180`, `"weight":181`))
+  tab.reload()
+  expect tab.has_text(role(:alert), "couldn't be read")
+  expect not tab.is_visible("2 of 2 polished stones confirmed")
+}
