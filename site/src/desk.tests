@@ -145,6 +145,21 @@ test "if one of the likely pairs is no longer possible, none of them is confirme
   expect saved_parcel(tab) == newest
 }
 
+test "Undo and Redo in a tab that's out of date don't erase another tab's work" {
+  var newest = look_alikes()
+  tab = open_parcel(newest)
+  tab.click("Confirm P1 is from R2")
+  button = each("Undo", "Redo")
+  if button == "Redo" { tab.click("Undo") } else { newest.confirm(1, 2) }
+  newest.add_rough(gem(900))
+  save_elsewhere(tab, newest)
+  tab.click(button)
+  expect saved_parcel(tab) == newest
+  expect tab.is_visible("Another tab has changed this parcel, so it was left as it is.")
+  expect tab.count(css("[data-tag=R4]")) == 1
+  expect tab.is_disabled("Undo") and tab.is_disabled("Redo")
+}
+
 test "a saved parcel whose stones together outweigh their piece isn't shown" {
   var newest = parcel_of([gem(300)], [gem(120), gem(180)])
   newest.confirm(1, 1)

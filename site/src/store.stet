@@ -2,6 +2,7 @@
 import page
 import storage
 import extra/undo
+import widgets/toasts
 import ./rules/parcel { Parcel }
 import ./rules/shelf { Folder, example_folder, first_shelf }
 
@@ -64,17 +65,28 @@ pub fn change<E>(make_change: pure fn(edit Parcel) fails E) fails E {
 }
 
 pub fn undo_step() {
-  var folder = copy (@current else return)
-  if @history.undo(edit folder.parcel) { restore(folder) }
+  shown = copy (@current else return)
+  var parcel = copy shown.parcel
+  if @history.undo(edit parcel) { restore(shown, parcel) }
 }
 
 pub fn redo_step() {
-  var folder = copy (@current else return)
-  if @history.redo(edit folder.parcel) { restore(folder) }
+  shown = copy (@current else return)
+  var parcel = copy shown.parcel
+  if @history.redo(edit parcel) { restore(shown, parcel) }
 }
 
-fn restore(folder: Folder) {
-  @slot.change(shelf => if edit shelf.find(folder.id) is some(saved) {
-    saved.parcel = folder.parcel
+// A tab that was frozen in the background may not have heard of another tab's save. Its history is
+// then from before that work, so it's dropped.
+fn restore(shown: Folder, parcel: Parcel) {
+  is_restored = @slot.change(shelf => {
+    edit saved = shelf.find(shown.id) else return false
+    if saved.parcel != shown.parcel { return false }
+    saved.parcel = parcel
+    true
   })
+
+  if is_restored { return }
+  @history.clear()
+  toasts.show("Another tab has changed this parcel, so it was left as it is.", kind: :warning)
 }
