@@ -1,3 +1,5 @@
+import random
+
 type ThreeStones = u32 where it < 8
 type Row = List<(ThreeStones, u8)> where it.size <= 5
 type Rows = List<Row> where it.size <= 4
@@ -13,16 +15,36 @@ fn all_totals(rows: [List<Offer>], left: u32) -> List<Int> {
     .flat_map(offer => all_totals(rows[1..], left - offer.stones).map(rest => rest + offer.doubt))
 }
 
-test "the search agrees with trying every arrangement" (drawn: Rows) {
-  rows = drawn.map(row => row.map(((stones, doubt)) => Offer { stones, doubt: i32(doubt) }))
-  totals = best_totals(rows, 3)
+fn expect_same_as_trying_all(rows: [List<Offer>], stone_count: Int) {
+  totals = best_totals(rows, stone_count)
   for row, offers in rows {
     for index, offer in offers {
-      var forced = copy rows
+      var forced = rows.list()
       forced[row] = [offer]
-      expect totals[row][index] == all_totals(forced, 7).min()
+      expect totals[row][index] == all_totals(forced, u32((1 << stone_count) - 1)).min()
     }
   }
+}
+
+test "the search agrees with trying every arrangement" (drawn: Rows) {
+  rows = drawn.map(row => row.map(((stones, doubt)) => Offer { stones, doubt: i32(doubt) }))
+  expect_same_as_trying_all(rows, 3)
+}
+
+// Random offers would seldom cover many stones exactly, so these come from dealing the stones out.
+test "it agrees at every size, up to the largest that's searched" {
+  stone_count = each(1..=max_stones)
+  var rng = random.new(stone_count), rows = List.filled(6, List<Offer>())
+  for _ in 0..8 {
+    var hands = List.filled(rows.size, u32(0))
+    for stone in 0..stone_count { hands[rng.below(rows.size)] += u32(1 << stone) }
+    for row, stones in hands {
+      rows[row].push(Offer { stones, doubt: i32(rng.below(100)) })
+      rows[rng.below(rows.size)].push(Offer { stones, doubt: i32(rng.below(100)) })
+    }
+  }
+
+  expect_same_as_trying_all(rows, stone_count)
 }
 
 test "a row gives up its favorite when another needs it more" {
