@@ -22,3 +22,24 @@ test "a change of color, a snug fit and a saw cut each count" {
 }
 
 expect color_match(:blue, :milky) == :near and color_match(:blue, :red) == :far
+
+test "these colors are near each other, whichever was the rough's" {
+  near = Color.all.map(color => {
+    others = Color.all.filter(other => color_match(color, other) == :near)
+    "{color.name}: {others.map(other => Text(other.name)).join(" ")}"
+  })
+
+  expect near == [
+    "blue: purple green gray colorless milky",
+    "purple: blue pink red",
+    "pink: purple red orange milky",
+    "red: purple pink orange brown",
+    "orange: pink red yellow brown milky",
+    "yellow: orange green brown colorless milky",
+    "green: blue yellow brown",
+    "brown: red orange yellow green",
+    "gray: blue colorless milky",
+    "colorless: blue yellow gray milky",
+    "milky: blue pink orange yellow gray colorless",
+  ]
+}

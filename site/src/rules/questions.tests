@@ -62,6 +62,19 @@ test "a crowd of look-alikes gets one question, and no piece is called missing" 
   expect asked(parcel).map(it => it.0) == [Topic.maybe_unmatched, :crowded]
 }
 
+test "the question about a crowd leaves out the stones that were weighed" {
+  rough = List.filled(20, gem(500)) + [gem(500, kind: :topaz)]
+  parcel = parcel_of(rough, [gem(200, kind: :topaz)] + List.filled(17, gem(200)))
+  expect tags_in(asked(parcel)[1].1) == List.filled_by(17, index => "P{index + 2}")
+}
+
+test "the smallest confirmed stone counts in the totals" {
+  var parcel = parcel_of([gem(3)], [gem(1)])
+  parcel.confirm(1, 1)
+  expect totals(parcel)
+    == Totals { out: 3, back: 1, paired_out: 3, paired_back: 1, paired_count: 1 }
+}
+
 test "a low yield isn't raised while the other half may be in a crowd" {
   var parcel = parcel_of([gem(1000)] + List.filled(20, gem(500)), List.filled(21, gem(150)))
   parcel.confirm(1, 1)

@@ -46,6 +46,11 @@ test "two halves that outweigh a piece by a hundredth aren't offered together" {
   expect stories.all(story => story.stones.size < 2)
 }
 
+test "two halves that weigh just as much as a piece are weighed as a pair" {
+  parcel = parcel_of([gem(300)], [gem(150), gem(150)])
+  expect weigh(parcel, clusters(parcel)[0]).stories.any(story => story.stones == [1, 2])
+}
+
 test "other halves that are about as good as each other are all named" {
   parcel = parcel_of([gem(1000)], [gem(200), gem(180), gem(40)])
   expect rank(parcel).findings[1].leads[0].partners == [some(2), some(3)]
