@@ -79,6 +79,21 @@ test "a parcel is renamed, and is deleted only after a yes" {
   expect tab.is_visible("1 of 8 polished stones confirmed")
 }
 
+test "renaming or deleting a parcel leaves the others alone" {
+  tab = open_tab("/")
+  start_parcel(tab, "Second")
+  tab.click("Parcel: Second")
+  tab.click("Rename…")
+  tab.type("Name", "Spare")
+  tab.click("Rename")
+  tab.click("Parcel: Spare")
+  tab.click("Delete…")
+  tab.click("Delete")
+  tab.reload()
+  expect tab.texts(css(".parcel-name")) == ["Example from Ratnapura"]
+  expect tab.is_visible("1 of 8 polished stones confirmed")
+}
+
 test "two tabs work on one parcel without undoing each other" {
   (first, second) = (open_tab("/"), open_tab("/"))
   first.click("Confirm P1 is from R4")

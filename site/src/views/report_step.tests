@@ -1,5 +1,7 @@
 import test_tabs { BrowserTab, css, open_tab, role }
 import ../rules/accusing { is_accusing }
+import ../rules/samples { gem, parcel_of }
+import ./saved { open_parcel }
 
 with test_tabs
 
@@ -59,4 +61,22 @@ test "changing the usual range changes what's asked, and a backward range is ref
   tab.click("Save")
   expect tab.has_text(css(".norms"), "10–50% for faceted stones and 35–65% for cabochons")
   expect not tab.texts(css(".questions h3")).has("Smaller than usual")
+}
+
+test "half of a sawn piece isn't reported as its yield, or the parcel as accounted for" {
+  var parcel = parcel_of([gem(1000)], [gem(150), gem(180)])
+  parcel.confirm(1, 1)
+  tab = open_parcel(parcel)
+  tab.click("Yields")
+  expect tab.texts(css(".yield .verdict")) == ["15.0% so far"]
+  expect tab.texts(css(".report .empty"))
+    == ["There's nothing to ask so far. Confirm the rest of the pairs to be sure."]
+}
+
+test "a printed report keeps the reminder along with the low yield" {
+  tab = open_report()
+  tab.set_printing(true)
+  expect not tab.is_visible("Copy the questions")
+  expect tab.is_visible("Below the usual range") and tab.is_visible("Smaller than usual")
+  expect tab.has_text(css(".about"), "A low one isn't proof that anyone did wrong")
 }

@@ -106,3 +106,15 @@ test "a stone that's a hundredth too heavy for what's left of a piece isn't offe
   expect tab.is_visible("Only 1.80 ct of it is left after its confirmed stones.")
   expect tab.count(css("aside button[aria-label^=Confirm]")) == 0
 }
+
+test "a third stone from one piece can be confirmed by hand, and counts in its yield" {
+  var parcel = parcel_of([gem(1000)], List.filled(3, gem(130)))
+  parcel.confirm(1, 1)
+  parcel.confirm(2, 1)
+  tab = open_parcel(parcel)
+  expect tab.is_visible("It has already given two stones or more.")
+  tab.click("Confirm anyway: R1")
+  expect tab.texts(css(".figure")) == ["39.0% yield from P1, P2 and P3"]
+  tab.click(css("[data-tag=R1]"))
+  expect tab.texts(css(".figure")) == ["39.0% yield, 3.90 ct of 10.00 ct"]
+}

@@ -1,5 +1,6 @@
 import test_tabs { css, open_tab }
 import ../rules/samples { gem, parcel_of }
+import ../rules/stone { Kind }
 import ./saved { open_parcel }
 
 with test_tabs
@@ -25,6 +26,31 @@ test "a line runs from each piece's row to its stone's, and a tie gets one for e
   expect tab.attribute(css("[data-link=R3-P5]"), "data-tone") == "uncertain"
   tab.click(css("[data-tag=R4]"))
   expect tab.count(css("path.lit")) == 2
+}
+
+test "a line finds its rows after earlier stones have been removed" {
+  var parcel =
+    parcel_of([gem(900), gem(500), gem(500, kind: :topaz)], [gem(10), gem(200, kind: :topaz)])
+  parcel.remove_rough(1)
+  parcel.remove_polished(1)
+  expect open_parcel(parcel).attribute(css("[data-link=R3-P2]"), "d")
+    == "M0 1.5 C0.5 1.5 0.5 0.5 1 0.5"
+}
+
+test "up to thirty lines are all drawn, and beyond that a confirmed or likely one still is" {
+  var parcel = parcel_of(List.filled(6, gem(500)), List.filled(5, gem(200)))
+  expect open_parcel(parcel).count(css("path[data-tone=uncertain]")) == 30
+
+  for kind in [Kind.topaz, :zircon] {
+    parcel.add_rough(gem(500, kind: kind))
+    parcel.add_polished(gem(200, kind: kind), :oval)
+  }
+
+  parcel.confirm(6, 7)
+  tab = open_parcel(parcel)
+  expect tab.count(css("path[data-tone=uncertain]")) == 6
+  expect tab.attribute(css("[data-link=R7-P6]"), "data-tone") == "confirmed"
+  expect tab.attribute(css("[data-link=R8-P7]"), "data-tone") == "likely"
 }
 
 test "among many look-alikes, only the picked stone's lines are drawn" {
