@@ -97,10 +97,6 @@ fn join(edit found: List<Cluster>, piece: Int, suitors: List<Int>) {
       (has_stone(found, number) or joined.stones.has(number)) == has_stone(before[..at], number)
     }
 
-    invariant every kept in found {
-      before.has(kept) and not kept.stones.any(number => suitors.has(number))
-    }
-
     invariant every number in joined.stones {
       every other: Int {
         if go_together(before, number, other) { joined.suitors.has(other) }

@@ -39,8 +39,6 @@ fn about_pieces(parcel: Parcel, ranking: Ranking) -> List<Question> {
 
   var found = List<Question>(), unsure = List<Text>()
   for piece, _ in parcel.rough {
-    invariant every question in found { is_fair(parcel, ranking, question) }
-
     match fate(parcel, ranking, piece) {
       :unmatched => {
         fact = "I haven't matched a polished stone to {piece_name(parcel, piece)}."

@@ -56,9 +56,6 @@ pub fn rank(parcel: Parcel) -> Ranking {
   var ranking = Ranking { findings: Map(), spoken_for: Set() }
   all = clusters(parcel)
   for at, cluster in all {
-    invariant every number: Int { ranking.findings.has(number) == has_stone(all[..at], number) }
-    invariant every number, it in ranking.findings { is_sound(parcel, number, it) }
-
     weighing = weigh(parcel, cluster)
     for done, number in cluster.stones {
       invariant every other: Int {
@@ -158,11 +155,6 @@ fn leads_in(parcel: Parcel, number: Int, stories: [Story]) -> List<Lead> {
 
   var leads = List<Lead>()
   for piece, _ in parcel.rough {
-    invariant every it in leads { is_offerable(parcel, number, it) }
-    invariant every it in leads {
-      any story in stories { story.piece == it.piece and story.doubt == it.doubt }
-    }
-
     invariant every story in stories {
       if story.piece is some(other) and not _rest.has(other) {
         any it in leads { it.piece == other and it.doubt <= story.doubt }

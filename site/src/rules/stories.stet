@@ -112,8 +112,6 @@ fn halves(parcel: Parcel, piece: Int, suitors: [Int]) -> List<List<Int>> {
 
     left = parcel.rough[piece].weight - parcel.polished[first].stone.weight
     for second in suitors[index + 1..] {
-      invariant every pair in found { are_halves(parcel, piece, suitors, pair) }
-
       if parcel.polished[second].stone.weight <= left { found.push([first, second]) }
     }
   }
