@@ -76,6 +76,10 @@ spec fn frees_stones(before: Parcel, after: Parcel, piece: Int) -> Bool {
 
 // The weight of the stones that are confirmed to be from a piece.
 pub fn Parcel.weight_back(self, piece: Int) -> Int {
+  // Other claims rely on this, so it's held to a definition of its own.
+  claim result
+    == @polished.values().filter(gem => gem.origin == piece).sum(gem => Int(gem.stone.weight))
+
   @polished.values().sum(gem => if gem.origin == piece { gem.stone.weight } else { 0 })
 }
 

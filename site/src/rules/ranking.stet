@@ -3,7 +3,7 @@ import ./cluster { clusters, has_stone, is_waiting }
 import ./doubt { Outcome, no_origin_doubt, outcome, tie_margin }
 import ./parcel { Parcel }
 import ./standing { has_room_for_both, is_suggestible }
-import ./stories { Story, Weighing, gems_with, has_story, is_possible, weigh }
+import ./stories { Story, Weighing, gems_with, has_all_stories, is_possible, weigh }
 import ./verdict { Choice, Verdict, names, verdict_of }
 
 // A piece that a stone may be from.
@@ -91,16 +91,9 @@ spec fn is_plausible(story: Story, number: Int, stories: [Story]) -> Bool {
 
 fn finding(parcel: Parcel, number: Int, weighing: Weighing) -> Finding {
   proved require every story in weighing.stories { is_possible(parcel, story) }
+  proved require weighing.is_full or has_all_stories(parcel, weighing.stories, number)
+  claim is_sound(parcel, number, result)
   claim result.is_weighed_fully == weighing.is_full
-  claim weighing.is_full or result.verdict is not :likely(_)
-  claim every it in result.leads { is_offerable(parcel, number, it) }
-  claim every piece: Int {
-    if names(result.verdict, piece) { has_lead(result, piece) }
-  }
-
-  claim every piece, _ in parcel.rough {
-    if has_story(weighing.stories, number, piece) { has_lead(result, piece) }
-  }
 
   // Every story that's as plausible as any has its origin named, so two that differ make it
   // uncertain.

@@ -25,8 +25,14 @@ pub spec fn is_possible(parcel: Parcel, story: Story) -> Bool {
     and (if story.stones is [first, second] { has_room_for_both(parcel, first, second, piece) })
 }
 
-pub spec fn has_story(stories: [Story], number: Int, piece: Int) -> Bool {
+spec fn has_story(stories: [Story], number: Int, piece: Int) -> Bool {
   any story in stories { story.piece == piece and story.stones.has(number) }
+}
+
+pub spec fn has_all_stories(parcel: Parcel, stories: [Story], number: Int) -> Bool {
+  every piece, _ in parcel.rough {
+    if is_suggestible(parcel, number, piece) { has_story(stories, number, piece) }
+  }
 }
 
 pub fn weigh(parcel: Parcel, cluster: Cluster) -> Weighing {
@@ -34,29 +40,11 @@ pub fn weigh(parcel: Parcel, cluster: Cluster) -> Weighing {
   claim every story in result.stories { is_possible(parcel, story) }
 
   // Nothing is ruled out just because the cluster is too large to search.
-  claim if not result.is_full {
-    every piece, suitors in cluster.suitors {
-      every number in suitors { has_story(result.stories, number, piece) }
-    }
-  }
+  claim result.is_full
+    or every number in cluster.stones { has_all_stories(parcel, result.stories, number) }
 
   count = cluster.stones.size
-  var rows =
-    cluster.stones.map(it => [Story { piece: none, stones: [it], doubt: no_origin_doubt }].list())
-  for piece, suitors in cluster.suitors {
-    invariant every row in rows {
-      every story in row { is_possible(parcel, story) }
-    }
-
-    invariant every other, its_suitors in cluster.suitors {
-      _rest.has(other) or every number in its_suitors {
-        any row in rows { has_story(row, number, other) }
-      }
-    }
-
-    rows.push(stories_of(parcel, piece, suitors, with_sawing: is_affordable(count, 1)))
-  }
-
+  rows = rows_of(parcel, cluster, with_sawing: is_affordable(count, 1))
   if not is_affordable(count, rows.sum(row => Int(row.size))) {
     return Weighing { stories: rows.flat_map(row => row), is_full: false }
   }
@@ -70,6 +58,40 @@ pub fn weigh(parcel: Parcel, cluster: Cluster) -> Weighing {
   }
 
   Weighing { stories, is_full: true }
+}
+
+// A row for each stone's having no origin, and then one for what may have become of each piece.
+fn rows_of(parcel: Parcel, cluster: Cluster, with_sawing: Bool = true) -> List<List<Story>> {
+  proved require is_cluster_of(parcel, cluster)
+  claim every row in result {
+    every story in row { is_possible(parcel, story) }
+  }
+
+  claim every number in cluster.stones {
+    every piece, _ in parcel.rough {
+      if is_suggestible(parcel, number, piece) {
+        any row in result { has_story(row, number, piece) }
+      }
+    }
+  }
+
+  var rows =
+    cluster.stones.map(it => [Story { piece: none, stones: [it], doubt: no_origin_doubt }].list())
+  for piece, suitors in cluster.suitors {
+    invariant every row in rows {
+      every story in row { is_possible(parcel, story) }
+    }
+
+    invariant every other, its_suitors in cluster.suitors {
+      _rest.has(other) or every number in its_suitors {
+        any row in rows { has_story(row, number, other) }
+      }
+    }
+
+    rows.push(stories_of(parcel, piece, suitors, with_sawing: with_sawing))
+  }
+
+  rows
 }
 
 // The stones that a piece would have given in all, if it gave these too.
