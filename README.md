@@ -38,21 +38,62 @@ It's written in Stet, whose pages are experimental. It has only been tried in Ch
 
 ## The rules that it keeps
 
-| Rule | Proved | Only tested |
-|-|-|-|
-| The stones assigned to a piece never outweigh it, in hundredths of a carat. | It holds for every parcel, after any confirmation, correction or removal. A saved parcel or a file is checked as it's read. | Reading a typed weight, and that suggestions keep to it too. |
-| Each polished stone has at most one origin. | A stone has room for only one, which is a piece in the parcel that could have given it. Confirming succeeds exactly when the stone is unpaired, the piece is possible and there's weight left. | That the buttons pass on the right stone and piece. |
-| Equally plausible pairings are shown as uncertain. | Given the points for a stone's origins, two that are within five of the best make it uncertain, and both are named. If its rivals were all weighed, a clear winner is likely, and nothing else ever is. | Working out the points, which is compared with trying every arrangement of small parcels, and what the tray draws. |
-| A low yield is never presented as proof of theft. | The fixed part of each question ends in a question mark, and has none of a short list of accusing words. The one about a low yield starts with ordinary causes. | The rest of the page's words, and the reminder beside a low yield. Whether the tone is fair is for a reader to judge. |
+No claim covers what a view draws, or which change a button makes. Tests read those back from the
+page.
 
-It's also proved that the yield formula rounds to the nearest tenth of a percent, and that the page
-only calls the code that deletes a parcel after a yes. Totals, saving, Undo and two tabs at once are
-only tested.
+**The stones assigned to a piece never outweigh it,** in hundredths of a carat.
+- *Proved:* It holds for every parcel, after any confirmation, correction or removal. Each piece
+  that's suggested for a stone has enough weight left for it, and for any other half that's named
+  with it. A piece is ruled out exactly when confirming it would be refused.
+- *Checked at run time:* A saved parcel or a file, as it's read.
+- *Only tested:* Reading a typed weight, and that all of the likely pairs can be confirmed together.
+
+**Each polished stone has at most one origin.**
+- *Proved:* A stone has room for only one, which is a piece in the parcel that could have given it.
+  Confirming succeeds exactly when the stone is unpaired, the piece is possible and there's weight
+  left.
+
+**Equally plausible pairings are shown as uncertain.**
+- *Proved:* Given the points for each thing that may have become of a stone, two origins that are
+  within five of the best make it uncertain, and both are kept. If its rivals were all weighed, a
+  clear winner is likely, and nothing else ever is. An uncertain stone's badge says "Uncertain", and
+  each tied piece gets an uncertain line and card. Its advice says "could equally be" and names them
+  all, unless there were too many stones to weigh. In that case no piece that's open to it is left out.
+- *Only tested:* Working out the points, and the search that adds them up across a parcel. They're
+  compared with a separate model that tries every arrangement of up to four pieces and five stones,
+  with sizes, cabochons, kinds of "Not sure" and other usual yields, in three of the colors. The search
+  alone is compared with brute force at each size up to 16 stones. A piece's badge, the order of the
+  cards and the reasons on them are only tested too. Beyond thirty lines, the tray draws uncertain ones
+  only for what's picked.
+
+**A low yield is never presented as proof of theft.**
+- *Proved:* A yield isn't final, and a low one isn't asked about, while that piece is likely or tied
+  for an unpaired stone, or is open to one among too many to weigh. The note for a final low yield
+  says that it isn't proof of wrongdoing. Each question ends in a fixed part, which ends in a question
+  mark and has none of twenty accusing words, in capitals or not. The one about a low yield starts with
+  ordinary causes.
+- *Only tested:* That none of those words is written anywhere else in the page, that the right
+  questions are asked, and each piece's yield and usual range. No list of words can judge a tone, so
+  the tests spell out the questions and the advice, and a reader has to judge any change to them.
+
+**A change does only what it says.**
+- *Proved:* Adding, correcting, pairing, unpairing, turning down or removing leaves every other stone
+  and decision as it was, except that removing a piece unpairs its stones. A corrected stone keeps
+  its origin and the pieces that were turned down for it. A correction is refused only if the stone is
+  gone or a confirmed pair would become impossible. The page only calls the code that deletes a parcel
+  after a yes.
+- *Only tested:* Saving, Undo, which parcel is deleted, and two tabs at once. Undo or Redo in a tab that
+  has missed another's change to the parcel does nothing, and says so. A browser has no lock on its
+  storage, so if two tabs save within a few milliseconds, one change can be lost.
+
+It's also proved that the yield formula rounds to the nearest tenth of a percent. Totals are only
+tested, and so is which colors are near each other, which the claims take as given.
 
 ## Where things are
 
 - `site/src/rules` has the rules, with no vars or views. Start at `parcel.stet` and `ranking.stet`.
   Saved parcels are checked against `origin.stet`, so tightening it could make old ones unreadable.
+  `model.tests` is the slow model, which has to keep its own copy of the points.
 - `site/src/store.stet` saves the parcels, and `desk.stet` works on the open one.
 - `site/src/views` has the screens, and `site/src/drawing` draws the gems.
 
