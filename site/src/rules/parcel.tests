@@ -29,6 +29,17 @@ test "a correction is kept only if the confirmed pairs still hold" {
   expect parcel.weight_back(1) == 300
 }
 
+test "a piece of no known kind gives only one mineral, by confirming or by correcting" {
+  stones = [gem(200), gem(200, kind: :spinel), gem(100, kind: :unknown)]
+  var parcel = parcel_of([gem(1000, kind: :unknown)], stones)
+  parcel.confirm(1, 1)
+  expect parcel.confirm(2, 1) fails Refusal.impossible
+  parcel.correct_polished(1, gem(200, kind: :topaz), :oval)
+  parcel.confirm(3, 1)
+  expect parcel.correct_polished(3, gem(100, kind: :spinel), :oval) fails Refusal.breaks_pair
+  parcel.correct_polished(3, gem(100, kind: :topaz), :oval)
+}
+
 test "removing a piece frees its stones, and its number isn't used again" {
   var parcel = parcel_of([gem(300), gem(400), gem(500)], [gem(100), gem(150)])
   parcel.confirm(1, 1)

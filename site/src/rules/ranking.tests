@@ -35,6 +35,13 @@ test "a piece may have been sawn in two" {
   expect lead.partners == [some(2)] and lead.outcome.tenths == 380
 }
 
+test "a piece of no known kind isn't sawn into a sapphire and a spinel" {
+  var parcel = parcel_of([gem(1000, kind: :unknown)], [gem(200), gem(200, kind: :spinel)])
+  expect verdicts(parcel) == [:uncertain([1, none]), :uncertain([1, none])]
+  parcel.confirm(1, 1)
+  expect verdicts(parcel) == [:unexplained]
+}
+
 test "two stones that can't both be from the only piece are both uncertain" {
   parcel = parcel_of([gem(300)], [gem(151), gem(150)])
   expect verdicts(parcel) == [:uncertain([1, none]), :uncertain([1, none])]
