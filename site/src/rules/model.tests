@@ -37,9 +37,10 @@ pub fn plausible(all: [Arrangement]) -> List<Arrangement> {
 }
 
 fn may_add(rough: Stone, others: [Polished], stone: Stone) -> Bool {
+  kinds = [rough.kind, stone.kind].list() + others.map(it => it.stone.kind)
   others.size < 2
     and others.sum(it => Int(it.stone.weight)) + stone.weight <= rough.weight
-    and (rough.kind == stone.kind or [rough.kind, stone.kind].has(:unknown))
+    and Set.of(kinds.filter(kind => kind != :unknown)).size <= 1
     and fits(rough, stone, 50)
     and not are_far_apart(rough.color, stone.color)
 }

@@ -34,6 +34,11 @@ pub spec fn could_give(rough: Stone, polished: Stone) -> Bool {
     })
 }
 
+// A piece is one mineral, even if the digger isn't sure which, so all of its stones are too.
+pub spec fn could_share_piece(first: Stone, second: Stone) -> Bool {
+  first.kind == second.kind or first.kind == :unknown or second.kind == :unknown
+}
+
 // How far the stone would stick out of the piece at the worst. It's 0 if either wasn't measured.
 pub fn overhang(rough: Stone, polished: Stone) -> Int {
   outer = rough.size else return 0

@@ -1,7 +1,7 @@
 // One parcel: what went out, what came back, and the pairs that the digger has confirmed. Only the
 // functions here can change a parcel, and a saved one is checked against its claims as it's read.
 import json { Json }
-import ./origin { could_give, obstacle }
+import ./origin { could_give, could_share_piece, obstacle }
 import ./stone { Cut, Stone }
 import ./yields { Norms }
 
@@ -74,6 +74,14 @@ spec fn frees_stones(before: Parcel, after: Parcel, piece: Int) -> Bool {
   }
 }
 
+// With these figures, the stone could be of one mineral with the others that are from the piece.
+// This isn't a claim on the type, since a parcel that was saved without it has to stay readable.
+pub spec fn matches_others(parcel: Parcel, number: Int, stone: Stone, piece: Int) -> Bool {
+  every other, gem in parcel.polished {
+    other == number or gem.origin != piece or could_share_piece(gem.stone, stone)
+  }
+}
+
 // The weight of the stones that are confirmed to be from a piece.
 pub fn Parcel.weight_back(self, piece: Int) -> Int {
   // Other claims rely on this, so it's held to a definition of its own.
@@ -126,6 +134,7 @@ pub fn Parcel.confirm(edit self, number: Int, piece: Int) {
     and (old @rough).get(piece) is some(rough)
     and gem.origin is none
     and could_give(rough, gem.stone)
+    and matches_others(old self, number, gem.stone, piece)
     and old @weight_back(piece) + gem.stone.weight <= rough.weight
   claim succeeds == is_allowed
   claim if fails { identical(self, old self) } else { @polished.get(number)?.origin == piece }
@@ -221,6 +230,7 @@ pub fn Parcel.correct_polished(edit self, number: Int, take stone: Stone, cut: C
   spec is_allowed = (old @polished).get(number) is some(was)
     and (if was.origin is some(piece) {
       could_give(old @rough[piece], old stone)
+        and matches_others(old self, number, old stone, piece)
         and old @weight_back(piece) - was.stone.weight + old stone.weight
           <= old @rough[piece].weight
     })

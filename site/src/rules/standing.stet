@@ -1,7 +1,7 @@
 // Where one rough piece stands as the origin of one unpaired stone, before any ranking.
 import ./doubt { color_match }
-import ./origin { Obstacle, could_give, obstacle }
-import ./parcel { Parcel }
+import ./origin { Obstacle, could_give, could_share_piece, obstacle }
+import ./parcel { Parcel, matches_others }
 
 pub type Standing =
   | open
@@ -44,12 +44,14 @@ pub spec fn has_room_for(parcel: Parcel, number: Int, piece: Int) -> Bool {
   parcel.polished.get(number) is some(gem)
     and parcel.rough.get(piece) is some(rough)
     and could_give(rough, gem.stone)
+    and matches_others(parcel, number, gem.stone, piece)
     and parcel.weight_back(piece) + gem.stone.weight <= rough.weight
 }
 
 pub spec fn has_room_for_both(parcel: Parcel, first: Int, second: Int, piece: Int) -> Bool {
   has_room_for(parcel, first, piece)
     and has_room_for(parcel, second, piece)
+    and could_share_piece(parcel.polished[first].stone, parcel.polished[second].stone)
     and parcel.weight_back(piece)
         + parcel.polished[first].stone.weight
         + parcel.polished[second].stone.weight
