@@ -22,7 +22,7 @@ It's written in Stet, whose pages are experimental. It has only been tried in Ch
 
 - **A piece is ruled out** if it's another mineral, if it weighs less than the stone once its confirmed
   stones are taken off, or if the stone is more than half a millimeter longer, wider or thicker. A
-  kind of "Not sure", or a blank size, rules nothing out.
+  kind of "Not sure", or a blank size, rules nothing out, but one piece never gives two minerals.
 - **Color never rules a piece out,** since heat can change it. A nearby color counts against a pairing.
   A very different one isn't suggested, but can be confirmed by hand, and so can a third stone from
   one piece.
@@ -51,7 +51,8 @@ page.
 **Each polished stone has at most one origin.**
 - *Proved:* A stone has room for only one, which is a piece in the parcel that could have given it.
   Confirming succeeds exactly when the stone is unpaired, the piece is possible and there's weight
-  left.
+  left. No suggestion, confirmation or correction gives one piece two stones of different minerals. A
+  saved parcel isn't checked for that.
 
 **Equally plausible pairings are shown as uncertain.**
 - *Proved:* Given the points for each thing that may have become of a stone, two origins that are

@@ -14,14 +14,17 @@ pub fn obstacle(rough: Stone, polished: Stone) -> Obstacle? {
   claim if result == :too_heavy { polished.weight > rough.weight }
   claim if result == :too_large { rough.size is not none and polished.size is not none }
 
-  is_kind_known = rough.kind != :unknown and polished.kind != :unknown
-  if is_kind_known and rough.kind != polished.kind { return :other_kind }
+  if are_other_kinds(rough, polished) { return :other_kind }
   if polished.weight > rough.weight { return :too_heavy }
   if overhang(rough, polished) > gauge_slack { return :too_large }
   none
 }
 
-// The same rule, as the claims state it.
+pub fn are_other_kinds(a: Stone, b: Stone) -> Bool {
+  a.kind != b.kind and a.kind != :unknown and b.kind != :unknown
+}
+
+// The rule for an obstacle, as the claims state it.
 pub spec fn could_give(rough: Stone, polished: Stone) -> Bool {
   polished.weight <= rough.weight
     and (rough.kind == polished.kind or rough.kind == :unknown or polished.kind == :unknown)

@@ -1,7 +1,7 @@
 // One parcel: what went out, what came back, and the pairs that the digger has confirmed. Only the
 // functions here can change a parcel, and a saved one is checked against its claims as it's read.
 import json { Json }
-import ./origin { could_give, could_share_piece, obstacle }
+import ./origin { are_other_kinds, could_give, could_share_piece, obstacle }
 import ./stone { Cut, Stone }
 import ./yields { Norms }
 
@@ -101,6 +101,15 @@ pub fn Parcel.stones_from(self, piece: Int) -> List<Int> {
   @polished.keys().filter(number => @polished[number].origin == piece)
 }
 
+// Whether the piece is confirmed to have given another stone, of a different mineral from this one.
+pub fn Parcel.gave_other_kind(self, number: Int, stone: Stone, piece: Int) -> Bool {
+  claim result == not matches_others(self, number, stone, piece)
+
+  @polished.any((other, gem) => {
+    other != number and gem.origin == piece and are_other_kinds(gem.stone, stone)
+  })
+}
+
 pub fn Parcel.add_rough(edit self, take piece: Stone) -> ignorable Int {
   claim not (old @rough).has(result) and @rough.get(result) == piece
   claim result == old @next_rough and @next_rough == result + 1
@@ -149,6 +158,7 @@ pub fn Parcel.confirm(edit self, number: Int, piece: Int) {
   gem = @polished.get(number) else fail Refusal.no_such_stone
   if gem.origin is not none { fail Refusal.already_paired }
   if obstacle(rough, gem.stone) is not none { fail Refusal.impossible }
+  if @gave_other_kind(number, gem.stone, piece) { fail Refusal.impossible }
   if @weight_back(piece) + gem.stone.weight > rough.weight { fail Refusal.no_room }
   @polished[number].origin = piece
 }
@@ -250,6 +260,7 @@ pub fn Parcel.correct_polished(edit self, number: Int, take stone: Stone, cut: C
     rough = @rough[piece]
     weight = @weight_back(piece) - gem.stone.weight + stone.weight
     if weight > rough.weight or obstacle(rough, stone) is not none { fail Refusal.breaks_pair }
+    if @gave_other_kind(number, stone, piece) { fail Refusal.breaks_pair }
   }
 
   @polished[number] = Polished { ..copy gem, stone, cut }

@@ -60,6 +60,17 @@ test "a saved parcel that breaks a rule isn't read" {
   expect json.try_decode<Parcel>(saved.replace(`"origin":1`, `"origin":7`)) is none
 }
 
+test "a parcel that was saved with two minerals from one piece is still read, and can be mended" {
+  var parcel = parcel_of([gem(1000, kind: :unknown)], [gem(200), gem(200, kind: :unknown)])
+  parcel.confirm(1, 1)
+  parcel.confirm(2, 1)
+  saved = json.encode(parcel).replace(`"stone":{"kind":"unknown"`, `"stone":{"kind":"spinel"`)
+  var mixed = json.decode<Parcel>(saved)
+  expect mixed.stones_from(1) == [1, 2] and mixed.polished[2].stone.kind == :spinel
+  mixed.correct_polished(2, gem(200, kind: :unknown), :oval)
+  expect mixed == parcel
+}
+
 test "correcting a stone keeps its origin, and the pieces that were turned down for it" {
   var parcel = parcel_of([gem(300), gem(400), gem(500)], [gem(100)])
   parcel.set_aside(1, 1)

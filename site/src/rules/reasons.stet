@@ -63,6 +63,7 @@ pub fn reason_against(piece: Stone, standing: Standing) -> Text? {
     :third_stone => "It has already given two stones or more."
     :set_aside => "You said it isn't this one."
     :no_room(left) => "Only {carats(left)} of it is left after its confirmed stones."
+    :gave_other_kind => "It has already given a different kind of gem."
     :impossible(:other_kind) => "It's a different kind of gem."
     :impossible(:too_heavy) => "It weighed less than this stone."
     :impossible(:too_large) => "This stone wouldn't fit inside {piece.size?.text() else "it"}."

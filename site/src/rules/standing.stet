@@ -10,14 +10,17 @@ pub type Standing =
   | third_stone
   | set_aside
   | no_room(left: Int)
+  | gave_other_kind
   | impossible(Obstacle)
+
+fn Standing.is_ruled_out(self) -> Bool { self is :no_room(_) | :gave_other_kind | :impossible(_) }
 
 pub fn standing(parcel: Parcel, number: Int, piece: Int) -> Standing {
   require parcel.polished.has(number) and parcel.rough.has(piece)
   claim (result == :open) == is_suggestible(parcel, number, piece)
 
   // Whatever isn't ruled out can be confirmed, so the page never offers a pair that's refused.
-  claim (result is :no_room(_) | :impossible(_)) == not has_room_for(parcel, number, piece)
+  claim result.is_ruled_out() == not has_room_for(parcel, number, piece)
   claim if result is :no_room(left) {
     left == parcel.rough[piece].weight - parcel.weight_back(piece)
       and left < parcel.polished[number].stone.weight
@@ -30,6 +33,7 @@ pub fn standing(parcel: Parcel, number: Int, piece: Int) -> Standing {
 
   (gem, rough) = (parcel.polished[number], parcel.rough[piece])
   if obstacle(rough, gem.stone) is some(reason) { return :impossible(reason) }
+  if parcel.gave_other_kind(number, gem.stone, piece) { return :gave_other_kind }
 
   left = rough.weight - parcel.weight_back(piece)
   if gem.stone.weight > left { return :no_room(left) }
@@ -71,7 +75,7 @@ pub fn agrees_with_confirming(parcel: Parcel, number: Int, piece: Int) -> Bool {
   require parcel.polished[number].origin is none
   claim result
 
-  is_ruled_out = standing(parcel, number, piece) is :no_room(_) | :impossible(_)
+  is_ruled_out = standing(parcel, number, piece).is_ruled_out()
   var after = copy parcel
   after.confirm(number, piece) catch _ { return is_ruled_out }
   not is_ruled_out

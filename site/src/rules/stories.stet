@@ -1,6 +1,7 @@
 // Lists what may have become of each piece in a cluster, and weighs each story against the rest.
 import ./cluster { Cluster, are_suitors, is_cluster_of, is_waiting }
 import ./doubt { doubt_of, no_origin_doubt }
+import ./origin { are_other_kinds }
 import ./parcel { Parcel, Polished }
 import ./search { Offer, best_totals, is_affordable }
 import ./standing { has_room_for_both, is_suggestible }
@@ -122,7 +123,7 @@ spec fn are_halves(parcel: Parcel, piece: Int, suitors: [Int], pair: [Int]) -> B
     and has_room_for_both(parcel, first, second, piece)
 }
 
-// Every two stones that a piece weighs enough to have given together.
+// Every two stones that a piece could have given together.
 fn halves(parcel: Parcel, piece: Int, suitors: [Int]) -> List<List<Int>> {
   proved require are_suitors(parcel, piece, suitors)
   proved require parcel.weight_back(piece) == 0
@@ -132,9 +133,11 @@ fn halves(parcel: Parcel, piece: Int, suitors: [Int]) -> List<List<Int>> {
   for index, first in suitors {
     invariant every pair in found { are_halves(parcel, piece, suitors, pair) }
 
-    left = parcel.rough[piece].weight - parcel.polished[first].stone.weight
+    half = parcel.polished[first].stone
+    left = parcel.rough[piece].weight - half.weight
     for second in suitors[index + 1..] {
-      if parcel.polished[second].stone.weight <= left { found.push([first, second]) }
+      other = parcel.polished[second].stone
+      if other.weight <= left and not are_other_kinds(half, other) { found.push([first, second]) }
     }
   }
 

@@ -118,3 +118,11 @@ test "a third stone from one piece can be confirmed by hand, and counts in its y
   tab.click(css("[data-tag=R1]"))
   expect tab.texts(css(".figure")) == ["39.0% yield, 3.90 ct of 10.00 ct"]
 }
+
+test "a piece of no known kind that gave a sapphire isn't offered for a spinel" {
+  var parcel = parcel_of([gem(1000, kind: :unknown)], [gem(200), gem(200, kind: :spinel)])
+  parcel.confirm(1, 1)
+  tab = open_parcel(parcel)
+  expect tab.is_visible("It has already given a different kind of gem.")
+  expect tab.count(css("aside button[aria-label^=Confirm]")) == 0
+}
