@@ -60,3 +60,11 @@ test "among many look-alikes, only the picked stone's lines are drawn" {
   expect tab.count(css(".threads path")) == 20
   expect tab.has_text(css(".advice"), "Too many similar stones")
 }
+
+test "among too many to weigh, a piece that may have been sawn isn't called less likely" {
+  // The stones are alike, and sixteen of the seventeen are halves of R1 to R8.
+  tab = open_parcel(parcel_of(List.filled(8, gem(1000)) + [gem(500)], List.filled(17, gem(200))))
+  expect tab.texts(css(".pairing .verdict")) == List.filled(9, "Uncertain")
+  expect tab.count(css("path[data-link$=-P1]")) == 9
+  expect tab.texts(css(".pairing h3"))[0] == "R9 · 5.00 ct blue sapphire"
+}
