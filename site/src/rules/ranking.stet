@@ -37,7 +37,7 @@ pub spec fn has_lead(finding: Finding, piece: Int) -> Bool {
 }
 
 // Whatever is suggested could be confirmed. In a cluster that's too large to search, nothing is
-// likely, and no piece that's open to the stone is left out.
+// likely, and every piece that's open to the stone stays in the running.
 pub spec fn is_sound(parcel: Parcel, number: Int, finding: Finding) -> Bool {
   (every lead in finding.leads { is_offerable(parcel, number, lead) })
     and (every piece: Int {
@@ -45,7 +45,7 @@ pub spec fn is_sound(parcel: Parcel, number: Int, finding: Finding) -> Bool {
     })
     and (finding.is_weighed_fully
       or (finding.verdict is not :likely(_) and every piece, _ in parcel.rough {
-        if is_suggestible(parcel, number, piece) { has_lead(finding, piece) }
+        if is_suggestible(parcel, number, piece) { names(finding.verdict, piece) }
       }))
 }
 
