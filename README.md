@@ -33,8 +33,9 @@ It's written in Stet, whose pages are experimental. It has only been tried in Ch
 - **Usual yields** start at 25–50% for faceted stones and 35–65% for cabochons, and can be changed for
   each parcel. They and the points are rules of thumb, which no cutter has checked.
 - **There's a limit.** About 15 unpaired stones that compete for the same pieces are weighed
-  together, or fewer if there are very many pieces. Beyond that, each is ranked by its own fit, all
-  are shown as uncertain, and a sawn pair may be missed until one half is confirmed. The page says so.
+  together, or fewer if there are very many pieces. Beyond that, every piece that's open to a stone is
+  shown as uncertain, in order of the stone's own fit, and a sawn pair may be missed until one half is
+  confirmed. The page says so.
 
 ## The rules that it keeps
 
@@ -59,7 +60,7 @@ page.
   within five of the best make it uncertain, and both are kept. If its rivals were all weighed, a
   clear winner is likely, and nothing else ever is. An uncertain stone's badge says "Uncertain", and
   each tied piece gets an uncertain line and card. Its advice says "could equally be" and names them
-  all, unless there were too many stones to weigh. In that case no piece that's open to it is left out.
+  all, unless there were too many stones to weigh. In that case every piece that's open to it is tied.
 - *Only tested:* Working out the points, and the search that adds them up across a parcel. They're
   compared with a separate model that tries every arrangement of up to four pieces and five stones,
   with sizes, cabochons, kinds of "Not sure" and other usual yields, in three of the colors. The search

@@ -3,7 +3,7 @@
 import ./cluster { is_waiting }
 import ./doubt { Outcome, outcome }
 import ./parcel { Parcel }
-import ./ranking { Ranking, has_lead, rank }
+import ./ranking { Ranking, rank }
 import ./standing { is_suggestible }
 import ./stories { gems_with }
 import ./verdict { names }
@@ -17,12 +17,9 @@ pub type Fate =
   | maybe_unmatched
   | unmatched
 
-// An unpaired stone may be from the piece. In a cluster that's too large to search, any lead
-// counts.
+// An unpaired stone may be from the piece.
 pub spec fn may_give_more(ranking: Ranking, piece: Int) -> Bool {
-  any _, finding in ranking.findings {
-    if finding.is_weighed_fully { names(finding.verdict, piece) } else { has_lead(finding, piece) }
-  }
+  any _, finding in ranking.findings { names(finding.verdict, piece) }
 }
 
 pub fn fate(parcel: Parcel, ranking: Ranking, piece: Int) -> Fate {
@@ -32,11 +29,7 @@ pub fn fate(parcel: Parcel, ranking: Ranking, piece: Int) -> Fate {
   claim (result is :unmatched)
     == not (is_cut or may_give_more(ranking, piece) or ranking.spoken_for.has(piece))
 
-  is_in_running = ranking.findings.any((_, finding) => {
-    if finding.is_weighed_fully { return finding.front_runners().has(piece) }
-    finding.leads.any(lead => lead.piece == piece)
-  })
-
+  is_in_running = ranking.findings.any((_, finding) => finding.front_runners().has(piece))
   gems = gems_with(parcel, piece, [])
   if not gems.is_empty() {
     so_far = outcome(parcel.norms, parcel.rough[piece], gems)

@@ -5,9 +5,7 @@ const shell: Str = embed "../../index.html"
 test "no accusing word is written anywhere in the page" {
   files =
     sources.filter(((name, _)) => not name.ends_with(".tests") and name != "rules/accusing.stet")
-  expect files.any(
-    ((name, text)) => name == "views/tray.stet" and text.contains("Equally plausible")
-  )
+  expect files.any(((name, text)) => name == "views/tray.stet" and text.contains("Pairing tray"))
   for (name, text) in files + [("index.html", shell)] {
     // Comments aren't shown, and nor are calls such as `swap_remove`.
     lines = text.replace(".swap", "").lines().filter(line => not line.trim().starts_with("//"))

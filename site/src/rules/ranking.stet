@@ -32,7 +32,7 @@ spec fn is_offerable(parcel: Parcel, number: Int, lead: Lead) -> Bool {
   }
 }
 
-pub spec fn has_lead(finding: Finding, piece: Int) -> Bool {
+spec fn has_lead(finding: Finding, piece: Int) -> Bool {
   any lead in finding.leads { lead.piece == piece }
 }
 

@@ -15,7 +15,8 @@ pub spec fn names(verdict: Verdict, origin: Int?) -> Bool {
   }
 }
 
-// If the doubts don't allow for the other stones' needs, no choice can be called likely.
+// If the doubts don't allow for the other stones' needs, no choice can be called likely, or less
+// likely.
 pub fn verdict_of(choices: [Choice], is_weighed_fully: Bool) -> Verdict {
   // A likely origin is ahead of every other by more than the margin.
   claim if result is :likely(piece) {
@@ -48,18 +49,22 @@ pub fn verdict_of(choices: [Choice], is_weighed_fully: Bool) -> Verdict {
 
   // It names every origin that's in the running, and no other.
   claim every choice in choices {
-    if is_contender(choice, choices) { names(result, choice.origin) }
+    if not is_weighed_fully or is_contender(choice, choices) { names(result, choice.origin) }
   }
 
   claim every origin: Int? {
     if names(result, origin) and not choices.is_empty() {
-      any choice in choices { choice.origin == origin and is_contender(choice, choices) }
+      any choice in choices {
+        choice.origin == origin and (not is_weighed_fully or is_contender(choice, choices))
+      }
     }
   }
 
   best = choices.min_by(choice => choice.doubt) else return :unexplained
+  if not is_weighed_fully { return :uncertain(choices.map(choice => choice.origin)) }
+
   close = choices.filter(choice => choice.doubt <= best.doubt + tie_margin)
-  if is_weighed_fully and close.all(choice => choice.origin == best.origin) {
+  if close.all(choice => choice.origin == best.origin) {
     return if best.origin is some(piece) { :likely(piece) } else { :unexplained }
   }
 
@@ -76,4 +81,5 @@ test "a lead of five points is a tie, and six is not" {
   expect verdict_of([first, Choice { origin: 2, doubt: 16 }], true) == :likely(1)
   expect verdict_of([first, Choice { origin: none, doubt: 4 }], true) == :unexplained
   expect verdict_of([first], false) == :uncertain([1])
+  expect verdict_of([first, Choice { origin: 2, doubt: 90 }], false) == :uncertain([1, 2])
 }

@@ -48,7 +48,7 @@ pub view Tray(picked: Pick?, on.pick: Pick) {
     <p class="legend">
       <span data-tone="confirmed">"Confirmed"</span>
       <span data-tone="likely">"Likely"</span>
-      <span data-tone="uncertain">"Equally plausible"</span>
+      <span data-tone="uncertain">"Uncertain"</span>
     </p>
   </section>
 }
