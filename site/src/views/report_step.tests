@@ -73,6 +73,15 @@ test "half of a sawn piece isn't reported as its yield, or the parcel as account
     == ["There's nothing to ask so far. Confirm the rest of the pairs to be sure."]
 }
 
+test "half of a sawn piece isn't the parcel's final yield, or called low, on the report" {
+  var parcel = parcel_of([gem(1000)], [gem(150), gem(180)])
+  parcel.confirm(1, 1)
+  tab = open_parcel(parcel)
+  tab.click("Yields")
+  expect tab.texts(css(".stats dd"))[4..] + tab.texts(css(".yield small"))
+    == ["15.0% so far", "1.50 ct from 10.00 ct", "It could still rise"]
+}
+
 test "a printed report keeps the reminder along with the low yield" {
   tab = open_report()
   tab.set_printing(true)
