@@ -1,11 +1,11 @@
 // What the page says about where a stone or a piece stands, in a badge or in a sentence.
-import ./account { Fate }
+import ./account { Fate, may_give_more, totals }
 import ./parcel { Parcel, polished_tag, rough_tag }
 import ./questions { origins_text }
 import ./ranking { Finding, Ranking }
 import ./verdict { names }
 import ./wording { about_yields }
-import ./yields { percent_text }
+import ./yields { Level, percent_text, yield_of }
 
 pub type Tone = confirmed | likely | uncertain | quiet
 
@@ -92,4 +92,28 @@ pub fn yield_note(fate: Fate) -> Str? {
     :cut(it) if it.band.level(it.tenths) == :low => about_yields
     else => none
   }
+}
+
+// How a piece's yield compares with the usual range, for the report.
+pub fn yield_remark(fate: Fate) -> Str? {
+  // Only a yield that's final is called low, and a final one that's low always is.
+  claim (result == Level.low.label) == (fate is :cut(it) and it.tenths < it.band.low * 10)
+
+  it = try fate.outcome()
+  it.band.level(it.tenths).label
+}
+
+// The yield of all the confirmed pairs together, if there are any.
+pub fn parcel_yield(parcel: Parcel, ranking: Ranking) -> Text? {
+  spec may_rise = any piece, _ in parcel.rough {
+    parcel.weight_back(piece) > 0 and may_give_more(ranking, piece)
+  }
+
+  claim if result is some(text) {
+    text.ends_with(if may_rise { " so far" } else { "%" })
+  }
+
+  sums = totals(parcel)
+  if sums.paired_out == 0 { return none }
+  percent_text(yield_of(sums.paired_back, sums.paired_out))
 }

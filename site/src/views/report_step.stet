@@ -6,8 +6,8 @@ import ../desk
 import ../rules/account { totals }
 import ../rules/measures { carats }
 import ../rules/questions { Question, questions }
+import ../rules/status { parcel_yield }
 import ../rules/wording { about_yields }
-import ../rules/yields { percent_text, yield_of }
 import ./norms_form { NormsForm }
 import ./yields_table { YieldsTable }
 
@@ -50,12 +50,12 @@ view Summary() {
     </div>
     <div>
       <dt>"Yield of confirmed pairs"</dt>
-      if @sums.paired_out == 0 {
+      if parcel_yield(desk.parcel, desk.ranking) is some(figure) {
+        <dd>{figure}</dd>
+        <dd>"{carats(@sums.paired_back)} from {carats(@sums.paired_out)}"</dd>
+      } else {
         <dd>"–"</dd>
         <dd>"Confirm a pair to see it"</dd>
-      } else {
-        <dd>{percent_text(yield_of(@sums.paired_back, @sums.paired_out))}</dd>
-        <dd>"{carats(@sums.paired_back)} from {carats(@sums.paired_out)}"</dd>
       }
     </div>
   </dl>

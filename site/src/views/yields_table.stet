@@ -6,7 +6,7 @@ import ../drawing/gems { PolishedGem, RoughGem }
 import ../rules/account { fate }
 import ../rules/measures { carats }
 import ../rules/parcel { polished_tag, rough_tag }
-import ../rules/status { piece_status }
+import ../rules/status { piece_status, yield_remark }
 import ../rules/yields { percent_text, yield_of }
 import ./labels { StatusBadge }
 import ./yield_bar { YieldBar }
@@ -72,9 +72,7 @@ view Yield(piece: Int) {
 
   <div class="yield">
     <StatusBadge status={piece_status(its_fate)}/>
-    if its_fate.outcome() is some(outcome) {
-      <YieldBar outcome={outcome}/>
-      <small>{outcome.band.level(outcome.tenths).label}</small>
-    }
+    if its_fate.outcome() is some(outcome) { <YieldBar outcome={outcome}/> }
+    if yield_remark(its_fate) is some(remark) { <small>{remark}</small> }
   </div>
 }
