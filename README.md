@@ -70,8 +70,9 @@ page.
 
 **A low yield is never presented as proof of theft.**
 - *Proved:* A yield isn't final, and a low one isn't asked about, while that piece is likely or tied
-  for an unpaired stone, or is open to one among too many to weigh. The note for a final low yield
-  says that it isn't proof of wrongdoing. Each question ends in a fixed part, which ends in a question
+  for an unpaired stone, or is open to one among too many to weigh. Until then the report doesn't
+  call it low, and gives the parcel's yield as "so far". The note for a final low yield says that it
+  isn't proof of wrongdoing. Each question ends in a fixed part, which ends in a question
   mark and has none of twenty accusing words, in capitals or not. The one about a low yield starts with
   ordinary causes.
 - *Only tested:* That none of those words is written anywhere else in the page, that the right

@@ -1,5 +1,5 @@
 // What the page says about where a stone or a piece stands, in a badge or in a sentence.
-import ./account { Fate, may_give_more, totals }
+import ./account { Fate, fate, may_give_more, totals }
 import ./parcel { Parcel, polished_tag, rough_tag }
 import ./questions { origins_text }
 import ./ranking { Finding, Ranking }
@@ -99,6 +99,7 @@ pub fn yield_remark(fate: Fate) -> Str? {
   // Only a yield that's final is called low, and a final one that's low always is.
   claim (result == Level.low.label) == (fate is :cut(it) and it.tenths < it.band.low * 10)
 
+  if fate is :cut_so_far(_) { return "It could still rise" }
   it = try fate.outcome()
   it.band.level(it.tenths).label
 }
@@ -115,5 +116,7 @@ pub fn parcel_yield(parcel: Parcel, ranking: Ranking) -> Text? {
 
   sums = totals(parcel)
   if sums.paired_out == 0 { return none }
-  percent_text(yield_of(sums.paired_back, sums.paired_out))
+  figure = percent_text(yield_of(sums.paired_back, sums.paired_out))
+  is_partial = parcel.rough.any((piece, _) => fate(parcel, ranking, piece) is :cut_so_far(_))
+  if is_partial { "{figure} so far" } else { figure }
 }

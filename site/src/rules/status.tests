@@ -43,3 +43,13 @@ test "a yield has a note if it may rise or is low, and not otherwise" {
   parcel.confirm(2, 1)
   expect yield_note(fate(parcel, rank(parcel), 1)) is none
 }
+
+test "the parcel's yield is final once no confirmed piece may give more" {
+  var parcel =
+    parcel_of([gem(1000), gem(500, kind: :topaz)], [gem(150), gem(180), gem(200, kind: :topaz)])
+  expect parcel_yield(parcel, rank(parcel)) is none
+  parcel.confirm(1, 1)
+  expect parcel_yield(parcel, rank(parcel)) == "15.0% so far"
+  parcel.confirm(2, 1)
+  expect parcel_yield(parcel, rank(parcel)) == "33.0%"
+}
