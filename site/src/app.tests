@@ -118,6 +118,21 @@ test "correcting a stone that another tab has removed doesn't bring it back" {
   expect first.texts(css(".total"))[0] == "6 rough pieces, 42.60 ct"
 }
 
+test "adding a note doesn't take back the weight that another tab has corrected" {
+  (first, second) = (open_tab("/"), open_tab("/"))
+  for tab in [first, second] {
+    tab.click("Stones")
+    tab.click("Correct R7")
+  }
+
+  second.type("Weight in carats", "3.51")
+  second.click("Save")
+  first.type("Note", "Silk")
+  first.click("Save")
+  expect second.texts(css("[data-side=rough] .weight"))[6] == "3.51 ct"
+  expect second.is_visible("Silk")
+}
+
 test "saved text that can't be read is reported" {
   tab = open_tab("/")
   tab.store(:unsent, "parcels", "\{")
