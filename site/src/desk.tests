@@ -1,6 +1,7 @@
 // Each control has to save just the change that it names, even in a tab that's out of date.
 import test_tabs { BrowserTab, css, role }
 import ./rules/samples { gem, parcel_of, sized }
+import ./rules/stone { Dimensions }
 import ./rules/yields { Band }
 import ./views/saved { open_parcel, saved_parcel, shelf_text }
 
@@ -120,6 +121,57 @@ test "each usual range is saved for its own style of cut" {
 // A tab that's frozen in the background doesn't hear of another tab's saves.
 fn save_elsewhere(tab: BrowserTab, newest: Parcel) {
   tab.store(:unsent, "parcels", shelf_text(newest), is_heard: false)
+}
+
+// A parcel of one stone, in which each field of the form has an old value or a new one.
+fn with_figures(side: Side, is_new: fn(Str) -> Bool) -> Parcel {
+  stone = Stone {
+    weight: if is_new("Weight in carats") { 300 } else { 200 },
+    kind: if is_new("Kind") { :topaz } else { :corundum },
+    color: if is_new("Color") { :pink } else { :blue },
+    size: Dimensions(if is_new("Length") { 900 } else { 800 }, 600, 400),
+    note: if is_new("Note") { "Silk" } else { "" },
+  }
+
+  var made = Parcel()
+  match side {
+    :rough => made.add_rough(stone)
+    :polished => made.add_polished(stone, if is_new("Cut") { :pear } else { :oval })
+  }
+
+  made
+}
+
+test "a correction saves the field that was changed, and keeps another tab's changes to the rest" {
+  set_time_limit(120s)
+  side = each(Side.rough, Side.polished)
+  tab = open_parcel(Parcel())
+  for (field, text) in [
+    ("Weight in carats", "3"), ("Kind", "Topaz"), ("Color", "Pink"), ("Length", "9"),
+    ("Note", "Silk"), ("Cut", "Pear"),
+  ] {
+    if (side, field) == (:rough, "Cut") { continue }
+    tab.store(:unsent, "parcels", shelf_text(with_figures(side, _ => false)))
+    tab.click("Correct {side.tag(1)}")
+    tab.type(field, text)
+    save_elsewhere(tab, with_figures(side, other => other != field))
+    tab.click("Save")
+    expect saved_parcel(tab) == with_figures(side, _ => true)
+  }
+}
+
+test "changing one usual range keeps another tab's change to the other" {
+  var newest = look_alikes()
+  tab = open_parcel(newest)
+  tab.click("Yields")
+  tab.click("Change these")
+  (faceted, cabochon) = (Band { low: 20, high: 50 }, Band { low: 20, high: 65 })
+  style = each("Faceted", "Cabochon")
+  tab.type("{style} from, %", "20")
+  newest.norms = if style == "Faceted" { Norms { cabochon } } else { Norms { faceted } }
+  save_elsewhere(tab, newest)
+  tab.click("Save")
+  expect saved_parcel(tab)?.norms == Norms { faceted, cabochon }
 }
 
 const too_late = "That pair is no longer possible, so nothing was changed."
