@@ -85,7 +85,8 @@ page.
   its origin and the pieces that were turned down for it. A correction is refused only if the stone is
   gone or a confirmed pair would become impossible. The page only calls the code that deletes a parcel
   after a yes.
-- *Only tested:* Saving, Undo, which parcel is deleted, and two tabs at once. Undo or Redo in a tab that
+- *Only tested:* Saving, Undo, which parcel is deleted, and two tabs at once. A form saves only the
+  fields that were changed in it, so it keeps another tab's changes to the rest. Undo or Redo in a tab that
   has missed another's change to the parcel does nothing, and says so. A browser has no lock on its
   storage, so if two tabs save within a few milliseconds, one change can be lost.
 

@@ -1,8 +1,9 @@
 // The parcel that's open, what's worked out from it, and the changes that can be made to it.
 import widgets/toasts
 import ./drawing/gems { longest }
-import ./rules/parcel { Parcel, polished_tag, rough_tag }
+import ./rules/parcel { Parcel, Refusal, polished_tag, rough_tag }
 import ./rules/ranking { rank }
+import ./rules/revision { Correction, revised, revised_norms, revised_stone }
 import ./rules/stone { Cut, Stone }
 import ./rules/yields { Norms }
 import ./store { change }
@@ -46,13 +47,19 @@ pub fn add(side: Side, stone: Stone, cut: Cut) {
 }
 
 // Returns false, and changes nothing, if the correction would make a confirmed pair impossible.
-pub fn correct(side: Side, number: Int, stone: Stone, cut: Cut, unpairs: Bool) -> Bool {
+pub fn correct(side: Side, number: Int, correction: Correction, unpairs: Bool) -> Bool {
+  Correction { was, typed, was_cut, typed_cut } = correction
   change(it => match side {
     :rough => {
+      newest = it.rough.get(number) else fail Refusal.no_such_stone
+      stone = revised_stone(was, typed, newest)
       if unpairs { it.unpair_piece(number) }
       it.correct_rough(number, stone)
     }
     :polished => {
+      newest = it.polished.get(number) else fail Refusal.no_such_stone
+      stone = revised_stone(was, typed, newest.stone)
+      cut = revised(was_cut, typed_cut, newest.cut)
       if unpairs { it.unpair(number) }
       it.correct_polished(number, stone, cut)
     }
@@ -69,4 +76,6 @@ pub fn remove(side: Side, number: Int) {
   toasts.show("Removed {side.tag(number)}. Undo brings it back.")
 }
 
-pub fn set_norms(norms: Norms) { change(it => it.norms = norms) }
+pub fn set_norms(was: Norms, typed: Norms) {
+  change(it => it.norms = revised_norms(was, typed, it.norms))
+}

@@ -14,13 +14,14 @@ fn TypedBand.band(self) -> Band? {
 }
 
 pub view NormsForm(on.close) {
-  var faceted = typed(desk.parcel.norms.faceted)
-  var cabochon = typed(desk.parcel.norms.cabochon)
+  var start = desk.parcel.norms
+  var faceted = typed(@start.faceted)
+  var cabochon = typed(@start.cabochon)
   var is_refused = false
 
   fn save() {
     if @faceted.band() is some(first) and @cabochon.band() is some(second) {
-      desk.set_norms(Norms { faceted: first, cabochon: second })
+      desk.set_norms(@start, Norms { faceted: first, cabochon: second })
       on.close()
     } else {
       @is_refused = true

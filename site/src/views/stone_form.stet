@@ -3,6 +3,7 @@ import widgets/dialog
 import ../desk { Side }
 import ../drawing/gems { PolishedGem, RoughGem, longest }
 import ../rules/draft { Draft, Mistake, weight_hint }
+import ../rules/revision { Correction }
 import ../rules/stone { Color, Cut, Kind, Stone }
 
 // With no number, it adds stones one after another until it's closed.
@@ -39,11 +40,9 @@ pub view StoneForm(side: Side, number: Int?, start: Draft, on.close) {
   }
 
   fn correct(existing: Int, entered: Stone, unpairs: Bool) {
-    if desk.correct(side, existing, entered, @draft.cut, unpairs) {
-      on.close()
-    } else {
-      @clashing = @draft
-    }
+    was = try_stone(start) else panic("a correction starts from a saved stone")
+    correction = Correction { was, typed: entered, was_cut: start.cut, typed_cut: @draft.cut }
+    if desk.correct(side, existing, correction, unpairs) { on.close() } else { @clashing = @draft }
   }
 
   // "Done" is easily taken for "save and close", so it never drops a stone that's been typed.

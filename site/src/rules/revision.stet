@@ -1,0 +1,36 @@
+// Another tab may save while a form is open. So a form saves only what was changed in it, and takes
+// the rest from the newest parcel.
+import ./stone { Cut, Stone }
+import ./yields { Norms }
+
+// What a stone's form started with, and what it has now.
+pub data Correction { was: Stone, typed: Stone, was_cut: Cut, typed_cut: Cut }
+
+pub fn revised<T: Equal + Copy>(was: T, typed: T, newest: T) -> T {
+  if typed == was { newest } else { typed }
+}
+
+// The three measurements go together, since they're kept in order.
+pub fn revised_stone(was: Stone, typed: Stone, newest: Stone) -> Stone {
+  claim if newest == was { result == typed }
+  claim if typed == was { result == newest }
+
+  Stone {
+    kind: revised(was.kind, typed.kind, newest.kind),
+    color: revised(was.color, typed.color, newest.color),
+    weight: revised(was.weight, typed.weight, newest.weight),
+    size: revised(was.size, typed.size, newest.size),
+    note: revised(was.note, typed.note, newest.note),
+  }
+}
+
+// So do the two ends of a range.
+pub fn revised_norms(was: Norms, typed: Norms, newest: Norms) -> Norms {
+  claim if newest == was { result == typed }
+  claim if typed == was { result == newest }
+
+  Norms {
+    faceted: revised(was.faceted, typed.faceted, newest.faceted),
+    cabochon: revised(was.cabochon, typed.cabochon, newest.cabochon),
+  }
+}
