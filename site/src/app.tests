@@ -107,6 +107,24 @@ test "two tabs work on one parcel without undoing each other" {
   expect first.texts(css(".parcel-name")) == ["Example from Ratnapura"]
 }
 
+fn delete_parcel(tab: BrowserTab) {
+  tab.click(css(".parcel-name"))
+  tab.click("Delete…")
+  tab.click("Delete")
+}
+
+test "after a deletion, a parcel that's started elsewhere doesn't take away a half-typed stone" {
+  (first, second) = (open_tab("/"), open_tab("/"))
+  start_parcel(first, "Mistake")
+  delete_parcel(first)
+  first.click("Stones")
+  first.click("Add rough")
+  first.type("Weight in carats", "3.5")
+  start_parcel(second, "Another")
+  expect first.texts(css(".parcel-name")) == ["Example from Ratnapura"]
+  expect first.value("Weight in carats") == "3.5"
+}
+
 test "correcting a stone that another tab has removed doesn't bring it back" {
   (first, second) = (open_tab("/"), open_tab("/"))
   first.click("Stones")
