@@ -125,6 +125,36 @@ test "after a deletion, a parcel that's started elsewhere doesn't take away a ha
   expect first.value("Weight in carats") == "3.5"
 }
 
+type Arrival = opened | started | chosen | deleted_here | deleted_elsewhere | none_left
+
+test "however a tab came to its parcel, it stays there when another tab starts one" {
+  set_time_limit(120s)
+  (tab, other) = (open_tab("/"), open_tab("/"))
+  arrival = Arrival.all[each(0..Arrival.all.size)]
+  if arrival is not :opened | :none_left { start_parcel(tab, "Mine") }
+  match arrival {
+    :opened | :started => {}
+    :chosen => {
+      tab.click("Parcel: Mine")
+      tab.click("Example from Ratnapura")
+    }
+    :deleted_here => delete_parcel(tab)
+    :deleted_elsewhere => {
+      other.click(css(".parcel-name"))
+      other.click("Mine")
+      delete_parcel(other)
+    }
+    :none_left => {
+      delete_parcel(tab)
+      other.click("Show the example")
+    }
+  }
+
+  start_parcel(other, "Another")
+  expect tab.texts(css(".parcel-name"))
+    == [if arrival == :started { "Mine" } else { "Example from Ratnapura" }]
+}
+
 test "correcting a stone that another tab has removed doesn't bring it back" {
   (first, second) = (open_tab("/"), open_tab("/"))
   first.click("Stones")
