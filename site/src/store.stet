@@ -21,8 +21,11 @@ pub live is_unreadable = @slot.is_unreadable
 pub live can_undo = @history.can_undo()
 pub live can_redo = @history.can_redo()
 
-// A new tab starts on the newest parcel, and then stays there even if another tab adds one.
+// A tab that's new, or whose parcel was deleted, goes to the newest parcel. It then stays there
+// even if another tab adds one.
 task stay_on_parcel {
+  restart on @current?.id
+
   if @current is some(folder) { @open_id.set(folder.id) }
 }
 
