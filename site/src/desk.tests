@@ -212,6 +212,19 @@ test "Undo and Redo in a tab that's out of date don't erase another tab's work" 
   expect tab.is_disabled("Undo") and tab.is_disabled("Redo")
 }
 
+test "a new stone is announced by the number that it was saved under" {
+  var newest = look_alikes()
+  tab = open_parcel(newest)
+  tab.click("Stones")
+  tab.click("Add rough")
+  tab.type("Weight in carats", "3")
+  newest.add_rough(gem(900))
+  save_elsewhere(tab, newest)
+  tab.click("Add R4")
+  expect saved_parcel(tab)?.rough.get(5) == gem(300)
+  expect tab.texts(css(".notice")) == ["Added R5, 3.00 ct blue sapphire."]
+}
+
 test "a saved parcel whose stones together outweigh their piece isn't shown" {
   var newest = parcel_of([gem(300)], [gem(120), gem(180)])
   newest.confirm(1, 1)
