@@ -1,6 +1,8 @@
 // Each control has to save just the change that it names, even in a tab that's out of date.
+import json
 import test_tabs { BrowserTab, css, role }
 import ./rules/samples { gem, parcel_of, sized }
+import ./rules/shelf { Folder, Shelf }
 import ./rules/stone { Dimensions }
 import ./rules/yields { Band }
 import ./views/saved { open_parcel, saved_parcel, shelf_text }
@@ -223,6 +225,45 @@ test "a new stone is announced by the number that it was saved under" {
   tab.click("Add R4")
   expect saved_parcel(tab)?.rough.get(5) == gem(300)
   expect tab.texts(css(".notice")) == ["Added R5, 3.00 ct blue sapphire."]
+}
+
+test "no control reports a change, or keeps quiet, when its parcel has been deleted" {
+  set_time_limit(120s)
+  tab = open_parcel(look_alikes())
+  steps: List<Str> = each(
+    ["Confirm P1 is from R1"],
+    ["Stones", "Remove P1"],
+    ["Stones", "Correct R1", "Save"],
+    ["Stones", "Add polished", "Add P5"],
+    ["Yields", "Change these", "Save"],
+  )
+  for step in steps[..steps.size - 1] { tab.click(step) }
+  if tab.count(css("#weight")) > 0 { tab.type("Weight in carats", "3") }
+
+  others =
+    json.encode(Shelf { folders: [Folder { id: "b", name: "Other", parcel: look_alikes() }] })
+  tab.store(:unsent, "parcels", others, is_heard: false)
+  tab.click(steps[steps.size - 1])
+  expect tab.stored(:unsent, "parcels") == others
+  expect tab.is_visible("Another tab has deleted that parcel, so nothing was changed.")
+  expect not tab.screen().contains("Removed") and not tab.screen().contains("Added")
+}
+
+test "a stone that another tab has removed isn't said to be one that Undo brings back" {
+  var newest = look_alikes()
+  tab = open_parcel(newest)
+  tab.click("Stones")
+  tab.click("Remove R2")
+  expect tab.is_visible("Removed R2. Undo brings it back.")
+
+  newest.remove_rough(2)
+  newest.remove_rough(1)
+  newest.remove_polished(1)
+  save_elsewhere(tab, newest)
+  tag = each("R1", "P1")
+  tab.click("Remove {tag}")
+  expect tab.is_visible("{tag} is no longer on the list.")
+  expect not tab.screen().contains("Removed {tag}")
 }
 
 test "a saved parcel whose stones together outweigh their piece isn't shown" {
