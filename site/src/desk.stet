@@ -41,8 +41,9 @@ pub fn next_number(side: Side) -> Int {
   if side == :rough { @parcel.next_rough } else { @parcel.next_polished }
 }
 
-// A rough piece has no cut, so here and in `correct` it's ignored for that side.
-pub fn add(side: Side, stone: Stone, cut: Cut) {
+// Returns the stone's number, if it was added. A rough piece has no cut, so here and in `correct`
+// it's ignored for that side.
+pub fn add(side: Side, stone: Stone, cut: Cut) -> Int? {
   change(it => if side == :rough { it.add_rough(stone) } else { it.add_polished(stone, cut) })
 }
 
@@ -65,15 +66,28 @@ pub fn correct(side: Side, number: Int, correction: Correction, unpairs: Bool) -
     }
   }) catch refusal {
     if refusal == :breaks_pair { return false }
-    toasts.show("{side.tag(number)} is no longer on the list.", kind: :warning)
+    say_gone(side, number)
   }
 
   true
 }
 
 pub fn remove(side: Side, number: Int) {
-  change(it => if side == :rough { it.remove_rough(number) } else { it.remove_polished(number) })
-  toasts.show("Removed {side.tag(number)}. Undo brings it back.")
+  was_listed = change(it => {
+    is_listed = if side == :rough { it.rough.has(number) } else { it.polished.has(number) }
+    if side == :rough { it.remove_rough(number) } else { it.remove_polished(number) }
+    is_listed
+  }) else return
+
+  if was_listed {
+    toasts.show("Removed {side.tag(number)}. Undo brings it back.")
+  } else {
+    say_gone(side, number)
+  }
+}
+
+fn say_gone(side: Side, number: Int) {
+  toasts.show("{side.tag(number)} is no longer on the list.", kind: :warning)
 }
 
 pub fn set_norms(was: Norms, typed: Norms) {

@@ -54,17 +54,25 @@ pub fn discard(id: Str) {
 }
 
 // Every change to the open parcel comes through here, as one step for Undo. It's made to the newest
-// saved parcel, and one that fails leaves nothing half done.
-pub fn change<E>(make_change: pure fn(edit Parcel) fails E) fails E {
-  id = copy (@current?.id else return)
-  before = @slot.change(shelf => {
-    edit folder = shelf.find(id) else return none
+// saved parcel, and one that fails leaves nothing half done. That parcel may not be what's on the
+// screen, so whatever is reported has to come from the result, which is none if the parcel has gone.
+pub fn change<R: Owned, E>(make_change: pure fn(edit Parcel) -> R fails E) -> ignorable R? fails E {
+  id = copy (try @current?.id)
+  made = @slot.change(shelf => {
+    edit folder = try shelf.find(id)
     var next = copy folder.parcel
-    make_change(edit next)
-    if next == folder.parcel { none } else { some(replace(edit folder.parcel, next)) }
+    answer = make_change(edit next)
+    before = if next == folder.parcel { none } else { some(replace(edit folder.parcel, next)) }
+    some((answer, before))
   })
 
+  (answer, before) = take made else {
+    toasts.show("Another tab has deleted that parcel, so nothing was changed.", kind: :warning)
+    return none
+  }
+
   if before is some(parcel) { @history.record(parcel) }
+  some(answer)
 }
 
 pub fn undo_step() {

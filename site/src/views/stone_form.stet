@@ -33,8 +33,8 @@ pub view StoneForm(side: Side, number: Int?, start: Draft, on.close) {
   }
 
   fn add(entered: Stone) {
-    @notice = "Added {@tag}, {entered.summary()}."
-    desk.add(side, entered, @draft.cut)
+    added = desk.add(side, entered, @draft.cut) else return
+    @notice = "Added {side.tag(added)}, {entered.summary()}."
     @draft = @draft.next()
     Window.focus("weight")
   }
