@@ -27,3 +27,9 @@ test "a file in which a stone outweighs its piece is refused" {
   expect tab.is_visible("That file isn't a parcel that this page can read.")
   expect tab.texts(css(".parcel-name")) == ["Example from Ratnapura"]
 }
+
+test "a file that has no number left for another stone is refused" {
+  tab = open_tab("/")
+  open_text(tab, `{"id":"x","name":"Damaged","parcel":{"next_rough":9223372036854775807}}`)
+  expect tab.is_visible("That file isn't a parcel that this page can read.")
+}
