@@ -18,3 +18,6 @@ pub fn first_shelf() -> Shelf { Shelf { folders: [example_folder("example")] } }
 pub fn Shelf.find(self, id: Str) -> edit Folder? {
   @folders[try @folders.find_where(folder => folder.id == id)]
 }
+
+// Reads the text of a file that "Save a copy" wrote.
+pub fn read_copy(text: Str) -> Folder? { json.try_decode<Folder>(text) }

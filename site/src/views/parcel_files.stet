@@ -4,7 +4,7 @@ import icons { Icon }
 import json
 import uploads
 import widgets/toasts
-import ../rules/shelf { Folder }
+import ../rules/shelf { read_copy }
 import ../store
 
 const max_file_bytes = 1_000_000
@@ -35,7 +35,7 @@ action open_copy(file: File) {
   queue if running
 
   text = if Files.size(file) <= max_file_bytes { await Files.read_text(file) } else { none }
-  if text is some(saved) and json.try_decode<Folder>(saved) is some(folder) {
+  if text is some(saved) and read_copy(saved) is some(folder) {
     is_name_taken = store.folders.any(other => other.name == folder.name)
     store.add(if is_name_taken { "{folder.name} (copy)" } else { folder.name }, folder.parcel)
     toasts.show("Opened “{folder.name}”.", kind: :success)
