@@ -19,5 +19,12 @@ pub fn Shelf.find(self, id: Str) -> edit Folder? {
   @folders[try @folders.find_where(folder => folder.id == id)]
 }
 
+// Nobody enters this many stones, so only a damaged file counts higher.
+const max_number = 1_000_000_000
+
 // Reads the text of a file that "Save a copy" wrote.
-pub fn read_copy(text: Str) -> Folder? { json.try_decode<Folder>(text) }
+pub fn read_copy(text: Str) -> Folder? {
+  folder = try json.try_decode<Folder>(text)
+  counters = [folder.parcel.next_rough, folder.parcel.next_polished]
+  if counters.all(next => 1 <= next <= max_number) { folder } else { none }
+}
