@@ -89,6 +89,12 @@ spec fn is_plausible(story: Story, number: Int, stories: [Story]) -> Bool {
   }
 }
 
+spec fn is_clear_winner(story: Story, number: Int, stories: [Story]) -> Bool {
+  story.stones.has(number) and every other in stories {
+    if other.stones.has(number) { other.piece == story.piece or other.doubt > story.doubt + 5 }
+  }
+}
+
 fn finding(parcel: Parcel, number: Int, weighing: Weighing) -> Finding {
   proved require every story in weighing.stories { is_possible(parcel, story) }
   proved require weighing.is_full or has_all_stories(parcel, weighing.stories, number)
@@ -101,6 +107,13 @@ fn finding(parcel: Parcel, number: Int, weighing: Weighing) -> Finding {
     if is_plausible(story, number, weighing.stories) { names(result.verdict, story.piece) }
   }
 
+  // A piece that's clearly ahead of every other origin is likely.
+  claim every story in weighing.stories {
+    if weighing.is_full and is_clear_winner(story, number, weighing.stories) {
+      if story.piece is some(piece) { result.verdict == :likely(piece) }
+    }
+  }
+
   stories = weighing.stories.filter(story => story.stones.has(number)).sorted_by(it => it.doubt)
   prove every story in weighing.stories {
     if story.stones.has(number) { stories.has(story) }
@@ -110,7 +123,9 @@ fn finding(parcel: Parcel, number: Int, weighing: Weighing) -> Finding {
   choices = leads.map(it => Choice { origin: it.piece, doubt: it.doubt })
     + stories.filter(it => it.piece is none).map(it => Choice { origin: none, doubt: it.doubt })
   prove every choice in choices {
-    any story in weighing.stories { story.stones.has(number) and story.doubt == choice.doubt }
+    any story in weighing.stories {
+      story.stones.has(number) and story.piece == choice.origin and story.doubt == choice.doubt
+    }
   }
 
   prove every story in stories {
