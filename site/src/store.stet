@@ -55,7 +55,7 @@ pub fn discard(id: Str) {
 
 // Every change to the open parcel comes through here, as one step for Undo. It's made to the newest
 // saved parcel, and one that fails leaves nothing half done. That parcel may not be what's on the
-// screen, so whatever is reported has to come from the result, which is none if the parcel has gone.
+// screen, so report a change from its result. That's none if the parcel has gone.
 pub fn change<R: Owned, E>(make_change: pure fn(edit Parcel) -> R fails E) -> ignorable R? fails E {
   id = copy (try @current?.id)
   made = @slot.change(shelf => {
