@@ -18,6 +18,23 @@ Parcels are kept in the browser, and **Save a copy** puts one in a file.
 
 It's written in Stet, whose pages are experimental. It has only been tried in Chromium.
 
+## Open questions for the owner
+
+- **Should a low yield wait for a stone that's only possible by hand?** A third stone, or a half of a
+  very different color, isn't suggested. Until it's confirmed, its piece's yield is final, and the
+  cutter is asked about both the low yield and the stone with no origin. Waiting would be fairer to
+  him, but one stray stone would then hold up the question for every piece that could have given it.
+- **Is the limit on competing stones too low?** Fifteen sapphires from fifteen pieces can reach it, and
+  then no pair is likely. An inexact search could suggest some, but might call a tie likely.
+- **Should a size be overruled by hand?** A stone that was cut across the diagonal of a piece is ruled
+  out if the piece was measured along its edges, until that size is corrected or cleared.
+- **Are the colors right?** They're the same for every kind, so a card says that milky rough can turn
+  blue with heat even of a moonstone.
+- **Should damaged storage be recoverable from the page?** One unreadable parcel hides them all. The
+  warning goes at the next save, and the old text stays under the key "parcels.unread", out of sight.
+- **Should Undo last longer?** It's forgotten at a reload, on opening another parcel, and when another
+  tab saves any parcel. Escape or a reload also drops a stone that's half typed.
+
 ## How it pairs stones
 
 - **A piece is ruled out** if it's another mineral, if it weighs less than the stone once its confirmed
@@ -86,9 +103,9 @@ page.
   gone or a confirmed pair would become impossible. The page only calls the code that deletes a parcel
   after a yes.
 - *Only tested:* Saving, Undo, which parcel is deleted, and two tabs at once. A form saves only the
-  fields that were changed in it, so it keeps another tab's changes to the rest. Undo or Redo in a tab that
-  has missed another's change to the parcel does nothing, and says so. A browser has no lock on its
-  storage, so if two tabs save within a few milliseconds, one change can be lost.
+  fields that were changed in it, so it keeps another tab's changes to the rest. Undo or Redo in a tab
+  that has missed another's change to the parcel does nothing, and says so. A browser has no lock on
+  its storage, so if two tabs save within a few milliseconds, one change can be lost.
 
 It's also proved that the yield formula rounds to the nearest tenth of a percent. Totals are only
 tested, and so is which colors are near each other, which the claims take as given.
