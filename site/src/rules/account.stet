@@ -4,7 +4,7 @@ import ./cluster { is_waiting }
 import ./doubt { Outcome, outcome }
 import ./parcel { Parcel }
 import ./ranking { Ranking, rank }
-import ./standing { is_suggestible }
+import ./standing { has_room_for, is_suggestible }
 import ./stories { gems_with }
 import ./verdict { names }
 
@@ -22,17 +22,39 @@ pub spec fn may_give_more(ranking: Ranking, piece: Int) -> Bool {
   any _, finding in ranking.findings { names(finding.verdict, piece) }
 }
 
+// A stray shows "No origin found", or its tie includes a piece that isn't listed. A low yield waits
+// for one that could be confirmed from its piece, unless that pair was turned down.
+pub spec fn waits_for(parcel: Parcel, ranking: Ranking, piece: Int, number: Int) -> Bool {
+  confirmed_outcome(parcel, piece) is some(it)
+    and it.tenths < it.band.low * 10
+    and ranking.findings.get(number) is some(finding)
+    and finding.is_weighed_fully
+    and names(finding.verdict, none)
+    and has_room_for(parcel, number, piece)
+    and not parcel.polished[number].not_from.has(piece)
+}
+
+pub spec fn may_rise(parcel: Parcel, ranking: Ranking, piece: Int) -> Bool {
+  may_give_more(ranking, piece)
+    or any number, _ in parcel.polished { waits_for(parcel, ranking, piece, number) }
+}
+
+fn confirmed_outcome(parcel: Parcel, piece: Int) -> Outcome? {
+  claim (result is none) == (parcel.weight_back(piece) == 0)
+
+  gems = gems_with(parcel, piece, [])
+  if gems.is_empty() { none } else { outcome(parcel.norms, parcel.rough[piece], gems) }
+}
+
 pub fn fate(parcel: Parcel, ranking: Ranking, piece: Int) -> Fate {
   spec is_cut = parcel.weight_back(piece) > 0
-  claim (result is :cut(_)) == (is_cut and not may_give_more(ranking, piece))
-  claim (result is :cut_so_far(_)) == (is_cut and may_give_more(ranking, piece))
+  claim (result is :cut(_)) == (is_cut and not may_rise(parcel, ranking, piece))
+  claim (result is :cut_so_far(_)) == (is_cut and may_rise(parcel, ranking, piece))
   claim (result is :unmatched)
     == not (is_cut or may_give_more(ranking, piece) or ranking.spoken_for.has(piece))
 
   is_in_running = ranking.findings.any((_, finding) => finding.front_runners().has(piece))
-  gems = gems_with(parcel, piece, [])
-  if not gems.is_empty() {
-    so_far = outcome(parcel.norms, parcel.rough[piece], gems)
+  if confirmed_outcome(parcel, piece) is some(so_far) {
     return if is_in_running { :cut_so_far(so_far) } else { :cut(so_far) }
   }
 

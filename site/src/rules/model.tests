@@ -37,12 +37,32 @@ pub fn plausible(all: [Arrangement]) -> List<Arrangement> {
 }
 
 fn may_add(rough: Stone, others: [Polished], stone: Stone) -> Bool {
-  kinds = [rough.kind, stone.kind].list() + others.map(it => it.stone.kind)
   others.size < 2
-    and others.sum(it => Int(it.stone.weight)) + stone.weight <= rough.weight
+    and may_add_by_hand(rough, others, stone)
+    and not are_far_apart(rough.color, stone.color)
+}
+
+fn may_add_by_hand(rough: Stone, others: [Polished], stone: Stone) -> Bool {
+  kinds = [rough.kind, stone.kind].list() + others.map(it => it.stone.kind)
+  others.sum(it => Int(it.stone.weight)) + stone.weight <= rough.weight
     and Set.of(kinds.filter(kind => kind != :unknown)).size <= 1
     and fits(rough, stone, 50)
-    and not are_far_apart(rough.color, stone.color)
+}
+
+// A low yield waits for each stone that has no origin in some plausible arrangement, if the digger
+// could confirm it from the piece and hasn't turned that down.
+pub fn strays_waited_for(parcel: Parcel, close: [Arrangement], piece: Int) -> List<Int> {
+  confirmed = parcel.stones_from(piece)
+  so_far = plain_yield(parcel, piece, confirmed)
+  if confirmed.is_empty() or so_far.tenths >= so_far.low { return [] }
+
+  others = confirmed.map(number => parcel.polished[number])
+  parcel.polished.keys().filter(number => {
+    gem = parcel.polished[number]
+    close.any(it => it.origins[number] is none)
+      and may_add_by_hand(parcel.rough[piece], others, gem.stone)
+      and not gem.not_from.has(piece)
+  })
 }
 
 // The parcels that this is tried on have only blue, purple and red stones.

@@ -1,5 +1,5 @@
 // The questions to take back to the cutter. Each states a fact from the lists, and then asks.
-import ./account { fate, may_give_more }
+import ./account { fate, may_rise }
 import ./doubt { Outcome }
 import ./parcel { Parcel, polished_tag, rough_tag }
 import ./ranking { Ranking }
@@ -14,12 +14,13 @@ pub fn Question.text(self) -> Text {
   "{@fact} {@topic.ask}"
 }
 
-// A low yield is only raised for a piece that has no other stone in the running.
+// A low yield is only raised for a piece that has no other stone in the running, and waits for no
+// stray.
 spec fn is_fair(parcel: Parcel, ranking: Ranking, question: Question) -> Bool {
   question.topic != :low_yield or any piece, _ in parcel.rough {
     question.fact.starts_with("R{piece} ")
       and parcel.weight_back(piece) > 0
-      and not may_give_more(ranking, piece)
+      and not may_rise(parcel, ranking, piece)
   }
 }
 

@@ -1,6 +1,6 @@
 import ./account { Totals, totals }
 import ./accusing { is_accusing }
-import ./model { arrangements, plain_yield, plausible }
+import ./model { arrangements, plain_yield, plausible, strays_waited_for }
 import ./ranking { rank }
 import ./samples { drawn_parcel, gem, parcel_of }
 import ./stone { Stone }
@@ -101,7 +101,7 @@ fn due_questions(parcel: Parcel) -> List<(Topic, List<Text>)> {
     if confirmed.is_empty() {
       if giving_more == 0 { due.push((:unmatched, ["R{piece}"])) }
       if 0 < giving_more < close.size { unsure.push("R{piece}") }
-    } else if giving_more == 0 {
+    } else if giving_more == 0 and strays_waited_for(parcel, close, piece).is_empty() {
       it = plain_yield(parcel, piece, confirmed)
       tags = ["R{piece}"] + confirmed.map(number => "P{number}")
       if it.tenths < it.low { due.push((:low_yield, tags)) }

@@ -1,8 +1,10 @@
 // What the page says about where a stone or a piece stands, in a badge or in a sentence.
-import ./account { Fate, fate, may_give_more, totals }
+import ./account { Fate, fate, may_rise, totals }
+import ./cluster { is_waiting }
 import ./parcel { Parcel, polished_tag, rough_tag }
 import ./questions { origins_text }
-import ./ranking { Finding, Ranking }
+import ./ranking { Finding, Ranking, rank }
+import ./standing { has_room_for }
 import ./verdict { names }
 import ./wording { about_yields }
 import ./yields { Level, percent_text, yield_of }
@@ -104,14 +106,27 @@ pub fn yield_remark(fate: Fate) -> Str? {
   it.band.level(it.tenths).label
 }
 
+// The cutter isn't held to weight that may be lying on the table. While the page finds no origin
+// for a stone that the digger could give to a piece, that piece's yield isn't called low.
+pub proof fn no_stray_is_overlooked(parcel: Parcel, number: Int, piece: Int) {
+  require is_waiting(parcel, number) and has_room_for(parcel, number, piece)
+  require not parcel.polished[number].not_from.has(piece)
+  claim if rank(parcel) returns ranking {
+    if ranking.findings[number].verdict == :unexplained
+        and ranking.findings[number].is_weighed_fully {
+      if fate(parcel, ranking, piece) returns its_fate { yield_remark(its_fate) != Level.low.label }
+    }
+  }
+}
+
 // The yield of all the confirmed pairs together, if there are any.
 pub fn parcel_yield(parcel: Parcel, ranking: Ranking) -> Text? {
-  spec may_rise = any piece, _ in parcel.rough {
-    parcel.weight_back(piece) > 0 and may_give_more(ranking, piece)
+  spec is_unsettled = any piece, _ in parcel.rough {
+    parcel.weight_back(piece) > 0 and may_rise(parcel, ranking, piece)
   }
 
   claim if result is some(text) {
-    text.ends_with(if may_rise { " so far" } else { "%" })
+    text.ends_with(if is_unsettled { " so far" } else { "%" })
   }
 
   sums = totals(parcel)

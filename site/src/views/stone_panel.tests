@@ -1,7 +1,7 @@
 // Reads the tray and the panels back, and compares them with trying every arrangement.
 import test_tabs { BrowserTab, css }
 import ../rules/accusing { is_accusing }
-import ../rules/model { Arrangement, arrangements, plain_yield, plausible }
+import ../rules/model { Arrangement, arrangements, plain_yield, plausible, strays_waited_for }
 import ../rules/parcel { Parcel }
 import ../rules/samples { drawn_parcel, gem, parcel_of }
 import ./saved { open_parcel }
@@ -55,10 +55,10 @@ fn expect_piece_shown(tab: BrowserTab, parcel: Parcel, piece: Int, all: [Arrange
   panel = tab.texts(css("aside")).join("")
   if not confirmed.is_empty() {
     it = plain_yield(parcel, piece, confirmed)
-    expect badge
-      == "{it.tenths / 10}.{it.tenths % 10}% {if giving_more > 0 { "so far" } else { "yield" }}"
-    expect panel.contains("its yield could rise") == (giving_more > 0)
-    expect panel.contains("A low one isn't proof") == (giving_more == 0 and it.tenths < it.low)
+    may_rise = giving_more > 0 or not strays_waited_for(parcel, close, piece).is_empty()
+    expect badge == "{it.tenths / 10}.{it.tenths % 10}% {if may_rise { "so far" } else { "yield" }}"
+    expect panel.contains("its yield could rise") == may_rise
+    expect panel.contains("A low one isn't proof") == (not may_rise and it.tenths < it.low)
   } else if giving_more == 0 {
     expect badge == "No stone matched" and panel.contains("It may still be with the cutter.")
   } else if giving_more < close.size {
@@ -95,6 +95,16 @@ test "so are a three-way tie, a tie with no origin, and a low yield that's final
   low.confirm(3, 2)
   tie = parcel_of([gem(520), gem(500), gem(5000), gem(510)], [gem(200)])
   expect_shown(each(tie, parcel_of([gem(300)], [gem(151), gem(150)]), low))
+}
+
+test "so is a low yield that waits for some strays, and not for others" {
+  set_time_limit(120s)
+  var parcel = parcel_of(
+    [gem(1000), gem(500), gem(1000)],
+    [gem(150), gem(100), gem(300), gem(180, color: :red), gem(450, color: :red)],
+  )
+  for number in 1..=3 { parcel.confirm(number, number) }
+  expect_shown(parcel)
 }
 
 test "a stone that's a hundredth too heavy for what's left of a piece isn't offered" {
