@@ -4,14 +4,14 @@ import ./cluster { is_waiting }
 import ./doubt { Outcome, outcome }
 import ./parcel { Parcel }
 import ./ranking { Ranking, rank }
-import ./standing { has_room_for, is_suggestible }
+import ./standing { has_room_for, is_suggestible, standing }
 import ./stories { gems_with }
 import ./verdict { names }
 
 pub type Fate =
   | cut(Outcome)
-  // It has a confirmed stone, and an unpaired one may be from it too.
-  | cut_so_far(Outcome)
+  // It has a confirmed stone, and an unpaired one may be from it too. Only a low yield has strays.
+  | cut_so_far(outcome: Outcome, strays: List<Int>)
   // Some stone is from it in every plausible arrangement, but none is confirmed.
   | awaiting(likely_stones: List<Int>)
   | maybe_unmatched
@@ -49,18 +49,37 @@ fn confirmed_outcome(parcel: Parcel, piece: Int) -> Outcome? {
 pub fn fate(parcel: Parcel, ranking: Ranking, piece: Int) -> Fate {
   spec is_cut = parcel.weight_back(piece) > 0
   claim (result is :cut(_)) == (is_cut and not may_rise(parcel, ranking, piece))
-  claim (result is :cut_so_far(_)) == (is_cut and may_rise(parcel, ranking, piece))
+  claim (result is :cut_so_far(_, _)) == (is_cut and may_rise(parcel, ranking, piece))
+  claim if result is :cut_so_far(_, strays) {
+    every number: Int {
+      strays.has(number) == waits_for(parcel, ranking, piece, number)
+    }
+  }
+
   claim (result is :unmatched)
     == not (is_cut or may_give_more(ranking, piece) or ranking.spoken_for.has(piece))
 
   is_in_running = ranking.findings.any((_, finding) => finding.front_runners().has(piece))
   if confirmed_outcome(parcel, piece) is some(so_far) {
-    return if is_in_running { :cut_so_far(so_far) } else { :cut(so_far) }
+    strays = if so_far.is_low() { strays_open_to(parcel, ranking, piece) } else { [] }
+    return if is_in_running or not strays.is_empty() {
+      :cut_so_far(so_far, strays)
+    } else {
+      :cut(so_far)
+    }
   }
 
   if ranking.spoken_for.has(piece) { return :awaiting(ranking.likely_stones(piece)) }
 
   if is_in_running { :maybe_unmatched } else { :unmatched }
+}
+
+fn strays_open_to(parcel: Parcel, ranking: Ranking, piece: Int) -> List<Int> {
+  parcel.polished.keys().filter(number => {
+    ranking.findings.get(number) is some(finding)
+      and finding.is_stray()
+      and standing(parcel, number, piece) is :open | :far_color | :third_stone
+  })
 }
 
 // A piece is never called finished or missing while the page suggests it for a stone, or hasn't
@@ -77,7 +96,7 @@ pub proof fn nothing_is_final_too_soon(parcel: Parcel, number: Int, piece: Int) 
 
 pub fn Fate.outcome(self) -> Outcome? {
   match self {
-    :cut(it) | :cut_so_far(it) => it
+    :cut(it) | :cut_so_far(it, _) => it
     else => none
   }
 }

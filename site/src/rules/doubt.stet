@@ -52,6 +52,8 @@ pub fn outcome(norms: Norms, piece: Stone, gems: [Polished]) -> Outcome {
   Outcome { tenths: yield_of(gems.sum(gem => Int(gem.stone.weight)), piece.weight), band }
 }
 
+pub fn Outcome.is_low(self) -> Bool { @band.level(@tenths) == :low }
+
 pub fn Outcome.distance_from_middle(self) -> Int { (@tenths - (@band.low + @band.high) * 5).abs() }
 
 // Every yield in the usual range is as good as any other, since a cutter's choices move it that

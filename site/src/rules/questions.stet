@@ -47,7 +47,7 @@ fn about_pieces(parcel: Parcel, ranking: Ranking) -> List<Question> {
       }
       :maybe_unmatched => unsure.push(rough_tag(piece))
       :cut(outcome) => if about_yield(parcel, piece, outcome) is some(it) { found.push(it) }
-      :cut_so_far(_) | :awaiting(_) => {}
+      :cut_so_far(_, _) | :awaiting(_) => {}
     }
   }
 

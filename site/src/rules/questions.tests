@@ -78,11 +78,18 @@ test "the smallest confirmed stone counts in the totals" {
 test "a low yield isn't raised while the other half may be in a crowd" {
   var parcel = parcel_of([gem(1000)] + List.filled(20, gem(500)), List.filled(21, gem(150)))
   parcel.confirm(1, 1)
-  expect fate(parcel, rank(parcel), 1) is :cut_so_far(_)
+  expect fate(parcel, rank(parcel), 1) is :cut_so_far(_, _)
   expect asked(parcel).map(it => it.0) == [Topic.maybe_unmatched, :crowded]
   expect asked(parcel)[1].1.starts_with("I haven't yet placed P2, P3, P4, ")
 
   for number in 2..=21 { parcel.set_aside(number, 1) }
+  expect asked(parcel).map(it => it.0) == [Topic.maybe_unmatched, :crowded, :low_yield]
+}
+
+test "a stone among too many to weigh isn't a stray, so a low yield doesn't wait for it" {
+  yellows = List.filled(17, gem(200, color: :yellow))
+  var parcel = parcel_of([gem(1000), gem(500, color: :yellow)], [gem(150)] + yellows)
+  parcel.confirm(1, 1)
   expect asked(parcel).map(it => it.0) == [Topic.maybe_unmatched, :crowded, :low_yield]
 }
 

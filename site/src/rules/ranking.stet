@@ -220,6 +220,16 @@ pub fn Finding.front_runners(self) -> List<Int> {
   }
 }
 
+// Whether the stone may well be from no piece on the list. That isn't known of one that's among too
+// many to weigh.
+pub fn Finding.is_stray(self) -> Bool {
+  @is_weighed_fully and match @verdict {
+    :likely(_) => false
+    :uncertain(origins) => origins.has(none)
+    :unexplained => true
+  }
+}
+
 // Each is a stone and its likely piece. They all belong to one arrangement, so none clashes.
 pub fn Ranking.likely_pairs(self) -> List<(Int, Int)> {
   claim every (number, piece) in result { @findings.get(number)?.verdict == :likely(piece) }

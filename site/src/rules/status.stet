@@ -48,7 +48,7 @@ pub fn lead_status(finding: Finding, piece: Int) -> Status {
 pub fn piece_status(fate: Fate) -> Status {
   match fate {
     :cut(it) => Status { tone: :confirmed, text: "{percent_text(it.tenths)} yield" }
-    :cut_so_far(it) => Status { tone: :confirmed, text: "{percent_text(it.tenths)} so far" }
+    :cut_so_far(it, _) => Status { tone: :confirmed, text: "{percent_text(it.tenths)} so far" }
     :awaiting(stones) if not stones.is_empty() => {
       Status { tone: :likely, text: "Likely {stones.map(polished_tag).join(" + ")}" }
     }
@@ -74,7 +74,7 @@ pub fn stone_advice(finding: Finding) -> Text {
 
 pub fn piece_advice(fate: Fate) -> Str? {
   match fate {
-    :cut(_) | :cut_so_far(_) => none
+    :cut(_) | :cut_so_far(_, _) => none
     :awaiting(_) => "A stone seems to have come back from this piece. Open one to confirm it."
     :maybe_unmatched => "The numbers can't tell whether a stone came back from this piece."
     :unmatched =>
@@ -85,13 +85,13 @@ pub fn piece_advice(fate: Fate) -> Str? {
 // Says what a confirmed yield doesn't: that it may not be final, or that a low one proves nothing.
 pub fn yield_note(fate: Fate) -> Str? {
   claim if fate is :cut(it) and it.tenths < it.band.low * 10 { result == about_yields }
-  claim if fate is :cut_so_far(_) {
+  claim if fate is :cut_so_far(_, _) {
     result is some(note) and note.ends_with("its yield could rise.")
   }
 
   match fate {
-    :cut_so_far(_) => "Another stone may be from this piece too, so its yield could rise."
-    :cut(it) if it.band.level(it.tenths) == :low => about_yields
+    :cut_so_far(_, _) => "Another stone may be from this piece too, so its yield could rise."
+    :cut(it) if it.is_low() => about_yields
     else => none
   }
 }
@@ -101,7 +101,7 @@ pub fn yield_remark(fate: Fate) -> Str? {
   // Only a yield that's final is called low, and a final one that's low always is.
   claim (result == Level.low.label) == (fate is :cut(it) and it.tenths < it.band.low * 10)
 
-  if fate is :cut_so_far(_) { return "It could still rise" }
+  if fate is :cut_so_far(_, _) { return "It could still rise" }
   it = try fate.outcome()
   it.band.level(it.tenths).label
 }
@@ -132,6 +132,6 @@ pub fn parcel_yield(parcel: Parcel, ranking: Ranking) -> Text? {
   sums = totals(parcel)
   if sums.paired_out == 0 { return none }
   figure = percent_text(yield_of(sums.paired_back, sums.paired_out))
-  is_partial = parcel.rough.any((piece, _) => fate(parcel, ranking, piece) is :cut_so_far(_))
+  is_partial = parcel.rough.any((piece, _) => fate(parcel, ranking, piece) is :cut_so_far(_, _))
   if is_partial { "{figure} so far" } else { figure }
 }

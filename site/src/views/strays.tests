@@ -3,12 +3,14 @@ import test_tabs { BrowserTab, css }
 import ../rules/parcel { Parcel }
 import ../rules/samples { gem, parcel_of }
 import ../rules/stone { Stone }
-import ./saved { open_parcel }
+import ./saved { open_parcel, shelf_text }
 
 with test_tabs
 
 // R1's badge, its remark, the parcel's yield and the headings of the questions.
-fn report(tab: BrowserTab) -> (Text, Text, Text, List<Text>) {
+type Report = (Text, Text, Text, List<Text>)
+
+fn report(tab: BrowserTab) -> Report {
   tab.click("Yields")
   (
     tab.texts(css(".yield .verdict"))[0],
@@ -32,6 +34,9 @@ fn low_with(other: Stone) -> Parcel {
 }
 
 const rising = "It could still rise"
+const below = "Below the usual range"
+const waiting: Report = ("15.0% so far", rising, "15.0% so far", ["No origin found"])
+const asked: Report = ("15.0% yield", below, "15.0%", ["No origin found", "Smaller than usual"])
 
 test "a low yield waits for a third stone" {
   var parcel = parcel_of([gem(2000)], [gem(220), gem(200), gem(210)])
@@ -47,5 +52,40 @@ test "a low yield waits for a third stone" {
 
 test "a low yield waits for a half of a very different color" {
   tab = open_parcel(low_with(gem(180, color: :yellow)))
-  expect report(tab) == ("15.0% so far", rising, "15.0% so far", ["No origin found"])
+  expect report(tab) == waiting
+}
+
+test "a low yield waits only for a stray that could be confirmed from its piece" {
+  set_time_limit(120s)
+  (stray, expected) = each(
+    (gem(850, color: :yellow), waiting),
+    (gem(851, color: :yellow), asked),
+    (gem(180, color: :yellow, kind: :spinel), asked),
+  )
+  expect report(open_parcel(low_with(stray))) == expected
+}
+
+test "a yield that isn't low doesn't wait" {
+  var parcel = low_with(gem(180, color: :yellow))
+  parcel.correct_polished(1, gem(250), :oval)
+  expect report(open_parcel(parcel))
+    == ("25.0% yield", "In the usual range", "25.0%", ["No origin found"])
+}
+
+test "a tied stone is a stray only if its tie includes a piece that isn't listed" {
+  set_time_limit(120s)
+  var parcel = low_with(gem(180, color: :yellow))
+  parcel.add_rough(gem(500, color: :yellow))
+  tab = open_parcel(parcel)
+  expect tab.texts(css("[data-tag=P2] .verdict")) == ["Likely R2"]
+  expect report(tab) == ("15.0% yield", below, "15.0%", ["Smaller than usual"])
+
+  tie = "More than one answer"
+  parcel.add_polished(gem(180, color: :yellow), :oval)
+  tab.store(:unsent, "parcels", shelf_text(parcel))
+  expect report(tab) == ("15.0% so far", rising, "15.0% so far", [tie, tie])
+
+  parcel.add_rough(gem(500, color: :yellow))
+  tab.store(:unsent, "parcels", shelf_text(parcel))
+  expect report(tab) == ("15.0% yield", below, "15.0%", [tie, tie, "Smaller than usual"])
 }
