@@ -37,6 +37,10 @@ test "the pairing buttons save the stone and the piece that they name" {
   expect saved_parcel(tab) == expected
 
   pick(tab, 4)
+  tab.click("Not this one: P4 from R2")
+  expected.set_aside(4, 2)
+  expect saved_parcel(tab) == expected
+
   tab.click("Confirm anyway: R3")
   expected.confirm(4, 3)
   expect saved_parcel(tab) == expected

@@ -6,7 +6,7 @@ import ./questions { origins_text }
 import ./ranking { Finding, Ranking, rank }
 import ./standing { has_room_for }
 import ./verdict { names }
-import ./wording { about_yields }
+import ./wording { about_yields, listed }
 import ./yields { Level, percent_text, yield_of }
 
 pub type Tone = confirmed | likely | uncertain | quiet
@@ -94,6 +94,18 @@ pub fn yield_note(fate: Fate) -> Str? {
     :cut(it) if it.is_low() => about_yields
     else => none
   }
+}
+
+// Names the strays that a low yield waits for.
+pub fn waiting_note(fate: Fate) -> Text? {
+  claim (result is not none) == (fate is :cut_so_far(_, strays) and not strays.is_empty())
+  claim if result is some(note) and fate is :cut_so_far(_, strays) {
+    every number in strays { note.contains("P{number}") }
+  }
+
+  :cut_so_far(_, strays) = fate else return none
+  if strays.is_empty() { return none }
+  "Waiting for {listed(strays.map(polished_tag), "and")} to be confirmed or turned down"
 }
 
 // How a piece's yield compares with the usual range, for the report.

@@ -4,7 +4,7 @@ import ../drawing/gems { PolishedGem, RoughGem, longest }
 import ../rules/account { fate }
 import ../rules/measures { carats }
 import ../rules/parcel { polished_tag, rough_tag }
-import ../rules/status { piece_advice, stone_status }
+import ../rules/status { piece_advice, stone_status, waiting_note }
 import ./labels { StatusBadge }
 import ./stone_panel { PanelHeading }
 import ./yield_bar { YieldGauge, YieldNote }
@@ -25,6 +25,7 @@ pub view PiecePanel(piece: Int, on.pick_stone: Int) {
     <YieldGauge outcome={outcome} caption="yield, {carats(back)} of {carats(rough.weight)}"/>
     <YieldNote fate={its_fate}/>
   }
+  if waiting_note(its_fate) is some(text) { <p class="strays">"{text}."</p> }
   if piece_advice(its_fate) is some(text) { <p>{text}</p> }
   <Stones
     title="Confirmed"

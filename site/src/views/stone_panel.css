@@ -33,6 +33,7 @@
 
 .others li {
   display: flex;
+  flex-wrap: wrap;
   align-items: center;
   justify-content: space-between;
   gap: 0.5rem;
@@ -40,5 +41,6 @@
   padding-block: 0.35rem;
 }
 
+.others li > span { flex: 1 1 11rem; }
 .others b { font-weight: 600; }
 .others small { display: block; color: var(--muted-foreground); }

@@ -146,16 +146,25 @@ view OtherPiece(number: Int, piece: Int, on.decide) {
     </span>
     match its_standing {
       :far_color | :third_stone => {
-        <button
-          class="small"
-          aria-label="Confirm anyway: {tag}"
-          on.click={
-            on.decide()
-            desk.confirm([(number, piece)])
-          }
-        >
-          "Confirm anyway"
-        </button>
+        <div class="row">
+          <button
+            class="small"
+            aria-label="Confirm anyway: {tag}"
+            on.click={
+              on.decide()
+              desk.confirm([(number, piece)])
+            }
+          >
+            "Confirm anyway"
+          </button>
+          <button
+            class="small ghost"
+            aria-label="Not this one: {polished_tag(number)} from {tag}"
+            on.click={desk.set_aside(number, piece)}
+          >
+            "Not this one"
+          </button>
+        </div>
       }
       :set_aside => {
         <button

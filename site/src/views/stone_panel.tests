@@ -55,7 +55,11 @@ fn expect_piece_shown(tab: BrowserTab, parcel: Parcel, piece: Int, all: [Arrange
   panel = tab.texts(css("aside")).join("")
   if not confirmed.is_empty() {
     it = plain_yield(parcel, piece, confirmed)
-    may_rise = giving_more > 0 or not strays_waited_for(parcel, close, piece).is_empty()
+    strays = strays_waited_for(parcel, close, piece)
+    named = tab.texts(css("aside .strays")).join("")
+    expect parcel.polished.keys().filter(number => named.contains("P{number}")) == strays
+
+    may_rise = giving_more > 0 or not strays.is_empty()
     expect badge == "{it.tenths / 10}.{it.tenths % 10}% {if may_rise { "so far" } else { "yield" }}"
     expect panel.contains("its yield could rise") == may_rise
     expect panel.contains("A low one isn't proof") == (not may_rise and it.tenths < it.low)

@@ -26,6 +26,16 @@ fn decide(tab: BrowserTab, number: Int, button: Str) {
   tab.click(button)
 }
 
+// What R1's row on Yields says that it waits for, which its panel has to say too.
+fn strays_named(tab: BrowserTab) -> List<Text> {
+  tab.click("Yields")
+  in_row = tab.texts(css(".yield .strays"))
+  tab.click("Pairing")
+  tab.click(css("[data-tag=R1]"))
+  expect tab.texts(css("aside .strays")) == in_row.map(text => "{text}.")
+  in_row
+}
+
 // P1 is confirmed from R1, at 15.0%.
 fn low_with(other: Stone) -> Parcel {
   var parcel = parcel_of([gem(1000)], [gem(150), other])
@@ -45,13 +55,21 @@ test "a low yield waits for a third stone" {
   tab = open_parcel(parcel)
   expect report(tab) == ("21.0% so far", rising, "21.0% so far", ["No origin found"])
   expect tab.has_text(css(".questions p"), "I can't find the rough piece for P3 ")
+  expect strays_named(tab) == ["Waiting for P3 to be confirmed or turned down"]
 
   decide(tab, 3, "Confirm anyway: R1")
   expect report(tab) == ("31.5% yield", "In the usual range", "31.5%", [])
+  expect strays_named(tab).is_empty()
 }
 
-test "a low yield waits for a half of a very different color" {
+test "a low yield waits for a half of a very different color, unless that's turned down" {
   tab = open_parcel(low_with(gem(180, color: :yellow)))
+  expect report(tab) == waiting
+
+  decide(tab, 2, "Not this one: P2 from R1")
+  expect report(tab) == asked and strays_named(tab).is_empty()
+
+  decide(tab, 2, "Reconsider R1")
   expect report(tab) == waiting
 }
 
@@ -84,6 +102,7 @@ test "a tied stone is a stray only if its tie includes a piece that isn't listed
   parcel.add_polished(gem(180, color: :yellow), :oval)
   tab.store(:unsent, "parcels", shelf_text(parcel))
   expect report(tab) == ("15.0% so far", rising, "15.0% so far", [tie, tie])
+  expect strays_named(tab) == ["Waiting for P2 and P3 to be confirmed or turned down"]
 
   parcel.add_rough(gem(500, color: :yellow))
   tab.store(:unsent, "parcels", shelf_text(parcel))

@@ -6,7 +6,7 @@ import ../drawing/gems { PolishedGem, RoughGem }
 import ../rules/account { fate }
 import ../rules/measures { carats }
 import ../rules/parcel { polished_tag, rough_tag }
-import ../rules/status { piece_status, yield_remark }
+import ../rules/status { piece_status, waiting_note, yield_remark }
 import ../rules/yields { percent_text, yield_of }
 import ./labels { StatusBadge }
 import ./yield_bar { YieldBar }
@@ -74,5 +74,6 @@ view Yield(piece: Int) {
     <StatusBadge status={piece_status(its_fate)}/>
     if its_fate.outcome() is some(outcome) { <YieldBar outcome={outcome}/> }
     if yield_remark(its_fate) is some(remark) { <small>{remark}</small> }
+    if waiting_note(its_fate) is some(text) { <small class="strays">{text}</small> }
   </div>
 }
