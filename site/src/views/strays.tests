@@ -108,3 +108,11 @@ test "a tied stone is a stray only if its tie includes a piece that isn't listed
   tab.store(:unsent, "parcels", shelf_text(parcel))
   expect report(tab) == ("15.0% yield", below, "15.0%", [tie, tie, "Smaller than usual"])
 }
+
+test "neither the piece's panel nor its confirmed stone's calls a waiting yield low" {
+  tab = open_parcel(low_with(gem(180, color: :yellow)))
+  for tag in ["R1", "P1"] {
+    tab.click(css("[data-tag={tag}]"))
+    expect tab.texts(css(".gauge small")) == ["The usual range is 25–50%"]
+  }
+}
