@@ -1,6 +1,7 @@
 // What the page says about where a stone or a piece stands, in a badge or in a sentence.
 import ./account { Fate, fate, may_rise, totals }
 import ./cluster { is_waiting }
+import ./doubt { Outcome }
 import ./parcel { Parcel, polished_tag, rough_tag }
 import ./questions { origins_text }
 import ./ranking { Finding, Ranking, rank }
@@ -118,6 +119,18 @@ pub fn yield_remark(fate: Fate) -> Str? {
   it.band.level(it.tenths).label
 }
 
+pub fn against_range(outcome: Outcome) -> Text {
+  "{outcome.band.level(outcome.tenths).label} of {outcome.band.text()}"
+}
+
+// How a piece's yield compares with the usual range, for the gauge in a panel.
+pub fn gauge_remark(fate: Fate) -> Text? {
+  claim (result is some(text) and text.starts_with(Level.low.label))
+    == (fate is :cut(it) and it.tenths < it.band.low * 10)
+
+  against_range(try fate.outcome())
+}
+
 // The cutter isn't held to weight that may be lying on the table. While the page finds no origin
 // for a stone that the digger could give to a piece, that piece's yield isn't called low.
 pub proof fn no_stray_is_overlooked(parcel: Parcel, number: Int, piece: Int) {
@@ -126,7 +139,10 @@ pub proof fn no_stray_is_overlooked(parcel: Parcel, number: Int, piece: Int) {
   claim if rank(parcel) returns ranking {
     if ranking.findings[number].verdict == :unexplained
         and ranking.findings[number].is_weighed_fully {
-      if fate(parcel, ranking, piece) returns its_fate { yield_remark(its_fate) != Level.low.label }
+      if fate(parcel, ranking, piece) returns its_fate {
+        yield_remark(its_fate) != Level.low.label
+          and not (gauge_remark(its_fate) is some(text) and text.starts_with(Level.low.label))
+      }
     }
   }
 }

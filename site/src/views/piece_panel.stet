@@ -7,7 +7,7 @@ import ../rules/parcel { polished_tag, rough_tag }
 import ../rules/status { piece_advice, stone_status, waiting_note }
 import ./labels { StatusBadge }
 import ./stone_panel { PanelHeading }
-import ./yield_bar { YieldGauge, YieldNote }
+import ./yield_bar { ConfirmedYield }
 
 pub view PiecePanel(piece: Int, on.pick_stone: Int) {
   live suitors = desk.ranking.findings.keys().sorted().filter(number => {
@@ -16,15 +16,12 @@ pub view PiecePanel(piece: Int, on.pick_stone: Int) {
 
   rough = desk.parcel.rough.get(piece) else return
   its_fate = fate(desk.parcel, desk.ranking, piece)
+  back = desk.parcel.weight_back(piece)
 
   <PanelHeading tag={rough_tag(piece)} stone={rough}>
     <RoughGem stone={rough} number={piece} span={longest([rough])}/>
   </PanelHeading>
-  if its_fate.outcome() is some(outcome) {
-    back = desk.parcel.weight_back(piece)
-    <YieldGauge outcome={outcome} caption="yield, {carats(back)} of {carats(rough.weight)}"/>
-    <YieldNote fate={its_fate}/>
-  }
+  <ConfirmedYield fate={its_fate} caption="yield, {carats(back)} of {carats(rough.weight)}"/>
   if waiting_note(its_fate) is some(text) { <p class="strays">"{text}."</p> }
   if piece_advice(its_fate) is some(text) { <p>{text}</p> }
   <Stones

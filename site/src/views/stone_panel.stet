@@ -7,11 +7,11 @@ import ../rules/parcel { polished_tag, rough_tag }
 import ../rules/ranking { Lead }
 import ../rules/reasons { counted_with, reason_against, reasons_for, rival_reason }
 import ../rules/standing { standing }
-import ../rules/status { Status, lead_status, stone_advice }
+import ../rules/status { Status, against_range, lead_status, stone_advice }
 import ../rules/stone { Stone }
 import ../rules/wording { listed }
 import ./labels { StatusBadge }
-import ./yield_bar { YieldGauge, YieldNote }
+import ./yield_bar { ConfirmedYield, YieldGauge }
 
 // `on.decide` comes just before a change, which may take this stone off the list of those waiting.
 pub view StonePanel(number: Int, on.decide) {
@@ -65,6 +65,7 @@ view LeadCard(number: Int, lead: Lead, status: Status, on.decide) {
     <YieldGauge
       outcome={lead.outcome}
       caption={if others.is_empty() { "yield" } else { "yield with {listed(others, "and")}" }}
+      remark={against_range(lead.outcome)}
     />
     <ul class="reasons">
       for reason in reasons_for(desk.parcel, number, lead) { <li>{reason}</li> }
@@ -89,11 +90,10 @@ view Confirmed(number: Int, piece: Int) {
   stones = desk.parcel.stones_from(piece)
 
   <Pairing number={number} piece={piece} status={Status { tone: :confirmed, text: "Confirmed" }}>
-    its_fate = fate(desk.parcel, desk.ranking, piece)
-    if its_fate.outcome() is some(outcome) {
-      <YieldGauge outcome={outcome} caption="yield from {listed(stones.map(polished_tag), "and")}"/>
-      <YieldNote fate={its_fate}/>
-    }
+    <ConfirmedYield
+      fate={fate(desk.parcel, desk.ranking, piece)}
+      caption="yield from {listed(stones.map(polished_tag), "and")}"
+    />
     <div class="row">
       <button class="small" on.click={desk.unpair(number)}>
         <Icon name={icons.unlink}/>"Unpair {polished_tag(number)}"

@@ -63,6 +63,8 @@ fn expect_piece_shown(tab: BrowserTab, parcel: Parcel, piece: Int, all: [Arrange
     expect badge == "{it.tenths / 10}.{it.tenths % 10}% {if may_rise { "so far" } else { "yield" }}"
     expect panel.contains("its yield could rise") == may_rise
     expect panel.contains("A low one isn't proof") == (not may_rise and it.tenths < it.low)
+    expect panel.contains("Below the usual range") == (not may_rise and it.tenths < it.low)
+    expect panel.contains("In the usual range") == (it.low <= it.tenths <= it.high)
   } else if giving_more == 0 {
     expect badge == "No stone matched" and panel.contains("It may still be with the cutter.")
   } else if giving_more < close.size {
