@@ -120,7 +120,12 @@ pub fn yield_remark(fate: Fate) -> Str? {
 }
 
 pub fn against_range(outcome: Outcome) -> Text {
-  "{outcome.band.level(outcome.tenths).label} of {outcome.band.text()}"
+  claim result.starts_with(Level.low.label) == outcome.is_low()
+
+  level = outcome.band.level(outcome.tenths)
+  text = "{level.label} of {outcome.band.text()}"
+  prove text[0] == level.label[0]
+  text
 }
 
 // How a piece's yield compares with the usual range, for the gauge in a panel.
@@ -128,6 +133,7 @@ pub fn gauge_remark(fate: Fate) -> Text? {
   claim (result is some(text) and text.starts_with(Level.low.label))
     == (fate is :cut(it) and it.tenths < it.band.low * 10)
 
+  if fate is :cut_so_far(it, _) and it.is_low() { return "The usual range is {it.band.text()}" }
   against_range(try fate.outcome())
 }
 
