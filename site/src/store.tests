@@ -75,3 +75,65 @@ test "if none of the text can be read, the example opens and the text outlasts a
   tab.reload()
   expect tab.is_visible("2 of 8 polished stones confirmed") and unread_file(tab) == "\{"
 }
+
+fn choose(tab: BrowserTab, item: Str) {
+  tab.click(css(".parcel-name"))
+  tab.click(item)
+}
+
+// The ways that the page saves. Taken in this order, they leave the parcels as they were.
+type Save = pairing | undo | rename | start_and_delete | open_copy
+
+fn make_save(tab: BrowserTab, save: Save) {
+  match save {
+    :pairing => tab.click("Unpair P1")
+    :undo => tab.click("Undo")
+    :rename => {
+      choose(tab, "Rename…")
+      tab.click("Rename")
+    }
+    :start_and_delete => {
+      choose(tab, "New parcel…")
+      tab.type("Name", "June")
+      tab.click("Start")
+    }
+    :open_copy => {
+      tab.add_file("june.json", "application/json", folder_text("June").bytes)
+      tab.type(css("input[type=file]"), "june.json")
+    }
+  }
+
+  if save is :start_and_delete | :open_copy {
+    choose(tab, "Delete…")
+    tab.click("Delete")
+  }
+}
+
+test "no save loses a sound parcel or a damaged one's text, whatever the damage" {
+  set_time_limit(120s)
+  (march, sound, may) = (folder_text("March"), folder_text("April"), folder_text("May"))
+  april = each(
+    overweight(sound),
+    sound.replace("corundum", "corundun"),
+    sound.replace(`"name":"April"`, `"name":"April`),
+    sound.first_bytes(200),
+    "null",
+  )
+
+  // The damage comes while the page is open, and the first save is made before it's heard of.
+  tab = open_with(shelf_of([march, may]))
+  tab.store(:unsent, "parcels", shelf_of([march, april, may]), is_heard: false)
+  for save in Save.all {
+    make_save(tab, save)
+    expect listed_parcels(tab) == ["March", "May"]
+    expect (unread_file(tab) else "").contains(april)
+  }
+
+  tab.reload()
+  expect (unread_file(tab) else "").contains(april)
+  for (name, text) in [("March", march), ("May", may)] {
+    choose(tab, name)
+    tab.click("Save a copy")
+    expect tab.downloads().last()?.text() == text
+  }
+}
