@@ -6,21 +6,19 @@ import ./rules/stone { Stone }
 import ./store
 import ./views/parcel_files { ParcelFiles }
 import ./views/parcel_menu { NewParcelForm }
+import ./views/unread_notice { UnreadNotice }
 import ./views/workbench { Workbench }
 
-// A parcel can't be brought back, so it's never deleted without asking.
+// Neither a parcel nor unread text can be brought back, so they're never deleted without asking.
 claim before store.discard(_) { dialog.confirm returned true }
+claim before store.discard_unread(_) { dialog.confirm returned true }
 
 view Page() {
   var is_starting = false
 
   <Masthead/>
   <main>
-    if store.is_unreadable {
-      <p class="alert warning" role="alert">
-        "The parcels saved in this browser couldn't be read. If you have a copy in a file, open that."
-      </p>
-    }
+    <UnreadNotice/>
     if store.current is some(folder) {
       if folder.is_example { <ExampleNotice on.start={@is_starting = true}/> }
       <Workbench key={folder.id} folder={folder} on.start={@is_starting = true}/>

@@ -4,20 +4,29 @@ import storage
 import extra/undo
 import widgets/toasts
 import ./rules/parcel { Parcel }
-import ./rules/shelf { Folder, example_folder, first_shelf }
+import ./rules/recovery { read_shelf }
+import ./rules/shelf { Folder, Shelf, example_folder, first_shelf }
 
 // Undo is for the open parcel, and is forgotten when another tab saves, so it can't erase that
 // work.
 var history = undo.History<Parcel>.new(max_steps: 100)
 
-live slot =
-  storage.slot("parcels", first_shelf(), area: :unsent, on.outside_change: @history.clear())
+live slot = storage.slot(
+  "parcels",
+  first_shelf(),
+  from_text: read_any,
+  area: :unsent,
+  on.outside_change: @history.clear(),
+)
+
+// No text is refused, since the slot would then save over it.
+fn read_any(text: Str) -> Shelf? { read_shelf(text) }
 
 live open_id = storage.slot("open-parcel", "", area: :session)
 
 pub live folders = @slot.value.folders
 pub live current = @folders.first_where(it => it.id == @open_id.value) else @folders.last()
-pub live is_unreadable = @slot.is_unreadable
+pub live unread = @slot.value.unread
 pub live can_undo = @history.can_undo()
 pub live can_redo = @history.can_redo()
 
@@ -51,6 +60,11 @@ pub fn rename(id: Str, name: Str) {
 pub fn discard(id: Str) {
   @slot.change(shelf => shelf.folders.retain(folder => folder.id != id))
   @history.clear()
+}
+
+// Only these texts go, since more may have been found while the digger was being asked.
+pub fn discard_unread(texts: [Text]) {
+  @slot.change(shelf => shelf.unread.retain(text => not texts.has(text)))
 }
 
 // Every change to the open parcel comes through here, as one step for Undo. It's made to the newest

@@ -137,3 +137,33 @@ test "no save loses a sound parcel or a damaged one's text, whatever the damage"
     expect tab.downloads().last()?.text() == text
   }
 }
+
+test "a yes doesn't discard text that was damaged after the question was put" {
+  tab = open_with(shelf_of([folder_text("March"), "1"]))
+  tab.click("Discard it…")
+  tab.store(
+    :unsent,
+    "parcels",
+    shelf_of([folder_text("March"), "1", "2"]),
+    is_heard: each(true, false),
+  )
+  tab.click("Discard")
+  expect unread_file(tab) == "2"
+}
+
+test "two tabs both keep the unread text as they save, and both lose the notice once it's discarded" {
+  (first, second) = (open_with(shelf_of([folder_text("March"), "1", "2"])), open_tab("/"))
+  first.click("Unpair P1")
+  second.click("Confirm P1 is from R1")
+  expect unread_file(first) == "1\n\n2" and unread_file(second) == "1\n\n2"
+  discard_unread_text(second, "Discard")
+  expect unread_file(first) is none
+}
+
+test "a save that fails for lack of room leaves the damaged text where it was" {
+  saved = shelf_of([folder_text("March"), "1"])
+  tab = open_with(saved)
+  tab.set_storage_full(true)
+  tab.click("Unpair P1")
+  expect tab.stored(:unsent, "parcels") == saved
+}

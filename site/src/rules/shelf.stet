@@ -4,7 +4,9 @@ import ./example { example_parcel }
 import ./parcel { Parcel }
 
 pub data Folder { key id: Text, name: Text, parcel: Parcel, is_example: Bool = false }
-pub data Shelf { folders: List<Folder> }
+
+// Text that couldn't be read is saved along with the parcels, so one write keeps both or neither.
+pub data Shelf { folders: List<Folder>, unread: List<Text> = [] }
 
 pub Folder is Json
 pub Shelf is Json
@@ -17,6 +19,21 @@ pub fn first_shelf() -> Shelf { Shelf { folders: [example_folder("example")] } }
 
 pub fn Shelf.find(self, id: Str) -> edit Folder? {
   @folders[try @folders.find_where(folder => folder.id == id)]
+}
+
+// Adds a folder unless it's already here. If another has its id, it gets a new one.
+pub fn Shelf.put(edit self, folder: Folder) {
+  claim every other in old @folders { @folders.has(other) }
+  claim any it in @folders { it.name == folder.name and it.parcel == folder.parcel }
+  claim @unread == old @unread
+
+  var added = copy folder
+  while @folders.first_where(other => other.id == added.id) is some(other) {
+    if other == added { return }
+    added.id += "+"
+  }
+
+  @folders.push(added)
 }
 
 // Nobody enters this many stones, so only a damaged file counts higher.

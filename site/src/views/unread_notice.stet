@@ -1,0 +1,35 @@
+// Says that some saved work couldn't be read, until the digger discards it.
+import browser
+import icons { Icon }
+import widgets/dialog
+import ../store
+
+pub view UnreadNotice() {
+  if store.unread.is_empty() { return }
+  <div class="alert warning unread">
+    <p role="alert">
+      "Some of the work saved in this browser couldn't be read. Its text is kept until you discard it. If you have a copy in a file, open that."
+    </p>
+    <div class="row">
+      <button on.click={Files.download(File([store.unread.join("\n\n")], "Unread work.txt"))}>
+        <Icon name={icons.download}/>"Save the unread text"
+      </button>
+      <button class="ghost" on.click={ask_to_discard(store.unread)}>"Discard it…"</button>
+    </div>
+  </div>
+}
+
+action ask_to_discard(texts: List<Text>) {
+  skip if running
+
+  detail =
+    "It will be gone from this device, unless you've saved it to a file. This can't be undone."
+  if await dialog.confirm(
+    "Discard the unread text?",
+    detail: detail,
+    accept: "Discard",
+    is_destructive: true,
+  ) {
+    store.discard_unread(texts)
+  }
+}
