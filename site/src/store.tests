@@ -167,3 +167,25 @@ test "a save that fails for lack of room leaves the damaged text where it was" {
   tab.click("Unpair P1")
   expect tab.stored(:unsent, "parcels") == saved
 }
+
+// As an earlier version of the page left things, after one click on the example.
+fn hide(tab: BrowserTab, text: Str) {
+  tab.click("Confirm P1 is from R4")
+  tab.store(:unsent, "parcels.unread", text)
+}
+
+test "parcels that an earlier version put out of sight come back, and only once" {
+  set_time_limit(120s)
+  (tab, april) = (open_tab("/"), overweight(folder_text("April")))
+  hide(tab, shelf_of([folder_text("March"), april]))
+  tab.reload()
+  expect listed_parcels(tab) == ["Example from Ratnapura", "March"] and unread_file(tab) == april
+  expect tab.is_visible("2 of 8 polished stones confirmed")
+
+  choose(tab, "March")
+  choose(tab, "Delete…")
+  tab.click("Delete")
+  discard_unread_text(tab, "Discard")
+  tab.reload()
+  expect listed_parcels(tab) == ["Example from Ratnapura"] and unread_file(tab) is none
+}
