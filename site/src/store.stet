@@ -4,7 +4,7 @@ import storage
 import extra/undo
 import widgets/toasts
 import ./rules/parcel { Parcel }
-import ./rules/recovery { read_shelf }
+import ./rules/recovery { read_shelf, recovered }
 import ./rules/shelf { Folder, Shelf, example_folder, first_shelf }
 
 // Undo is for the open parcel, and is forgotten when another tab saves, so it can't erase that
@@ -36,6 +36,15 @@ task stay_on_parcel {
   restart on @current?.id
 
   if @current is some(folder) { @open_id.set(folder.id) }
+}
+
+// Earlier versions of the page moved a saved text here, whole, if any of it couldn't be read.
+const hidden_key = "parcels.unread"
+
+task bring_back_hidden {
+  found = recovered(Storage.get(:unsent, hidden_key) else return)
+  @slot.change(shelf => shelf.absorb(found))
+  if not @slot.has_failed { _ = Storage.set(:unsent, hidden_key, none) }
 }
 
 pub fn open(id: Str) {

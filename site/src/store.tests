@@ -189,3 +189,19 @@ test "parcels that an earlier version put out of sight come back, and only once"
   tab.reload()
   expect listed_parcels(tab) == ["Example from Ratnapura"] and unread_file(tab) is none
 }
+
+test "they aren't lost if there's no room to bring them back, or if their ids are in use" {
+  set_time_limit(120s)
+  tab = open_tab("/")
+  hidden = shelf_of([folder_text("Example"), "1"])
+  hide(tab, hidden)
+  tab.set_storage_full(true)
+  tab.reload()
+  expect tab.stored(:unsent, "parcels.unread") == hidden
+
+  tab.set_storage_full(false)
+  tab.reload()
+  expect listed_parcels(tab) == ["Example from Ratnapura", "Example"] and unread_file(tab) == "1"
+  choose(tab, "Example")
+  expect tab.is_visible("2 of 2 polished stones confirmed")
+}

@@ -24,7 +24,7 @@ pub fn Shelf.find(self, id: Str) -> edit Folder? {
 // Adds a folder unless it's already here. If another has its id, it gets a new one.
 pub fn Shelf.put(edit self, folder: Folder) {
   claim every other in old @folders { @folders.has(other) }
-  claim any it in @folders { it.name == folder.name and it.parcel == folder.parcel }
+  claim has_parcel(self, folder)
   claim @unread == old @unread
 
   var added = copy folder
@@ -34,6 +34,23 @@ pub fn Shelf.put(edit self, folder: Folder) {
   }
 
   @folders.push(added)
+}
+
+pub fn Shelf.absorb(edit self, other: Shelf) {
+  claim every folder in old @folders + other.folders { has_parcel(self, folder) }
+  claim every text: Text { @unread.has(text) == (old @unread.has(text) or other.unread.has(text)) }
+
+  for at, folder in other.folders {
+    invariant every it in old @folders + other.folders[..at] { has_parcel(self, it) }
+
+    @put(folder)
+  }
+
+  @unread.append(other.unread.filter(text => not @unread.has(text)))
+}
+
+spec fn has_parcel(shelf: Shelf, folder: Folder) -> Bool {
+  any it in shelf.folders { it.name == folder.name and it.parcel == folder.parcel }
 }
 
 // Nobody enters this many stones, so only a damaged file counts higher.
