@@ -4,6 +4,7 @@ import ../rules/accusing { is_accusing }
 import ../rules/model { Arrangement, arrangements, plain_yield, plausible, strays_waited_for }
 import ../rules/parcel { Parcel }
 import ../rules/samples { drawn_parcel, gem, parcel_of }
+import ../rules/stone { Cut, Kind }
 import ./saved { open_parcel }
 
 with test_tabs
@@ -141,4 +142,23 @@ test "a piece of no known kind that gave a sapphire isn't offered for a spinel" 
   tab = open_parcel(parcel)
   expect tab.is_visible("It has already given a different kind of gem.")
   expect tab.count(css("aside button[aria-label^=Confirm]")) == 0
+}
+
+test "a card says that heat turns geuda blue, and doesn't say so of moonstone" {
+  set_time_limit(120s)
+  (kind, stone, cut, reason) = each(
+    (
+      Kind.moonstone,
+      gem(250, kind: :moonstone),
+      Cut.cabochon,
+      "The rough was milky, a nearby color",
+    ),
+    (Kind.corundum, gem(180), Cut.oval, "Milky rough can turn blue with heat"),
+    (Kind.unknown, gem(180), Cut.oval, "Milky rough can turn blue with heat"),
+  )
+  var parcel = parcel_of([gem(500, color: :milky, kind: kind)], [])
+  parcel.add_polished(stone, cut)
+  tab = open_parcel(parcel)
+  expect tab.texts(css("[data-tag=P1] .verdict")) == ["Likely R1"]
+  expect tab.texts(css(".reasons li"))[0] == reason
 }
