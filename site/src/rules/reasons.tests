@@ -1,5 +1,6 @@
 import ./ranking { rank }
 import ./samples { gem, parcel_of, sized }
+import ./stone { Color, Kind }
 
 // The reasons on the card for P1's best lead.
 fn reasons(parcel: Parcel) -> List<Text> {
@@ -15,6 +16,20 @@ test "a card says how the color and the size compare" {
   expect reasons(parcel_of([rough], [sized(200, 800, 600, 400)])) == ["Same color", "Fits inside"]
   expect reasons(parcel_of([rough], [sized(200, 801, 600, 400)]))
     == ["Same color", "Fits only if a measurement is a little off"]
+}
+
+test "of all kinds and colors, a card speaks of heat only for milky sapphire that changed color" {
+  set_time_limit(120s)
+  stones = Kind.all.flat_map(kind => Color.all.map(color => gem(200, color: color, kind: kind)))
+  for piece in stones {
+    for stone in stones {
+      parcel = parcel_of([Stone { ..piece, weight: 500 }], [stone])
+      if rank(parcel).findings[1].leads.is_empty() { continue }
+      is_geuda = piece.color == :milky and [piece.kind, stone.kind].has(:corundum)
+      speaks_of_heat = reasons(parcel).any(reason => reason.contains("heat"))
+      expect (piece, stone, speaks_of_heat) == (piece, stone, is_geuda and stone.color != :milky)
+    }
+  }
 }
 
 test "other halves that are equally plausible are all named, and the yield counts just the first" {
