@@ -15,7 +15,8 @@ pub fn reasons_for(parcel: Parcel, number: Int, lead: Lead) -> List<Text> {
 
 fn color_reason(piece: Stone, stone: Stone) -> Text {
   if piece.color == stone.color { return "Same color" }
-  if piece.color == :milky { return "Milky rough can turn {stone.color.name} with heat" }
+  is_geuda = piece.color == :milky and (piece.kind == :corundum or stone.kind == :corundum)
+  if is_geuda { return "Milky rough can turn {stone.color.name} with heat" }
   "The rough was {piece.color.name}, a nearby color"
 }
 
