@@ -38,7 +38,9 @@ pub fn Shelf.put(edit self, folder: Folder) {
 
 pub fn Shelf.absorb(edit self, other: Shelf) {
   claim every folder in old @folders + other.folders { has_parcel(self, folder) }
-  claim every text: Text { @unread.has(text) == (old @unread.has(text) or other.unread.has(text)) }
+  claim every text: Text {
+    @unread.has(text) == (old @unread.has(text) or other.unread.has(text))
+  }
 
   for at, folder in other.folders {
     invariant every it in old @folders + other.folders[..at] { has_parcel(self, it) }
