@@ -18,41 +18,47 @@ Parcels are kept in the browser, and **Save a copy** puts one in a file.
 
 It's written in Stet, whose pages are experimental. It has only been tried in Chromium.
 
-## Open questions for the owner
-
-- **Should a low yield wait for a stone that's only possible by hand?** A third stone, or a half of a
-  very different color, isn't suggested. Until it's confirmed, its piece's yield is final, and the
-  cutter is asked about both the low yield and the stone with no origin. Waiting would be fairer to
-  him, but one stray stone would then hold up the question for every piece that could have given it.
-- **Is the limit on competing stones too low?** Fifteen sapphires from fifteen pieces can reach it, and
-  then no pair is likely. An inexact search could suggest some, but might call a tie likely.
-- **Should a size be overruled by hand?** A stone that was cut across the diagonal of a piece is ruled
-  out if the piece was measured along its edges, until that size is corrected or cleared.
-- **Are the colors right?** They're the same for every kind, so a card says that milky rough can turn
-  blue with heat even of a moonstone.
-- **Should damaged storage be recoverable from the page?** One unreadable parcel hides them all. The
-  warning goes at the next save, and the old text stays under the key "parcels.unread", out of sight.
-- **Should Undo last longer?** It's forgotten at a reload, on opening another parcel, and when another
-  tab saves any parcel. Escape or a reload also drops a stone that's half typed.
-
 ## How it pairs stones
 
 - **A piece is ruled out** if it's another mineral, if it weighs less than the stone once its confirmed
   stones are taken off, or if the stone is more than half a millimeter longer, wider or thicker. A
   kind of "Not sure", or a blank size, rules nothing out, but one piece never gives two minerals.
 - **Color never rules a piece out,** since heat can change it. A nearby color counts against a pairing.
-  A very different one isn't suggested, but can be confirmed by hand, and so can a third stone from
-  one piece.
+  A very different one isn't suggested, but can be confirmed or turned down by hand, and so can a
+  third stone from one piece. A card says that heat can change milky rough only if the piece or the
+  stone is listed as "Sapphire or ruby".
 - **The rest are ranked across the whole parcel.** Each way of sharing out the stones, with up to two
   to a piece, gets points of doubt for unusual yields, changes of color, tight fits, saw cuts and
   anything left over. A pairing is *likely* only if every arrangement within five points of the best
   has it.
 - **Usual yields** start at 25–50% for faceted stones and 35–65% for cabochons, and can be changed for
   each parcel. They and the points are rules of thumb, which no cutter has checked.
-- **There's a limit.** About 15 unpaired stones that compete for the same pieces are weighed
-  together, or fewer if there are very many pieces. Beyond that, every piece that's open to a stone is
-  shown as uncertain, in order of the stone's own fit, and a sawn pair may be missed until one half is
-  confirmed. The page says so.
+- **A low yield waits for a stray,** which is a stone that shows "No origin found", or whose tie
+  includes a piece that isn't listed. If that stone could be confirmed from the piece, the yield is
+  "so far", and names it, until it's paired or turned down. A stone among too many to weigh isn't a
+  stray. A suggestion's card still compares the yield that it would give with the usual range.
+
+## If saved work is damaged
+
+Every parcel that can still be read opens as usual, and the example opens if none can. A notice offers
+the rest as a text file, until that's discarded. The file has each damaged parcel's text, or the whole
+saved text if the damage left it invalid as JSON. A parcel with a field that the page doesn't know
+still opens, and its text is kept too. What an earlier version of the page put out of sight, under the
+key "parcels.unread", is brought back in the same way.
+
+## Limits
+
+- **About 15 unpaired stones that compete for the same pieces are weighed together,** or fewer if there
+  are very many pieces. Beyond that, every piece that's open to a stone is shown as uncertain, in order
+  of the stone's own fit, and a sawn pair may be missed until one half is confirmed. The page says so.
+- **A size that rules a piece out can't be overruled.** Correct it or clear it, as for a stone that was
+  cut across the diagonal of its piece.
+- **Near colors are the same for every kind.**
+- **Undo is forgotten** at a reload, on opening another parcel, and when another tab saves any parcel.
+  Escape or a reload drops a stone that's half typed.
+- **Two tabs that save within a few milliseconds may lose a change,** since a browser has no lock on
+  its storage.
+- **The points and the search are tested, and not proved.**
 
 ## The rules that it keeps
 
@@ -87,14 +93,23 @@ page.
 
 **A low yield is never presented as proof of theft.**
 - *Proved:* A yield isn't final, and a low one isn't asked about, while that piece is likely or tied
-  for an unpaired stone, or is open to one among too many to weigh. Until then the report doesn't
-  call it low, and gives the parcel's yield as "so far". The note for a final low yield says that it
-  isn't proof of wrongdoing. Each question ends in a fixed part, which ends in a question
-  mark and has none of twenty accusing words, in capitals or not. The one about a low yield starts with
+  for an unpaired stone, is open to one among too many to weigh, or waits for a stray. Until then
+  neither the report nor a panel calls it low, and the parcel's yield is "so far". Otherwise it's final.
+  A waiting yield's note names every stray that it waits for. The note for a final low yield says that
+  it isn't proof of wrongdoing. Each question ends in a fixed part, which ends in a question mark and
+  has none of twenty accusing words, in capitals or not. The one about a low yield starts with
   ordinary causes.
 - *Only tested:* That none of those words is written anywhere else in the page, that the right
-  questions are asked, and each piece's yield and usual range. No list of words can judge a tone, so
-  the tests spell out the questions and the advice, and a reader has to judge any change to them.
+  questions are asked, and each piece's yield and usual range, which decide whether it's low. No list
+  of words can judge a tone, so the tests spell out the questions and the advice, and a reader has to
+  judge any change to them.
+
+**No save loses a parcel that can be read, or unread text that hasn't been discarded.**
+- *Proved:* The page only calls the code that discards unread text after a yes. Joining what an earlier
+  version hid to what's saved keeps every parcel and every unread text of both.
+- *Only tested:* Sorting a saved text into parcels and unread text, which is tried with each byte
+  damaged in turn and with longer stretches, and that each kind of save keeps both. Damage that leaves
+  a possible parcel, such as one changed digit in a weight, can't be noticed.
 
 **A change does only what it says.**
 - *Proved:* Adding, correcting, pairing, unpairing, turning down or removing leaves every other stone
@@ -104,8 +119,7 @@ page.
   after a yes.
 - *Only tested:* Saving, Undo, which parcel is deleted, and two tabs at once. A form saves only the
   fields that were changed in it, so it keeps another tab's changes to the rest. Undo or Redo in a tab
-  that has missed another's change to the parcel does nothing, and says so. A browser has no lock on
-  its storage, so if two tabs save within a few milliseconds, one change can be lost.
+  that has missed another's change to the parcel does nothing, and says so.
 
 It's also proved that the yield formula rounds to the nearest tenth of a percent. Totals are only
 tested, and so is which colors are near each other, which the claims take as given.
@@ -115,7 +129,8 @@ tested, and so is which colors are near each other, which the claims take as giv
 - `site/src/rules` has the rules, with no vars or views. Start at `parcel.stet` and `ranking.stet`.
   Saved parcels are checked against `origin.stet`, so tightening it could make old ones unreadable.
   `model.tests` is the slow model, which has to keep its own copy of the points.
-- `site/src/store.stet` saves the parcels, and `desk.stet` works on the open one.
+- `site/src/store.stet` saves the parcels, and `desk.stet` works on the open one. `rules/recovery.stet`
+  reads them back, and relies on a `Folder`'s first and last fields to find them in damaged text.
 - `site/src/views` has the screens, and `site/src/drawing` draws the gems.
 
 The page uses Stet's look, data tables, dialogs, tabs, menus, toasts, tooltips, icons, file button
