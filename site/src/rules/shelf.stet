@@ -36,6 +36,7 @@ pub fn Shelf.put(edit self, folder: Folder) {
   @folders.push(added)
 }
 
+// Adds whatever the other shelf has that this one doesn't.
 pub fn Shelf.absorb(edit self, other: Shelf) {
   claim every folder in old @folders + other.folders { has_parcel(self, folder) }
   claim every text: Text {

@@ -124,6 +124,8 @@ pub fn against_range(outcome: Outcome) -> Text {
 
   level = outcome.band.level(outcome.tenths)
   text = "{level.label} of {outcome.band.text()}"
+
+  // The levels' labels differ from their first letter.
   prove text[0] == level.label[0]
   text
 }
