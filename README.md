@@ -7,7 +7,10 @@ server, and opens on an example.
 1. **Stones.** Enter both lists: weight, kind, color and, if you measured it, size.
 2. **Pairing.** Lines on the tray show what's confirmed, likely or uncertain. Pick a stone to see its
    possible origins in order, and why the others are out. Confirm a pair, or say "Not this one".
-3. **Yields.** Read each stone's yield, and copy or print the questions for the cutter.
+   Stones that nobody can tell apart can go in a lot. On a phone, only the picked stone's lines are
+   bright, and the tiles that they lead to are outlined.
+3. **Yields.** Read each stone's yield, and copy or print the questions for the cutter. The copy starts
+   with the parcel's name.
 
 Parcels are kept in the browser, and **Save a copy** puts one in a file.
 
@@ -38,6 +41,31 @@ It's written in Stet, whose pages are experimental. It has only been tried in Ch
   "so far", and names it, until it's paired or turned down. A stone among too many to weigh isn't a
   stray. A suggestion's card still compares the yield that it would give with the usual range.
 
+## Lots
+
+A lot says "these pieces gave these stones, and no others". It has two or more pieces and one or more
+stones. Nothing is in two lots, and a confirmed pair is in or out as a whole. Lots are numbered from L1,
+and only Undo gives a number back.
+
+- **Making one.** Tick its pieces and stones under "Make a lot", or accept or adjust an offer. An offer
+  has the uncertain stones that share tied pieces, directly or through other stones, with those pieces
+  and whatever is likely or confirmed from them. One that would be refused isn't offered.
+- **It must be possible** to confirm all of its stones from its pieces at once, keeping the confirmed
+  pairs and using none that was turned down. A change that leaves no way is refused, with a reason.
+- **Its pieces and stones count as confirmed,** and the rest of the parcel is ranked without them.
+  Inside it a pair can be confirmed, unpaired or turned down, but none is suggested, and a piece has
+  no yield of its own. A stone has to join the lot before it can be confirmed from one of its pieces.
+- **Breaking it up** keeps the pairs and what was turned down. Removing one of its pieces from the
+  parcel, or its last stone, breaks it up.
+- **Its yield** is its stones' weight over its pieces', and counts once in the parcel's. It's "so far",
+  and neither low nor high, while it has fewer stones than pieces, or is low and waits for a stray that
+  could be added to it.
+- **A stone that could be added** has "Add to L1" and "Not this one", which turns down all of the lot's
+  pieces. "Reconsider" takes back all of them, even one that was turned down earlier by itself.
+- **Its questions** are "Fewer stones than pieces", "Smaller than usual" or "Larger than usual" once its
+  yield is final, and "A change of color" for unpaired stones whose color none of its pieces has. Each
+  is asked once at most. A confirmed pair keeps its own question about color.
+
 ## If saved work is damaged
 
 Every parcel that can still be read opens as usual, and the example opens if none can. A notice offers
@@ -51,6 +79,9 @@ key "parcels.unread", is brought back in the same way.
 - **About 15 unpaired stones that compete for the same pieces are weighed together,** or fewer if there
   are very many pieces. Beyond that, every piece that's open to a stone is shown as uncertain, in order
   of the stone's own fit, and a sawn pair may be missed until one half is confirmed. The page says so.
+- **With up to 12 unpaired stones in a lot, the page always knows whether it's possible.** Above 12 it
+  searches for a fraction of a second, and may refuse a change because it couldn't tell, which it says.
+  If it can't tell whether a stray could be added, a low lot waits until that's turned down.
 - **A size that rules a piece out can't be overruled.** Correct it or clear it, as for a stone that was
   cut across the diagonal of its piece.
 - **Near colors are the same for every kind.**
