@@ -11,7 +11,7 @@ import ../rules/wording { about_yields }
 import ./norms_form { NormsForm }
 import ./yields_table { YieldsTable }
 
-pub view ReportStep() {
+pub view ReportStep(parcel_name: Str) {
   var is_setting_norms = false
 
   norms = desk.parcel.norms
@@ -29,7 +29,7 @@ pub view ReportStep() {
         <button class="link" on.click={@is_setting_norms = true}>"Change these"</button>
       </p>
     </section>
-    <Questions/>
+    <Questions parcel_name={parcel_name}/>
   </div>
   if @is_setting_norms { <NormsForm on.close={@is_setting_norms = false}/> }
 }
@@ -61,10 +61,10 @@ view Summary() {
   </dl>
 }
 
-action copy_questions(asked: List<Question>) {
+action copy_questions(parcel_name: Text, asked: List<Question>) {
   skip if running
 
-  var lines = List<Text>()
+  var lines: List<Text> = [parcel_name]
   for index, question in asked { lines.push("{index + 1}. {question.text()}") }
   if await Clipboard.write(lines.join("\n\n")) {
     toasts.show("Copied, ready to paste into a message.", kind: :success)
@@ -73,14 +73,18 @@ action copy_questions(asked: List<Question>) {
   }
 }
 
-view Questions() {
+view Questions(parcel_name: Str) {
   live asked = questions(desk.parcel, desk.ranking)
 
   <section class="sheet">
     <header>
       <h2>"To ask the cutter"</h2>
       if not @asked.is_empty() {
-        <button class="ghost" aria-label="Copy the questions" on.click={copy_questions(@asked)}>
+        <button
+          class="ghost"
+          aria-label="Copy the questions"
+          on.click={copy_questions(parcel_name, @asked)}
+        >
           <Icon name={icons.copy_icon}/>"Copy"
         </button>
       }

@@ -35,6 +35,7 @@ test "the questions cover what's left over, and can be copied" {
   low = "R6 (4.20 ct pink sapphire) came back as P4, at 13.8% of its weight. Cracks, inclusions or cutting for the best color often cost this much. What did you find inside it?"
   expect tab.texts(css(".questions p"))[4] == low
   tab.click("Copy the questions")
+  expect (tab.copied() else "").starts_with("Example from Ratnapura\n\n1. I haven't matched ")
   expect (tab.copied() else "").contains("\n\n5. {low}\n\n6. R1")
 }
 

@@ -71,7 +71,7 @@ pub view Workbench(folder: Folder, on.start) {
           <button on.click={@step = :stones}>"Enter the stones"</button>
         </div>
       }
-      :report => <ReportStep/>
+      :report => <ReportStep parcel_name={folder.name}/>
     }
   </tabs.Panel>
 }
