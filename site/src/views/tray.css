@@ -89,4 +89,11 @@ path.lit { stroke-width: 3.5; opacity: 1; }
   }
 
   .tile { --gem-size: 2.5rem; gap: 0.2rem; padding: 0 0.2rem; }
+
+  /* The strip is too narrow to tell lines apart, so only those of what's picked stand out. */
+  path { opacity: 0.12; }
+  path.lit { stroke-width: 3; }
+  path.lit[data-tone="likely"] { stroke-dasharray: 12 5; }
+  path.lit[data-tone="uncertain"] { stroke-dasharray: 0.1 4.5; }
+  .tile.lit { box-shadow: inset 0 0 0 2px var(--tone); }
 }

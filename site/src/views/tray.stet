@@ -2,7 +2,7 @@
 import ../desk
 import ../drawing/gems { PolishedGem, RoughGem }
 import ../rules/account { fate }
-import ../rules/links { links }
+import ../rules/links { Link, Strength, links }
 import ../rules/measures { carats }
 import ../rules/parcel { polished_tag, rough_tag }
 import ../rules/status { Status, piece_status, stone_status }
@@ -14,7 +14,14 @@ const max_threads = 30
 
 pub type Pick = rough(Int) | polished(Int)
 
+fn is_lit(link: Link, picked: Pick?) -> Bool {
+  picked == :rough(link.piece) or picked == :polished(link.stone)
+}
+
 pub view Tray(picked: Pick?, on.pick: Pick) {
+  live threads = links(desk.parcel, desk.ranking)
+  live lit = @threads.filter(link => is_lit(link, picked))
+
   <section class="tray dark" aria-label="Pairing tray">
     <h2 class="rough">"Rough out"</h2>
     <ul class="rough">
@@ -24,13 +31,14 @@ pub view Tray(picked: Pick?, on.pick: Pick) {
           stone={piece}
           status={piece_status(fate(desk.parcel, desk.ranking, number))}
           is_picked={picked == :rough(number)}
+          lit_by={@lit.first_where(link => link.piece == number)?.strength}
           on.pick={on.pick(:rough(number))}
         >
           <RoughGem stone={piece} number={number} span={desk.span}/>
         </Tile>
       }
     </ul>
-    <Threads picked={picked}/>
+    <Threads threads={@threads} picked={picked}/>
     <h2 class="polished">"Polished back"</h2>
     <ul class="polished">
       for number, gem in desk.parcel.polished key number {
@@ -39,6 +47,7 @@ pub view Tray(picked: Pick?, on.pick: Pick) {
           stone={gem.stone}
           status={stone_status(desk.parcel, desk.ranking, number)}
           is_picked={picked == :polished(number)}
+          lit_by={@lit.first_where(link => link.stone == number)?.strength}
           on.pick={on.pick(:polished(number))}
         >
           <PolishedGem stone={gem.stone} cut={gem.cut} span={desk.span}/>
@@ -53,10 +62,21 @@ pub view Tray(picked: Pick?, on.pick: Pick) {
   </section>
 }
 
-view Tile(tag: Str, stone: Stone, status: Status, is_picked: Bool, on.pick, children: view()) {
+// `lit_by` is the line that joins this tile to what's picked.
+view Tile(
+  tag: Str,
+  stone: Stone,
+  status: Status,
+  is_picked: Bool,
+  lit_by: Strength?,
+  on.pick,
+  children: view(),
+) {
   <li>
     <button
       class="plain tile"
+      class.lit={lit_by is not none and not is_picked}
+      data-tone={lit_by?.name}
       data-tag={tag}
       aria-label="{tag}, {stone.summary()}, {status.text}"
       aria-pressed={is_picked}
@@ -73,23 +93,22 @@ view Tile(tag: Str, stone: Stone, status: Status, is_picked: Bool, on.pick, chil
 }
 
 // Every tile is one unit high, so the lines can be placed without measuring the page.
-view Threads(picked: Pick?) {
+view Threads(threads: [Link], picked: Pick?) {
   live pieces = desk.parcel.rough.keys()
   live stones = desk.parcel.polished.keys()
-  live threads = links(desk.parcel, desk.ranking)
   live rows = max(1, max(@pieces.size, @stones.size))
 
   <svg class="threads" viewBox="0 0 1 {@rows}" preserveAspectRatio="none" aria-hidden="true">
-    for link in @threads key (link.piece, link.stone) {
-      is_lit = picked == :rough(link.piece) or picked == :polished(link.stone)
-      if link.strength == :uncertain and not is_lit and @threads.size > max_threads { continue }
+    for link in threads key (link.piece, link.stone) {
+      is_its_own = is_lit(link, picked)
+      if link.strength == :uncertain and not is_its_own and threads.size > max_threads { continue }
       from = F64(@pieces.find(link.piece) else continue) + 0.5
       to = F64(@stones.find(link.stone) else continue) + 0.5
       <path
         d="M0 {from} C0.5 {from} 0.5 {to} 1 {to}"
         data-link="{rough_tag(link.piece)}-{polished_tag(link.stone)}"
         data-tone={link.strength.name}
-        class.lit={is_lit}
+        class.lit={is_its_own}
       />
     }
   </svg>

@@ -28,6 +28,18 @@ test "a line runs from each piece's row to its stone's, and a tie gets one for e
   expect tab.count(css("path.lit")) == 2
 }
 
+test "on a phone, the tiles that the picked stone's lines lead to are marked" {
+  tab = open_tab("/")
+  tab.resize(390, 800)
+  expect tab.texts(css(".tile.lit[data-tone=likely] b")) == ["R4"]
+  tab.click(css("[data-tag=P2]"))
+  tab.click("Back to the tray")
+  expect tab.texts(css(".tile.lit b")) == ["R2", "R3"] and tab.count(css("path.lit")) == 2
+  tab.click(css("[data-tag=R4]"))
+  tab.click("Back to the tray")
+  expect tab.texts(css(".tile.lit b")) == ["P1", "P7"]
+}
+
 test "a line finds its rows after earlier stones have been removed" {
   var parcel =
     parcel_of([gem(900), gem(500), gem(500, kind: :topaz)], [gem(10), gem(200, kind: :topaz)])
