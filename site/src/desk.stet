@@ -1,6 +1,7 @@
 // The parcel that's open, what's worked out from it, and the changes that can be made to it.
 import widgets/toasts
 import ./drawing/gems { longest }
+import ./rules/lot { LotRefusal }
 import ./rules/parcel { Parcel, Refusal, polished_tag, rough_tag }
 import ./rules/ranking { rank }
 import ./rules/revision { Correction, revised, revised_norms, revised_stone }
@@ -24,7 +25,13 @@ pub fn confirm(pairs: [(Int, Int)]) {
 
 pub fn unpair(number: Int) { change(it => it.unpair(number)) }
 
-pub fn set_aside(number: Int, piece: Int) { change(it => it.set_aside(number, piece)) }
+pub fn set_aside(number: Int, piece: Int) {
+  change(it => it.set_aside(number, piece)) catch refusal { say_refused(refusal) }
+}
+
+fn say_refused(refusal: LotRefusal) {
+  toasts.show("Nothing was changed. {refusal.reason()}", kind: :warning, duration: 10s)
+}
 
 pub fn reconsider(number: Int, piece: Int) { change(it => it.reconsider(number, piece)) }
 
@@ -65,7 +72,7 @@ pub fn correct(side: Side, number: Int, correction: Correction, unpairs: Bool) -
       it.correct_polished(number, stone, cut)
     }
   }) catch refusal {
-    if refusal == :breaks_pair { return false }
+    if refusal is Refusal.breaks_pair | LotRefusal(_) { return false }
     say_gone(side, number)
   }
 

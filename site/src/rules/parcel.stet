@@ -1,6 +1,7 @@
-// One parcel: what went out, what came back, and the pairs that the digger has confirmed. Only the
+// One parcel: what went out, what came back, and the digger's confirmed pairs and lots. Only the
 // functions here can change a parcel, and a saved one is checked against its claims as it's read.
 import json { Json }
+import ./lot { Lot, LotRefusal, Members, arranged, consists_of }
 import ./origin { are_other_kinds, could_give, could_share_piece, obstacle }
 import ./stone { Cut, Stone }
 import ./yields { Norms }
@@ -21,6 +22,8 @@ pub type Parcel {
   pub readonly next_rough: Int = 1,
   pub readonly next_polished: Int = 1,
   pub norms: Norms = Norms {},
+  pub readonly lots: Map<Int, Lot> = Map(),
+  pub readonly next_lot: Int = 1,
 }
   // The stones assigned to a rough piece never outweigh it.
   // allow(slow-guard): A parcel has tens of stones.
@@ -32,6 +35,13 @@ pub type Parcel {
   claim every _, gem in @polished { has_possible_origin(@rough, gem) }
   claim every number, _ in @rough { number < @next_rough }
   claim every number, _ in @polished { number < @next_polished }
+  // A lot's stones can be shared among its pieces, and nothing is in two lots.
+  claim every _, lot in @lots { lot.is_possible(@rough, @polished) }
+  // allow(slow-guard): A parcel has a few lots.
+  claim every number, lot in @lots {
+    every other, it in @lots { other == number or lot.is_apart_from(it) }
+  }
+  claim every number, _ in @lots { number < @next_lot }
 
 pub Polished is Json
 pub Parcel is Json
@@ -50,16 +60,35 @@ fn has_possible_origin(rough: Map<Int, Stone>, gem: Polished) -> Bool {
   obstacle(piece, gem.stone) is none
 }
 
+// The same lots have the same members, though a stone's lot may now be shared out another way.
+spec fn keeps_lots(before: Parcel, after: Parcel) -> Bool {
+  every number: Int {
+    match (before.lots.get(number), after.lots.get(number)) {
+      (some(was), some(now)) => have_same_members(was, now)
+      (none, none) => true
+      else => false
+    }
+  }
+}
+
+spec fn have_same_members(a: Lot, b: Lot) -> Bool {
+  every it: Int {
+    a.pieces.has(it) == b.pieces.has(it) and a.has_stone(it) == b.has_stone(it)
+  }
+}
+
 // Nothing differs but this one polished stone, or this one piece.
 spec fn differs_only_in_stone(before: Parcel, after: Parcel, number: Int) -> Bool {
-  identical(after, Parcel { ..before, polished: after.polished })
+  identical(after, Parcel { ..before, polished: after.polished, lots: after.lots })
+    and keeps_lots(before, after)
     and (every other: Int {
       other == number or after.polished.get(other) == before.polished.get(other)
     })
 }
 
 spec fn differs_only_in_piece(before: Parcel, after: Parcel, number: Int) -> Bool {
-  identical(after, Parcel { ..before, rough: after.rough })
+  identical(after, Parcel { ..before, rough: after.rough, lots: after.lots })
+    and keeps_lots(before, after)
     and (every other: Int {
       other == number or after.rough.get(other) == before.rough.get(other)
     })
@@ -110,6 +139,30 @@ pub fn Parcel.gave_other_kind(self, number: Int, stone: Stone, piece: Int) -> Bo
   })
 }
 
+pub fn Parcel.lot_of_piece(self, piece: Int) -> Int? {
+  claim every number: Int {
+    (result == number) == (@lots.get(number) is some(lot) and lot.pieces.has(piece))
+  }
+
+  for number, lot in @lots {
+    if lot.pieces.has(piece) { return number }
+  }
+
+  none
+}
+
+pub fn Parcel.lot_of_stone(self, stone: Int) -> Int? {
+  claim every number: Int {
+    (result == number) == (@lots.get(number) is some(lot) and lot.has_stone(stone))
+  }
+
+  for number, lot in @lots {
+    if lot.has_stone(stone) { return number }
+  }
+
+  none
+}
+
 pub fn Parcel.add_rough(edit self, take piece: Stone) -> ignorable Int {
   claim not (old @rough).has(result) and @rough.get(result) == piece
   claim result == old @next_rough and @next_rough == result + 1
@@ -142,10 +195,12 @@ pub fn Parcel.confirm(edit self, number: Int, piece: Int) {
   spec is_allowed = (old @polished).get(number) is some(gem)
     and (old @rough).get(piece) is some(rough)
     and gem.origin is none
+    and old @lot_of_stone(number) == old @lot_of_piece(piece)
     and could_give(rough, gem.stone)
     and matches_others(old self, number, gem.stone, piece)
     and old @weight_back(piece) + gem.stone.weight <= rough.weight
-  claim succeeds == is_allowed
+  claim if succeeds { is_allowed }
+  claim if is_allowed and old @lot_of_stone(number) is none { succeeds }
   claim if fails { identical(self, old self) } else { @polished.get(number)?.origin == piece }
   claim every other, gem in old @polished { other == number or @polished.get(other) == gem }
   claim if succeeds {
@@ -157,10 +212,33 @@ pub fn Parcel.confirm(edit self, number: Int, piece: Int) {
   rough = @rough.get(piece) else fail Refusal.no_such_stone
   gem = @polished.get(number) else fail Refusal.no_such_stone
   if gem.origin is not none { fail Refusal.already_paired }
+  if @lot_of_stone(number) != @lot_of_piece(piece) { fail Refusal.impossible }
   if obstacle(rough, gem.stone) is not none { fail Refusal.impossible }
   if @gave_other_kind(number, gem.stone, piece) { fail Refusal.impossible }
   if @weight_back(piece) + gem.stone.weight > rough.weight { fail Refusal.no_room }
-  @polished[number].origin = piece
+  paired = Polished { ..copy gem, origin: piece }
+  @lots = @lots_with_stone(number, paired)
+  @polished[number] = paired
+}
+
+// The lots as they'd be if this stone were changed. It fails if the stone's own would be
+// impossible.
+fn Parcel.lots_with_stone(self, number: Int, gem: Polished) -> Map<Int, Lot> {
+  var lots = copy @lots
+  its_lot = @lot_of_stone(number) else return lots
+  var polished = copy @polished
+  polished[number] = gem
+  lots[its_lot] = arranged(@lots[its_lot].members(), @lots.get(its_lot), @rough, polished)
+  lots
+}
+
+fn Parcel.lots_with_piece(self, number: Int, piece: Stone) -> Map<Int, Lot> {
+  var lots = copy @lots
+  its_lot = @lot_of_piece(number) else return lots
+  var rough = copy @rough
+  rough[number] = piece
+  lots[its_lot] = arranged(@lots[its_lot].members(), @lots.get(its_lot), rough, @polished)
+  lots
 }
 
 pub fn Parcel.unpair(edit self, number: Int) {
@@ -193,11 +271,18 @@ pub fn Parcel.unpair_piece(edit self, piece: Int) {
 }
 
 pub fn Parcel.set_aside(edit self, number: Int, piece: Int) {
-  claim turns_down(old self, self, number, piece, true)
-
-  if edit @polished.get(number) is some(gem) and not gem.not_from.has(piece) {
-    gem.not_from.push(piece)
+  claim if fails {
+    identical(self, old self)
+  } else {
+    turns_down(old self, self, number, piece, true)
   }
+
+  claim if old @lot_of_stone(number) is none { succeeds }
+
+  var gem = copy (@polished.get(number) else return)
+  if not gem.not_from.has(piece) { gem.not_from.push(piece) }
+  @lots = @lots_with_stone(number, gem)
+  @polished[number] = gem
 }
 
 pub fn Parcel.reconsider(edit self, number: Int, piece: Int) {
@@ -225,7 +310,8 @@ pub fn Parcel.correct_rough(edit self, number: Int, take piece: Stone) {
   spec is_allowed = (old @rough).has(number)
     and old @weight_back(number) <= old piece.weight
     and (every _, gem in old @polished { gem.origin != number or could_give(old piece, gem.stone) })
-  claim succeeds == is_allowed
+  claim if succeeds { is_allowed }
+  claim if is_allowed and old @lot_of_piece(number) is none { succeeds }
   claim if fails { identical(self, old self) } else { @rough.get(number) == piece }
   claim differs_only_in_piece(old self, self, number)
 
@@ -233,6 +319,7 @@ pub fn Parcel.correct_rough(edit self, number: Int, take piece: Stone) {
   is_broken = @weight_back(number) > piece.weight
     or @polished.any((_, gem) => gem.origin == number and obstacle(piece, gem.stone) is not none)
   if is_broken { fail Refusal.breaks_pair }
+  @lots = @lots_with_piece(number, piece)
   @rough[number] = piece
 }
 
@@ -245,7 +332,8 @@ pub fn Parcel.correct_polished(edit self, number: Int, take stone: Stone, cut: C
           <= old @rough[piece].weight
     })
 
-  claim succeeds == is_allowed
+  claim if succeeds { is_allowed }
+  claim if is_allowed and old @lot_of_stone(number) is none { succeeds }
   claim if fails { identical(self, old self) } else { @polished.get(number)?.stone == stone }
 
   // It keeps its origin, and the pieces that were turned down for it.
@@ -263,23 +351,102 @@ pub fn Parcel.correct_polished(edit self, number: Int, take stone: Stone, cut: C
     if @gave_other_kind(number, stone, piece) { fail Refusal.breaks_pair }
   }
 
-  @polished[number] = Polished { ..copy gem, stone, cut }
+  corrected = Polished { ..copy gem, stone, cut }
+  @lots = @lots_with_stone(number, corrected)
+  @polished[number] = corrected
 }
 
+// A lot that has the piece is broken up.
 pub fn Parcel.remove_rough(edit self, number: Int) {
   claim not @rough.has(number) and frees_stones(old self, self, number)
   claim every other: Int {
     other == number or @rough.get(other) == (old @rough).get(other)
   }
 
-  claim identical(self, Parcel { ..old self, rough: @rough, polished: @polished })
+  claim every lot: Int {
+    @lots.get(lot) == if old @lot_of_piece(number) == lot { none } else { (old @lots).get(lot) }
+  }
 
+  claim identical(self, Parcel { ..old self, rough: @rough, polished: @polished, lots: @lots })
+
+  if @lot_of_piece(number) is some(lot) { @break_up(lot) }
   @unpair_piece(number)
   @rough.retain((other, _) => other != number)
 }
 
+// The stone leaves its lot, which is broken up if it has no other.
 pub fn Parcel.remove_polished(edit self, number: Int) {
-  claim not @polished.has(number) and differs_only_in_stone(old self, self, number)
+  claim not @polished.has(number)
+  claim every other: Int {
+    other == number or @polished.get(other) == (old @polished).get(other)
+  }
+
+  claim every lot: Int { loses_stone((old @lots).get(lot), @lots.get(lot), number) }
+  claim identical(self, Parcel { ..old self, polished: @polished, lots: @lots })
+
+  if @lot_of_stone(number) is some(lot) {
+    if @lots[lot].stones() == [number] { @break_up(lot) } else { @lots[lot].drop_stone(number) }
+  }
 
   @polished.retain((other, _) => other != number)
+}
+
+spec fn loses_stone(before: read Lot?, after: read Lot?, stone: Int) -> Bool {
+  match (before, after) {
+    (some(was), some(now)) => every it: Int {
+      now.pieces.has(it) == was.pieces.has(it)
+        and now.has_stone(it) == (was.has_stone(it) and it != stone)
+    }
+    (some(was), none) => every it: Int { was.has_stone(it) == (it == stone) }
+    (none, now) => now is none
+  }
+}
+
+// What the lot with this number would be if it had these members, whether or not it's been made.
+fn Parcel.lot_of(self, number: Int, members: Members) -> Lot {
+  for other, lot in @lots {
+    is_taken =
+      members.pieces.any(it => lot.pieces.has(it)) or members.stones.any(it => lot.has_stone(it))
+    if other != number and is_taken { fail LotRefusal.taken(other) }
+  }
+
+  arranged(members, @lots.get(number), @rough, @polished)
+}
+
+// No pair is made or undone, and every other lot stays as it was.
+spec fn differs_only_in_lot(before: Parcel, after: Parcel, number: Int) -> Bool {
+  identical(after, Parcel { ..before, lots: after.lots, next_lot: after.next_lot })
+    and (every other: Int {
+      other == number or after.lots.get(other) == before.lots.get(other)
+    })
+}
+
+pub fn Parcel.make_lot(edit self, members: Members) -> ignorable Int {
+  claim if fails { identical(self, old self) } else { consists_of(@lots[result], members) }
+  claim if succeeds {
+    result == old @next_lot
+      and @next_lot == result + 1
+      and differs_only_in_lot(old self, self, result)
+  }
+
+  lot = @lot_of(@next_lot, members)
+  @lots[@next_lot] = lot
+  @next_lot += 1
+  @next_lot - 1
+}
+
+pub fn Parcel.change_lot(edit self, number: Int, members: Members) {
+  claim if fails { identical(self, old self) } else { consists_of(@lots[number], members) }
+  claim differs_only_in_lot(old self, self, number) and @next_lot == old @next_lot
+
+  if not @lots.has(number) { fail LotRefusal.no_such_lot }
+  lot = @lot_of(number, members)
+  @lots[number] = lot
+}
+
+pub fn Parcel.break_up(edit self, number: Int) {
+  claim not @lots.has(number)
+  claim differs_only_in_lot(old self, self, number) and @next_lot == old @next_lot
+
+  @lots.retain((other, _) => other != number)
 }

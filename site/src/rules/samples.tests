@@ -1,5 +1,6 @@
 // Short ways for tests to describe stones.
 import random
+import ./lot { Members }
 import ./measures { Length, Weight }
 import ./parcel { Parcel }
 import ./stone { Color, Cut, Dimensions, Kind, Stone }
@@ -19,6 +20,22 @@ pub fn parcel_of(rough: [Stone], polished: [Stone]) -> Parcel {
   for piece in rough { parcel.add_rough(piece) }
   for stone in polished { parcel.add_polished(stone, :oval) }
   parcel
+}
+
+// Unmeasured blue sapphires of these weights.
+pub fn sapphires(rough: [Weight], polished: [Weight]) -> Parcel {
+  parcel_of(rough.map(weight => gem(weight)), polished.map(weight => gem(weight)))
+}
+
+pub fn everything(parcel: Parcel) -> Members {
+  Members { pieces: parcel.rough.keys(), stones: parcel.polished.keys() }
+}
+
+// The same parcel, with all of it in L1.
+pub fn as_lot(parcel: Parcel) -> Parcel {
+  var made = copy parcel
+  made.make_lot(everything(parcel)) catch refusal { panic("{refusal.reason()}") }
+  made
 }
 
 // A small parcel, partway through pairing. Each thing has only a few values, some of them a

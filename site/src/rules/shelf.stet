@@ -62,6 +62,6 @@ const max_number = 1_000_000_000
 // Reads the text of a file that "Save a copy" wrote.
 pub fn read_copy(text: Str) -> Folder? {
   folder = try json.try_decode<Folder>(text)
-  counters = [folder.parcel.next_rough, folder.parcel.next_polished]
+  counters = [folder.parcel.next_rough, folder.parcel.next_polished, folder.parcel.next_lot]
   if counters.all(next => 1 <= next <= max_number) { folder } else { none }
 }

@@ -6,6 +6,7 @@ fn copy_with(next_rough: Int, next_polished: Int) -> Folder? {
 }
 
 expect copy_with(1, 1) is not none and copy_with(5000, 9000) is not none
+expect read_copy(`{"id":"x","name":"Copy","parcel":{"next_lot":9223372036854775807}}`) is none
 
 test "a copy that opens can take more stones, and numbers them from 1 up" (
   rough: Int,
