@@ -1,5 +1,10 @@
+import random
+import ./measures { Length, Weight }
+import ./model { could_be_lot }
 import ./parcel { Parcel, Refusal }
-import ./samples { as_lot, everything, gem, parcel_of, sapphires }
+import ./samples {
+  as_lot, drawn_gem, drawn_piece, everything, gem, one_of, parcel_of, sapphires, sized,
+}
 
 fn members(pieces: List<Int>, stones: List<Int>) -> Members { Members { pieces, stones } }
 
@@ -105,4 +110,167 @@ test "a parcel that was saved before there were lots opens, and can have one" {
   expect not saved.contains("lot")
   var parcel = json.decode_strict<Parcel>(saved)
   expect parcel.make_lot(everything(parcel)) == 1
+}
+
+type Step =
+  | confirm(Int, Int)
+  | unpair(Int)
+  | set_aside(Int, Int)
+  | reconsider(Int, Int)
+  | correct_rough(Int, Stone)
+  | correct_polished(Int, Stone)
+  | remove_rough(Int)
+  | remove_polished(Int)
+  | make_lot(Members)
+  | change_lot(Int, Members)
+  | break_up(Int)
+
+fn drawn_step(edit rng: random.Rng, parcel: Parcel) -> Step {
+  (number, piece) = (1 + rng.below(6), 1 + rng.below(5))
+  lot = one_of(edit rng, parcel.lots.keys() + [parcel.next_lot])
+  ticked = members(
+    parcel.rough.keys().filter(_ => rng.below(2) == 0),
+    parcel.polished.keys().filter(_ => rng.below(2) == 0),
+  )
+  match rng.below(60) {
+    0 => :remove_rough(piece)
+    1 => :remove_polished(number)
+    2 => :break_up(lot)
+    3..=9 => :confirm(number, piece)
+    10..=15 => :unpair(number)
+    16..=20 => :set_aside(number, piece)
+    21..=27 => :reconsider(number, piece)
+    28..=33 => :correct_rough(piece, drawn_piece(edit rng))
+    34..=39 => :correct_polished(number, drawn_gem(edit rng))
+    40..=49 => :make_lot(ticked)
+    else => :change_lot(lot, ticked)
+  }
+}
+
+// Returns false if the step is refused.
+fn take_step(edit parcel: Parcel, step: Step) -> Bool {
+  {
+    match step {
+      :confirm(number, piece) => parcel.confirm(number, piece)
+      :unpair(number) => parcel.unpair(number)
+      :set_aside(number, piece) => parcel.set_aside(number, piece)
+      :reconsider(number, piece) => parcel.reconsider(number, piece)
+      :correct_rough(piece, stone) => parcel.correct_rough(piece, stone)
+      :correct_polished(number, stone) => parcel.correct_polished(number, stone, :oval)
+      :remove_rough(piece) => parcel.remove_rough(piece)
+      :remove_polished(number) => parcel.remove_polished(number)
+      :make_lot(ticked) => parcel.make_lot(ticked)
+      :change_lot(lot, ticked) => parcel.change_lot(lot, ticked)
+      :break_up(lot) => parcel.break_up(lot)
+    }
+  } catch _ {
+    return false
+  }
+
+  true
+}
+
+// A parcel that knows nothing of lots, with the lots listed beside it.
+data Plain { parcel: Parcel, lots: Map<Int, Members> = Map(), made: Int = 0 }
+
+// Takes the step as if there were no lots, and then sees whether they're all still possible.
+fn after_step(plain: Plain, step: Step) -> Plain? {
+  var next = copy plain
+  match step {
+    :make_lot(ticked) => {
+      next.made += 1
+      next.lots[next.made] = ticked
+    }
+    :change_lot(lot, ticked) => if next.lots.has(lot) {
+      next.lots[lot] = ticked
+    } else {
+      return none
+    }
+    :break_up(lot) => next.lots.retain((other, _) => other != lot)
+    else => if not take_step(edit next.parcel, step) { return none }
+  }
+
+  if step is :remove_rough(piece) { next.lots.retain((_, it) => not it.pieces.has(piece)) }
+  if step is :remove_polished(number) {
+    for _, edit it in next.lots { it.stones.retain(other => other != number) }
+    next.lots.retain((_, it) => not it.stones.is_empty())
+  }
+
+  all = next.lots.values()
+  (pieces, stones) = (all.flat_map(it => it.pieces), all.flat_map(it => it.stones))
+  is_apart = Set.of(pieces).size == pieces.size and Set.of(stones).size == stones.size
+  if is_apart and all.all(it => could_be_lot(next.parcel, it.pieces, it.stones)) {
+    next
+  } else {
+    none
+  }
+}
+
+test "a change is refused exactly when trying every way leaves some lot with none" {
+  set_time_limit(120s)
+  var refused_for_lots = 0, with_two_lots = 0
+  for seed in 0..300 {
+    var rng = random.new(seed)
+    rough = List.filled_by(5, _ => drawn_piece(edit rng))
+    var parcel = parcel_of(rough, List.filled_by(6, _ => drawn_gem(edit rng)))
+    var plain = Plain { parcel }
+    for _ in 0..60 {
+      step = drawn_step(edit rng, parcel)
+      expected = after_step(plain, step)
+      expect take_step(edit parcel, step) == (expected is not none)
+
+      if expected is none and after_step(Plain { parcel: plain.parcel }, step) is not none {
+        refused_for_lots += 1
+      }
+
+      if expected is some(next) { plain = next }
+      if parcel.lots.size == 2 { with_two_lots += 1 }
+      expect parcel.rough == plain.parcel.rough and parcel.polished == plain.parcel.polished
+      expect Map.of(parcel.lots.keys(), it => (it, parcel.lots[it].members())) == plain.lots
+    }
+
+    expect json.try_decode<Parcel>(json.encode(parcel)) == parcel
+  }
+
+  expect refused_for_lots > 1000 and with_two_lots > 100
+}
+
+// Each piece really gave a stone or two, with a yield of 25 to 65% and a size to match. The list
+// has each stone's true origin.
+fn really_cut(seed: Int, count: Int) -> (Parcel, List<Int>) {
+  var rng = random.new(seed), parcel = Parcel(), origins = List<Int>()
+  for _ in 0..count {
+    (a, b, c) = (700 + rng.below(700), 600 + rng.below(400), 400 + rng.below(400))
+    piece = sized(Weight(a * b * c / 1_000_000), Length(a), Length(b), Length(c))
+    number = parcel.add_rough(piece)
+    halves = if rng.below(8) == 0 { 2 } else { 1 }
+    for _ in 0..halves {
+      weight = piece.weight * (25 + rng.below(41)) / 100 / halves
+      sides = [a / halves, b, c].map(side => Length(side * (70 + rng.below(26)) / 100))
+      parcel.add_polished(sized(Weight(weight), sides[0], sides[1], sides[2]), :oval)
+      origins.push(number)
+    }
+  }
+
+  (parcel, origins)
+}
+
+test "a large lot of ordinary yields is made, and the pairs that were really cut can be confirmed" {
+  set_time_limit(120s)
+  count = each(14, 40, 100)
+  var unmade = 0, unconfirmed = 0
+  for seed in 0..40 {
+    (loose, origins) = really_cut(seed, count)
+    var parcel = copy loose
+    _ = parcel.make_lot(everything(parcel)) catch _ {
+      unmade += 1
+      continue
+    }
+
+    for index, piece in origins[..14] {
+      _ = parcel.confirm(index + 1, piece) catch _ { unconfirmed += 1 }
+    }
+  }
+
+  expect (unmade, unconfirmed) == (0, 0)
 }

@@ -124,3 +124,30 @@ fn piece_doubt(parcel: Parcel, piece: Int, numbers: [Int]) -> Int {
 
   doubt
 }
+
+// Whether these stones could all be confirmed from these pieces at once, with the confirmed pairs
+// kept whole and none used that was turned down.
+pub fn could_be_lot(parcel: Parcel, pieces: [Int], stones: [Int]) -> Bool {
+  pieces.size >= 2
+    and not stones.is_empty()
+    and pieces.all(piece => parcel.rough.has(piece))
+    and stones.all(number => parcel.polished.has(number))
+    and parcel.polished.all((number, gem) => {
+      stones.has(number) or not pieces.any(piece => gem.origin == piece)
+    })
+    and could_go_on(parcel, pieces, stones, [])
+}
+
+// `chosen` has a piece for each of the first stones.
+fn could_go_on(parcel: Parcel, pieces: [Int], stones: [Int], chosen: List<Int>) -> Bool {
+  gem = parcel.polished[stones.get(chosen.size) else return true]
+  pieces.any(piece => {
+    others = List.filled_by(chosen.size, at => at)
+      .filter(at => chosen[at] == piece)
+      .map(at => parcel.polished[stones[at]])
+    (gem.origin else piece) == piece
+      and not gem.not_from.has(piece)
+      and may_add_by_hand(parcel.rough[piece], others, gem.stone)
+      and could_go_on(parcel, pieces, stones, chosen + [piece])
+  })
+}

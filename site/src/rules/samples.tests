@@ -43,11 +43,11 @@ pub fn as_lot(parcel: Parcel) -> Parcel {
 pub fn drawn_parcel(seed: Int) -> Parcel {
   var rng = random.new(seed), parcel = Parcel()
   for _ in 0..1 + rng.below(4) {
-    parcel.add_rough(drawn_stone(edit rng, [200, 300, 310, 500, 1000], [600, 600, 600, 750, 1200]))
+    parcel.add_rough(drawn_piece(edit rng))
   }
 
   for _ in 0..1 + rng.below(5) {
-    stone = drawn_stone(edit rng, [40, 100, 101, 150, 200, 250], [400, 400, 500, 600, 650, 651])
+    stone = drawn_gem(edit rng)
     parcel.add_polished(stone, one_of<Cut>(edit rng, [:oval, :step, :cabochon]))
   }
 
@@ -59,7 +59,7 @@ pub fn drawn_parcel(seed: Int) -> Parcel {
     number = one_of(edit rng, parcel.polished.keys())
     piece = one_of(edit rng, parcel.rough.keys())
     if rng.below(4) == 0 {
-      parcel.set_aside(number, piece)
+      parcel.set_aside(number, piece) catch _ { panic("there are no lots") }
     } else {
       _ = parcel.confirm(number, piece) catch _ {}
     }
@@ -69,6 +69,14 @@ pub fn drawn_parcel(seed: Int) -> Parcel {
   if rng.below(4) == 0 and parcel.rough.size > 1 { parcel.remove_rough(1) }
   if rng.below(4) == 0 and parcel.polished.size > 1 { parcel.remove_polished(1) }
   parcel
+}
+
+pub fn drawn_piece(edit rng: random.Rng) -> Stone {
+  drawn_stone(edit rng, [200, 300, 310, 500, 1000], [600, 600, 600, 750, 1200])
+}
+
+pub fn drawn_gem(edit rng: random.Rng) -> Stone {
+  drawn_stone(edit rng, [40, 100, 101, 150, 200, 250], [400, 400, 500, 600, 650, 651])
 }
 
 fn drawn_stone(edit rng: random.Rng, weights: [Weight], sides: [Length]) -> Stone {
@@ -86,4 +94,4 @@ fn drawn_band(edit rng: random.Rng) -> Band {
   Band { low, high }
 }
 
-fn one_of<T: Copy>(edit rng: random.Rng, choices: [T]) -> T { choices[rng.below(choices.size)] }
+pub fn one_of<T: Copy>(edit rng: random.Rng, choices: [T]) -> T { choices[rng.below(choices.size)] }
