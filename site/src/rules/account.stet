@@ -16,6 +16,8 @@ pub type Fate =
   | awaiting(likely_stones: List<Int>)
   | maybe_unmatched
   | unmatched
+  // The lot has the yield, and the piece has none of its own.
+  | in_lot(Int)
 
 // An unpaired stone may be from the piece.
 pub spec fn may_give_more(ranking: Ranking, piece: Int) -> Bool {
@@ -47,7 +49,12 @@ fn confirmed_outcome(parcel: Parcel, piece: Int) -> Outcome? {
 }
 
 pub fn fate(parcel: Parcel, ranking: Ranking, piece: Int) -> Fate {
-  spec is_cut = parcel.weight_back(piece) > 0
+  spec is_loose = parcel.lot_of_piece(piece) is none
+  spec is_cut = is_loose and parcel.weight_back(piece) > 0
+  claim every lot: Int {
+    (result == :in_lot(lot)) == (parcel.lot_of_piece(piece) == lot)
+  }
+
   claim (result is :cut(_)) == (is_cut and not may_rise(parcel, ranking, piece))
   claim (result is :cut_so_far(_, _)) == (is_cut and may_rise(parcel, ranking, piece))
   claim if result is :cut_so_far(_, strays) {
@@ -57,7 +64,9 @@ pub fn fate(parcel: Parcel, ranking: Ranking, piece: Int) -> Fate {
   }
 
   claim (result is :unmatched)
-    == not (is_cut or may_give_more(ranking, piece) or ranking.spoken_for.has(piece))
+    == (is_loose and not (is_cut or may_give_more(ranking, piece) or ranking.spoken_for.has(piece)))
+
+  if parcel.lot_of_piece(piece) is some(lot) { return :in_lot(lot) }
 
   is_in_running = ranking.findings.any((_, finding) => finding.front_runners().has(piece))
   if confirmed_outcome(parcel, piece) is some(so_far) {

@@ -9,8 +9,11 @@ pub data Cluster {
   suitors: Map<Int, List<Int>>,
 }
 
+// The stone has no origin yet, either in a pair or in a lot.
 pub spec fn is_waiting(parcel: Parcel, number: Int) -> Bool {
-  parcel.polished.get(number) is some(gem) and gem.origin is none
+  parcel.polished.get(number) is some(gem)
+    and gem.origin is none
+    and parcel.lot_of_stone(number) is none
 }
 
 // These are all of the unpaired stones that the piece is open to, and no others.
@@ -38,7 +41,10 @@ pub fn clusters(parcel: Parcel) -> List<Cluster> {
   claim every cluster in result { is_cluster_of(parcel, cluster) }
   claim every number: Int { has_stone(result, number) == is_waiting(parcel, number) }
 
-  unpaired = parcel.polished.keys().filter(number => parcel.polished[number].origin is none)
+  unpaired = parcel.polished.keys().filter(number => {
+    parcel.polished[number].origin is none and parcel.lot_of_stone(number) is none
+  })
+
   prove every number: Int { unpaired.has(number) == is_waiting(parcel, number) }
   var found = unpaired.map(number => Cluster { stones: [number], suitors: Map() })
   prove every at, number in unpaired { found[at].stones.has(number) }

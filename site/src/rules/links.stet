@@ -38,7 +38,7 @@ pub fn links(parcel: Parcel, ranking: Ranking) -> List<Link> {
       continue
     }
 
-    finding = ranking.findings[stone]
+    finding = ranking.findings.get(stone) else continue
     strength: Strength = if finding.verdict is :likely(_) { :likely } else { :uncertain }
     found.append(finding.front_runners().map(piece => Link { piece, stone, strength }))
   }

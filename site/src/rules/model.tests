@@ -142,7 +142,8 @@ pub fn could_be_lot(parcel: Parcel, pieces: [Int], stones: [Int]) -> Bool {
 fn could_go_on(parcel: Parcel, pieces: [Int], stones: [Int], chosen: List<Int>) -> Bool {
   gem = parcel.polished[stones.get(chosen.size) else return true]
   pieces.any(piece => {
-    others = List.filled_by(chosen.size, at => at)
+    others = List
+      .filled_by(chosen.size, at => at)
       .filter(at => chosen[at] == piece)
       .map(at => parcel.polished[stones[at]])
     (gem.origin else piece) == piece

@@ -20,6 +20,7 @@ spec fn is_fair(parcel: Parcel, ranking: Ranking, question: Question) -> Bool {
   question.topic != :low_yield or any piece, _ in parcel.rough {
     question.fact.starts_with("R{piece} ")
       and parcel.weight_back(piece) > 0
+      and parcel.lot_of_piece(piece) is none
       and not may_rise(parcel, ranking, piece)
   }
 }
@@ -47,7 +48,7 @@ fn about_pieces(parcel: Parcel, ranking: Ranking) -> List<Question> {
       }
       :maybe_unmatched => unsure.push(rough_tag(piece))
       :cut(outcome) => if about_yield(parcel, piece, outcome) is some(it) { found.push(it) }
-      :cut_so_far(_, _) | :awaiting(_) => {}
+      :cut_so_far(_, _) | :awaiting(_) | :in_lot(_) => {}
     }
   }
 
@@ -85,7 +86,7 @@ fn about_stone(parcel: Parcel, ranking: Ranking, number: Int) -> Question? {
     return Question { topic: :new_color, fact: "{piece_name(parcel, piece)} came back as {name}." }
   }
 
-  finding = ranking.findings[number]
+  finding = try ranking.findings.get(number)
   if not finding.is_weighed_fully { return none }
   match finding.verdict {
     :likely(_) => none

@@ -1,6 +1,6 @@
 import ./model { Arrangement, PlainYield, arrangements, both_fit, plain_yield, plausible }
 import ./origin { overhang }
-import ./samples { drawn_parcel, gem, parcel_of, sized }
+import ./samples { drawn_parcel, drawn_with_lot, gem, outside_lots, parcel_of, sized }
 import ./stone { Cut, Dimensions, Kind, Stone }
 import ./yields { Norms }
 
@@ -223,4 +223,11 @@ fn hard_cases(parcel: Parcel) -> Set<Text> {
   }
 
   found
+}
+
+test "the rest of a parcel is ranked as if its lots weren't there" {
+  set_time_limit(120s)
+  parcels = List.filled_by(1000, seed => drawn_with_lot(seed)).filter(it => not it.lots.is_empty())
+  expect parcels.size > 300
+  for parcel in parcels { expect rank(parcel) == rank(outside_lots(parcel)) }
 }

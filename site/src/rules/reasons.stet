@@ -1,5 +1,6 @@
 // Says why a piece is, or isn't, a good origin for a stone.
 import ./doubt { color_match, is_cramped, is_snug }
+import ./lot { lot_tag }
 import ./measures { carats }
 import ./parcel { Parcel, polished_tag }
 import ./ranking { Lead, Ranking }
@@ -56,13 +57,14 @@ pub fn counted_with(parcel: Parcel, lead: Lead) -> List<Int> {
   parcel.stones_from(lead.piece) + lead.partners[..1].filter_map(partner => partner)
 }
 
-// Why a piece isn't ranked. It's none for one that is.
+// Why a piece isn't ranked. It's none for one that is, and inside a lot if nothing's against it.
 pub fn reason_against(piece: Stone, standing: Standing) -> Text? {
   match standing {
-    :open => none
+    :open | :same_lot => none
     :far_color => "Its color is very different."
     :third_stone => "It has already given two stones or more."
     :set_aside => "You said it isn't this one."
+    :across_lot(lot) => "It's in {lot_tag(lot)}, and this stone isn't."
     :no_room(left) => "Only {carats(left)} of it is left after its confirmed stones."
     :gave_other_kind => "It has already given a different kind of gem."
     :impossible(:other_kind) => "It's a different kind of gem."

@@ -42,9 +42,7 @@ pub fn as_lot(parcel: Parcel) -> Parcel {
 // hundredth apart, so that stones often compete, tie and land on a limit.
 pub fn drawn_parcel(seed: Int) -> Parcel {
   var rng = random.new(seed), parcel = Parcel()
-  for _ in 0..1 + rng.below(4) {
-    parcel.add_rough(drawn_piece(edit rng))
-  }
+  for _ in 0..1 + rng.below(4) { parcel.add_rough(drawn_piece(edit rng)) }
 
   for _ in 0..1 + rng.below(5) {
     stone = drawn_gem(edit rng)
@@ -69,6 +67,29 @@ pub fn drawn_parcel(seed: Int) -> Parcel {
   if rng.below(4) == 0 and parcel.rough.size > 1 { parcel.remove_rough(1) }
   if rng.below(4) == 0 and parcel.polished.size > 1 { parcel.remove_polished(1) }
   parcel
+}
+
+// A drawn parcel with a lot in it, if one of a few tries is possible.
+pub fn drawn_with_lot(seed: Int) -> Parcel {
+  var rng = random.new(seed +% 1), parcel = drawn_parcel(seed)
+  for _ in 0..6 {
+    pieces = parcel.rough.keys().filter(_ => rng.below(3) > 0)
+    stones = parcel.polished.keys().filter(_ => rng.below(2) > 0)
+    _ = parcel.make_lot(Members { pieces, stones }) catch _ {}
+  }
+
+  parcel
+}
+
+// What's left once every lot's pieces and stones are removed.
+pub fn outside_lots(parcel: Parcel) -> Parcel {
+  var rest = copy parcel
+  for _, lot in parcel.lots {
+    for piece in lot.pieces { rest.remove_rough(piece) }
+    for number in lot.stones() { rest.remove_polished(number) }
+  }
+
+  rest
 }
 
 pub fn drawn_piece(edit rng: random.Rng) -> Stone {

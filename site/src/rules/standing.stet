@@ -8,18 +8,24 @@ pub type Standing =
   // The page doesn't suggest these two, but the digger may know better and confirm them.
   | far_color
   | third_stone
+  // Nothing is suggested inside a lot, where a pair is also refused if the rest wouldn't fit.
+  | same_lot
   | set_aside
+  // Either the stone or the piece is in this lot, and the other isn't.
+  | across_lot(Int)
   | no_room(left: Int)
   | gave_other_kind
   | impossible(Obstacle)
 
-fn Standing.is_ruled_out(self) -> Bool { self is :no_room(_) | :gave_other_kind | :impossible(_) }
+fn Standing.is_ruled_out(self) -> Bool {
+  self is :across_lot(_) | :no_room(_) | :gave_other_kind | :impossible(_)
+}
 
 pub fn standing(parcel: Parcel, number: Int, piece: Int) -> Standing {
   require parcel.polished.has(number) and parcel.rough.has(piece)
   claim (result == :open) == is_suggestible(parcel, number, piece)
 
-  // Whatever isn't ruled out can be confirmed, so the page never offers a pair that's refused.
+  // Outside a lot, whatever isn't ruled out can be confirmed, so no pair that's offered is refused.
   claim result.is_ruled_out() == not has_room_for(parcel, number, piece)
   claim if result is :no_room(left) {
     left == parcel.rough[piece].weight - parcel.weight_back(piece)
@@ -33,11 +39,15 @@ pub fn standing(parcel: Parcel, number: Int, piece: Int) -> Standing {
 
   (gem, rough) = (parcel.polished[number], parcel.rough[piece])
   if obstacle(rough, gem.stone) is some(reason) { return :impossible(reason) }
+
+  (piece_lot, stone_lot) = (parcel.lot_of_piece(piece), parcel.lot_of_stone(number))
+  if piece_lot != stone_lot and (piece_lot else stone_lot) is some(lot) { return :across_lot(lot) }
   if parcel.gave_other_kind(number, gem.stone, piece) { return :gave_other_kind }
 
   left = rough.weight - parcel.weight_back(piece)
   if gem.stone.weight > left { return :no_room(left) }
   if gem.not_from.has(piece) { return :set_aside }
+  if piece_lot is not none { return :same_lot }
   if color_match(rough.color, gem.stone.color) == :far { return :far_color }
   if parcel.stones_from(piece).size >= 2 { return :third_stone }
   :open
@@ -47,6 +57,7 @@ pub fn standing(parcel: Parcel, number: Int, piece: Int) -> Standing {
 pub spec fn has_room_for(parcel: Parcel, number: Int, piece: Int) -> Bool {
   parcel.polished.get(number) is some(gem)
     and parcel.rough.get(piece) is some(rough)
+    and parcel.lot_of_stone(number) == parcel.lot_of_piece(piece)
     and could_give(rough, gem.stone)
     and matches_others(parcel, number, gem.stone, piece)
     and parcel.weight_back(piece) + gem.stone.weight <= rough.weight
@@ -64,12 +75,14 @@ pub spec fn has_room_for_both(parcel: Parcel, first: Int, second: Int, piece: In
 
 pub spec fn is_suggestible(parcel: Parcel, number: Int, piece: Int) -> Bool {
   has_room_for(parcel, number, piece)
+    and parcel.lot_of_piece(piece) is none
     and not parcel.polished[number].not_from.has(piece)
     and color_match(parcel.rough[piece].color, parcel.polished[number].stone.color) != :far
     and parcel.stones_from(piece).size < 2
 }
 
-// An unpaired stone can be confirmed from exactly the pieces that aren't ruled out.
+// An unpaired stone can be confirmed from exactly the pieces that aren't ruled out. In a lot, it
+// may be refused for one of those too.
 pub fn agrees_with_confirming(parcel: Parcel, number: Int, piece: Int) -> Bool {
   require parcel.polished.has(number) and parcel.rough.has(piece)
   require parcel.polished[number].origin is none
@@ -77,6 +90,9 @@ pub fn agrees_with_confirming(parcel: Parcel, number: Int, piece: Int) -> Bool {
 
   is_ruled_out = standing(parcel, number, piece).is_ruled_out()
   var after = copy parcel
-  after.confirm(number, piece) catch _ { return is_ruled_out }
+  after.confirm(number, piece) catch _ {
+    return is_ruled_out or parcel.lot_of_stone(number) is not none
+  }
+
   not is_ruled_out
 }

@@ -1,3 +1,4 @@
+import ./lot { Members }
 import ./samples { gem, parcel_of }
 
 test "a stone is offered if it weighs just what's left of a piece, and not a hundredth more" {
@@ -18,4 +19,11 @@ test "a piece that isn't suggested says why" {
   expect standing(parcel, 3, 1) == :open
   parcel.confirm(3, 1)
   expect standing(parcel, 4, 1) == :third_stone
+}
+
+test "a lot's pieces are closed to other stones, and aren't suggested for its own" {
+  var parcel = parcel_of([gem(500), gem(100), gem(500)], [gem(200), gem(200)])
+  parcel.make_lot(Members { pieces: [1, 2], stones: [1] })
+  expect standing(parcel, 2, 1) == :across_lot(1) and standing(parcel, 2, 3) == :open
+  expect standing(parcel, 1, 1) == :same_lot and standing(parcel, 1, 2) == :impossible(:too_heavy)
 }

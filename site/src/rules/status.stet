@@ -2,6 +2,7 @@
 import ./account { Fate, fate, may_rise, totals }
 import ./cluster { is_waiting }
 import ./doubt { Outcome }
+import ./lot { lot_tag }
 import ./parcel { Parcel, polished_tag, rough_tag }
 import ./questions { origins_text }
 import ./ranking { Finding, Ranking, rank }
@@ -15,17 +16,29 @@ pub type Tone = confirmed | likely | uncertain | quiet
 pub data Status { tone: Tone, text: Text }
 
 pub fn stone_status(parcel: Parcel, ranking: Ranking, number: Int) -> Status {
-  spec is_paired = parcel.polished.get(number)?.origin is not none
+  spec origin = parcel.polished.get(number)?.origin
+  spec is_placed = origin is not none or parcel.lot_of_stone(number) is not none
   spec verdict = ranking.findings.get(number)?.verdict
-  claim (result.tone == :confirmed) == is_paired
+  claim (result.tone == :confirmed) == is_placed
+
+  // A stone in a lot names a piece only if the digger has confirmed it.
+  claim if origin is some(piece) { result.text == "From R{piece}" }
+  claim if origin is none and parcel.lot_of_stone(number) is some(lot) {
+    result.text == "From L{lot}"
+  }
+
   claim (result == Status { tone: :uncertain, text: "Uncertain" })
-    == (not is_paired and verdict is some(:uncertain(_)))
+    == (not is_placed and verdict is some(:uncertain(_)))
   claim if result.tone == :likely {
     verdict is some(:likely(piece)) and result.text == "Likely R{piece}"
   }
 
   if parcel.polished.get(number)?.origin is some(piece) {
     return Status { tone: :confirmed, text: "From {rough_tag(piece)}" }
+  }
+
+  if parcel.lot_of_stone(number) is some(lot) {
+    return Status { tone: :confirmed, text: "From {lot_tag(lot)}" }
   }
 
   match ranking.findings.get(number)?.verdict else :unexplained {
@@ -55,6 +68,7 @@ pub fn piece_status(fate: Fate) -> Status {
     }
     :awaiting(_) | :maybe_unmatched => Status { tone: :uncertain, text: "Uncertain" }
     :unmatched => Status { tone: :quiet, text: "No stone matched" }
+    :in_lot(lot) => Status { tone: :confirmed, text: "In {lot_tag(lot)}" }
   }
 }
 
@@ -75,7 +89,7 @@ pub fn stone_advice(finding: Finding) -> Text {
 
 pub fn piece_advice(fate: Fate) -> Str? {
   match fate {
-    :cut(_) | :cut_so_far(_, _) => none
+    :cut(_) | :cut_so_far(_, _) | :in_lot(_) => none
     :awaiting(_) => "A stone seems to have come back from this piece. Open one to confirm it."
     :maybe_unmatched => "The numbers can't tell whether a stone came back from this piece."
     :unmatched =>
@@ -158,7 +172,9 @@ pub proof fn no_stray_is_overlooked(parcel: Parcel, number: Int, piece: Int) {
 // The yield of all the confirmed pairs together, if there are any.
 pub fn parcel_yield(parcel: Parcel, ranking: Ranking) -> Text? {
   spec is_unsettled = any piece, _ in parcel.rough {
-    parcel.weight_back(piece) > 0 and may_rise(parcel, ranking, piece)
+    parcel.lot_of_piece(piece) is none
+      and parcel.weight_back(piece) > 0
+      and may_rise(parcel, ranking, piece)
   }
 
   claim if result is some(text) {

@@ -1,6 +1,8 @@
 import ./account { fate }
+import ./links { Link, links }
+import ./lot { Members }
 import ./ranking { rank }
-import ./samples { gem, parcel_of }
+import ./samples { as_lot, gem, parcel_of, sapphires }
 
 fn advice_for(parcel: Parcel, number: Int) -> Text { stone_advice(rank(parcel).findings[number]) }
 
@@ -52,4 +54,23 @@ test "the parcel's yield is final once no confirmed piece may give more" {
   expect parcel_yield(parcel, rank(parcel)) == "15.0% so far"
   parcel.confirm(2, 1)
   expect parcel_yield(parcel, rank(parcel)) == "33.0%"
+}
+
+fn badges(parcel: Parcel) -> List<Text> {
+  ranking = rank(parcel)
+  parcel.rough.keys().map(piece => piece_status(fate(parcel, ranking, piece)).text)
+    + parcel.polished.keys().map(number => stone_status(parcel, ranking, number).text)
+}
+
+test "a lot's pieces and stones are settled, which settles the rest" {
+  var parcel = sapphires([500, 500, 500], [180, 180, 180])
+  parcel.make_lot(Members { pieces: [1, 2], stones: [1, 2] })
+  expect badges(parcel) == ["In L1", "In L1", "Likely P3", "From L1", "From L1", "Likely R3"]
+}
+
+test "a stone in a lot isn't paired with the only piece that has room for it" {
+  var parcel = as_lot(sapphires([600, 400], [300, 300, 200, 200]))
+  parcel.confirm(1, 1)
+  expect badges(parcel) == ["In L1", "In L1", "From R1", "From L1", "From L1", "From L1"]
+  expect links(parcel, rank(parcel)) == [Link { piece: 1, stone: 1, strength: :confirmed }]
 }
