@@ -1,5 +1,5 @@
-// What became of each rough piece, and of the parcel as a whole. Only confirmed pairs count as
-// yield.
+// What became of each rough piece, and of the parcel as a whole. Only confirmed pairs and lots
+// count as yield.
 import ./cluster { is_waiting }
 import ./doubt { Outcome, outcome }
 import ./parcel { Parcel }
@@ -111,12 +111,20 @@ pub fn Fate.outcome(self) -> Outcome? {
 }
 
 // The paired weights leave out pieces with no confirmed stone, which would make a yield look low.
+// They have all of a lot.
 pub data Totals { out: Int, back: Int, paired_out: Int, paired_back: Int, paired_count: Int }
 
 pub fn totals(parcel: Parcel) -> Totals {
   gems = parcel.polished.values()
-  paired = gems.filter(gem => gem.origin is not none)
-  cut_pieces = parcel.rough.keys().filter(piece => parcel.weight_back(piece) > 0)
+  paired = parcel.polished
+    .filter((number, gem) => {
+      gem.origin is not none or parcel.lot_of_stone(number) is not none
+    })
+    .values()
+  cut_pieces = parcel.rough.keys().filter(piece => {
+    parcel.weight_back(piece) > 0 or parcel.lot_of_piece(piece) is not none
+  })
+
   Totals {
     out: parcel.rough.values().sum(piece => Int(piece.weight)),
     back: gems.sum(gem => Int(gem.stone.weight)),

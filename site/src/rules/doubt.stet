@@ -45,11 +45,15 @@ pub fn color_match(a: Color, b: Color) -> ColorMatch {
 pub data Outcome { tenths: Int, band: Band }
 
 pub fn outcome(norms: Norms, piece: Stone, gems: [Polished]) -> Outcome {
+  outcome_of(norms, piece.weight, gems)
+}
+
+pub fn outcome_of(norms: Norms, weight_out: Int, gems: [Polished]) -> Outcome {
   require not gems.is_empty()
 
   var band = norms.band(gems[0].cut)
   for gem in gems { band = band.joined(norms.band(gem.cut)) }
-  Outcome { tenths: yield_of(gems.sum(gem => Int(gem.stone.weight)), piece.weight), band }
+  Outcome { tenths: yield_of(gems.sum(gem => Int(gem.stone.weight)), weight_out), band }
 }
 
 pub fn Outcome.is_low(self) -> Bool { @band.level(@tenths) == :low }

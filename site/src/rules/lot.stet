@@ -17,6 +17,10 @@ pub Lot is Json
 // What the digger has ticked.
 pub data Members { pieces: List<Int>, stones: List<Int> }
 
+pub fn Members.with_stone(self, number: Int) -> Members {
+  Members { ..self, stones: @stones + [number] }
+}
+
 pub type LotRefusal =
   | no_such_lot
   | not_listed

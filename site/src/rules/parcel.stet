@@ -413,6 +413,12 @@ fn Parcel.lot_of(self, number: Int, members: Members) -> Lot {
   arranged(members, @lots.get(number), @rough, @polished)
 }
 
+// Why the lot with this number couldn't have these members. A new lot's number is `next_lot`.
+pub fn Parcel.refusal_of(self, number: Int, members: Members) -> LotRefusal? {
+  _ = @lot_of(number, members) catch refusal { return refusal }
+  none
+}
+
 // No pair is made or undone, and every other lot stays as it was.
 spec fn differs_only_in_lot(before: Parcel, after: Parcel, number: Int) -> Bool {
   identical(after, Parcel { ..before, lots: after.lots, next_lot: after.next_lot })
@@ -442,6 +448,11 @@ pub fn Parcel.change_lot(edit self, number: Int, members: Members) {
   if not @lots.has(number) { fail LotRefusal.no_such_lot }
   lot = @lot_of(number, members)
   @lots[number] = lot
+}
+
+pub fn Parcel.add_to_lot(edit self, number: Int, stone: Int) {
+  lot = @lots.get(number) else fail LotRefusal.no_such_lot
+  @change_lot(number, lot.members().with_stone(stone))
 }
 
 pub fn Parcel.break_up(edit self, number: Int) {

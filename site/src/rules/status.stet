@@ -3,6 +3,7 @@ import ./account { Fate, fate, may_rise, totals }
 import ./cluster { is_waiting }
 import ./doubt { Outcome }
 import ./lot { lot_tag }
+import ./lot_account { is_lot_so_far, lot_fate }
 import ./parcel { Parcel, polished_tag, rough_tag }
 import ./questions { origins_text }
 import ./ranking { Finding, Ranking, rank }
@@ -153,6 +154,14 @@ pub fn gauge_remark(fate: Fate) -> Text? {
   against_range(try fate.outcome())
 }
 
+// The same for a lot, which isn't called high either until it's final.
+pub fn lot_remark(fate: Fate) -> Text? {
+  claim if fate is :cut_so_far(it, _) { result == "The usual range is {it.band.text()}" }
+
+  if fate is :cut_so_far(it, _) { return "The usual range is {it.band.text()}" }
+  gauge_remark(fate)
+}
+
 // The cutter isn't held to weight that may be lying on the table. While the page finds no origin
 // for a stone that the digger could give to a piece, that piece's yield isn't called low.
 pub proof fn no_stray_is_overlooked(parcel: Parcel, number: Int, piece: Int) {
@@ -169,7 +178,7 @@ pub proof fn no_stray_is_overlooked(parcel: Parcel, number: Int, piece: Int) {
   }
 }
 
-// The yield of all the confirmed pairs together, if there are any.
+// The yield of all the confirmed pairs and lots together, if there are any.
 pub fn parcel_yield(parcel: Parcel, ranking: Ranking) -> Text? {
   spec is_unsettled = any piece, _ in parcel.rough {
     parcel.lot_of_piece(piece) is none
@@ -177,13 +186,15 @@ pub fn parcel_yield(parcel: Parcel, ranking: Ranking) -> Text? {
       and may_rise(parcel, ranking, piece)
   }
 
+  spec has_unsettled_lot = any lot, _ in parcel.lots { is_lot_so_far(parcel, ranking, lot) }
   claim if result is some(text) {
-    text.ends_with(if is_unsettled { " so far" } else { "%" })
+    text.ends_with(if is_unsettled or has_unsettled_lot { " so far" } else { "%" })
   }
 
   sums = totals(parcel)
   if sums.paired_out == 0 { return none }
   figure = percent_text(yield_of(sums.paired_back, sums.paired_out))
   is_partial = parcel.rough.any((piece, _) => fate(parcel, ranking, piece) is :cut_so_far(_, _))
+    or parcel.lots.any((lot, _) => lot_fate(parcel, ranking, lot) is :cut_so_far(_, _))
   if is_partial { "{figure} so far" } else { figure }
 }

@@ -1,0 +1,70 @@
+// What a lot yielded, and whether that's final.
+import ./account { Fate }
+import ./doubt { Outcome, outcome_of }
+import ./parcel { Parcel }
+import ./ranking { Ranking }
+import ./verdict { names }
+
+pub fn weight_out(parcel: Parcel, lot: Int) -> Int {
+  parcel.lots[lot].pieces.keys().sum(piece => Int(parcel.rough[piece].weight))
+}
+
+pub fn weight_back(parcel: Parcel, lot: Int) -> Int {
+  parcel.lots[lot].stones().sum(number => Int(parcel.polished[number].stone.weight))
+}
+
+pub fn lot_outcome(parcel: Parcel, lot: Int) -> Outcome {
+  gems = parcel.lots[lot].stones().map(number => parcel.polished[number])
+  outcome_of(parcel.norms, weight_out(parcel, lot), gems)
+}
+
+pub fn is_short_of_stones(parcel: Parcel, lot: Int) -> Bool {
+  parcel.lots[lot].stones().size < parcel.lots[lot].pieces.size
+}
+
+// The stone could be added to the lot, or the page can't tell that it couldn't.
+pub fn may_join(parcel: Parcel, lot: Int, number: Int) -> Bool {
+  members = parcel.lots[lot].members().with_stone(number)
+  parcel.refusal_of(lot, members) is none | some(:undecided)
+}
+
+// A low yield waits for each stray that may join the lot.
+pub spec fn lot_waits_for(parcel: Parcel, ranking: Ranking, lot: Int, number: Int) -> Bool {
+  it = lot_outcome(parcel, lot)
+  it.tenths < it.band.low * 10
+    and parcel.polished.has(number)
+    and ranking.findings.get(number) is some(finding)
+    and finding.is_weighed_fully
+    and names(finding.verdict, none)
+    and may_join(parcel, lot, number)
+}
+
+pub spec fn is_lot_so_far(parcel: Parcel, ranking: Ranking, lot: Int) -> Bool {
+  parcel.lots[lot].stones().size < parcel.lots[lot].pieces.size
+    or any number, _ in parcel.polished { lot_waits_for(parcel, ranking, lot, number) }
+}
+
+pub fn lot_fate(parcel: Parcel, ranking: Ranking, lot: Int) -> Fate {
+  require parcel.lots.has(lot)
+  claim result.outcome() == lot_outcome(parcel, lot)
+  claim (result is :cut_so_far(_, _)) == is_lot_so_far(parcel, ranking, lot)
+  claim if result is :cut_so_far(_, strays) {
+    every number: Int {
+      strays.has(number) == lot_waits_for(parcel, ranking, lot, number)
+    }
+  }
+
+  it = lot_outcome(parcel, lot)
+  strays = parcel.polished.keys().filter(number => {
+    it.is_low()
+      and ranking.findings.get(number) is some(finding)
+      and finding.is_stray()
+      and may_join(parcel, lot, number)
+  })
+
+  if is_short_of_stones(parcel, lot) or not strays.is_empty() {
+    :cut_so_far(it, strays)
+  } else {
+    :cut(it)
+  }
+}
