@@ -91,6 +91,10 @@ pub fn both_fit(rough: Stone, first: Stone, second: Stone) -> Bool {
 pub data PlainYield { tenths: Int, low: Int, high: Int }
 
 pub fn plain_yield(parcel: Parcel, piece: Int, stones: [Int]) -> PlainYield {
+  joint_yield(parcel, [piece], stones)
+}
+
+pub fn joint_yield(parcel: Parcel, pieces: [Int], stones: [Int]) -> PlainYield {
   var back = 0, low = 1000, high = 0
   for number in stones {
     gem = parcel.polished[number]
@@ -99,7 +103,8 @@ pub fn plain_yield(parcel: Parcel, piece: Int, stones: [Int]) -> PlainYield {
     (low, high) = (min(low, band.low * 10), max(high, band.high * 10))
   }
 
-  PlainYield { tenths: (back * 10_000 / parcel.rough[piece].weight + 5) / 10, low, high }
+  out = pieces.sum(piece => Int(parcel.rough[piece].weight))
+  PlainYield { tenths: (back * 10_000 / out + 5) / 10, low, high }
 }
 
 fn total_doubt(parcel: Parcel, arrangement: Arrangement) -> Int {

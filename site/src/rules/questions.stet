@@ -1,6 +1,9 @@
 // The questions to take back to the cutter. Each states a fact from the lists, and then asks.
 import ./account { fate, may_rise }
 import ./doubt { Outcome }
+import ./lot { lot_tag }
+import ./lot_account { is_lot_so_far, is_short_of_stones, lot_fate, weight_out }
+import ./measures { carats }
 import ./parcel { Parcel, polished_tag, rough_tag }
 import ./ranking { Ranking }
 import ./wording { Topic, listed }
@@ -25,14 +28,23 @@ spec fn is_fair(parcel: Parcel, ranking: Ranking, question: Question) -> Bool {
   }
 }
 
+// A lot's yield, low or high, is only raised once it's final.
+spec fn is_fair_to_lots(parcel: Parcel, ranking: Ranking, question: Question) -> Bool {
+  question.topic is not :low_lot | :high_lot or any lot, _ in parcel.lots {
+    question.fact.starts_with("L{lot} ") and not is_lot_so_far(parcel, ranking, lot)
+  }
+}
+
 pub fn questions(parcel: Parcel, ranking: Ranking) -> List<Question> {
   claim every question in result { is_fair(parcel, ranking, question) }
+  claim every question in result { is_fair_to_lots(parcel, ranking, question) }
 
   // Nothing is missing while the whole parcel is still with the cutter.
   if parcel.polished.is_empty() { return [] }
 
   about_stones = parcel.polished.keys().filter_map(number => about_stone(parcel, ranking, number))
-  all = about_pieces(parcel, ranking) + about_stones + about_crowd(ranking)
+  about_lots = parcel.lots.keys().flat_map(lot => about_lot(parcel, ranking, lot))
+  all = about_pieces(parcel, ranking) + about_lots + about_stones + about_crowd(ranking)
   all.sorted_by(question => Int(question.topic))
 }
 
@@ -78,9 +90,44 @@ fn about_yield(parcel: Parcel, piece: Int, outcome: Outcome) -> Question? {
   }
 }
 
+fn about_lot(parcel: Parcel, ranking: Ranking, lot: Int) -> List<Question> {
+  require parcel.lots.has(lot)
+  claim every question in result {
+    question.topic != :low_yield and is_fair_to_lots(parcel, ranking, question)
+  }
+
+  (pieces, stones) = (parcel.lots[lot].pieces.keys(), parcel.lots[lot].stones())
+  out = "{listed(pieces.map(rough_tag), "and")}, {carats(weight_out(parcel, lot))} in all"
+  came_back = "{lot_tag(lot)} ({out}) came back as {listed(stones.map(polished_tag), "and")}"
+
+  var found = List<Question>()
+  if is_short_of_stones(parcel, lot) {
+    counts = "{stones.size.with_noun("stone", "stones")} so far from {pieces.size} pieces"
+    found.push(Question { topic: :few_stones, fact: "{came_back}, which is {counts}." })
+  }
+
+  if lot_fate(parcel, ranking, lot) is :cut(it) and it.band.level(it.tenths) != :ordinary {
+    fact = "{came_back}, at {percent_text(it.tenths)} of its weight."
+    found.push(Question { topic: if it.is_low() { :low_lot } else { :high_lot }, fact })
+  }
+
+  recolored = stones.filter(number => {
+    gem = parcel.polished[number]
+    gem.origin is none and pieces.all(piece => parcel.rough[piece].color != gem.stone.color)
+  })
+
+  if not recolored.is_empty() {
+    names = listed(recolored.map(number => stone_name(parcel, number)), "or")
+    fact = "{came_back}, and none of its pieces had the color of {names}."
+    found.push(Question { topic: :new_color, fact })
+  }
+
+  found
+}
+
 fn about_stone(parcel: Parcel, ranking: Ranking, number: Int) -> Question? {
   gem = parcel.polished[number]
-  name = "{polished_tag(number)} ({gem.stone.summary()})"
+  name = stone_name(parcel, number)
   if gem.origin is some(piece) {
     if parcel.rough[piece].color == gem.stone.color { return none }
     return Question { topic: :new_color, fact: "{piece_name(parcel, piece)} came back as {name}." }
@@ -117,4 +164,8 @@ pub fn origins_text(origins: [Int?]) -> Text {
 
 fn piece_name(parcel: Parcel, piece: Int) -> Text {
   "{rough_tag(piece)} ({parcel.rough[piece].summary()})"
+}
+
+fn stone_name(parcel: Parcel, number: Int) -> Text {
+  "{polished_tag(number)} ({parcel.polished[number].stone.summary()})"
 }

@@ -1,8 +1,10 @@
 import ./account { Totals, totals }
 import ./accusing { is_accusing }
-import ./model { arrangements, plain_yield, plausible, strays_waited_for }
+import ./model {
+  arrangements, could_be_lot, joint_yield, plain_yield, plausible, strays_waited_for,
+}
 import ./ranking { rank }
-import ./samples { drawn_parcel, gem, parcel_of }
+import ./samples { as_lot, drawn_parcel, drawn_with_lot, gem, outside_lots, parcel_of, sapphires }
 import ./stone { Stone }
 
 fn asked(parcel: Parcel) -> List<(Topic, Text)> {
@@ -133,8 +135,8 @@ fn due_questions(parcel: Parcel) -> List<(Topic, List<Text>)> {
 
 fn tags_in(fact: Str) -> List<Text> {
   var tags = List<Text>()
-  for word in fact.replace(",", "").replace(".", "").split(' ') {
-    if word.size > 1 and word[0] is 'R' | 'P' and word[1].is_digit() { tags.push(word) }
+  for word in fact.replace(",", "").replace(".", "").replace("(", "").split(' ') {
+    if word.size > 1 and word[0] is 'L' | 'R' | 'P' and word[1].is_digit() { tags.push(word) }
   }
 
   tags
@@ -147,6 +149,81 @@ test "the questions are those that trying every arrangement calls for" {
     parcel = drawn_parcel(seed)
     expect asked(parcel).map(((topic, fact)) => (topic, tags_in(fact))) == due_questions(parcel)
     for (topic, _) in asked(parcel) { topics.add(topic) }
+  }
+
+  expect Topic.all.filter(topic => not topics.has(topic))
+    == [Topic.few_stones, :crowded, :low_lot, :high_lot]
+}
+
+test "a lot's questions name it and what's in it" {
+  name = "L1 (R1, R2 and R3, 15.00 ct in all) came back as"
+  expect asked(as_lot(sapphires([500, 500, 500], [150])))
+    == [(:few_stones, "{name} P1, which is 1 stone so far from 3 pieces.")]
+  expect asked(as_lot(sapphires([500, 500, 500], [60, 60, 60])))
+    == [(:low_lot, "{name} P1, P2 and P3, at 12.0% of its weight.")]
+  expect asked(as_lot(sapphires([500, 500, 500], [300, 300, 300])))
+    == [(:high_lot, "{name} P1, P2 and P3, at 60.0% of its weight.")]
+}
+
+test "a lot has one question for its new colors, and a confirmed pair keeps its own" {
+  stones = [gem(180, color: :pink), gem(180, color: :yellow), gem(90, color: :red)]
+  var parcel = as_lot(parcel_of([gem(500), gem(500, color: :pink)], stones))
+  start = "L1 (R1 and R2, 10.00 ct in all) came back as P1, P2 and P3, and none of its pieces had the color of"
+  expect asked(parcel)
+    == [(:new_color, "{start} P2 (1.80 ct yellow sapphire) or P3 (0.90 ct ruby).")]
+  parcel.confirm(1, 1)
+  parcel.confirm(2, 2)
+  expect asked(parcel) == [
+    (:new_color, "{start} P3 (0.90 ct ruby)."),
+    (:new_color, "R1 (5.00 ct blue sapphire) came back as P1 (1.80 ct pink sapphire)."),
+    (:new_color, "R2 (5.00 ct pink sapphire) came back as P2 (1.80 ct yellow sapphire)."),
+  ]
+}
+
+// The questions that are due about one lot, and about the pairs inside it.
+fn due_for_lot(parcel: Parcel, lot: Int) -> List<(Topic, List<Text>)> {
+  (pieces, stones) = (parcel.lots[lot].pieces.keys(), parcel.lots[lot].stones())
+  tags = ["L{lot}"] + pieces.map(piece => "R{piece}") + stones.map(number => "P{number}")
+  rest = outside_lots(parcel)
+  close = plausible(arrangements(rest))
+  has_stray = rest.polished.any((number, _) => {
+    close.any(it => it.origins[number] is none) and could_be_lot(parcel, pieces, stones + [number])
+  })
+
+  var due = List<(Topic, List<Text>)>(), recolored = List<Text>()
+  it = joint_yield(parcel, pieces, stones)
+  if stones.size < pieces.size {
+    due.push((:few_stones, tags))
+  } else if it.tenths < it.low and not has_stray {
+    due.push((:low_lot, tags))
+  } else if it.tenths > it.high {
+    due.push((:high_lot, tags))
+  }
+
+  for number in stones {
+    (origin, color) = (parcel.polished[number].origin, parcel.polished[number].stone.color)
+    if origin is some(piece) {
+      if parcel.rough[piece].color != color { due.push((:new_color, ["R{piece}", "P{number}"])) }
+    } else if not pieces.any(piece => parcel.rough[piece].color == color) {
+      recolored.push("P{number}")
+    }
+  }
+
+  if not recolored.is_empty() { due.push((:new_color, tags + recolored)) }
+  due
+}
+
+test "with lots, the questions are those due for each lot and for the rest of the parcel" {
+  set_time_limit(120s)
+  var topics = Set<Topic>()
+  for seed in 0..4000 {
+    parcel = drawn_with_lot(seed)
+    due = due_questions(outside_lots(parcel))
+      + parcel.lots.keys().flat_map(lot => due_for_lot(parcel, lot))
+    found = asked(parcel).map(((topic, fact)) => (topic, tags_in(fact)))
+    expect found.sorted_by(it => (Int(it.0), it.1.join(" ")))
+      == due.sorted_by(it => (Int(it.0), it.1.join(" ")))
+    for (topic, _) in found { topics.add(topic) }
   }
 
   expect Topic.all.filter(topic => not topics.has(topic)) == [Topic.crowded]

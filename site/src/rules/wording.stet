@@ -2,15 +2,18 @@
 // that the claims below can hold them to being neutral.
 import ./accusing { is_accusing }
 
-pub table Topic   | heading: Str            | ask: Str {
-  unmatched       | "No stone matched"      | "Is it still being worked on, was it set aside, or did it break up in cutting?"
-  maybe_unmatched | "Not yet accounted for" | "Is anything still being worked on, or set aside?"
-  no_origin       | "No origin found"       | "Do you remember which piece it was cut from, in case my list has a mistake?"
-  which_piece     | "More than one answer"  | "Do you remember which piece it was cut from?"
-  crowded         | "Many stones alike"     | "Do you remember which pieces any of them were cut from?"
-  low_yield       | "Smaller than usual"    | "Cracks, inclusions or cutting for the best color often cost this much. What did you find inside it?"
-  high_yield      | "Larger than usual"     | "That would be a very good result. Could we check that I have the right pair?"
-  new_color       | "A change of color"     | "Cutting can bring out a different color, and so can heat. Do you know which it was?"
+pub table Topic   | heading: Str               | ask: Str {
+  unmatched       | "No stone matched"         | "Is it still being worked on, was it set aside, or did it break up in cutting?"
+  maybe_unmatched | "Not yet accounted for"    | "Is anything still being worked on, or set aside?"
+  few_stones      | "Fewer stones than pieces" | "Is any piece still being worked on, was any set aside, or did any break up in cutting?"
+  no_origin       | "No origin found"          | "Do you remember which piece it was cut from, in case my list has a mistake?"
+  which_piece     | "More than one answer"     | "Do you remember which piece it was cut from?"
+  crowded         | "Many stones alike"        | "Do you remember which pieces any of them were cut from?"
+  low_yield       | "Smaller than usual"       | "Cracks, inclusions or cutting for the best color often cost this much. What did you find inside it?"
+  low_lot         | "Smaller than usual"       | "Cracks, inclusions or cutting for the best color often cost this much. What did you find inside them?"
+  high_yield      | "Larger than usual"        | "That would be a very good result. Could we check that I have the right pair?"
+  high_lot        | "Larger than usual"        | "That would be a very good result. Could we check that I have the right pieces and stones?"
+  new_color       | "A change of color"        | "Cutting can bring out a different color, and so can heat. Do you know which it was?"
 }
 
 pub const about_yields = "A yield shows how much weight came back, and can't show why the rest didn't. A low one isn't proof that anyone did wrong: cracks, inclusions and an awkward shape all cost weight."
@@ -26,6 +29,8 @@ const is_reminder_neutral = not is_accusing(about_yields)
 claim every topic: Topic { neutral_topics.has(topic) }
 
 claim Topic.low_yield.ask.starts_with("Cracks, inclusions")
+
+claim Topic.low_lot.ask.starts_with("Cracks, inclusions")
 
 claim about_yields.contains("A low one isn't proof that anyone did wrong") and is_reminder_neutral
 
