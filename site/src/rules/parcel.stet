@@ -428,6 +428,7 @@ spec fn differs_only_in_lot(before: Parcel, after: Parcel, number: Int) -> Bool 
 }
 
 pub fn Parcel.make_lot(edit self, members: Members) -> ignorable Int {
+  claim succeeds == (old @refusal_of(@next_lot, members) is none)
   claim if fails { identical(self, old self) } else { consists_of(@lots[result], members) }
   claim if succeeds {
     result == old @next_lot
