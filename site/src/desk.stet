@@ -1,7 +1,8 @@
 // The parcel that's open, what's worked out from it, and the changes that can be made to it.
 import widgets/toasts
 import ./drawing/gems { longest }
-import ./rules/lot { LotRefusal }
+import ./rules/lot { LotRefusal, lot_tag }
+import ./rules/lot_account { lot_fate }
 import ./rules/parcel { Parcel, Refusal, polished_tag, rough_tag }
 import ./rules/ranking { rank }
 import ./rules/revision { Correction, revised, revised_norms, revised_stone }
@@ -11,6 +12,7 @@ import ./store { change }
 
 pub live parcel = store.current?.parcel else Parcel()
 pub live ranking = rank(@parcel)
+pub live lot_fates = Map.of(@parcel.lots.keys(), lot => (lot, lot_fate(@parcel, @ranking, lot)))
 
 // The length that fills a picture, so that all of a parcel's stones are drawn to one scale.
 pub live span = longest(@parcel.rough.values() + @parcel.polished.values().map(gem => gem.stone))
@@ -27,6 +29,20 @@ pub fn unpair(number: Int) { change(it => it.unpair(number)) }
 
 pub fn set_aside(number: Int, piece: Int) {
   change(it => it.set_aside(number, piece)) catch refusal { say_refused(refusal) }
+}
+
+pub fn break_up(lot: Int) {
+  was_there = change(it => {
+    is_there = it.lots.has(lot)
+    it.break_up(lot)
+    is_there
+  }) else return
+
+  if was_there {
+    toasts.show("{lot_tag(lot)} was broken up. Undo brings it back.")
+  } else {
+    say_refused(:no_such_lot)
+  }
 }
 
 fn say_refused(refusal: LotRefusal) {

@@ -4,6 +4,7 @@ import ./origin { are_other_kinds, obstacle }
 import ./parcel { Polished, polished_tag, rough_tag }
 import ./sharing { Claimant, Unshared, max_exact_stones, share_out }
 import ./stone { Stone }
+import ./wording { listed_briefly }
 
 pub type Lot {
   pub readonly pieces: Set<Int>,
@@ -19,6 +20,14 @@ pub data Members { pieces: List<Int>, stones: List<Int> }
 
 pub fn Members.with_stone(self, number: Int) -> Members {
   Members { ..self, stones: @stones + [number] }
+}
+
+pub fn Members.pieces_text(self) -> Text { listed_briefly(@pieces, rough_tag) }
+
+pub fn Members.stones_text(self) -> Text { listed_briefly(@stones, polished_tag) }
+
+pub fn Members.counts(self) -> Text {
+  "{@pieces.size.with_noun("piece", "pieces")}, {@stones.size.with_noun("stone", "stones")}"
 }
 
 pub type LotRefusal =

@@ -112,6 +112,13 @@ pub fn yield_note(fate: Fate) -> Str? {
   }
 }
 
+pub fn lot_note(fate: Fate) -> Str? {
+  claim if fate is :cut(it) and it.tenths < it.band.low * 10 { result == about_yields }
+
+  if fate is :cut_so_far(_, _) { return "Another stone may belong in this lot, so its yield could rise." }
+  yield_note(fate)
+}
+
 // Names the strays that a low yield waits for.
 pub fn waiting_note(fate: Fate) -> Text? {
   claim (result is not none) == (fate is :cut_so_far(_, strays) and not strays.is_empty())

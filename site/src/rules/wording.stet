@@ -44,3 +44,22 @@ pub fn listed(names: [Text], conjunction: Str) -> Text {
 
 expect listed(["R1"], "or") == "R1"
 expect listed(["R1", "R2", "R3"], "or") == "R1, R2 or R3"
+
+// The same for tags in order, where four or more in a row are given by their ends.
+pub fn listed_briefly(numbers: [Int], tag: fn(Int) -> Text) -> Text {
+  var names = List<Text>(), start = 0
+  for at, number in numbers {
+    if numbers.get(at + 1) == number + 1 { continue }
+    if at - start >= 3 {
+      names.push("{tag(numbers[start])} to {tag(number)}")
+    } else {
+      for it in numbers[start..=at] { names.push(tag(it)) }
+    }
+
+    start = at + 1
+  }
+
+  listed(names, "and")
+}
+
+expect listed_briefly([1, 2, 3, 5, 6, 7, 8, 10], it => "R{it}") == "R1, R2, R3, R5 to R8 and R10"

@@ -20,6 +20,7 @@ aside {
 }
 
 .panel { display: grid; gap: 0.8rem; outline: none; }
+.panel h2 { margin: 0; font-size: 1.3rem; }
 
 .back {
   position: sticky;

@@ -2,6 +2,8 @@
 import icons { Icon }
 import widgets/dialog
 import ../desk
+import ../rules/lot { lot_tag }
+import ./lot_card { LotCard }
 import ./piece_panel { PiecePanel }
 import ./stone_panel { StonePanel }
 import ./tray { Pick, Tray }
@@ -71,6 +73,15 @@ fn exists(pick: Pick) -> Bool {
   match pick {
     :rough(number) => desk.parcel.rough.has(number)
     :polished(number) => desk.parcel.polished.has(number)
+    :lot(number) => desk.parcel.lots.has(number)
+  }
+}
+
+fn lot_of(pick: Pick) -> Int? {
+  match pick {
+    :rough(number) => desk.parcel.lot_of_piece(number)
+    :polished(number) => desk.parcel.lot_of_stone(number)
+    :lot(number) => number
   }
 }
 
@@ -83,14 +94,18 @@ view Panel(picked: Pick, waiting: [Int], on.pick: Pick) {
   <div class="panel" tabindex="-1">
     match picked {
       :rough(piece) => <PiecePanel piece={piece} on.pick_stone={on.pick(:polished(value))}/>
-      :polished(number) => {
-        <StonePanel key={number} number={number} on.decide={on.pick(picked)}/>
-        others = waiting.filter(other => other > number) + waiting.filter(other => other < number)
-        if others.first() is some(next) {
-          <button class.primary={not waiting.has(number)} on.click={on.pick(:polished(next))}>
-            "Next stone"<Icon name={icons.arrow_right}/>
-          </button>
-        }
+      :polished(number) => <StonePanel key={number} number={number} on.decide={on.pick(picked)}/>
+      :lot(number) => <h2>"Lot {lot_tag(number)}"</h2>
+    }
+    if lot_of(picked) is some(lot) {
+      <LotCard lot={lot} on.break_up={on.pick(:rough(value))}/>
+    }
+    if picked is :polished(number) {
+      others = waiting.filter(other => other > number) + waiting.filter(other => other < number)
+      if others.first() is some(next) {
+        <button class.primary={not waiting.has(number)} on.click={on.pick(:polished(next))}>
+          "Next stone"<Icon name={icons.arrow_right}/>
+        </button>
       }
     }
   </div>

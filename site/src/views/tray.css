@@ -1,7 +1,5 @@
 .tray {
   --row: 4.6rem;
-  display: grid;
-  grid-template-columns: minmax(0, 13.5rem) minmax(2.25rem, 1fr) minmax(0, 13.5rem);
   margin: 0;
   padding: 1.1rem 1.25rem;
   border: 0;
@@ -11,11 +9,38 @@
   box-shadow: inset 0 0 0 1px rgb(255 255 255 / 8%), 0 12px 30px -18px #0f1626;
 }
 
-h2 { grid-row: 1; margin: 0 0 0.5rem 0.5rem; font-size: 1.1rem; color: #e9d9ae; }
-ul { grid-row: 2; margin: 0; padding: 0; list-style: none; }
+.sides {
+  display: grid;
+  grid-template-columns: minmax(0, 13.5rem) minmax(2.25rem, 1fr) minmax(0, 13.5rem);
+}
+
+h2 { margin: 0 0 0.5rem 0.5rem; font-size: 1.1rem; color: #e9d9ae; }
+ul { margin: 0; padding: 0; list-style: none; }
 li { height: var(--row); margin: 0; padding-block: 0.15rem; }
 .rough { grid-column: 1; }
 .polished { grid-column: 3; }
+
+.lot {
+  margin: 0 -0.5rem 0.7rem;
+  padding: 0.3rem 0.5rem;
+  border-radius: 0.9rem;
+  background: color-mix(in srgb, var(--tone) 9%, transparent);
+  box-shadow: inset 0 0 0 1.5px color-mix(in srgb, var(--tone) 60%, transparent);
+}
+
+.lot-name {
+  display: flex;
+  align-items: center;
+  justify-content: space-between;
+  gap: 0.5rem;
+  width: 100%;
+  min-height: 2.75rem;
+  margin-block: 0.15rem;
+  padding: 0 0.5rem;
+  border-radius: 0.7rem;
+}
+
+.lot-name :global(.verdict) { font-size: 1em; }
 
 .tile {
   display: flex;
@@ -30,9 +55,9 @@ li { height: var(--row); margin: 0; padding-block: 0.15rem; }
   background: rgb(255 255 255 / 4%);
   --gem-size: 4rem;
 }
-.tile:hover { background: rgb(255 255 255 / 9%); }
+:is(.tile, .lot-name):hover { background: rgb(255 255 255 / 9%); }
 
-.tile[aria-pressed="true"] {
+:is(.tile, .lot-name)[aria-pressed="true"] {
   background: rgb(255 255 255 / 13%);
   box-shadow: inset 0 0 0 1.5px #e9d9ae;
 }
@@ -42,7 +67,7 @@ li { height: var(--row); margin: 0; padding-block: 0.15rem; }
 .words small { color: #b4bdd0; }
 
 /* The picture takes its height from the longer list, and adds none of its own. */
-.threads { grid-area: 2 / 2; width: 100%; height: 0; min-height: 100%; overflow: visible; }
+.threads { grid-column: 2; width: 100%; height: 0; min-height: 100%; overflow: visible; }
 
 path {
   fill: none;
@@ -58,7 +83,6 @@ path[data-tone="uncertain"] { stroke-dasharray: 1 6; stroke-width: 2.5; }
 path.lit { stroke-width: 3.5; opacity: 1; }
 
 .legend {
-  grid-area: 3 / 1 / auto / -1;
   display: flex;
   flex-wrap: wrap;
   justify-content: center;
@@ -85,9 +109,10 @@ path.lit { stroke-width: 3.5; opacity: 1; }
     margin-inline: -0.5rem;
     padding: 0.75rem 0.4rem;
     font-size: 0.85rem;
-    grid-template-columns: minmax(0, 1fr) 2.25rem minmax(0, 1fr);
   }
 
+  .sides { grid-template-columns: minmax(0, 1fr) 2.25rem minmax(0, 1fr); }
+  .lot { margin-inline: -0.25rem; padding-inline: 0.25rem; }
   .tile { --gem-size: 2.5rem; gap: 0.2rem; padding: 0 0.2rem; }
 
   /* The strip is too narrow to tell lines apart, so only those of what's picked stand out. */

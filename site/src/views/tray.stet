@@ -1,8 +1,10 @@
-// The rough pieces and the polished stones side by side, with a line for each pairing.
+// The rough pieces and the polished stones side by side, with a line for each pairing. Each lot
+// is kept together in a frame.
 import ../desk
 import ../drawing/gems { PolishedGem, RoughGem }
 import ../rules/account { fate }
 import ../rules/links { Link, Strength, links }
+import ../rules/lot { lot_tag }
 import ../rules/measures { carats }
 import ../rules/parcel { polished_tag, rough_tag }
 import ../rules/status { Status, piece_status, stone_status }
@@ -12,7 +14,7 @@ import ./labels { StatusBadge }
 // Beyond this many lines the tray is a tangle, so uncertain ones are drawn only for what's picked.
 const max_threads = 30
 
-pub type Pick = rough(Int) | polished(Int)
+pub type Pick = rough(Int) | polished(Int) | lot(Int)
 
 fn is_lit(link: Link, picked: Pick?) -> Bool {
   picked == :rough(link.piece) or picked == :polished(link.stone)
@@ -20,12 +22,47 @@ fn is_lit(link: Link, picked: Pick?) -> Bool {
 
 pub view Tray(picked: Pick?, on.pick: Pick) {
   live threads = links(desk.parcel, desk.ranking)
-  live lit = @threads.filter(link => is_lit(link, picked))
 
   <section class="tray dark" aria-label="Pairing tray">
-    <h2 class="rough">"Rough out"</h2>
+    <div class="sides">
+      <h2 class="rough">"Rough out"</h2>
+      <h2 class="polished">"Polished back"</h2>
+    </div>
+    for number, lot in desk.parcel.lots key number {
+      its_fate = desk.lot_fates.get(number) else continue
+      <div class="lot" role="group" aria-label={lot_tag(number)} data-tone="confirmed">
+        <button
+          class="plain lot-name"
+          data-tag={lot_tag(number)}
+          aria-pressed={picked == :lot(number)}
+          on.click={on.pick(:lot(number))}
+        >
+          <span><b>{lot_tag(number)}</b> " · {lot.members().counts()} "</span>
+          <StatusBadge status={piece_status(its_fate)}/>
+        </button>
+        <Group lot={number} all={@threads} picked={picked} on.pick={on.pick(value)}/>
+      </div>
+    }
+    <Group lot={none} all={@threads} picked={picked} on.pick={on.pick(value)}/>
+    <p class="legend">
+      <span data-tone="confirmed">"Confirmed"</span>
+      <span data-tone="likely">"Likely"</span>
+      <span data-tone="uncertain">"Uncertain"</span>
+    </p>
+  </section>
+}
+
+// What's in one lot, or in none. No line leaves its group.
+view Group(lot: Int?, all: [Link], picked: Pick?, on.pick: Pick) {
+  live pieces = desk.parcel.rough.keys().filter(it => desk.parcel.lot_of_piece(it) == lot)
+  live stones = desk.parcel.polished.keys().filter(it => desk.parcel.lot_of_stone(it) == lot)
+  live threads = all.filter(link => desk.parcel.lot_of_piece(link.piece) == lot)
+  live lit = @threads.filter(link => is_lit(link, picked))
+
+  <div class="sides">
     <ul class="rough">
-      for number, piece in desk.parcel.rough key number {
+      for number in @pieces {
+        piece = desk.parcel.rough.get(number) else continue
         <Tile
           tag={rough_tag(number)}
           stone={piece}
@@ -38,10 +75,10 @@ pub view Tray(picked: Pick?, on.pick: Pick) {
         </Tile>
       }
     </ul>
-    <Threads threads={@threads} picked={picked}/>
-    <h2 class="polished">"Polished back"</h2>
+    <Threads pieces={@pieces} stones={@stones} threads={@threads} picked={picked}/>
     <ul class="polished">
-      for number, gem in desk.parcel.polished key number {
+      for number in @stones {
+        gem = desk.parcel.polished.get(number) else continue
         <Tile
           tag={polished_tag(number)}
           stone={gem.stone}
@@ -54,12 +91,7 @@ pub view Tray(picked: Pick?, on.pick: Pick) {
         </Tile>
       }
     </ul>
-    <p class="legend">
-      <span data-tone="confirmed">"Confirmed"</span>
-      <span data-tone="likely">"Likely"</span>
-      <span data-tone="uncertain">"Uncertain"</span>
-    </p>
-  </section>
+  </div>
 }
 
 // `lit_by` is the line that joins this tile to what's picked.
@@ -93,17 +125,15 @@ view Tile(
 }
 
 // Every tile is one unit high, so the lines can be placed without measuring the page.
-view Threads(threads: [Link], picked: Pick?) {
-  live pieces = desk.parcel.rough.keys()
-  live stones = desk.parcel.polished.keys()
-  live rows = max(1, max(@pieces.size, @stones.size))
+view Threads(pieces: [Int], stones: [Int], threads: [Link], picked: Pick?) {
+  live rows = max(1, max(pieces.size, stones.size))
 
   <svg class="threads" viewBox="0 0 1 {@rows}" preserveAspectRatio="none" aria-hidden="true">
     for link in threads key (link.piece, link.stone) {
       is_its_own = is_lit(link, picked)
       if link.strength == :uncertain and not is_its_own and threads.size > max_threads { continue }
-      from = F64(@pieces.find(link.piece) else continue) + 0.5
-      to = F64(@stones.find(link.stone) else continue) + 0.5
+      from = F64(pieces.find(link.piece) else continue) + 0.5
+      to = F64(stones.find(link.stone) else continue) + 0.5
       <path
         d="M0 {from} C0.5 {from} 0.5 {to} 1 {to}"
         data-link="{rough_tag(link.piece)}-{polished_tag(link.stone)}"

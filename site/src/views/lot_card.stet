@@ -1,0 +1,38 @@
+// One lot: what's in it, what it yielded, and how to break it up.
+import icons { Icon }
+import ../desk
+import ../rules/lot { lot_tag }
+import ../rules/lot_account { weight_back, weight_out }
+import ../rules/measures { carats }
+import ../rules/status { lot_note, lot_remark, piece_status, waiting_note }
+import ./labels { StatusBadge }
+import ./yield_bar { YieldGauge }
+
+// `on.break_up` comes just before the lot goes, with its first piece.
+pub view LotCard(lot: Int, on.break_up: Int) {
+  fn break_up(first_piece: Int) {
+    on.break_up(first_piece)
+    desk.break_up(lot)
+  }
+
+  members = (desk.parcel.lots.get(lot) else return).members()
+  its_fate = desk.lot_fates.get(lot) else return
+  (some(outcome), some(remark)) = (its_fate.outcome(), lot_remark(its_fate)) else return
+  weights = "{carats(weight_back(desk.parcel, lot))} of {carats(weight_out(desk.parcel, lot))}"
+
+  <article class="lot-card" data-tone="confirmed">
+    <header>
+      <h3>"{lot_tag(lot)} · {members.counts()}"</h3>
+      <StatusBadge status={piece_status(its_fate)}/>
+    </header>
+    <p class="members">"{members.pieces_text()} gave {members.stones_text()}."</p>
+    <YieldGauge outcome={outcome} caption="yield, {weights}" remark={remark}/>
+    if lot_note(its_fate) is some(note) { <p class="note">{note}</p> }
+    if waiting_note(its_fate) is some(text) { <p class="strays">"{text}."</p> }
+    <div class="row">
+      <button class="small ghost" on.click={break_up(members.pieces[0])}>
+        <Icon name={icons.ungroup}/>"Break up {lot_tag(lot)}"
+      </button>
+    </div>
+  </article>
+}
