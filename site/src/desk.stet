@@ -1,11 +1,11 @@
 // The parcel that's open, what's worked out from it, and the changes that can be made to it.
 import widgets/toasts
 import ./drawing/gems { longest }
-import ./rules/lot { LotRefusal, lot_tag }
+import ./rules/lot { LotRefusal, Members, lot_tag }
 import ./rules/lot_account { lot_fate }
 import ./rules/parcel { Parcel, Refusal, polished_tag, rough_tag }
 import ./rules/ranking { rank }
-import ./rules/revision { Correction, revised, revised_norms, revised_stone }
+import ./rules/revision { Correction, revised, revised_members, revised_norms, revised_stone }
 import ./rules/stone { Cut, Stone }
 import ./rules/yields { Norms }
 import ./store { change }
@@ -29,6 +29,16 @@ pub fn unpair(number: Int) { change(it => it.unpair(number)) }
 
 pub fn set_aside(number: Int, piece: Int) {
   change(it => it.set_aside(number, piece)) catch refusal { say_refused(refusal) }
+}
+
+// Makes a lot if there's no number, and otherwise changes that one. Returns its number.
+pub fn save_lot(lot: Int?, was: Members, ticked: Members) -> Int? {
+  change(it => {
+    number = lot else return it.make_lot(ticked)
+    newest = it.lots.get(number) else fail LotRefusal.no_such_lot
+    it.change_lot(number, revised_members(was, ticked, newest.members()))
+    number
+  })
 }
 
 pub fn break_up(lot: Int) {

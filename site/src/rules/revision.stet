@@ -1,5 +1,6 @@
 // Another tab may save while a form is open. So a form saves only what was changed in it, and takes
 // the rest from the newest parcel.
+import ./lot { Members }
 import ./stone { Cut, Stone }
 import ./yields { Norms }
 
@@ -33,4 +34,18 @@ pub fn revised_norms(was: Norms, typed: Norms, newest: Norms) -> Norms {
     faceted: revised(was.faceted, typed.faceted, newest.faceted),
     cabochon: revised(was.cabochon, typed.cabochon, newest.cabochon),
   }
+}
+
+pub fn revised_members(was: Members, typed: Members, newest: Members) -> Members {
+  Members {
+    pieces: revised_ticks(was.pieces, typed.pieces, newest.pieces),
+    stones: revised_ticks(was.stones, typed.stones, newest.stones),
+  }
+}
+
+fn revised_ticks(was: [Int], typed: [Int], newest: [Int]) -> List<Int> {
+  claim every it: Int { result.has(it) == revised(was.has(it), typed.has(it), newest.has(it)) }
+
+  newest.filter(it => typed.has(it) or not was.has(it))
+    + typed.filter(it => not was.has(it) and not newest.has(it))
 }

@@ -1,4 +1,4 @@
-// One lot: what's in it, what it yielded, and how to break it up.
+// One lot: what's in it, what it yielded, and how to change it.
 import icons { Icon }
 import ../desk
 import ../rules/lot { lot_tag }
@@ -9,7 +9,7 @@ import ./labels { StatusBadge }
 import ./yield_bar { YieldGauge }
 
 // `on.break_up` comes just before the lot goes, with its first piece.
-pub view LotCard(lot: Int, on.break_up: Int) {
+pub view LotCard(lot: Int, on.change, on.break_up: Int) {
   fn break_up(first_piece: Int) {
     on.break_up(first_piece)
     desk.break_up(lot)
@@ -30,6 +30,9 @@ pub view LotCard(lot: Int, on.break_up: Int) {
     if lot_note(its_fate) is some(note) { <p class="note">{note}</p> }
     if waiting_note(its_fate) is some(text) { <p class="strays">"{text}."</p> }
     <div class="row">
+      <button class="small" on.click={on.change()}>
+        <Icon name={icons.pencil}/>"Change {lot_tag(lot)}…"
+      </button>
       <button class="small ghost" on.click={break_up(members.pieces[0])}>
         <Icon name={icons.ungroup}/>"Break up {lot_tag(lot)}"
       </button>

@@ -1,9 +1,10 @@
-// The step where pairs are confirmed: the tray, and a panel for whatever is picked on it.
+// The step where pairs and lots are made: the tray, and a panel for whatever is picked on it.
 import icons { Icon }
 import widgets/dialog
 import ../desk
-import ../rules/lot { lot_tag }
+import ../rules/lot { Members, lot_tag }
 import ./lot_card { LotCard }
+import ./lot_form { LotForm }
 import ./piece_panel { PiecePanel }
 import ./stone_panel { StonePanel }
 import ./tray { Pick, Tray }
@@ -14,6 +15,7 @@ const narrow = "(max-width: 56rem)"
 pub view PairingStep() {
   var chosen: Pick? = none
   var is_sheet_open = false
+  var form: (Int?, Members)? = none
 
   live waiting = desk.ranking.findings.keys().sorted()
   live likely = desk.ranking.likely_pairs()
@@ -34,12 +36,19 @@ pub view PairingStep() {
     @is_sheet_open = Window.matches_media(narrow)
   }
 
+  fn change_lot(lot: Int) {
+    @form = (lot, (desk.parcel.lots.get(lot) else return).members())
+  }
+
   count = desk.parcel.polished.size
 
   <div class="row progress">
     <p role="status"><b>"{count - @waiting.size} of {count}"</b> " polished stones confirmed"</p>
+    <button class="end" on.click={@form = (none, Members { pieces: [], stones: [] })}>
+      <Icon name={icons.group}/>"Make a lot…"
+    </button>
     if not @likely.is_empty() {
-      <button class="end" on.click={desk.confirm(@likely)}>
+      <button on.click={desk.confirm(@likely)}>
         <Icon name={icons.check_check}/>
         "Confirm {@likely.size.with_noun("likely pair", "likely pairs")}"
       </button>
@@ -58,15 +67,28 @@ pub view PairingStep() {
           <button class="back" on.click={@is_sheet_open = false}>
             <Icon name={icons.arrow_left}/>"Back to the tray"
           </button>
-          <Panel picked={it} waiting={@waiting} on.pick={@chosen = value}/>
+          <Panel
+            picked={it}
+            waiting={@waiting}
+            on.pick={@chosen = value}
+            on.change_lot={change_lot(value)}
+          />
         </dialog.Sheet>
       } else {
         <aside id="details" aria-label="Details">
-          <Panel picked={it} waiting={@waiting} on.pick={@chosen = value}/>
+          <Panel
+            picked={it}
+            waiting={@waiting}
+            on.pick={@chosen = value}
+            on.change_lot={change_lot(value)}
+          />
         </aside>
       }
     }
   </div>
+  if @form is some((lot, start)) {
+    <LotForm lot={lot} start={start} on.save={@chosen = :lot(value)} on.close={@form = none}/>
+  }
 }
 
 fn exists(pick: Pick) -> Bool {
@@ -90,7 +112,7 @@ fn first_pick(waiting: [Int]) -> Pick? {
 }
 
 // The panel stays on a stone once it's confirmed, so a second click can't confirm a different one.
-view Panel(picked: Pick, waiting: [Int], on.pick: Pick) {
+view Panel(picked: Pick, waiting: [Int], on.pick: Pick, on.change_lot: Int) {
   <div class="panel" tabindex="-1">
     match picked {
       :rough(piece) => <PiecePanel piece={piece} on.pick_stone={on.pick(:polished(value))}/>
@@ -98,7 +120,7 @@ view Panel(picked: Pick, waiting: [Int], on.pick: Pick) {
       :lot(number) => <h2>"Lot {lot_tag(number)}"</h2>
     }
     if lot_of(picked) is some(lot) {
-      <LotCard lot={lot} on.break_up={on.pick(:rough(value))}/>
+      <LotCard lot={lot} on.change={on.change_lot(lot)} on.break_up={on.pick(:rough(value))}/>
     }
     if picked is :polished(number) {
       others = waiting.filter(other => other > number) + waiting.filter(other => other < number)
