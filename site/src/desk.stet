@@ -41,6 +41,13 @@ pub fn save_lot(lot: Int?, was: Members, ticked: Members) -> Int? {
   })
 }
 
+pub fn accept_lot(offer: Members) -> Int? {
+  change(it => it.make_lot(offer)) catch refusal {
+    say_refused(refusal)
+    none
+  }
+}
+
 pub fn break_up(lot: Int) {
   was_there = change(it => {
     is_there = it.lots.has(lot)

@@ -5,6 +5,7 @@ import ../desk
 import ../rules/lot { Members, lot_tag }
 import ./lot_card { LotCard }
 import ./lot_form { LotForm }
+import ./lot_offers { LotOffers }
 import ./piece_panel { PiecePanel }
 import ./stone_panel { StonePanel }
 import ./tray { Pick, Tray }
@@ -54,6 +55,7 @@ pub view PairingStep() {
       </button>
     }
   </div>
+  <LotOffers on.accept={@chosen = :lot(value)} on.adjust={@form = (none, value)}/>
   <div class="bench">
     <Tray picked={@picked} on.pick={pick(value)}/>
     if @picked is some(it) {

@@ -2,7 +2,7 @@ import test_tabs { BrowserTab, css, open_tab }
 
 with test_tabs
 
-fn open_text(tab: BrowserTab, text: Str) {
+pub fn open_text(tab: BrowserTab, text: Str) {
   tab.add_file("parcel.json", "application/json", text.bytes)
   tab.type(css("input[type=file]"), "parcel.json")
 }
