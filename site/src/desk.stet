@@ -17,11 +17,14 @@ pub live lot_fates = Map.of(@parcel.lots.keys(), lot => (lot, lot_fate(@parcel, 
 // The length that fills a picture, so that all of a parcel's stones are drawn to one scale.
 pub live span = longest(@parcel.rough.values() + @parcel.polished.values().map(gem => gem.stone))
 
-// Only pairs that the parcel allows are offered, so a refusal means that the screen was out of
-// date.
+// Outside a lot, only pairs that the parcel allows are offered, so a refusal there means that the
+// screen was out of date.
 pub fn confirm(pairs: [(Int, Int)]) {
-  change(it => for (number, piece) in pairs { it.confirm(number, piece) }) catch _ {
-    toasts.show("That pair is no longer possible, so nothing was changed.", kind: :warning)
+  change(it => for (number, piece) in pairs { it.confirm(number, piece) }) catch refusal {
+    match refusal {
+      LotRefusal(it) => say_refused(it)
+      Refusal(_) => toasts.show("That pair is no longer possible, so nothing was changed.", kind: :warning)
+    }
   }
 }
 
@@ -46,6 +49,20 @@ pub fn accept_lot(offer: Members) -> Int? {
     say_refused(refusal)
     none
   }
+}
+
+pub fn add_to_lot(number: Int, lot: Int) {
+  change(it => it.add_to_lot(lot, number)) catch refusal { say_refused(refusal) }
+}
+
+// Turns down all of a lot's pieces for a stone, or takes that back.
+pub fn turn_down_lot(number: Int, lot: Int, is_down: Bool) {
+  change(it => {
+    pieces = (it.lots.get(lot) else fail LotRefusal.no_such_lot).pieces.keys()
+    for piece in pieces {
+      if is_down { it.set_aside(number, piece) } else { it.reconsider(number, piece) }
+    }
+  }) catch refusal { say_refused(refusal) }
 }
 
 pub fn break_up(lot: Int) {

@@ -88,6 +88,12 @@ pub fn stone_advice(finding: Finding) -> Text {
   }
 }
 
+pub const advice_beside_lot = "No piece outside a lot looks likely to be its origin. Add it to a lot if it's from one of those pieces, or ask the cutter."
+
+pub fn advice_in_lot(lot: Int) -> Text {
+  "It's from one of the pieces in {lot_tag(lot)}, and that's enough for a yield. Confirm which only if you know."
+}
+
 pub fn piece_advice(fate: Fate) -> Str? {
   match fate {
     :cut(_) | :cut_so_far(_, _) | :in_lot(_) => none
@@ -115,7 +121,10 @@ pub fn yield_note(fate: Fate) -> Str? {
 pub fn lot_note(fate: Fate) -> Str? {
   claim if fate is :cut(it) and it.tenths < it.band.low * 10 { result == about_yields }
 
-  if fate is :cut_so_far(_, _) { return "Another stone may belong in this lot, so its yield could rise." }
+  if fate is :cut_so_far(_, _) {
+    return "Another stone may belong in this lot, so its yield could rise."
+  }
+
   yield_note(fate)
 }
 

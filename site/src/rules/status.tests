@@ -74,3 +74,6 @@ test "a stone in a lot isn't paired with the only piece that has room for it" {
   expect badges(parcel) == ["In L1", "In L1", "From R1", "From L1", "From L1", "From L1"]
   expect links(parcel, rank(parcel)) == [Link { piece: 1, stone: 1, strength: :confirmed }]
 }
+
+expect advice_beside_lot
+  == "No piece outside a lot looks likely to be its origin. Add it to a lot if it's from one of those pieces, or ask the cutter."

@@ -29,6 +29,17 @@
 .reasons { margin: 0; padding-inline-start: 1.1rem; }
 .reasons li { margin: 0; }
 
+.lot-choice {
+  display: grid;
+  gap: 0.5rem;
+  padding: 0.8rem;
+  border: 1px solid var(--border);
+  border-radius: 0.8rem;
+}
+
+.lot-choice h3 { margin: 0; font-size: 1rem; }
+.lot-choice small { color: var(--muted-foreground); }
+
 .others { margin: 0; padding: 0; list-style: none; }
 
 .others li {

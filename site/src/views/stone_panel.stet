@@ -3,18 +3,24 @@ import icons { Icon }
 import ../desk
 import ../drawing/gems { GemInRough, PolishedGem, longest }
 import ../rules/account { fate }
+import ../rules/lot { lot_tag }
+import ../rules/lot_account { may_join }
 import ../rules/parcel { polished_tag, rough_tag }
 import ../rules/ranking { Lead }
 import ../rules/reasons { counted_with, reason_against, reasons_for, rival_reason }
 import ../rules/standing { standing }
-import ../rules/status { Status, against_range, lead_status, stone_advice }
+import ../rules/status { Status, advice_beside_lot, advice_in_lot, against_range, lead_status, stone_advice }
 import ../rules/stone { Stone }
-import ../rules/wording { listed }
+import ../rules/wording { listed, listed_briefly }
 import ./labels { StatusBadge }
 import ./yield_bar { ConfirmedYield, YieldGauge }
 
 // `on.decide` comes just before a change, which may take this stone off the list of those waiting.
 pub view StonePanel(number: Int, on.decide) {
+  live open_lots = desk.parcel.lots.keys().filter(lot => {
+    desk.ranking.findings.has(number) and may_join(desk.parcel, lot, number)
+  })
+
   gem = desk.parcel.polished.get(number) else return
 
   <PanelHeading tag={polished_tag(number)} stone={gem.stone}>
@@ -22,8 +28,15 @@ pub view StonePanel(number: Int, on.decide) {
   </PanelHeading>
   if gem.origin is some(piece) {
     <Confirmed number={number} piece={piece}/>
+  } else if desk.parcel.lot_of_stone(number) is some(lot) {
+    <p class="advice">{advice_in_lot(lot)}</p>
+    <LotPieces number={number} lot={lot} on.decide={on.decide()}/>
   } else if desk.ranking.findings.get(number) is some(finding) {
-    <p class="advice">{stone_advice(finding)}</p>
+    is_beside_lot = finding.verdict == :unexplained and not @open_lots.is_empty()
+    <p class="advice">if is_beside_lot { {advice_beside_lot} } else { {stone_advice(finding)} }</p>
+    for lot in desk.parcel.lots.keys() {
+      <LotChoice number={number} lot={lot} is_open={@open_lots.has(lot)} on.decide={on.decide()}/>
+    }
     for lead in finding.leads key lead.piece {
       <LeadCard
         number={number}
@@ -32,7 +45,7 @@ pub view StonePanel(number: Int, on.decide) {
         on.decide={on.decide()}
       />
     }
-    <OtherPieces number={number} is_open={finding.leads.is_empty()} on.decide={on.decide()}/>
+    <OtherPieces number={number} is_open={finding.leads.is_empty() and @open_lots.is_empty()} on.decide={on.decide()}/>
   }
 }
 
@@ -84,6 +97,63 @@ view LeadCard(number: Int, lead: Lead, status: Status, on.decide) {
       </button>
     </div>
   </Pairing>
+}
+
+// A lot that an unpaired stone could be added to, or whose pieces were turned down for it.
+view LotChoice(number: Int, lot: Int, is_open: Bool, on.decide) {
+  members = (desk.parcel.lots.get(lot) else return).members()
+  gem = desk.parcel.polished.get(number) else return
+  turned_down = members.pieces.filter(piece => gem.not_from.has(piece))
+  if not is_open and turned_down.is_empty() { return }
+
+  <article class="lot-choice">
+    <h3>"{lot_tag(lot)} · {members.pieces_text()}"</h3>
+    if not turned_down.is_empty() {
+      <small>"You turned down {listed_briefly(turned_down, rough_tag)} for this stone."</small>
+    }
+    <div class="row">
+      if is_open {
+        <button
+          on.click={
+            on.decide()
+            desk.add_to_lot(number, lot)
+          }
+        >
+          <Icon name={icons.plus}/>"Add to {lot_tag(lot)}"
+        </button>
+        <button
+          class="ghost"
+          aria-label="Not this one: {polished_tag(number)} from {lot_tag(lot)}"
+          on.click={desk.turn_down_lot(number, lot, true)}
+        >
+          "Not this one"
+        </button>
+      }
+      if not turned_down.is_empty() {
+        <button
+          aria-label="Reconsider {lot_tag(lot)}"
+          on.click={desk.turn_down_lot(number, lot, false)}
+        >
+          "Reconsider"
+        </button>
+      }
+    </div>
+  </article>
+}
+
+// A longer list starts folded, so that the lot's yield isn't pushed out of sight.
+const max_open_pieces = 4
+
+// They're in the order of their numbers, since nothing is suggested inside a lot.
+view LotPieces(number: Int, lot: Int, on.decide) {
+  pieces = (desk.parcel.lots.get(lot) else return).pieces.keys()
+
+  <details open={pieces.size <= max_open_pieces}>
+    <summary>"The {pieces.size} pieces in {lot_tag(lot)}"</summary>
+    <ul class="others">
+      for piece in pieces { <OtherPiece number={number} piece={piece} on.decide={on.decide()}/> }
+    </ul>
+  </details>
 }
 
 view Confirmed(number: Int, piece: Int) {
@@ -145,17 +215,18 @@ view OtherPiece(number: Int, piece: Int, on.decide) {
       </small>
     </span>
     match its_standing {
-      :far_color | :third_stone => {
+      :far_color | :third_stone | :same_lot => {
+        is_in_lot = its_standing == :same_lot
         <div class="row">
           <button
             class="small"
-            aria-label="Confirm anyway: {tag}"
+            aria-label={if is_in_lot { "Confirm {polished_tag(number)} is from {tag}" } else { "Confirm anyway: {tag}" }}
             on.click={
               on.decide()
               desk.confirm([(number, piece)])
             }
           >
-            "Confirm anyway"
+            if is_in_lot { "Confirm" } else { "Confirm anyway" }
           </button>
           <button
             class="small ghost"
