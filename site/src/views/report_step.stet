@@ -49,7 +49,9 @@ view Summary() {
       <dd>"{@sums.paired_count} of {desk.parcel.polished.size} confirmed"</dd>
     </div>
     <div>
-      <dt>"Yield of confirmed pairs"</dt>
+      <dt>
+        "Yield of confirmed pairs" if not desk.parcel.lots.is_empty() { " and lots" }
+      </dt>
       if parcel_yield(desk.parcel, desk.ranking) is some(figure) {
         <dd>{figure}</dd>
         <dd>"{carats(@sums.paired_back)} from {carats(@sums.paired_out)}"</dd>

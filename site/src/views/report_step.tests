@@ -1,6 +1,7 @@
 import test_tabs { BrowserTab, css, open_tab, role }
 import ../rules/accusing { is_accusing }
-import ../rules/samples { gem, parcel_of }
+import ../rules/lot { Members }
+import ../rules/samples { gem, parcel_of, sapphires }
 import ./saved { open_parcel }
 
 with test_tabs
@@ -89,4 +90,30 @@ test "a printed report keeps the reminder along with the low yield" {
   expect not tab.is_visible("Copy the questions")
   expect tab.is_visible("Below the usual range") and tab.is_visible("Smaller than usual")
   expect tab.has_text(css(".about"), "A low one isn't proof that anyone did wrong")
+}
+
+test "a lot has one row in place of its pieces', on the screen and on paper" {
+  var parcel = sapphires([1000, 500, 900, 500], [400, 60, 70, 300])
+  for (number, piece) in [(1, 1), (2, 4), (4, 3)] { parcel.confirm(number, piece) }
+  parcel.make_lot(Members { pieces: [2, 4], stones: [2, 3] })
+  tab = open_parcel(parcel)
+  tab.click("Yields")
+  tab.set_printing(each(false, true))
+  expect tab.texts(css(".yield .verdict")) == ["40.0% yield", "13.0% yield", "33.3% yield"]
+  expect tab.texts(css(".lot-pieces b")) == ["L1", "R2", "R4"]
+  expect tab.texts(css(".back small")) == ["40.0% of R1", "12.0% of R4", "From L1", "33.3% of R3"]
+  expect tab.texts(css(".stats dd"))[3..] == ["4 of 4 confirmed", "28.6%", "8.30 ct from 29.00 ct"]
+  expect tab.texts(css(".questions p")) == [
+    "L1 (R2 and R4, 10.00 ct in all) came back as P2 and P3, at 13.0% of its weight. Cracks, inclusions or cutting for the best color often cost this much. What did you find inside them?",
+  ]
+  expect tab.has_text(css(".about"), "A low one isn't proof that anyone did wrong")
+}
+
+test "a lot's row names the stray that it waits for" {
+  var parcel = sapphires([500, 500], [60, 60, 200])
+  parcel.make_lot(Members { pieces: [1, 2], stones: [1, 2] })
+  tab = open_parcel(parcel)
+  tab.click("Yields")
+  expect tab.texts(css(".yield .verdict, .yield small"))
+    == ["12.0% so far", "It could still rise", "Waiting for P3 to be confirmed or turned down"]
 }

@@ -1,25 +1,35 @@
-// Each rough piece, with the stones that are confirmed from it and what they yielded.
+// Each rough piece or lot, with the stones that are confirmed from it and what they yielded.
 import fields
 import extra/data_table
 import ../desk
 import ../drawing/gems { PolishedGem, RoughGem }
-import ../rules/account { fate }
+import ../rules/account { Fate, fate }
+import ../rules/lot { lot_tag }
+import ../rules/lot_account { weight_out }
 import ../rules/measures { carats }
 import ../rules/parcel { polished_tag, rough_tag }
-import ../rules/status { piece_status, waiting_note, yield_remark }
+import ../rules/status { piece_status, stone_status, waiting_note, yield_remark }
 import ../rules/yields { percent_text, yield_of }
 import ./labels { StatusBadge }
 import ./yield_bar { YieldBar }
 
-data Row { piece: Text, number: Int, tenths: Int? }
+// `number` is a piece's, and with a lot it's the first of its pieces.
+data Row { piece: Text, number: Int, lot: Int?, tenths: Int? }
 Row is fields.Fields
 
+fn fate_of(piece: Int, lot: Int?) -> Fate? {
+  if lot is some(it) { desk.lot_fates.get(it) } else { fate(desk.parcel, desk.ranking, piece) }
+}
+
+fn row_for(number: Int) -> Row? {
+  lot = desk.parcel.lot_of_piece(number)
+  if lot is some(it) and desk.parcel.lots[it].pieces.key_at(0) != number { return none }
+  piece = if lot is some(it) { lot_tag(it) } else { rough_tag(number) }
+  Row { piece, number, lot, tenths: (try fate_of(number, lot)).outcome()?.tenths }
+}
+
 pub view YieldsTable() {
-  live rows = desk.parcel.rough.map((number, _) => Row {
-    piece: rough_tag(number),
-    number,
-    tenths: fate(desk.parcel, desk.ranking, number).outcome()?.tenths,
-  })
+  live rows = desk.parcel.rough.keys().filter_map(number => row_for(number))
 
   live columns = [
     data_table.column("piece", "Rough piece", sortable: false, cell_class: "wrap"),
@@ -31,9 +41,9 @@ pub view YieldsTable() {
   <data_table.Table table={@table} label="Yields" empty="There are no rough pieces yet.">
     view cell(row, field) {
       match field {
-        "piece" => <Piece number={row.number}/>
-        "back" => <StonesBack piece={row.number}/>
-        else => <Yield piece={row.number}/>
+        "piece" => if row.lot is some(lot) { <LotPieces lot={lot}/> } else { <Piece number={row.number}/> }
+        "back" => <StonesBack piece={row.number} lot={row.lot}/>
+        else => <Yield piece={row.number} lot={row.lot}/>
       }
     }
   </data_table.Table>
@@ -48,9 +58,21 @@ view Piece(number: Int) {
   </div>
 }
 
-view StonesBack(piece: Int) {
-  rough = desk.parcel.rough.get(piece) else return
-  numbers = desk.parcel.stones_from(piece)
+view LotPieces(lot: Int) {
+  pieces = (desk.parcel.lots.get(lot) else return).pieces.keys()
+
+  <div class="lot-pieces">
+    <div><b>{lot_tag(lot)}</b> " {carats(weight_out(desk.parcel, lot))} in all"</div>
+    for number in pieces { <Piece number={number}/> }
+  </div>
+}
+
+view StonesBack(piece: Int, lot: Int?) {
+  numbers = if lot is some(it) {
+    (desk.parcel.lots.get(it) else return).stones()
+  } else {
+    desk.parcel.stones_from(piece)
+  }
 
   if numbers.is_empty() { <small>"Nothing confirmed"</small> }
   for number in numbers {
@@ -60,15 +82,19 @@ view StonesBack(piece: Int) {
       <div>
         <b>{polished_tag(number)}</b> " {carats(gem.stone.weight)} "
         <small>
-          "{percent_text(yield_of(gem.stone.weight, rough.weight))} of {rough_tag(piece)}"
+          if gem.origin is some(origin) and desk.parcel.rough.get(origin) is some(rough) {
+            "{percent_text(yield_of(gem.stone.weight, rough.weight))} of {rough_tag(origin)}"
+          } else {
+            {stone_status(desk.parcel, desk.ranking, number).text}
+          }
         </small>
       </div>
     </div>
   }
 }
 
-view Yield(piece: Int) {
-  its_fate = fate(desk.parcel, desk.ranking, piece)
+view Yield(piece: Int, lot: Int?) {
+  its_fate = fate_of(piece, lot) else return
 
   <div class="yield">
     <StatusBadge status={piece_status(its_fate)}/>
