@@ -100,8 +100,14 @@ test "a lot has one row in place of its pieces', on the screen and on paper" {
   tab.click("Yields")
   tab.set_printing(each(false, true))
   expect tab.texts(css(".yield .verdict")) == ["40.0% yield", "13.0% yield", "33.3% yield"]
-  expect tab.texts(css(".lot-pieces b")) == ["L1", "R2", "R4"]
-  expect tab.texts(css(".back small")) == ["40.0% of R1", "12.0% of R4", "From L1", "33.3% of R3"]
+  expect tab.texts(css(".lot-pieces b, .lot-pieces small, .lot-stones small")) == [
+    "L1",
+    "R2 (5.00 ct blue sapphire) and R4 (5.00 ct blue sapphire)",
+    "P2 (0.60 ct blue sapphire) and P3 (0.70 ct blue sapphire)",
+  ]
+  expect tab.has_text(css(".lot-pieces"), "L1 10.00 ct in all")
+  expect tab.has_text(css(".lot-stones"), "1.30 ct in all")
+  expect tab.texts(css(".back small")) == ["40.0% of R1", "12.0% of R4", "33.3% of R3"]
   expect tab.texts(css(".stats dd"))[3..] == ["4 of 4 confirmed", "28.6%", "8.30 ct from 29.00 ct"]
   expect tab.texts(css(".questions p")) == [
     "L1 (R2 and R4, 10.00 ct in all) came back as P2 and P3, at 13.0% of its weight. Cracks, inclusions or cutting for the best color often cost this much. What did you find inside them?",

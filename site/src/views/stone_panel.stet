@@ -34,9 +34,6 @@ pub view StonePanel(number: Int, on.decide) {
   } else if desk.ranking.findings.get(number) is some(finding) {
     is_beside_lot = finding.verdict == :unexplained and not @open_lots.is_empty()
     <p class="advice">if is_beside_lot { {advice_beside_lot} } else { {stone_advice(finding)} }</p>
-    for lot in desk.parcel.lots.keys() {
-      <LotChoice number={number} lot={lot} is_open={@open_lots.has(lot)} on.decide={on.decide()}/>
-    }
     for lead in finding.leads key lead.piece {
       <LeadCard
         number={number}
@@ -44,6 +41,9 @@ pub view StonePanel(number: Int, on.decide) {
         status={lead_status(finding, lead.piece)}
         on.decide={on.decide()}
       />
+    }
+    for lot in desk.parcel.lots.keys() {
+      <LotChoice number={number} lot={lot} is_open={@open_lots.has(lot)} on.decide={on.decide()}/>
     }
     <OtherPieces number={number} is_open={finding.leads.is_empty() and @open_lots.is_empty()} on.decide={on.decide()}/>
   }

@@ -5,10 +5,11 @@ import ../desk
 import ../drawing/gems { PolishedGem, RoughGem }
 import ../rules/account { Fate, fate }
 import ../rules/lot { lot_tag }
-import ../rules/lot_account { weight_out }
+import ../rules/lot_account { weight_back, weight_out }
 import ../rules/measures { carats }
 import ../rules/parcel { polished_tag, rough_tag }
-import ../rules/status { piece_status, stone_status, waiting_note, yield_remark }
+import ../rules/status { piece_status, waiting_note, yield_remark }
+import ../rules/wording { listed }
 import ../rules/yields { percent_text, yield_of }
 import ./labels { StatusBadge }
 import ./yield_bar { YieldBar }
@@ -42,7 +43,7 @@ pub view YieldsTable() {
     view cell(row, field) {
       match field {
         "piece" => if row.lot is some(lot) { <LotPieces lot={lot}/> } else { <Piece number={row.number}/> }
-        "back" => <StonesBack piece={row.number} lot={row.lot}/>
+        "back" => if row.lot is some(lot) { <LotStones lot={lot}/> } else { <StonesBack piece={row.number}/> }
         else => <Yield piece={row.number} lot={row.lot}/>
       }
     }
@@ -58,39 +59,46 @@ view Piece(number: Int) {
   </div>
 }
 
+// A lot's lists run on as text, so that a piece and a stone side by side aren't taken for a pair.
 view LotPieces(lot: Int) {
   pieces = (desk.parcel.lots.get(lot) else return).pieces.keys()
+  names = pieces.map(it => "{rough_tag(it)} ({desk.parcel.rough[it].summary()})")
 
   <div class="lot-pieces">
-    <div><b>{lot_tag(lot)}</b> " {carats(weight_out(desk.parcel, lot))} in all"</div>
-    for number in pieces { <Piece number={number}/> }
+    <b>{lot_tag(lot)}</b> " {carats(weight_out(desk.parcel, lot))} in all"
+    <small>{listed(names, "and")}</small>
   </div>
 }
 
-view StonesBack(piece: Int, lot: Int?) {
-  numbers = if lot is some(it) {
-    (desk.parcel.lots.get(it) else return).stones()
-  } else {
-    desk.parcel.stones_from(piece)
-  }
+view LotStones(lot: Int) {
+  stones = (desk.parcel.lots.get(lot) else return).stones()
+  names = stones.map(it => "{polished_tag(it)} ({desk.parcel.polished[it].stone.summary()})")
+
+  <div class="lot-stones">
+    "{carats(weight_back(desk.parcel, lot))} in all" <small>{listed(names, "and")}</small>
+  </div>
+  for number in stones { <PairedStone number={number}/> }
+}
+
+view StonesBack(piece: Int) {
+  numbers = desk.parcel.stones_from(piece)
 
   if numbers.is_empty() { <small>"Nothing confirmed"</small> }
-  for number in numbers {
-    gem = desk.parcel.polished.get(number) else continue
-    <div class="pictured back">
-      <PolishedGem stone={gem.stone} cut={gem.cut} span={desk.span}/>
-      <div>
-        <b>{polished_tag(number)}</b> " {carats(gem.stone.weight)} "
-        <small>
-          if gem.origin is some(origin) and desk.parcel.rough.get(origin) is some(rough) {
-            "{percent_text(yield_of(gem.stone.weight, rough.weight))} of {rough_tag(origin)}"
-          } else {
-            {stone_status(desk.parcel, desk.ranking, number).text}
-          }
-        </small>
-      </div>
+  for number in numbers { <PairedStone number={number}/> }
+}
+
+view PairedStone(number: Int) {
+  gem = desk.parcel.polished.get(number) else return
+  piece = gem.origin else return
+  rough = desk.parcel.rough[piece]
+
+  <div class="pictured back">
+    <PolishedGem stone={gem.stone} cut={gem.cut} span={desk.span}/>
+    <div>
+      <b>{polished_tag(number)}</b> " {carats(gem.stone.weight)} "
+      <small>"{percent_text(yield_of(gem.stone.weight, rough.weight))} of {rough_tag(piece)}"</small>
     </div>
-  }
+  </div>
 }
 
 view Yield(piece: Int, lot: Int?) {
