@@ -104,8 +104,11 @@ pub fn add(side: Side, stone: Stone, cut: Cut) -> Int? {
   change(it => if side == :rough { it.add_rough(stone) } else { it.add_polished(stone, cut) })
 }
 
-// Returns false, and changes nothing, if the correction would make a confirmed pair impossible.
-pub fn correct(side: Side, number: Int, correction: Correction, unpairs: Bool) -> Bool {
+// What a correction would make impossible.
+pub type Clash = pair | lot(LotRefusal)
+
+// If there's a clash, nothing is changed.
+pub fn correct(side: Side, number: Int, correction: Correction, unpairs: Bool) -> Clash? {
   Correction { was, typed, was_cut, typed_cut } = correction
   change(it => match side {
     :rough => {
@@ -122,21 +125,26 @@ pub fn correct(side: Side, number: Int, correction: Correction, unpairs: Bool) -
       it.correct_polished(number, stone, cut)
     }
   }) catch refusal {
-    if refusal is Refusal.breaks_pair | LotRefusal(_) { return false }
+    if refusal is LotRefusal(it) { return :lot(it) }
+    if refusal is Refusal.breaks_pair { return :pair }
     say_gone(side, number)
   }
 
-  true
+  none
 }
 
 pub fn remove(side: Side, number: Int) {
-  was_listed = change(it => {
+  (was_listed, broken_lot) = change(it => {
     is_listed = if side == :rough { it.rough.has(number) } else { it.polished.has(number) }
+    lots = it.lots.keys()
     if side == :rough { it.remove_rough(number) } else { it.remove_polished(number) }
-    is_listed
+    (is_listed, lots.filter(lot => not it.lots.has(lot)).first())
   }) else return
 
-  if was_listed {
+  if broken_lot is some(lot) {
+    news = "Removed {side.tag(number)}, so {lot_tag(lot)} was broken up. Undo brings both back."
+    toasts.show(news, duration: 10s)
+  } else if was_listed {
     toasts.show("Removed {side.tag(number)}. Undo brings it back.")
   } else {
     say_gone(side, number)

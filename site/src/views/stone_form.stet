@@ -1,6 +1,6 @@
 // The dialog that adds stones to either list, or corrects one.
 import widgets/dialog
-import ../desk { Side }
+import ../desk { Clash, Side }
 import ../drawing/gems { PolishedGem, RoughGem, longest }
 import ../rules/draft { Draft, Mistake, weight_hint }
 import ../rules/revision { Correction }
@@ -10,7 +10,7 @@ import ../rules/stone { Color, Cut, Kind, Stone }
 pub view StoneForm(side: Side, number: Int?, start: Draft, on.close) {
   var draft = copy start
   var was_refused = false
-  var clashing: Draft? = none
+  var clashing: (Draft, Clash)? = none
   var notice = ""
 
   live stone = try_stone(@draft)
@@ -18,8 +18,8 @@ pub view StoneForm(side: Side, number: Int?, start: Draft, on.close) {
   live shown_number = number else desk.next_number(side)
   live tag = side.tag(@shown_number)
 
-  // The offer to unpair only stands for the very draft that was refused.
-  live is_clashing = @clashing == @draft
+  // A refusal, and the offer to unpair, only stand for the very draft that was refused.
+  live clash = if @clashing is some((refused, it)) and refused == @draft { some(it) } else { none }
 
   fn save(unpairs: Bool) {
     (@was_refused, @notice) = (false, "")
@@ -42,7 +42,8 @@ pub view StoneForm(side: Side, number: Int?, start: Draft, on.close) {
   fn correct(existing: Int, entered: Stone, unpairs: Bool) {
     was = try_stone(start) else panic("a correction starts from a saved stone")
     correction = Correction { was, typed: entered, was_cut: start.cut, typed_cut: @draft.cut }
-    if desk.correct(side, existing, correction, unpairs) { on.close() } else { @clashing = @draft }
+    found = desk.correct(side, existing, correction, unpairs) else return on.close()
+    @clashing = (@draft, found)
   }
 
   // "Done" is easily taken for "save and close", so it never drops a stone that's been typed.
@@ -66,7 +67,12 @@ pub view StoneForm(side: Side, number: Int?, start: Draft, on.close) {
       if @stone is some(it) and weight_hint(it) is some(hint) {
         <p class="alert warning">{hint}</p>
       }
-      if @is_clashing {
+      if @clash is some(:lot(refusal)) {
+        <p class="alert warning" role="alert">
+          "These figures weren't saved, since {@tag} is in a lot. {refusal.reason()} To save them, first change the lot or break it up."
+        </p>
+      }
+      if @clash == :pair {
         <div class="alert warning clash" role="alert">
           <p>"With these figures, a pair that you confirmed for {@tag} would be impossible."</p>
           <button type="button" class="small" on.click={save(true)}>
