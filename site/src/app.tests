@@ -193,8 +193,17 @@ test "random use never breaks the page" {
   open_tab("/").run_random_steps(120)
 }
 
-test "every step fits a phone" {
+test "nor does it with a lot in the parcel" {
+  set_time_limit(120s)
   tab = open_tab("/")
+  tab.click("Accept the lot of R2 and R3")
+  tab.run_random_steps(120)
+}
+
+test "every step fits a phone" {
+  set_time_limit(120s)
+  tab = open_tab("/")
+  if each(false, true) { tab.click("Accept the lot of R2 and R3") }
   tab.resize(360, 740)
   for step in ["Stones", "Pairing", "Yields"] {
     tab.click(step)

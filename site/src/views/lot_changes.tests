@@ -1,10 +1,11 @@
 // What corrections, removals, copies and other tabs do to a lot.
-import test_tabs { BrowserTab, css, role }
+import test_tabs { BrowserTab, css, open_tab, role }
 import ../rules/lot { Members }
+import ../rules/parcel { Parcel }
 import ../rules/samples { as_lot, sapphires }
 import ./lot_form { tick }
 import ./parcel_files { open_text }
-import ./saved { open_parcel, saved_parcel }
+import ./saved { open_parcel, saved_parcel, shelf_text }
 
 with test_tabs
 
@@ -76,4 +77,84 @@ test "so does removing its last stone, but not an earlier one" {
   expect tab.is_visible("Removed P2, so L1 was broken up. Undo brings both back.")
   for _ in 0..2 { tab.click("Undo") }
   expect saved_parcel(tab) == parcel
+}
+
+test "two tabs see each other's lots" {
+  (first, second) = (open_tab("/"), open_tab("/"))
+  first.click("Accept the lot of R2 and R3")
+  expect second.is_visible("3 of 8 polished stones confirmed") and second.count(css(".offer")) == 0
+  second.click(css("[data-tag=L1]"))
+  second.click("Break up L1")
+  expect first.count(css(".lot, .lot-card")) == 0 and first.is_disabled("Undo")
+}
+
+// A tab that's frozen in the background doesn't hear of another tab's saves.
+fn save_elsewhere(tab: BrowserTab, newest: Parcel) {
+  tab.store(:unsent, "parcels", shelf_text(newest), is_heard: false)
+}
+
+test "a tab that's out of date can't put anything in two lots, or pair across a lot's edge" {
+  set_time_limit(120s)
+  var newest = sapphires([500, 500, 500], [180, 180, 180])
+  tab = open_parcel(newest)
+  newest.make_lot(Members { pieces: [1, 2], stones: [2, 3] })
+  save_elsewhere(tab, newest)
+  (button, reason) = each(
+    ("Accept the lot of R1, R2 and R3", "already in L1"),
+    ("Confirm P1 is from R1", "no longer possible"),
+  )
+  tab.click(button)
+  expect tab.has_text(css(".toast"), reason) and saved_parcel(tab) == newest
+}
+
+test "nor does it bring back a lot that was broken up, or keep quiet about it" {
+  set_time_limit(120s)
+  var newest = sapphires([500, 500], [180, 180, 180])
+  newest.make_lot(Members { pieces: [1, 2], stones: [1, 2] })
+  tab = open_parcel(newest)
+  steps: List<Str> = each(
+    ["Add to L1"],
+    ["Not this one: P3 from L1"],
+    [css("[data-tag=L1]"), "Break up L1"],
+    [css("[data-tag=L1]"), "Change L1…", "Save"],
+  )
+  newest.break_up(1)
+  save_elsewhere(tab, newest)
+  for step in steps { tab.click(step) }
+  expect tab.screen().contains("That lot has already been broken up.")
+  expect saved_parcel(tab) == newest
+}
+
+test "changing a lot saves the ticks that were changed, and keeps another tab's" {
+  var newest = sapphires([500, 500, 500, 500], [180, 180, 180, 180])
+  newest.make_lot(Members { pieces: [1, 2, 3], stones: [1, 2] })
+  tab = open_parcel(newest)
+  tab.click(css("[data-tag=L1]"))
+  tab.click("Change L1…")
+  tick(tab, ["R4", "P1"])
+  newest.change_lot(1, Members { pieces: [1, 2], stones: [1, 2, 3] })
+  tab.store(:unsent, "parcels", shelf_text(newest), is_heard: each(true, false))
+  tab.click("Save")
+  expect saved_parcel(tab)?.lots[1].members() == Members { pieces: [1, 2, 4], stones: [2, 3] }
+}
+
+test "a ticked stone that another tab removes doesn't hold up the form" {
+  var newest = sapphires([500, 500], [180, 180])
+  tab = open_parcel(newest)
+  tab.click("Adjust the lot of R1 and R2")
+  newest.remove_polished(2)
+  tab.store(:unsent, "parcels", shelf_text(newest))
+  tab.click("Make L1")
+  expect tab.texts(css(".members")) == ["R1 and R2 gave P1."]
+}
+
+test "an open panel or row outlasts another tab's taking its lot apart" {
+  set_time_limit(120s)
+  var newest = as_lot(sapphires([500, 500], [180, 180]))
+  tab = open_parcel(newest)
+  tab.click(each(css("[data-tag=L1]"), css("[data-tag=P1]"), css("[data-tag=R1]"), "Yields"))
+  newest.remove_rough(1)
+  newest.remove_polished(1)
+  tab.store(:unsent, "parcels", shelf_text(newest))
+  expect tab.is_visible("Likely P2") and not tab.screen().contains("L1")
 }
