@@ -23,7 +23,8 @@ pub fn confirm(pairs: [(Int, Int)]) {
   change(it => for (number, piece) in pairs { it.confirm(number, piece) }) catch refusal {
     match refusal {
       LotRefusal(it) => say_refused(it)
-      Refusal(_) => toasts.show("That pair is no longer possible, so nothing was changed.", kind: :warning)
+      Refusal(_) =>
+        toasts.show("That pair is no longer possible, so nothing was changed.", kind: :warning)
     }
   }
 }
@@ -62,7 +63,9 @@ pub fn turn_down_lot(number: Int, lot: Int, is_down: Bool) {
     for piece in pieces {
       if is_down { it.set_aside(number, piece) } else { it.reconsider(number, piece) }
     }
-  }) catch refusal { say_refused(refusal) }
+  }) catch refusal {
+    say_refused(refusal)
+  }
 }
 
 pub fn break_up(lot: Int) {

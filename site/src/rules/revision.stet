@@ -44,7 +44,9 @@ pub fn revised_members(was: Members, typed: Members, newest: Members) -> Members
 }
 
 fn revised_ticks(was: [Int], typed: [Int], newest: [Int]) -> List<Int> {
-  claim every it: Int { result.has(it) == revised(was.has(it), typed.has(it), newest.has(it)) }
+  claim every it: Int {
+    result.has(it) == revised(was.has(it), typed.has(it), newest.has(it))
+  }
 
   newest.filter(it => typed.has(it) or not was.has(it))
     + typed.filter(it => not was.has(it) and not newest.has(it))

@@ -9,7 +9,9 @@ import ../rules/parcel { polished_tag, rough_tag }
 import ../rules/ranking { Lead }
 import ../rules/reasons { counted_with, reason_against, reasons_for, rival_reason }
 import ../rules/standing { standing }
-import ../rules/status { Status, advice_beside_lot, advice_in_lot, against_range, lead_status, stone_advice }
+import ../rules/status {
+  Status, advice_beside_lot, advice_in_lot, against_range, lead_status, stone_advice,
+}
 import ../rules/stone { Stone }
 import ../rules/wording { listed, listed_briefly }
 import ./labels { StatusBadge }
@@ -33,7 +35,9 @@ pub view StonePanel(number: Int, on.decide) {
     <LotPieces number={number} lot={lot} on.decide={on.decide()}/>
   } else if desk.ranking.findings.get(number) is some(finding) {
     is_beside_lot = finding.verdict == :unexplained and not @open_lots.is_empty()
-    <p class="advice">if is_beside_lot { {advice_beside_lot} } else { {stone_advice(finding)} }</p>
+    <p class="advice">
+      if is_beside_lot { {advice_beside_lot} } else { {stone_advice(finding)} }
+    </p>
     for lead in finding.leads key lead.piece {
       <LeadCard
         number={number}
@@ -45,7 +49,11 @@ pub view StonePanel(number: Int, on.decide) {
     for lot in desk.parcel.lots.keys() {
       <LotChoice number={number} lot={lot} is_open={@open_lots.has(lot)} on.decide={on.decide()}/>
     }
-    <OtherPieces number={number} is_open={finding.leads.is_empty() and @open_lots.is_empty()} on.decide={on.decide()}/>
+    <OtherPieces
+      number={number}
+      is_open={finding.leads.is_empty() and @open_lots.is_empty()}
+      on.decide={on.decide()}
+    />
   }
 }
 
@@ -104,6 +112,7 @@ view LotChoice(number: Int, lot: Int, is_open: Bool, on.decide) {
   members = (desk.parcel.lots.get(lot) else return).members()
   gem = desk.parcel.polished.get(number) else return
   turned_down = members.pieces.filter(piece => gem.not_from.has(piece))
+
   if not is_open and turned_down.is_empty() { return }
 
   <article class="lot-choice">
@@ -151,7 +160,9 @@ view LotPieces(number: Int, lot: Int, on.decide) {
   <details open={pieces.size <= max_open_pieces}>
     <summary>"The {pieces.size} pieces in {lot_tag(lot)}"</summary>
     <ul class="others">
-      for piece in pieces { <OtherPiece number={number} piece={piece} on.decide={on.decide()}/> }
+      for piece in pieces {
+        <OtherPiece number={number} piece={piece} on.decide={on.decide()}/>
+      }
     </ul>
   </details>
 }
@@ -220,7 +231,13 @@ view OtherPiece(number: Int, piece: Int, on.decide) {
         <div class="row">
           <button
             class="small"
-            aria-label={if is_in_lot { "Confirm {polished_tag(number)} is from {tag}" } else { "Confirm anyway: {tag}" }}
+            aria-label={
+              if is_in_lot {
+                "Confirm {polished_tag(number)} is from {tag}"
+              } else {
+                "Confirm anyway: {tag}"
+              }
+            }
             on.click={
               on.decide()
               desk.confirm([(number, piece)])

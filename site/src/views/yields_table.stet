@@ -42,8 +42,16 @@ pub view YieldsTable() {
   <data_table.Table table={@table} label="Yields" empty="There are no rough pieces yet.">
     view cell(row, field) {
       match field {
-        "piece" => if row.lot is some(lot) { <LotPieces lot={lot}/> } else { <Piece number={row.number}/> }
-        "back" => if row.lot is some(lot) { <LotStones lot={lot}/> } else { <StonesBack piece={row.number}/> }
+        "piece" => if row.lot is some(lot) {
+          <LotPieces lot={lot}/>
+        } else {
+          <Piece number={row.number}/>
+        }
+        "back" => if row.lot is some(lot) {
+          <LotStones lot={lot}/>
+        } else {
+          <StonesBack piece={row.number}/>
+        }
         else => <Yield piece={row.number} lot={row.lot}/>
       }
     }
@@ -96,7 +104,9 @@ view PairedStone(number: Int) {
     <PolishedGem stone={gem.stone} cut={gem.cut} span={desk.span}/>
     <div>
       <b>{polished_tag(number)}</b> " {carats(gem.stone.weight)} "
-      <small>"{percent_text(yield_of(gem.stone.weight, rough.weight))} of {rough_tag(piece)}"</small>
+      <small>
+        "{percent_text(yield_of(gem.stone.weight, rough.weight))} of {rough_tag(piece)}"
+      </small>
     </div>
   </div>
 }
