@@ -74,6 +74,10 @@ pub spec fn consists_of(lot: Lot, members: Members) -> Bool {
 }
 
 pub fn Lot.is_apart_from(self, other: Lot) -> Bool {
+  claim result == every it: Int {
+    not (@pieces.has(it) and other.pieces.has(it)) and not (@has_stone(it) and other.has_stone(it))
+  }
+
   not @pieces.has_any(other.pieces) and not @sharing.any((number, _) => other.has_stone(number))
 }
 
@@ -87,7 +91,8 @@ pub fn Lot.is_possible(self, rough: Map<Int, Stone>, polished: Map<Int, Polished
     and @sharing.all((number, piece) => {
       @pieces.has(piece)
         and polished.get(number) is some(gem)
-        and may_be_from(gem, piece, rough[piece])
+        and rough.get(piece) is some(it)
+        and may_be_from(gem, piece, it)
     })
     and @sharing.all((number, piece) => @sharing.all((other, its_piece) => {
       its_piece != piece or not are_other_kinds(polished[number].stone, polished[other].stone)
@@ -98,19 +103,54 @@ pub fn Lot.is_possible(self, rough: Map<Int, Stone>, polished: Map<Int, Polished
 }
 
 fn Lot.weight_shared(self, polished: Map<Int, Polished>, piece: Int) -> Int {
-  @sharing.keys().sum(number => {
-    if @sharing[number] == piece and polished.get(number) is some(gem) {
-      gem.stone.weight
-    } else {
-      0
-    }
-  })
+  @sharing.entry_list().sum(share => weight_from(share, piece, polished))
+}
+
+fn weight_from(share: MapEntry<Int, Int>, piece: Int, polished: Map<Int, Polished>) -> Int {
+  if share.value == piece and polished.get(share.key) is some(gem) { gem.stone.weight } else { 0 }
 }
 
 fn may_be_from(gem: Polished, piece: Int, rough: Stone) -> Bool {
   (gem.origin is none or gem.origin == piece)
     and not gem.not_from.has(piece)
     and obstacle(rough, gem.stone) is none
+}
+
+// The new lists differ from the old only outside the lot, and pair nothing new with its pieces.
+pub spec fn is_untouched(
+  lot: Lot,
+  rough: Map<Int, Stone>,
+  polished: Map<Int, Polished>,
+  new_rough: Map<Int, Stone>,
+  new_polished: Map<Int, Polished>,
+) -> Bool {
+  (every piece in lot.pieces { new_rough.get(piece) == rough.get(piece) })
+    and (every number, _ in lot.sharing { new_polished.get(number) == polished.get(number) })
+    and every number, gem in new_polished {
+      if gem.origin is some(piece) and lot.pieces.has(piece) { lot.has_stone(number) }
+    }
+}
+
+pub proof fn stays_possible(
+  lot: Lot,
+  rough: Map<Int, Stone>,
+  polished: Map<Int, Polished>,
+  new_rough: Map<Int, Stone>,
+  new_polished: Map<Int, Polished>,
+) {
+  require lot.is_possible(rough, polished)
+    and is_untouched(lot, rough, polished, new_rough, new_polished)
+  claim lot.is_possible(new_rough, new_polished)
+
+  prove every piece in lot.pieces {
+    lot.weight_shared(new_polished, piece) == lot.weight_shared(polished, piece)
+  } by {
+    sum_same(
+      lot.sharing.entry_list(),
+      it => weight_from(it, piece, new_polished),
+      it => weight_from(it, piece, polished),
+    )
+  }
 }
 
 // Makes a lot of these members, starting from the way that an earlier version of it was shared.
@@ -128,6 +168,8 @@ pub fn arranged(
   if not is_listed { fail LotRefusal.not_listed }
   pieces = rough.keys().filter(piece => members.pieces.has(piece))
   stones = polished.keys().filter(number => members.stones.has(number))
+  prove every it: Int { pieces.has(it) == members.pieces.has(it) }
+  prove every it: Int { stones.has(it) == members.stones.has(it) }
   if pieces.size < 2 or stones.is_empty() { fail LotRefusal.too_few }
   if pair_in_the_way(members, polished) is some(refusal) { fail refusal }
 
@@ -148,7 +190,13 @@ pub fn arranged(
   }
 
   var lot = Lot { pieces: Set.of(pieces), sharing: Map() }
-  for index, number in stones { lot.sharing[number] = pieces[places[index]] }
+  for index, number in stones {
+    invariant every other: Int { lot.sharing.has(other) == stones[..index].has(other) }
+
+    lot.sharing[number] = pieces[places[index]]
+  }
+
+  prove consists_of(lot, members)
   if not lot.is_possible(rough, polished) { panic("the search proposed a way that doesn't work") }
   lot
 }
@@ -164,4 +212,26 @@ fn pair_in_the_way(members: Members, polished: Map<Int, Polished>) -> LotRefusal
   none
 }
 
-pub fn Lot.drop_stone(edit self, number: Int) { @sharing.retain((other, _) => other != number) }
+// Taking out an unpaired stone needs no search, so it's never refused.
+pub fn Lot.without(self, stone: Int, rough: Map<Int, Stone>, polished: Map<Int, Polished>) -> Lot {
+  proved require @is_possible(rough, polished) and polished.get(stone)?.origin is none
+  proved require any number in @stones() { number != stone }
+  claim result.is_possible(rough, polished) and identical(result.pieces, @pieces)
+  claim every number: Int {
+    result.has_stone(number) == (@has_stone(number) and number != stone)
+  }
+
+  rest = Lot { ..self, sharing: @sharing.filter((number, _) => number != stone) }
+  prove every number: Int {
+    rest.sharing.get(number) == if number == stone { none } else { @sharing.get(number) }
+  }
+
+  prove every piece in @pieces {
+    rest.weight_shared(polished, piece) <= @weight_shared(polished, piece)
+  } by {
+    filter_sum(@sharing.entry_list(), it => it.key != stone, it => weight_from(it, piece, polished))
+  }
+
+  prove not rest.sharing.is_empty()
+  rest
+}

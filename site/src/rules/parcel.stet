@@ -1,7 +1,7 @@
 // One parcel: what went out, what came back, and the digger's confirmed pairs and lots. Only the
 // functions here can change a parcel, and a saved one is checked against its claims as it's read.
 import json { Json }
-import ./lot { Lot, LotRefusal, Members, arranged, consists_of }
+import ./lot { Lot, LotRefusal, Members, arranged, consists_of, is_untouched, stays_possible }
 import ./origin { are_other_kinds, could_give, could_share_piece, obstacle }
 import ./stone { Cut, Stone }
 import ./yields { Norms }
@@ -38,9 +38,7 @@ pub type Parcel {
   // A lot's stones can be shared among its pieces, and nothing is in two lots.
   claim every _, lot in @lots { lot.is_possible(@rough, @polished) }
   // allow(slow-guard): A parcel has a few lots.
-  claim every number, lot in @lots {
-    every other, it in @lots { other == number or lot.is_apart_from(it) }
-  }
+  claim are_apart(@lots)
   claim every number, _ in @lots { number < @next_lot }
 
 pub Polished is Json
@@ -60,10 +58,14 @@ fn has_possible_origin(rough: Map<Int, Stone>, gem: Polished) -> Bool {
   obstacle(piece, gem.stone) is none
 }
 
+fn are_apart(lots: Map<Int, Lot>) -> Bool {
+  lots.all((number, lot) => lots.all((other, it) => other == number or lot.is_apart_from(it)))
+}
+
 // The same lots have the same members, though a stone's lot may now be shared out another way.
-spec fn keeps_lots(before: Parcel, after: Parcel) -> Bool {
+spec fn keeps_lots(before: Map<Int, Lot>, after: Map<Int, Lot>) -> Bool {
   every number: Int {
-    match (before.lots.get(number), after.lots.get(number)) {
+    match (before.get(number), after.get(number)) {
       (some(was), some(now)) => have_same_members(was, now)
       (none, none) => true
       else => false
@@ -80,7 +82,7 @@ spec fn have_same_members(a: Lot, b: Lot) -> Bool {
 // Nothing differs but this one polished stone, or this one piece.
 spec fn differs_only_in_stone(before: Parcel, after: Parcel, number: Int) -> Bool {
   identical(after, Parcel { ..before, polished: after.polished, lots: after.lots })
-    and keeps_lots(before, after)
+    and keeps_lots(before.lots, after.lots)
     and (every other: Int {
       other == number or after.polished.get(other) == before.polished.get(other)
     })
@@ -88,7 +90,7 @@ spec fn differs_only_in_stone(before: Parcel, after: Parcel, number: Int) -> Boo
 
 spec fn differs_only_in_piece(before: Parcel, after: Parcel, number: Int) -> Bool {
   identical(after, Parcel { ..before, rough: after.rough, lots: after.lots })
-    and keeps_lots(before, after)
+    and keeps_lots(before.lots, after.lots)
     and (every other: Int {
       other == number or after.rough.get(other) == before.rough.get(other)
     })
@@ -216,28 +218,40 @@ pub fn Parcel.confirm(edit self, number: Int, piece: Int) {
   if obstacle(rough, gem.stone) is not none { fail Refusal.impossible }
   if @gave_other_kind(number, gem.stone, piece) { fail Refusal.impossible }
   if @weight_back(piece) + gem.stone.weight > rough.weight { fail Refusal.no_room }
-  paired = Polished { ..copy gem, origin: piece }
-  @lots = @lots_with_stone(number, paired)
-  @polished[number] = paired
-}
 
-// The lots as they'd be if this stone were changed. It fails if the stone's own would be
-// impossible.
-fn Parcel.lots_with_stone(self, number: Int, gem: Polished) -> Map<Int, Lot> {
-  var lots = copy @lots
-  its_lot = @lot_of_stone(number) else return lots
   var polished = copy @polished
-  polished[number] = gem
-  lots[its_lot] = arranged(@lots[its_lot].members(), @lots.get(its_lot), @rough, polished)
-  lots
+  polished[number].origin = piece
+  @lots = @reshared(@lot_of_stone(number), @rough, polished)
+  @polished = polished
 }
 
-fn Parcel.lots_with_piece(self, number: Int, piece: Stone) -> Map<Int, Lot> {
+// The lots as they'd be with these lists, which differ inside one lot at most. It fails if that one
+// would be impossible.
+fn Parcel.reshared(
+  self,
+  changed: Int?,
+  rough: Map<Int, Stone>,
+  polished: Map<Int, Polished>,
+) -> Map<Int, Lot> {
+  proved require if changed is some(number) { @lots.has(number) }
+  proved require every number, lot in @lots {
+    number == changed or is_untouched(lot, @rough, @polished, rough, polished)
+  }
+
+  claim if changed is none { succeeds }
+  claim if succeeds { keeps_lots(@lots, result) and are_apart(result) }
+  claim if succeeds {
+    every _, lot in result { lot.is_possible(rough, polished) }
+  }
+
+  prove every number, lot in @lots { number == changed or lot.is_possible(rough, polished) } by {
+    if number != changed { stays_possible(lot, @rough, @polished, rough, polished) }
+  }
+
   var lots = copy @lots
-  its_lot = @lot_of_piece(number) else return lots
-  var rough = copy @rough
-  rough[number] = piece
-  lots[its_lot] = arranged(@lots[its_lot].members(), @lots.get(its_lot), rough, @polished)
+  number = changed else return lots
+  lots[number] = arranged(@lots[number].members(), @lots.get(number), rough, polished)
+  prove have_same_members(@lots[number], lots[number])
   lots
 }
 
@@ -279,10 +293,13 @@ pub fn Parcel.set_aside(edit self, number: Int, piece: Int) {
 
   claim if old @lot_of_stone(number) is none { succeeds }
 
-  var gem = copy (@polished.get(number) else return)
-  if not gem.not_from.has(piece) { gem.not_from.push(piece) }
-  @lots = @lots_with_stone(number, gem)
-  @polished[number] = gem
+  var polished = copy @polished
+  if edit polished.get(number) is some(gem) and not gem.not_from.has(piece) {
+    gem.not_from.push(piece)
+  }
+
+  @lots = @reshared(@lot_of_stone(number), @rough, polished)
+  @polished = polished
 }
 
 pub fn Parcel.reconsider(edit self, number: Int, piece: Int) {
@@ -319,8 +336,11 @@ pub fn Parcel.correct_rough(edit self, number: Int, take piece: Stone) {
   is_broken = @weight_back(number) > piece.weight
     or @polished.any((_, gem) => gem.origin == number and obstacle(piece, gem.stone) is not none)
   if is_broken { fail Refusal.breaks_pair }
-  @lots = @lots_with_piece(number, piece)
-  @rough[number] = piece
+
+  var rough = copy @rough
+  rough[number] = piece
+  @lots = @reshared(@lot_of_piece(number), rough, @polished)
+  @rough = rough
 }
 
 pub fn Parcel.correct_polished(edit self, number: Int, take stone: Stone, cut: Cut) {
@@ -351,9 +371,10 @@ pub fn Parcel.correct_polished(edit self, number: Int, take stone: Stone, cut: C
     if @gave_other_kind(number, stone, piece) { fail Refusal.breaks_pair }
   }
 
-  corrected = Polished { ..copy gem, stone, cut }
-  @lots = @lots_with_stone(number, corrected)
-  @polished[number] = corrected
+  var polished = copy @polished
+  polished[number] = Polished { ..copy gem, stone, cut }
+  @lots = @reshared(@lot_of_stone(number), @rough, polished)
+  @polished = polished
 }
 
 // A lot that has the piece is broken up.
@@ -384,11 +405,28 @@ pub fn Parcel.remove_polished(edit self, number: Int) {
   claim every lot: Int { loses_stone((old @lots).get(lot), @lots.get(lot), number) }
   claim identical(self, Parcel { ..old self, polished: @polished, lots: @lots })
 
-  if @lot_of_stone(number) is some(lot) {
-    if @lots[lot].stones() == [number] { @break_up(lot) } else { @lots[lot].drop_stone(number) }
+  @unpair(number)
+  @leave_lot(number)
+  spec before = @polished
+  @polished.retain((other, _) => other != number)
+  prove every _, lot in @lots { lot.is_possible(@rough, @polished) } by {
+    stays_possible(lot, @rough, before, @rough, @polished)
+  }
+}
+
+fn Parcel.leave_lot(edit self, stone: Int) {
+  proved require @polished.get(stone)?.origin is none
+  claim every lot: Int { loses_stone((old @lots).get(lot), @lots.get(lot), stone) }
+  claim identical(self, Parcel { ..old self, lots: @lots })
+
+  number = @lot_of_stone(stone) else return
+  if @lots[number].stones().all(it => it == stone) { return @break_up(number) }
+  rest = @lots[number].without(stone, @rough, @polished)
+  prove every other, lot in @lots {
+    other == number or (lot.is_apart_from(rest) and rest.is_apart_from(lot))
   }
 
-  @polished.retain((other, _) => other != number)
+  @lots[number] = rest
 }
 
 spec fn loses_stone(before: read Lot?, after: read Lot?, stone: Int) -> Bool {
@@ -404,13 +442,29 @@ spec fn loses_stone(before: read Lot?, after: read Lot?, stone: Int) -> Bool {
 
 // What the lot with this number would be if it had these members, whether or not it's been made.
 fn Parcel.lot_of(self, number: Int, members: Members) -> Lot {
+  claim if succeeds {
+    result.is_possible(@rough, @polished) and consists_of(result, members)
+  }
+
+  claim if succeeds {
+    every other, lot in @lots {
+      other == number or (lot.is_apart_from(result) and result.is_apart_from(lot))
+    }
+  }
+
   for other, lot in @lots {
-    is_taken =
-      members.pieces.any(it => lot.pieces.has(it)) or members.stones.any(it => lot.has_stone(it))
-    if other != number and is_taken { fail LotRefusal.taken(other) }
+    invariant every done, it in @lots {
+      _rest.has(done) or done == number or not overlaps(members, it)
+    }
+
+    if other != number and overlaps(members, lot) { fail LotRefusal.taken(other) }
   }
 
   arranged(members, @lots.get(number), @rough, @polished)
+}
+
+fn overlaps(members: Members, lot: Lot) -> Bool {
+  members.pieces.any(it => lot.pieces.has(it)) or members.stones.any(it => lot.has_stone(it))
 }
 
 // Why the lot with this number couldn't have these members. A new lot's number is `next_lot`.
@@ -452,6 +506,9 @@ pub fn Parcel.change_lot(edit self, number: Int, members: Members) {
 }
 
 pub fn Parcel.add_to_lot(edit self, number: Int, stone: Int) {
+  claim if fails { identical(self, old self) } else { @lot_of_stone(stone) == number }
+  claim differs_only_in_lot(old self, self, number)
+
   lot = @lots.get(number) else fail LotRefusal.no_such_lot
   @change_lot(number, lot.members().with_stone(stone))
 }

@@ -30,7 +30,7 @@ spec fn is_fair(parcel: Parcel, ranking: Ranking, question: Question) -> Bool {
 
 // A lot's yield, low or high, is only raised once it's final.
 spec fn is_fair_to_lots(parcel: Parcel, ranking: Ranking, question: Question) -> Bool {
-  question.topic is not :low_lot | :high_lot or any lot, _ in parcel.lots {
+  (question.topic is not :low_lot | :high_lot) or any lot, _ in parcel.lots {
     question.fact.starts_with("L{lot} ") and not is_lot_so_far(parcel, ranking, lot)
   }
 }
@@ -50,6 +50,7 @@ pub fn questions(parcel: Parcel, ranking: Ranking) -> List<Question> {
 
 fn about_pieces(parcel: Parcel, ranking: Ranking) -> List<Question> {
   claim every question in result { is_fair(parcel, ranking, question) }
+  claim every question in result { question.topic is not :low_lot | :high_lot }
 
   var found = List<Question>(), unsure = List<Text>()
   for piece, _ in parcel.rough {

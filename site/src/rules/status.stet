@@ -194,6 +194,20 @@ pub proof fn no_stray_is_overlooked(parcel: Parcel, number: Int, piece: Int) {
   }
 }
 
+// Nor is a lot called low or high, in the report or on its card, while stones may be missing from
+// it.
+pub proof fn no_lot_is_judged_too_soon(parcel: Parcel, ranking: Ranking, lot: Int) {
+  require parcel.lots.has(lot)
+  claim if lot_fate(parcel, ranking, lot) returns its_fate {
+    if is_lot_so_far(parcel, ranking, lot) {
+      piece_status(its_fate).text.ends_with(" so far")
+        and yield_remark(its_fate) == "It could still rise"
+        and lot_remark(its_fate) is some(text)
+        and text.starts_with("The usual range is ")
+    }
+  }
+}
+
 // The yield of all the confirmed pairs and lots together, if there are any.
 pub fn parcel_yield(parcel: Parcel, ranking: Ranking) -> Text? {
   spec is_unsettled = any piece, _ in parcel.rough {
