@@ -71,6 +71,11 @@ pub fn fate(parcel: Parcel, ranking: Ranking, piece: Int) -> Fate {
   is_in_running = ranking.findings.any((_, finding) => finding.front_runners().has(piece))
   if confirmed_outcome(parcel, piece) is some(so_far) {
     strays = if so_far.is_low() { strays_open_to(parcel, ranking, piece) } else { [] }
+    prove every number: Int {
+      strays.has(number) == waits_for(parcel, ranking, piece, number)
+    }
+
+    prove if not strays.is_empty() { waits_for(parcel, ranking, piece, strays[0]) }
     return if is_in_running or not strays.is_empty() {
       :cut_so_far(so_far, strays)
     } else {

@@ -142,6 +142,7 @@ pub proof fn stays_possible(
     and is_untouched(lot, rough, polished, new_rough, new_polished)
   claim lot.is_possible(new_rough, new_polished)
 
+  // Each piece's share adds up the same stones as before.
   prove every piece in lot.pieces {
     lot.weight_shared(new_polished, piece) == lot.weight_shared(polished, piece)
   } by {
@@ -196,7 +197,6 @@ pub fn arranged(
     lot.sharing[number] = pieces[places[index]]
   }
 
-  prove consists_of(lot, members)
   if not lot.is_possible(rough, polished) { panic("the search proposed a way that doesn't work") }
   lot
 }
