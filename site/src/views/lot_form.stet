@@ -30,7 +30,7 @@ pub view LotForm(lot: Int?, start: Members, on.save: Int, on.close) {
   tag = lot_tag(lot else desk.parcel.next_lot)
   title = if lot is none { "Make lot {tag}" } else { "Change lot {tag}" }
 
-  <dialog.AlertDialog class="lot-form" aria-label={title} on.close={on.close()}>
+  <dialog.AlertDialog aria-label={title} on.close={on.close()}>
     <form on.submit={save()}>
       <h2>{title}</h2>
       <p class="muted">

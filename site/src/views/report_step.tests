@@ -100,11 +100,8 @@ test "a lot has one row in place of its pieces', on the screen and on paper" {
   tab.click("Yields")
   tab.set_printing(each(false, true))
   expect tab.texts(css(".yield .verdict")) == ["40.0% yield", "13.0% yield", "33.3% yield"]
-  expect tab.texts(css(".lot-pieces b, .lot-pieces small, .lot-stones small")) == [
-    "L1",
-    "R2 (5.00 ct blue sapphire) and R4 (5.00 ct blue sapphire)",
-    "P2 (0.60 ct blue sapphire) and P3 (0.70 ct blue sapphire)",
-  ]
+  expect tab.texts(css(".lot-pieces b, .lot-pieces small, .lot-stones small"))
+    == ["L1", "R2 (5.00 ct) and R4 (5.00 ct)", "P2 (0.60 ct) and P3 (0.70 ct)"]
   expect tab.has_text(css(".lot-pieces"), "L1 10.00 ct in all")
   expect tab.has_text(css(".lot-stones"), "1.30 ct in all")
   expect tab.texts(css(".back small")) == ["40.0% of R1", "12.0% of R4", "33.3% of R3"]

@@ -70,7 +70,7 @@ view Piece(number: Int) {
 // A lot's lists run on as text, so that a piece and a stone side by side aren't taken for a pair.
 view LotPieces(lot: Int) {
   pieces = (desk.parcel.lots.get(lot) else return).pieces.keys()
-  names = pieces.map(it => "{rough_tag(it)} ({desk.parcel.rough[it].summary()})")
+  names = pieces.map(it => "{rough_tag(it)} ({carats(desk.parcel.rough[it].weight)})")
 
   <div class="lot-pieces">
     <b>{lot_tag(lot)}</b> " {carats(weight_out(desk.parcel, lot))} in all"
@@ -80,7 +80,7 @@ view LotPieces(lot: Int) {
 
 view LotStones(lot: Int) {
   stones = (desk.parcel.lots.get(lot) else return).stones()
-  names = stones.map(it => "{polished_tag(it)} ({desk.parcel.polished[it].stone.summary()})")
+  names = stones.map(it => "{polished_tag(it)} ({carats(desk.parcel.polished[it].stone.weight)})")
 
   <div class="lot-stones">
     "{carats(weight_back(desk.parcel, lot))} in all" <small>{listed(names, "and")}</small>
