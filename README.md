@@ -44,8 +44,8 @@ It's written in Stet, whose pages are experimental. It has only been tried in Ch
 ## Lots
 
 A lot says "these pieces gave these stones, and no others". It has two or more pieces and one or more
-stones. Nothing is in two lots, and a confirmed pair is in or out as a whole. Lots are numbered from L1,
-and only Undo gives a number back.
+stones. Nothing is in two lots, and a confirmed pair is in or out as a whole. Lots are numbered from
+L1, and only Undo gives a number back.
 
 - **Making one.** Tick its pieces and stones under "Make a lot", or accept or adjust an offer. An offer
   has the uncertain stones that share tied pieces, directly or through other stones, with those pieces
@@ -62,9 +62,9 @@ and only Undo gives a number back.
   could be added to it.
 - **A stone that could be added** has "Add to L1" and "Not this one", which turns down all of the lot's
   pieces. "Reconsider" takes back all of them, even one that was turned down earlier by itself.
-- **Its questions** are "Fewer stones than pieces", "Smaller than usual" or "Larger than usual" once its
-  yield is final, and "A change of color" for unpaired stones whose color none of its pieces has. Each
-  is asked once at most. A confirmed pair keeps its own question about color.
+- **Its questions** are "Fewer stones than pieces", "Smaller than usual" or "Larger than usual" once
+  its yield is final, and "A change of color" for unpaired stones whose color none of its pieces has.
+  Each is asked once at most. A confirmed pair keeps its own question about color.
 
 ## If saved work is damaged
 
@@ -82,6 +82,8 @@ key "parcels.unread", is brought back in the same way.
 - **With up to 12 unpaired stones in a lot, the page always knows whether it's possible.** Above 12 it
   searches for a fraction of a second, and may refuse a change because it couldn't tell, which it says.
   If it can't tell whether a stray could be added, a low lot waits until that's turned down.
+- **A lot is saved with one way that it could have been cut,** which is never shown. A file that's been
+  edited so that this way no longer works doesn't open, even if another way would.
 - **A size that rules a piece out can't be overruled.** Correct it or clear it, as for a stone that was
   cut across the diagonal of its piece.
 - **Near colors are the same for every kind.**
@@ -99,15 +101,31 @@ page.
 **The stones assigned to a piece never outweigh it,** in hundredths of a carat.
 - *Proved:* It holds for every parcel, after any confirmation, correction or removal. Each piece
   that's suggested for a stone has enough weight left for it, and for any other half that's named
-  with it. A piece is ruled out exactly when confirming it would be refused.
+  with it. For a stone outside the lots, a piece is ruled out exactly when confirming it would be
+  refused. Inside one, a piece that isn't ruled out may be refused too.
 - *Checked at run time:* A saved parcel or a file, as it's read.
 - *Only tested:* Reading a typed weight, and that all of the likely pairs can be confirmed together.
 
+**A lot's stones can always be shared among its pieces,** with no piece outweighed.
+- *Checked on every change:* The search only proposes a way to share them. A lot keeps it only if it
+  outweighs no piece, gives none two minerals, keeps the confirmed pairs, and uses none that's ruled
+  out or turned down. A saved parcel or a file gets the same check as it's read.
+- *Proved:* No change leaves a lot without a way that passes that check, and a refused one changes
+  nothing. Every offer can be accepted.
+- *Only tested:* That a possible lot isn't refused, the reason that's given, and which lots are
+  offered. Changes of every kind are compared with trying every way, for up to five pieces and six
+  stones, and offers for up to four and five. Ordinary lots of up to 100 pieces are tried too.
+
 **Each polished stone has at most one origin.**
 - *Proved:* A stone has room for only one, which is a piece in the parcel that could have given it.
-  Confirming succeeds exactly when the stone is unpaired, the piece is possible and there's weight
-  left. No suggestion, confirmation or correction gives one piece two stones of different minerals. A
-  saved parcel isn't checked for that.
+  Outside the lots, confirming succeeds exactly when the stone is unpaired, the piece is possible and
+  there's weight left. Inside one it needs all of that too. No suggestion, confirmation or correction
+  gives one piece two stones of different minerals. A saved parcel isn't checked for that, outside its
+  lots.
+- *Proved of lots:* Nothing is in two, and no pair is half in one. Making, changing or breaking up a
+  lot changes no pair, and nothing that was turned down. Nothing in a lot is suggested, and a stone's
+  badge there names a piece only if that pair is confirmed. The way that's saved with a lot is private
+  to `lot.stet`, and leaves it only to be saved.
 
 **Equally plausible pairings are shown as uncertain.**
 - *Proved:* Given the points for each thing that may have become of a stone, two origins that are
@@ -123,17 +141,21 @@ page.
   only for what's picked.
 
 **A low yield is never presented as proof of theft.**
-- *Proved:* A yield isn't final, and a low one isn't asked about, while that piece is likely or tied
+- *Proved:* A piece's yield isn't final, and a low one isn't asked about, while it's likely or tied
   for an unpaired stone, is open to one among too many to weigh, or waits for a stray. Until then
-  neither the report nor a panel calls it low, and the parcel's yield is "so far". Otherwise it's final.
-  A waiting yield's note names every stray that it waits for. The note for a final low yield says that
-  it isn't proof of wrongdoing. Each question ends in a fixed part, which ends in a question mark and
-  has none of twenty accusing words, in capitals or not. The one about a low yield starts with
-  ordinary causes.
+  neither the report nor a panel calls it low, and the parcel's yield is "so far". Otherwise it's
+  final. A waiting yield's note names every stray that it waits for. The note for a final low yield
+  says that it isn't proof of wrongdoing. Each question ends in a fixed part, which ends in a question
+  mark and has none of twenty accusing words, in capitals or not. The one about a low yield starts
+  with ordinary causes.
+- *Proved of lots:* A lot is "so far" exactly while it has fewer stones than pieces, or is low and
+  waits for a stray that it wouldn't refuse, or couldn't tell about. Until then it isn't called low or
+  high or asked about as either, and the parcel's yield is "so far". Its note for a final low yield
+  and its questions are held to the same words as a piece's. A piece in a lot has no yield of its own.
 - *Only tested:* That none of those words is written anywhere else in the page, that the right
-  questions are asked, and each piece's yield and usual range, which decide whether it's low. No list
-  of words can judge a tone, so the tests spell out the questions and the advice, and a reader has to
-  judge any change to them.
+  questions are asked, and each piece's or lot's yield and usual range, which decide whether it's low.
+  No list of words can judge a tone, so the tests spell out the questions and the advice, and a reader
+  has to judge any change to them.
 
 **No save loses a parcel that can be read, or unread text that hasn't been discarded.**
 - *Proved:* The page only calls the code that discards unread text after a yes. Joining what an earlier
@@ -144,13 +166,14 @@ page.
 
 **A change does only what it says.**
 - *Proved:* Adding, correcting, pairing, unpairing, turning down or removing leaves every other stone
-  and decision as it was, except that removing a piece unpairs its stones. A corrected stone keeps
-  its origin and the pieces that were turned down for it. A correction is refused only if the stone is
-  gone or a confirmed pair would become impossible. The page only calls the code that deletes a parcel
-  after a yes.
+  and decision as it was, except that removing a piece unpairs its stones and breaks up its lot, and
+  removing a stone takes it out of its lot, which is broken up if that was the last. A corrected stone
+  keeps its origin and the pieces that were turned down for it. Outside the lots, a correction is
+  refused only if the stone is gone or a confirmed pair would become impossible. The page only calls
+  the code that deletes a parcel after a yes.
 - *Only tested:* Saving, Undo, which parcel is deleted, and two tabs at once. A form saves only the
-  fields that were changed in it, so it keeps another tab's changes to the rest. Undo or Redo in a tab
-  that has missed another's change to the parcel does nothing, and says so.
+  fields or ticks that were changed in it, so it keeps another tab's changes to the rest. Undo or Redo
+  in a tab that has missed another's change to the parcel does nothing, and says so.
 
 It's also proved that the yield formula rounds to the nearest tenth of a percent. Totals are only
 tested, and so is which colors are near each other, which the claims take as given.
@@ -158,12 +181,14 @@ tested, and so is which colors are near each other, which the claims take as giv
 ## Where things are
 
 - `site/src/rules` has the rules, with no vars or views. Start at `parcel.stet` and `ranking.stet`.
-  Saved parcels are checked against `origin.stet`, so tightening it could make old ones unreadable.
+  Saved parcels are checked against `origin.stet` and `lot.stet`, so tightening those could make old
+  ones unreadable. `sharing.stet` is the search for a lot, and `lot_account.stet` has its yield.
   `model.tests` is the slow model, which has to keep its own copy of the points.
 - `site/src/store.stet` saves the parcels, and `desk.stet` works on the open one. `rules/recovery.stet`
   reads them back, and relies on a `Folder`'s first and last fields to find them in damaged text.
 - `site/src/views` has the screens, and `site/src/drawing` draws the gems.
 
-The page uses Stet's look, data tables, dialogs, tabs, menus, toasts, tooltips, icons, file button
-and undo. It leaves out the combobox, since the lists of kinds and colors are short enough for a
-phone's own picker, and the shortcuts, since every command is a button that's in sight.
+The page uses Stet's look, data tables, dialogs, tabs, menus, toasts, tooltips, icons, file button and
+undo. It leaves out the combobox, since the lists of kinds and colors are short enough for a phone's
+own picker, and its MultiSelect, since a lot's members are ticked with their weights in view and not
+found by typing. It also leaves out the shortcuts, since every command is a button that's in sight.
