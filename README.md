@@ -21,11 +21,19 @@ Parcels are kept in the browser, and **Save a copy** puts one in a file.
 
 It's written in Stet, whose pages are experimental. It has only been tried in Chromium.
 
+## Open question
+
+Pairs and lots are meant to stay when rough is handed back, and a piece's stones must never outweigh it.
+Those clash if, say, 4.00 ct is entered for a 10.00 ct piece with a confirmed stone of 7.00. The page
+keeps the second rule and refuses the entry, since one of the figures or the pair has to be wrong. Is
+that what's wanted?
+
 ## How it pairs stones
 
 - **A piece is ruled out** if it's another mineral, if it weighs less than the stone once its confirmed
-  stones are taken off, or if the stone is more than half a millimeter longer, wider or thicker. A
-  kind of "Not sure", or a blank size, rules nothing out, but one piece never gives two minerals.
+  stones and what was handed back are taken off, or if the stone is more than half a millimeter longer,
+  wider or thicker. A kind of "Not sure", or a blank size, rules nothing out, but one piece never gives
+  two minerals.
 - **Color never rules a piece out,** since heat can change it. A nearby color counts against a pairing.
   A very different one isn't suggested, but can be confirmed or turned down by hand, and so can a
   third stone from one piece. A card says that heat can change milky rough only if the piece or the
@@ -65,6 +73,23 @@ L1, and only Undo gives a number back.
 - **Its questions** are "Fewer stones than pieces", "Smaller than usual" or "Larger than usual" once
   its yield is final, and "A change of color" for unpaired stones whose color none of its pieces has.
   Each is asked once at most. A confirmed pair keeps its own question about color.
+
+## Rough that's handed back uncut
+
+The form that corrects a rough piece has "Handed back uncut", in carats. Blank or 0 means none, and more
+than the piece's weight is refused.
+
+- **The piece counts as weighing that much less,** in pairing and in every yield. Its size and its
+  picture stay as they were.
+- **The weight that was sent is still the one that's given,** on the lists and the tray, in "Rough out"
+  and in the questions. Stones, the panels, Yields and the questions add what was handed back.
+- **Pairs and lots stay** when it's entered, changed or cleared. But if what's left of the piece would
+  be outweighed by its confirmed stones, or would leave its lot with no way, it's refused like any such
+  correction. For a pair, the form offers to unpair and save.
+- **A piece that came back whole** shows "Handed back", has no yield and isn't asked about. It can be in
+  a lot, and be one of the two pieces that a lot needs. It isn't counted when the lot's stones are
+  compared with its pieces, in number or in color.
+- **A piece that partly came back,** with no stone, is still asked about.
 
 ## If saved work is damaged
 
