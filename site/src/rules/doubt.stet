@@ -45,7 +45,7 @@ pub fn color_match(a: Color, b: Color) -> ColorMatch {
 pub data Outcome { tenths: Int, band: Band }
 
 pub fn outcome(norms: Norms, piece: Stone, gems: [Polished]) -> Outcome {
-  outcome_of(norms, piece.weight, gems)
+  outcome_of(norms, piece.net_weight(), gems)
 }
 
 pub fn outcome_of(norms: Norms, weight_out: Int, gems: [Polished]) -> Outcome {

@@ -1,6 +1,8 @@
 // A stone as it's being typed, and what's wrong with it.
 import unicode
-import ./measures { Length, carats, millimeters, read_length, read_weight, two_places }
+import ./measures {
+  Length, Weight, carats, millimeters, read_hundredths, read_length, read_weight, two_places,
+}
 import ./stone { Color, Cut, Dimensions, Kind, Stone }
 
 pub data Draft {
@@ -12,12 +14,15 @@ pub data Draft {
   width: Text = "",
   depth: Text = "",
   note: Text = "",
+  handed_back: Text = "",
 }
 
 pub table Mistake | message: Str {
   weight          | "Give the weight in carats, with at most two decimal places, such as 3.25."
   part_size       | "Give all three measurements, or leave all three blank."
   size            | "Give each measurement in millimeters, from 0.01 to 999.99, such as 8.4."
+  handed_back     | "Give what was handed back in carats, with at most two decimal places, or leave it blank."
+  too_much_back   | "What was handed back can't be more than the piece's own weight."
 }
 
 pub fn draft_of(stone: Stone, cut: Cut) -> Draft {
@@ -27,6 +32,7 @@ pub fn draft_of(stone: Stone, cut: Cut) -> Draft {
     color: stone.color,
     cut,
     note: stone.note,
+    handed_back: stone.handed_back.map(it => two_places(it)) else "",
   }
 
   if stone.size is some(size) {
@@ -43,7 +49,23 @@ pub fn Draft.next(self) -> Draft { Draft { kind: @kind, color: @color, cut: @cut
 
 pub fn Draft.stone(self) -> Stone {
   weight = read_weight(@weight) else fail Mistake.weight
-  Stone { kind: @kind, color: @color, weight, size: @size(), note: unicode.trim(@note) }
+  handed_back = part_of(weight, @handed_back)
+  Stone {
+    kind: @kind,
+    color: @color,
+    weight,
+    size: @size(),
+    note: unicode.trim(@note),
+    handed_back,
+  }
+}
+
+// Blank or 0 means none.
+fn part_of(weight: Weight, typed: Str) -> Weight? {
+  if typed.is_blank() { return none }
+  hundredths = read_hundredths(typed) else fail Mistake.handed_back
+  if hundredths > weight { fail Mistake.too_much_back }
+  Weight.of(hundredths)
 }
 
 fn Draft.size(self) -> Dimensions? {

@@ -86,7 +86,7 @@ pub fn Lot.is_possible(self, rough: Map<Int, Stone>, polished: Map<Int, Polished
   @pieces.size >= 2
     and not @sharing.is_empty()
     and @pieces.all(piece => {
-      rough.get(piece) is some(it) and @weight_shared(polished, piece) <= it.weight
+      rough.get(piece) is some(it) and @weight_shared(polished, piece) <= it.net_weight()
     })
     and @sharing.all((number, piece) => {
       @pieces.has(piece)
@@ -184,7 +184,7 @@ pub fn arranged(
     Claimant { weight: gem.stone.weight, kind: gem.stone.kind, options, last }
   })
 
-  weights = pieces.map(piece => Int(rough[piece].weight))
+  weights = pieces.map(piece => rough[piece].net_weight())
   if gems.sum(gem => gem.weight) > weights.sum() { fail LotRefusal.too_heavy }
   places = share_out(weights, gems) catch why {
     fail if why == :no_way { LotRefusal.no_way } else { LotRefusal.undecided }

@@ -3,7 +3,8 @@ import ./measures { Length, Weight }
 import ./model { could_be_lot }
 import ./parcel { Parcel, Refusal }
 import ./samples {
-  as_lot, drawn_gem, drawn_piece, everything, gem, one_of, parcel_of, sapphires, sized,
+  as_lot, drawn_gem, drawn_handed_back, drawn_piece, everything, gem, hand_back, one_of, parcel_of,
+  sapphires, sized,
 }
 
 fn members(pieces: List<Int>, stones: List<Int>) -> Members { Members { pieces, stones } }
@@ -73,6 +74,16 @@ test "nothing is in two lots or paired across one's edge, and a lot's number isn
   expect parcel.lots.is_empty()
 }
 
+test "a lot's stones move to make way for rough that's handed back, while there's room for them" {
+  var parcel = as_lot(sapphires([500, 500], [180, 180]))
+  (first, second) = each((1, 2), (2, 1))
+  hand_back(edit parcel, first, 400)
+  hand_back(edit parcel, second, 140)
+  before = copy parcel
+  expect hand_back(edit parcel, second, 141) fails LotRefusal.no_way
+  expect parcel == before and parcel.lots[1].members() == everything(parcel)
+}
+
 test "above twelve stones a refusal may be for not knowing" {
   var parcel = sapphires(List.filled(12, 500), List.filled(13, 300))
   expect parcel.make_lot(everything(parcel)) fails LotRefusal.undecided
@@ -118,6 +129,7 @@ type Step =
   | set_aside(Int, Int)
   | reconsider(Int, Int)
   | correct_rough(Int, Stone)
+  | hand_back(Int, Int)
   | correct_polished(Int, Stone)
   | remove_rough(Int)
   | remove_polished(Int)
@@ -132,7 +144,7 @@ fn drawn_step(edit rng: random.Rng, parcel: Parcel) -> Step {
     parcel.rough.keys().filter(_ => rng.below(2) == 0),
     parcel.polished.keys().filter(_ => rng.below(2) == 0),
   )
-  match rng.below(60) {
+  match rng.below(66) {
     0 => :remove_rough(piece)
     1 => :remove_polished(number)
     2 => :break_up(lot)
@@ -143,7 +155,8 @@ fn drawn_step(edit rng: random.Rng, parcel: Parcel) -> Step {
     28..=33 => :correct_rough(piece, drawn_piece(edit rng))
     34..=39 => :correct_polished(number, drawn_gem(edit rng))
     40..=49 => :make_lot(ticked)
-    else => :change_lot(lot, ticked)
+    50..=59 => :change_lot(lot, ticked)
+    else => :hand_back(piece, drawn_handed_back(edit rng, parcel.rough.get(piece) else gem(200)))
   }
 }
 
@@ -156,6 +169,9 @@ fn take_step(edit parcel: Parcel, step: Step) -> Bool {
       :set_aside(number, piece) => parcel.set_aside(number, piece)
       :reconsider(number, piece) => parcel.reconsider(number, piece)
       :correct_rough(piece, stone) => parcel.correct_rough(piece, stone)
+      :hand_back(piece, weight) => if parcel.rough.has(piece) {
+        hand_back(edit parcel, piece, weight)
+      }
       :correct_polished(number, stone) => parcel.correct_polished(number, stone, :oval)
       :remove_rough(piece) => parcel.remove_rough(piece)
       :remove_polished(number) => parcel.remove_polished(number)
@@ -208,8 +224,8 @@ fn after_step(plain: Plain, step: Step) -> Plain? {
 
 test "a change is refused exactly when trying every way leaves some lot with none" {
   set_time_limit(120s)
-  var refused_for_lots = 0, with_two_lots = 0
-  for seed in 0..300 {
+  var refused_for_lots = 0, with_two_lots = 0, refused_back = 0
+  for seed in 0..400 {
     var rng = random.new(seed)
     rough = List.filled_by(5, _ => drawn_piece(edit rng))
     var parcel = parcel_of(rough, List.filled_by(6, _ => drawn_gem(edit rng)))
@@ -221,6 +237,7 @@ test "a change is refused exactly when trying every way leaves some lot with non
 
       if expected is none and after_step(Plain { parcel: plain.parcel }, step) is not none {
         refused_for_lots += 1
+        if step is :hand_back(_, _) { refused_back += 1 }
       }
 
       if expected is some(next) { plain = next }
@@ -232,7 +249,7 @@ test "a change is refused exactly when trying every way leaves some lot with non
     expect json.try_decode<Parcel>(json.encode(parcel)) == parcel
   }
 
-  expect refused_for_lots > 1000 and with_two_lots > 100
+  expect refused_for_lots > 1000 and with_two_lots > 100 and refused_back > 20
 }
 
 // Each piece really gave a stone or two, with a yield of 25 to 65% and a size to match. The list
@@ -273,4 +290,15 @@ test "a large lot of ordinary yields is made, and the pairs that were really cut
   }
 
   expect (unmade, unconfirmed) == (0, 0)
+}
+
+test "a large lot stays when up to a third of each piece turns out to have been handed back" {
+  set_time_limit(120s)
+  count = each(14, 40, 100)
+  for seed in 0..10 {
+    var parcel = as_lot(really_cut(seed, count).0)
+    for piece in 1..=14 {
+      expect hand_back(edit parcel, piece, parcel.rough[piece].weight / (3 + piece % 3)) succeeds
+    }
+  }
 }

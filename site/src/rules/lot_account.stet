@@ -9,13 +9,17 @@ pub fn weight_out(parcel: Parcel, lot: Int) -> Int {
   parcel.lots[lot].pieces.keys().sum(piece => Int(parcel.rough[piece].weight))
 }
 
+pub fn net_weight(parcel: Parcel, lot: Int) -> Int {
+  parcel.lots[lot].pieces.keys().sum(piece => parcel.rough[piece].net_weight())
+}
+
 pub fn weight_back(parcel: Parcel, lot: Int) -> Int {
   parcel.lots[lot].stones().sum(number => Int(parcel.polished[number].stone.weight))
 }
 
 pub fn lot_outcome(parcel: Parcel, lot: Int) -> Outcome {
   gems = parcel.lots[lot].stones().map(number => parcel.polished[number])
-  outcome_of(parcel.norms, weight_out(parcel, lot), gems)
+  outcome_of(parcel.norms, net_weight(parcel, lot), gems)
 }
 
 pub fn is_short_of_stones(parcel: Parcel, lot: Int) -> Bool {

@@ -44,7 +44,7 @@ fn may_add(rough: Stone, others: [Polished], stone: Stone) -> Bool {
 
 fn may_add_by_hand(rough: Stone, others: [Polished], stone: Stone) -> Bool {
   kinds = [rough.kind, stone.kind].list() + others.map(it => it.stone.kind)
-  others.sum(it => Int(it.stone.weight)) + stone.weight <= rough.weight
+  others.sum(it => Int(it.stone.weight)) + stone.weight + (rough.handed_back else 0) <= rough.weight
     and Set.of(kinds.filter(kind => kind != :unknown)).size <= 1
     and fits(rough, stone, 50)
 }
@@ -104,6 +104,7 @@ pub fn joint_yield(parcel: Parcel, pieces: [Int], stones: [Int]) -> PlainYield {
   }
 
   out = pieces.sum(piece => Int(parcel.rough[piece].weight))
+    - pieces.sum(piece => Int(parcel.rough[piece].handed_back else 0))
   PlainYield { tenths: (back * 10_000 / out + 5) / 10, low, high }
 }
 

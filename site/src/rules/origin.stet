@@ -11,11 +11,11 @@ pub type Obstacle = other_kind | too_heavy | too_large
 pub fn obstacle(rough: Stone, polished: Stone) -> Obstacle? {
   claim (result is none) == could_give(rough, polished)
   claim if result == :other_kind { rough.kind != polished.kind }
-  claim if result == :too_heavy { polished.weight > rough.weight }
+  claim if result == :too_heavy { polished.weight > rough.net_weight() }
   claim if result == :too_large { rough.size is not none and polished.size is not none }
 
   if are_other_kinds(rough, polished) { return :other_kind }
-  if polished.weight > rough.weight { return :too_heavy }
+  if polished.weight > rough.net_weight() { return :too_heavy }
   if overhang(rough, polished) > gauge_slack { return :too_large }
   none
 }
@@ -26,7 +26,7 @@ pub fn are_other_kinds(a: Stone, b: Stone) -> Bool {
 
 // The rule for an obstacle, as the claims state it.
 pub spec fn could_give(rough: Stone, polished: Stone) -> Bool {
-  polished.weight <= rough.weight
+  polished.weight <= rough.net_weight()
     and (rough.kind == polished.kind or rough.kind == :unknown or polished.kind == :unknown)
     and (if rough.size is some(outer) and polished.size is some(inner) {
       inner.length <= outer.length + 50

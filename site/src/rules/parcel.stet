@@ -13,7 +13,7 @@ pub data Polished {
   origin: Int? = none,
   // The pieces that the digger says it isn't from.
   not_from: List<Int> = [],
-}
+} where stone.handed_back is none
 
 // Stones are known by their numbers, which aren't reused, since they may be written on packets.
 pub type Parcel {
@@ -25,11 +25,11 @@ pub type Parcel {
   pub readonly lots: Map<Int, Lot> = Map(),
   pub readonly next_lot: Int = 1,
 }
-  // The stones assigned to a rough piece never outweigh it.
+  // The stones assigned to a rough piece never outweigh it, even without what was handed back.
   // allow(slow-guard): A parcel has tens of stones.
   claim every number, piece in @rough {
     @polished.values().sum(gem => if gem.origin == number { gem.stone.weight } else { 0 })
-      <= piece.weight
+      <= piece.net_weight()
   }
   // Every confirmed origin is a piece in this parcel that could have given the stone.
   claim every _, gem in @polished { has_possible_origin(@rough, gem) }
@@ -200,7 +200,7 @@ pub fn Parcel.confirm(edit self, number: Int, piece: Int) {
     and old @lot_of_stone(number) == old @lot_of_piece(piece)
     and could_give(rough, gem.stone)
     and matches_others(old self, number, gem.stone, piece)
-    and old @weight_back(piece) + gem.stone.weight <= rough.weight
+    and old @weight_back(piece) + gem.stone.weight <= rough.net_weight()
   claim if succeeds { is_allowed }
   claim if is_allowed and old @lot_of_stone(number) is none { succeeds }
   claim if fails { identical(self, old self) } else { @polished.get(number)?.origin == piece }
@@ -217,7 +217,7 @@ pub fn Parcel.confirm(edit self, number: Int, piece: Int) {
   if @lot_of_stone(number) != @lot_of_piece(piece) { fail Refusal.impossible }
   if obstacle(rough, gem.stone) is not none { fail Refusal.impossible }
   if @gave_other_kind(number, gem.stone, piece) { fail Refusal.impossible }
-  if @weight_back(piece) + gem.stone.weight > rough.weight { fail Refusal.no_room }
+  if @weight_back(piece) + gem.stone.weight > rough.net_weight() { fail Refusal.no_room }
 
   var polished = copy @polished
   polished[number].origin = piece
@@ -325,7 +325,7 @@ spec fn turns_down(before: Parcel, after: Parcel, number: Int, piece: Int, is_do
 // A correction that contradicts a confirmed pair is refused, since either could be the mistake.
 pub fn Parcel.correct_rough(edit self, number: Int, take piece: Stone) {
   spec is_allowed = (old @rough).has(number)
-    and old @weight_back(number) <= old piece.weight
+    and old @weight_back(number) <= (old piece).net_weight()
     and (every _, gem in old @polished { gem.origin != number or could_give(old piece, gem.stone) })
   claim if succeeds { is_allowed }
   claim if is_allowed and old @lot_of_piece(number) is none { succeeds }
@@ -333,7 +333,7 @@ pub fn Parcel.correct_rough(edit self, number: Int, take piece: Stone) {
   claim differs_only_in_piece(old self, self, number)
 
   if not @rough.has(number) { fail Refusal.no_such_stone }
-  is_broken = @weight_back(number) > piece.weight
+  is_broken = @weight_back(number) > piece.net_weight()
     or @polished.any((_, gem) => gem.origin == number and obstacle(piece, gem.stone) is not none)
   if is_broken { fail Refusal.breaks_pair }
 
@@ -349,7 +349,7 @@ pub fn Parcel.correct_polished(edit self, number: Int, take stone: Stone, cut: C
       could_give(old @rough[piece], old stone)
         and matches_others(old self, number, old stone, piece)
         and old @weight_back(piece) - was.stone.weight + old stone.weight
-          <= old @rough[piece].weight
+          <= old @rough[piece].net_weight()
     })
 
   claim if succeeds { is_allowed }
@@ -367,7 +367,10 @@ pub fn Parcel.correct_polished(edit self, number: Int, take stone: Stone, cut: C
   if gem.origin is some(piece) {
     rough = @rough[piece]
     weight = @weight_back(piece) - gem.stone.weight + stone.weight
-    if weight > rough.weight or obstacle(rough, stone) is not none { fail Refusal.breaks_pair }
+    if weight > rough.net_weight() or obstacle(rough, stone) is not none {
+      fail Refusal.breaks_pair
+    }
+
     if @gave_other_kind(number, stone, piece) { fail Refusal.breaks_pair }
   }
 

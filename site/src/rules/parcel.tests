@@ -1,4 +1,4 @@
-import ./samples { gem, parcel_of }
+import ./samples { gem, hand_back, parcel_of }
 
 test "stones may add up to their piece, but not to a hundredth more" {
   var parcel = parcel_of([gem(30)], [gem(10), gem(21), gem(20)])
@@ -90,4 +90,43 @@ test "a stone that has been removed can't be corrected" {
   parcel.remove_polished(1)
   expect parcel.correct_rough(1, gem(300)) fails Refusal.no_such_stone
   expect parcel.correct_polished(1, gem(100), :oval) fails Refusal.no_such_stone
+}
+
+test "what's handed back leaves less for stones, whichever is entered first" {
+  var parcel = parcel_of([gem(1000)], [gem(300), gem(301), gem(601)])
+  parcel.confirm(1, 1)
+  expect hand_back(edit parcel, 1, 701) fails Refusal.breaks_pair
+  hand_back(edit parcel, 1, 700)
+  hand_back(edit parcel, 1, 400)
+  expect parcel.confirm(2, 1) fails Refusal.no_room
+  expect parcel.confirm(3, 1) fails Refusal.impossible
+  expect parcel.correct_polished(1, gem(601), :oval) fails Refusal.breaks_pair
+  expect parcel.rough[1].weight == 1000 and parcel.stones_from(1) == [1]
+}
+
+test "what's handed back is saved only if there is some, and is read only if it's possible" {
+  var parcel = parcel_of([gem(1000), gem(700)], [gem(300)])
+  parcel.confirm(1, 1)
+  expect not json.encode(parcel).contains("handed_back")
+  hand_back(edit parcel, 1, 400)
+  hand_back(edit parcel, 2, 100)
+  saved = json.encode(parcel)
+  expect json.try_decode<Parcel>(saved) == parcel
+  for (sound, damaged) in [
+    (`"handed_back":400`, `"handed_back":701`),
+    (`"handed_back":100`, `"handed_back":701`),
+    (`"handed_back":100`, `"handed_back":-1`),
+    (`"weight":300`, `"weight":300,"handed_back":1`),
+  ] {
+    expect json.try_decode<Parcel>(saved.replace(sound, damaged)) is none
+  }
+}
+
+test "a parcel from before rough could be handed back opens, with its pieces as full as can be" {
+  stone = `{"kind":"corundum","color":"blue","weight":500,"note":""}`
+  saved = `{"rough":[[1,S],[2,S],[3,S]],"polished":[[1,{"stone":S,"cut":"oval","origin":1,"not_from":[]}],[2,{"stone":S,"cut":"oval","not_from":[]}]],"next_rough":4,"next_polished":3,"norms":{"faceted":{"low":25,"high":50},"cabochon":{"low":35,"high":65}},"lots":[[1,{"pieces":[2,3],"sharing":[[2,3]]}]],"next_lot":2}`.replace(
+    "S",
+    stone,
+  )
+  expect json.encode(json.decode_strict<Parcel>(saved)) == saved
 }

@@ -232,7 +232,7 @@ test "with lots, the questions are those due for each lot and for the rest of th
 type Few = List<Stone> where it.size <= 5
 
 test "no parcel gets an accusing question" (rough: Few, polished: Few) {
-  var parcel = parcel_of(rough, polished)
+  var parcel = parcel_of(rough, polished.map(it => Stone { ..it, handed_back: none }))
   for number in 1..=3 {
     _ = parcel.confirm(number, number) catch _ {}
   }

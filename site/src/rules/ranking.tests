@@ -1,6 +1,8 @@
 import ./model { Arrangement, PlainYield, arrangements, both_fit, plain_yield, plausible }
 import ./origin { overhang }
-import ./samples { drawn_parcel, drawn_with_lot, gem, outside_lots, parcel_of, sized }
+import ./samples {
+  drawn_parcel, drawn_with_lot, with_some_handed_back, gem, outside_lots, parcel_of, sized,
+}
 import ./stone { Cut, Dimensions, Kind, Stone }
 import ./yields { Norms }
 
@@ -202,6 +204,18 @@ test "three thousand fixed parcels agree, among them each kind of hard case" {
   }
 
   expect seen.size == 9 and seen.all((_, count) => count >= 10)
+}
+
+test "so do parcels with rough that was handed back" {
+  set_time_limit(120s)
+  var reranked = 0
+  for seed in 0..2000 {
+    parcel = with_some_handed_back(drawn_parcel(seed), seed)
+    expect_same_as_model(parcel)
+    if rank(parcel).likely_pairs() != rank(drawn_parcel(seed)).likely_pairs() { reranked += 1 }
+  }
+
+  expect reranked > 200
 }
 
 fn hard_cases(parcel: Parcel) -> Set<Text> {

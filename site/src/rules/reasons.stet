@@ -65,9 +65,13 @@ pub fn reason_against(piece: Stone, standing: Standing) -> Text? {
     :third_stone => "It has already given two stones or more."
     :set_aside => "You said it isn't this one."
     :across_lot(lot) => "It's in {lot_tag(lot)}, and this stone isn't."
+    :no_room(left) if piece.handed_back is not none =>
+      "Only {carats(left)} of it is left after its confirmed stones and what was handed back."
     :no_room(left) => "Only {carats(left)} of it is left after its confirmed stones."
     :gave_other_kind => "It has already given a different kind of gem."
     :impossible(:other_kind) => "It's a different kind of gem."
+    :impossible(:too_heavy) if piece.handed_back is not none =>
+      "Only {carats(piece.net_weight())} of it is left after what was handed back."
     :impossible(:too_heavy) => "It weighed less than this stone."
     :impossible(:too_large) => "This stone wouldn't fit inside {piece.size?.text() else "it"}."
   }

@@ -1,5 +1,6 @@
 import ./ranking { rank }
-import ./samples { gem, parcel_of, sized }
+import ./samples { gem, hand_back, parcel_of, sized }
+import ./standing { standing }
 import ./stone { Color, Kind }
 
 // The reasons on the card for P1's best lead.
@@ -59,4 +60,14 @@ test "a piece that's tied for a stone is never said to be another's without it" 
   ranking = rank(parcel)
   expect ranking.findings[1].verdict == :uncertain([1, 2]) and ranking.likely_stones(1) == [2]
   expect rival_reason(ranking, 1, 1) is none
+}
+
+test "a piece that's too light because of what was handed back says so" {
+  var parcel = parcel_of([gem(1000)], [gem(300), gem(301), gem(601)])
+  parcel.confirm(1, 1)
+  hand_back(edit parcel, 1, 400)
+  expect [2, 3].map(it => reason_against(parcel.rough[1], standing(parcel, it, 1)) else "") == [
+    "Only 3.00 ct of it is left after its confirmed stones and what was handed back.",
+    "Only 6.00 ct of it is left after what was handed back.",
+  ]
 }

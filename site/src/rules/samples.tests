@@ -38,6 +38,11 @@ pub fn as_lot(parcel: Parcel) -> Parcel {
   made
 }
 
+// Corrects a piece to say that this much of it was handed back.
+pub fn hand_back(edit parcel: Parcel, piece: Int, weight: Int) {
+  parcel.correct_rough(piece, Stone { ..parcel.rough[piece], handed_back: Weight.of(weight) })
+}
+
 // A small parcel, partway through pairing. Each thing has only a few values, some of them a
 // hundredth apart, so that stones often compete, tie and land on a limit.
 pub fn drawn_parcel(seed: Int) -> Parcel {
@@ -79,6 +84,20 @@ pub fn drawn_with_lot(seed: Int) -> Parcel {
   }
 
   parcel
+}
+
+// The same parcel, with rough handed back from most of the pieces whose pairs and lots allow it.
+pub fn with_some_handed_back(parcel: Parcel, seed: Int) -> Parcel {
+  var rng = random.new(seed +% 2), after = copy parcel
+  for piece, rough in parcel.rough {
+    _ = hand_back(edit after, piece, drawn_handed_back(edit rng, rough)) catch _ {}
+  }
+
+  after
+}
+
+pub fn drawn_handed_back(edit rng: random.Rng, piece: Stone) -> Int {
+  one_of<Int>(edit rng, [0, 1, 50, 100, piece.weight / 2, piece.weight - 100])
 }
 
 // What's left once every lot's pieces and stones are removed.

@@ -28,7 +28,7 @@ pub fn standing(parcel: Parcel, number: Int, piece: Int) -> Standing {
   // Outside a lot, whatever isn't ruled out can be confirmed, so no pair that's offered is refused.
   claim result.is_ruled_out() == not has_room_for(parcel, number, piece)
   claim if result is :no_room(left) {
-    left == parcel.rough[piece].weight - parcel.weight_back(piece)
+    left == parcel.rough[piece].net_weight() - parcel.weight_back(piece)
       and left < parcel.polished[number].stone.weight
   }
 
@@ -44,7 +44,7 @@ pub fn standing(parcel: Parcel, number: Int, piece: Int) -> Standing {
   if piece_lot != stone_lot and (piece_lot else stone_lot) is some(lot) { return :across_lot(lot) }
   if parcel.gave_other_kind(number, gem.stone, piece) { return :gave_other_kind }
 
-  left = rough.weight - parcel.weight_back(piece)
+  left = rough.net_weight() - parcel.weight_back(piece)
   if gem.stone.weight > left { return :no_room(left) }
   if gem.not_from.has(piece) { return :set_aside }
   if piece_lot is not none { return :same_lot }
@@ -60,7 +60,7 @@ pub spec fn has_room_for(parcel: Parcel, number: Int, piece: Int) -> Bool {
     and parcel.lot_of_stone(number) == parcel.lot_of_piece(piece)
     and could_give(rough, gem.stone)
     and matches_others(parcel, number, gem.stone, piece)
-    and parcel.weight_back(piece) + gem.stone.weight <= rough.weight
+    and parcel.weight_back(piece) + gem.stone.weight <= rough.net_weight()
 }
 
 pub spec fn has_room_for_both(parcel: Parcel, first: Int, second: Int, piece: Int) -> Bool {
@@ -70,7 +70,7 @@ pub spec fn has_room_for_both(parcel: Parcel, first: Int, second: Int, piece: In
     and parcel.weight_back(piece)
         + parcel.polished[first].stone.weight
         + parcel.polished[second].stone.weight
-      <= parcel.rough[piece].weight
+      <= parcel.rough[piece].net_weight()
 }
 
 pub spec fn is_suggestible(parcel: Parcel, number: Int, piece: Int) -> Bool {

@@ -44,7 +44,15 @@ pub table Cut | label: Str {
 pub data Dimensions { length: Length, width: Length, depth: Length }
   where length >= width and width >= depth
 
-pub data Stone { kind: Kind, color: Color, weight: Weight, size: Dimensions?, note: Text = "" }
+pub data Stone {
+  kind: Kind,
+  color: Color,
+  weight: Weight,
+  size: Dimensions?,
+  note: Text = "",
+  // The part of a rough piece's weight that the cutter gave back uncut.
+  handed_back: Weight? = none,
+} where (handed_back else 0) <= weight
 
 pub Kind is Json
 pub Color is Json
@@ -65,6 +73,14 @@ pub fn Dimensions.new(a: Length, b: Length, c: Length) -> Dimensions {
 
 pub fn Dimensions.text(self) -> Text {
   "{millimeters(@length)} × {millimeters(@width)} × {millimeters(@depth)} mm"
+}
+
+// What a rough piece counts as weighing, in pairing and in yields.
+pub fn Stone.net_weight(self) -> Int {
+  // Other claims rely on this, so it's held to a definition of its own.
+  claim result >= 0 and result + (@handed_back else 0) == @weight
+
+  @weight - (@handed_back else 0)
 }
 
 // What the trade would call it, such as "blue sapphire" or "ruby".

@@ -134,7 +134,7 @@ fn halves(parcel: Parcel, piece: Int, suitors: [Int]) -> List<List<Int>> {
     invariant every pair in found { are_halves(parcel, piece, suitors, pair) }
 
     half = parcel.polished[first].stone
-    left = parcel.rough[piece].weight - half.weight
+    left = parcel.rough[piece].net_weight() - half.weight
     for second in suitors[index + 1..] {
       other = parcel.polished[second].stone
       if other.weight <= left and not are_other_kinds(half, other) { found.push([first, second]) }

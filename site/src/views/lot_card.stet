@@ -2,7 +2,7 @@
 import icons { Icon }
 import ../desk
 import ../rules/lot { lot_tag }
-import ../rules/lot_account { weight_back, weight_out }
+import ../rules/lot_account { net_weight, weight_back }
 import ../rules/measures { carats }
 import ../rules/status { lot_note, lot_remark, piece_status, waiting_note }
 import ./labels { StatusBadge }
@@ -18,7 +18,7 @@ pub view LotCard(lot: Int, on.change, on.break_up: Int) {
   members = (desk.parcel.lots.get(lot) else return).members()
   its_fate = desk.lot_fates.get(lot) else return
   (some(outcome), some(remark)) = (its_fate.outcome(), lot_remark(its_fate)) else return
-  weights = "{carats(weight_back(desk.parcel, lot))} of {carats(weight_out(desk.parcel, lot))}"
+  weights = "{carats(weight_back(desk.parcel, lot))} of {carats(net_weight(desk.parcel, lot))}"
 
   <article class="lot-card" data-tone="confirmed">
     <header>

@@ -1,7 +1,7 @@
 import test_tabs { BrowserTab, css, open_tab, role }
 import ../rules/accusing { is_accusing }
 import ../rules/lot { Members }
-import ../rules/samples { gem, parcel_of, sapphires }
+import ../rules/samples { gem, hand_back, parcel_of, sapphires }
 import ./saved { open_parcel }
 
 with test_tabs
@@ -119,4 +119,25 @@ test "a lot's row names the stray that it waits for" {
   tab.click("Yields")
   expect tab.texts(css(".yield .verdict, .yield small"))
     == ["12.0% so far", "It could still rise", "Waiting for P3 to be confirmed or turned down"]
+}
+
+test "what was handed back is left out of a stone's, a piece's, a lot's and the parcel's yield" {
+  var parcel = sapphires([1000, 500, 500], [180, 100, 200])
+  parcel.confirm(1, 1)
+  parcel.confirm(2, 2)
+  parcel.make_lot(Members { pieces: [2, 3], stones: [2, 3] })
+  for (piece, weight) in [(1, 400), (2, 100), (3, 150)] { hand_back(edit parcel, piece, weight) }
+  tab = open_parcel(parcel)
+  for (tag, figure) in [
+    ("R1", "30.0% yield, 1.80 ct of 6.00 ct"),
+    ("L1", "40.0% yield, 3.00 ct of 7.50 ct"),
+  ] {
+    tab.click(css("[data-tag={tag}]"))
+    expect tab.texts(css(".figure")) == [figure]
+  }
+
+  tab.click("Yields")
+  expect tab.texts(css(".back small")) == ["30.0% of R1", "25.0% of R2"]
+  expect tab.texts(css(".yield .verdict")) == ["30.0% yield", "40.0% yield"]
+  expect tab.is_visible("35.6%") and tab.is_visible("4.80 ct from 13.50 ct")
 }

@@ -105,7 +105,7 @@ view PairedStone(number: Int) {
     <div>
       <b>{polished_tag(number)}</b> " {carats(gem.stone.weight)} "
       <small>
-        "{percent_text(yield_of(gem.stone.weight, rough.weight))} of {rough_tag(piece)}"
+        "{percent_text(yield_of(gem.stone.weight, rough.net_weight()))} of {rough_tag(piece)}"
       </small>
     </div>
   </div>
