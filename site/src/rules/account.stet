@@ -18,6 +18,8 @@ pub type Fate =
   | unmatched
   // The lot has the yield, and the piece has none of its own.
   | in_lot(Int)
+  // All of it came back uncut, whether or not it's in a lot.
+  | handed_back
 
 // An unpaired stone may be from the piece.
 pub spec fn may_give_more(ranking: Ranking, piece: Int) -> Bool {
@@ -49,10 +51,12 @@ fn confirmed_outcome(parcel: Parcel, piece: Int) -> Outcome? {
 }
 
 pub fn fate(parcel: Parcel, ranking: Ranking, piece: Int) -> Fate {
-  spec is_loose = parcel.lot_of_piece(piece) is none
+  spec is_back = parcel.rough.get(piece) is some(it) and it.handed_back == it.weight
+  spec is_loose = not is_back and parcel.lot_of_piece(piece) is none
   spec is_cut = is_loose and parcel.weight_back(piece) > 0
+  claim (result == :handed_back) == is_back
   claim every lot: Int {
-    (result == :in_lot(lot)) == (parcel.lot_of_piece(piece) == lot)
+    (result == :in_lot(lot)) == (not is_back and parcel.lot_of_piece(piece) == lot)
   }
 
   claim (result is :cut(_)) == (is_cut and not may_rise(parcel, ranking, piece))
@@ -66,6 +70,7 @@ pub fn fate(parcel: Parcel, ranking: Ranking, piece: Int) -> Fate {
   claim (result is :unmatched)
     == (is_loose and not (is_cut or may_give_more(ranking, piece) or ranking.spoken_for.has(piece)))
 
+  if parcel.rough.get(piece) is some(it) and it.is_back_whole() { return :handed_back }
   if parcel.lot_of_piece(piece) is some(lot) { return :in_lot(lot) }
 
   is_in_running = ranking.findings.any((_, finding) => finding.front_runners().has(piece))

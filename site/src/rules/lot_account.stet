@@ -22,8 +22,13 @@ pub fn lot_outcome(parcel: Parcel, lot: Int) -> Outcome {
   outcome_of(parcel.norms, net_weight(parcel, lot), gems)
 }
 
+// The lot's pieces, without those that came back whole.
+pub fn pieces_to_cut(parcel: Parcel, lot: Int) -> List<Int> {
+  parcel.lots[lot].pieces.keys().filter(piece => not parcel.rough[piece].is_back_whole())
+}
+
 pub fn is_short_of_stones(parcel: Parcel, lot: Int) -> Bool {
-  parcel.lots[lot].stones().size < parcel.lots[lot].pieces.size
+  parcel.lots[lot].stones().size < pieces_to_cut(parcel, lot).size
 }
 
 // The stone could be added to the lot, or the page can't tell that it couldn't.
@@ -43,8 +48,13 @@ pub spec fn lot_waits_for(parcel: Parcel, ranking: Ranking, lot: Int, number: In
     and may_join(parcel, lot, number)
 }
 
+pub spec fn has_fewer_stones(parcel: Parcel, lot: Int) -> Bool {
+  parcel.lots[lot].stones().size
+    < parcel.lots[lot].pieces.keys().count(piece => parcel.rough[piece].net_weight() > 0)
+}
+
 pub spec fn is_lot_so_far(parcel: Parcel, ranking: Ranking, lot: Int) -> Bool {
-  parcel.lots[lot].stones().size < parcel.lots[lot].pieces.size
+  has_fewer_stones(parcel, lot)
     or any number, _ in parcel.polished { lot_waits_for(parcel, ranking, lot, number) }
 }
 

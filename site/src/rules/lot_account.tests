@@ -1,8 +1,9 @@
 import ./account { Totals, fate, totals }
 import ./example { example_parcel }
 import ./lot { LotRefusal, Members }
+import ./measures { Weight }
 import ./ranking { rank }
-import ./samples { as_lot, gem, sapphires }
+import ./samples { as_lot, gem, hand_back, sapphires }
 import ./status { lot_remark, parcel_yield, piece_status, waiting_note, yield_remark }
 import ./yields { Band }
 
@@ -103,4 +104,16 @@ test "a piece outside doesn't wait for a stone that's in a lot" {
   parcel.confirm(3, 3)
   parcel.make_lot(Members { pieces: [1, 2], stones: [1, 2] })
   expect piece_status(fate(parcel, rank(parcel), 3)).text == "15.0% yield"
+}
+
+test "a piece that came back whole makes no difference to its lot, even one of two pieces" {
+  stones = each([60, 60], [150, 150], [450, 450], [150, 0]).filter_map(it => Weight.of(it))
+  var parcel = as_lot(sapphires([500, 500, 900], stones))
+  hand_back(edit parcel, 3, 900)
+  expect shown(parcel) == shown(as_lot(sapphires([500, 500], stones)))
+
+  var pair = as_lot(sapphires([500, 900], [60]))
+  hand_back(edit pair, 2, 900)
+  pair.add_polished(gem(441), :oval)
+  expect shown(pair) == low
 }

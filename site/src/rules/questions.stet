@@ -2,7 +2,7 @@
 import ./account { fate, may_rise }
 import ./doubt { Outcome }
 import ./lot { lot_tag }
-import ./lot_account { is_lot_so_far, is_short_of_stones, lot_fate, weight_out }
+import ./lot_account { is_lot_so_far, is_short_of_stones, lot_fate, pieces_to_cut, weight_out }
 import ./measures { carats }
 import ./parcel { Parcel, polished_tag, rough_tag }
 import ./ranking { Ranking }
@@ -61,7 +61,7 @@ fn about_pieces(parcel: Parcel, ranking: Ranking) -> List<Question> {
       }
       :maybe_unmatched => unsure.push(rough_tag(piece))
       :cut(outcome) => if about_yield(parcel, piece, outcome) is some(it) { found.push(it) }
-      :cut_so_far(_, _) | :awaiting(_) | :in_lot(_) => {}
+      :cut_so_far(_, _) | :awaiting(_) | :in_lot(_) | :handed_back => {}
     }
   }
 
@@ -101,10 +101,18 @@ fn about_lot(parcel: Parcel, ranking: Ranking, lot: Int) -> List<Question> {
   out = "{listed(pieces.map(rough_tag), "and")}, {carats(weight_out(parcel, lot))} in all"
   came_back = "{lot_tag(lot)} ({out}) came back as {listed(stones.map(polished_tag), "and")}"
 
+  to_cut = pieces_to_cut(parcel, lot)
+  uncut = pieces.filter(piece => not to_cut.has(piece)).map(rough_tag)
+  aside = if uncut.is_empty() {
+    ""
+  } else {
+    ", not counting {listed(uncut, "and")}, which I got back uncut"
+  }
+
   var found = List<Question>()
   if is_short_of_stones(parcel, lot) {
-    counts = "{stones.size.with_noun("stone", "stones")} so far from {pieces.size} pieces"
-    found.push(Question { topic: :few_stones, fact: "{came_back}, which is {counts}." })
+    counts = "{stones.size.with_noun("stone", "stones")} so far from {to_cut.size} pieces"
+    found.push(Question { topic: :few_stones, fact: "{came_back}, which is {counts}{aside}." })
   }
 
   if lot_fate(parcel, ranking, lot) is :cut(it) and it.band.level(it.tenths) != :ordinary {
@@ -114,12 +122,12 @@ fn about_lot(parcel: Parcel, ranking: Ranking, lot: Int) -> List<Question> {
 
   recolored = stones.filter(number => {
     gem = parcel.polished[number]
-    gem.origin is none and pieces.all(piece => parcel.rough[piece].color != gem.stone.color)
+    gem.origin is none and to_cut.all(piece => parcel.rough[piece].color != gem.stone.color)
   })
 
   if not recolored.is_empty() {
     names = listed(recolored.map(number => stone_name(parcel, number)), "or")
-    fact = "{came_back}, and none of its pieces had the color of {names}."
+    fact = "{came_back}, and none of its pieces had the color of {names}{aside}."
     found.push(Question { topic: :new_color, fact })
   }
 

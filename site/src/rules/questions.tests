@@ -4,7 +4,10 @@ import ./model {
   arrangements, could_be_lot, joint_yield, plain_yield, plausible, strays_waited_for,
 }
 import ./ranking { rank }
-import ./samples { as_lot, drawn_parcel, drawn_with_lot, gem, outside_lots, parcel_of, sapphires }
+import ./samples {
+  as_lot, drawn_parcel, drawn_with_lot, gem, hand_back, outside_lots, parcel_of, sapphires,
+  with_some_handed_back,
+}
 import ./stone { Stone }
 
 fn asked(parcel: Parcel) -> List<(Topic, Text)> {
@@ -104,7 +107,8 @@ test "a stone that may be from no listed piece is asked about that way" {
 fn due_questions(parcel: Parcel) -> List<(Topic, List<Text>)> {
   close = plausible(arrangements(parcel))
   var due = List<(Topic, List<Text>)>(), unsure = List<Text>()
-  for piece, _ in parcel.rough {
+  for piece, rough in parcel.rough {
+    if rough.handed_back == rough.weight { continue }
     confirmed = parcel.stones_from(piece)
     giving_more = close.count(it => it.stones_from(piece).size > confirmed.size)
     if confirmed.is_empty() {
@@ -144,9 +148,11 @@ fn tags_in(fact: Str) -> List<Text> {
 
 test "the questions are those that trying every arrangement calls for" {
   set_time_limit(120s)
+  is_any_back = each(false, true)
   var topics = Set<Topic>()
   for seed in 0..2000 {
-    parcel = drawn_parcel(seed)
+    var parcel = drawn_parcel(seed)
+    if is_any_back { parcel = with_some_handed_back(parcel, seed) }
     expect asked(parcel).map(((topic, fact)) => (topic, tags_in(fact))) == due_questions(parcel)
     for (topic, _) in asked(parcel) { topics.add(topic) }
   }
@@ -180,10 +186,27 @@ test "a lot has one question for its new colors, and a confirmed pair keeps its 
   ]
 }
 
+test "a piece that came back whole is no stone short, and lends no stone its color" {
+  var parcel =
+    as_lot(parcel_of([gem(500), gem(500), gem(500, color: :pink)], [gem(180, color: :pink)]))
+  hand_back(edit parcel, 3, 500)
+  start = "L1 (R1, R2 and R3, 15.00 ct in all) came back as P1"
+  aside = "not counting R3, which I got back uncut"
+  expect asked(parcel) == [
+    (:few_stones, "{start}, which is 1 stone so far from 2 pieces, {aside}."),
+    (
+      :new_color,
+      "{start}, and none of its pieces had the color of P1 (1.80 ct pink sapphire), {aside}.",
+    ),
+  ]
+}
+
 // The questions that are due about one lot, and about the pairs inside it.
 fn due_for_lot(parcel: Parcel, lot: Int) -> List<(Topic, List<Text>)> {
   (pieces, stones) = (parcel.lots[lot].pieces.keys(), parcel.lots[lot].stones())
   tags = ["L{lot}"] + pieces.map(piece => "R{piece}") + stones.map(number => "P{number}")
+  whole = pieces.filter(piece => parcel.rough[piece].handed_back == parcel.rough[piece].weight)
+  not_counted = whole.map(piece => "R{piece}")
   rest = outside_lots(parcel)
   close = plausible(arrangements(rest))
   has_stray = rest.polished.any((number, _) => {
@@ -192,8 +215,8 @@ fn due_for_lot(parcel: Parcel, lot: Int) -> List<(Topic, List<Text>)> {
 
   var due = List<(Topic, List<Text>)>(), recolored = List<Text>()
   it = joint_yield(parcel, pieces, stones)
-  if stones.size < pieces.size {
-    due.push((:few_stones, tags))
+  if stones.size < pieces.size - whole.size {
+    due.push((:few_stones, tags + not_counted))
   } else if it.tenths < it.low and not has_stray {
     due.push((:low_lot, tags))
   } else if it.tenths > it.high {
@@ -204,20 +227,22 @@ fn due_for_lot(parcel: Parcel, lot: Int) -> List<(Topic, List<Text>)> {
     (origin, color) = (parcel.polished[number].origin, parcel.polished[number].stone.color)
     if origin is some(piece) {
       if parcel.rough[piece].color != color { due.push((:new_color, ["R{piece}", "P{number}"])) }
-    } else if not pieces.any(piece => parcel.rough[piece].color == color) {
+    } else if not pieces.any(piece => not whole.has(piece) and parcel.rough[piece].color == color) {
       recolored.push("P{number}")
     }
   }
 
-  if not recolored.is_empty() { due.push((:new_color, tags + recolored)) }
+  if not recolored.is_empty() { due.push((:new_color, tags + recolored + not_counted)) }
   due
 }
 
 test "with lots, the questions are those due for each lot and for the rest of the parcel" {
   set_time_limit(120s)
+  is_any_back = each(false, true)
   var topics = Set<Topic>()
   for seed in 0..4000 {
-    parcel = drawn_with_lot(seed)
+    var parcel = drawn_with_lot(seed)
+    if is_any_back { parcel = with_some_handed_back(parcel, seed) }
     due = due_questions(outside_lots(parcel))
       + parcel.lots.keys().flat_map(lot => due_for_lot(parcel, lot))
     found = asked(parcel).map(((topic, fact)) => (topic, tags_in(fact)))

@@ -69,6 +69,7 @@ pub fn reason_against(piece: Stone, standing: Standing) -> Text? {
       "Only {carats(left)} of it is left after its confirmed stones and what was handed back."
     :no_room(left) => "Only {carats(left)} of it is left after its confirmed stones."
     :gave_other_kind => "It has already given a different kind of gem."
+    :impossible(_) if piece.is_back_whole() => "It was handed back uncut."
     :impossible(:other_kind) => "It's a different kind of gem."
     :impossible(:too_heavy) if piece.handed_back is not none =>
       "Only {carats(piece.net_weight())} of it is left after what was handed back."

@@ -70,4 +70,8 @@ test "a piece that's too light because of what was handed back says so" {
     "Only 3.00 ct of it is left after its confirmed stones and what was handed back.",
     "Only 6.00 ct of it is left after what was handed back.",
   ]
+
+  parcel.unpair(1)
+  hand_back(edit parcel, 1, 1000)
+  expect reason_against(parcel.rough[1], standing(parcel, 1, 1)) == "It was handed back uncut."
 }

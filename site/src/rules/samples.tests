@@ -97,7 +97,7 @@ pub fn with_some_handed_back(parcel: Parcel, seed: Int) -> Parcel {
 }
 
 pub fn drawn_handed_back(edit rng: random.Rng, piece: Stone) -> Int {
-  one_of<Int>(edit rng, [0, 1, 50, 100, piece.weight / 2, piece.weight - 100])
+  one_of<Int>(edit rng, [0, 1, 50, 100, piece.weight / 2, piece.weight - 100, piece.weight])
 }
 
 // What's left once every lot's pieces and stones are removed.

@@ -70,6 +70,7 @@ pub fn piece_status(fate: Fate) -> Status {
     :awaiting(_) | :maybe_unmatched => Status { tone: :uncertain, text: "Uncertain" }
     :unmatched => Status { tone: :quiet, text: "No stone matched" }
     :in_lot(lot) => Status { tone: :confirmed, text: "In {lot_tag(lot)}" }
+    :handed_back => Status { tone: :confirmed, text: "Handed back" }
   }
 }
 
@@ -97,6 +98,7 @@ pub fn advice_in_lot(lot: Int) -> Text {
 pub fn piece_advice(fate: Fate) -> Str? {
   match fate {
     :cut(_) | :cut_so_far(_, _) | :in_lot(_) => none
+    :handed_back => "All of this piece came back uncut, so it has no yield and isn't asked about."
     :awaiting(_) => "A stone seems to have come back from this piece. Open one to confirm it."
     :maybe_unmatched => "The numbers can't tell whether a stone came back from this piece."
     :unmatched =>

@@ -90,8 +90,11 @@ view LotStones(lot: Int) {
 
 view StonesBack(piece: Int) {
   numbers = desk.parcel.stones_from(piece)
+  is_uncut = (desk.parcel.rough.get(piece) else return).is_back_whole()
 
-  if numbers.is_empty() { <small>"Nothing confirmed"</small> }
+  if numbers.is_empty() {
+    <small>if is_uncut { "Uncut rough" } else { "Nothing confirmed" }</small>
+  }
   for number in numbers { <PairedStone number={number}/> }
 }
 
