@@ -13,6 +13,10 @@ pub fn net_weight(parcel: Parcel, lot: Int) -> Int {
   parcel.lots[lot].pieces.keys().sum(piece => parcel.rough[piece].net_weight())
 }
 
+pub fn weight_handed_back(parcel: Parcel, lot: Int) -> Int {
+  weight_out(parcel, lot) - net_weight(parcel, lot)
+}
+
 pub fn weight_back(parcel: Parcel, lot: Int) -> Int {
   parcel.lots[lot].stones().sum(number => Int(parcel.polished[number].stone.weight))
 }

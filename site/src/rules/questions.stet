@@ -2,11 +2,13 @@
 import ./account { fate, may_rise }
 import ./doubt { Outcome }
 import ./lot { lot_tag }
-import ./lot_account { is_lot_so_far, is_short_of_stones, lot_fate, pieces_to_cut, weight_out }
+import ./lot_account {
+  is_lot_so_far, is_short_of_stones, lot_fate, pieces_to_cut, weight_handed_back, weight_out,
+}
 import ./measures { carats }
 import ./parcel { Parcel, polished_tag, rough_tag }
 import ./ranking { Ranking }
-import ./wording { Topic, listed }
+import ./wording { Topic, listed, with_handed_back }
 import ./yields { percent_text }
 
 pub data Question { topic: Topic, fact: Text }
@@ -84,11 +86,12 @@ fn about_yield(parcel: Parcel, piece: Int, outcome: Outcome) -> Question? {
   }
 
   stones = listed(parcel.stones_from(piece).map(polished_tag), "and")
-  share = percent_text(outcome.tenths)
-  Question {
-    topic,
-    fact: "{piece_name(parcel, piece)} came back as {stones}, at {share} of its weight.",
-  }
+  share = share_text(outcome, parcel.rough[piece].handed_back else 0)
+  Question { topic, fact: "{piece_name(parcel, piece)} came back as {stones}, at {share}." }
+}
+
+fn share_text(outcome: Outcome, handed_back: Int) -> Text {
+  "{percent_text(outcome.tenths)} of {if handed_back == 0 { "its" } else { "the remaining" }} weight"
 }
 
 fn about_lot(parcel: Parcel, ranking: Ranking, lot: Int) -> List<Question> {
@@ -98,7 +101,9 @@ fn about_lot(parcel: Parcel, ranking: Ranking, lot: Int) -> List<Question> {
   }
 
   (pieces, stones) = (parcel.lots[lot].pieces.keys(), parcel.lots[lot].stones())
-  out = "{listed(pieces.map(rough_tag), "and")}, {carats(weight_out(parcel, lot))} in all"
+  handed_back = weight_handed_back(parcel, lot)
+  sent = "{listed(pieces.map(rough_tag), "and")}, {carats(weight_out(parcel, lot))} in all"
+  out = with_handed_back(sent, handed_back)
   came_back = "{lot_tag(lot)} ({out}) came back as {listed(stones.map(polished_tag), "and")}"
 
   to_cut = pieces_to_cut(parcel, lot)
@@ -116,7 +121,7 @@ fn about_lot(parcel: Parcel, ranking: Ranking, lot: Int) -> List<Question> {
   }
 
   if lot_fate(parcel, ranking, lot) is :cut(it) and it.band.level(it.tenths) != :ordinary {
-    fact = "{came_back}, at {percent_text(it.tenths)} of its weight."
+    fact = "{came_back}, at {share_text(it, handed_back)}."
     found.push(Question { topic: if it.is_low() { :low_lot } else { :high_lot }, fact })
   }
 
@@ -172,7 +177,8 @@ pub fn origins_text(origins: [Int?]) -> Text {
 }
 
 fn piece_name(parcel: Parcel, piece: Int) -> Text {
-  "{rough_tag(piece)} ({parcel.rough[piece].summary()})"
+  rough = parcel.rough[piece]
+  "{rough_tag(piece)} ({with_handed_back(rough.summary(), rough.handed_back else 0)})"
 }
 
 fn stone_name(parcel: Parcel, number: Int) -> Text {

@@ -186,11 +186,37 @@ test "a lot has one question for its new colors, and a confirmed pair keeps its 
   ]
 }
 
+test "a question that gives a weight that was sent also says what was handed back" {
+  var parcel = parcel_of([gem(1000, color: :milky), gem(315, kind: :topaz)], [gem(180)])
+  parcel.confirm(1, 1)
+  hand_back(edit parcel, 1, 200)
+  hand_back(edit parcel, 2, 100)
+  start = "R1 (10.00 ct geuda, with 2.00 ct handed back) came back as P1"
+  expect asked(parcel) == [
+    (
+      :unmatched,
+      "I haven't matched a polished stone to R2 (3.15 ct blue topaz, with 1.00 ct handed back).",
+    ),
+    (:low_yield, "{start}, at 22.5% of the remaining weight."),
+    (:new_color, "{start} (1.80 ct blue sapphire)."),
+  ]
+
+  var lot = as_lot(sapphires([500, 500], [180, 180]))
+  hand_back(edit lot, 1, 300)
+  hand_back(edit lot, 2, 100)
+  expect asked(lot) == [
+    (
+      :high_lot,
+      "L1 (R1 and R2, 10.00 ct in all, with 4.00 ct handed back) came back as P1 and P2, at 60.0% of the remaining weight.",
+    ),
+  ]
+}
+
 test "a piece that came back whole is no stone short, and lends no stone its color" {
   var parcel =
     as_lot(parcel_of([gem(500), gem(500), gem(500, color: :pink)], [gem(180, color: :pink)]))
   hand_back(edit parcel, 3, 500)
-  start = "L1 (R1, R2 and R3, 15.00 ct in all) came back as P1"
+  start = "L1 (R1, R2 and R3, 15.00 ct in all, with 5.00 ct handed back) came back as P1"
   aside = "not counting R3, which I got back uncut"
   expect asked(parcel) == [
     (:few_stones, "{start}, which is 1 stone so far from 2 pieces, {aside}."),

@@ -1,6 +1,7 @@
 // What the cutter is asked about something that's missing or small. The sentences are fixed, so
 // that the claims below can hold them to being neutral.
 import ./accusing { is_accusing }
+import ./measures { carats }
 
 pub table Topic   | heading: Str               | ask: Str {
   unmatched       | "No stone matched"         | "Is it still being worked on, was it set aside, or did it break up in cutting?"
@@ -33,6 +34,14 @@ claim Topic.low_yield.ask.starts_with("Cracks, inclusions")
 claim Topic.low_lot.ask.starts_with("Cracks, inclusions")
 
 claim about_yields.contains("A low one isn't proof that anyone did wrong") and is_reminder_neutral
+
+// Follows a weight that was sent with what was handed back of it, if anything was.
+pub fn with_handed_back(sent: Str, handed_back: Int) -> Text {
+  claim result.starts_with(sent)
+  claim if handed_back == 0 { result == sent } else { result.contains(carats(handed_back)) }
+
+  if handed_back == 0 { sent } else { "{sent}, with {carats(handed_back)} handed back" }
+}
 
 // Joins names as in "R1, R2 or R3".
 pub fn listed(names: [Text], conjunction: Str) -> Text {
