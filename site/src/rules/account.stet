@@ -122,7 +122,7 @@ pub fn Fate.outcome(self) -> Outcome? {
 
 // The paired weights leave out pieces with no confirmed stone, which would make a yield look low.
 // They have all of a lot, and nothing that was handed back.
-pub data Totals { out: Int, back: Int, paired_out: Int, paired_back: Int, paired_count: Int }
+pub data Totals { out: Int, handed_back: Int = 0, back: Int, paired_out: Int, paired_back: Int, paired_count: Int }
 
 pub fn totals(parcel: Parcel) -> Totals {
   gems = parcel.polished.values()
@@ -137,6 +137,7 @@ pub fn totals(parcel: Parcel) -> Totals {
 
   Totals {
     out: parcel.rough.values().sum(piece => Int(piece.weight)),
+    handed_back: parcel.rough.values().sum(piece => Int(piece.handed_back else 0)),
     back: gems.sum(gem => Int(gem.stone.weight)),
     paired_out: cut_pieces.sum(piece => parcel.rough[piece].net_weight()),
     paired_back: paired.sum(gem => Int(gem.stone.weight)),

@@ -2,10 +2,10 @@
 import icons { Icon }
 import ../desk
 import ../rules/lot { lot_tag }
-import ../rules/lot_account { net_weight, weight_back }
+import ../rules/lot_account { net_weight, weight_back, weight_handed_back }
 import ../rules/measures { carats }
 import ../rules/status { lot_note, lot_remark, piece_status, waiting_note }
-import ./labels { StatusBadge }
+import ./labels { HandedBack, StatusBadge }
 import ./yield_bar { YieldGauge }
 
 // `on.break_up` comes just before the lot goes, with its first piece.
@@ -26,6 +26,7 @@ pub view LotCard(lot: Int, on.change, on.break_up: Int) {
       <StatusBadge status={piece_status(its_fate)}/>
     </header>
     <p class="members">"{members.pieces_text()} gave {members.stones_text()}."</p>
+    <HandedBack weight={weight_handed_back(desk.parcel, lot)}/>
     <YieldGauge outcome={outcome} caption="yield, {weights}" remark={remark}/>
     if lot_note(its_fate) is some(note) { <p class="note">{note}</p> }
     if waiting_note(its_fate) is some(text) { <p class="strays">"{text}."</p> }

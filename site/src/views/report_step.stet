@@ -42,6 +42,7 @@ view Summary() {
       <dt>"Rough out"</dt>
       <dd>{carats(@sums.out)}</dd>
       <dd>{desk.parcel.rough.size.with_noun("piece", "pieces")}</dd>
+      if @sums.handed_back > 0 { <dd>"{carats(@sums.handed_back)} handed back uncut"</dd> }
     </div>
     <div>
       <dt>"Polished back"</dt>

@@ -14,7 +14,7 @@ import ../rules/status {
 }
 import ../rules/stone { Stone }
 import ../rules/wording { listed, listed_briefly }
-import ./labels { StatusBadge }
+import ./labels { HandedBack, StatusBadge }
 import ./yield_bar { ConfirmedYield, YieldGauge }
 
 // `on.decide` comes just before a change, which may take this stone off the list of those waiting.
@@ -62,6 +62,7 @@ pub view PanelHeading(tag: Str, stone: Stone, children: view()) {
     children()
     <div>
       <h2>"{tag} · {stone.summary()}"</h2>
+      <HandedBack weight={stone.handed_back else 0}/>
       <p>{stone.size?.text() else "Not measured"}</p>
       if not stone.note.is_empty() { <p>{stone.note}</p> }
     </div>
@@ -193,7 +194,7 @@ view Pairing(number: Int, piece: Int, status: Status, children: view()) {
       <StatusBadge status={status}/>
     </header>
     <GemInRough piece={rough} number={piece} stone={gem.stone} cut={gem.cut}/>
-    <div class="details">children()</div>
+    <div class="details"><HandedBack weight={rough.handed_back else 0}/>children()</div>
   </article>
 }
 

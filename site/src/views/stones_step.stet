@@ -7,6 +7,7 @@ import ../drawing/gems { PolishedGem, RoughGem }
 import ../rules/draft { Draft, draft_of }
 import ../rules/measures { carats }
 import ../rules/stone { Cut, Stone }
+import ./labels { HandedBack }
 import ./stone_form { StoneForm }
 
 data Row { number: Int, name: Text, stone: Stone, cut: Cut }
@@ -37,10 +38,12 @@ view StoneList(side: Side, empty: Str) {
   var form: (Int?, Draft)? = none
 
   live rows = rows_of(side)
+  live handed_back = @rows.sum(row => Int(row.stone.handed_back else 0))
+  live weight_width = if @handed_back > 0 { 160 } else { 92 }
   live columns = [
     data_table.column("number", "No.", width: 52, cell_class: "card-top"),
     data_table.column("name", "Stone", cell_class: "wrap"),
-    data_table.column("stone.weight", "Weight", width: 92, cell_class: "card-top"),
+    data_table.column("stone.weight", "Weight", width: @weight_width, cell_class: "card-top"),
     data_table.actions_column("Change", width: 92),
   ]
   live table = data_table.table(@rows, row => side.tag(row.number), @columns, is_paged: false)
@@ -52,6 +55,7 @@ view StoneList(side: Side, empty: Str) {
         <p class="muted total">
           "{@rows.size.with_noun(side.noun, "{side.noun}s")}, {carats(@rows.sum(row => Int(row.stone.weight)))}"
         </p>
+        <HandedBack weight={@handed_back}/>
       </div>
       <button class="primary" on.click={@form = (none, Draft {})}>
         <Icon name={icons.plus}/>"Add {side.name}"
@@ -95,7 +99,10 @@ view Cell(side: Side, row: Row, field: Str, on.correct) {
         </div>
       </div>
     }
-    "stone.weight" => <span class="weight">{carats(row.stone.weight)}</span>
+    "stone.weight" => {
+      <span class="weight">{carats(row.stone.weight)}</span>
+      <HandedBack weight={row.stone.handed_back else 0}/>
+    }
     else => {
       <div class="actions">
         <button class="ghost icon" aria-label="Correct {tag}" on.click={on.correct()}>

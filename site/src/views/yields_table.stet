@@ -5,13 +5,13 @@ import ../desk
 import ../drawing/gems { PolishedGem, RoughGem }
 import ../rules/account { Fate, fate }
 import ../rules/lot { lot_tag }
-import ../rules/lot_account { weight_back, weight_out }
+import ../rules/lot_account { weight_back, weight_handed_back, weight_out }
 import ../rules/measures { carats }
 import ../rules/parcel { polished_tag, rough_tag }
 import ../rules/status { piece_status, waiting_note, yield_remark }
-import ../rules/wording { listed }
+import ../rules/wording { listed, with_handed_back }
 import ../rules/yields { percent_text, yield_of }
-import ./labels { StatusBadge }
+import ./labels { HandedBack, StatusBadge }
 import ./yield_bar { YieldBar }
 
 // `number` is a piece's, and with a lot it's the first of its pieces.
@@ -63,17 +63,25 @@ view Piece(number: Int) {
 
   <div class="pictured">
     <RoughGem stone={piece} number={number} span={desk.span}/>
-    <div><b>{rough_tag(number)}</b> " {carats(piece.weight)}" <small>{piece.name()}</small></div>
+    <div>
+      <b>{rough_tag(number)}</b> " {carats(piece.weight)}"
+      <HandedBack weight={piece.handed_back else 0}/>
+      <small>{piece.name()}</small>
+    </div>
   </div>
 }
 
 // A lot's lists run on as text, so that a piece and a stone side by side aren't taken for a pair.
 view LotPieces(lot: Int) {
   pieces = (desk.parcel.lots.get(lot) else return).pieces.keys()
-  names = pieces.map(it => "{rough_tag(it)} ({carats(desk.parcel.rough[it].weight)})")
+  names = pieces.map(number => {
+    piece = desk.parcel.rough[number]
+    "{rough_tag(number)} ({with_handed_back(carats(piece.weight), piece.handed_back else 0)})"
+  })
 
   <div class="lot-pieces">
     <b>{lot_tag(lot)}</b> " {carats(weight_out(desk.parcel, lot))} in all"
+    <HandedBack weight={weight_handed_back(desk.parcel, lot)}/>
     <small>{listed(names, "and")}</small>
   </div>
 }

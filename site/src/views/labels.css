@@ -1,0 +1,1 @@
+.handed-back { display: block; color: var(--muted-foreground); white-space: normal; }
