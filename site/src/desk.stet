@@ -107,8 +107,9 @@ pub fn add(side: Side, stone: Stone, cut: Cut) -> Int? {
   change(it => if side == :rough { it.add_rough(stone) } else { it.add_polished(stone, cut) })
 }
 
-// What a correction would make impossible.
-pub type Clash = pair | lot(LotRefusal)
+// What a correction would make impossible. Only another tab's change can leave too much handed back,
+// since the form checks its own figures.
+pub type Clash = pair | lot(LotRefusal) | too_much_back
 
 // If there's a clash, nothing is changed.
 pub fn correct(side: Side, number: Int, correction: Correction, unpairs: Bool) -> Clash? {
@@ -116,18 +117,19 @@ pub fn correct(side: Side, number: Int, correction: Correction, unpairs: Bool) -
   change(it => match side {
     :rough => {
       newest = it.rough.get(number) else fail Refusal.no_such_stone
-      stone = revised_stone(was, typed, newest)
+      stone = revised_stone(was, typed, newest) else fail Clash.too_much_back
       if unpairs { it.unpair_piece(number) }
       it.correct_rough(number, stone)
     }
     :polished => {
       newest = it.polished.get(number) else fail Refusal.no_such_stone
-      stone = revised_stone(was, typed, newest.stone)
+      stone = revised_stone(was, typed, newest.stone) else panic("only rough is handed back")
       cut = revised(was_cut, typed_cut, newest.cut)
       if unpairs { it.unpair(number) }
       it.correct_polished(number, stone, cut)
     }
   }) catch refusal {
+    if refusal is Clash(it) { return it }
     if refusal is LotRefusal(it) { return :lot(it) }
     if refusal is Refusal.breaks_pair { return :pair }
     say_gone(side, number)

@@ -11,17 +11,31 @@ pub fn revised<T: Equal + Copy>(was: T, typed: T, newest: T) -> T {
   if typed == was { newest } else { typed }
 }
 
-// The three measurements go together, since they're kept in order.
-pub fn revised_stone(was: Stone, typed: Stone, newest: Stone) -> Stone {
+// The three measurements go together, since they're kept in order. It's none if the two tabs'
+// changes together would hand back more than the piece weighs.
+pub fn revised_stone(was: Stone, typed: Stone, newest: Stone) -> Stone? {
   claim if newest == was { result == typed }
   claim if typed == was { result == newest }
+
+  // Recording what was handed back never changes the weight that was sent, or the size. Nor does
+  // any other correction change what was handed back.
+  claim if result is some(it) {
+    (typed.weight != was.weight or it.weight == newest.weight)
+      and (typed.size != was.size or it.size == newest.size)
+      and it.handed_back == if typed.handed_back == was.handed_back { newest.handed_back } else { typed.handed_back }
+  }
+
+  weight = revised(was.weight, typed.weight, newest.weight)
+  handed_back = revised(was.handed_back, typed.handed_back, newest.handed_back)
+  if (handed_back else 0) > weight { return none }
 
   Stone {
     kind: revised(was.kind, typed.kind, newest.kind),
     color: revised(was.color, typed.color, newest.color),
-    weight: revised(was.weight, typed.weight, newest.weight),
+    weight,
     size: revised(was.size, typed.size, newest.size),
     note: revised(was.note, typed.note, newest.note),
+    handed_back,
   }
 }
 

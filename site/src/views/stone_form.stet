@@ -25,7 +25,7 @@ pub view StoneForm(side: Side, number: Int?, start: Draft, on.close) {
     (@was_refused, @notice) = (false, "")
     entered = @draft.stone() catch found {
       @was_refused = true
-      Window.focus(if found == :weight { "weight" } else { "length" })
+      Window.focus(field_of(found))
       return
     }
 
@@ -60,7 +60,7 @@ pub view StoneForm(side: Side, number: Int?, start: Draft, on.close) {
         <h2>{title}</h2>
         <Preview side={side} number={@shown_number} draft={@draft} stone={@stone}/>
       </header>
-      <Fields side={side} draft={edit @draft} mistake={@mistake}/>
+      <Fields side={side} is_new={number is none} draft={edit @draft} mistake={@mistake}/>
       if @mistake is some(it) {
         <p class="alert danger" role="alert">{it.message}</p>
       }
@@ -70,6 +70,11 @@ pub view StoneForm(side: Side, number: Int?, start: Draft, on.close) {
       if @clash is some(:lot(refusal)) {
         <p class="alert warning" role="alert">
           "These figures weren't saved, since {@tag} is in a lot. {refusal.reason()} To save them, first change the lot or break it up."
+        </p>
+      }
+      if @clash == :too_much_back {
+        <p class="alert warning" role="alert">
+          "These figures weren't saved, since another tab has changed {@tag}. {Mistake.too_much_back.message} Cancel, and correct it again."
         </p>
       }
       if @clash == :pair {
@@ -106,6 +111,13 @@ fn mistake_in(draft: Draft) -> Mistake? {
   none
 }
 
+// The id of the field to mend.
+table field_of(mistake: Mistake) -> Str {
+  :weight => "weight"
+  :part_size or :size => "length"
+  :handed_back or :too_much_back => "handed-back"
+}
+
 view Preview(side: Side, number: Int, draft: Draft, stone: Stone?) {
   shown = stone else Stone { kind: draft.kind, color: draft.color, weight: 100, size: none }
 
@@ -117,7 +129,7 @@ view Preview(side: Side, number: Int, draft: Draft, stone: Stone?) {
   </div>
 }
 
-view Fields(side: Side, edit draft: Draft, mistake: Mistake?) {
+view Fields(side: Side, is_new: Bool, edit draft: Draft, mistake: Mistake?) {
   <div class="fields">
     <label>
       "Weight in carats"
@@ -148,6 +160,18 @@ view Fields(side: Side, edit draft: Draft, mistake: Mistake?) {
         <select value={edit @draft.cut}>
           for cut in Cut.all { <option value={cut.name}>{cut.label}</option> }
         </select>
+      </label>
+    } else if not is_new {
+      <label>
+        "Handed back uncut"
+        <input
+          id="handed-back"
+          inputmode="decimal"
+          autocomplete="off"
+          placeholder="Carats, if any"
+          aria-invalid={mistake is some(:handed_back | :too_much_back)}
+          value={edit @draft.handed_back}
+        />
       </label>
     }
   </div>
