@@ -107,8 +107,8 @@ pub fn add(side: Side, stone: Stone, cut: Cut) -> Int? {
   change(it => if side == :rough { it.add_rough(stone) } else { it.add_polished(stone, cut) })
 }
 
-// What a correction would make impossible. Only another tab's change can leave too much handed back,
-// since the form checks its own figures.
+// What a correction would make impossible. Only another tab's change can leave too much handed
+// back, since the form checks its own figures.
 pub type Clash = pair | lot(LotRefusal) | too_much_back
 
 // If there's a clash, nothing is changed.

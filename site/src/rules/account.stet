@@ -122,9 +122,18 @@ pub fn Fate.outcome(self) -> Outcome? {
 
 // The paired weights leave out pieces with no confirmed stone, which would make a yield look low.
 // They have all of a lot, and nothing that was handed back.
-pub data Totals { out: Int, handed_back: Int = 0, back: Int, paired_out: Int, paired_back: Int, paired_count: Int }
+pub data Totals {
+  out: Int,
+  handed_back: Int = 0,
+  back: Int,
+  paired_out: Int,
+  paired_back: Int,
+  paired_count: Int,
+}
 
 pub fn totals(parcel: Parcel) -> Totals {
+  claim result.out == parcel.rough.values().sum(piece => Int(piece.weight))
+
   gems = parcel.polished.values()
   paired = parcel.polished
     .filter((number, gem) => {

@@ -3,7 +3,7 @@
 import ./origin { fit_side_by_side, overhang }
 import ./parcel { Polished }
 import ./stone { Color, Stone }
-import ./yields { Band, Norms, yield_of }
+import ./yields { Band, Norms, spares_handed_back, yield_of }
 
 // Two arrangements that are this close are equally plausible. Each point of evidence below is worth
 // more, so any one of them can tell two arrangements apart.
@@ -45,11 +45,19 @@ pub fn color_match(a: Color, b: Color) -> ColorMatch {
 pub data Outcome { tenths: Int, band: Band }
 
 pub fn outcome(norms: Norms, piece: Stone, gems: [Polished]) -> Outcome {
+  claim spares_handed_back(
+    result.tenths,
+    gems.sum(gem => Int(gem.stone.weight)),
+    piece.weight,
+    piece.handed_back else 0,
+  )
+
   outcome_of(norms, piece.net_weight(), gems)
 }
 
 pub fn outcome_of(norms: Norms, weight_out: Int, gems: [Polished]) -> Outcome {
   require not gems.is_empty()
+  claim spares_handed_back(result.tenths, gems.sum(gem => Int(gem.stone.weight)), weight_out, 0)
 
   var band = norms.band(gems[0].cut)
   for gem in gems { band = band.joined(norms.band(gem.cut)) }

@@ -4,17 +4,18 @@ import ./doubt { Outcome, outcome_of }
 import ./parcel { Parcel }
 import ./ranking { Ranking }
 import ./verdict { names }
+import ./yields { spares_handed_back }
 
 pub fn weight_out(parcel: Parcel, lot: Int) -> Int {
   parcel.lots[lot].pieces.keys().sum(piece => Int(parcel.rough[piece].weight))
 }
 
 pub fn net_weight(parcel: Parcel, lot: Int) -> Int {
-  parcel.lots[lot].pieces.keys().sum(piece => parcel.rough[piece].net_weight())
+  weight_out(parcel, lot) - weight_handed_back(parcel, lot)
 }
 
 pub fn weight_handed_back(parcel: Parcel, lot: Int) -> Int {
-  weight_out(parcel, lot) - net_weight(parcel, lot)
+  parcel.lots[lot].pieces.keys().sum(piece => Int(parcel.rough[piece].handed_back else 0))
 }
 
 pub fn weight_back(parcel: Parcel, lot: Int) -> Int {
@@ -22,6 +23,15 @@ pub fn weight_back(parcel: Parcel, lot: Int) -> Int {
 }
 
 pub fn lot_outcome(parcel: Parcel, lot: Int) -> Outcome {
+  claim if weight_back(parcel, lot) returns back {
+    spares_handed_back(
+      result.tenths,
+      back,
+      weight_out(parcel, lot),
+      weight_handed_back(parcel, lot),
+    )
+  }
+
   gems = parcel.lots[lot].stones().map(number => parcel.polished[number])
   outcome_of(parcel.norms, net_weight(parcel, lot), gems)
 }
@@ -32,6 +42,8 @@ pub fn pieces_to_cut(parcel: Parcel, lot: Int) -> List<Int> {
 }
 
 pub fn is_short_of_stones(parcel: Parcel, lot: Int) -> Bool {
+  claim result == has_fewer_stones(parcel, lot)
+
   parcel.lots[lot].stones().size < pieces_to_cut(parcel, lot).size
 }
 
@@ -53,8 +65,8 @@ pub spec fn lot_waits_for(parcel: Parcel, ranking: Ranking, lot: Int, number: In
 }
 
 pub spec fn has_fewer_stones(parcel: Parcel, lot: Int) -> Bool {
-  parcel.lots[lot].stones().size
-    < parcel.lots[lot].pieces.keys().count(piece => parcel.rough[piece].net_weight() > 0)
+  parcel.lots[lot].stones().size < parcel.lots[lot].pieces.keys()
+    .count(piece => parcel.rough.get(piece) is some(it) and it.handed_back != it.weight)
 }
 
 pub spec fn is_lot_so_far(parcel: Parcel, ranking: Ranking, lot: Int) -> Bool {

@@ -3,7 +3,8 @@ import ./account { fate, may_rise }
 import ./doubt { Outcome }
 import ./lot { lot_tag }
 import ./lot_account {
-  is_lot_so_far, is_short_of_stones, lot_fate, pieces_to_cut, weight_handed_back, weight_out,
+  has_fewer_stones, is_lot_so_far, is_short_of_stones, lot_fate, pieces_to_cut, weight_handed_back,
+  weight_out,
 }
 import ./measures { carats }
 import ./parcel { Parcel, polished_tag, rough_tag }
@@ -37,9 +38,24 @@ spec fn is_fair_to_lots(parcel: Parcel, ranking: Ranking, question: Question) ->
   }
 }
 
+// A stone is only missed from rough that the cutter still had.
+spec fn misses_only_kept_rough(parcel: Parcel, question: Question) -> Bool {
+  match question.topic {
+    :unmatched => any piece, rough in parcel.rough {
+      question.fact.starts_with("I haven't matched a polished stone to R{piece} ")
+        and rough.net_weight() > 0
+    }
+    :few_stones => any lot, _ in parcel.lots {
+      question.fact.starts_with("L{lot} ") and has_fewer_stones(parcel, lot)
+    }
+    else => true
+  }
+}
+
 pub fn questions(parcel: Parcel, ranking: Ranking) -> List<Question> {
   claim every question in result { is_fair(parcel, ranking, question) }
   claim every question in result { is_fair_to_lots(parcel, ranking, question) }
+  claim every question in result { misses_only_kept_rough(parcel, question) }
 
   // Nothing is missing while the whole parcel is still with the cutter.
   if parcel.polished.is_empty() { return [] }
@@ -53,12 +69,16 @@ pub fn questions(parcel: Parcel, ranking: Ranking) -> List<Question> {
 fn about_pieces(parcel: Parcel, ranking: Ranking) -> List<Question> {
   claim every question in result { is_fair(parcel, ranking, question) }
   claim every question in result { question.topic is not :low_lot | :high_lot }
+  claim every question in result { misses_only_kept_rough(parcel, question) }
 
   var found = List<Question>(), unsure = List<Text>()
   for piece, _ in parcel.rough {
+    invariant every question in found { misses_only_kept_rough(parcel, question) }
+
     match fate(parcel, ranking, piece) {
       :unmatched => {
         fact = "I haven't matched a polished stone to {piece_name(parcel, piece)}."
+        prove fact.starts_with("I haven't matched a polished stone to R{piece} ")
         found.push(Question { topic: :unmatched, fact })
       }
       :maybe_unmatched => unsure.push(rough_tag(piece))
@@ -77,6 +97,7 @@ fn about_pieces(parcel: Parcel, ranking: Ranking) -> List<Question> {
 
 fn about_yield(parcel: Parcel, piece: Int, outcome: Outcome) -> Question? {
   claim (result?.topic == :low_yield) == (outcome.tenths < outcome.band.low * 10)
+  claim if result is some(question) { question.topic is :low_yield | :high_yield }
   claim if result is some(question) { question.fact.starts_with("R{piece} ") }
 
   topic: Topic = match outcome.band.level(outcome.tenths) {
@@ -99,6 +120,8 @@ fn about_lot(parcel: Parcel, ranking: Ranking, lot: Int) -> List<Question> {
   claim every question in result {
     question.topic != :low_yield and is_fair_to_lots(parcel, ranking, question)
   }
+
+  claim every question in result { misses_only_kept_rough(parcel, question) }
 
   (pieces, stones) = (parcel.lots[lot].pieces.keys(), parcel.lots[lot].stones())
   handed_back = weight_handed_back(parcel, lot)

@@ -22,7 +22,8 @@ pub fn revised_stone(was: Stone, typed: Stone, newest: Stone) -> Stone? {
   claim if result is some(it) {
     (typed.weight != was.weight or it.weight == newest.weight)
       and (typed.size != was.size or it.size == newest.size)
-      and it.handed_back == if typed.handed_back == was.handed_back { newest.handed_back } else { typed.handed_back }
+      and it.handed_back
+        == if typed.handed_back == was.handed_back { newest.handed_back } else { typed.handed_back }
   }
 
   weight = revised(was.weight, typed.weight, newest.weight)

@@ -35,6 +35,12 @@ pub fn yield_of(back: Int, out: Int) -> Int {
   (back * 2000 + out) / (out * 2)
 }
 
+// The yield is that of the rough that stayed with the cutter, so none that was handed back is loss.
+pub spec fn spares_handed_back(tenths: Int, back: Int, sent: Int, handed_back: Int) -> Bool {
+  kept = sent - handed_back
+  2 * (tenths * kept - back * 1000) <= kept and 2 * (back * 1000 - tenths * kept) < kept
+}
+
 pub fn percent_text(tenths: Int) -> Text { "{tenths / 10}.{tenths % 10}%" }
 
 // A level describes a number, and never the person who cut the stone.

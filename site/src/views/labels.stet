@@ -8,5 +8,7 @@ pub view StatusBadge(status: Status) {
 
 // Goes under a weight that was sent.
 pub view HandedBack(weight: Int) {
-  if weight > 0 { <small class="handed-back">"{carats(weight)} handed back"</small> }
+  if weight > 0 {
+    <small class="handed-back">"{carats(weight)} handed back"</small>
+  }
 }

@@ -113,8 +113,8 @@ fn mistake_in(draft: Draft) -> Mistake? {
 
 // The id of the field to mend.
 table field_of(mistake: Mistake) -> Str {
-  :weight => "weight"
-  :part_size or :size => "length"
+  :weight                        => "weight"
+  :part_size or :size            => "length"
   :handed_back or :too_much_back => "handed-back"
 }
 

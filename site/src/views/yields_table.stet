@@ -101,7 +101,9 @@ view StonesBack(piece: Int) {
   is_uncut = (desk.parcel.rough.get(piece) else return).is_back_whole()
 
   if numbers.is_empty() {
-    <small>if is_uncut { "Uncut rough" } else { "Nothing confirmed" }</small>
+    <small>
+      if is_uncut { "Uncut rough" } else { "Nothing confirmed" }
+    </small>
   }
   for number in numbers { <PairedStone number={number}/> }
 }
