@@ -4,7 +4,8 @@ A gem digger hands a parcel of rough to a cutter, and gets back smaller, brighte
 different order. This page works out which could have come from which. It runs in the browser with no
 server, and opens on an example.
 
-1. **Stones.** Enter both lists: weight, kind, color and, if you measured it, size.
+1. **Stones.** Enter both lists: weight, kind, color and, if you measured it, size. If some of a piece
+   is handed back uncut, correct the piece to say how much.
 2. **Pairing.** Lines on the tray show what's confirmed, likely or uncertain. Pick a stone to see its
    possible origins in order, and why the others are out. Confirm a pair, or say "Not this one".
    Stones that nobody can tell apart can go in a lot. On a phone, only the picked stone's lines are
@@ -77,7 +78,7 @@ L1, and only Undo gives a number back.
 ## Rough that's handed back uncut
 
 The form that corrects a rough piece has "Handed back uncut", in carats. Blank or 0 means none, and more
-than the piece's weight is refused.
+than the piece's weight is refused, even if that only comes of two tabs' changes together.
 
 - **The piece counts as weighing that much less,** in pairing and in every yield. Its size and its
   picture stay as they were.
@@ -88,7 +89,7 @@ than the piece's weight is refused.
   correction. For a pair, the form offers to unpair and save.
 - **A piece that came back whole** shows "Handed back", has no yield and isn't asked about. It can be in
   a lot, and be one of the two pieces that a lot needs. It isn't counted when the lot's stones are
-  compared with its pieces, in number or in color.
+  compared with its pieces, in number or in color, and those two questions say so.
 - **A piece that partly came back,** with no stone, is still asked about.
 
 ## If saved work is damaged
@@ -123,7 +124,8 @@ key "parcels.unread", is brought back in the same way.
 No claim covers what a view draws, or which change a button makes. Tests read those back from the
 page.
 
-**The stones assigned to a piece never outweigh it,** in hundredths of a carat.
+**The stones assigned to a piece never outweigh it,** in hundredths of a carat. Here and in a lot, a piece
+weighs what was sent, less what was handed back.
 - *Proved:* It holds for every parcel, after any confirmation, correction or removal. Each piece
   that's suggested for a stone has enough weight left for it, and for any other half that's named
   with it. For a stone outside the lots, a piece is ruled out exactly when confirming it would be
@@ -173,14 +175,29 @@ page.
   says that it isn't proof of wrongdoing. Each question ends in a fixed part, which ends in a question
   mark and has none of twenty accusing words, in capitals or not. The one about a low yield starts
   with ordinary causes.
-- *Proved of lots:* A lot is "so far" exactly while it has fewer stones than pieces, or is low and
-  waits for a stray that it wouldn't refuse, or couldn't tell about. Until then it isn't called low or
-  high or asked about as either, and the parcel's yield is "so far". Its note for a final low yield
-  and its questions are held to the same words as a piece's. A piece in a lot has no yield of its own.
+- *Proved of lots:* A lot is "so far" exactly while it has fewer stones than pieces that didn't come
+  back whole, or is low and waits for a stray that it wouldn't refuse, or couldn't tell about. Until
+  then it isn't called low or high or asked about as either, and the parcel's yield is "so far". Its
+  note for a final low yield and its questions are held to the same words as a piece's. A piece in a
+  lot has no yield of its own.
 - *Only tested:* That none of those words is written anywhere else in the page, that the right
   questions are asked, and each piece's or lot's yield and usual range, which decide whether it's low.
   No list of words can judge a tone, so the tests spell out the questions and the advice, and a reader
   has to judge any change to them.
+
+**Rough that was handed back is never counted as cutting loss, or asked about as missing.**
+- *Proved:* Given its stones, a piece's or a lot's yield is their share of what wasn't handed back. A
+  piece that came back whole has no yield, is never suggested or called unmatched, and doesn't count
+  toward "Fewer stones than pieces".
+- *Only tested:* A stone's and the parcel's yield, the other questions, and that each one gives what
+  was handed back. The rankings, offers, lots and questions are compared with the slow model, both with
+  rough handed back and without.
+
+**Recording it never changes the weight that was sent.**
+- *Proved:* A correction keeps the saved weight, size and amount handed back, unless that field was
+  changed in the form. The total for "Rough out" on Yields is the sum of the weights that were sent.
+- *Only tested:* Reading the form, and that a parcel with nothing handed back is read and saved just as
+  it was before there was such a field.
 
 **No save loses a parcel that can be read, or unread text that hasn't been discarded.**
 - *Proved:* The page only calls the code that discards unread text after a yes. Joining what an earlier
@@ -193,22 +210,22 @@ page.
 - *Proved:* Adding, correcting, pairing, unpairing, turning down or removing leaves every other stone
   and decision as it was, except that removing a piece unpairs its stones and breaks up its lot, and
   removing a stone takes it out of its lot, which is broken up if that was the last. A corrected stone
-  keeps its origin and the pieces that were turned down for it. Outside the lots, a correction is
-  refused only if the stone is gone or a confirmed pair would become impossible. The page only calls
-  the code that deletes a parcel after a yes.
+  keeps its origin and the pieces that were turned down for it. Outside the lots, a correction with
+  valid figures is refused only if the stone is gone or a confirmed pair would become impossible. The
+  page only calls the code that deletes a parcel after a yes.
 - *Only tested:* Saving, Undo, which parcel is deleted, and two tabs at once. A form saves only the
   fields or ticks that were changed in it, so it keeps another tab's changes to the rest. Undo or Redo
   in a tab that has missed another's change to the parcel does nothing, and says so.
 
-It's also proved that the yield formula rounds to the nearest tenth of a percent. Totals are only
-tested, and so is which colors are near each other, which the claims take as given.
+It's also proved that the yield formula rounds to the nearest tenth of a percent. The other totals
+are only tested, and so is which colors are near each other, which the claims take as given.
 
 ## Where things are
 
 - `site/src/rules` has the rules, with no vars or views. Start at `parcel.stet` and `ranking.stet`.
-  Saved parcels are checked against `origin.stet` and `lot.stet`, so tightening those could make old
-  ones unreadable. `sharing.stet` is the search for a lot, and `lot_account.stet` has its yield.
-  `model.tests` is the slow model, which has to keep its own copy of the points.
+  Saved parcels are checked against `stone.stet`, `origin.stet` and `lot.stet`, so tightening those
+  could make old ones unreadable. `sharing.stet` is the search for a lot, and `lot_account.stet` has its
+  yield. `model.tests` is the slow model, which has to keep its own copy of the points.
 - `site/src/store.stet` saves the parcels, and `desk.stet` works on the open one. `rules/recovery.stet`
   reads them back, and relies on a `Folder`'s first and last fields to find them in damaged text.
 - `site/src/views` has the screens, and `site/src/drawing` draws the gems.
