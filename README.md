@@ -121,15 +121,18 @@ key "parcels.unread", is brought back in the same way.
 
 ## The rules that it keeps
 
-No claim covers what a view draws, or which change a button makes. Tests read those back from the
-page.
+Three things are only tested, whichever rule they touch:
+- **What's drawn on the screen, and which change a button makes.** Tests read those back from the page.
+- **The yields, usual ranges and totals that are shown,** apart from "Rough out" on Yields. The formula
+  for a yield is proved to round to the nearest tenth of a percent, but not to be given the right weights.
+- **Which colors are near each other.**
 
 **The stones assigned to a piece never outweigh it,** in hundredths of a carat. Here and in a lot, a piece
 weighs what was sent, less what was handed back.
 - *Proved:* It holds for every parcel, after any confirmation, correction or removal. Each piece
   that's suggested for a stone has enough weight left for it, and for any other half that's named
   with it. For a stone outside the lots, a piece is ruled out exactly when confirming it would be
-  refused. Inside one, a piece that isn't ruled out may be refused too.
+  refused. For a stone in a lot, a piece that isn't ruled out may be refused too.
 - *Checked at run time:* A saved parcel or a file, as it's read.
 - *Only tested:* Reading a typed weight, and that all of the likely pairs can be confirmed together.
 
@@ -139,59 +142,56 @@ weighs what was sent, less what was handed back.
   out or turned down. A saved parcel or a file gets the same check as it's read.
 - *Proved:* No change leaves a lot without a way that passes that check, and a refused one changes
   nothing. Every offer can be accepted.
-- *Only tested:* That a possible lot isn't refused, the reason that's given, and which lots are
-  offered. Changes of every kind are compared with trying every way, for up to five pieces and six
-  stones, and offers for up to four and five. Ordinary lots of up to 100 pieces are tried too.
+- *Only tested:* That the check itself is right, that a possible lot isn't refused, the reason that's
+  given, and which lots are offered. Changes of every kind are compared with trying every way, for up to
+  five pieces and six stones, and offers for up to four and five. Ordinary lots of up to 100 pieces are
+  tried too.
 
 **Each polished stone has at most one origin.**
-- *Proved:* A stone has room for only one, which is a piece in the parcel that could have given it.
-  Outside the lots, confirming succeeds exactly when the stone is unpaired, the piece is possible and
-  there's weight left. Inside one it needs all of that too. No suggestion, confirmation or correction
-  gives one piece two stones of different minerals. A saved parcel isn't checked for that, outside its
-  lots.
+- *Proved:* A stone is confirmed from one piece at most, which is in the parcel and could have given it.
+  Confirming needs an unpaired stone and a possible piece with enough weight left, and outside the lots
+  it needs nothing more. No suggestion, confirmation or correction gives one piece two stones of
+  different minerals. A saved parcel isn't checked for that, outside its lots.
 - *Proved of lots:* Nothing is in two, and no pair is half in one. Making, changing or breaking up a
   lot changes no pair, and nothing that was turned down. Nothing in a lot is suggested, and a stone's
   badge there names a piece only if that pair is confirmed. The way that's saved with a lot is private
   to `lot.stet`, and leaves it only to be saved.
 
 **Equally plausible pairings are shown as uncertain.**
-- *Proved:* Given the points for each thing that may have become of a stone, two origins that are
-  within five of the best make it uncertain, and both are kept. If its rivals were all weighed, a
-  clear winner is likely, and nothing else ever is. An uncertain stone's badge says "Uncertain", and
-  each tied piece gets an uncertain line and card. Its advice says "could equally be" and names them
-  all, unless there were too many stones to weigh. In that case every piece that's open to it is tied.
-- *Only tested:* Working out the points, and the search that adds them up across a parcel. They're
-  compared with a separate model that tries every arrangement of up to four pieces and five stones,
-  with sizes, cabochons, kinds of "Not sure" and other usual yields, in three of the colors. The search
-  alone is compared with brute force at each size up to 16 stones. A piece's badge, the order of the
-  cards and the reasons on them are only tested too. Beyond thirty lines, the tray draws uncertain ones
-  only for what's picked.
+- *Proved, taking the points as given:* A stone is likely from a piece exactly when that piece beats
+  every other origin by more than five points. If another origin is within five of the best, the stone's
+  badge says "Uncertain", its advice says "could equally be" and names each one, and each tied piece gets
+  an uncertain line and card. When there are too many stones to weigh, none is likely, and each is tied
+  between all the pieces that could be suggested for it.
+- *Only tested:* Working out the points, the search that adds them up across a parcel, and when there
+  are too many stones to weigh. The ranking is compared with a slow model that tries every arrangement
+  of up to four pieces and five stones, with sizes, cabochons, kinds of "Not sure" and other usual
+  yields, in three of the colors. The search alone is compared with brute force at each size up to 16
+  stones. A piece's badge, the order of the cards and the reasons on them are only tested too. Beyond
+  thirty lines, the tray draws uncertain ones only for what's picked.
 
 **A low yield is never presented as proof of theft.**
-- *Proved:* A piece's yield isn't final, and a low one isn't asked about, while it's likely or tied
-  for an unpaired stone, is open to one among too many to weigh, or waits for a stray. Until then
-  neither the report nor a panel calls it low, and the parcel's yield is "so far". Otherwise it's
-  final. A waiting yield's note names every stray that it waits for. The note for a final low yield
-  says that it isn't proof of wrongdoing. Each question ends in a fixed part, which ends in a question
-  mark and has none of twenty accusing words, in capitals or not. The one about a low yield starts
-  with ordinary causes.
-- *Proved of lots:* A lot is "so far" exactly while it has fewer stones than pieces that didn't come
-  back whole, or is low and waits for a stray that it wouldn't refuse, or couldn't tell about. Until
-  then it isn't called low or high or asked about as either, and the parcel's yield is "so far". Its
-  note for a final low yield and its questions are held to the same words as a piece's. A piece in a
-  lot has no yield of its own.
-- *Only tested:* That none of those words is written anywhere else in the page, that the right
-  questions are asked, and each piece's or lot's yield and usual range, which decide whether it's low.
-  No list of words can judge a tone, so the tests spell out the questions and the advice, and a reader
-  has to judge any change to them.
+- *Proved of a piece:* Its yield is "so far" exactly while it's likely or tied for an unpaired stone, or
+  is low and waits for a stray. A piece in a lot has no yield of its own.
+- *Proved of a lot:* Its yield is "so far" exactly while it has fewer stones than pieces, or is low and
+  waits for a stray. Pieces that came back whole aren't counted.
+- *Proved of both:* A yield that's "so far" isn't called low or asked about as low, and a lot's isn't
+  called high either. It makes the parcel's yield "so far", and its note names every stray that it waits
+  for. A suggestion's card may still say that the yield it would give is below the usual range.
+- *Proved of the words:* The note for a final low yield says that it isn't proof of wrongdoing. Each
+  question gives a fact and then a fixed text, which ends in a question mark and has none of twenty
+  accusing words. For a low yield, that text starts with ordinary causes.
+- *Only tested:* That none of those words is written anywhere else in the page, and that the right
+  questions are asked. No list of words can judge a tone, so the tests spell out the questions and the
+  advice, and a reader has to judge any change to them.
 
 **Rough that was handed back is never counted as cutting loss, or asked about as missing.**
-- *Proved:* Given its stones, a piece's or a lot's yield is their share of what wasn't handed back. A
-  piece that came back whole has no yield, is never suggested or called unmatched, and doesn't count
-  toward "Fewer stones than pieces".
-- *Only tested:* A stone's and the parcel's yield, the other questions, and that each one gives what
-  was handed back. The rankings, offers, lots and questions are compared with the slow model, both with
-  rough handed back and without.
+- *Proved:* A piece that came back whole has no yield, is never suggested or called unmatched, and
+  doesn't count toward "Fewer stones than pieces".
+- *Only tested:* That what was handed back is left out of every yield that's shown: a stone's, a piece's,
+  a lot's and the parcel's. The other questions are only tested too, as is their saying what was handed
+  back. The rankings, offers, lots and questions are compared with the slow model, both with rough
+  handed back and without.
 
 **Recording it never changes the weight that was sent.**
 - *Proved:* A correction keeps the saved weight, size and amount handed back, unless that field was
@@ -210,15 +210,13 @@ weighs what was sent, less what was handed back.
 - *Proved:* Adding, correcting, pairing, unpairing, turning down or removing leaves every other stone
   and decision as it was, except that removing a piece unpairs its stones and breaks up its lot, and
   removing a stone takes it out of its lot, which is broken up if that was the last. A corrected stone
-  keeps its origin and the pieces that were turned down for it. Outside the lots, a correction with
-  valid figures is refused only if the stone is gone or a confirmed pair would become impossible. The
-  page only calls the code that deletes a parcel after a yes.
+  keeps its origin and the pieces that were turned down for it. Outside the lots, and with no other tab
+  changing it, valid figures for a stone are refused only if a confirmed pair would become impossible.
+  The page only calls the code that deletes a parcel after a yes.
 - *Only tested:* Saving, Undo, which parcel is deleted, and two tabs at once. A form saves only the
-  fields or ticks that were changed in it, so it keeps another tab's changes to the rest. Undo or Redo
-  in a tab that has missed another's change to the parcel does nothing, and says so.
-
-It's also proved that the yield formula rounds to the nearest tenth of a percent. The other totals
-are only tested, and so is which colors are near each other, which the claims take as given.
+  fields or ticks that were changed in it, so it keeps another tab's changes to the rest. A correction
+  is refused if the stone has gone, or if the two changes together hand back more than the piece weighs.
+  Undo or Redo in a tab that has missed another's change to the parcel does nothing, and says so.
 
 ## Where things are
 
