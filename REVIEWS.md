@@ -43,3 +43,64 @@ Each follows README.md, but could hurt a user. The worst is first.
    P1 and P2 are 0.60. Under "All of this piece came back uncut", R3's panel says "R1, R2 and R3 gave P1
    and P2". The question names all three too, gives the 5.00 ct but not whose it was, and asks "What did
    you find inside them?" Should it add "not counting R3", as the questions about number and color do?
+
+## 2027-01-09, of e523173
+
+**One bug was found.** It needs the browser's storage to have filled up, so it's rare. Stones below are
+unmeasured, faceted blue sapphires unless it says otherwise.
+
+### The bug
+
+**After one failed save, a tab can stop saving for good, with no warning on the screen.**
+
+- *Input:* Storage is full, which took 435 parcels of 40 pieces and 40 stones. "March" has R1 of 9.00 ct,
+  and the page is open in two tabs.
+  1. In the first, add a piece of 1.00 to March. It says "Your changes couldn't be saved on this device."
+     Click "Dismiss".
+  2. In the second, delete an old parcel to make room. That's saved.
+  3. In the first, add pieces of 2.00 and 3.00, and then reload.
+- *The right answer:* There's room again, so March keeps the two new pieces, or else the page says that it
+  didn't save them. README.md says that parcels are kept in the browser, and that two tabs lose a change
+  only if they save within a few milliseconds.
+- *What it did:* It said "Added R4, 3.00 ct blue sapphire" and showed "4 rough pieces, 15.00 ct", with no
+  warning. Twenty seconds later nothing had been saved. The reload asked nothing, and March had "1 rough
+  piece, 9.00 ct".
+- *Close to it:* Without "Dismiss" the warning stays, but the tab still doesn't save. In one tab alone,
+  further saves that fail after "Dismiss" don't bring the warning back, though that tab does save again
+  once there's room. The second tab's work was never overwritten.
+
+### What was tried
+
+All of it ran against the built site, in Chromium.
+
+- 2,625 random parcels of 5 to 12 pieces and up to 12 stones, with sizes, all the colors, cabochons,
+  "Not sure", pairs, pieces turned down and other usual yields. Every badge and the questions' headings
+  matched a separate search, and the likely pairs could always be confirmed together.
+- 246 lots of 13 to 35 mostly measured pieces, built from a known answer with yields of 25–50%. Each was
+  made, and then had its true pairs confirmed one at a time, with no refusal.
+- 10,000 random clicks and entries, shared between a wide tab and a phone's. Nothing panicked, no piece
+  was outweighed, and the tabs agreed at the end of each run.
+- A browser that was killed just after a save, Back to a tab that had missed one, a frozen tab whose parcel
+  was deleted, blocked storage, a script that loads slowly, and a site on plain HTTP.
+- Sorting the tables, Enter pressed twice, and parcel names with slashes, Sinhala or JSON in them. Copies
+  that were opened twice, reformatted, doubled, or began with a byte order mark.
+
+### For the owner to decide
+
+None of these goes against README.md, but each could hurt a user. The worst is first.
+
+1. **In a lot, another mineral's color can hide a change of color.** R1 is a blue sapphire and R2 a yellow
+   chrysoberyl, both 5.00 ct. P1 is a yellow sapphire and P2 a yellow chrysoberyl, both 1.80. As a lot,
+   they give "Every stone is accounted for, and there's nothing to ask", though P1 can only be from the
+   blue R1. Should a stone's color be compared only with the pieces that could have given it?
+2. **A saved piece that gave two minerals is called accounted for.** R1 is 10.00 ct of "Not sure", saved
+   with a sapphire and a spinel of 1.80 confirmed from it. Only an early version or an edited file could
+   have that. It opens with "36.0% yield" and nothing to ask, but adding a note to P1 is refused as making
+   its pair impossible. Should the page point it out on opening?
+3. **Copies can't be told apart.** Every copy of "March" that's opened beside it is named "March (copy)",
+   with no date. The question before deleting gives only that name, and deleting can't be undone. Should
+   they be numbered?
+4. **A refusal can be hard to follow.** R1 and R2 are 10.00 ct with 9.00 handed back from each, and P1 to
+   P3 are 0.80. The lot's form shows 10.00 for each piece and nothing handed back, and says that the stones
+   "would weigh more than its pieces". Also, on a screen 320 pixels high, Enter on a correction that breaks
+   a pair seems to do nothing, since the reason is below the fold. Should both be brought into view?
