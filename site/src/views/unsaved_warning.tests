@@ -1,8 +1,10 @@
 // The page never shows an unsaved change without a warning.
 import json
+import random
 import test_tabs { BrowserTab, css, open_tab, wait }
 import ../rules/samples { sapphires }
 import ../rules/shelf { Folder, Shelf }
+import ./parcel_files { open_text }
 
 with test_tabs
 
@@ -33,10 +35,11 @@ fn add_piece(tab: BrowserTab, weight: Str) {
   tab.click("Done")
 }
 
+fn weights(folder: Folder) -> List<Int> { folder.parcel.rough.values().map(it => Int(it.weight)) }
+
 fn copied_weights(tab: BrowserTab, button: Str) -> List<Int>? {
   tab.click(button)
-  folder = try json.try_decode<Folder>((try tab.downloads().last()).text())
-  folder.parcel.rough.values().map(piece => Int(piece.weight))
+  weights(try json.try_decode<Folder>((try tab.downloads().last()).text()))
 }
 
 test "the warning stays while storage is full, and the next change after that saves everything" {
@@ -84,4 +87,114 @@ test "once another tab has saved, the warning says to save a copy and reload" {
   first.click(css(".parcel-name"))
   expect first.texts(css("[role=menuitemradio]")) == ["March"]
   expect not first.is_visible(css(warning))
+}
+
+fn stored_weights(tab: BrowserTab) -> List<Int> {
+  shelf = json.try_decode<Shelf>(tab.stored(:unsent, "parcels") else "")
+  shelf?.folders.flat_map(folder => weights(folder)) else []
+}
+
+// The pieces that a tab has added and not saved, and whether the other tab has saved since.
+data Backlog { weights: List<Int> = [], is_overtaken: Bool = false }
+
+test "in any session of two tabs, each piece is saved or in a copy that the warning offers" {
+  set_time_limit(240s)
+  var rng = random.new(each(1..=4)), is_full = false, saved: List<Int> = [900, 900]
+  var backlogs = [Backlog {}, Backlog {}]
+  tabs = [open_march(), open_tab("/")]
+  for step in 1..=12 {
+    at = rng.below(2)
+    if rng.below(3) == 0 { is_full = not is_full }
+    for tab in tabs { tab.set_storage_full(is_full) }
+    if rng.below(3) == 0 { choose(tabs[at], ["Old", "March"][rng.below(2)]) }
+    if rng.below(6) == 0 {
+      tabs[at].reload()
+      backlogs[at] = Backlog {}
+    }
+
+    add_piece(tabs[at], "{10 + step}")
+    backlogs[at].weights.push((10 + step) * 100)
+    if not is_full and not backlogs[at].is_overtaken {
+      saved.append(replace(edit backlogs[at].weights, []))
+      backlogs[1 - at].is_overtaken = not backlogs[1 - at].weights.is_empty()
+    }
+
+    expect stored_weights(tabs[0]).sorted() == saved.sorted()
+    for index, tab in tabs {
+      expect tab.is_visible(css(warning)) == not backlogs[index].weights.is_empty()
+      expect (tab.count(css(warning), showing: "reload") > 0) == backlogs[index].is_overtaken
+    }
+  }
+
+  for index, tab in tabs {
+    buttons = tab.texts(css("{warning} button"))
+    copied = buttons.flat_map(button => copied_weights(tab, button) else [])
+    expect backlogs[index].weights.all(weight => copied.has(weight))
+  }
+}
+
+test "each kind of change brings the warning if it isn't saved" {
+  set_time_limit(240s)
+  tab = open_march()
+  add_piece(tab, "1")
+  tab.set_storage_full(true)
+  expect not tab.is_visible(css(warning))
+  (steps, offered): (List<Str>, List<Text>) = each(
+    (["Remove R1"], ["March"]),
+    (["Undo"], ["March"]),
+    (["Parcel: March", "Rename…", "Name", "Rename"], ["June"]),
+    (["Parcel: March", "New parcel…", "Name", "Start"], ["June"]),
+    (["Open a copy"], ["June"]),
+    (["Parcel: March", "Delete…", "Delete"], []),
+  )
+  for step in steps {
+    match step {
+      "Name" => tab.type(step, "June")
+      "Open a copy" => open_text(tab, `{"id":"x","name":"June","parcel":{}}`)
+      else => tab.click(step)
+    }
+  }
+
+  expect tab.is_visible(css(warning))
+  expect tab.texts(css("{warning} button")) == offered.map(name => "Save a copy of “{name}”")
+}
+
+// All of the warning is in the window, and none of it is over the thing that's in use.
+fn expect_in_sight(tab: BrowserTab, height: Int, in_use: Str) {
+  wait(1s)
+  box = tab.bounding_box(css(warning))
+  expect box.y >= 0.0 and box.y + box.height <= F64(height)
+  for other in tab.bounding_boxes(css(in_use)) {
+    expect not box.overlaps(other) and other.y + other.height <= F64(height) + 1.0
+  }
+
+  // This click fails if something is over the warning.
+  expect copied_weights(tab, css("{warning} button")) is not none
+}
+
+test "the warning stays in sight over every form, and however far the page is scrolled" {
+  set_time_limit(240s)
+  (width, height) = each((1280, 600), (360, 560))
+  tab = open_tab("/")
+  tab.resize(width, height)
+  tab.set_storage_full(true)
+  tab.click("Confirm 4 likely pairs")
+  tab.click("See yields and questions")
+  expect_in_sight(tab, height, "[role=tablist]")
+
+  forms: List<List<Str>> = [
+    ["Change these"],
+    ["Stones", "Add polished"],
+    ["Pairing", "Make a lot…"],
+    [css(".parcel-name"), "Rename…"],
+    [css(".parcel-name"), "Delete…"],
+    [css("[data-tag=P8]")],
+  ]
+  for steps in forms {
+    for step in steps { tab.click(step) }
+    expect_in_sight(tab, height, "dialog, body:not(:has(dialog)) aside h2")
+    tab.press("escape")
+  }
+
+  expect tab.is_visible(css(warning))
 }
