@@ -92,6 +92,16 @@ than the piece's weight is refused, even if that only comes of two tabs' changes
   compared with its pieces, in number or in color, and those two questions say so.
 - **A piece that partly came back,** with no stone, is still asked about.
 
+## If a change can't be saved
+
+A warning stays along the top of the window, above any form, until everything is saved. It can't be
+dismissed, and it offers a copy of each parcel that has unsaved changes. It isn't printed.
+
+- **Once there's room, the next change saves everything,** and the warning goes. Deleting an old parcel
+  in the same tab is such a change.
+- **If another tab has saved meanwhile, the two tabs' changes aren't joined.** That tab's work is never
+  overwritten. This one saves nothing more, and its warning says to save a copy, reload and open the copy.
+
 ## If saved work is damaged
 
 Every parcel that can still be read opens as usual, and the example opens if none can. A notice offers
@@ -198,6 +208,11 @@ weighs what was sent, less what was handed back.
   changed in the form. The total for "Rough out" on Yields is the sum of the weights that were sent.
 - *Only tested:* Reading the form, and that a parcel with nothing handed back is read and saved just as
   it was before there was such a field.
+
+**The page never shows an unsaved change without a warning.**
+- *Only tested:* Drawn sessions of two tabs, in which storage fills and is freed, are compared with a
+  model of what has to be stored and what each tab has to say. Each kind of change to a parcel is tried
+  with storage full, and each form is opened under the warning, on a desktop and a phone.
 
 **No save loses a parcel that can be read, or unread text that hasn't been discarded.**
 - *Proved:* The page only calls the code that discards unread text after a yes. Joining what an earlier

@@ -8,11 +8,27 @@
   --paper: light-dark(#f7f4ec, #110f0c);
   --well: light-dark(#e6e1d4, #3a362f);
   --velvet: #172138;
+  --warning-height: 0px;
 }
 
 h2 { font-family: var(--font-heading); }
 html, body { background: var(--paper); }
 main { max-width: 76rem; margin-inline: auto; padding: 0.9rem 1rem 2rem; }
+
+/* The warning about unsaved changes is fixed along the top, and everything else keeps below it. */
+:root:has(.unsaved) {
+  --warning-height: var(--measured-warning, 0px);
+  scroll-padding-top: calc(var(--warning-height) + 0.5rem);
+}
+
+@media screen {
+  html { padding-top: var(--warning-height); }
+}
+
+:root:has(.unsaved) dialog {
+  top: var(--warning-height);
+  max-height: calc(100dvh - var(--warning-height) - 1rem);
+}
 
 /* No tone is red, since nothing that the page finds is an alarm. */
 [data-tone="confirmed"] { --tone: light-dark(#14683f, #6fdca4); }

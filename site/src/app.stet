@@ -7,6 +7,7 @@ import ./store
 import ./views/parcel_files { ParcelFiles }
 import ./views/parcel_menu { NewParcelForm }
 import ./views/unread_notice { UnreadNotice }
+import ./views/unsaved_warning { UnsavedWarning }
 import ./views/workbench { Workbench }
 
 // Neither a parcel nor unread text can be brought back, so they're never deleted without asking.
@@ -16,6 +17,7 @@ claim before store.discard_unread(_) { dialog.confirm returned true }
 view Page() {
   var is_starting = false
 
+  <UnsavedWarning/>
   <Masthead/>
   <main>
     <UnreadNotice/>

@@ -10,8 +10,8 @@
 
 aside {
   position: sticky;
-  top: 1rem;
-  max-height: calc(100dvh - 2rem);
+  top: calc(var(--warning-height) + 1rem);
+  max-height: calc(100dvh - var(--warning-height) - 2rem);
   overflow: auto;
   padding: 1.1rem;
   border: 1px solid var(--border);

@@ -4,7 +4,7 @@ import icons { Icon }
 import json
 import uploads
 import widgets/toasts
-import ../rules/shelf { read_copy }
+import ../rules/shelf { Folder, read_copy }
 import ../store
 
 const max_file_bytes = 1_000_000
@@ -12,10 +12,7 @@ const max_file_bytes = 1_000_000
 pub view ParcelFiles() {
   <div class="row">
     if store.current is some(folder) {
-      <button
-        class="ghost"
-        on.click={Files.download(File([json.encode(folder)], "{folder.name}.json"))}
-      >
+      <button class="ghost" on.click={save_copy(folder)}>
         <Icon name={icons.download}/>"Save a copy"
       </button>
     }
@@ -28,6 +25,10 @@ pub view ParcelFiles() {
       <Icon name={icons.folder_open}/>"Open a copy"
     </uploads.FileButton>
   </div>
+}
+
+pub fn save_copy(folder: Folder) {
+  Files.download(File([json.encode(folder)], "{folder.name}.json"))
 }
 
 // The copy is added beside the other parcels, so opening an old one never overwrites newer work.

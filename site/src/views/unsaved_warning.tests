@@ -50,7 +50,7 @@ test "the warning stays while storage is full, and the next change after that sa
   expect not tab.is_visible(css(warning))
   for weight in ["1", "2"] {
     enter(tab, weight)
-    expect tab.has_text(css("dialog {warning}"), "Your changes aren't saved.")
+    expect tab.has_text(css(warning), "Your changes aren't saved.")
   }
 
   tab.click("Done")
