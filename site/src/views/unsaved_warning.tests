@@ -198,3 +198,20 @@ test "the warning stays in sight over every form, and however far the page is sc
 
   expect tab.is_visible(css(warning))
 }
+
+test "a change that changes nothing doesn't end the warning" {
+  set_time_limit(120s)
+  tab = open_march()
+  tab.set_storage_full(true)
+  add_piece(tab, "1")
+  is_overtaken = each(false, true)
+  if is_overtaken {
+    tab.set_storage_full(false)
+    tab.store(:unsent, "parcels", json.encode(Shelf { folders: [] }), is_heard: false)
+  }
+
+  choose(tab, "Rename…")
+  tab.click("Rename")
+  expect tab.has_text(css(warning), "reload") == is_overtaken
+  expect copied_weights(tab, "Save a copy of “March”") == [900, 100]
+}
