@@ -4,7 +4,7 @@ import ./cluster { is_waiting }
 import ./doubt { Outcome, outcome }
 import ./parcel { Parcel }
 import ./ranking { Ranking, rank }
-import ./standing { has_room_for, is_suggestible, standing }
+import ./standing { has_room_for, is_suggestible, may_be_cut, standing }
 import ./stories { gems_with }
 import ./verdict { names }
 
@@ -56,7 +56,7 @@ pub fn fate(parcel: Parcel, ranking: Ranking, piece: Int) -> Fate {
   spec is_cut = is_loose and parcel.weight_back(piece) > 0
   claim (result == :handed_back) == is_back
   claim every lot: Int {
-    (result == :in_lot(lot)) == (not is_back and parcel.lot_of_piece(piece) == lot)
+    (result == :in_lot(lot)) == (parcel.lot_of_piece(piece) == lot and may_be_cut(parcel, piece))
   }
 
   claim (result is :cut(_)) == (is_cut and not may_rise(parcel, ranking, piece))
@@ -67,8 +67,11 @@ pub fn fate(parcel: Parcel, ranking: Ranking, piece: Int) -> Fate {
     }
   }
 
-  claim (result is :unmatched)
-    == (is_loose and not (is_cut or may_give_more(ranking, piece) or ranking.spoken_for.has(piece)))
+  claim (result is :unmatched) == if is_loose {
+    not (is_cut or may_give_more(ranking, piece) or ranking.spoken_for.has(piece))
+  } else {
+    not is_back and not may_be_cut(parcel, piece)
+  }
 
   if parcel.rough.get(piece) is some(it) and it.is_back_whole() { return :handed_back }
   if parcel.lot_of_piece(piece) is some(lot) { return :in_lot(lot) }
@@ -133,6 +136,10 @@ pub data Totals {
 
 pub fn totals(parcel: Parcel) -> Totals {
   claim result.out == parcel.rough.values().sum(piece => Int(piece.weight))
+  claim result.paired_out == parcel.rough.keys().sum(piece => {
+    is_placed = parcel.weight_back(piece) > 0 or parcel.lot_of_piece(piece) is not none
+    if is_placed and may_be_cut(parcel, piece) { parcel.rough[piece].net_weight() } else { 0 }
+  })
 
   gems = parcel.polished.values()
   paired = parcel.polished

@@ -3,6 +3,7 @@ import ./account { Fate }
 import ./doubt { Outcome, outcome_of }
 import ./parcel { Parcel }
 import ./ranking { Ranking }
+import ./standing { may_be_cut }
 import ./verdict { names }
 import ./yields { spares_handed_back }
 
@@ -23,12 +24,13 @@ pub fn weight_back(parcel: Parcel, lot: Int) -> Int {
 }
 
 pub fn lot_outcome(parcel: Parcel, lot: Int) -> Outcome {
+  spec counted = parcel.lots[lot].pieces.keys().filter(piece => may_be_cut(parcel, piece))
   claim if weight_back(parcel, lot) returns back {
     spares_handed_back(
       result.tenths,
       back,
-      weight_out(parcel, lot),
-      weight_handed_back(parcel, lot),
+      counted.sum(piece => Int(parcel.rough[piece].weight)),
+      counted.sum(piece => Int(parcel.rough[piece].handed_back else 0)),
     )
   }
 
@@ -65,8 +67,7 @@ pub spec fn lot_waits_for(parcel: Parcel, ranking: Ranking, lot: Int, number: In
 }
 
 pub spec fn has_fewer_stones(parcel: Parcel, lot: Int) -> Bool {
-  parcel.lots[lot].stones().size < parcel.lots[lot].pieces.keys()
-    .count(piece => parcel.rough.get(piece) is some(it) and it.handed_back != it.weight)
+  parcel.lots[lot].stones().size < parcel.lots[lot].pieces.keys().count(piece => may_be_cut(parcel, piece))
 }
 
 pub spec fn is_lot_so_far(parcel: Parcel, ranking: Ranking, lot: Int) -> Bool {

@@ -158,3 +158,13 @@ fn could_go_on(parcel: Parcel, pieces: [Int], stones: [Int], chosen: List<Int>) 
       and could_go_on(parcel, pieces, stones, chosen + [piece])
   })
 }
+
+// Those of a lot's pieces that one of its stones is confirmed from, or could be by itself.
+pub fn possible_origins(parcel: Parcel, pieces: [Int], number: Int) -> List<Int> {
+  gem = parcel.polished[number]
+  if gem.origin is some(piece) { return [piece] }
+  pieces.filter(piece => {
+    others = parcel.polished.values().filter(it => it.origin == piece)
+    not gem.not_from.has(piece) and may_add_by_hand(parcel.rough[piece], others, gem.stone)
+  })
+}

@@ -7,6 +7,7 @@ import ./lot_account {
   weight_out,
 }
 import ./measures { carats }
+import ./origin { could_give }
 import ./parcel { Parcel, polished_tag, rough_tag }
 import ./ranking { Ranking }
 import ./wording { Topic, listed, with_handed_back }
@@ -52,10 +53,28 @@ spec fn misses_only_kept_rough(parcel: Parcel, question: Question) -> Bool {
   }
 }
 
+// The cutter kept some of the piece, and no stone that came back in its lot can be from it.
+spec fn is_missing_from_lot(parcel: Parcel, piece: Int) -> Bool {
+  parcel.lot_of_piece(piece) is some(lot)
+    and parcel.rough[piece].net_weight() > 0
+    and every number, gem in parcel.polished {
+      parcel.lot_of_stone(number) != lot or not could_give(parcel.rough[piece], gem.stone)
+    }
+}
+
+spec fn asks_after(asked: [Question], piece: Int) -> Bool {
+  any question in asked {
+    question.fact.starts_with("I haven't matched a polished stone to R{piece} ")
+  }
+}
+
 pub fn questions(parcel: Parcel, ranking: Ranking) -> List<Question> {
   claim every question in result { is_fair(parcel, ranking, question) }
   claim every question in result { is_fair_to_lots(parcel, ranking, question) }
   claim every question in result { misses_only_kept_rough(parcel, question) }
+  claim every piece, _ in parcel.rough {
+    if is_missing_from_lot(parcel, piece) { asks_after(result, piece) }
+  }
 
   // Nothing is missing while the whole parcel is still with the cutter.
   if parcel.polished.is_empty() { return [] }

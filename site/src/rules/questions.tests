@@ -1,7 +1,8 @@
 import ./account { Totals, totals }
 import ./accusing { is_accusing }
 import ./model {
-  arrangements, could_be_lot, joint_yield, plain_yield, plausible, strays_waited_for,
+  arrangements, could_be_lot, joint_yield, plain_yield, plausible, possible_origins,
+  strays_waited_for,
 }
 import ./ranking { rank }
 import ./samples {
@@ -230,9 +231,12 @@ test "a piece that came back whole is no stone short, and lends no stone its col
 // The questions that are due about one lot, and about the pairs inside it.
 fn due_for_lot(parcel: Parcel, lot: Int) -> List<(Topic, List<Text>)> {
   (pieces, stones) = (parcel.lots[lot].pieces.keys(), parcel.lots[lot].stones())
-  tags = ["L{lot}"] + pieces.map(piece => "R{piece}") + stones.map(number => "P{number}")
+  origins = stones.flat_map(number => possible_origins(parcel, pieces, number))
+  counted = pieces.filter(piece => origins.has(piece))
+  tags = ["L{lot}"] + counted.map(piece => "R{piece}") + stones.map(number => "P{number}")
   whole = pieces.filter(piece => parcel.rough[piece].handed_back == parcel.rough[piece].weight)
-  not_counted = whole.map(piece => "R{piece}")
+  missing = pieces.filter(piece => not counted.has(piece) and not whole.has(piece))
+  not_counted = (missing + whole).map(piece => "R{piece}")
   rest = outside_lots(parcel)
   close = plausible(arrangements(rest))
   has_stray = rest.polished.any((number, _) => {
@@ -240,20 +244,21 @@ fn due_for_lot(parcel: Parcel, lot: Int) -> List<(Topic, List<Text>)> {
   })
 
   var due = List<(Topic, List<Text>)>(), recolored = List<Text>()
-  it = joint_yield(parcel, pieces, stones)
-  if stones.size < pieces.size - whole.size {
+  for piece in missing { due.push((:unmatched, ["R{piece}"])) }
+  it = joint_yield(parcel, counted, stones)
+  if stones.size < counted.size {
     due.push((:few_stones, tags + not_counted))
   } else if it.tenths < it.low and not has_stray {
-    due.push((:low_lot, tags))
+    due.push((:low_lot, tags + not_counted))
   } else if it.tenths > it.high {
-    due.push((:high_lot, tags))
+    due.push((:high_lot, tags + not_counted))
   }
 
   for number in stones {
     (origin, color) = (parcel.polished[number].origin, parcel.polished[number].stone.color)
     if origin is some(piece) {
       if parcel.rough[piece].color != color { due.push((:new_color, ["R{piece}", "P{number}"])) }
-    } else if not pieces.any(piece => not whole.has(piece) and parcel.rough[piece].color == color) {
+    } else if not counted.any(piece => parcel.rough[piece].color == color) {
       recolored.push("P{number}")
     }
   }

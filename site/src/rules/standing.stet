@@ -81,6 +81,19 @@ pub spec fn is_suggestible(parcel: Parcel, number: Int, piece: Int) -> Bool {
     and parcel.stones_from(piece).size < 2
 }
 
+// The stone is unpaired, and the piece is neither ruled out nor turned down for it.
+pub spec fn is_open_to(parcel: Parcel, number: Int, piece: Int) -> Bool {
+  has_room_for(parcel, number, piece)
+    and parcel.polished[number].origin is none
+    and not parcel.polished[number].not_from.has(piece)
+}
+
+// The piece has a confirmed stone, or could have given an unpaired one.
+pub spec fn may_be_cut(parcel: Parcel, piece: Int) -> Bool {
+  parcel.weight_back(piece) > 0
+    or any number, _ in parcel.polished { is_open_to(parcel, number, piece) }
+}
+
 // An unpaired stone can be confirmed from exactly the pieces that aren't ruled out. In a lot, it
 // may be refused for one of those too.
 pub fn agrees_with_confirming(parcel: Parcel, number: Int, piece: Int) -> Bool {
