@@ -66,9 +66,14 @@ L1, and only Undo gives a number back.
   no yield of its own. A stone has to join the lot before it can be confirmed from one of its pieces.
 - **Breaking it up** keeps the pairs and what was turned down. Removing one of its pieces from the
   parcel, or its last stone, breaks it up.
-- **Its yield** is its stones' weight over its pieces', and counts once in the parcel's. It's "so far",
-  and neither low nor high, while it has fewer stones than pieces, or is low and waits for a stray that
-  could be added to it.
+- **It counts only the pieces that have a confirmed stone, or could have given an unpaired one.** A
+  piece could have given a stone unless it's ruled out or turned down for it. Any other piece stays in
+  the lot, and unless it came back whole, shows "No stone matched" and is asked about as it would be
+  outside. The lot's card, row and questions name those that aren't counted, and the questions give the
+  weight of the rest.
+- **Its yield** is its stones' weight over its counted pieces', and counts once in the parcel's. It's
+  "so far", and neither low nor high, while it has fewer stones than counted pieces, or is low and waits
+  for a stray that could be added to it.
 - **A stone that could be added** has "Add to L1" and "Not this one", which turns down all of the lot's
   pieces. "Reconsider" takes back all of them, even one that was turned down earlier by itself.
 - **Its questions** are "Fewer stones than pieces", "Smaller than usual" or "Larger than usual" once
@@ -88,8 +93,7 @@ than the piece's weight is refused, even if that only comes of two tabs' changes
   be outweighed by its confirmed stones, or would leave its lot with no way, it's refused like any such
   correction. For a pair, the form offers to unpair and save.
 - **A piece that came back whole** shows "Handed back", has no yield and isn't asked about. It can be in
-  a lot, and be one of the two pieces that a lot needs. It isn't counted when the lot's stones are
-  compared with its pieces, in number or in color, and those two questions say so.
+  a lot, and be one of the two pieces that a lot needs. The lot doesn't count it.
 - **A piece that partly came back,** with no stone, is still asked about.
 
 ## If a change can't be saved
@@ -118,6 +122,8 @@ key "parcels.unread", is brought back in the same way.
 - **With up to 12 unpaired stones in a lot, the page always knows whether it's possible.** Above 12 it
   searches for a fraction of a second, and may refuse a change because it couldn't tell, which it says.
   If it can't tell whether a stray could be added, a low lot waits until that's turned down.
+- **Each piece in a lot is judged by itself.** If two tourmalines could each have given the lot's one
+  tourmaline, both are counted, though one of them gave nothing. Confirming the pair brings that out.
 - **A lot is saved with one way that it could have been cut,** which is never shown. A file that's been
   edited so that this way no longer works doesn't open, even if another way would.
 - **A size that rules a piece out can't be overruled.** Correct it or clear it, as for a stone that was
@@ -184,7 +190,7 @@ weighs what was sent, less what was handed back.
 - *Proved of a piece:* Its yield is "so far" exactly while it's likely or tied for an unpaired stone, or
   is low and waits for a stray. A piece in a lot has no yield of its own.
 - *Proved of a lot:* Its yield is "so far" exactly while it has fewer stones than pieces, or is low and
-  waits for a stray. Pieces that came back whole aren't counted.
+  waits for a stray. Only the pieces that it counts are compared with its stones.
 - *Proved of both:* A yield that's "so far" isn't called low or asked about as low, and a lot's isn't
   called high either. It makes the parcel's yield "so far", and its note names every stray that it waits
   for. A suggestion's card may still say that the yield it would give is below the usual range.
@@ -194,6 +200,15 @@ weighs what was sent, less what was handed back.
 - *Only tested:* That none of those words is written anywhere else in the page, and that the right
   questions are asked. No list of words can judge a tone, so the tests spell out the questions and the
   advice, and a reader has to judge any change to them.
+
+**A piece that can't have given a stone is never counted as cutting loss, or called accounted for,**
+unless it came back whole.
+- *Proved:* A lot's yield, and the rough weight behind the parcel's, leave out each piece that has no
+  confirmed stone and couldn't have given an unpaired one. In a lot, exactly those pieces are called
+  unmatched, apart from any that came back whole. If every stone in its lot is too heavy, too large or
+  another mineral, such a piece is asked about.
+- *Only tested:* That the rest of those pieces are asked about, and how the card and the questions name
+  them. The questions are compared with the slow model.
 
 **Rough that was handed back is never counted as cutting loss, or asked about as missing.**
 - *Proved:* A piece that came back whole has no yield, is never suggested or called unmatched, and

@@ -4,7 +4,7 @@ import ./cluster { is_waiting }
 import ./doubt { Outcome, outcome }
 import ./parcel { Parcel }
 import ./ranking { Ranking, rank }
-import ./standing { has_room_for, is_suggestible, may_be_cut, standing }
+import ./standing { has_room_for, is_counted, is_suggestible, may_be_cut, standing }
 import ./stories { gems_with }
 import ./verdict { names }
 
@@ -16,7 +16,7 @@ pub type Fate =
   | awaiting(likely_stones: List<Int>)
   | maybe_unmatched
   | unmatched
-  // The lot has the yield, and the piece has none of its own.
+  // It counts in the lot's yield, and has none of its own.
   | in_lot(Int)
   // All of it came back uncut, whether or not it's in a lot.
   | handed_back
@@ -67,14 +67,17 @@ pub fn fate(parcel: Parcel, ranking: Ranking, piece: Int) -> Fate {
     }
   }
 
-  claim (result is :unmatched) == if is_loose {
-    not (is_cut or may_give_more(ranking, piece) or ranking.spoken_for.has(piece))
-  } else {
-    not is_back and not may_be_cut(parcel, piece)
-  }
+  claim (result is :unmatched)
+    == if is_loose {
+      not (is_cut or may_give_more(ranking, piece) or ranking.spoken_for.has(piece))
+    } else {
+      not is_back and not may_be_cut(parcel, piece)
+    }
 
   if parcel.rough.get(piece) is some(it) and it.is_back_whole() { return :handed_back }
-  if parcel.lot_of_piece(piece) is some(lot) { return :in_lot(lot) }
+  if parcel.lot_of_piece(piece) is some(lot) {
+    return if is_counted(parcel, piece) { :in_lot(lot) } else { :unmatched }
+  }
 
   is_in_running = ranking.findings.any((_, finding) => finding.front_runners().has(piece))
   if confirmed_outcome(parcel, piece) is some(so_far) {
@@ -124,7 +127,7 @@ pub fn Fate.outcome(self) -> Outcome? {
 }
 
 // The paired weights leave out pieces with no confirmed stone, which would make a yield look low.
-// They have all of a lot, and nothing that was handed back.
+// They have the pieces that a lot counts, and nothing that was handed back.
 pub data Totals {
   out: Int,
   handed_back: Int = 0,
@@ -147,9 +150,7 @@ pub fn totals(parcel: Parcel) -> Totals {
       gem.origin is not none or parcel.lot_of_stone(number) is not none
     })
     .values()
-  cut_pieces = parcel.rough.keys().filter(piece => {
-    parcel.weight_back(piece) > 0 or parcel.lot_of_piece(piece) is not none
-  })
+  cut_pieces = parcel.rough.keys().filter(piece => is_counted(parcel, piece))
 
   Totals {
     out: parcel.rough.values().sum(piece => Int(piece.weight)),

@@ -3,20 +3,40 @@ import ./account { Fate }
 import ./doubt { Outcome, outcome_of }
 import ./parcel { Parcel }
 import ./ranking { Ranking }
-import ./standing { may_be_cut }
+import ./standing { is_counted, may_be_cut }
 import ./verdict { names }
 import ./yields { spares_handed_back }
 
-pub fn weight_out(parcel: Parcel, lot: Int) -> Int {
-  parcel.lots[lot].pieces.keys().sum(piece => Int(parcel.rough[piece].weight))
+// The lot's pieces that have a confirmed stone, or could have given one of its unpaired stones.
+pub fn counted_pieces(parcel: Parcel, lot: Int) -> List<Int> {
+  claim result == parcel.lots[lot].pieces.keys().filter(piece => may_be_cut(parcel, piece))
+
+  parcel.lots[lot].pieces.keys().filter(piece => is_counted(parcel, piece))
 }
 
+// The rest of its pieces. Those that are `uncut` came back whole.
+pub data Uncounted { unmatched: List<Int>, uncut: List<Int> }
+
+pub fn uncounted_pieces(parcel: Parcel, lot: Int) -> Uncounted {
+  rest = parcel.lots[lot].pieces.keys().filter(piece => not is_counted(parcel, piece))
+  Uncounted {
+    unmatched: rest.filter(piece => not parcel.rough[piece].is_back_whole()),
+    uncut: rest.filter(piece => parcel.rough[piece].is_back_whole()),
+  }
+}
+
+pub fn weight_out(parcel: Parcel, pieces: [Int]) -> Int {
+  pieces.sum(piece => Int(parcel.rough[piece].weight))
+}
+
+pub fn weight_handed_back(parcel: Parcel, pieces: [Int]) -> Int {
+  pieces.sum(piece => Int(parcel.rough[piece].handed_back else 0))
+}
+
+// The weight that the lot's yield is a share of.
 pub fn net_weight(parcel: Parcel, lot: Int) -> Int {
-  weight_out(parcel, lot) - weight_handed_back(parcel, lot)
-}
-
-pub fn weight_handed_back(parcel: Parcel, lot: Int) -> Int {
-  parcel.lots[lot].pieces.keys().sum(piece => Int(parcel.rough[piece].handed_back else 0))
+  counted = counted_pieces(parcel, lot)
+  weight_out(parcel, counted) - weight_handed_back(parcel, counted)
 }
 
 pub fn weight_back(parcel: Parcel, lot: Int) -> Int {
@@ -24,13 +44,12 @@ pub fn weight_back(parcel: Parcel, lot: Int) -> Int {
 }
 
 pub fn lot_outcome(parcel: Parcel, lot: Int) -> Outcome {
-  spec counted = parcel.lots[lot].pieces.keys().filter(piece => may_be_cut(parcel, piece))
-  claim if weight_back(parcel, lot) returns back {
+  claim if counted_pieces(parcel, lot) returns counted and weight_back(parcel, lot) returns back {
     spares_handed_back(
       result.tenths,
       back,
-      counted.sum(piece => Int(parcel.rough[piece].weight)),
-      counted.sum(piece => Int(parcel.rough[piece].handed_back else 0)),
+      weight_out(parcel, counted),
+      weight_handed_back(parcel, counted),
     )
   }
 
@@ -38,15 +57,10 @@ pub fn lot_outcome(parcel: Parcel, lot: Int) -> Outcome {
   outcome_of(parcel.norms, net_weight(parcel, lot), gems)
 }
 
-// The lot's pieces, without those that came back whole.
-pub fn pieces_to_cut(parcel: Parcel, lot: Int) -> List<Int> {
-  parcel.lots[lot].pieces.keys().filter(piece => not parcel.rough[piece].is_back_whole())
-}
-
 pub fn is_short_of_stones(parcel: Parcel, lot: Int) -> Bool {
   claim result == has_fewer_stones(parcel, lot)
 
-  parcel.lots[lot].stones().size < pieces_to_cut(parcel, lot).size
+  parcel.lots[lot].stones().size < counted_pieces(parcel, lot).size
 }
 
 // The stone could be added to the lot, or the page can't tell that it couldn't.
@@ -67,7 +81,8 @@ pub spec fn lot_waits_for(parcel: Parcel, ranking: Ranking, lot: Int, number: In
 }
 
 pub spec fn has_fewer_stones(parcel: Parcel, lot: Int) -> Bool {
-  parcel.lots[lot].stones().size < parcel.lots[lot].pieces.keys().count(piece => may_be_cut(parcel, piece))
+  parcel.lots[lot].stones().size
+    < parcel.lots[lot].pieces.keys().count(piece => may_be_cut(parcel, piece))
 }
 
 pub spec fn is_lot_so_far(parcel: Parcel, ranking: Ranking, lot: Int) -> Bool {

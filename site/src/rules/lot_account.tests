@@ -46,7 +46,7 @@ test "a lot with fewer stones than pieces is neither low nor high" {
   expect shown(as_lot(sapphires([500, 500, 500], [150, 150]))) == so_far("20.0%")
   expect shown(as_lot(sapphires([500, 500, 500], [450, 450]))) == so_far("60.0%")
   expect shown(as_lot(sapphires([500, 100], [300, 200])))[..2]
-    == ["83.3% yield", "Above the usual range"]
+    == ["100.0% yield", "Above the usual range"]
 }
 
 test "a lot of both styles has the benefit of both ranges" {

@@ -3,13 +3,14 @@ import ./account { fate, may_rise }
 import ./doubt { Outcome }
 import ./lot { lot_tag }
 import ./lot_account {
-  has_fewer_stones, is_lot_so_far, is_short_of_stones, lot_fate, pieces_to_cut, weight_handed_back,
-  weight_out,
+  Uncounted, counted_pieces, has_fewer_stones, is_lot_so_far, is_short_of_stones, lot_fate,
+  uncounted_pieces, weight_handed_back, weight_out,
 }
 import ./measures { carats }
 import ./origin { could_give }
 import ./parcel { Parcel, polished_tag, rough_tag }
 import ./ranking { Ranking }
+import ./standing { may_be_cut }
 import ./wording { Topic, listed, with_handed_back }
 import ./yields { percent_text }
 
@@ -62,6 +63,26 @@ spec fn is_missing_from_lot(parcel: Parcel, piece: Int) -> Bool {
     }
 }
 
+proof fn gave_nothing(parcel: Parcel, piece: Int) {
+  require parcel.rough.has(piece)
+  claim if is_missing_from_lot(parcel, piece) {
+    not may_be_cut(parcel, piece) and not parcel.polished.is_empty()
+  }
+
+  if is_missing_from_lot(parcel, piece) and parcel.lot_of_piece(piece) is some(lot) {
+    prove parcel.lots[lot].is_possible(parcel.rough, parcel.polished)
+    prove parcel.polished.has(parcel.lots[lot].stones()[0])
+    prove every number, gem in parcel.polished {
+      if gem.origin == piece {
+        parcel.lots[lot].has_stone(number) and could_give(parcel.rough[piece], gem.stone)
+      }
+    }
+
+    prove every number, gem in parcel.polished { gem.origin != piece }
+    prove parcel.weight_back(piece) == 0
+  }
+}
+
 spec fn asks_after(asked: [Question], piece: Int) -> Bool {
   any question in asked {
     question.fact.starts_with("I haven't matched a polished stone to R{piece} ")
@@ -74,6 +95,12 @@ pub fn questions(parcel: Parcel, ranking: Ranking) -> List<Question> {
   claim every question in result { misses_only_kept_rough(parcel, question) }
   claim every piece, _ in parcel.rough {
     if is_missing_from_lot(parcel, piece) { asks_after(result, piece) }
+  }
+
+  prove every piece, _ in parcel.rough {
+    if is_missing_from_lot(parcel, piece) { not parcel.polished.is_empty() }
+  } by {
+    gave_nothing(parcel, piece)
   }
 
   // Nothing is missing while the whole parcel is still with the cutter.
@@ -89,11 +116,18 @@ fn about_pieces(parcel: Parcel, ranking: Ranking) -> List<Question> {
   claim every question in result { is_fair(parcel, ranking, question) }
   claim every question in result { question.topic is not :low_lot | :high_lot }
   claim every question in result { misses_only_kept_rough(parcel, question) }
+  claim every piece, _ in parcel.rough {
+    if is_missing_from_lot(parcel, piece) { asks_after(result, piece) }
+  }
 
   var found = List<Question>(), unsure = List<Text>()
   for piece, _ in parcel.rough {
     invariant every question in found { misses_only_kept_rough(parcel, question) }
+    invariant every other, _ in parcel.rough {
+      if not _rest.has(other) and is_missing_from_lot(parcel, other) { asks_after(found, other) }
+    }
 
+    proof gave_nothing(parcel, piece)
     match fate(parcel, ranking, piece) {
       :unmatched => {
         fact = "I haven't matched a polished stone to {piece_name(parcel, piece)}."
@@ -142,34 +176,27 @@ fn about_lot(parcel: Parcel, ranking: Ranking, lot: Int) -> List<Question> {
 
   claim every question in result { misses_only_kept_rough(parcel, question) }
 
-  (pieces, stones) = (parcel.lots[lot].pieces.keys(), parcel.lots[lot].stones())
-  handed_back = weight_handed_back(parcel, lot)
-  sent = "{listed(pieces.map(rough_tag), "and")}, {carats(weight_out(parcel, lot))} in all"
+  (pieces, stones) = (counted_pieces(parcel, lot), parcel.lots[lot].stones())
+  handed_back = weight_handed_back(parcel, pieces)
+  sent = "{listed(pieces.map(rough_tag), "and")}, {carats(weight_out(parcel, pieces))} in all"
   out = with_handed_back(sent, handed_back)
   came_back = "{lot_tag(lot)} ({out}) came back as {listed(stones.map(polished_tag), "and")}"
-
-  to_cut = pieces_to_cut(parcel, lot)
-  uncut = pieces.filter(piece => not to_cut.has(piece)).map(rough_tag)
-  aside = if uncut.is_empty() {
-    ""
-  } else {
-    ", not counting {listed(uncut, "and")}, which I got back uncut"
-  }
+  aside = not_counting(uncounted_pieces(parcel, lot))
 
   var found = List<Question>()
   if is_short_of_stones(parcel, lot) {
-    counts = "{stones.size.with_noun("stone", "stones")} so far from {to_cut.size} pieces"
+    counts = "{stones.size.with_noun("stone", "stones")} so far from {pieces.size} pieces"
     found.push(Question { topic: :few_stones, fact: "{came_back}, which is {counts}{aside}." })
   }
 
   if lot_fate(parcel, ranking, lot) is :cut(it) and it.band.level(it.tenths) != :ordinary {
-    fact = "{came_back}, at {share_text(it, handed_back)}."
+    fact = "{came_back}, at {share_text(it, handed_back)}{aside}."
     found.push(Question { topic: if it.is_low() { :low_lot } else { :high_lot }, fact })
   }
 
   recolored = stones.filter(number => {
     gem = parcel.polished[number]
-    gem.origin is none and to_cut.all(piece => parcel.rough[piece].color != gem.stone.color)
+    gem.origin is none and pieces.all(piece => parcel.rough[piece].color != gem.stone.color)
   })
 
   if not recolored.is_empty() {
@@ -179,6 +206,18 @@ fn about_lot(parcel: Parcel, ranking: Ranking, lot: Int) -> List<Question> {
   }
 
   found
+}
+
+fn not_counting(uncounted: Uncounted) -> Text {
+  var groups = List<Text>()
+  for (pieces, why) in [
+    (uncounted.unmatched, "which I haven't matched a stone to"),
+    (uncounted.uncut, "which I got back uncut"),
+  ] {
+    if not pieces.is_empty() { groups.push("{listed(pieces.map(rough_tag), "and")}, {why}") }
+  }
+
+  if groups.is_empty() { "" } else { ", not counting {groups.join(", or ")}" }
 }
 
 fn about_stone(parcel: Parcel, ranking: Ranking, number: Int) -> Question? {

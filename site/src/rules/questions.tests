@@ -217,7 +217,7 @@ test "a piece that came back whole is no stone short, and lends no stone its col
   var parcel =
     as_lot(parcel_of([gem(500), gem(500), gem(500, color: :pink)], [gem(180, color: :pink)]))
   hand_back(edit parcel, 3, 500)
-  start = "L1 (R1, R2 and R3, 15.00 ct in all, with 5.00 ct handed back) came back as P1"
+  start = "L1 (R1 and R2, 10.00 ct in all) came back as P1"
   aside = "not counting R3, which I got back uncut"
   expect asked(parcel) == [
     (:few_stones, "{start}, which is 1 stone so far from 2 pieces, {aside}."),
@@ -225,6 +225,19 @@ test "a piece that came back whole is no stone short, and lends no stone its col
       :new_color,
       "{start}, and none of its pieces had the color of P1 (1.80 ct pink sapphire), {aside}.",
     ),
+  ]
+}
+
+test "a lot's question gives each reason that pieces aren't counted" {
+  var parcel = as_lot(sapphires([1000, 50, 500, 50, 500], [100]))
+  for (piece, weight) in [(1, 200), (2, 10), (3, 500), (5, 500)] {
+    hand_back(edit parcel, piece, weight)
+  }
+
+  expect asked(parcel).map(it => it.1) == [
+    "I haven't matched a polished stone to R2 (0.50 ct blue sapphire, with 0.10 ct handed back).",
+    "I haven't matched a polished stone to R4 (0.50 ct blue sapphire).",
+    "L1 (R1, 10.00 ct in all, with 2.00 ct handed back) came back as P1, at 12.5% of the remaining weight, not counting R2 and R4, which I haven't matched a stone to, or R3 and R5, which I got back uncut.",
   ]
 }
 

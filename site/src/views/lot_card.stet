@@ -1,10 +1,12 @@
 // One lot: what's in it, what it yielded, and how to change it.
 import icons { Icon }
 import ../desk
-import ../rules/lot { lot_tag }
-import ../rules/lot_account { net_weight, weight_back, weight_handed_back }
+import ../rules/lot { Members, lot_tag }
+import ../rules/lot_account {
+  counted_pieces, net_weight, uncounted_pieces, weight_back, weight_handed_back,
+}
 import ../rules/measures { carats }
-import ../rules/status { lot_note, lot_remark, piece_status, waiting_note }
+import ../rules/status { lot_note, lot_remark, piece_status, uncounted_notes, waiting_note }
 import ./labels { HandedBack, StatusBadge }
 import ./yield_bar { YieldGauge }
 
@@ -16,6 +18,7 @@ pub view LotCard(lot: Int, on.change, on.break_up: Int) {
   }
 
   members = (desk.parcel.lots.get(lot) else return).members()
+  counted = Members { ..members, pieces: counted_pieces(desk.parcel, lot) }
   its_fate = desk.lot_fates.get(lot) else return
   (some(outcome), some(remark)) = (its_fate.outcome(), lot_remark(its_fate)) else return
   weights = "{carats(weight_back(desk.parcel, lot))} of {carats(net_weight(desk.parcel, lot))}"
@@ -25,8 +28,11 @@ pub view LotCard(lot: Int, on.change, on.break_up: Int) {
       <h3>"{lot_tag(lot)} · {members.counts()}"</h3>
       <StatusBadge status={piece_status(its_fate)}/>
     </header>
-    <p class="members">"{members.pieces_text()} gave {members.stones_text()}."</p>
-    <HandedBack weight={weight_handed_back(desk.parcel, lot)}/>
+    <p class="members">"{counted.pieces_text()} gave {counted.stones_text()}."</p>
+    for note in uncounted_notes(uncounted_pieces(desk.parcel, lot)) {
+      <p class="uncounted">{note}</p>
+    }
+    <HandedBack weight={weight_handed_back(desk.parcel, members.pieces)}/>
     <YieldGauge outcome={outcome} caption="yield, {weights}" remark={remark}/>
     if lot_note(its_fate) is some(note) { <p class="note">{note}</p> }
     if waiting_note(its_fate) is some(text) { <p class="strays">"{text}."</p> }

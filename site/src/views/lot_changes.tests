@@ -21,7 +21,8 @@ test "a lot that just fits is asked about, and can't be made impossible by a cor
   parcel = as_lot(sapphires([500, 100], [300, 200]))
   tab = open_parcel(parcel)
   tab.click("Yields")
-  expect tab.texts(css(".yield .verdict, .questions h3")) == ["83.3% yield", "Larger than usual"]
+  expect tab.texts(css(".yield .verdict, .questions h3"))
+    == ["100.0% yield", "No stone matched", "Larger than usual"]
 
   correct_weight(tab, "R1", "4.99")
   expect tab.has_text(role(:alert), "since R1 is in a lot. The lot's stones wouldn't all fit.")

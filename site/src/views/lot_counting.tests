@@ -74,6 +74,6 @@ test "a piece that's too light for every stone is named as not counted in the lo
   tab = open_parcel(as_lot(sapphires([500, 100], [300, 200])))
   expect report(tab) == ["100.0% yield", "100.0%", unmatched, "Larger than usual"]
   expect tab.texts(css(".questions p"))[1].starts_with(
-    "L1 (R1, 5.00 ct in all) came back as P1 and P2, at 100.0% of its weight, not counting R2, which has no stone matched to it. "
+    "L1 (R1, 5.00 ct in all) came back as P1 and P2, at 100.0% of its weight, not counting R2, which I haven't matched a stone to. "
   )
 }

@@ -28,7 +28,7 @@ test "a lot is refused if its stones can't be shared, though they weigh less tha
 
   lighter = open_parcel(sapphires([500, 100], [300, 200]))
   expect make_whole_lot(lighter) is none
-  expect lighter.texts(css("[data-tag=L1] .verdict")) == ["83.3% yield"]
+  expect lighter.texts(css("[data-tag=L1] .verdict")) == ["100.0% yield"]
 }
 
 test "a lot is refused if a piece would give two minerals, or a stone that it was turned down for" {

@@ -5,10 +5,10 @@ import ../desk
 import ../drawing/gems { PolishedGem, RoughGem }
 import ../rules/account { Fate, fate }
 import ../rules/lot { lot_tag }
-import ../rules/lot_account { weight_back, weight_handed_back, weight_out }
+import ../rules/lot_account { uncounted_pieces, weight_back, weight_handed_back, weight_out }
 import ../rules/measures { carats }
 import ../rules/parcel { polished_tag, rough_tag }
-import ../rules/status { piece_status, waiting_note, yield_remark }
+import ../rules/status { piece_status, uncounted_notes, waiting_note, yield_remark }
 import ../rules/wording { listed, with_handed_back }
 import ../rules/yields { percent_text, yield_of }
 import ./labels { HandedBack, StatusBadge }
@@ -80,9 +80,12 @@ view LotPieces(lot: Int) {
   })
 
   <div class="lot-pieces">
-    <b>{lot_tag(lot)}</b> " {carats(weight_out(desk.parcel, lot))} in all"
-    <HandedBack weight={weight_handed_back(desk.parcel, lot)}/>
+    <b>{lot_tag(lot)}</b> " {carats(weight_out(desk.parcel, pieces))} in all"
+    <HandedBack weight={weight_handed_back(desk.parcel, pieces)}/>
     <small>{listed(names, "and")}</small>
+    for note in uncounted_notes(uncounted_pieces(desk.parcel, lot)) {
+      <small class="uncounted">{note}</small>
+    }
   </div>
 }
 
