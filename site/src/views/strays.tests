@@ -1,8 +1,9 @@
 // A low yield waits for a stone that has no origin on the list, and that could be from its piece.
 import test_tabs { BrowserTab, css }
+import ../rules/lot { Members }
 import ../rules/parcel { Parcel }
-import ../rules/samples { gem, parcel_of }
-import ../rules/stone { Stone }
+import ../rules/samples { gem, parcel_of, sapphires }
+import ../rules/stone { Kind, Stone }
 import ./saved { open_parcel, shelf_text }
 
 with test_tabs
@@ -115,4 +116,41 @@ test "neither the piece's panel nor its confirmed stone's calls a waiting yield 
     tab.click(css("[data-tag={tag}]"))
     expect tab.texts(css(".gauge small")) == ["The usual range is 25–50%"]
   }
+}
+
+// These are too many to weigh together.
+fn add_crowd(edit parcel: Parcel, kind: Kind) {
+  for _ in 0..16 {
+    parcel.add_rough(gem(500, kind: kind))
+    parcel.add_polished(gem(180, kind: kind), :oval)
+  }
+}
+
+const about_crowd: List<Text> = ["Not yet accounted for", "Many stones alike"]
+
+test "a low yield waits for a third stone that's among too many to weigh" {
+  set_time_limit(120s)
+  var parcel = sapphires([2000], [220, 200, 210])
+  for number in 1..=2 { parcel.confirm(number, 1) }
+  add_crowd(edit parcel, :corundum)
+  tab = open_parcel(parcel)
+  expect report(tab) == ("21.0% so far", rising, "21.0% so far", about_crowd)
+  expect strays_named(tab)[0].starts_with("Waiting for P3, P4, ")
+
+  tab.click(css("[data-tag=P3]"))
+  tab.click("Why not the other piece?")
+  tab.click("Confirm anyway: R1")
+  expect report(tab) == ("31.5% yield", "In the usual range", "31.5%", about_crowd)
+}
+
+test "so does a low lot, unless they're of another mineral" {
+  set_time_limit(120s)
+  var parcel = sapphires([1000, 1000], [100, 100])
+  parcel.make_lot(Members { pieces: [1, 2], stones: [1, 2] })
+  (kind, expected): (Kind, Report) = each(
+    (:corundum, ("10.0% so far", rising, "10.0% so far", about_crowd)),
+    (:spinel, ("10.0% yield", below, "10.0%", about_crowd + ["Smaller than usual"])),
+  )
+  add_crowd(edit parcel, kind)
+  expect report(open_parcel(parcel)) == expected
 }
