@@ -26,14 +26,14 @@ pub spec fn may_give_more(ranking: Ranking, piece: Int) -> Bool {
   any _, finding in ranking.findings { names(finding.verdict, piece) }
 }
 
-// A stray shows "No origin found", or its tie includes a piece that isn't listed. A low yield waits
-// for one that could be confirmed from its piece, unless that pair was turned down.
+// A stray shows "No origin found", is tied with a piece that isn't listed, or is among too many to
+// weigh. A low yield waits for one that could be confirmed from its piece, unless that pair was
+// turned down.
 pub spec fn waits_for(parcel: Parcel, ranking: Ranking, piece: Int, number: Int) -> Bool {
   confirmed_outcome(parcel, piece) is some(it)
     and it.tenths < it.band.low * 10
     and ranking.findings.get(number) is some(finding)
-    and finding.is_weighed_fully
-    and names(finding.verdict, none)
+    and (not finding.is_weighed_fully or names(finding.verdict, none))
     and has_room_for(parcel, number, piece)
     and not parcel.polished[number].not_from.has(piece)
 }

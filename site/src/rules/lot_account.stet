@@ -75,8 +75,7 @@ pub spec fn lot_waits_for(parcel: Parcel, ranking: Ranking, lot: Int, number: In
   it.tenths < it.band.low * 10
     and parcel.polished.has(number)
     and ranking.findings.get(number) is some(finding)
-    and finding.is_weighed_fully
-    and names(finding.verdict, none)
+    and (not finding.is_weighed_fully or names(finding.verdict, none))
     and may_join(parcel, lot, number)
 }
 

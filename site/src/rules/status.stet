@@ -3,7 +3,7 @@ import ./account { Fate, fate, may_rise, totals }
 import ./cluster { is_waiting }
 import ./doubt { Outcome }
 import ./lot { lot_tag }
-import ./lot_account { Uncounted, is_lot_so_far, lot_fate }
+import ./lot_account { Uncounted, is_lot_so_far, lot_fate, may_join }
 import ./parcel { Parcel, polished_tag, rough_tag }
 import ./questions { origins_text }
 import ./ranking { Finding, Ranking, rank }
@@ -196,16 +196,30 @@ pub fn lot_remark(fate: Fate) -> Text? {
 }
 
 // The cutter isn't held to weight that may be lying on the table. While the page finds no origin
-// for a stone that the digger could give to a piece, that piece's yield isn't called low.
+// for a stone that the digger could give to a piece, or hasn't been able to look for one, that
+// piece's yield isn't called low.
 pub proof fn no_stray_is_overlooked(parcel: Parcel, number: Int, piece: Int) {
   require is_waiting(parcel, number) and has_room_for(parcel, number, piece)
   require not parcel.polished[number].not_from.has(piece)
   claim if rank(parcel) returns ranking {
     if ranking.findings[number].verdict == :unexplained
-        and ranking.findings[number].is_weighed_fully {
+        or not ranking.findings[number].is_weighed_fully {
       if fate(parcel, ranking, piece) returns its_fate {
         yield_remark(its_fate) != Level.low.label
           and not (gauge_remark(its_fate) is some(text) and text.starts_with(Level.low.label))
+      }
+    }
+  }
+}
+
+// The same holds for a lot that such a stone could be added to.
+pub proof fn no_lot_overlooks_a_stray(parcel: Parcel, number: Int, lot: Int) {
+  require is_waiting(parcel, number) and parcel.lots.has(lot)
+  claim if rank(parcel) returns ranking and may_join(parcel, lot, number) returns true {
+    if ranking.findings[number].verdict == :unexplained
+        or not ranking.findings[number].is_weighed_fully {
+      if lot_fate(parcel, ranking, lot) returns its_fate {
+        yield_remark(its_fate) != Level.low.label
       }
     }
   }
