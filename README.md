@@ -45,10 +45,10 @@ that what's wanted?
   has it.
 - **Usual yields** start at 25–50% for faceted stones and 35–65% for cabochons, and can be changed for
   each parcel. They and the points are rules of thumb, which no cutter has checked.
-- **A low yield waits for a stray,** which is a stone that shows "No origin found", or whose tie
-  includes a piece that isn't listed. If that stone could be confirmed from the piece, the yield is
-  "so far", and names it, until it's paired or turned down. A stone among too many to weigh isn't a
-  stray. A suggestion's card still compares the yield that it would give with the usual range.
+- **A low yield waits for a stray,** which is a stone that shows "No origin found", whose tie
+  includes a piece that isn't listed, or that's among too many to weigh. If that stone could be
+  confirmed from the piece, the yield is "so far", and names it, until it's paired or turned down. A
+  suggestion's card still compares the yield that it would give with the usual range.
 
 ## Lots
 

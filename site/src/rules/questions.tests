@@ -92,10 +92,15 @@ test "a low yield isn't raised while the other half may be in a crowd" {
   expect asked(parcel).map(it => it.0) == [Topic.maybe_unmatched, :crowded, :low_yield]
 }
 
-test "a stone among too many to weigh isn't a stray, so a low yield doesn't wait for it" {
+test "a low yield waits for each stone among too many to weigh, until it's turned down" {
   yellows = List.filled(17, gem(200, color: :yellow))
   var parcel = parcel_of([gem(1000), gem(500, color: :yellow)], [gem(150)] + yellows)
   parcel.confirm(1, 1)
+  for number in 2..=18 {
+    expect asked(parcel).map(it => it.0) == [Topic.maybe_unmatched, :crowded]
+    parcel.set_aside(number, 1)
+  }
+
   expect asked(parcel).map(it => it.0) == [Topic.maybe_unmatched, :crowded, :low_yield]
 }
 

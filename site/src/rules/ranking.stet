@@ -220,10 +220,10 @@ pub fn Finding.front_runners(self) -> List<Int> {
   }
 }
 
-// Whether the stone may well be from no piece on the list. That isn't known of one that's among too
-// many to weigh.
+// Whether the stone may well be from no piece on the list. That can't be ruled out for one that's
+// among too many to weigh.
 pub fn Finding.is_stray(self) -> Bool {
-  @is_weighed_fully and match @verdict {
+  not @is_weighed_fully or match @verdict {
     :likely(_) => false
     :uncertain(origins) => origins.has(none)
     :unexplained => true
