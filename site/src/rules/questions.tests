@@ -276,7 +276,8 @@ fn due_for_lot(parcel: Parcel, lot: Int) -> List<(Topic, List<Text>)> {
     (origin, color) = (parcel.polished[number].origin, parcel.polished[number].stone.color)
     if origin is some(piece) {
       if parcel.rough[piece].color != color { due.push((:new_color, ["R{piece}", "P{number}"])) }
-    } else if not counted.any(piece => parcel.rough[piece].color == color) {
+    } else if possible_origins(parcel, pieces, number)
+        .all(piece => parcel.rough[piece].color != color) {
       recolored.push("P{number}")
     }
   }
