@@ -77,8 +77,9 @@ L1, and only Undo gives a number back.
 - **A stone that could be added** has "Add to L1" and "Not this one", which turns down all of the lot's
   pieces. "Reconsider" takes back all of them, even one that was turned down earlier by itself.
 - **Its questions** are "Fewer stones than pieces", "Smaller than usual" or "Larger than usual" once
-  its yield is final, and "A change of color" for unpaired stones whose color none of its pieces has.
-  Each is asked once at most. A confirmed pair keeps its own question about color.
+  its yield is final, and "A change of color" for unpaired stones that differ in color from every piece
+  that could have given them. Each is asked once at most. A confirmed pair keeps its own question about
+  color.
 
 ## Rough that's handed back uncut
 

@@ -10,7 +10,7 @@ import ./measures { carats }
 import ./origin { could_give }
 import ./parcel { Parcel, polished_tag, rough_tag }
 import ./ranking { Ranking }
-import ./standing { may_be_cut }
+import ./standing { could_have_given, may_be_cut }
 import ./wording { Topic, listed, with_handed_back }
 import ./yields { percent_text }
 
@@ -196,12 +196,15 @@ fn about_lot(parcel: Parcel, ranking: Ranking, lot: Int) -> List<Question> {
 
   recolored = stones.filter(number => {
     gem = parcel.polished[number]
-    gem.origin is none and pieces.all(piece => parcel.rough[piece].color != gem.stone.color)
+    gem.origin is none and not pieces.any(piece => {
+      parcel.rough[piece].color == gem.stone.color and could_have_given(parcel, piece, number)
+    })
   })
 
   if not recolored.is_empty() {
-    names = listed(recolored.map(number => stone_name(parcel, number)), "or")
-    fact = "{came_back}, and none of its pieces had the color of {names}{aside}."
+    names = listed(recolored.map(number => stone_name(parcel, number)), "and")
+    (differ, it) = if recolored.size == 1 { ("differs", "it") } else { ("each differ", "them") }
+    fact = "{came_back}, and {names} {differ} in color from every piece that could have given {it}{aside}."
     found.push(Question { topic: :new_color, fact })
   }
 

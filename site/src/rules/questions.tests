@@ -180,13 +180,18 @@ test "a lot's questions name it and what's in it" {
 test "a lot has one question for its new colors, and a confirmed pair keeps its own" {
   stones = [gem(180, color: :pink), gem(180, color: :yellow), gem(90, color: :red)]
   var parcel = as_lot(parcel_of([gem(500), gem(500, color: :pink)], stones))
-  start = "L1 (R1 and R2, 10.00 ct in all) came back as P1, P2 and P3, and none of its pieces had the color of"
-  expect asked(parcel)
-    == [(:new_color, "{start} P2 (1.80 ct yellow sapphire) or P3 (0.90 ct ruby).")]
+  start = "L1 (R1 and R2, 10.00 ct in all) came back as P1, P2 and P3, and"
+  from_origins = "in color from every piece that could have given"
+  expect asked(parcel) == [
+    (
+      :new_color,
+      "{start} P2 (1.80 ct yellow sapphire) and P3 (0.90 ct ruby) each differ {from_origins} them.",
+    ),
+  ]
   parcel.confirm(1, 1)
   parcel.confirm(2, 2)
   expect asked(parcel) == [
-    (:new_color, "{start} P3 (0.90 ct ruby)."),
+    (:new_color, "{start} P3 (0.90 ct ruby) differs {from_origins} it."),
     (:new_color, "R1 (5.00 ct blue sapphire) came back as P1 (1.80 ct pink sapphire)."),
     (:new_color, "R2 (5.00 ct pink sapphire) came back as P2 (1.80 ct yellow sapphire)."),
   ]
@@ -228,7 +233,7 @@ test "a piece that came back whole is no stone short, and lends no stone its col
     (:few_stones, "{start}, which is 1 stone so far from 2 pieces, {aside}."),
     (
       :new_color,
-      "{start}, and none of its pieces had the color of P1 (1.80 ct pink sapphire), {aside}.",
+      "{start}, and P1 (1.80 ct pink sapphire) differs in color from every piece that could have given it, {aside}.",
     ),
   ]
 }
