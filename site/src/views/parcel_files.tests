@@ -1,4 +1,6 @@
-import test_tabs { BrowserTab, css, open_tab }
+import json
+import test_tabs { BrowserTab, css, open_tab, wait }
+import ../rules/samples { hand_back, sapphires }
 
 with test_tabs
 
@@ -32,4 +34,60 @@ test "a file that has no number left for another stone is refused" {
   tab = open_tab("/")
   open_text(tab, `{"id":"x","name":"Damaged","parcel":{"next_rough":9223372036854775807}}`)
   expect tab.is_visible("That file isn't a parcel that this page can read.")
+}
+
+// R1 is 10.00 ct with 4.00 handed back, and 1.80 is confirmed from it.
+fn march() -> Text {
+  var parcel = sapphires([1000], [180])
+  parcel.confirm(1, 1) catch _ { panic("the pair is possible") }
+  hand_back(edit parcel, 1, 400) catch _ { panic("there's room") }
+  json.encode(Folder { id: "a", name: "March", parcel })
+}
+
+const warning = ".partly-read"
+
+test "a sound copy opens with no warning, however it's laid out" {
+  set_time_limit(120s)
+  tab = open_tab("/")
+  reordered = `{"parcel":{"next_polished":2,"next_rough":2,"polished":[[1,{"origin":1,"cut":"oval","stone":{"weight":180,"color":"blue","kind":"corundum"}}]],"rough":[[1,{"handed_back":400,"weight":1000,"color":"blue","kind":"corundum"}]]},"name":"March","id":"a"}`
+  open_text(tab, each(march(), json.pretty(march()), reordered))
+  expect tab.is_visible("Opened “March”.") and not tab.is_visible(css(warning))
+  expect tab.texts(css("ul.rough .verdict")) == ["30.0% yield"]
+}
+
+test "a copy with a misspelled field opens with a warning, which stays until it's dismissed" {
+  set_time_limit(120s)
+  tab = open_tab("/")
+  tab.resize(360, 560)
+  tab.scroll_by(css("html"), 0.0, 5000.0)
+  open_text(tab, march().replace("handed_back", "handed_bakc"))
+  expect not tab.is_visible("Opened “March”.")
+  wait(1m)
+  expect tab.has_text(css(warning), "part of it couldn't be read")
+  expect 0.0 <= tab.bounding_box(css(warning)).y < 400.0
+  expect tab.texts(css("ul.rough .verdict")) == ["18.0% yield"]
+
+  tab.reload()
+  tab.click("Dismiss the warning about “March”")
+  expect not tab.is_visible(css(warning))
+  tab.reload()
+  expect not tab.is_visible(css(warning)) and tab.texts(css(".parcel-name")) == ["March"]
+}
+
+test "a copy with a blank name, or a piece numbered below 1, is refused" {
+  set_time_limit(120s)
+  tab = open_tab("/")
+  renumbered = each("0", "-1", "1")
+  text = if renumbered == "1" {
+    march().replace("March", "   ")
+  } else {
+    march()
+      .replace(`"rough":[[1`, `"rough":[[` + renumbered)
+      .replace(`"origin":1`, `"origin":` + renumbered)
+  }
+
+  open_text(tab, text)
+  expect tab.is_visible("That file isn't a parcel that this page can read.")
+  tab.click(css(".parcel-name"))
+  expect tab.texts(css("[role=menuitemradio]")) == ["Example from Ratnapura"]
 }
