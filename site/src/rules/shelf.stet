@@ -1,13 +1,25 @@
 // All of the digger's parcels, as they're saved in the browser or in a file.
 import json { Json }
+import unicode
 import ./example { example_parcel }
 import ./parcel { Parcel }
 
-pub data Folder { key id: Text, name: Text, parcel: Parcel, is_example: Bool = false }
+// The parcel was opened from a copy that had more in it than the page could read.
+pub type Flaw = partly_read
+
+pub data Folder {
+  key id: Text,
+  name: Text,
+  parcel: Parcel,
+  // It's warned of until the digger dismisses it.
+  flaw: Flaw? = none,
+  is_example: Bool = false,
+}
 
 // Text that couldn't be read is saved along with the parcels, so one write keeps both or neither.
 pub data Shelf { folders: List<Folder>, unread: List<Text> = [] }
 
+pub Flaw is Json
 pub Folder is Json
 pub Shelf is Json
 
@@ -61,6 +73,13 @@ const max_number = 1_000_000_000
 
 // Reads the text of a file that "Save a copy" wrote.
 pub fn read_copy(text: Str) -> Folder? {
+  claim if result is some(it) {
+    not unicode.trim(it.name).is_empty()
+      and (every number, _ in it.parcel.rough { number >= 1 })
+      and (every number, _ in it.parcel.polished { number >= 1 })
+      and (every number, _ in it.parcel.lots { number >= 1 })
+  }
+
   folder = try json.try_decode<Folder>(text)
   counters = [folder.parcel.next_rough, folder.parcel.next_polished, folder.parcel.next_lot]
   if counters.all(next => 1 <= next <= max_number) { folder } else { none }
