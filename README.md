@@ -115,6 +115,15 @@ saved text if the damage left it invalid as JSON. A parcel with a field that the
 still opens, and its text is kept too. What an earlier version of the page put out of sight, under the
 key "parcels.unread", is brought back in the same way.
 
+## If a copy is damaged
+
+- **A copy with a field that the page doesn't know opens with a warning** that part of it couldn't be
+  read. That's saved with the parcel until it's dismissed, so it outlasts a reload. It isn't printed, or
+  put in a new copy.
+- **A copy is refused** if its parcel is impossible, if a field that it needs is missing, if its name is
+  blank, or if a piece, a stone or a lot is numbered below 1. A parcel that's already saved in the browser
+  with such a name or number still opens there, but a copy of it doesn't.
+
 ## Limits
 
 - **About 15 unpaired stones that compete for the same pieces are weighed together,** or fewer if there
@@ -236,6 +245,11 @@ unless it came back whole.
 - *Only tested:* Sorting a saved text into parcels and unread text, which is tried with each byte
   damaged in turn and with longer stretches, and that each kind of save keeps both. Damage that leaves
   a possible parcel, such as one changed digit in a weight, can't be noticed.
+
+**A damaged copy doesn't open as if it were sound.**
+- *Proved:* A copy that opens has a name that isn't blank, and no piece, stone or lot numbered below 1.
+- *Only tested:* That sound copies open with no warning, and that one with a field that's misspelled or
+  added doesn't. That's tried for each field of drawn parcels.
 
 **A change does only what it says.**
 - *Proved:* Adding, correcting, pairing, unpairing, turning down or removing leaves every other stone

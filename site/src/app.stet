@@ -6,7 +6,7 @@ import ./rules/stone { Stone }
 import ./store
 import ./views/parcel_files { ParcelFiles }
 import ./views/parcel_menu { NewParcelForm }
-import ./views/unread_notice { UnreadNotice }
+import ./views/unread_notice { FlawNotices, UnreadNotice }
 import ./views/unsaved_warning { UnsavedWarning }
 import ./views/workbench { Workbench }
 
@@ -21,6 +21,7 @@ view Page() {
   <Masthead/>
   <main>
     <UnreadNotice/>
+    <FlawNotices/>
     if store.current is some(folder) {
       if folder.is_example { <ExampleNotice on.start={@is_starting = true}/> }
       <Workbench key={folder.id} folder={folder} on.start={@is_starting = true}/>

@@ -5,7 +5,7 @@ import extra/undo
 import widgets/toasts
 import ./rules/parcel { Parcel }
 import ./rules/recovery { read_shelf, recovered }
-import ./rules/shelf { Folder, Shelf, example_folder, first_shelf }
+import ./rules/shelf { Flaw, Folder, Shelf, example_folder, first_shelf }
 
 // Undo is for the open parcel, and is forgotten when another tab saves, so it can't erase that
 // work.
@@ -94,7 +94,9 @@ pub fn open(id: Str) {
   @open_id.set(id)
 }
 
-pub fn add(name: Str, parcel: Parcel) { shelve(Folder { id: page.uuid(), name, parcel }) }
+pub fn add(name: Str, parcel: Parcel, flaw: Flaw? = none) {
+  shelve(Folder { id: page.uuid(), name, parcel, flaw })
+}
 
 pub fn add_example() { shelve(example_folder(page.uuid())) }
 
@@ -106,6 +108,10 @@ fn shelve(folder: Folder) {
 
 pub fn rename(id: Str, name: Str) {
   save(id, shelf => if edit shelf.find(id) is some(folder) { folder.name = name })
+}
+
+pub fn dismiss_flaw(id: Str) {
+  save(id, shelf => if edit shelf.find(id) is some(folder) { folder.flaw = none })
 }
 
 pub fn discard(id: Str) {

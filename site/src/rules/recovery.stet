@@ -33,7 +33,7 @@ pub fn recovered(text: Str) -> Shelf {
 }
 
 // A field with a damaged name is skipped, so a parcel may open without all of its text being read.
-fn is_all_read<T: Json + Owned>(text: Str) -> Bool {
+pub fn is_all_read<T: Json + Owned>(text: Str) -> Bool {
   _ = json.decode_strict<T>(text) catch _ { return false }
   true
 }

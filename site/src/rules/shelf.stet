@@ -3,6 +3,7 @@ import json { Json }
 import unicode
 import ./example { example_parcel }
 import ./parcel { Parcel }
+import ./recovery { is_all_read }
 
 // The parcel was opened from a copy that had more in it than the page could read.
 pub type Flaw = partly_read
@@ -71,7 +72,8 @@ spec fn has_parcel(shelf: Shelf, folder: Folder) -> Bool {
 // Nobody enters this many stones, so only a damaged file counts higher.
 const max_number = 1_000_000_000
 
-// Reads the text of a file that "Save a copy" wrote.
+// Reads the text of a file that "Save a copy" wrote. The name and the numbers are checked here, and
+// not by the types, since a parcel that's already saved with others has to stay readable.
 pub fn read_copy(text: Str) -> Folder? {
   claim if result is some(it) {
     not unicode.trim(it.name).is_empty()
@@ -81,6 +83,13 @@ pub fn read_copy(text: Str) -> Folder? {
   }
 
   folder = try json.try_decode<Folder>(text)
-  counters = [folder.parcel.next_rough, folder.parcel.next_polished, folder.parcel.next_lot]
-  if counters.all(next => 1 <= next <= max_number) { folder } else { none }
+  parcel = folder.parcel
+  counters = [parcel.next_rough, parcel.next_polished, parcel.next_lot]
+  is_sound = counters.all(next => 1 <= next <= max_number)
+    and (parcel.rough.keys() + parcel.polished.keys() + parcel.lots.keys()).all(
+      number => number >= 1
+    )
+    and not unicode.trim(folder.name).is_empty()
+  if not is_sound { return none }
+  Folder { ..folder, flaw: if is_all_read<Folder>(text) { none } else { :partly_read } }
 }

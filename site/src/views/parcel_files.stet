@@ -28,7 +28,7 @@ pub view ParcelFiles() {
 }
 
 pub fn save_copy(folder: Folder) {
-  Files.download(File([json.encode(folder)], "{folder.name}.json"))
+  Files.download(File([json.encode(Folder { ..folder, flaw: none })], "{folder.name}.json"))
 }
 
 // The copy is added beside the other parcels, so opening an old one never overwrites newer work.
@@ -38,8 +38,13 @@ action open_copy(file: File) {
   text = if Files.size(file) <= max_file_bytes { await Files.read_text(file) } else { none }
   if text is some(saved) and read_copy(saved) is some(folder) {
     is_name_taken = store.folders.any(other => other.name == folder.name)
-    store.add(if is_name_taken { "{folder.name} (copy)" } else { folder.name }, folder.parcel)
-    toasts.show("Opened “{folder.name}”.", kind: :success)
+    name = if is_name_taken { "{folder.name} (copy)" } else { folder.name }
+    store.add(name, folder.parcel, flaw: folder.flaw)
+    if folder.flaw is none {
+      toasts.show("Opened “{folder.name}”.", kind: :success)
+    } else {
+      Window.scroll_into_view("flaws")
+    }
   } else {
     toasts.show("That file isn't a parcel that this page can read.", kind: :error)
   }

@@ -1,4 +1,4 @@
-.unread {
+.unread, .partly-read {
   display: flex;
   flex-wrap: wrap;
   align-items: center;
@@ -9,5 +9,5 @@
 p { flex: 1 1 20rem; margin: 0; }
 
 @media print {
-  .unread { display: none; }
+  .unread, .partly-read { display: none; }
 }
