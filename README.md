@@ -22,13 +22,6 @@ Parcels are kept in the browser, and **Save a copy** puts one in a file.
 
 It's written in Stet, whose pages are experimental. It has only been tried in Chromium.
 
-## Open question
-
-Pairs and lots are meant to stay when rough is handed back, and a piece's stones must never outweigh it.
-Those clash if, say, 4.00 ct is entered for a 10.00 ct piece with a confirmed stone of 7.00. The page
-keeps the second rule and refuses the entry, since one of the figures or the pair has to be wrong. Is
-that what's wanted?
-
 ## How it pairs stones
 
 - **A piece is ruled out** if it's another mineral, if it weighs less than the stone once its confirmed
