@@ -76,7 +76,7 @@ L1, and only Undo gives a number back.
 
 ## Rough that's handed back uncut
 
-The form that corrects a rough piece has "Handed back uncut", in carats. Blank or 0 means none, and more
+The form that corrects a rough piece has "Handed back uncut, in carats". Blank or 0 means none, and more
 than the piece's weight is refused, even if that only comes of two tabs' changes together.
 
 - **The piece counts as weighing that much less,** in pairing and in every yield. Its size and its

@@ -93,7 +93,23 @@ test "every step still fits a phone" {
   }
 }
 
-const field = "Handed back uncut"
+test "on a phone, a lot's row keeps each weight on one line with its unit" {
+  set_time_limit(120s)
+  var parcel = some_of_each()
+  parcel.confirm(2, 3)
+  tab = open_parcel(parcel)
+  tab.click("Yields")
+  row = "tr:has(.lot-pieces)"
+  weights = tab.texts(css("{row} .carats"))
+  expect weights.size == tab.texts(css(row))[0].split_text(" ct").count(_ => true) - 1
+  for width in 320..=420 by 10 {
+    tab.resize(width, 740)
+    expect tab.bounding_boxes(css("{row} .carats")).all(box => box.height < 25.0)
+    expect not tab.overflows_horizontally(css("html"))
+  }
+}
+
+const field = "Handed back uncut, in carats"
 
 fn correct(tab: BrowserTab, tag: Str, label: Str, typed: Str) {
   tab.click("Stones")

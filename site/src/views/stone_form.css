@@ -9,7 +9,7 @@ h2 { margin: 0; font-size: 1.35rem; }
   --gem-size: 3.75rem;
 }
 
-.fields { display: grid; grid-template-columns: repeat(2, minmax(0, 1fr)); gap: 0.75rem; }
+.fields { display: grid; grid-template-columns: repeat(2, minmax(0, 1fr)); align-items: end; gap: 0.75rem; }
 .fields.three { grid-template-columns: repeat(3, minmax(0, 1fr)); }
 .fields :is(input, select) { width: 100%; min-width: 0; }
 .alert { margin: 0; }

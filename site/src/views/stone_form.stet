@@ -163,12 +163,12 @@ view Fields(side: Side, is_new: Bool, edit draft: Draft, mistake: Mistake?) {
       </label>
     } else if not is_new {
       <label>
-        "Handed back uncut"
+        "Handed back uncut, in carats"
         <input
           id="handed-back"
           inputmode="decimal"
           autocomplete="off"
-          placeholder="Carats, if any"
+          placeholder="If any"
           aria-invalid={mistake is some(:handed_back | :too_much_back)}
           value={edit @draft.handed_back}
         />

@@ -11,7 +11,7 @@ import ../rules/parcel { polished_tag, rough_tag }
 import ../rules/status { piece_status, uncounted_notes, waiting_note, yield_remark }
 import ../rules/wording { listed, with_handed_back }
 import ../rules/yields { percent_text, yield_of }
-import ./labels { HandedBack, StatusBadge }
+import ./labels { HandedBack, StatusBadge, WithWeights }
 import ./yield_bar { YieldBar }
 
 // `number` is a piece's, and with a lot it's the first of its pieces.
@@ -80,9 +80,9 @@ view LotPieces(lot: Int) {
   })
 
   <div class="lot-pieces">
-    <b>{lot_tag(lot)}</b> " {carats(weight_out(desk.parcel, pieces))} in all"
+    <b>{lot_tag(lot)}</b> <WithWeights text=" {carats(weight_out(desk.parcel, pieces))} in all"/>
     <HandedBack weight={weight_handed_back(desk.parcel, pieces)}/>
-    <small>{listed(names, "and")}</small>
+    <small><WithWeights text={listed(names, "and")}/></small>
     for note in uncounted_notes(uncounted_pieces(desk.parcel, lot)) {
       <small class="uncounted">{note}</small>
     }
@@ -94,7 +94,8 @@ view LotStones(lot: Int) {
   names = stones.map(it => "{polished_tag(it)} ({carats(desk.parcel.polished[it].stone.weight)})")
 
   <div class="lot-stones">
-    "{carats(weight_back(desk.parcel, lot))} in all" <small>{listed(names, "and")}</small>
+    <WithWeights text="{carats(weight_back(desk.parcel, lot))} in all"/>
+    <small><WithWeights text={listed(names, "and")}/></small>
   </div>
   for number in stones { <PairedStone number={number}/> }
 }
@@ -119,7 +120,7 @@ view PairedStone(number: Int) {
   <div class="pictured back">
     <PolishedGem stone={gem.stone} cut={gem.cut} span={desk.span}/>
     <div>
-      <b>{polished_tag(number)}</b> " {carats(gem.stone.weight)} "
+      <b>{polished_tag(number)}</b> <WithWeights text=" {carats(gem.stone.weight)} "/>
       <small>
         "{percent_text(yield_of(gem.stone.weight, rough.net_weight()))} of {rough_tag(piece)}"
       </small>
