@@ -188,20 +188,37 @@ test "saved text that can't be read is reported" {
   expect tab.has_text(role(:alert), "couldn't be read")
 }
 
+// A step may scroll the page behind an open menu, which follows its button a frame later. So
+// there's a moment between steps, as there is for a person.
+fn use_at_random(tab: BrowserTab) {
+  var has_scrolled = false
+  for _ in 0..120 {
+    tab.run_random_steps(1)
+    wait(100ms)
+    if tab.bounding_box(css(".masthead")).y < -100.0 { has_scrolled = true }
+  }
+
+  expect has_scrolled
+}
+
 test "random use never breaks the page" {
   set_time_limit(120s)
-  open_tab("/").run_random_steps(120)
+  use_at_random(open_tab("/"))
 }
 
 test "nor does it with a lot in the parcel" {
   set_time_limit(120s)
   tab = open_tab("/")
-
-  // In a shorter window this session scrolls the page behind an open menu, and may click an item in
-  // the one frame before the menu follows its button. No person is that quick.
-  tab.resize(1280, 1800)
   tab.click("Accept the lot of R2 and R3")
-  tab.run_random_steps(120)
+  use_at_random(tab)
+}
+
+test "nor with storage full" {
+  set_time_limit(120s)
+  tab = open_tab("/")
+  tab.set_storage_full(true)
+  tab.click("Accept the lot of R2 and R3")
+  use_at_random(tab)
 }
 
 test "every step fits a phone" {
