@@ -204,7 +204,8 @@ fn about_lot(parcel: Parcel, ranking: Ranking, lot: Int) -> List<Question> {
   if not recolored.is_empty() {
     names = listed(recolored.map(number => stone_name(parcel, number)), "and")
     (differ, it) = if recolored.size == 1 { ("differs", "it") } else { ("each differ", "them") }
-    fact = "{came_back}, and {names} {differ} in color from every piece that could have given {it}{aside}."
+    fact =
+      "{came_back}{aside}. {names} {differ} in color from every piece that could have given {it}."
     found.push(Question { topic: :new_color, fact })
   }
 

@@ -180,7 +180,7 @@ test "a lot's questions name it and what's in it" {
 test "a lot has one question for its new colors, and a confirmed pair keeps its own" {
   stones = [gem(180, color: :pink), gem(180, color: :yellow), gem(90, color: :red)]
   var parcel = as_lot(parcel_of([gem(500), gem(500, color: :pink)], stones))
-  start = "L1 (R1 and R2, 10.00 ct in all) came back as P1, P2 and P3, and"
+  start = "L1 (R1 and R2, 10.00 ct in all) came back as P1, P2 and P3."
   from_origins = "in color from every piece that could have given"
   expect asked(parcel) == [
     (
@@ -233,7 +233,7 @@ test "a piece that came back whole is no stone short, and lends no stone its col
     (:few_stones, "{start}, which is 1 stone so far from 2 pieces, {aside}."),
     (
       :new_color,
-      "{start}, and P1 (1.80 ct pink sapphire) differs in color from every piece that could have given it, {aside}.",
+      "{start}, {aside}. P1 (1.80 ct pink sapphire) differs in color from every piece that could have given it.",
     ),
   ]
 }
@@ -287,7 +287,7 @@ fn due_for_lot(parcel: Parcel, lot: Int) -> List<(Topic, List<Text>)> {
     }
   }
 
-  if not recolored.is_empty() { due.push((:new_color, tags + recolored + not_counted)) }
+  if not recolored.is_empty() { due.push((:new_color, tags + not_counted + recolored)) }
   due
 }
 

@@ -91,6 +91,6 @@ test "a stone's color is compared only with the pieces that could have given it"
 
   expect report(tab) == ["36.0% yield", "36.0%", "A change of color"]
   expect tab.texts(css(".questions p"))[0].starts_with(
-    "L1 (R1 and R2, 10.00 ct in all) came back as P1 and P2, and P1 (1.80 ct yellow sapphire) differs in color from every piece that could have given it. Cutting"
+    "L1 (R1 and R2, 10.00 ct in all) came back as P1 and P2. P1 (1.80 ct yellow sapphire) differs in color from every piece that could have given it. Cutting"
   )
 }
