@@ -168,8 +168,10 @@ fn expect_in_sight(tab: BrowserTab, height: Int, in_use: Str) {
     expect not box.overlaps(other) and other.y + other.height <= F64(height) + 1.0
   }
 
-  // This click fails if something is over the warning.
+  // This click fails if something is over the warning, and it mustn't close a form.
+  forms = tab.count(css("dialog"))
   expect copied_weights(tab, css("{warning} button")) is not none
+  expect tab.count(css("dialog")) == forms
 }
 
 test "the warning stays in sight over every form, and however far the page is scrolled" {
@@ -178,7 +180,7 @@ test "the warning stays in sight over every form, and however far the page is sc
   tab = open_tab("/")
   tab.resize(width, height)
   tab.set_storage_full(true)
-  tab.click("Confirm 4 likely pairs")
+  tab.click("Accept the lot of R2 and R3")
   tab.click("See yields and questions")
   expect_in_sight(tab, height, "[role=tablist]")
 
@@ -189,6 +191,7 @@ test "the warning stays in sight over every form, and however far the page is sc
     [css(".parcel-name"), "Rename…"],
     [css(".parcel-name"), "Delete…"],
     [css("[data-tag=P8]")],
+    [css("[data-tag=L1]"), "Change L1…"],
   ]
   for steps in forms {
     for step in steps { tab.click(step) }
@@ -196,7 +199,7 @@ test "the warning stays in sight over every form, and however far the page is sc
     tab.press("escape")
   }
 
-  expect tab.is_visible(css(warning))
+  expect_in_sight(tab, height, "dialog, body:not(:has(dialog)) aside h2")
 }
 
 test "a change that changes nothing doesn't end the warning" {
