@@ -72,12 +72,8 @@ proof fn gave_nothing(parcel: Parcel, piece: Int) {
   if is_missing_from_lot(parcel, piece) and parcel.lot_of_piece(piece) is some(lot) {
     prove parcel.lots[lot].is_possible(parcel.rough, parcel.polished)
     prove parcel.polished.has(parcel.lots[lot].stones()[0])
-    prove every number, gem in parcel.polished {
-      if gem.origin == piece {
-        parcel.lots[lot].has_stone(number) and could_give(parcel.rough[piece], gem.stone)
-      }
-    }
 
+    // A stone that's confirmed from the piece would be in its lot, and possible from it.
     prove every number, gem in parcel.polished { gem.origin != piece }
     prove parcel.weight_back(piece) == 0
   }

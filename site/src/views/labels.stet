@@ -16,6 +16,7 @@ pub view HandedBack(weight: Int) {
 // Text in which no line breaks between a weight and its "ct".
 pub view WithWeights(text: Str) {
   parts = text.split_text(" ct").list()
+
   for at, part in parts[..parts.size - 1] key at {
     start = part.bytes.find_last_where(byte => byte is ' ' | '(').map(it => it + 1) else 0
     {part[..start]}<span class="carats">"{part[start..]} ct"</span>
