@@ -206,12 +206,13 @@ weighs what was sent, less what was handed back.
 
 **A piece that can't have given a stone is never counted as cutting loss, or called accounted for,**
 unless it came back whole.
-- *Proved:* A lot's yield, and the rough weight behind the parcel's, leave out each piece that has no
-  confirmed stone and couldn't have given an unpaired one. In a lot, exactly those pieces are called
-  unmatched, apart from any that came back whole. If every stone in its lot is too heavy, too large or
-  another mineral, such a piece is asked about.
-- *Only tested:* That the rest of those pieces are asked about, and how the card and the questions name
-  them. The questions are compared with the slow model.
+- *Proved:* A lot counts exactly the pieces that have a confirmed stone, or could have given an unpaired
+  one. Each of the rest is called unmatched, unless it came back whole, and is left out of the total of
+  rough for the parcel's yield. An unmatched piece is asked about if every stone in its lot is too heavy,
+  too large or another mineral.
+- *Only tested:* The yields that are shown for those weights, that a lot's other unmatched pieces are
+  asked about, and how the card and the questions name them. The questions are compared with the slow
+  model, and so is the choice of pieces that a stone's color is compared with.
 
 **Rough that was handed back is never counted as cutting loss, or asked about as missing.**
 - *Proved:* A piece that came back whole has no yield, is never suggested or called unmatched, and
@@ -261,7 +262,8 @@ unless it came back whole.
 - `site/src/rules` has the rules, with no vars or views. Start at `parcel.stet` and `ranking.stet`.
   Saved parcels are checked against `stone.stet`, `origin.stet` and `lot.stet`, so tightening those
   could make old ones unreadable. `sharing.stet` is the search for a lot, and `lot_account.stet` has its
-  yield. `model.tests` is the slow model, which has to keep its own copy of the points.
+  yield. `shelf.stet` reads a copy. `model.tests` is the slow model, which has to keep its own copy of
+  the points.
 - `site/src/store.stet` saves the parcels, and `desk.stet` works on the open one. `rules/recovery.stet`
   reads them back, and relies on a `Folder`'s first and last fields to find them in damaged text.
 - `site/src/views` has the screens, and `site/src/drawing` draws the gems.
