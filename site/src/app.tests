@@ -1,23 +1,8 @@
 import test_tabs { BrowserTab, css, open_tab, role, wait }
+import ./testing/saved { open_saved }
+import ./testing/steps { add_stones, choose, delete_parcel, rename_parcel, start_parcel }
 
 with test_tabs
-
-fn start_parcel(tab: BrowserTab, name: Str) {
-  tab.click(css(".parcel-name"))
-  tab.click("New parcel…")
-  tab.type("Name", name)
-  tab.click("Start")
-}
-
-fn enter(tab: BrowserTab, side: Str, weights: [Str]) {
-  tab.click("Add {side}")
-  for weight in weights {
-    tab.type("Weight in carats", weight)
-    tab.press_in("Weight in carats", "enter")
-  }
-
-  tab.click("Done")
-}
 
 test "a parcel goes from rough to yields, and outlasts a reload" {
   tab = open_tab("/")
@@ -25,12 +10,12 @@ test "a parcel goes from rough to yields, and outlasts a reload" {
   expect tab.is_disabled("Start")
   tab.type("Name", " To Nimal ")
   tab.click("Start")
-  enter(tab, "rough", ["10", "3"])
+  add_stones(tab, "rough", ["10", "3"])
   tab.click("Pairing")
   expect tab.has_text(css(".empty"), "Pairing needs both lists")
 
   tab.reload()
-  enter(tab, "polished", ["1.1", "3.8"])
+  add_stones(tab, "polished", ["1.1", "3.8"])
   tab.click("Pair them up")
   expect tab.texts(css("ul.polished .verdict")) == ["Likely R2", "Likely R1"]
   tab.click("Confirm 2 likely pairs")
@@ -55,7 +40,7 @@ test "Undo never reaches into another parcel" {
   tab.click("Confirm 4 likely pairs")
   start_parcel(tab, "Second")
   expect tab.is_disabled("Undo")
-  enter(tab, "rough", ["4"])
+  add_stones(tab, "rough", ["4"])
   tab.click("Parcel: Second")
   tab.click("Example from Ratnapura")
   expect tab.is_disabled("Undo") and tab.is_visible("5 of 8 polished stones confirmed")
@@ -63,10 +48,7 @@ test "Undo never reaches into another parcel" {
 
 test "a parcel is renamed, and is deleted only after a yes" {
   tab = open_tab("/")
-  tab.click(css(".parcel-name"))
-  tab.click("Rename…")
-  tab.type("Name", "Old")
-  tab.click("Rename")
+  rename_parcel(tab, "Old")
   for answer in ["Cancel", "Delete"] {
     tab.click("Parcel: Old")
     tab.click("Delete…")
@@ -107,12 +89,6 @@ test "two tabs work on one parcel without undoing each other" {
   expect first.texts(css(".parcel-name")) == ["Example from Ratnapura"]
 }
 
-fn delete_parcel(tab: BrowserTab) {
-  tab.click(css(".parcel-name"))
-  tab.click("Delete…")
-  tab.click("Delete")
-}
-
 test "after a deletion, a parcel that's started elsewhere doesn't take away a half-typed stone" {
   (first, second) = (open_tab("/"), open_tab("/"))
   start_parcel(first, "Mistake")
@@ -140,8 +116,7 @@ test "however a tab came to its parcel, it stays there when another tab starts o
     }
     :deleted_here => delete_parcel(tab)
     :deleted_elsewhere => {
-      other.click(css(".parcel-name"))
-      other.click("Mine")
+      choose(other, "Mine")
       delete_parcel(other)
     }
     :none_left => {
@@ -182,9 +157,7 @@ test "adding a note doesn't take back the weight that another tab has corrected"
 }
 
 test "saved text that can't be read is reported" {
-  tab = open_tab("/")
-  tab.store(:unsent, "parcels", "\{")
-  tab.reload()
+  tab = open_saved("\{")
   expect tab.has_text(role(:alert), "couldn't be read")
 }
 

@@ -1,11 +1,12 @@
 // Each control has to save just the change that it names, even in a tab that's out of date.
 import json
-import test_tabs { BrowserTab, css, role }
+import test_tabs { css, role }
 import ./rules/samples { gem, parcel_of, sized }
 import ./rules/shelf { Folder, Shelf }
 import ./rules/stone { Dimensions }
 import ./rules/yields { Band }
-import ./views/saved { open_parcel, saved_parcel, shelf_text }
+import ./testing/saved { open_parcel, save_elsewhere, saved_parcel, shelf_text }
+import ./testing/steps { pick }
 
 with test_tabs
 
@@ -14,13 +15,11 @@ fn look_alikes() -> Parcel {
   parcel_of([gem(500), gem(510), gem(520)], [gem(190), gem(200), gem(210), gem(100, color: :red)])
 }
 
-fn pick(tab: BrowserTab, number: Int) { tab.click(css("[data-tag=P{number}]")) }
-
 test "the pairing buttons save the stone and the piece that they name" {
   set_time_limit(120s)
   var expected = look_alikes()
   tab = open_parcel(expected)
-  pick(tab, 2)
+  pick(tab, "P2")
   for piece in [3, 1] {
     tab.click("Not this one: P2 from R{piece}")
     expected.set_aside(2, piece)
@@ -36,7 +35,7 @@ test "the pairing buttons save the stone and the piece that they name" {
   expected.confirm(2, 3)
   expect saved_parcel(tab) == expected
 
-  pick(tab, 4)
+  pick(tab, "P4")
   tab.click("Not this one: P4 from R2")
   expected.set_aside(4, 2)
   expect saved_parcel(tab) == expected
@@ -49,7 +48,7 @@ test "the pairing buttons save the stone and the piece that they name" {
   expected.unpair(4)
   expect saved_parcel(tab) == expected
 
-  pick(tab, 3)
+  pick(tab, "P3")
   tab.click("Confirm P3 is from R1")
   expected.confirm(3, 1)
   expect saved_parcel(tab) == expected
@@ -124,11 +123,6 @@ test "each usual range is saved for its own style of cut" {
   expect saved_parcel(tab) == expected
 }
 
-// A tab that's frozen in the background doesn't hear of another tab's saves.
-fn save_elsewhere(tab: BrowserTab, newest: Parcel) {
-  tab.store(:unsent, "parcels", shelf_text(newest), is_heard: false)
-}
-
 // A parcel of one stone, in which each field of the form has an old value or a new one.
 fn with_figures(side: Side, is_new: fn(Str) -> Bool) -> Parcel {
   stone = Stone {
@@ -157,10 +151,10 @@ test "a correction saves the field that was changed, and keeps another tab's cha
     ("Note", "Silk"), ("Cut", "Pear"),
   ] {
     if (side, field) == (:rough, "Cut") { continue }
-    tab.store(:unsent, "parcels", shelf_text(with_figures(side, _ => false)))
+    save_elsewhere(tab, with_figures(side, _ => false))
     tab.click("Correct {side.tag(1)}")
     tab.type(field, text)
-    save_elsewhere(tab, with_figures(side, other => other != field))
+    save_elsewhere(tab, with_figures(side, other => other != field), is_heard: false)
     tab.click("Save")
     expect saved_parcel(tab) == with_figures(side, _ => true)
   }
@@ -175,7 +169,7 @@ test "changing one usual range keeps another tab's change to the other" {
   style = each("Faceted", "Cabochon")
   tab.type("{style} from, %", "20")
   newest.norms = if style == "Faceted" { Norms { cabochon } } else { Norms { faceted } }
-  save_elsewhere(tab, newest)
+  save_elsewhere(tab, newest, is_heard: false)
   tab.click("Save")
   expect saved_parcel(tab)?.norms == Norms { faceted, cabochon }
 }
@@ -187,7 +181,7 @@ test "a tab that's out of date can't overload a piece, or give a stone a second 
   tab = open_parcel(newest)
   (number, piece) = each((2, 1), (1, 2))
   newest.confirm(number, piece)
-  save_elsewhere(tab, newest)
+  save_elsewhere(tab, newest, is_heard: false)
   tab.click("Confirm P1 is from R1")
   expect tab.is_visible(too_late)
   expect saved_parcel(tab) == newest
@@ -197,7 +191,7 @@ test "if one of the likely pairs is no longer possible, none of them is confirme
   var newest = parcel_of([gem(1000), gem(300)], [gem(110), gem(380)])
   tab = open_parcel(newest)
   newest.remove_polished(2)
-  save_elsewhere(tab, newest)
+  save_elsewhere(tab, newest, is_heard: false)
   tab.click("Confirm 2 likely pairs")
   expect tab.is_visible(too_late)
   expect saved_parcel(tab) == newest
@@ -210,7 +204,7 @@ test "Undo and Redo in a tab that's out of date don't erase another tab's work" 
   button = each("Undo", "Redo")
   if button == "Redo" { tab.click("Undo") } else { newest.confirm(1, 2) }
   newest.add_rough(gem(900))
-  save_elsewhere(tab, newest)
+  save_elsewhere(tab, newest, is_heard: false)
   tab.click(button)
   expect saved_parcel(tab) == newest
   expect tab.is_visible("Another tab has changed this parcel, so it was left as it is.")
@@ -225,7 +219,7 @@ test "a new stone is announced by the number that it was saved under" {
   tab.click("Add rough")
   tab.type("Weight in carats", "3")
   newest.add_rough(gem(900))
-  save_elsewhere(tab, newest)
+  save_elsewhere(tab, newest, is_heard: false)
   tab.click("Add R4")
   expect saved_parcel(tab)?.rough.get(5) == gem(300)
   expect tab.texts(css(".notice")) == ["Added R5, 3.00 ct blue sapphire."]
@@ -263,7 +257,7 @@ test "a stone that another tab has removed isn't said to be one that Undo brings
   newest.remove_rough(2)
   newest.remove_rough(1)
   newest.remove_polished(1)
-  save_elsewhere(tab, newest)
+  save_elsewhere(tab, newest, is_heard: false)
   tag = each("R1", "P1")
   tab.click("Remove {tag}")
   expect tab.is_visible("{tag} is no longer on the list.")

@@ -3,6 +3,8 @@
 import json
 import test_tabs { BrowserTab, css, open_tab, role }
 import ./rules/samples { gem, parcel_of }
+import ./testing/saved { open_saved }
+import ./testing/steps { add_stones, choose, delete_parcel, open_copy, start_parcel }
 
 with test_tabs
 
@@ -19,13 +21,6 @@ fn folder_text(name: Str) -> Text {
 fn overweight(text: Str) -> Text { text.replace(`"weight":180`, `"weight":181`) }
 
 fn shelf_of(folders: [Text]) -> Text { `{"folders":[` + folders.join(",") + "]}" }
-
-fn open_with(saved: Str) -> BrowserTab {
-  tab = open_tab("/")
-  tab.store(:unsent, "parcels", saved)
-  tab.reload()
-  tab
-}
 
 fn listed_parcels(tab: BrowserTab) -> List<Text> {
   tab.click(css(".parcel-name"))
@@ -50,13 +45,10 @@ fn discard_unread_text(tab: BrowserTab, answer: Str) {
 test "a sound parcel opens beside a damaged one, whose text stays until it's discarded" {
   set_time_limit(120s)
   april = overweight(folder_text("April"))
-  tab = open_with(shelf_of([folder_text("March"), april]))
+  tab = open_saved(shelf_of([folder_text("March"), april]))
   expect listed_parcels(tab) == ["March"] and unread_file(tab) == april
 
-  tab.click("Stones")
-  tab.click("Add rough")
-  tab.type("Weight in carats", "4")
-  tab.click("Done")
+  add_stones(tab, "rough", ["4"])
   discard_unread_text(tab, "Cancel")
   tab.reload()
   expect tab.texts(css("ul.rough .verdict")) == ["100.0% yield", "No stone matched"]
@@ -69,16 +61,11 @@ test "a sound parcel opens beside a damaged one, whose text stays until it's dis
 }
 
 test "if none of the text can be read, the example opens and the text outlasts a change" {
-  tab = open_with("\{")
+  tab = open_saved("\{")
   expect listed_parcels(tab) == ["Example from Ratnapura"] and tab.is_visible(role(:alert))
   tab.click("Confirm P1 is from R4")
   tab.reload()
   expect tab.is_visible("2 of 8 polished stones confirmed") and unread_file(tab) == "\{"
-}
-
-fn choose(tab: BrowserTab, item: Str) {
-  tab.click(css(".parcel-name"))
-  tab.click(item)
 }
 
 // The ways that the page saves. Taken in this order, they leave the parcels as they were.
@@ -92,21 +79,11 @@ fn make_save(tab: BrowserTab, save: Save) {
       choose(tab, "Rename…")
       tab.click("Rename")
     }
-    :start_and_delete => {
-      choose(tab, "New parcel…")
-      tab.type("Name", "June")
-      tab.click("Start")
-    }
-    :open_copy => {
-      tab.add_file("june.json", "application/json", folder_text("June").bytes)
-      tab.type(css("input[type=file]"), "june.json")
-    }
+    :start_and_delete => start_parcel(tab, "June")
+    :open_copy => open_copy(tab, folder_text("June"))
   }
 
-  if save is :start_and_delete | :open_copy {
-    choose(tab, "Delete…")
-    tab.click("Delete")
-  }
+  if save is :start_and_delete | :open_copy { delete_parcel(tab) }
 }
 
 test "no save loses a sound parcel or a damaged one's text, whatever the damage" {
@@ -121,7 +98,7 @@ test "no save loses a sound parcel or a damaged one's text, whatever the damage"
   )
 
   // The damage comes while the page is open, and the first save is made before it's heard of.
-  tab = open_with(shelf_of([march, may]))
+  tab = open_saved(shelf_of([march, may]))
   tab.store(:unsent, "parcels", shelf_of([march, april, may]), is_heard: false)
   for save in Save.all {
     make_save(tab, save)
@@ -139,7 +116,7 @@ test "no save loses a sound parcel or a damaged one's text, whatever the damage"
 }
 
 test "a yes doesn't discard text that was damaged after the question was put" {
-  tab = open_with(shelf_of([folder_text("March"), "1"]))
+  tab = open_saved(shelf_of([folder_text("March"), "1"]))
   tab.click("Discard it…")
   tab.store(
     :unsent,
@@ -152,7 +129,7 @@ test "a yes doesn't discard text that was damaged after the question was put" {
 }
 
 test "two tabs both keep the unread text as they save, and both lose the notice once it's discarded" {
-  (first, second) = (open_with(shelf_of([folder_text("March"), "1", "2"])), open_tab("/"))
+  (first, second) = (open_saved(shelf_of([folder_text("March"), "1", "2"])), open_tab("/"))
   first.click("Unpair P1")
   second.click("Confirm P1 is from R1")
   expect unread_file(first) == "1\n\n2" and unread_file(second) == "1\n\n2"
@@ -162,7 +139,7 @@ test "two tabs both keep the unread text as they save, and both lose the notice 
 
 test "a save that fails for lack of room leaves the damaged text where it was" {
   saved = shelf_of([folder_text("March"), "1"])
-  tab = open_with(saved)
+  tab = open_saved(saved)
   tab.set_storage_full(true)
   tab.click("Unpair P1")
   expect tab.stored(:unsent, "parcels") == saved
@@ -183,8 +160,7 @@ test "parcels that an earlier version put out of sight come back, and only once"
   expect tab.is_visible("2 of 8 polished stones confirmed")
 
   choose(tab, "March")
-  choose(tab, "Delete…")
-  tab.click("Delete")
+  delete_parcel(tab)
   discard_unread_text(tab, "Discard")
   tab.reload()
   expect listed_parcels(tab) == ["Example from Ratnapura"] and unread_file(tab) is none

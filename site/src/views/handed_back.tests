@@ -3,8 +3,9 @@ import test_tabs { BrowserTab, css, open_tab, role }
 import ../rules/lot { Members }
 import ../rules/parcel { Parcel }
 import ../rules/samples { as_lot, hand_back, sapphires }
-import ./parcel_files { open_text }
-import ./saved { open_parcel, saved_parcel }
+import ../testing/saved { open_parcel, saved_parcel }
+import ../testing/shown { badges, report, summary }
+import ../testing/steps { correct_stone, open_copy }
 
 with test_tabs
 
@@ -111,28 +112,6 @@ test "on a phone, a lot's row keeps each weight on one line with its unit" {
 
 const field = "Handed back uncut, in carats"
 
-fn correct(tab: BrowserTab, tag: Str, label: Str, typed: Str) {
-  tab.click("Stones")
-  tab.click("Correct {tag}")
-  tab.type(label, typed)
-  tab.click("Save")
-}
-
-fn badges(tab: BrowserTab) -> List<Text> {
-  tab.click("Pairing")
-  tab.texts(css(".tray .verdict"))
-}
-
-// Each row's badge, the parcel's yield and the questions' headings.
-fn report(tab: BrowserTab) -> List<Text> {
-  tab.click("Yields")
-  tab.texts(css(".yield .verdict"))
-    + tab.texts(css(".stats > :last-child dd"))[..1]
-    + tab.texts(css(".questions h3"))
-}
-
-fn rough_out(tab: BrowserTab) -> List<Text> { tab.texts(css(".stats > :first-child dd")) }
-
 fn low_pair() -> Parcel {
   var parcel = sapphires([1000], [180])
   parcel.confirm(1, 1) catch _ { panic("the pair is possible") }
@@ -154,10 +133,10 @@ test "a low yield becomes ordinary and keeps its pair, and one Undo takes that b
   set_time_limit(120s)
   tab = open_parcel(low_pair())
   expect report(tab) == low_report
-  correct(tab, "R1", field, "4.00")
+  correct_stone(tab, "R1", field, "4.00")
   expect badges(tab) == ["30.0% yield", "From R1"]
   expect report(tab) == ["30.0% yield", "30.0%"]
-  expect rough_out(tab) == ["10.00 ct", "1 piece", "4.00 ct handed back uncut"]
+  expect summary(tab, "Rough out") == ["10.00 ct", "1 piece", "4.00 ct handed back uncut"]
   tab.click("Undo")
   expect report(tab) == low_report
 }
@@ -165,19 +144,19 @@ test "a low yield becomes ordinary and keeps its pair, and one Undo takes that b
 test "a yield that's still low is asked about with both weights, until the field is cleared" {
   set_time_limit(120s)
   tab = open_parcel(low_pair())
-  correct(tab, "R1", field, "2.00")
+  correct_stone(tab, "R1", field, "2.00")
   expect report(tab) == ["22.5% yield", "22.5%", "Smaller than usual"]
   expect tab.has_text(
     css(".questions p"),
     "R1 (10.00 ct blue sapphire, with 2.00 ct handed back) came back as P1, at 22.5% of the remaining weight. Cracks",
   )
-  correct(tab, "R1", field, each("", "0"))
+  correct_stone(tab, "R1", field, each("", "0"))
   expect report(tab) == low_report and saved_parcel(tab) == low_pair()
   expect tab.has_text(
     css(".questions p"),
     "R1 (10.00 ct blue sapphire) came back as P1, at 18.0% of its weight. Cracks",
   )
-  expect rough_out(tab) == ["10.00 ct", "1 piece"]
+  expect summary(tab, "Rough out") == ["10.00 ct", "1 piece"]
 }
 
 test "the example's R7 isn't asked about if it came back whole, and is if only part did" {
@@ -189,10 +168,10 @@ test "the example's R7 isn't asked about if it came back whole, and is if only p
     "More than one answer",
     "Smaller than usual",
   ]
-  correct(tab, "R7", field, "3.15")
+  correct_stone(tab, "R7", field, "3.15")
   expect report(tab)[6..] == ["Handed back", "13.8%"] + others
-  expect rough_out(tab) == ["45.75 ct", "7 pieces", "3.15 ct handed back uncut"]
-  correct(tab, "R7", field, "1.00")
+  expect summary(tab, "Rough out") == ["45.75 ct", "7 pieces", "3.15 ct handed back uncut"]
+  correct_stone(tab, "R7", field, "1.00")
   expect report(tab)[6..] == ["No stone matched", "13.8%", "No stone matched"] + others
   expect tab.texts(css(".questions p"))[0]
     .contains("R7 (3.15 ct green tourmaline, with 1.00 ct handed back).")
@@ -202,7 +181,7 @@ test "too much, or what isn't a weight, is refused with a reason" {
   set_time_limit(120s)
   tab = open_tab("/")
   for typed in ["3.16", "-1", "1.005", "some"] {
-    correct(tab, "R7", field, typed)
+    correct_stone(tab, "R7", field, typed)
     reason = if typed == "3.16" {
       "can't be more than the piece's own weight"
     } else {
@@ -219,7 +198,7 @@ test "it can settle a tie" {
   set_time_limit(120s)
   tab = open_parcel(sapphires([1000, 1000], [350, 140]))
   expect badges(tab)[2..] == ["Uncertain", "Uncertain"]
-  correct(tab, "R2", field, "6.00")
+  correct_stone(tab, "R2", field, "6.00")
   expect badges(tab)[2..] == ["Likely R1", "Likely R2"] and tab.count(css(".offer")) == 0
   tab.click("Confirm 2 likely pairs")
   expect report(tab) == ["35.0% yield", "35.0% yield", "35.0%"]
@@ -229,11 +208,11 @@ test "a lot is no longer short of a stone once a piece has come back whole" {
   set_time_limit(120s)
   tab = open_parcel(as_lot(sapphires([500, 500, 500], [180, 180])))
   expect report(tab) == ["24.0% so far", "24.0% so far", "Fewer stones than pieces"]
-  correct(tab, "R3", field, "5.00")
+  correct_stone(tab, "R3", field, "5.00")
   expect badges(tab)[..4] == ["36.0% yield", "In L1", "In L1", "Handed back"]
   expect tab.texts(css(".lot .rough b")) == ["R1", "R2", "R3"]
   expect report(tab) == ["36.0% yield", "36.0%"]
-  correct(tab, "R3", field, "3.00")
+  correct_stone(tab, "R3", field, "3.00")
   expect badges(tab)[..4] == ["30.0% so far", "In L1", "In L1", "In L1"]
   expect report(tab) == ["30.0% so far", "30.0% so far", "Fewer stones than pieces"]
 }
@@ -246,28 +225,28 @@ fn first_row(tab: BrowserTab) -> List<Text> {
 test "it outlasts a reload, a second tab, a copy and other corrections" {
   set_time_limit(120s)
   tab = open_parcel(sapphires([1000], []))
-  correct(tab, "R1", field, "4.00")
+  correct_stone(tab, "R1", field, "4.00")
   tab.reload()
   both: List<Text> = ["10.00 ct", "4.00 ct handed back"]
   expect first_row(tab) == both and first_row(open_tab("/")) == both
   tab.click("Save a copy")
-  open_text(tab, tab.downloads()[0].text())
+  open_copy(tab, tab.downloads()[0].text())
   expect tab.texts(css(".parcel-name")) == ["Trial (copy)"] and first_row(tab) == both
-  correct(tab, "R1", "Color", "Pink")
+  correct_stone(tab, "R1", "Color", "Pink")
   expect first_row(tab) == both and tab.is_visible("pink sapphire")
 
-  correct(tab, "R1", "Weight in carats", "3.99")
+  correct_stone(tab, "R1", "Weight in carats", "3.99")
   expect tab.has_text(role(:alert), "can't be more than the piece's own weight")
   tab.click("Cancel")
   expect first_row(tab) == both
-  correct(tab, "R1", "Weight in carats", "9.00")
+  correct_stone(tab, "R1", "Weight in carats", "9.00")
   expect first_row(tab) == ["9.00 ct", "4.00 ct handed back"]
 }
 
 test "it's refused if a confirmed stone would outweigh what's left, until that's unpaired" {
   set_time_limit(120s)
   tab = open_parcel(low_pair())
-  correct(tab, "R1", field, "8.21")
+  correct_stone(tab, "R1", field, "8.21")
   expect tab.has_text(role(:alert), "would be impossible") and saved_parcel(tab) == low_pair()
   tab.click("Unpair R1 and save")
   expect badges(tab) == ["No stone matched", "No origin found"]
@@ -277,7 +256,7 @@ test "it's refused if a lot's stones would no longer fit" {
   set_time_limit(120s)
   parcel = as_lot(sapphires([500, 500], [300, 300]))
   tab = open_parcel(parcel)
-  correct(tab, "R1", field, "2.01")
+  correct_stone(tab, "R1", field, "2.01")
   expect tab.has_text(role(:alert), "since R1 is in a lot") and saved_parcel(tab) == parcel
 }
 

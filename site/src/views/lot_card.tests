@@ -1,7 +1,7 @@
 import test_tabs { css }
 import ../rules/lot { Members }
 import ../rules/samples { as_lot, gem, sapphires }
-import ./saved { open_parcel }
+import ../testing/saved { open_parcel }
 
 with test_tabs
 

@@ -1,20 +1,11 @@
 // What corrections, removals, copies and other tabs do to a lot.
-import test_tabs { BrowserTab, css, open_tab, role }
+import test_tabs { css, open_tab, role }
 import ../rules/lot { Members }
-import ../rules/parcel { Parcel }
 import ../rules/samples { as_lot, sapphires }
-import ./lot_form { tick }
-import ./parcel_files { open_text }
-import ./saved { open_parcel, saved_parcel, shelf_text }
+import ../testing/saved { open_parcel, save_elsewhere, saved_parcel }
+import ../testing/steps { correct_stone, open_copy, tick }
 
 with test_tabs
-
-fn correct_weight(tab: BrowserTab, tag: Str, weight: Str) {
-  tab.click("Stones")
-  tab.click("Correct {tag}")
-  tab.type("Weight in carats", weight)
-  tab.click("Save")
-}
 
 test "a lot that just fits is asked about, and can't be made impossible by a correction or a file" {
   set_time_limit(120s)
@@ -24,13 +15,13 @@ test "a lot that just fits is asked about, and can't be made impossible by a cor
   expect tab.texts(css(".yield .verdict, .questions h3"))
     == ["100.0% yield", "No stone matched", "Larger than usual"]
 
-  correct_weight(tab, "R1", "4.99")
+  correct_stone(tab, "R1", "Weight in carats", "4.99")
   expect tab.has_text(role(:alert), "since R1 is in a lot. The lot's stones wouldn't all fit.")
   expect saved_parcel(tab) == parcel and not tab.is_visible("Unpair R1 and save")
   tab.click("Cancel")
 
   tab.click("Save a copy")
-  open_text(tab, tab.downloads()[0].text().replace(`"weight":500`, `"weight":499`))
+  open_copy(tab, tab.downloads()[0].text().replace(`"weight":500`, `"weight":499`))
   expect tab.is_visible("That file isn't a parcel that this page can read.")
   expect tab.texts(css(".parcel-name")) == ["Trial"]
 }
@@ -40,7 +31,7 @@ test "unpairing lets a correction through only if the lot still has a way" {
   var parcel = as_lot(sapphires([300, 500], [250, 200]))
   parcel.confirm(1, 1)
   tab = open_parcel(parcel)
-  correct_weight(tab, "P1", "5.01")
+  correct_stone(tab, "P1", "Weight in carats", "5.01")
   tab.click("Unpair P1 and save")
   expect tab.has_text(role(:alert), "ruled out or turned down for P1")
     and saved_parcel(tab) == parcel
@@ -89,17 +80,12 @@ test "two tabs see each other's lots" {
   expect first.count(css(".lot, .lot-card")) == 0 and first.is_disabled("Undo")
 }
 
-// A tab that's frozen in the background doesn't hear of another tab's saves.
-fn save_elsewhere(tab: BrowserTab, newest: Parcel) {
-  tab.store(:unsent, "parcels", shelf_text(newest), is_heard: false)
-}
-
 test "a tab that's out of date can't put anything in two lots, or pair across a lot's edge" {
   set_time_limit(120s)
   var newest = sapphires([500, 500, 500], [180, 180, 180])
   tab = open_parcel(newest)
   newest.make_lot(Members { pieces: [1, 2], stones: [2, 3] })
-  save_elsewhere(tab, newest)
+  save_elsewhere(tab, newest, is_heard: false)
   (button, reason) = each(
     ("Accept the lot of R1, R2 and R3", "already in L1"),
     ("Confirm P1 is from R1", "no longer possible"),
@@ -120,7 +106,7 @@ test "nor does it bring back a lot that was broken up, or keep quiet about it" {
     [css("[data-tag=L1]"), "Change L1…", "Save"],
   )
   newest.break_up(1)
-  save_elsewhere(tab, newest)
+  save_elsewhere(tab, newest, is_heard: false)
   for step in steps { tab.click(step) }
   expect tab.screen().contains("That lot has already been broken up.")
   expect saved_parcel(tab) == newest
@@ -134,7 +120,7 @@ test "changing a lot saves the ticks that were changed, and keeps another tab's"
   tab.click("Change L1…")
   tick(tab, ["R4", "P1"])
   newest.change_lot(1, Members { pieces: [1, 2], stones: [1, 2, 3] })
-  tab.store(:unsent, "parcels", shelf_text(newest), is_heard: each(true, false))
+  save_elsewhere(tab, newest, is_heard: each(true, false))
   tab.click("Save")
   expect saved_parcel(tab)?.lots[1].members() == Members { pieces: [1, 2, 4], stones: [2, 3] }
 }
@@ -144,7 +130,7 @@ test "a ticked stone that another tab removes doesn't hold up the form" {
   tab = open_parcel(newest)
   tab.click("Adjust the lot of R1 and R2")
   newest.remove_polished(2)
-  tab.store(:unsent, "parcels", shelf_text(newest))
+  save_elsewhere(tab, newest)
   tab.click("Make L1")
   expect tab.texts(css(".members")) == ["R1 and R2 gave P1."]
 }
@@ -156,6 +142,6 @@ test "an open panel or row outlasts another tab's taking its lot apart" {
   tab.click(each(css("[data-tag=L1]"), css("[data-tag=P1]"), css("[data-tag=R1]"), "Yields"))
   newest.remove_rough(1)
   newest.remove_polished(1)
-  tab.store(:unsent, "parcels", shelf_text(newest))
+  save_elsewhere(tab, newest)
   expect tab.is_visible("Likely P2") and not tab.screen().contains("L1")
 }

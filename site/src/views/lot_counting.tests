@@ -2,30 +2,18 @@
 import test_tabs { BrowserTab, css }
 import ../rules/samples { as_lot, gem, hand_back, parcel_of, sapphires }
 import ../rules/stone { Kind }
-import ./saved { open_parcel, shelf_text }
+import ../testing/saved { open_parcel, save_elsewhere }
+import ../testing/shown { badges, report, summary }
+import ../testing/steps { pick }
 
 with test_tabs
 
-// The lot's badge, and then its pieces'.
-fn badges(tab: BrowserTab) -> List<Text> {
-  tab.click("Pairing")
-  tab.texts(css(".lot-name .verdict, .lot .rough .verdict"))
-}
-
 fn card(tab: BrowserTab) -> List<Text> {
-  tab.click("Pairing")
-  tab.click(css("[data-tag=L1]"))
+  pick(tab, "L1")
   tab.texts(css(".lot-card :is(.members, .uncounted, .figure)"))
 }
 
-// The lot's badge, the parcel's yield and the questions' headings.
-fn report(tab: BrowserTab) -> List<Text> {
-  tab.click("Yields")
-  tab.texts(css(".yield .verdict"))
-    + tab.texts(css(".stats > :last-child dd"))[..1]
-    + tab.texts(css(".questions h3"))
-}
-
+const lot_and_pieces = ":is(.lot-name, .lot .rough)"
 const unmatched = "No stone matched"
 
 test "a tourmaline among sapphires is asked about, unless it came back whole" {
@@ -34,16 +22,16 @@ test "a tourmaline among sapphires is asked about, unless it came back whole" {
   var parcel = as_lot(parcel_of(rough, [gem(180), gem(170), gem(160)]))
   tab = open_parcel(parcel)
   (gave, figure) = ("R1 and R2 gave P1, P2 and P3.", "36.4% yield, 5.10 ct of 14.00 ct")
-  expect badges(tab) == ["36.4% yield", "In L1", "In L1", unmatched]
+  expect badges(tab, within: lot_and_pieces) == ["36.4% yield", "In L1", "In L1", unmatched]
   expect card(tab) == [gave, "R3 isn't counted, since no stone is matched to it.", figure]
   expect report(tab) == ["36.4% yield", "36.4%", unmatched]
   expect tab.has_text(css(".questions p"), "a polished stone to R3 (3.15 ct green tourmaline). Is")
   expect tab.texts(css(".uncounted")) == ["R3 isn't counted, since no stone is matched to it."]
-  expect tab.texts(css(".stats dd"))[0] == "17.15 ct" and tab.is_visible("5.10 ct from 14.00 ct")
+  expect summary(tab, "Rough out")[0] == "17.15 ct" and tab.is_visible("5.10 ct from 14.00 ct")
 
   hand_back(edit parcel, 3, 315)
-  tab.store(:unsent, "parcels", shelf_text(parcel))
-  expect badges(tab) == ["36.4% yield", "In L1", "In L1", "Handed back"]
+  save_elsewhere(tab, parcel)
+  expect badges(tab, within: lot_and_pieces) == ["36.4% yield", "In L1", "In L1", "Handed back"]
   expect card(tab) == [gave, "R3 isn't counted, since it came back uncut.", figure]
   expect report(tab) == ["36.4% yield", "36.4%"]
   expect tab.is_visible("Every stone is accounted for, and there's nothing to ask.")
@@ -54,19 +42,17 @@ test "a piece counts only while a stone is unpaired, and it isn't turned down fo
   var parcel = sapphires([1000, 1000], [200, 200])
   for number in 1..=2 { parcel.confirm(number, 1) }
   tab = open_parcel(as_lot(parcel))
-  expect badges(tab) == ["40.0% yield", "In L1", unmatched]
+  expect badges(tab, within: lot_and_pieces) == ["40.0% yield", "In L1", unmatched]
   expect report(tab) == ["40.0% yield", "40.0%", unmatched]
 
-  tab.click("Pairing")
-  tab.click(css("[data-tag=P2]"))
+  pick(tab, "P2")
   tab.click("Unpair P2")
-  expect badges(tab) == ["20.0% yield", "In L1", "In L1"]
+  expect badges(tab, within: lot_and_pieces) == ["20.0% yield", "In L1", "In L1"]
   expect report(tab) == ["20.0% yield", "20.0%", "Smaller than usual"]
 
-  tab.click("Pairing")
-  tab.click(css("[data-tag=P2]"))
+  pick(tab, "P2")
   tab.click("Not this one: P2 from R2")
-  expect badges(tab) == ["40.0% yield", "In L1", unmatched]
+  expect badges(tab, within: lot_and_pieces) == ["40.0% yield", "In L1", unmatched]
   expect report(tab) == ["40.0% yield", "40.0%", unmatched]
 }
 

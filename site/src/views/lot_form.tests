@@ -1,12 +1,9 @@
 import test_tabs { BrowserTab, css, role }
 import ../rules/samples { as_lot, gem, parcel_of, sapphires }
-import ./saved { open_parcel, saved_parcel }
+import ../testing/saved { open_parcel, saved_parcel }
+import ../testing/steps { tick }
 
 with test_tabs
-
-pub fn tick(tab: BrowserTab, tags: [Str]) {
-  for tag in tags { tab.click(css("[data-tick={tag}]")) }
-}
 
 // Ticks everything, and returns the reason if that's refused.
 fn make_whole_lot(tab: BrowserTab) -> Text? {

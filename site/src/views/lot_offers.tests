@@ -1,8 +1,8 @@
 import test_tabs { BrowserTab, css, open_tab }
 import ../rules/samples { sapphires }
-import ./lot_form { tick }
-import ./parcel_files { open_text }
-import ./saved { open_parcel }
+import ../testing/saved { open_parcel }
+import ../testing/shown { summary }
+import ../testing/steps { open_copy, tick }
 
 with test_tabs
 
@@ -14,7 +14,8 @@ test "the example offers one lot, which settles two questions and is one step to
   expect tab.is_visible("3 of 8 polished stones confirmed") and tab.count(css(".offer")) == 0
 
   tab.click("Yields")
-  expect tab.texts(css(".stats dd"))[3..] == ["3 of 8 confirmed", "30.4%", "4.30 ct from 14.15 ct"]
+  expect summary(tab, "Polished back")[1] == "3 of 8 confirmed"
+  expect summary(tab, "Yield") == ["30.4%", "4.30 ct from 14.15 ct"]
   expect tab.texts(css(".questions h3"))
     == ["No stone matched", "No origin found", "Smaller than usual"]
   tab.click("Copy the questions")
@@ -48,6 +49,6 @@ test "forty pieces are offered as one lot, which is the same after a reload and 
   tab.reload()
   expect_settled(tab, "Trial")
   tab.click("Save a copy")
-  open_text(tab, tab.downloads()[0].text())
+  open_copy(tab, tab.downloads()[0].text())
   expect_settled(tab, "Trial (copy)")
 }

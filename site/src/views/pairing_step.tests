@@ -1,10 +1,7 @@
-import test_tabs { BrowserTab, css, open_tab, role }
+import test_tabs { css, open_tab, role }
+import ../testing/shown { badge_of }
 
 with test_tabs
-
-fn status(tab: BrowserTab, tag: Literal) -> Text {
-  tab.texts(css("[data-tag={tag}] .verdict")).join("")
-}
 
 test "a sawn piece is confirmed a half at a time, and its yield follows" {
   tab = open_tab("/")
@@ -15,14 +12,14 @@ test "a sawn piece is confirmed a half at a time, and its yield follows" {
   tab.click("Confirm P1 is from R4")
   expect tab.texts(css(".figure")) == ["19.9% yield from P1"]
   expect tab.has_text(css(".note"), "its yield could rise")
-  expect status(tab, "R4") == "19.9% so far"
+  expect badge_of(tab, "R4") == "19.9% so far"
 
   tab.click(css("[data-tag=R4]"))
   expect tab.texts(css(".suitor"))
     == ["P1 · 1.85 ct red spinel From R4", "P7 · 1.60 ct red spinel Likely R4"]
   tab.click("P7 · 1.60 ct red spinel Likely R4")
   tab.click("Confirm P7 is from R4")
-  expect status(tab, "R4") == "37.1% yield"
+  expect badge_of(tab, "R4") == "37.1% yield"
   expect tab.is_visible("3 of 8 polished stones confirmed")
 }
 
@@ -35,19 +32,19 @@ test "tied pieces are both uncertain, and settling one stone settles its twin" {
   expect tab.texts(css(".reasons li")).last() == "It more likely gave P3, without this stone"
   expect tab.count(css(".pairing .primary")) == 0
   tab.click("Confirm P2 is from R3")
-  expect status(tab, "P5") == "Likely R2"
+  expect badge_of(tab, "P5") == "Likely R2"
   tab.click("Unpair P2")
-  expect (status(tab, "P2"), status(tab, "P5")) == ("Uncertain", "Uncertain")
+  expect (badge_of(tab, "P2"), badge_of(tab, "P5")) == ("Uncertain", "Uncertain")
 }
 
 test "a piece can be turned down, and reconsidered" {
   tab = open_tab("/")
   tab.click(css("[data-tag=P2]"))
   tab.click("Not this one: P2 from R2")
-  expect (status(tab, "P2"), status(tab, "P5")) == ("Likely R3", "Likely R2")
+  expect (badge_of(tab, "P2"), badge_of(tab, "P5")) == ("Likely R3", "Likely R2")
   tab.click("Why not the other 5 pieces?")
   tab.click("Reconsider R2")
-  expect status(tab, "P2") == "Uncertain"
+  expect badge_of(tab, "P2") == "Uncertain"
 }
 
 test "each piece that isn't ranked has its reason" {
@@ -82,7 +79,7 @@ test "on a phone, a stone opens in a sheet" {
   expect tab.is_visible(role(:dialog))
   tab.click("Confirm P6 is from R5")
   tab.click("Back to the tray")
-  expect status(tab, "R5") == "50.4% yield"
+  expect badge_of(tab, "R5") == "50.4% yield"
 }
 
 test "a piece of a very different color isn't suggested, but can be confirmed" {
@@ -91,7 +88,7 @@ test "a piece of a very different color isn't suggested, but can be confirmed" {
   tab.click("Why not the other 4 pieces?")
   expect tab.is_visible("Its color is very different.")
   tab.click("Confirm anyway: R6")
-  expect status(tab, "R6") == "59.5% yield"
+  expect badge_of(tab, "R6") == "59.5% yield"
 
   tab.click(css("[data-tag=P5]"))
   tab.click("Why not the other 4 pieces?")

@@ -1,20 +1,16 @@
 import json
-import test_tabs { BrowserTab, css, open_tab, wait }
+import test_tabs { css, open_tab, wait }
 import ../rules/samples { hand_back, sapphires }
+import ../testing/steps { open_copy }
 
 with test_tabs
-
-pub fn open_text(tab: BrowserTab, text: Str) {
-  tab.add_file("parcel.json", "application/json", text.bytes)
-  tab.type(css("input[type=file]"), "parcel.json")
-}
 
 test "a saved copy opens beside the original, with its pairs" {
   tab = open_tab("/")
   tab.click("Confirm 4 likely pairs")
   tab.click("Save a copy")
   tab.click("Undo")
-  open_text(tab, tab.downloads()[0].text())
+  open_copy(tab, tab.downloads()[0].text())
   expect tab.texts(css(".parcel-name")) == ["Example from Ratnapura (copy)"]
   expect tab.is_visible("5 of 8 polished stones confirmed")
   tab.click(css(".parcel-name"))
@@ -25,14 +21,14 @@ test "a saved copy opens beside the original, with its pairs" {
 test "a file in which a stone outweighs its piece is refused" {
   tab = open_tab("/")
   tab.click("Save a copy")
-  open_text(tab, tab.downloads()[0].text().replace(`"weight":420`, `"weight":57`))
+  open_copy(tab, tab.downloads()[0].text().replace(`"weight":420`, `"weight":57`))
   expect tab.is_visible("That file isn't a parcel that this page can read.")
   expect tab.texts(css(".parcel-name")) == ["Example from Ratnapura"]
 }
 
 test "a file that has no number left for another stone is refused" {
   tab = open_tab("/")
-  open_text(tab, `{"id":"x","name":"Damaged","parcel":{"next_rough":9223372036854775807}}`)
+  open_copy(tab, `{"id":"x","name":"Damaged","parcel":{"next_rough":9223372036854775807}}`)
   expect tab.is_visible("That file isn't a parcel that this page can read.")
 }
 
@@ -50,7 +46,7 @@ test "a sound copy opens with no warning, however it's laid out" {
   set_time_limit(120s)
   tab = open_tab("/")
   reordered = `{"parcel":{"next_polished":2,"next_rough":2,"polished":[[1,{"origin":1,"cut":"oval","stone":{"weight":180,"color":"blue","kind":"corundum"}}]],"rough":[[1,{"handed_back":400,"weight":1000,"color":"blue","kind":"corundum"}]]},"name":"March","id":"a"}`
-  open_text(tab, each(march(), json.pretty(march()), reordered))
+  open_copy(tab, each(march(), json.pretty(march()), reordered))
   expect tab.is_visible("Opened “March”.") and not tab.is_visible(css(warning))
   expect tab.texts(css("ul.rough .verdict")) == ["30.0% yield"]
 }
@@ -60,7 +56,7 @@ test "a copy with a misspelled field opens with a warning, which stays until it'
   tab = open_tab("/")
   tab.resize(360, 560)
   tab.scroll_by(css("html"), 0.0, 5000.0)
-  open_text(tab, march().replace("handed_back", "handed_bakc"))
+  open_copy(tab, march().replace("handed_back", "handed_bakc"))
   expect not tab.is_visible("Opened “March”.")
   wait(1m)
   expect tab.has_text(css(warning), "part of it couldn't be read")
@@ -86,7 +82,7 @@ test "a copy with a blank name, or a piece numbered below 1, is refused" {
       .replace(`"origin":1`, `"origin":` + renumbered)
   }
 
-  open_text(tab, text)
+  open_copy(tab, text)
   expect tab.is_visible("That file isn't a parcel that this page can read.")
   tab.click(css(".parcel-name"))
   expect tab.texts(css("[role=menuitemradio]")) == ["Example from Ratnapura"]

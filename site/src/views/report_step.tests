@@ -2,7 +2,8 @@ import test_tabs { BrowserTab, css, open_tab, role }
 import ../rules/accusing { is_accusing }
 import ../rules/lot { Members }
 import ../rules/samples { gem, hand_back, parcel_of, sapphires }
-import ./saved { open_parcel }
+import ../testing/saved { open_parcel }
+import ../testing/shown { summary }
 
 with test_tabs
 
@@ -80,7 +81,7 @@ test "half of a sawn piece isn't the parcel's final yield, or called low, on the
   parcel.confirm(1, 1)
   tab = open_parcel(parcel)
   tab.click("Yields")
-  expect tab.texts(css(".stats dd"))[4..] + tab.texts(css(".yield small"))
+  expect summary(tab, "Yield") + tab.texts(css(".yield small"))
     == ["15.0% so far", "1.50 ct from 10.00 ct", "It could still rise"]
 }
 
@@ -105,7 +106,8 @@ test "a lot has one row in place of its pieces', on the screen and on paper" {
   expect tab.has_text(css(".lot-pieces"), "L1 10.00 ct in all")
   expect tab.has_text(css(".lot-stones"), "1.30 ct in all")
   expect tab.texts(css(".back small")) == ["40.0% of R1", "12.0% of R4", "33.3% of R3"]
-  expect tab.texts(css(".stats dd"))[3..] == ["4 of 4 confirmed", "28.6%", "8.30 ct from 29.00 ct"]
+  expect summary(tab, "Polished back")[1] == "4 of 4 confirmed"
+  expect summary(tab, "Yield") == ["28.6%", "8.30 ct from 29.00 ct"]
   expect tab.texts(css(".questions p")) == [
     "L1 (R2 and R4, 10.00 ct in all) came back as P2 and P3, at 13.0% of its weight. Cracks, inclusions or cutting for the best color often cost this much. What did you find inside them?",
   ]

@@ -5,7 +5,7 @@ import ../rules/model { Arrangement, arrangements, plain_yield, plausible, stray
 import ../rules/parcel { Parcel }
 import ../rules/samples { drawn_parcel, gem, parcel_of }
 import ../rules/stone { Cut, Kind }
-import ./saved { open_parcel }
+import ../testing/saved { open_parcel }
 
 with test_tabs
 

@@ -1,4 +1,5 @@
 import test_tabs { BrowserTab, css, open_tab, role }
+import ../testing/steps { pick }
 
 with test_tabs
 
@@ -67,8 +68,7 @@ test "a stone that has grown no longer fits its piece" {
   tab.click("Correct P6")
   tab.type("Length", "12.2")
   tab.click("Save")
-  tab.click("Pairing")
-  tab.click(css("[data-tag=P6]"))
+  pick(tab, "P6")
   expect tab.is_visible("This stone wouldn't fit inside 11.6 × 9.5 × 7 mm.")
 }
 

@@ -4,26 +4,14 @@ import ../rules/lot { Members }
 import ../rules/parcel { Parcel }
 import ../rules/samples { gem, parcel_of, sapphires }
 import ../rules/stone { Kind, Stone }
-import ./saved { open_parcel, shelf_text }
+import ../testing/saved { open_parcel, save_elsewhere }
+import ../testing/shown { report }
+import ../testing/steps { pick }
 
 with test_tabs
 
-// R1's badge, its remark, the parcel's yield and the headings of the questions.
-type Report = (Text, Text, Text, List<Text>)
-
-fn report(tab: BrowserTab) -> Report {
-  tab.click("Yields")
-  (
-    tab.texts(css(".yield .verdict"))[0],
-    tab.texts(css(".yield small"))[0],
-    tab.texts(css(".stats dd"))[4],
-    tab.texts(css(".questions h3")),
-  )
-}
-
 fn decide(tab: BrowserTab, number: Int, button: Str) {
-  tab.click("Pairing")
-  tab.click(css("[data-tag=P{number}]"))
+  pick(tab, "P{number}")
   tab.click(button)
 }
 
@@ -31,8 +19,7 @@ fn decide(tab: BrowserTab, number: Int, button: Str) {
 fn strays_named(tab: BrowserTab) -> List<Text> {
   tab.click("Yields")
   in_row = tab.texts(css(".yield .strays"))
-  tab.click("Pairing")
-  tab.click(css("[data-tag=R1]"))
+  pick(tab, "R1")
   expect tab.texts(css("aside .strays")) == in_row.map(text => "{text}.")
   in_row
 }
@@ -46,32 +33,33 @@ fn low_with(other: Stone) -> Parcel {
 
 const rising = "It could still rise"
 const below = "Below the usual range"
-const waiting: Report = ("15.0% so far", rising, "15.0% so far", ["No origin found"])
-const asked: Report = ("15.0% yield", below, "15.0%", ["No origin found", "Smaller than usual"])
+const waiting: List<Text> = ["15.0% so far", rising, "15.0% so far", "No origin found"]
+const asked: List<Text> = ["15.0% yield", below, "15.0%", "No origin found", "Smaller than usual"]
 
 test "a low yield waits for a third stone" {
   var parcel = parcel_of([gem(2000)], [gem(220), gem(200), gem(210)])
   parcel.confirm(1, 1)
   parcel.confirm(2, 1)
   tab = open_parcel(parcel)
-  expect report(tab) == ("21.0% so far", rising, "21.0% so far", ["No origin found"])
+  expect report(tab, with_remarks: true)
+    == ["21.0% so far", rising, "21.0% so far", "No origin found"]
   expect tab.has_text(css(".questions p"), "I can't find the rough piece for P3 ")
   expect strays_named(tab) == ["Waiting for P3 to be confirmed or turned down"]
 
   decide(tab, 3, "Confirm anyway: R1")
-  expect report(tab) == ("31.5% yield", "In the usual range", "31.5%", [])
+  expect report(tab, with_remarks: true) == ["31.5% yield", "In the usual range", "31.5%"]
   expect strays_named(tab).is_empty()
 }
 
 test "a low yield waits for a half of a very different color, unless that's turned down" {
   tab = open_parcel(low_with(gem(180, color: :yellow)))
-  expect report(tab) == waiting
+  expect report(tab, with_remarks: true) == waiting
 
   decide(tab, 2, "Not this one: P2 from R1")
-  expect report(tab) == asked and strays_named(tab).is_empty()
+  expect report(tab, with_remarks: true) == asked and strays_named(tab).is_empty()
 
   decide(tab, 2, "Reconsider R1")
-  expect report(tab) == waiting
+  expect report(tab, with_remarks: true) == waiting
 }
 
 test "a low yield waits only for a stray that could be confirmed from its piece" {
@@ -81,14 +69,14 @@ test "a low yield waits only for a stray that could be confirmed from its piece"
     (gem(851, color: :yellow), asked),
     (gem(180, color: :yellow, kind: :spinel), asked),
   )
-  expect report(open_parcel(low_with(stray))) == expected
+  expect report(open_parcel(low_with(stray)), with_remarks: true) == expected
 }
 
 test "a yield that isn't low doesn't wait" {
   var parcel = low_with(gem(180, color: :yellow))
   parcel.correct_polished(1, gem(250), :oval)
-  expect report(open_parcel(parcel))
-    == ("25.0% yield", "In the usual range", "25.0%", ["No origin found"])
+  expect report(open_parcel(parcel), with_remarks: true)
+    == ["25.0% yield", "In the usual range", "25.0%", "No origin found"]
 }
 
 test "a tied stone is a stray only if its tie includes a piece that isn't listed" {
@@ -97,17 +85,20 @@ test "a tied stone is a stray only if its tie includes a piece that isn't listed
   parcel.add_rough(gem(500, color: :yellow))
   tab = open_parcel(parcel)
   expect tab.texts(css("[data-tag=P2] .verdict")) == ["Likely R2"]
-  expect report(tab) == ("15.0% yield", below, "15.0%", ["Smaller than usual"])
+  expect report(tab, with_remarks: true)
+    == ["15.0% yield", below, "Likely P2", "15.0%", "Smaller than usual"]
 
   tie = "More than one answer"
   parcel.add_polished(gem(180, color: :yellow), :oval)
-  tab.store(:unsent, "parcels", shelf_text(parcel))
-  expect report(tab) == ("15.0% so far", rising, "15.0% so far", [tie, tie])
+  save_elsewhere(tab, parcel)
+  expect report(tab, with_remarks: true)
+    == ["15.0% so far", rising, "Uncertain", "15.0% so far", tie, tie]
   expect strays_named(tab) == ["Waiting for P2 and P3 to be confirmed or turned down"]
 
   parcel.add_rough(gem(500, color: :yellow))
-  tab.store(:unsent, "parcels", shelf_text(parcel))
-  expect report(tab) == ("15.0% yield", below, "15.0%", [tie, tie, "Smaller than usual"])
+  save_elsewhere(tab, parcel)
+  expect report(tab, with_remarks: true)
+    == ["15.0% yield", below, "Uncertain", "Uncertain", "15.0%", tie, tie, "Smaller than usual"]
 }
 
 test "neither the piece's panel nor its confirmed stone's calls a waiting yield low" {
@@ -126,6 +117,7 @@ fn add_crowd(edit parcel: Parcel, kind: Kind) {
   }
 }
 
+const crowd_rows: List<Text> = List.filled(16, "Uncertain")
 const about_crowd: List<Text> = ["Not yet accounted for", "Many stones alike"]
 
 test "a low yield waits for a third stone that's among too many to weigh" {
@@ -134,23 +126,28 @@ test "a low yield waits for a third stone that's among too many to weigh" {
   for number in 1..=2 { parcel.confirm(number, 1) }
   add_crowd(edit parcel, :corundum)
   tab = open_parcel(parcel)
-  expect report(tab) == ("21.0% so far", rising, "21.0% so far", about_crowd)
+  expect report(tab, with_remarks: true)
+    == ["21.0% so far", rising] + crowd_rows + ["21.0% so far"] + about_crowd
   expect strays_named(tab)[0].starts_with("Waiting for P3, P4, ")
 
   tab.click(css("[data-tag=P3]"))
   tab.click("Why not the other piece?")
   tab.click("Confirm anyway: R1")
-  expect report(tab) == ("31.5% yield", "In the usual range", "31.5%", about_crowd)
+  expect report(tab, with_remarks: true)
+    == ["31.5% yield", "In the usual range"] + crowd_rows + ["31.5%"] + about_crowd
 }
 
 test "so does a low lot, unless they're of another mineral" {
   set_time_limit(120s)
   var parcel = sapphires([1000, 1000], [100, 100])
   parcel.make_lot(Members { pieces: [1, 2], stones: [1, 2] })
-  (kind, expected): (Kind, Report) = each(
-    (:corundum, ("10.0% so far", rising, "10.0% so far", about_crowd)),
-    (:spinel, ("10.0% yield", below, "10.0%", about_crowd + ["Smaller than usual"])),
+  (kind, expected): (Kind, List<Text>) = each(
+    (:corundum, ["10.0% so far", rising] + crowd_rows + ["10.0% so far"] + about_crowd),
+    (
+      :spinel,
+      ["10.0% yield", below] + crowd_rows + ["10.0%"] + about_crowd + ["Smaller than usual"],
+    ),
   )
   add_crowd(edit parcel, kind)
-  expect report(open_parcel(parcel)) == expected
+  expect report(open_parcel(parcel), with_remarks: true) == expected
 }

@@ -1,7 +1,7 @@
 import test_tabs { css, open_tab }
 import ../rules/samples { gem, parcel_of }
 import ../rules/stone { Kind }
-import ./saved { open_parcel }
+import ../testing/saved { open_parcel }
 
 with test_tabs
 

@@ -4,35 +4,17 @@ import random
 import test_tabs { BrowserTab, css, open_tab, wait }
 import ../rules/samples { sapphires }
 import ../rules/shelf { Folder, Shelf }
-import ./parcel_files { open_text }
+import ../testing/saved { open_saved }
+import ../testing/steps { add_stones, choose, delete_parcel, open_copy }
 
 with test_tabs
 
 const warning = ".unsaved"
 
 // March is the newer parcel, so it's the one that opens.
-fn open_march() -> BrowserTab {
+fn old_and_march() -> Text {
   folders = ["Old", "March"].map(name => Folder { id: name, name, parcel: sapphires([900], []) })
-  tab = open_tab("/")
-  tab.store(:unsent, "parcels", json.encode(Shelf { folders }))
-  tab.reload()
-  tab
-}
-
-fn choose(tab: BrowserTab, item: Str) {
-  tab.click(css(".parcel-name"))
-  tab.click(item)
-}
-
-fn enter(tab: BrowserTab, weight: Str) {
-  tab.type("Weight in carats", weight)
-  tab.press_in("Weight in carats", "enter")
-}
-
-fn add_piece(tab: BrowserTab, weight: Str) {
-  tab.click("Add rough")
-  enter(tab, weight)
-  tab.click("Done")
+  json.encode(Shelf { folders })
 }
 
 fn weights(folder: Folder) -> List<Int> { folder.parcel.rough.values().map(it => Int(it.weight)) }
@@ -44,12 +26,13 @@ fn copied_weights(tab: BrowserTab, button: Str) -> List<Int>? {
 
 test "the warning stays while storage is full, and the next change after that saves everything" {
   set_time_limit(120s)
-  tab = open_march()
+  tab = open_saved(old_and_march())
   tab.set_storage_full(true)
   tab.click("Add rough")
   expect not tab.is_visible(css(warning))
   for weight in ["1", "2"] {
-    enter(tab, weight)
+    tab.type("Weight in carats", weight)
+    tab.press_in("Weight in carats", "enter")
     expect tab.has_text(css(warning), "Your changes aren't saved.")
   }
 
@@ -59,7 +42,7 @@ test "the warning stays while storage is full, and the next change after that sa
   expect copied_weights(tab, "Save a copy") == [900, 100, 200]
 
   tab.set_storage_full(false)
-  add_piece(tab, "3")
+  add_stones(tab, "rough", ["3"])
   expect not tab.is_visible(css(warning))
   tab.reload()
   expect tab.texts(css(".total"))[0] == "4 rough pieces, 15.00 ct"
@@ -67,16 +50,15 @@ test "the warning stays while storage is full, and the next change after that sa
 
 test "once another tab has saved, the warning says to save a copy and reload" {
   set_time_limit(120s)
-  (first, second) = (open_march(), open_tab("/"))
+  (first, second) = (open_saved(old_and_march()), open_tab("/"))
   choose(second, "Old")
   first.set_storage_full(true)
-  add_piece(first, "1")
+  add_stones(first, "rough", ["1"])
   first.set_storage_full(false)
-  choose(second, "Delete…")
-  second.click("Delete")
+  delete_parcel(second)
   for weight in ["2", "3"] {
     expect first.has_text(css(warning), "Save a copy and reload")
-    add_piece(first, weight)
+    add_stones(first, "rough", [weight])
   }
 
   expect first.has_text(css(warning), "Save a copy and reload")
@@ -101,7 +83,7 @@ test "in any session of two tabs, each piece is saved or in a copy that the warn
   set_time_limit(240s)
   var rng = random.new(each(1..=4)), is_full = false, saved: List<Int> = [900, 900]
   var backlogs = [Backlog {}, Backlog {}]
-  tabs = [open_march(), open_tab("/")]
+  tabs = [open_saved(old_and_march()), open_tab("/")]
   for step in 1..=12 {
     at = rng.below(2)
     if rng.below(3) == 0 { is_full = not is_full }
@@ -112,7 +94,7 @@ test "in any session of two tabs, each piece is saved or in a copy that the warn
       backlogs[at] = Backlog {}
     }
 
-    add_piece(tabs[at], "{10 + step}")
+    add_stones(tabs[at], "rough", ["{10 + step}"])
     backlogs[at].weights.push((10 + step) * 100)
     if not is_full and not backlogs[at].is_overtaken {
       saved.append(replace(edit backlogs[at].weights, []))
@@ -135,8 +117,8 @@ test "in any session of two tabs, each piece is saved or in a copy that the warn
 
 test "each kind of change brings the warning if it isn't saved" {
   set_time_limit(240s)
-  tab = open_march()
-  add_piece(tab, "1")
+  tab = open_saved(old_and_march())
+  add_stones(tab, "rough", ["1"])
   tab.set_storage_full(true)
   expect not tab.is_visible(css(warning))
   (steps, offered): (List<Str>, List<Text>) = each(
@@ -150,7 +132,7 @@ test "each kind of change brings the warning if it isn't saved" {
   for step in steps {
     match step {
       "Name" => tab.type(step, "June")
-      "Open a copy" => open_text(tab, `{"id":"x","name":"June","parcel":{}}`)
+      "Open a copy" => open_copy(tab, `{"id":"x","name":"June","parcel":{}}`)
       else => tab.click(step)
     }
   }
@@ -204,9 +186,9 @@ test "the warning stays in sight over every form, and however far the page is sc
 
 test "a change that changes nothing doesn't end the warning" {
   set_time_limit(120s)
-  tab = open_march()
+  tab = open_saved(old_and_march())
   tab.set_storage_full(true)
-  add_piece(tab, "1")
+  add_stones(tab, "rough", ["1"])
   is_overtaken = each(false, true)
   if is_overtaken {
     tab.set_storage_full(false)
