@@ -181,3 +181,10 @@ test "they aren't lost if there's no room to bring them back, or if their ids ar
   choose(tab, "Example")
   expect tab.is_visible("2 of 2 polished stones confirmed")
 }
+
+test "a new tab opens the newest parcel that was in sight, and not one that it brings back" {
+  hide(open_tab("/"), shelf_of([folder_text("March")]))
+  tab = open_tab("/")
+  expect listed_parcels(tab) == ["Example from Ratnapura", "March"]
+  expect tab.texts(css(".parcel-name")) == ["Example from Ratnapura"]
+}

@@ -2,6 +2,8 @@ import test_tabs { css }
 import ../rules/lot { Members }
 import ../rules/samples { as_lot, gem, sapphires }
 import ../testing/saved { open_parcel }
+import ../testing/shown { badge_of, report }
+import ../testing/steps { pick }
 
 with test_tabs
 
@@ -55,4 +57,28 @@ test "breaking up a lot keeps its pairs, and is one step to undo" {
   expect tab.is_visible("1 of 4 polished stones confirmed") and tab.count(css(".lot")) == 0
   tab.click("Undo")
   expect tab.is_visible("4 of 4 polished stones confirmed") and tab.count(css(".lot")) == 1
+}
+
+test "a high yield that may still rise is called high for a piece, and not for a lot" {
+  set_time_limit(120s)
+  var sawn = sapphires([1000], [520, 30])
+  sawn.confirm(1, 1)
+  (parcel, tag, remark, note) = each(
+    (sawn, "R1", "Above the usual range of 25–50%", "be from this piece too"),
+    (
+      as_lot(sapphires([500, 500, 500], [390, 390])),
+      "L1",
+      "The usual range is 25–50%",
+      "belong in this lot",
+    ),
+  )
+  tab = open_parcel(parcel)
+  pick(tab, tag)
+  expect badge_of(tab, tag) == "52.0% so far"
+  expect tab.texts(css(".gauge small, .note"))
+    == [remark, "Another stone may {note}, so its yield could rise."]
+
+  shown = report(tab, with_remarks: true)
+  expect shown[..2] == ["52.0% so far", "It could still rise"]
+  expect not shown.has("Larger than usual")
 }

@@ -80,3 +80,27 @@ test "a stone's color is compared only with the pieces that could have given it"
     "L1 (R1 and R2, 10.00 ct in all) came back as P1 and P2. P1 (1.80 ct yellow sapphire) differs in color from every piece that could have given it. Cutting"
   )
 }
+
+test "a lot's card and its question give each reason that a piece isn't counted" {
+  set_time_limit(120s)
+  rough = [gem(500), gem(500), gem(315, color: :green, kind: :tourmaline), gem(400)]
+  var parcel = parcel_of(rough, [gem(180)])
+  hand_back(edit parcel, 3, 100)
+  hand_back(edit parcel, 4, 400)
+  tab = open_parcel(as_lot(parcel))
+  expect card(tab) == [
+    "R1 and R2 gave P1.",
+    "R3 isn't counted, since no stone is matched to it.",
+    "R4 isn't counted, since it came back uncut.",
+    "18.0% yield, 1.80 ct of 10.00 ct",
+  ]
+  expect tab.texts(css(".lot-card :is(.verdict, .handed-back)"))
+    == ["18.0% so far", "5.00 ct handed back"]
+
+  expect report(tab) == ["18.0% so far", "18.0% so far", unmatched, "Fewer stones than pieces"]
+  asked = tab.texts(css(".questions p"))
+  expect asked[0].starts_with("I haven't matched a polished stone to R3 ")
+  expect asked[1].starts_with(
+    "L1 (R1 and R2, 10.00 ct in all) came back as P1, which is 1 stone so far from 2 pieces, not counting R3, which I haven't matched a stone to, or R4, which I got back uncut. "
+  )
+}

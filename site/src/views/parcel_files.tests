@@ -1,7 +1,8 @@
 import json
 import test_tabs { css, open_tab, wait }
 import ../rules/samples { hand_back, sapphires }
-import ../testing/steps { open_copy }
+import ../testing/shown { badge_of, report }
+import ../testing/steps { choose, delete_parcel, open_copy, rename_parcel }
 
 with test_tabs
 
@@ -86,4 +87,38 @@ test "a copy with a blank name, or a piece numbered below 1, is refused" {
   expect tab.is_visible("That file isn't a parcel that this page can read.")
   tab.click(css(".parcel-name"))
   expect tab.texts(css("[role=menuitemradio]")) == ["Example from Ratnapura"]
+}
+
+test "a copy with a lot, rough handed back and its own usual yields is saved again as it was read" {
+  set_time_limit(120s)
+  after_id = `,"name":"March","parcel":{"rough":[[1,{"kind":"corundum","color":"blue","weight":1000,"note":"Silk","handed_back":400}],[3,{"kind":"corundum","color":"blue","weight":500,"note":""}]],"polished":[[1,{"stone":{"kind":"corundum","color":"blue","weight":330,"note":""},"cut":"cabochon","not_from":[3]}]],"next_rough":4,"next_polished":2,"norms":{"faceted":{"low":25,"high":50},"cabochon":{"low":30,"high":60}},"lots":[[2,{"pieces":[1,3],"sharing":[[1,1]]}]],"next_lot":3},"is_example":false}`
+  tab = open_tab("/")
+  open_copy(tab, `{"id":"a"` + after_id)
+  expect tab.is_visible("Opened “March”.") and not tab.is_visible(css(warning))
+  expect badge_of(tab, "L2") == "55.0% yield"
+  expect report(tab, with_remarks: true)
+    == ["55.0% yield", "In the usual range", "55.0%", "No stone matched"]
+  expect tab.has_text(css(".questions p"), "a polished stone to R3 ")
+
+  tab.click("Save a copy")
+  saved = tab.downloads()[0].text()
+  expect saved == `{"id":"` + json.decode<Folder>(saved).id + `"` + after_id
+}
+
+test "the warning follows its parcel's name, isn't put in a new copy, and goes with the parcel" {
+  set_time_limit(120s)
+  tab = open_tab("/")
+  open_copy(tab, march().replace("handed_back", "handed_bakc"))
+  rename_parcel(tab, "April")
+  about_april = "“April” was opened from a copy"
+  expect tab.has_text(css(warning), about_april)
+
+  tab.click("Save a copy")
+  open_copy(tab, tab.downloads()[0].text())
+  expect tab.texts(css(".parcel-name")) == ["April (copy)"]
+  expect tab.count(css(warning)) == 1 and tab.has_text(css(warning), about_april)
+
+  choose(tab, "April")
+  delete_parcel(tab)
+  expect not tab.is_visible(css(warning))
 }

@@ -3,7 +3,7 @@ import ../rules/accusing { is_accusing }
 import ../rules/lot { Members }
 import ../rules/samples { gem, hand_back, parcel_of, sapphires }
 import ../testing/saved { open_parcel }
-import ../testing/shown { summary }
+import ../testing/shown { report, summary }
 
 with test_tabs
 
@@ -142,4 +142,19 @@ test "what was handed back is left out of a stone's, a piece's, a lot's and the 
   expect tab.texts(css(".back small")) == ["30.0% of R1", "25.0% of R2"]
   expect tab.texts(css(".yield .verdict")) == ["30.0% yield", "40.0% yield"]
   expect tab.is_visible("35.6%") and tab.is_visible("4.80 ct from 13.50 ct")
+}
+
+test "sorting by yield puts a lot among the pieces, and a piece with no yield last either way" {
+  set_time_limit(120s)
+  rough = [gem(1000), gem(500), gem(500), gem(315, color: :green, kind: :tourmaline), gem(600)]
+  var parcel = parcel_of(rough, [gem(400), gem(150), gem(150), gem(210)])
+  parcel.confirm(1, 1)
+  parcel.make_lot(Members { pieces: [2, 3], stones: [2, 3] })
+  parcel.confirm(4, 5)
+  tab = open_parcel(parcel)
+  expect report(tab)[..4] == ["40.0% yield", "30.0% yield", "No stone matched", "35.0% yield"]
+  tab.click(role(:button, "Yield"))
+  expect report(tab)[..4] == ["30.0% yield", "35.0% yield", "40.0% yield", "No stone matched"]
+  tab.click(role(:button, "Yield"))
+  expect report(tab)[..4] == ["40.0% yield", "35.0% yield", "30.0% yield", "No stone matched"]
 }

@@ -151,3 +151,30 @@ test "so does a low lot, unless they're of another mineral" {
   add_crowd(edit parcel, kind)
   expect report(open_parcel(parcel), with_remarks: true) == expected
 }
+
+test "two low lots and a low piece each wait for one stray, until it's settled for that one" {
+  set_time_limit(120s)
+  var parcel = sapphires([500, 500, 500, 500, 1000], [60, 60, 50, 50, 150])
+  parcel.make_lot(Members { pieces: [1, 2], stones: [1, 2] })
+  parcel.make_lot(Members { pieces: [3, 4], stones: [3, 4] })
+  parcel.confirm(5, 5)
+  parcel.add_polished(gem(200, color: :yellow), :oval)
+  tab = open_parcel(parcel)
+  (no_origin, smaller) = ("No origin found", "Smaller than usual")
+  for_p6 = "Waiting for P6 to be confirmed or turned down"
+  expect report(tab) == ["12.0% so far", "10.0% so far", "15.0% so far", "12.3% so far", no_origin]
+  expect tab.texts(css(".yield .strays")) == [for_p6, for_p6, for_p6]
+
+  decide(tab, 6, "Not this one: P6 from L1")
+  expect report(tab)
+    == ["12.0% yield", "10.0% so far", "15.0% so far", "12.3% so far", no_origin, smaller]
+  expect tab.texts(css(".yield .strays")) == [for_p6, for_p6]
+  expect tab.texts(css(".questions p"))[1].starts_with("L1 ")
+
+  decide(tab, 6, "Add to L2")
+  expect report(tab)
+    == ["12.0% yield", "30.0% yield", "15.0% yield", "19.0%", smaller, smaller, "A change of color"]
+  asked_about = tab.texts(css(".questions p"))
+  expect asked_about[0].starts_with("R5 ") and asked_about[1].starts_with("L1 ")
+  expect asked_about[2].contains("P6 (2.00 ct yellow sapphire) differs in color")
+}

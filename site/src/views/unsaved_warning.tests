@@ -3,7 +3,7 @@ import json
 import random
 import test_tabs { BrowserTab, css, open_tab, wait }
 import ../rules/samples { sapphires }
-import ../rules/shelf { Folder, Shelf }
+import ../rules/shelf { Folder, Shelf, example_folder }
 import ../testing/saved { open_saved }
 import ../testing/steps { add_stones, choose, delete_parcel, open_copy }
 
@@ -199,4 +199,25 @@ test "a change that changes nothing doesn't end the warning" {
   tab.click("Rename")
   expect tab.has_text(css(warning), "reload") == is_overtaken
   expect copied_weights(tab, "Save a copy of “March”") == [900, 100]
+}
+
+test "the warning offers each parcel that's unsaved, and an Undo that's saved keeps them both" {
+  set_time_limit(120s)
+  march = Folder { id: "a", name: "March", parcel: sapphires([900], []) }
+  tab = open_saved(json.encode(Shelf { folders: [example_folder("b"), march] }))
+  tab.set_storage_full(true)
+  add_stones(tab, "rough", ["1.00"])
+  choose(tab, "Example from Ratnapura")
+  tab.click("Confirm 4 likely pairs")
+  expect tab.texts(css("{warning} button"))
+    == ["Save a copy of “Example from Ratnapura”", "Save a copy of “March”"]
+
+  tab.set_storage_full(false)
+  tab.click("Undo")
+  expect not tab.is_visible(css(warning))
+  tab.reload()
+  choose(tab, "Example from Ratnapura")
+  expect tab.is_visible("1 of 8 polished stones confirmed")
+  choose(tab, "March")
+  expect tab.texts(css(".total"))[0] == "2 rough pieces, 10.00 ct"
 }
