@@ -1,5 +1,4 @@
-import test_tabs { BrowserTab, css, open_tab, role, wait }
-import ./testing/saved { open_saved }
+import test_tabs { BrowserTab, css, open_tab, wait }
 import ./testing/steps { add_stones, choose, delete_parcel, rename_parcel, start_parcel }
 
 with test_tabs
@@ -154,11 +153,6 @@ test "adding a note doesn't take back the weight that another tab has corrected"
   first.click("Save")
   expect second.texts(css("[data-side=rough] .weight"))[6] == "3.51 ct"
   expect second.is_visible("Silk")
-}
-
-test "saved text that can't be read is reported" {
-  tab = open_saved("\{")
-  expect tab.has_text(role(:alert), "couldn't be read")
 }
 
 // A step may scroll the page behind an open menu, which follows its button a frame later. So

@@ -1,11 +1,11 @@
 // Each control has to save just the change that it names, even in a tab that's out of date.
 import json
-import test_tabs { css, role }
+import test_tabs { css }
 import ./rules/samples { gem, parcel_of, sized }
 import ./rules/shelf { Folder, Shelf }
 import ./rules/stone { Dimensions }
 import ./rules/yields { Band }
-import ./testing/saved { open_parcel, save_elsewhere, saved_parcel, shelf_text }
+import ./testing/saved { open_parcel, save_elsewhere, saved_parcel }
 import ./testing/steps { pick }
 
 with test_tabs
@@ -262,16 +262,4 @@ test "a stone that another tab has removed isn't said to be one that Undo brings
   tab.click("Remove {tag}")
   expect tab.is_visible("{tag} is no longer on the list.")
   expect not tab.screen().contains("Removed {tag}")
-}
-
-test "a saved parcel whose stones together outweigh their piece isn't shown" {
-  var newest = parcel_of([gem(300)], [gem(120), gem(180)])
-  newest.confirm(1, 1)
-  newest.confirm(2, 1)
-  tab = open_parcel(newest)
-  expect tab.is_visible("2 of 2 polished stones confirmed")
-  tab.store(:unsent, "parcels", shelf_text(newest).replace(`"weight":180`, `"weight":181`))
-  tab.reload()
-  expect tab.has_text(role(:alert), "couldn't be read")
-  expect not tab.is_visible("2 of 2 polished stones confirmed")
 }

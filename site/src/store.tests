@@ -3,7 +3,7 @@
 import json
 import test_tabs { BrowserTab, css, open_tab, role }
 import ./rules/samples { gem, parcel_of }
-import ./testing/saved { open_saved }
+import ./testing/saved { open_parcel, open_saved, shelf_text }
 import ./testing/steps { add_stones, choose, delete_parcel, open_copy, start_parcel }
 
 with test_tabs
@@ -187,4 +187,21 @@ test "a new tab opens the newest parcel that was in sight, and not one that it b
   tab = open_tab("/")
   expect listed_parcels(tab) == ["Example from Ratnapura", "March"]
   expect tab.texts(css(".parcel-name")) == ["Example from Ratnapura"]
+}
+
+test "saved text that can't be read is reported" {
+  tab = open_saved("\{")
+  expect tab.has_text(role(:alert), "couldn't be read")
+}
+
+test "a saved parcel whose stones together outweigh their piece isn't shown" {
+  var newest = parcel_of([gem(300)], [gem(120), gem(180)])
+  newest.confirm(1, 1)
+  newest.confirm(2, 1)
+  tab = open_parcel(newest)
+  expect tab.is_visible("2 of 2 polished stones confirmed")
+  tab.store(:unsent, "parcels", shelf_text(newest).replace(`"weight":180`, `"weight":181`))
+  tab.reload()
+  expect tab.has_text(role(:alert), "couldn't be read")
+  expect not tab.is_visible("2 of 2 polished stones confirmed")
 }

@@ -1,7 +1,6 @@
 // A lot counts only the pieces that have a confirmed stone, or could have given an unpaired one.
 import test_tabs { BrowserTab, css }
 import ../rules/samples { as_lot, gem, hand_back, parcel_of, sapphires }
-import ../rules/stone { Kind }
 import ../testing/saved { open_parcel, save_elsewhere }
 import ../testing/shown { badges, report, summary }
 import ../testing/steps { pick }
@@ -62,22 +61,6 @@ test "a piece that's too light for every stone is named as not counted in the lo
   expect report(tab) == ["100.0% yield", "100.0%", unmatched, "Larger than usual"]
   expect tab.texts(css(".questions p"))[1].starts_with(
     "L1 (R1, 5.00 ct in all) came back as P1 and P2, at 100.0% of its weight, not counting R2, which I haven't matched a stone to. "
-  )
-}
-
-test "a stone's color is compared only with the pieces that could have given it" {
-  set_time_limit(120s)
-  kind = each(Kind.chrysoberyl, Kind.unknown)
-  stones = [gem(180, color: :yellow), gem(180, color: :yellow, kind: :chrysoberyl)]
-  tab = open_parcel(as_lot(parcel_of([gem(500), gem(500, color: :yellow, kind: kind)], stones)))
-  if kind == :unknown {
-    expect report(tab) == ["36.0% yield", "36.0%"]
-    return
-  }
-
-  expect report(tab) == ["36.0% yield", "36.0%", "A change of color"]
-  expect tab.texts(css(".questions p"))[0].starts_with(
-    "L1 (R1 and R2, 10.00 ct in all) came back as P1 and P2. P1 (1.80 ct yellow sapphire) differs in color from every piece that could have given it. Cutting"
   )
 }
 

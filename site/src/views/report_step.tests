@@ -1,7 +1,8 @@
 import test_tabs { BrowserTab, css, open_tab, role }
 import ../rules/accusing { is_accusing }
 import ../rules/lot { Members }
-import ../rules/samples { gem, hand_back, parcel_of, sapphires }
+import ../rules/samples { as_lot, gem, hand_back, parcel_of, sapphires }
+import ../rules/stone { Kind }
 import ../testing/saved { open_parcel }
 import ../testing/shown { report, summary }
 
@@ -157,4 +158,20 @@ test "sorting by yield puts a lot among the pieces, and a piece with no yield la
   expect report(tab)[..4] == ["30.0% yield", "35.0% yield", "40.0% yield", "No stone matched"]
   tab.click(role(:button, "Yield"))
   expect report(tab)[..4] == ["40.0% yield", "35.0% yield", "30.0% yield", "No stone matched"]
+}
+
+test "in a lot, a stone's color is compared only with the pieces that could have given it" {
+  set_time_limit(120s)
+  kind = each(Kind.chrysoberyl, Kind.unknown)
+  stones = [gem(180, color: :yellow), gem(180, color: :yellow, kind: :chrysoberyl)]
+  tab = open_parcel(as_lot(parcel_of([gem(500), gem(500, color: :yellow, kind: kind)], stones)))
+  if kind == :unknown {
+    expect report(tab) == ["36.0% yield", "36.0%"]
+    return
+  }
+
+  expect report(tab) == ["36.0% yield", "36.0%", "A change of color"]
+  expect tab.texts(css(".questions p"))[0].starts_with(
+    "L1 (R1 and R2, 10.00 ct in all) came back as P1 and P2. P1 (1.80 ct yellow sapphire) differs in color from every piece that could have given it. Cutting"
+  )
 }
