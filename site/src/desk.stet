@@ -17,7 +17,7 @@ pub live lot_fates = Map.of(@parcel.lots.keys(), lot => (lot, lot_fate(@parcel, 
 // The length that fills a picture, so that all of a parcel's stones are drawn to one scale.
 pub live span = longest(@parcel.rough.values() + @parcel.polished.values().map(gem => gem.stone))
 
-// Outside a lot, only pairs that the parcel allows are offered, so a refusal there means that the
+// Outside a lot, only pairs that the parcel allows have a button, so a refusal there means that the
 // screen was out of date.
 pub fn confirm(pairs: [(Int, Int)]) {
   change(it => for (number, piece) in pairs { it.confirm(number, piece) }) catch refusal {
@@ -31,8 +31,8 @@ pub fn confirm(pairs: [(Int, Int)]) {
 
 pub fn unpair(number: Int) { change(it => it.unpair(number)) }
 
-pub fn set_aside(number: Int, piece: Int) {
-  change(it => it.set_aside(number, piece)) catch refusal { say_refused(refusal) }
+pub fn turn_down(number: Int, piece: Int) {
+  change(it => it.turn_down(number, piece)) catch refusal { say_refused(refusal) }
 }
 
 // Makes a lot if there's no number, and otherwise changes that one. Returns its number.
@@ -61,7 +61,7 @@ pub fn turn_down_lot(number: Int, lot: Int, is_down: Bool) {
   change(it => {
     pieces = (it.lots.get(lot) else fail LotRefusal.no_such_lot).pieces.keys()
     for piece in pieces {
-      if is_down { it.set_aside(number, piece) } else { it.reconsider(number, piece) }
+      if is_down { it.turn_down(number, piece) } else { it.reconsider(number, piece) }
     }
   }) catch refusal {
     say_refused(refusal)
@@ -109,7 +109,7 @@ pub fn add(side: Side, stone: Stone, cut: Cut) -> Int? {
 
 // What a correction would make impossible. Only another tab's change can leave too much handed
 // back, since the form checks its own figures.
-pub type Clash = pair | lot(LotRefusal) | too_much_back
+pub type Clash = pair | lot(LotRefusal) | too_much_handed_back
 
 // If there's a clash, nothing is changed.
 pub fn correct(side: Side, number: Int, correction: Correction, unpairs: Bool) -> Clash? {
@@ -117,7 +117,7 @@ pub fn correct(side: Side, number: Int, correction: Correction, unpairs: Bool) -
   change(it => match side {
     :rough => {
       newest = it.rough.get(number) else fail Refusal.no_such_stone
-      stone = revised_stone(was, typed, newest) else fail Clash.too_much_back
+      stone = revised_stone(was, typed, newest) else fail Clash.too_much_handed_back
       if unpairs { it.unpair_piece(number) }
       it.correct_rough(number, stone)
     }

@@ -22,7 +22,7 @@ test "the pairing buttons save the stone and the piece that they name" {
   pick(tab, "P2")
   for piece in [3, 1] {
     tab.click("Not this one: P2 from R{piece}")
-    expected.set_aside(2, piece)
+    expected.turn_down(2, piece)
     expect saved_parcel(tab) == expected
   }
 
@@ -37,7 +37,7 @@ test "the pairing buttons save the stone and the piece that they name" {
 
   pick(tab, "P4")
   tab.click("Not this one: P4 from R2")
-  expected.set_aside(4, 2)
+  expected.turn_down(4, 2)
   expect saved_parcel(tab) == expected
 
   tab.click("Confirm anyway: R3")
@@ -57,7 +57,7 @@ test "the pairing buttons save the stone and the piece that they name" {
 test "the lists' forms save what was typed, and keep the digger's other decisions" {
   set_time_limit(120s)
   var expected = look_alikes()
-  expected.set_aside(2, 1)
+  expected.turn_down(2, 1)
   expected.confirm(2, 3)
   expected.confirm(3, 3)
   expected.confirm(1, 2)

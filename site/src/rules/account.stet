@@ -44,17 +44,17 @@ pub spec fn may_rise(parcel: Parcel, ranking: Ranking, piece: Int) -> Bool {
 }
 
 fn confirmed_outcome(parcel: Parcel, piece: Int) -> Outcome? {
-  claim (result is none) == (parcel.weight_back(piece) == 0)
+  claim (result is none) == (parcel.polished_weight(piece) == 0)
 
   gems = gems_with(parcel, piece, [])
   if gems.is_empty() { none } else { outcome(parcel.norms, parcel.rough[piece], gems) }
 }
 
 pub fn fate(parcel: Parcel, ranking: Ranking, piece: Int) -> Fate {
-  spec is_back = parcel.rough.get(piece) is some(it) and it.handed_back == it.weight
-  spec is_loose = not is_back and parcel.lot_of_piece(piece) is none
-  spec is_cut = is_loose and parcel.weight_back(piece) > 0
-  claim (result == :handed_back) == is_back
+  spec is_handed_back = parcel.rough.get(piece) is some(it) and it.handed_back == it.weight
+  spec is_loose = not is_handed_back and parcel.lot_of_piece(piece) is none
+  spec is_cut = is_loose and parcel.polished_weight(piece) > 0
+  claim (result == :handed_back) == is_handed_back
   claim every lot: Int {
     (result == :in_lot(lot)) == (parcel.lot_of_piece(piece) == lot and may_be_cut(parcel, piece))
   }
@@ -71,10 +71,10 @@ pub fn fate(parcel: Parcel, ranking: Ranking, piece: Int) -> Fate {
     == if is_loose {
       not (is_cut or may_give_more(ranking, piece) or ranking.spoken_for.has(piece))
     } else {
-      not is_back and not may_be_cut(parcel, piece)
+      not is_handed_back and not may_be_cut(parcel, piece)
     }
 
-  if parcel.rough.get(piece) is some(it) and it.is_back_whole() { return :handed_back }
+  if parcel.rough.get(piece) is some(it) and it.is_handed_back_whole() { return :handed_back }
   if parcel.lot_of_piece(piece) is some(lot) {
     return if is_counted(parcel, piece) { :in_lot(lot) } else { :unmatched }
   }
@@ -131,16 +131,16 @@ pub fn Fate.outcome(self) -> Outcome? {
 pub data Totals {
   out: Int,
   handed_back: Int = 0,
-  back: Int,
+  polished: Int,
   paired_out: Int,
-  paired_back: Int,
+  paired_polished: Int,
   paired_count: Int,
 }
 
 pub fn totals(parcel: Parcel) -> Totals {
   claim result.out == parcel.rough.values().sum(piece => Int(piece.weight))
   claim result.paired_out == parcel.rough.keys().sum(piece => {
-    is_placed = parcel.weight_back(piece) > 0 or parcel.lot_of_piece(piece) is not none
+    is_placed = parcel.polished_weight(piece) > 0 or parcel.lot_of_piece(piece) is not none
     if is_placed and may_be_cut(parcel, piece) { parcel.rough[piece].net_weight() } else { 0 }
   })
 
@@ -155,9 +155,9 @@ pub fn totals(parcel: Parcel) -> Totals {
   Totals {
     out: parcel.rough.values().sum(piece => Int(piece.weight)),
     handed_back: parcel.rough.values().sum(piece => Int(piece.handed_back else 0)),
-    back: gems.sum(gem => Int(gem.stone.weight)),
+    polished: gems.sum(gem => Int(gem.stone.weight)),
     paired_out: cut_pieces.sum(piece => parcel.rough[piece].net_weight()),
-    paired_back: paired.sum(gem => Int(gem.stone.weight)),
+    paired_polished: paired.sum(gem => Int(gem.stone.weight)),
     paired_count: paired.size,
   }
 }

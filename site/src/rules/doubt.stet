@@ -10,7 +10,7 @@ import ./yields { Band, Norms, spares_handed_back, yield_of }
 pub const tie_margin = 5
 
 pub const no_origin_doubt = 20
-const nothing_back_doubt = 20
+const no_stone_doubt = 20
 const sawing_doubt = 8
 const cramped_doubt = 12
 const snug_doubt = 7
@@ -88,7 +88,7 @@ pub fn is_cramped(piece: Stone, first: Stone, second: Stone) -> Bool {
 
 // The doubt that a piece gave these stones and no others.
 pub fn doubt_of(norms: Norms, piece: Stone, gems: [Polished]) -> Int {
-  if gems.is_empty() { return nothing_back_doubt }
+  if gems.is_empty() { return no_stone_doubt }
 
   var doubt = outcome(norms, piece, gems).doubt()
   doubt += color_shift_doubt * gems.count(gem => gem.stone.color != piece.color)

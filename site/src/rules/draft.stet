@@ -17,12 +17,12 @@ pub data Draft {
   handed_back: Text = "",
 }
 
-pub table Mistake | message: Str {
-  weight          | "Give the weight in carats, with at most two decimal places, such as 3.25."
-  part_size       | "Give all three measurements, or leave all three blank."
-  size            | "Give each measurement in millimeters, from 0.01 to 999.99, such as 8.4."
-  handed_back     | "Give what was handed back in carats, with at most two decimal places, or leave it blank."
-  too_much_back   | "What was handed back can't be more than the piece's own weight."
+pub table Mistake      | message: Str {
+  weight               | "Give the weight in carats, with at most two decimal places, such as 3.25."
+  part_size            | "Give all three measurements, or leave all three blank."
+  size                 | "Give each measurement in millimeters, from 0.01 to 999.99, such as 8.4."
+  handed_back          | "Give what was handed back in carats, with at most two decimal places, or leave it blank."
+  too_much_handed_back | "What was handed back can't be more than the piece's own weight."
 }
 
 pub fn draft_of(stone: Stone, cut: Cut) -> Draft {
@@ -64,7 +64,7 @@ pub fn Draft.stone(self) -> Stone {
 fn part_of(weight: Weight, typed: Str) -> Weight? {
   if typed.is_blank() { return none }
   hundredths = read_hundredths(typed) else fail Mistake.handed_back
-  if hundredths > weight { fail Mistake.too_much_back }
+  if hundredths > weight { fail Mistake.too_much_handed_back }
   Weight.of(hundredths)
 }
 

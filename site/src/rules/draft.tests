@@ -27,7 +27,7 @@ test "what was handed back is typed like any weight, up to the piece's own" {
 }
 
 test "more than that is refused, and so is what isn't a weight" {
-  for typed in ["3.16", "100000"] { expect handed_back(typed) fails Mistake.too_much_back }
+  for typed in ["3.16", "100000"] { expect handed_back(typed) fails Mistake.too_much_handed_back }
   for typed in ["-1", "1.005", "some", ".", "99999999999999999999"] {
     expect handed_back(typed) fails Mistake.handed_back
   }

@@ -1,4 +1,5 @@
-// A lot says that these pieces gave these stones and no others, without saying which gave which.
+// A lot says that these stones came from among these pieces, and that the pieces gave no others. It
+// doesn't say which gave which, and some of the pieces may have given nothing.
 import json { Json }
 import ./origin { are_other_kinds, obstacle }
 import ./parcel { Polished, polished_tag, rough_tag }

@@ -19,7 +19,7 @@ test "a lot needs room for its stones in its pieces one by one, and not just in 
   expect parcel.correct_rough(1, gem(499)) fails LotRefusal.no_way
   expect parcel.correct_polished(2, gem(301), :oval) fails LotRefusal.too_heavy
   expect parcel.correct_polished(2, gem(200, kind: :topaz), :oval) fails LotRefusal.no_piece_for(2)
-  expect parcel.set_aside(2, 1) fails LotRefusal.no_piece_for(2)
+  expect parcel.turn_down(2, 1) fails LotRefusal.no_piece_for(2)
   expect parcel == before
 }
 
@@ -27,7 +27,7 @@ test "a pair can be confirmed inside a lot if the rest still fits, and outlasts 
   var parcel = as_lot(sapphires([600, 400], [300, 300, 200, 200]))
   expect parcel.confirm(1, 2) fails LotRefusal.no_way
   parcel.confirm(1, 1)
-  parcel.set_aside(3, 1)
+  parcel.turn_down(3, 1)
   parcel.break_up(1)
   expect parcel.polished.values().map(it => it.origin) == [some(1), none, none, none]
   expect parcel.polished[3].not_from == [1] and parcel.lots.is_empty()
@@ -38,7 +38,7 @@ test "one piece of a lot can't give two minerals, or a stone that it was turned 
   var parcel = parcel_of([unsure, gem(500, kind: :garnet)], stones)
   expect parcel.make_lot(members([1, 2], [1, 2])) fails LotRefusal.no_way
   parcel.correct_rough(2, gem(500, kind: :spinel))
-  parcel.set_aside(1, 1)
+  parcel.turn_down(1, 1)
   expect parcel.make_lot(members([1, 2], [1, 2])) fails LotRefusal.no_piece_for(1)
   parcel.reconsider(1, 1)
   expect parcel.make_lot(members([1, 2], [1, 2])) == 1
@@ -53,7 +53,7 @@ test "a lot has two pieces and a stone, all on the lists, and whole pairs" {
   expect parcel.make_lot(members([1, 2], [2])) fails LotRefusal.splits_pair(1, 1)
   expect parcel.make_lot(members([2, 3], [1, 2])) fails LotRefusal.splits_pair(1, 1)
   expect parcel.change_lot(1, members([2, 3], [2])) fails LotRefusal.no_such_lot
-  parcel.set_aside(1, 1)
+  parcel.turn_down(1, 1)
   expect parcel.make_lot(members([1, 2], [1])) fails LotRefusal.turned_down_pair(1, 1)
 }
 
@@ -126,7 +126,7 @@ test "a parcel that was saved before there were lots opens, and can have one" {
 type Step =
   | confirm(Int, Int)
   | unpair(Int)
-  | set_aside(Int, Int)
+  | turn_down(Int, Int)
   | reconsider(Int, Int)
   | correct_rough(Int, Stone)
   | hand_back(Int, Int)
@@ -150,7 +150,7 @@ fn drawn_step(edit rng: random.Rng, parcel: Parcel) -> Step {
     2 => :break_up(lot)
     3..=9 => :confirm(number, piece)
     10..=15 => :unpair(number)
-    16..=20 => :set_aside(number, piece)
+    16..=20 => :turn_down(number, piece)
     21..=27 => :reconsider(number, piece)
     28..=33 => :correct_rough(piece, drawn_piece(edit rng))
     34..=39 => :correct_polished(number, drawn_gem(edit rng))
@@ -166,7 +166,7 @@ fn take_step(edit parcel: Parcel, step: Step) -> Bool {
     match step {
       :confirm(number, piece) => parcel.confirm(number, piece)
       :unpair(number) => parcel.unpair(number)
-      :set_aside(number, piece) => parcel.set_aside(number, piece)
+      :turn_down(number, piece) => parcel.turn_down(number, piece)
       :reconsider(number, piece) => parcel.reconsider(number, piece)
       :correct_rough(piece, stone) => parcel.correct_rough(piece, stone)
       :hand_back(piece, weight) => if parcel.rough.has(piece) {
@@ -224,7 +224,7 @@ fn after_step(plain: Plain, step: Step) -> Plain? {
 
 test "a change is refused exactly when trying every way leaves some lot with none" {
   set_time_limit(120s)
-  var refused_for_lots = 0, with_two_lots = 0, refused_back = 0
+  var refused_for_lots = 0, with_two_lots = 0, refused_handed_back = 0
   for seed in 0..400 {
     var rng = random.new(seed)
     rough = List.filled_by(5, _ => drawn_piece(edit rng))
@@ -237,7 +237,7 @@ test "a change is refused exactly when trying every way leaves some lot with non
 
       if expected is none and after_step(Plain { parcel: plain.parcel }, step) is not none {
         refused_for_lots += 1
-        if step is :hand_back(_, _) { refused_back += 1 }
+        if step is :hand_back(_, _) { refused_handed_back += 1 }
       }
 
       if expected is some(next) { plain = next }
@@ -249,7 +249,7 @@ test "a change is refused exactly when trying every way leaves some lot with non
     expect json.try_decode<Parcel>(json.encode(parcel)) == parcel
   }
 
-  expect refused_for_lots > 1000 and with_two_lots > 100 and refused_back > 20
+  expect refused_for_lots > 1000 and with_two_lots > 100 and refused_handed_back > 20
 }
 
 // Each piece really gave a stone or two, with a yield of 25 to 65% and a size to match. The list

@@ -20,8 +20,8 @@ pub data Uncounted { unmatched: List<Int>, uncut: List<Int> }
 pub fn uncounted_pieces(parcel: Parcel, lot: Int) -> Uncounted {
   rest = parcel.lots[lot].pieces.keys().filter(piece => not is_counted(parcel, piece))
   Uncounted {
-    unmatched: rest.filter(piece => not parcel.rough[piece].is_back_whole()),
-    uncut: rest.filter(piece => parcel.rough[piece].is_back_whole()),
+    unmatched: rest.filter(piece => not parcel.rough[piece].is_handed_back_whole()),
+    uncut: rest.filter(piece => parcel.rough[piece].is_handed_back_whole()),
   }
 }
 
@@ -39,15 +39,16 @@ pub fn net_weight(parcel: Parcel, lot: Int) -> Int {
   weight_out(parcel, counted) - weight_handed_back(parcel, counted)
 }
 
-pub fn weight_back(parcel: Parcel, lot: Int) -> Int {
+pub fn polished_weight(parcel: Parcel, lot: Int) -> Int {
   parcel.lots[lot].stones().sum(number => Int(parcel.polished[number].stone.weight))
 }
 
 pub fn lot_outcome(parcel: Parcel, lot: Int) -> Outcome {
-  claim if counted_pieces(parcel, lot) returns counted and weight_back(parcel, lot) returns back {
+  claim if counted_pieces(parcel, lot) returns counted
+      and polished_weight(parcel, lot) returns polished {
     spares_handed_back(
       result.tenths,
-      back,
+      polished,
       weight_out(parcel, counted),
       weight_handed_back(parcel, counted),
     )

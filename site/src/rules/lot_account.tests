@@ -39,7 +39,7 @@ test "a lot counts once in the totals, with or without pairs inside it" {
   expect shown(parcel)
     == ["37.4% yield", "In the usual range", "In the usual range of 25–50%", "30.4%"]
   expect totals(parcel)
-    == Totals { out: 4575, back: 1687, paired_out: 1415, paired_back: 430, paired_count: 3 }
+    == Totals { out: 4575, polished: 1687, paired_out: 1415, paired_polished: 430, paired_count: 3 }
 }
 
 test "a lot with fewer stones than pieces is neither low nor high" {
@@ -62,7 +62,7 @@ test "a low lot waits for a stray until all of its pieces are turned down" {
   for piece in 1..=3 {
     expect shown(parcel) == so_far("12.0%")
     expect strays_named(parcel) == "Waiting for P4 to be confirmed or turned down"
-    parcel.set_aside(4, piece)
+    parcel.turn_down(4, piece)
   }
 
   expect shown(parcel) == low and strays_named(parcel) is none

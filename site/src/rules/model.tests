@@ -3,7 +3,7 @@
 import ./parcel { Parcel, Polished }
 import ./stone { Color, Dimensions, Stone }
 
-// Every stone's origin, confirmed or supposed, and the points of doubt for the lot.
+// Every stone's origin, confirmed or supposed, and the points of doubt for the whole parcel.
 pub data Arrangement { origins: Map<Int, Int?>, doubt: Int }
 
 pub fn Arrangement.stones_from(self, piece: Int) -> List<Int> {
@@ -95,17 +95,17 @@ pub fn plain_yield(parcel: Parcel, piece: Int, stones: [Int]) -> PlainYield {
 }
 
 pub fn joint_yield(parcel: Parcel, pieces: [Int], stones: [Int]) -> PlainYield {
-  var back = 0, low = 1000, high = 0
+  var polished = 0, low = 1000, high = 0
   for number in stones {
     gem = parcel.polished[number]
     band = if gem.cut == :cabochon { parcel.norms.cabochon } else { parcel.norms.faceted }
-    back += gem.stone.weight
+    polished += gem.stone.weight
     (low, high) = (min(low, band.low * 10), max(high, band.high * 10))
   }
 
   out = pieces.sum(piece => Int(parcel.rough[piece].weight))
     - pieces.sum(piece => Int(parcel.rough[piece].handed_back else 0))
-  PlainYield { tenths: (back * 10_000 / out + 5) / 10, low, high }
+  PlainYield { tenths: (polished * 10_000 / out + 5) / 10, low, high }
 }
 
 fn total_doubt(parcel: Parcel, arrangement: Arrangement) -> Int {

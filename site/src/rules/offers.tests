@@ -47,13 +47,13 @@ fn due_offers(parcel: Parcel) -> List<Members> {
 
 test "the offers are those that trying every arrangement calls for, and each can be accepted" {
   set_time_limit(120s)
-  is_any_back = each(false, true)
+  is_any_handed_back = each(false, true)
   var count = 0, with_pairs = 0
 
   // With rough handed back there are fewer ties, so it takes more parcels to find as many offers.
-  for seed in 0..if is_any_back { 10_000 } else { 5000 } {
+  for seed in 0..if is_any_handed_back { 10_000 } else { 5000 } {
     var parcel = if seed % 3 == 0 { drawn_with_lot(seed) } else { drawn_parcel(seed) }
-    if is_any_back { parcel = with_some_handed_back(parcel, seed) }
+    if is_any_handed_back { parcel = with_some_handed_back(parcel, seed) }
     found = offered(parcel)
     expect found == due_offers(outside_lots(parcel))
     for offer in found {

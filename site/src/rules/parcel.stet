@@ -11,7 +11,7 @@ pub data Polished {
   cut: Cut,
   // The rough piece that it's confirmed to be from. There's room for only one.
   origin: Int? = none,
-  // The pieces that the digger says it isn't from.
+  // The pieces that were turned down for it. It's saved under this name, so that stays.
   not_from: List<Int> = [],
 } where stone.handed_back is none
 
@@ -114,7 +114,7 @@ pub spec fn matches_others(parcel: Parcel, number: Int, stone: Stone, piece: Int
 }
 
 // The weight of the stones that are confirmed to be from a piece.
-pub fn Parcel.weight_back(self, piece: Int) -> Int {
+pub fn Parcel.polished_weight(self, piece: Int) -> Int {
   // Other claims rely on this, so it's held to a definition of its own.
   claim result
     == @polished.values().filter(gem => gem.origin == piece).sum(gem => Int(gem.stone.weight))
@@ -127,7 +127,7 @@ pub fn Parcel.stones_from(self, piece: Int) -> List<Int> {
     result.has(number) == (@polished.get(number)?.origin == piece)
   }
 
-  claim result.is_empty() == (@weight_back(piece) == 0)
+  claim result.is_empty() == (@polished_weight(piece) == 0)
 
   @polished.keys().filter(number => @polished[number].origin == piece)
 }
@@ -200,7 +200,7 @@ pub fn Parcel.confirm(edit self, number: Int, piece: Int) {
     and old @lot_of_stone(number) == old @lot_of_piece(piece)
     and could_give(rough, gem.stone)
     and matches_others(old self, number, gem.stone, piece)
-    and old @weight_back(piece) + gem.stone.weight <= rough.net_weight()
+    and old @polished_weight(piece) + gem.stone.weight <= rough.net_weight()
   claim if succeeds { is_allowed }
   claim if is_allowed and old @lot_of_stone(number) is none { succeeds }
   claim if fails { identical(self, old self) } else { @polished.get(number)?.origin == piece }
@@ -217,7 +217,7 @@ pub fn Parcel.confirm(edit self, number: Int, piece: Int) {
   if @lot_of_stone(number) != @lot_of_piece(piece) { fail Refusal.impossible }
   if obstacle(rough, gem.stone) is not none { fail Refusal.impossible }
   if @gave_other_kind(number, gem.stone, piece) { fail Refusal.impossible }
-  if @weight_back(piece) + gem.stone.weight > rough.net_weight() { fail Refusal.no_room }
+  if @polished_weight(piece) + gem.stone.weight > rough.net_weight() { fail Refusal.no_room }
 
   var polished = copy @polished
   polished[number].origin = piece
@@ -284,7 +284,7 @@ pub fn Parcel.unpair_piece(edit self, piece: Int) {
   }
 }
 
-pub fn Parcel.set_aside(edit self, number: Int, piece: Int) {
+pub fn Parcel.turn_down(edit self, number: Int, piece: Int) {
   claim if fails {
     identical(self, old self)
   } else {
@@ -325,7 +325,7 @@ spec fn turns_down(before: Parcel, after: Parcel, number: Int, piece: Int, is_do
 // A correction that contradicts a confirmed pair is refused, since either could be the mistake.
 pub fn Parcel.correct_rough(edit self, number: Int, take piece: Stone) {
   spec is_allowed = (old @rough).has(number)
-    and old @weight_back(number) <= (old piece).net_weight()
+    and old @polished_weight(number) <= (old piece).net_weight()
     and (every _, gem in old @polished { gem.origin != number or could_give(old piece, gem.stone) })
   claim if succeeds { is_allowed }
   claim if is_allowed and old @lot_of_piece(number) is none { succeeds }
@@ -333,7 +333,7 @@ pub fn Parcel.correct_rough(edit self, number: Int, take piece: Stone) {
   claim differs_only_in_piece(old self, self, number)
 
   if not @rough.has(number) { fail Refusal.no_such_stone }
-  is_broken = @weight_back(number) > piece.net_weight()
+  is_broken = @polished_weight(number) > piece.net_weight()
     or @polished.any((_, gem) => gem.origin == number and obstacle(piece, gem.stone) is not none)
   if is_broken { fail Refusal.breaks_pair }
 
@@ -348,7 +348,7 @@ pub fn Parcel.correct_polished(edit self, number: Int, take stone: Stone, cut: C
     and (if was.origin is some(piece) {
       could_give(old @rough[piece], old stone)
         and matches_others(old self, number, old stone, piece)
-        and old @weight_back(piece) - was.stone.weight + old stone.weight
+        and old @polished_weight(piece) - was.stone.weight + old stone.weight
           <= old @rough[piece].net_weight()
     })
 
@@ -366,7 +366,7 @@ pub fn Parcel.correct_polished(edit self, number: Int, take stone: Stone, cut: C
   gem = @polished.get(number) else fail Refusal.no_such_stone
   if gem.origin is some(piece) {
     rough = @rough[piece]
-    weight = @weight_back(piece) - gem.stone.weight + stone.weight
+    weight = @polished_weight(piece) - gem.stone.weight + stone.weight
     if weight > rough.net_weight() or obstacle(rough, stone) is not none {
       fail Refusal.breaks_pair
     }
@@ -444,7 +444,7 @@ spec fn loses_stone(before: read Lot?, after: read Lot?, stone: Int) -> Bool {
 }
 
 // What the lot with this number would be if it had these members, whether or not it's been made.
-fn Parcel.lot_of(self, number: Int, members: Members) -> Lot {
+fn Parcel.build_lot(self, number: Int, members: Members) -> Lot {
   claim if succeeds {
     result.is_possible(@rough, @polished) and consists_of(result, members)
   }
@@ -472,7 +472,7 @@ fn overlaps(members: Members, lot: Lot) -> Bool {
 
 // Why the lot with this number couldn't have these members. A new lot's number is `next_lot`.
 pub fn Parcel.refusal_of(self, number: Int, members: Members) -> LotRefusal? {
-  _ = @lot_of(number, members) catch refusal { return refusal }
+  _ = @build_lot(number, members) catch refusal { return refusal }
   none
 }
 
@@ -493,7 +493,7 @@ pub fn Parcel.make_lot(edit self, members: Members) -> ignorable Int {
       and differs_only_in_lot(old self, self, result)
   }
 
-  lot = @lot_of(@next_lot, members)
+  lot = @build_lot(@next_lot, members)
   @lots[@next_lot] = lot
   @next_lot += 1
   @next_lot - 1
@@ -504,7 +504,7 @@ pub fn Parcel.change_lot(edit self, number: Int, members: Members) {
   claim differs_only_in_lot(old self, self, number) and @next_lot == old @next_lot
 
   if not @lots.has(number) { fail LotRefusal.no_such_lot }
-  lot = @lot_of(number, members)
+  lot = @build_lot(number, members)
   @lots[number] = lot
 }
 

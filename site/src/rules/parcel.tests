@@ -5,7 +5,7 @@ test "stones may add up to their piece, but not to a hundredth more" {
   parcel.confirm(1, 1)
   expect parcel.confirm(2, 1) fails Refusal.no_room
   parcel.confirm(3, 1)
-  expect parcel.weight_back(1) == 30 and parcel.stones_from(1) == [1, 3]
+  expect parcel.polished_weight(1) == 30 and parcel.stones_from(1) == [1, 3]
 }
 
 test "a stone has to be unpaired before it takes another origin" {
@@ -14,7 +14,7 @@ test "a stone has to be unpaired before it takes another origin" {
   expect parcel.confirm(1, 2) fails Refusal.already_paired
   parcel.unpair(1)
   parcel.confirm(1, 2)
-  expect (parcel.weight_back(1), parcel.weight_back(2)) == (0, 100)
+  expect (parcel.polished_weight(1), parcel.polished_weight(2)) == (0, 100)
 }
 
 test "a correction is kept only if the confirmed pairs still hold" {
@@ -26,7 +26,7 @@ test "a correction is kept only if the confirmed pairs still hold" {
   expect parcel.correct_polished(1, gem(151), :oval) fails Refusal.breaks_pair
   parcel.correct_polished(1, gem(150), :pear)
   parcel.correct_rough(1, gem(300, color: :milky))
-  expect parcel.weight_back(1) == 300
+  expect parcel.polished_weight(1) == 300
 }
 
 test "a piece of no known kind gives only one mineral, by confirming or by correcting" {
@@ -73,8 +73,8 @@ test "a parcel that was saved with two minerals from one piece is still read, an
 
 test "correcting a stone keeps its origin, and the pieces that were turned down for it" {
   var parcel = parcel_of([gem(300), gem(400), gem(500)], [gem(100)])
-  parcel.set_aside(1, 1)
-  parcel.set_aside(1, 3)
+  parcel.turn_down(1, 1)
+  parcel.turn_down(1, 3)
   parcel.confirm(1, 2)
   parcel.correct_polished(1, gem(110), :pear)
   expect parcel.polished[1] == Polished { stone: gem(110), cut: :pear, origin: 2, not_from: [1, 3] }

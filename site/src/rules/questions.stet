@@ -27,7 +27,7 @@ pub fn Question.text(self) -> Text {
 spec fn is_fair(parcel: Parcel, ranking: Ranking, question: Question) -> Bool {
   question.topic != :low_yield or any piece, _ in parcel.rough {
     question.fact.starts_with("R{piece} ")
-      and parcel.weight_back(piece) > 0
+      and parcel.polished_weight(piece) > 0
       and parcel.lot_of_piece(piece) is none
       and not may_rise(parcel, ranking, piece)
   }
@@ -75,7 +75,7 @@ proof fn gave_nothing(parcel: Parcel, piece: Int) {
 
     // A stone that's confirmed from the piece would be in its lot, and possible from it.
     prove every number, gem in parcel.polished { gem.origin != piece }
-    prove parcel.weight_back(piece) == 0
+    prove parcel.polished_weight(piece) == 0
   }
 }
 

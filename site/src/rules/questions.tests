@@ -60,7 +60,7 @@ test "a sawn piece counts once in the totals, and an unpaired one isn't part of 
   parcel.confirm(1, 1)
   parcel.confirm(2, 1)
   expect totals(parcel)
-    == Totals { out: 1700, back: 370, paired_out: 1000, paired_back: 330, paired_count: 2 }
+    == Totals { out: 1700, polished: 370, paired_out: 1000, paired_polished: 330, paired_count: 2 }
 }
 
 test "a crowd of look-alikes gets one question, and no piece is called missing" {
@@ -78,7 +78,7 @@ test "the smallest confirmed stone counts in the totals" {
   var parcel = parcel_of([gem(3)], [gem(1)])
   parcel.confirm(1, 1)
   expect totals(parcel)
-    == Totals { out: 3, back: 1, paired_out: 3, paired_back: 1, paired_count: 1 }
+    == Totals { out: 3, polished: 1, paired_out: 3, paired_polished: 1, paired_count: 1 }
 }
 
 test "a low yield isn't raised while the other half may be in a crowd" {
@@ -88,7 +88,7 @@ test "a low yield isn't raised while the other half may be in a crowd" {
   expect asked(parcel).map(it => it.0) == [Topic.maybe_unmatched, :crowded]
   expect asked(parcel)[1].1.starts_with("I haven't yet placed P2, P3, P4, ")
 
-  for number in 2..=21 { parcel.set_aside(number, 1) }
+  for number in 2..=21 { parcel.turn_down(number, 1) }
   expect asked(parcel).map(it => it.0) == [Topic.maybe_unmatched, :crowded, :low_yield]
 }
 
@@ -98,7 +98,7 @@ test "a low yield waits for each stone among too many to weigh, until it's turne
   parcel.confirm(1, 1)
   for number in 2..=18 {
     expect asked(parcel).map(it => it.0) == [Topic.maybe_unmatched, :crowded]
-    parcel.set_aside(number, 1)
+    parcel.turn_down(number, 1)
   }
 
   expect asked(parcel).map(it => it.0) == [Topic.maybe_unmatched, :crowded, :low_yield]
@@ -154,11 +154,11 @@ fn tags_in(fact: Str) -> List<Text> {
 
 test "the questions are those that trying every arrangement calls for" {
   set_time_limit(120s)
-  is_any_back = each(false, true)
+  is_any_handed_back = each(false, true)
   var topics = Set<Topic>()
   for seed in 0..2000 {
     var parcel = drawn_parcel(seed)
-    if is_any_back { parcel = with_some_handed_back(parcel, seed) }
+    if is_any_handed_back { parcel = with_some_handed_back(parcel, seed) }
     expect asked(parcel).map(((topic, fact)) => (topic, tags_in(fact))) == due_questions(parcel)
     for (topic, _) in asked(parcel) { topics.add(topic) }
   }
@@ -293,11 +293,11 @@ fn due_for_lot(parcel: Parcel, lot: Int) -> List<(Topic, List<Text>)> {
 
 test "with lots, the questions are those due for each lot and for the rest of the parcel" {
   set_time_limit(120s)
-  is_any_back = each(false, true)
+  is_any_handed_back = each(false, true)
   var topics = Set<Topic>()
   for seed in 0..4000 {
     var parcel = drawn_with_lot(seed)
-    if is_any_back { parcel = with_some_handed_back(parcel, seed) }
+    if is_any_handed_back { parcel = with_some_handed_back(parcel, seed) }
     due = due_questions(outside_lots(parcel))
       + parcel.lots.keys().flat_map(lot => due_for_lot(parcel, lot))
     found = asked(parcel).map(((topic, fact)) => (topic, tags_in(fact)))

@@ -26,7 +26,7 @@ pub data Ranking {
 }
 
 // The piece weighs enough for the stone, and for any other half that's named along with it.
-spec fn is_offerable(parcel: Parcel, number: Int, lead: Lead) -> Bool {
+spec fn is_confirmable(parcel: Parcel, number: Int, lead: Lead) -> Bool {
   is_suggestible(parcel, number, lead.piece) and every partner in lead.partners {
     if partner is some(other) { has_room_for_both(parcel, number, other, lead.piece) }
   }
@@ -39,7 +39,7 @@ spec fn has_lead(finding: Finding, piece: Int) -> Bool {
 // Whatever is suggested could be confirmed. In a cluster that's too large to search, nothing is
 // likely, and every piece that's open to the stone stays in the running.
 pub spec fn is_sound(parcel: Parcel, number: Int, finding: Finding) -> Bool {
-  (every lead in finding.leads { is_offerable(parcel, number, lead) })
+  (every lead in finding.leads { is_confirmable(parcel, number, lead) })
     and (every piece: Int {
       if names(finding.verdict, piece) { has_lead(finding, piece) }
     })
@@ -150,7 +150,7 @@ fn finding(parcel: Parcel, number: Int, weighing: Weighing) -> Finding {
 fn leads_in(parcel: Parcel, number: Int, stories: [Story]) -> List<Lead> {
   proved require every story in stories { story.stones.has(number) and is_possible(parcel, story) }
   proved require is_in_order(stories)
-  claim every it in result { is_offerable(parcel, number, it) }
+  claim every it in result { is_confirmable(parcel, number, it) }
   claim every it in result {
     any story in stories { story.piece == it.piece and story.doubt == it.doubt }
   }
@@ -191,7 +191,7 @@ fn lead(parcel: Parcel, number: Int, piece: Int, all: [Story]) -> Lead? {
 
   claim if result is some(it) {
     it.piece == piece
-      and is_offerable(parcel, number, it)
+      and is_confirmable(parcel, number, it)
       and any story in all { story.piece == piece and story.doubt == it.doubt }
   }
 

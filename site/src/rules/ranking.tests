@@ -118,7 +118,7 @@ fn expect_same_as_model(take parcel: Parcel) {
   }
 
   for piece, _ in parcel.rough {
-    if parcel.weight_back(piece) > 0 { continue }
+    if parcel.polished_weight(piece) > 0 { continue }
     expect ranking.spoken_for.has(piece) == close.all(it => not it.stones_from(piece).is_empty())
   }
 
@@ -176,7 +176,7 @@ test "verdicts agree with trying every arrangement" (
   polished: Few,
   norms: Norms,
   confirmed: (Place, Place)?,
-  set_aside: (Place, Place),
+  turned_down: (Place, Place),
 ) {
   var parcel = parcel_of(rough.map(it => it.stone(25, 100)), [])
   for it in polished { parcel.add_polished(it.stone(10, 50), it.cut) }
@@ -185,7 +185,7 @@ test "verdicts agree with trying every arrangement" (
     _ = parcel.confirm(number, piece) catch _ {}
   }
 
-  parcel.set_aside(set_aside.0, set_aside.1)
+  parcel.turn_down(turned_down.0, turned_down.1)
   expect_same_as_model(parcel)
 }
 
@@ -230,7 +230,7 @@ fn hard_cases(parcel: Parcel) -> Set<Text> {
     if rough.kind == :unknown { found.add("a piece of no known kind") }
     if parcel.norms != Norms {} { found.add("other usual yields") }
     if overhang(rough, it.stone) > 0 { found.add("a snug fit") }
-    if parcel.weight_back(lead.piece) > 0 { found.add("a confirmed other half") }
+    if parcel.polished_weight(lead.piece) > 0 { found.add("a confirmed other half") }
     other = parcel.polished[lead.partners[0] else continue]
     if not both_fit(rough, it.stone, other.stone) { found.add("cramped halves") }
     if (it.cut == :cabochon) != (other.cut == :cabochon) { found.add("halves of two styles") }

@@ -31,7 +31,7 @@ fn sawing_reasons(parcel: Parcel, stone: Stone, lead: Lead) -> List<Text> {
   first = halves.first() else return []
   names = listed(halves.map(polished_tag), "or")
   var reasons = [
-    if lead.partners.has(none) and parcel.weight_back(lead.piece) == 0 {
+    if lead.partners.has(none) and parcel.polished_weight(lead.piece) == 0 {
       "Cut whole, or sawn in two with {names}"
     } else {
       "Sawn in two, with {names}"
@@ -63,13 +63,13 @@ pub fn reason_against(piece: Stone, standing: Standing) -> Text? {
     :open | :same_lot => none
     :far_color => "Its color is very different."
     :third_stone => "It has already given two stones or more."
-    :set_aside => "You said it isn't this one."
+    :turned_down => "You said it isn't this one."
     :across_lot(lot) => "It's in {lot_tag(lot)}, and this stone isn't."
     :no_room(left) if piece.handed_back is not none =>
       "Only {carats(left)} of it is left after its confirmed stones and what was handed back."
     :no_room(left) => "Only {carats(left)} of it is left after its confirmed stones."
     :gave_other_kind => "It has already given a different kind of gem."
-    :impossible(_) if piece.is_back_whole() => "It was handed back uncut."
+    :impossible(_) if piece.is_handed_back_whole() => "It was handed back uncut."
     :impossible(:other_kind) => "It's a different kind of gem."
     :impossible(:too_heavy) if piece.handed_back is not none =>
       "Only {carats(piece.net_weight())} of it is left after what was handed back."

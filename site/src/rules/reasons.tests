@@ -55,8 +55,8 @@ test "a confirmed other half is named, and so is a tight fit beside it" {
 
 test "a piece that's tied for a stone is never said to be another's without it" {
   var parcel = parcel_of([gem(1000), gem(1000)], [gem(150), gem(300), gem(300)])
-  parcel.set_aside(2, 2)
-  parcel.set_aside(3, 1)
+  parcel.turn_down(2, 2)
+  parcel.turn_down(3, 1)
   ranking = rank(parcel)
   expect ranking.findings[1].verdict == :uncertain([1, 2]) and ranking.likely_stones(1) == [2]
   expect rival_reason(ranking, 1, 1) is none

@@ -62,7 +62,7 @@ pub fn drawn_parcel(seed: Int) -> Parcel {
     number = one_of(edit rng, parcel.polished.keys())
     piece = one_of(edit rng, parcel.rough.keys())
     if rng.below(4) == 0 {
-      parcel.set_aside(number, piece) catch _ { panic("there are no lots") }
+      parcel.turn_down(number, piece) catch _ { panic("there are no lots") }
     } else {
       _ = parcel.confirm(number, piece) catch _ {}
     }

@@ -10,7 +10,7 @@ pub type Standing =
   | third_stone
   // Nothing is suggested inside a lot, where a pair is also refused if the rest wouldn't fit.
   | same_lot
-  | set_aside
+  | turned_down
   // Either the stone or the piece is in this lot, and the other isn't.
   | across_lot(Int)
   | no_room(left: Int)
@@ -25,16 +25,16 @@ pub fn standing(parcel: Parcel, number: Int, piece: Int) -> Standing {
   require parcel.polished.has(number) and parcel.rough.has(piece)
   claim (result == :open) == is_suggestible(parcel, number, piece)
 
-  // Outside a lot, whatever isn't ruled out can be confirmed, so no pair that's offered is refused.
+  // Outside a lot, whatever isn't ruled out can be confirmed, so none of those pairs is refused.
   claim result.is_ruled_out() == not has_room_for(parcel, number, piece)
   claim if result is :no_room(left) {
-    left == parcel.rough[piece].net_weight() - parcel.weight_back(piece)
+    left == parcel.rough[piece].net_weight() - parcel.polished_weight(piece)
       and left < parcel.polished[number].stone.weight
   }
 
   // A piece that was turned down can always be reconsidered, and nothing else is blamed on the
   // digger.
-  claim (result == :set_aside)
+  claim (result == :turned_down)
     == (has_room_for(parcel, number, piece) and parcel.polished[number].not_from.has(piece))
 
   claim (result == :same_lot)
@@ -49,9 +49,9 @@ pub fn standing(parcel: Parcel, number: Int, piece: Int) -> Standing {
   if piece_lot != stone_lot and (piece_lot else stone_lot) is some(lot) { return :across_lot(lot) }
   if parcel.gave_other_kind(number, gem.stone, piece) { return :gave_other_kind }
 
-  left = rough.net_weight() - parcel.weight_back(piece)
+  left = rough.net_weight() - parcel.polished_weight(piece)
   if gem.stone.weight > left { return :no_room(left) }
-  if gem.not_from.has(piece) { return :set_aside }
+  if gem.not_from.has(piece) { return :turned_down }
   if piece_lot is not none { return :same_lot }
   if color_match(rough.color, gem.stone.color) == :far { return :far_color }
   if parcel.stones_from(piece).size >= 2 { return :third_stone }
@@ -65,14 +65,14 @@ pub spec fn has_room_for(parcel: Parcel, number: Int, piece: Int) -> Bool {
     and parcel.lot_of_stone(number) == parcel.lot_of_piece(piece)
     and could_give(rough, gem.stone)
     and matches_others(parcel, number, gem.stone, piece)
-    and parcel.weight_back(piece) + gem.stone.weight <= rough.net_weight()
+    and parcel.polished_weight(piece) + gem.stone.weight <= rough.net_weight()
 }
 
 pub spec fn has_room_for_both(parcel: Parcel, first: Int, second: Int, piece: Int) -> Bool {
   has_room_for(parcel, first, piece)
     and has_room_for(parcel, second, piece)
     and could_share_piece(parcel.polished[first].stone, parcel.polished[second].stone)
-    and parcel.weight_back(piece)
+    and parcel.polished_weight(piece)
         + parcel.polished[first].stone.weight
         + parcel.polished[second].stone.weight
       <= parcel.rough[piece].net_weight()
@@ -95,7 +95,7 @@ pub spec fn is_open_to(parcel: Parcel, number: Int, piece: Int) -> Bool {
 
 // The piece has a confirmed stone, or could have given an unpaired one.
 pub spec fn may_be_cut(parcel: Parcel, piece: Int) -> Bool {
-  parcel.weight_back(piece) > 0
+  parcel.polished_weight(piece) > 0
     or any number, _ in parcel.polished { is_open_to(parcel, number, piece) }
 }
 
@@ -112,12 +112,12 @@ pub fn is_counted(parcel: Parcel, piece: Int) -> Bool {
   require parcel.rough.has(piece)
   claim result
     == if parcel.lot_of_piece(piece) is none {
-      parcel.weight_back(piece) > 0
+      parcel.polished_weight(piece) > 0
     } else {
       may_be_cut(parcel, piece)
     }
 
-  if parcel.weight_back(piece) > 0 { return true }
+  if parcel.polished_weight(piece) > 0 { return true }
   lot = parcel.lot_of_piece(piece) else return false
   parcel.lots[lot].stones().any(number => could_have_given(parcel, piece, number))
 }

@@ -11,8 +11,8 @@ test "a stone is offered if it weighs just what's left of a piece, and not a hun
 test "a piece that isn't suggested says why" {
   polished = [gem(100), gem(100, color: :red), gem(100), gem(100), gem(100, kind: :topaz)]
   var parcel = parcel_of([gem(900)], polished)
-  parcel.set_aside(1, 1)
-  expect standing(parcel, 1, 1) == :set_aside
+  parcel.turn_down(1, 1)
+  expect standing(parcel, 1, 1) == :turned_down
   expect standing(parcel, 2, 1) == :far_color
   expect standing(parcel, 5, 1) == :impossible(:other_kind)
   parcel.confirm(1, 1)

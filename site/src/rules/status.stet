@@ -243,7 +243,7 @@ pub proof fn no_lot_is_judged_too_soon(parcel: Parcel, ranking: Ranking, lot: In
 pub fn parcel_yield(parcel: Parcel, ranking: Ranking) -> Text? {
   spec is_unsettled = any piece, _ in parcel.rough {
     parcel.lot_of_piece(piece) is none
-      and parcel.weight_back(piece) > 0
+      and parcel.polished_weight(piece) > 0
       and may_rise(parcel, ranking, piece)
   }
 
@@ -254,7 +254,7 @@ pub fn parcel_yield(parcel: Parcel, ranking: Ranking) -> Text? {
 
   sums = totals(parcel)
   if sums.paired_out == 0 { return none }
-  figure = percent_text(yield_of(sums.paired_back, sums.paired_out))
+  figure = percent_text(yield_of(sums.paired_polished, sums.paired_out))
   is_partial = parcel.rough.any((piece, _) => fate(parcel, ranking, piece) is :cut_so_far(_, _))
     or parcel.lots.any((lot, _) => lot_fate(parcel, ranking, lot) is :cut_so_far(_, _))
   if is_partial { "{figure} so far" } else { figure }

@@ -40,7 +40,7 @@ test "a yield has a note if it may rise or is low, and not otherwise" {
   parcel.confirm(1, 1)
   expect yield_note(fate(parcel, rank(parcel), 1))
     == "Another stone may be from this piece too, so its yield could rise."
-  parcel.set_aside(2, 1)
+  parcel.turn_down(2, 1)
   expect yield_note(fate(parcel, rank(parcel), 1)) == about_yields
   parcel.confirm(2, 1)
   expect yield_note(fate(parcel, rank(parcel), 1)) is none

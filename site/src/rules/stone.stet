@@ -83,7 +83,7 @@ pub fn Stone.net_weight(self) -> Int {
   @weight - (@handed_back else 0)
 }
 
-pub fn Stone.is_back_whole(self) -> Bool { @handed_back == @weight }
+pub fn Stone.is_handed_back_whole(self) -> Bool { @handed_back == @weight }
 
 // What the trade would call it, such as "blue sapphire" or "ruby".
 pub fn Stone.name(self) -> Text {

@@ -3,7 +3,7 @@ import ./cluster { Cluster, are_suitors, is_cluster_of, is_waiting }
 import ./doubt { doubt_of, no_origin_doubt }
 import ./origin { are_other_kinds }
 import ./parcel { Parcel, Polished }
-import ./search { Offer, best_totals, is_affordable }
+import ./search { Candidate, best_totals, is_affordable }
 import ./standing { has_room_for_both, is_suggestible }
 
 // That a piece gave these unpaired stones, besides any that are confirmed. With no piece, it's the
@@ -50,7 +50,7 @@ pub fn weigh(parcel: Parcel, cluster: Cluster) -> Weighing {
     return Weighing { stories: rows.flat_map(row => row), is_full: false }
   }
 
-  totals = best_totals(rows.map(row => offers_for(row, cluster)), count)
+  totals = best_totals(rows.map(row => candidates_for(row, cluster)), count)
   var stories = List<Story>()
   for row, its_stories in rows {
     for index, story in its_stories {
@@ -126,7 +126,7 @@ spec fn are_halves(parcel: Parcel, piece: Int, suitors: [Int], pair: [Int]) -> B
 // Every two stones that a piece could have given together.
 fn halves(parcel: Parcel, piece: Int, suitors: [Int]) -> List<List<Int>> {
   proved require are_suitors(parcel, piece, suitors)
-  proved require parcel.weight_back(piece) == 0
+  proved require parcel.polished_weight(piece) == 0
   claim every pair in result { are_halves(parcel, piece, suitors, pair) }
 
   var found = List<List<Int>>()
@@ -144,15 +144,15 @@ fn halves(parcel: Parcel, piece: Int, suitors: [Int]) -> List<List<Int>> {
   found
 }
 
-// A row for a stone's having no origin needs an empty offer too, for when a piece takes the stone.
-// That comes last, so the others keep their stories' positions.
-fn offers_for(row: [Story], cluster: Cluster) -> List<Offer> {
-  var offers = row.map(story => {
+// A row for a stone's having no origin needs an empty candidate too, for when a piece takes the
+// stone. That comes last, so the others keep their stories' positions.
+fn candidates_for(row: [Story], cluster: Cluster) -> List<Candidate> {
+  var candidates = row.map(story => {
     bits =
       story.stones.sum(number => 1 << (cluster.stones.find(number) else panic("not in cluster")))
-    Offer { stones: u32(bits), doubt: i32(story.doubt) }
+    Candidate { stones: u32(bits), doubt: i32(story.doubt) }
   })
 
-  if row[0].piece is none { offers.push(Offer { stones: 0, doubt: 0 }) }
-  offers
+  if row[0].piece is none { candidates.push(Candidate { stones: 0, doubt: 0 }) }
+  candidates
 }

@@ -26,19 +26,19 @@ pub fn Band.joined(self, other: Band) -> Band {
 
 pub fn Band.text(self) -> Text { "{@low}–{@high}%" }
 
-// The share of the rough weight that came back, to the nearest tenth of a percent.
-pub fn yield_of(back: Int, out: Int) -> Int {
-  require back >= 0 and out > 0
-  claim 2 * (result * out - back * 1000) <= out and 2 * (back * 1000 - result * out) < out
-  claim if back <= out { 0 <= result <= 1000 }
+// The polished weight as a share of the rough, to the nearest tenth of a percent.
+pub fn yield_of(polished: Int, out: Int) -> Int {
+  require polished >= 0 and out > 0
+  claim 2 * (result * out - polished * 1000) <= out and 2 * (polished * 1000 - result * out) < out
+  claim if polished <= out { 0 <= result <= 1000 }
 
-  (back * 2000 + out) / (out * 2)
+  (polished * 2000 + out) / (out * 2)
 }
 
 // The yield is that of the rough that stayed with the cutter, so none that was handed back is loss.
-pub spec fn spares_handed_back(tenths: Int, back: Int, sent: Int, handed_back: Int) -> Bool {
+pub spec fn spares_handed_back(tenths: Int, polished: Int, sent: Int, handed_back: Int) -> Bool {
   kept = sent - handed_back
-  2 * (tenths * kept - back * 1000) <= kept and 2 * (back * 1000 - tenths * kept) < kept
+  2 * (tenths * kept - polished * 1000) <= kept and 2 * (polished * 1000 - tenths * kept) < kept
 }
 
 pub fn percent_text(tenths: Int) -> Text { "{tenths / 10}.{tenths % 10}%" }

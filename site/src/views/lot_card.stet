@@ -3,7 +3,7 @@ import icons { Icon }
 import ../desk
 import ../rules/lot { Members, lot_tag }
 import ../rules/lot_account {
-  counted_pieces, net_weight, uncounted_pieces, weight_back, weight_handed_back,
+  counted_pieces, net_weight, uncounted_pieces, polished_weight, weight_handed_back,
 }
 import ../rules/measures { carats }
 import ../rules/status { lot_note, lot_remark, piece_status, uncounted_notes, waiting_note }
@@ -21,7 +21,7 @@ pub view LotCard(lot: Int, on.change, on.break_up: Int) {
   counted = Members { ..members, pieces: counted_pieces(desk.parcel, lot) }
   its_fate = desk.lot_fates.get(lot) else return
   (some(outcome), some(remark)) = (its_fate.outcome(), lot_remark(its_fate)) else return
-  weights = "{carats(weight_back(desk.parcel, lot))} of {carats(net_weight(desk.parcel, lot))}"
+  weights = "{carats(polished_weight(desk.parcel, lot))} of {carats(net_weight(desk.parcel, lot))}"
 
   <article class="lot-card" data-tone="confirmed">
     <header>

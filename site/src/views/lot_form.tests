@@ -35,7 +35,7 @@ test "a lot is refused if a piece would give two minerals, or a stone that it wa
 
   var parcel = parcel_of([unsure, gem(500, kind: :spinel)], stones)
   expect make_whole_lot(open_parcel(parcel)) is none
-  parcel.set_aside(1, 1)
+  parcel.turn_down(1, 1)
   expect make_whole_lot(open_parcel(parcel))
     == "Each of the lot's pieces would be ruled out or turned down for P1."
 }

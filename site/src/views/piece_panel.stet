@@ -16,12 +16,15 @@ pub view PiecePanel(piece: Int, on.pick_stone: Int) {
 
   rough = desk.parcel.rough.get(piece) else return
   its_fate = fate(desk.parcel, desk.ranking, piece)
-  back = desk.parcel.weight_back(piece)
+  polished = desk.parcel.polished_weight(piece)
 
   <PanelHeading tag={rough_tag(piece)} stone={rough}>
     <RoughGem stone={rough} number={piece} span={longest([rough])}/>
   </PanelHeading>
-  <ConfirmedYield fate={its_fate} caption="yield, {carats(back)} of {carats(rough.net_weight())}"/>
+  <ConfirmedYield
+    fate={its_fate}
+    caption="yield, {carats(polished)} of {carats(rough.net_weight())}"
+  />
   if waiting_note(its_fate) is some(text) { <p class="strays">"{text}."</p> }
   if piece_advice(its_fate) is some(text) { <p>{text}</p> }
   <Stones

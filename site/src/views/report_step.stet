@@ -46,7 +46,7 @@ view Summary() {
     </div>
     <div>
       <dt>"Polished back"</dt>
-      <dd>{carats(@sums.back)}</dd>
+      <dd>{carats(@sums.polished)}</dd>
       <dd>"{@sums.paired_count} of {desk.parcel.polished.size} confirmed"</dd>
     </div>
     <div>
@@ -55,7 +55,7 @@ view Summary() {
       </dt>
       if parcel_yield(desk.parcel, desk.ranking) is some(figure) {
         <dd>{figure}</dd>
-        <dd>"{carats(@sums.paired_back)} from {carats(@sums.paired_out)}"</dd>
+        <dd>"{carats(@sums.paired_polished)} from {carats(@sums.paired_out)}"</dd>
       } else {
         <dd>"–"</dd>
         <dd>"Confirm a pair to see it"</dd>

@@ -72,9 +72,9 @@ pub view StoneForm(side: Side, number: Int?, start: Draft, on.close) {
           "These figures weren't saved, since {@tag} is in a lot. {refusal.reason()} To save them, first change the lot or break it up."
         </p>
       }
-      if @clash == :too_much_back {
+      if @clash == :too_much_handed_back {
         <p class="alert warning" role="alert">
-          "These figures weren't saved, since another tab has changed {@tag}. {Mistake.too_much_back.message} Cancel, and correct it again."
+          "These figures weren't saved, since another tab has changed {@tag}. {Mistake.too_much_handed_back.message} Cancel, and correct it again."
         </p>
       }
       if @clash == :pair {
@@ -113,9 +113,9 @@ fn mistake_in(draft: Draft) -> Mistake? {
 
 // The id of the field to mend.
 table field_of(mistake: Mistake) -> Str {
-  :weight                        => "weight"
-  :part_size or :size            => "length"
-  :handed_back or :too_much_back => "handed-back"
+  :weight                               => "weight"
+  :part_size or :size                   => "length"
+  :handed_back or :too_much_handed_back => "handed-back"
 }
 
 view Preview(side: Side, number: Int, draft: Draft, stone: Stone?) {
@@ -169,7 +169,7 @@ view Fields(side: Side, is_new: Bool, edit draft: Draft, mistake: Mistake?) {
           inputmode="decimal"
           autocomplete="off"
           placeholder="If any"
-          aria-invalid={mistake is some(:handed_back | :too_much_back)}
+          aria-invalid={mistake is some(:handed_back | :too_much_handed_back)}
           value={edit @draft.handed_back}
         />
       </label>

@@ -75,9 +75,9 @@ view LeadCard(number: Int, lead: Lead, status: Status, on.decide) {
     desk.confirm([(number, lead.piece)])
   }
 
-  fn set_aside() {
+  fn turn_down() {
     on.decide()
-    desk.set_aside(number, lead.piece)
+    desk.turn_down(number, lead.piece)
   }
 
   (stone, piece) = (polished_tag(number), rough_tag(lead.piece))
@@ -101,7 +101,7 @@ view LeadCard(number: Int, lead: Lead, status: Status, on.decide) {
       >
         <Icon name={icons.check}/>"Confirm"
       </button>
-      <button class="ghost" aria-label="Not this one: {stone} from {piece}" on.click={set_aside()}>
+      <button class="ghost" aria-label="Not this one: {stone} from {piece}" on.click={turn_down()}>
         "Not this one"
       </button>
     </div>
@@ -249,13 +249,13 @@ view OtherPiece(number: Int, piece: Int, on.decide) {
           <button
             class="small ghost"
             aria-label="Not this one: {polished_tag(number)} from {tag}"
-            on.click={desk.set_aside(number, piece)}
+            on.click={desk.turn_down(number, piece)}
           >
             "Not this one"
           </button>
         </div>
       }
-      :set_aside => {
+      :turned_down => {
         <button
           class="small"
           aria-label="Reconsider {tag}"

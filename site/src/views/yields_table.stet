@@ -5,7 +5,7 @@ import ../desk
 import ../drawing/gems { PolishedGem, RoughGem }
 import ../rules/account { Fate, fate }
 import ../rules/lot { lot_tag }
-import ../rules/lot_account { uncounted_pieces, weight_back, weight_handed_back, weight_out }
+import ../rules/lot_account { uncounted_pieces, polished_weight, weight_handed_back, weight_out }
 import ../rules/measures { carats }
 import ../rules/parcel { polished_tag, rough_tag }
 import ../rules/status { piece_status, uncounted_notes, waiting_note, yield_remark }
@@ -50,7 +50,7 @@ pub view YieldsTable() {
         "back" => if row.lot is some(lot) {
           <LotStones lot={lot}/>
         } else {
-          <StonesBack piece={row.number}/>
+          <PieceStones piece={row.number}/>
         }
         else => <Yield piece={row.number} lot={row.lot}/>
       }
@@ -94,15 +94,15 @@ view LotStones(lot: Int) {
   names = stones.map(it => "{polished_tag(it)} ({carats(desk.parcel.polished[it].stone.weight)})")
 
   <div class="lot-stones">
-    <WithWeights text="{carats(weight_back(desk.parcel, lot))} in all"/>
+    <WithWeights text="{carats(polished_weight(desk.parcel, lot))} in all"/>
     <small><WithWeights text={listed(names, "and")}/></small>
   </div>
   for number in stones { <PairedStone number={number}/> }
 }
 
-view StonesBack(piece: Int) {
+view PieceStones(piece: Int) {
   numbers = desk.parcel.stones_from(piece)
-  is_uncut = (desk.parcel.rough.get(piece) else return).is_back_whole()
+  is_uncut = (desk.parcel.rough.get(piece) else return).is_handed_back_whole()
 
   if numbers.is_empty() {
     <small>
