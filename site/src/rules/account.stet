@@ -1,12 +1,14 @@
 // What became of each rough piece, and of the parcel as a whole. Only confirmed pairs and lots
 // count as yield.
 import ./cluster { is_waiting }
+import ./counting { is_counted, may_be_cut }
 import ./doubt { Outcome, outcome }
 import ./parcel { Parcel }
 import ./ranking { Ranking, rank }
-import ./standing { has_room_for, is_counted, is_suggestible, may_be_cut, standing }
+import ./standing { has_room_for, is_suggestible, standing }
 import ./stories { gems_with }
 import ./verdict { names }
+import ./weights { weight_handed_back, weight_kept, weight_out, weight_polished }
 
 pub type Fate =
   | cut(Outcome)
@@ -81,7 +83,7 @@ pub fn fate(parcel: Parcel, ranking: Ranking, piece: Int) -> Fate {
 
   is_in_running = ranking.findings.any((_, finding) => finding.front_runners().has(piece))
   if confirmed_outcome(parcel, piece) is some(so_far) {
-    strays = if so_far.is_low() { strays_open_to(parcel, ranking, piece) } else { [] }
+    strays = if so_far.is_low() { strays_for(parcel, ranking, piece) } else { [] }
     prove every number: Int {
       strays.has(number) == waits_for(parcel, ranking, piece, number)
     }
@@ -99,7 +101,7 @@ pub fn fate(parcel: Parcel, ranking: Ranking, piece: Int) -> Fate {
   if is_in_running { :maybe_unmatched } else { :unmatched }
 }
 
-fn strays_open_to(parcel: Parcel, ranking: Ranking, piece: Int) -> List<Int> {
+fn strays_for(parcel: Parcel, ranking: Ranking, piece: Int) -> List<Int> {
   parcel.polished.keys().filter(number => {
     ranking.findings.get(number) is some(finding)
       and finding.is_stray()
@@ -144,20 +146,17 @@ pub fn totals(parcel: Parcel) -> Totals {
     if is_placed and may_be_cut(parcel, piece) { parcel.rough[piece].net_weight() } else { 0 }
   })
 
-  gems = parcel.polished.values()
-  paired = parcel.polished
-    .filter((number, gem) => {
-      gem.origin is not none or parcel.lot_of_stone(number) is not none
-    })
-    .values()
-  cut_pieces = parcel.rough.keys().filter(piece => is_counted(parcel, piece))
+  (pieces, stones) = (parcel.rough.keys(), parcel.polished.keys())
+  paired = stones.filter(number => {
+    parcel.polished[number].origin is not none or parcel.lot_of_stone(number) is not none
+  })
 
   Totals {
-    out: parcel.rough.values().sum(piece => Int(piece.weight)),
-    handed_back: parcel.rough.values().sum(piece => Int(piece.handed_back else 0)),
-    polished: gems.sum(gem => Int(gem.stone.weight)),
-    paired_out: cut_pieces.sum(piece => parcel.rough[piece].net_weight()),
-    paired_polished: paired.sum(gem => Int(gem.stone.weight)),
+    out: weight_out(parcel, pieces),
+    handed_back: weight_handed_back(parcel, pieces),
+    polished: weight_polished(parcel, stones),
+    paired_out: weight_kept(parcel, pieces.filter(piece => is_counted(parcel, piece))),
+    paired_polished: weight_polished(parcel, paired),
     paired_count: paired.size,
   }
 }

@@ -1,51 +1,16 @@
 // What a lot yielded, and whether that's final.
 import ./account { Fate }
+import ./counting { counted_pieces, may_be_cut }
 import ./doubt { Outcome, outcome_of }
 import ./parcel { Parcel }
 import ./ranking { Ranking }
-import ./standing { is_counted, may_be_cut }
 import ./verdict { names }
+import ./weights { weight_handed_back, weight_kept, weight_out, weight_polished }
 import ./yields { spares_handed_back }
-
-// The lot's pieces that have a confirmed stone, or could have given one of its unpaired stones.
-pub fn counted_pieces(parcel: Parcel, lot: Int) -> List<Int> {
-  claim result == parcel.lots[lot].pieces.keys().filter(piece => may_be_cut(parcel, piece))
-
-  parcel.lots[lot].pieces.keys().filter(piece => is_counted(parcel, piece))
-}
-
-// The rest of its pieces. Those that are `uncut` came back whole.
-pub data Uncounted { unmatched: List<Int>, uncut: List<Int> }
-
-pub fn uncounted_pieces(parcel: Parcel, lot: Int) -> Uncounted {
-  rest = parcel.lots[lot].pieces.keys().filter(piece => not is_counted(parcel, piece))
-  Uncounted {
-    unmatched: rest.filter(piece => not parcel.rough[piece].is_handed_back_whole()),
-    uncut: rest.filter(piece => parcel.rough[piece].is_handed_back_whole()),
-  }
-}
-
-pub fn weight_out(parcel: Parcel, pieces: [Int]) -> Int {
-  pieces.sum(piece => Int(parcel.rough[piece].weight))
-}
-
-pub fn weight_handed_back(parcel: Parcel, pieces: [Int]) -> Int {
-  pieces.sum(piece => Int(parcel.rough[piece].handed_back else 0))
-}
-
-// The weight that the lot's yield is a share of.
-pub fn net_weight(parcel: Parcel, lot: Int) -> Int {
-  counted = counted_pieces(parcel, lot)
-  weight_out(parcel, counted) - weight_handed_back(parcel, counted)
-}
-
-pub fn polished_weight(parcel: Parcel, lot: Int) -> Int {
-  parcel.lots[lot].stones().sum(number => Int(parcel.polished[number].stone.weight))
-}
 
 pub fn lot_outcome(parcel: Parcel, lot: Int) -> Outcome {
   claim if counted_pieces(parcel, lot) returns counted
-      and polished_weight(parcel, lot) returns polished {
+      and weight_polished(parcel, parcel.lots[lot].stones()) returns polished {
     spares_handed_back(
       result.tenths,
       polished,
@@ -55,7 +20,7 @@ pub fn lot_outcome(parcel: Parcel, lot: Int) -> Outcome {
   }
 
   gems = parcel.lots[lot].stones().map(number => parcel.polished[number])
-  outcome_of(parcel.norms, net_weight(parcel, lot), gems)
+  outcome_of(parcel.norms, weight_kept(parcel, counted_pieces(parcel, lot)), gems)
 }
 
 pub fn is_short_of_stones(parcel: Parcel, lot: Int) -> Bool {

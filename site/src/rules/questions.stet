@@ -1,16 +1,14 @@
 // The questions to take back to the cutter. Each states a fact from the lists, and then asks.
 import ./account { fate, may_rise }
+import ./counting { counted_pieces, is_possible_in_lot, may_be_cut, not_counting, uncounted_pieces }
 import ./doubt { Outcome }
 import ./lot { lot_tag }
-import ./lot_account {
-  Uncounted, counted_pieces, has_fewer_stones, is_lot_so_far, is_short_of_stones, lot_fate,
-  uncounted_pieces, weight_handed_back, weight_out,
-}
+import ./lot_account { has_fewer_stones, is_lot_so_far, is_short_of_stones, lot_fate }
 import ./measures { carats }
 import ./origin { could_give }
 import ./parcel { Parcel, polished_tag, rough_tag }
 import ./ranking { Ranking }
-import ./standing { could_have_given, may_be_cut }
+import ./weights { weight_handed_back, weight_out }
 import ./wording { Topic, listed, with_handed_back }
 import ./yields { percent_text }
 
@@ -193,7 +191,7 @@ fn about_lot(parcel: Parcel, ranking: Ranking, lot: Int) -> List<Question> {
   recolored = stones.filter(number => {
     gem = parcel.polished[number]
     gem.origin is none and not pieces.any(piece => {
-      parcel.rough[piece].color == gem.stone.color and could_have_given(parcel, piece, number)
+      parcel.rough[piece].color == gem.stone.color and is_possible_in_lot(parcel, number, piece)
     })
   })
 
@@ -206,18 +204,6 @@ fn about_lot(parcel: Parcel, ranking: Ranking, lot: Int) -> List<Question> {
   }
 
   found
-}
-
-fn not_counting(uncounted: Uncounted) -> Text {
-  var groups = List<Text>()
-  for (pieces, why) in [
-    (uncounted.unmatched, "which I haven't matched a stone to"),
-    (uncounted.uncut, "which I got back uncut"),
-  ] {
-    if not pieces.is_empty() { groups.push("{listed(pieces.map(rough_tag), "and")}, {why}") }
-  }
-
-  if groups.is_empty() { "" } else { ", not counting {groups.join(", or ")}" }
 }
 
 fn about_stone(parcel: Parcel, ranking: Ranking, number: Int) -> Question? {

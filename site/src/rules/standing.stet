@@ -86,42 +86,6 @@ pub spec fn is_suggestible(parcel: Parcel, number: Int, piece: Int) -> Bool {
     and parcel.stones_from(piece).size < 2
 }
 
-// The stone is unpaired, and the piece is neither ruled out nor turned down for it.
-pub spec fn is_open_to(parcel: Parcel, number: Int, piece: Int) -> Bool {
-  has_room_for(parcel, number, piece)
-    and parcel.polished[number].origin is none
-    and not parcel.polished[number].not_from.has(piece)
-}
-
-// The piece has a confirmed stone, or could have given an unpaired one.
-pub spec fn may_be_cut(parcel: Parcel, piece: Int) -> Bool {
-  parcel.polished_weight(piece) > 0
-    or any number, _ in parcel.polished { is_open_to(parcel, number, piece) }
-}
-
-// Whether a piece could have given an unpaired stone of its own lot.
-pub fn could_have_given(parcel: Parcel, piece: Int, number: Int) -> Bool {
-  require parcel.polished.has(number) and parcel.rough.has(piece)
-  claim result == (parcel.lot_of_piece(piece) is not none and is_open_to(parcel, number, piece))
-
-  parcel.polished[number].origin is none and standing(parcel, number, piece) == :same_lot
-}
-
-// Whether a piece's weight goes into a yield: its own, or else its lot's.
-pub fn is_counted(parcel: Parcel, piece: Int) -> Bool {
-  require parcel.rough.has(piece)
-  claim result
-    == if parcel.lot_of_piece(piece) is none {
-      parcel.polished_weight(piece) > 0
-    } else {
-      may_be_cut(parcel, piece)
-    }
-
-  if parcel.polished_weight(piece) > 0 { return true }
-  lot = parcel.lot_of_piece(piece) else return false
-  parcel.lots[lot].stones().any(number => could_have_given(parcel, piece, number))
-}
-
 // An unpaired stone can be confirmed from exactly the pieces that aren't ruled out. In a lot, it
 // may be refused for one of those too.
 pub fn agrees_with_confirming(parcel: Parcel, number: Int, piece: Int) -> Bool {

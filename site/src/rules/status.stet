@@ -3,13 +3,13 @@ import ./account { Fate, fate, may_rise, totals }
 import ./cluster { is_waiting }
 import ./doubt { Outcome }
 import ./lot { lot_tag }
-import ./lot_account { Uncounted, is_lot_so_far, lot_fate, may_join }
+import ./lot_account { is_lot_so_far, lot_fate, may_join }
 import ./parcel { Parcel, polished_tag, rough_tag }
 import ./questions { origins_text }
 import ./ranking { Finding, Ranking, rank }
 import ./standing { has_room_for }
 import ./verdict { names }
-import ./wording { about_yields, listed, listed_briefly }
+import ./wording { about_yields, listed }
 import ./yields { Level, percent_text, yield_of }
 
 pub type Tone = confirmed | likely | uncertain | quiet
@@ -128,21 +128,6 @@ pub fn lot_note(fate: Fate) -> Str? {
   }
 
   yield_note(fate)
-}
-
-// Names the pieces that are left out of a lot's yield, in a sentence for each reason.
-pub fn uncounted_notes(uncounted: Uncounted) -> List<Text> {
-  var notes = List<Text>()
-  for (pieces, of_one, of_several) in [
-    (uncounted.unmatched, "no stone is matched to it", "no stone is matched to them"),
-    (uncounted.uncut, "it came back uncut", "they came back uncut"),
-  ] {
-    tags = listed_briefly(pieces, rough_tag)
-    if pieces.size == 1 { notes.push("{tags} isn't counted, since {of_one}.") }
-    if pieces.size > 1 { notes.push("{tags} aren't counted, since {of_several}.") }
-  }
-
-  notes
 }
 
 // Names the strays that a low yield waits for.

@@ -87,10 +87,5 @@ test "a piece that came back whole says so, in a lot or out of one" {
     == "All of this piece came back uncut, so it has no yield and isn't asked about."
 }
 
-expect uncounted_notes(Uncounted { unmatched: [2, 4], uncut: [5, 6, 7, 8] }) == [
-  "R2 and R4 aren't counted, since no stone is matched to them.",
-  "R5 to R8 aren't counted, since they came back uncut.",
-]
-
 expect advice_beside_lot
   == "No piece outside a lot looks likely to be its origin. Add it to a lot if it's from one of those pieces, or ask the cutter."

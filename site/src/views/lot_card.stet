@@ -1,12 +1,11 @@
 // One lot: what's in it, what it yielded, and how to change it.
 import icons { Icon }
 import ../desk
+import ../rules/counting { counted_pieces, uncounted_pieces }
 import ../rules/lot { Members, lot_tag }
-import ../rules/lot_account {
-  counted_pieces, net_weight, uncounted_pieces, polished_weight, weight_handed_back,
-}
 import ../rules/measures { carats }
-import ../rules/status { lot_note, lot_remark, piece_status, uncounted_notes, waiting_note }
+import ../rules/status { lot_note, lot_remark, piece_status, waiting_note }
+import ../rules/weights { weight_handed_back, weight_kept, weight_polished }
 import ./labels { HandedBack, StatusBadge }
 import ./yield_bar { YieldGauge }
 
@@ -21,7 +20,8 @@ pub view LotCard(lot: Int, on.change, on.break_up: Int) {
   counted = Members { ..members, pieces: counted_pieces(desk.parcel, lot) }
   its_fate = desk.lot_fates.get(lot) else return
   (some(outcome), some(remark)) = (its_fate.outcome(), lot_remark(its_fate)) else return
-  weights = "{carats(polished_weight(desk.parcel, lot))} of {carats(net_weight(desk.parcel, lot))}"
+  polished = carats(weight_polished(desk.parcel, counted.stones))
+  kept = carats(weight_kept(desk.parcel, counted.pieces))
 
   <article class="lot-card" data-tone="confirmed">
     <header>
@@ -29,11 +29,11 @@ pub view LotCard(lot: Int, on.change, on.break_up: Int) {
       <StatusBadge status={piece_status(its_fate)}/>
     </header>
     <p class="members">"{counted.pieces_text()} gave {counted.stones_text()}."</p>
-    for note in uncounted_notes(uncounted_pieces(desk.parcel, lot)) {
-      <p class="uncounted">{note}</p>
+    for group in uncounted_pieces(desk.parcel, lot) key group.reason {
+      <p class="uncounted">{group.note()}</p>
     }
     <HandedBack weight={weight_handed_back(desk.parcel, members.pieces)}/>
-    <YieldGauge outcome={outcome} caption="yield, {weights}" remark={remark}/>
+    <YieldGauge outcome={outcome} caption="yield, {polished} of {kept}" remark={remark}/>
     if lot_note(its_fate) is some(note) { <p class="note">{note}</p> }
     if waiting_note(its_fate) is some(text) { <p class="strays">"{text}."</p> }
     <div class="row">

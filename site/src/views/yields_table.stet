@@ -4,11 +4,12 @@ import extra/data_table
 import ../desk
 import ../drawing/gems { PolishedGem, RoughGem }
 import ../rules/account { Fate, fate }
+import ../rules/counting { uncounted_pieces }
 import ../rules/lot { lot_tag }
-import ../rules/lot_account { uncounted_pieces, polished_weight, weight_handed_back, weight_out }
 import ../rules/measures { carats }
 import ../rules/parcel { polished_tag, rough_tag }
-import ../rules/status { piece_status, uncounted_notes, waiting_note, yield_remark }
+import ../rules/status { piece_status, waiting_note, yield_remark }
+import ../rules/weights { weight_handed_back, weight_out, weight_polished }
 import ../rules/wording { listed, with_handed_back }
 import ../rules/yields { percent_text, yield_of }
 import ./labels { HandedBack, StatusBadge, WithWeights }
@@ -83,8 +84,8 @@ view LotPieces(lot: Int) {
     <b>{lot_tag(lot)}</b> <WithWeights text=" {carats(weight_out(desk.parcel, pieces))} in all"/>
     <HandedBack weight={weight_handed_back(desk.parcel, pieces)}/>
     <small><WithWeights text={listed(names, "and")}/></small>
-    for note in uncounted_notes(uncounted_pieces(desk.parcel, lot)) {
-      <small class="uncounted">{note}</small>
+    for group in uncounted_pieces(desk.parcel, lot) key group.reason {
+      <small class="uncounted">{group.note()}</small>
     }
   </div>
 }
@@ -94,7 +95,7 @@ view LotStones(lot: Int) {
   names = stones.map(it => "{polished_tag(it)} ({carats(desk.parcel.polished[it].stone.weight)})")
 
   <div class="lot-stones">
-    <WithWeights text="{carats(polished_weight(desk.parcel, lot))} in all"/>
+    <WithWeights text="{carats(weight_polished(desk.parcel, stones))} in all"/>
     <small><WithWeights text={listed(names, "and")}/></small>
   </div>
   for number in stones { <PairedStone number={number}/> }
