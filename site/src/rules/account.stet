@@ -2,9 +2,9 @@
 // count as yield.
 import ./cluster { is_waiting }
 import ./counting { is_counted, may_be_cut }
-import ./doubt { Outcome, outcome }
+import ./doubt { Outcome, is_below_range, outcome }
 import ./parcel { Parcel }
-import ./ranking { Ranking, rank }
+import ./ranking { Ranking, is_stray, rank }
 import ./standing { has_room_for, is_suggestible, standing }
 import ./stories { gems_with }
 import ./verdict { names }
@@ -28,14 +28,12 @@ pub spec fn may_give_more(ranking: Ranking, piece: Int) -> Bool {
   any _, finding in ranking.findings { names(finding.verdict, piece) }
 }
 
-// A stray shows "No origin found", is tied with a piece that isn't listed, or is among too many to
-// weigh. A low yield waits for one that could be confirmed from its piece, unless that pair was
-// turned down.
+// A low yield waits for a stray that could be confirmed from its piece, unless that pair was turned
+// down.
 pub spec fn waits_for(parcel: Parcel, ranking: Ranking, piece: Int, number: Int) -> Bool {
   confirmed_outcome(parcel, piece) is some(it)
-    and it.tenths < it.band.low * 10
-    and ranking.findings.get(number) is some(finding)
-    and (not finding.is_weighed_fully or names(finding.verdict, none))
+    and is_below_range(it)
+    and is_stray(ranking, number)
     and has_room_for(parcel, number, piece)
     and not parcel.polished[number].not_from.has(piece)
 }

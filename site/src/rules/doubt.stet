@@ -64,7 +64,14 @@ pub fn outcome_of(norms: Norms, weight_out: Int, gems: [Polished]) -> Outcome {
   Outcome { tenths: yield_of(gems.sum(gem => Int(gem.stone.weight)), weight_out), band }
 }
 
-pub fn Outcome.is_low(self) -> Bool { @band.level(@tenths) == :low }
+// What the claims mean by a low yield.
+pub spec fn is_below_range(outcome: Outcome) -> Bool { outcome.tenths < outcome.band.low * 10 }
+
+pub fn Outcome.is_low(self) -> Bool {
+  claim result == is_below_range(self)
+
+  @band.level(@tenths) == :low
+}
 
 pub fn Outcome.distance_from_middle(self) -> Int { (@tenths - (@band.low + @band.high) * 5).abs() }
 

@@ -1,10 +1,9 @@
 // What a lot yielded, and whether that's final.
 import ./account { Fate }
 import ./counting { counted_pieces, may_be_cut }
-import ./doubt { Outcome, outcome_of }
+import ./doubt { Outcome, is_below_range, outcome_of }
 import ./parcel { Parcel }
-import ./ranking { Ranking }
-import ./verdict { names }
+import ./ranking { Ranking, is_stray }
 import ./weights { weight_handed_back, weight_kept, weight_out, weight_polished }
 import ./yields { spares_handed_back }
 
@@ -37,11 +36,9 @@ pub fn may_join(parcel: Parcel, lot: Int, number: Int) -> Bool {
 
 // A low yield waits for each stray that may join the lot.
 pub spec fn lot_waits_for(parcel: Parcel, ranking: Ranking, lot: Int, number: Int) -> Bool {
-  it = lot_outcome(parcel, lot)
-  it.tenths < it.band.low * 10
+  is_below_range(lot_outcome(parcel, lot))
     and parcel.polished.has(number)
-    and ranking.findings.get(number) is some(finding)
-    and (not finding.is_weighed_fully or names(finding.verdict, none))
+    and is_stray(ranking, number)
     and may_join(parcel, lot, number)
 }
 

@@ -204,7 +204,6 @@ pub fn Parcel.confirm(edit self, number: Int, piece: Int) {
   claim if succeeds { is_allowed }
   claim if is_allowed and old @lot_of_stone(number) is none { succeeds }
   claim if fails { identical(self, old self) } else { @polished.get(number)?.origin == piece }
-  claim every other, gem in old @polished { other == number or @polished.get(other) == gem }
   claim if succeeds {
     @polished[number] == Polished { ..old @polished[number], origin: piece }
   }
@@ -256,7 +255,6 @@ fn Parcel.reshared(
 }
 
 pub fn Parcel.unpair(edit self, number: Int) {
-  claim @polished.get(number)?.origin is none
   claim @polished.get(number)
     == (old @polished).get(number).map(gem => Polished { ..gem, origin: none })
   claim differs_only_in_stone(old self, self, number)

@@ -1,7 +1,7 @@
 // The questions to take back to the cutter. Each states a fact from the lists, and then asks.
 import ./account { fate, may_rise }
 import ./counting { counted_pieces, is_possible_in_lot, may_be_cut, not_counting, uncounted_pieces }
-import ./doubt { Outcome }
+import ./doubt { Outcome, is_below_range }
 import ./lot { lot_tag }
 import ./lot_account { has_fewer_stones, is_lot_so_far, is_short_of_stones, lot_fate }
 import ./measures { carats }
@@ -143,7 +143,7 @@ fn about_pieces(parcel: Parcel, ranking: Ranking) -> List<Question> {
 }
 
 fn about_yield(parcel: Parcel, piece: Int, outcome: Outcome) -> Question? {
-  claim (result?.topic == :low_yield) == (outcome.tenths < outcome.band.low * 10)
+  claim (result?.topic == :low_yield) == is_below_range(outcome)
   claim if result is some(question) { question.topic is :low_yield | :high_yield }
   claim if result is some(question) { question.fact.starts_with("R{piece} ") }
 

@@ -220,6 +220,12 @@ pub fn Finding.front_runners(self) -> List<Int> {
   }
 }
 
+// What the claims mean by a stray: a stone that shows "No origin found", is tied with a piece that
+// isn't listed, or is among too many to weigh.
+pub spec fn is_stray(ranking: Ranking, number: Int) -> Bool {
+  ranking.findings.get(number) is some(it) and (not it.is_weighed_fully or names(it.verdict, none))
+}
+
 // Whether the stone may well be from no piece on the list. That can't be ruled out for one that's
 // among too many to weigh.
 pub fn Finding.is_stray(self) -> Bool {

@@ -1,7 +1,7 @@
 // What the page says about where a stone or a piece stands, in a badge or in a sentence.
 import ./account { Fate, fate, may_rise, totals }
 import ./cluster { is_waiting }
-import ./doubt { Outcome }
+import ./doubt { Outcome, is_below_range }
 import ./lot { lot_tag }
 import ./lot_account { is_lot_so_far, lot_fate, may_join }
 import ./parcel { Parcel, polished_tag, rough_tag }
@@ -108,7 +108,7 @@ pub fn piece_advice(fate: Fate) -> Str? {
 
 // Says what a confirmed yield doesn't: that it may not be final, or that a low one proves nothing.
 pub fn yield_note(fate: Fate) -> Str? {
-  claim if fate is :cut(it) and it.tenths < it.band.low * 10 { result == about_yields }
+  claim if fate is :cut(it) and is_below_range(it) { result == about_yields }
   claim if fate is :cut_so_far(_, _) {
     result is some(note) and note.ends_with("its yield could rise.")
   }
@@ -121,7 +121,7 @@ pub fn yield_note(fate: Fate) -> Str? {
 }
 
 pub fn lot_note(fate: Fate) -> Str? {
-  claim if fate is :cut(it) and it.tenths < it.band.low * 10 { result == about_yields }
+  claim if fate is :cut(it) and is_below_range(it) { result == about_yields }
 
   if fate is :cut_so_far(_, _) {
     return "Another stone may belong in this lot, so its yield could rise."
@@ -145,7 +145,7 @@ pub fn waiting_note(fate: Fate) -> Text? {
 // How a piece's yield compares with the usual range, for the report.
 pub fn yield_remark(fate: Fate) -> Str? {
   // Only a yield that's final is called low, and a final one that's low always is.
-  claim (result == Level.low.label) == (fate is :cut(it) and it.tenths < it.band.low * 10)
+  claim (result == Level.low.label) == (fate is :cut(it) and is_below_range(it))
 
   if fate is :cut_so_far(_, _) { return "It could still rise" }
   it = try fate.outcome()
@@ -153,7 +153,7 @@ pub fn yield_remark(fate: Fate) -> Str? {
 }
 
 pub fn against_range(outcome: Outcome) -> Text {
-  claim result.starts_with(Level.low.label) == outcome.is_low()
+  claim result.starts_with(Level.low.label) == is_below_range(outcome)
 
   level = outcome.band.level(outcome.tenths)
   text = "{level.label} of {outcome.band.text()}"
@@ -166,7 +166,7 @@ pub fn against_range(outcome: Outcome) -> Text {
 // How a piece's yield compares with the usual range, for the gauge in a panel.
 pub fn gauge_remark(fate: Fate) -> Text? {
   claim (result is some(text) and text.starts_with(Level.low.label))
-    == (fate is :cut(it) and it.tenths < it.band.low * 10)
+    == (fate is :cut(it) and is_below_range(it))
 
   if fate is :cut_so_far(it, _) and it.is_low() { return "The usual range is {it.band.text()}" }
   against_range(try fate.outcome())
