@@ -2,7 +2,7 @@
 import widgets/toasts
 import ./drawing/gems { longest }
 import ./rules/lot { LotRefusal, Members, lot_tag }
-import ./rules/lot_account { lot_fate }
+import ./rules/lot_account { lot_yield }
 import ./rules/parcel { Parcel, Refusal, polished_tag, rough_tag }
 import ./rules/ranking { rank }
 import ./rules/revision { Correction, revised, revised_members, revised_norms, revised_stone }
@@ -12,7 +12,7 @@ import ./store { change }
 
 pub live parcel = store.current?.parcel else Parcel()
 pub live ranking = rank(@parcel)
-pub live lot_fates = Map.of(@parcel.lots.keys(), lot => (lot, lot_fate(@parcel, @ranking, lot)))
+pub live lot_yields = Map.of(@parcel.lots.keys(), lot => (lot, lot_yield(@parcel, @ranking, lot)))
 
 // The length that fills a picture, so that all of a parcel's stones are drawn to one scale.
 pub live span = longest(@parcel.rough.values() + @parcel.polished.values().map(gem => gem.stone))

@@ -1,6 +1,7 @@
 // What became of each rough piece, and of the parcel as a whole. Only confirmed pairs and lots
 // count as yield.
 import ./cluster { is_waiting }
+import ./confirmed_yield { Yield, awaited_strays }
 import ./counting { is_counted, may_be_cut }
 import ./doubt { Outcome, is_below_range, outcome }
 import ./parcel { Parcel }
@@ -11,9 +12,8 @@ import ./verdict { names }
 import ./weights { weight_handed_back, weight_kept, weight_out, weight_polished }
 
 pub type Fate =
-  | cut(Outcome)
-  // It has a confirmed stone, and an unpaired one may be from it too. Only a low yield has strays.
-  | cut_so_far(outcome: Outcome, strays: List<Int>)
+  // It has a confirmed stone, and is in no lot.
+  | cut(Yield)
   // Some stone is from it in every plausible arrangement, but none is confirmed.
   | awaiting(likely_stones: List<Int>)
   | maybe_unmatched
@@ -22,6 +22,10 @@ pub type Fate =
   | in_lot(Int)
   // All of it came back uncut, whether or not it's in a lot.
   | handed_back
+
+pub fn Fate.own_yield(self) -> Yield? {
+  if self is :cut(it) { it } else { none }
+}
 
 // An unpaired stone may be from the piece.
 pub spec fn may_give_more(ranking: Ranking, piece: Int) -> Bool {
@@ -59,11 +63,14 @@ pub fn fate(parcel: Parcel, ranking: Ranking, piece: Int) -> Fate {
     (result == :in_lot(lot)) == (parcel.lot_of_piece(piece) == lot and may_be_cut(parcel, piece))
   }
 
-  claim (result is :cut(_)) == (is_cut and not may_rise(parcel, ranking, piece))
-  claim (result is :cut_so_far(_, _)) == (is_cut and may_rise(parcel, ranking, piece))
-  claim if result is :cut_so_far(_, strays) {
+  claim (result is :cut(_)) == is_cut
+  claim if result is :cut(it) {
+    it.source == :piece and it.is_so_far == may_rise(parcel, ranking, piece)
+  }
+
+  claim if result is :cut(it) {
     every number: Int {
-      strays.has(number) == waits_for(parcel, ranking, piece, number)
+      it.strays.has(number) == waits_for(parcel, ranking, piece, number)
     }
   }
 
@@ -80,31 +87,23 @@ pub fn fate(parcel: Parcel, ranking: Ranking, piece: Int) -> Fate {
   }
 
   is_in_running = ranking.findings.any((_, finding) => finding.front_runners().has(piece))
-  if confirmed_outcome(parcel, piece) is some(so_far) {
-    strays = if so_far.is_low() { strays_for(parcel, ranking, piece) } else { [] }
+  if confirmed_outcome(parcel, piece) is some(it) {
+    strays = awaited_strays(parcel, ranking, it, number => {
+      standing(parcel, number, piece) is :open | :far_color | :third_stone
+    })
+
     prove every number: Int {
       strays.has(number) == waits_for(parcel, ranking, piece, number)
     }
 
     prove if not strays.is_empty() { waits_for(parcel, ranking, piece, strays[0]) }
-    return if is_in_running or not strays.is_empty() {
-      :cut_so_far(so_far, strays)
-    } else {
-      :cut(so_far)
-    }
+    is_so_far = is_in_running or not strays.is_empty()
+    return :cut(Yield { source: :piece, outcome: it, is_so_far, strays })
   }
 
   if ranking.spoken_for.has(piece) { return :awaiting(ranking.likely_stones(piece)) }
 
   if is_in_running { :maybe_unmatched } else { :unmatched }
-}
-
-fn strays_for(parcel: Parcel, ranking: Ranking, piece: Int) -> List<Int> {
-  parcel.polished.keys().filter(number => {
-    ranking.findings.get(number) is some(finding)
-      and finding.is_stray()
-      and standing(parcel, number, piece) is :open | :far_color | :third_stone
-  })
 }
 
 // A piece is never called finished or missing while the page suggests it for a stone, or hasn't
@@ -114,15 +113,10 @@ pub proof fn nothing_is_final_too_soon(parcel: Parcel, number: Int, piece: Int) 
   claim if rank(parcel) returns ranking {
     finding = ranking.findings[number]
     if names(finding.verdict, piece) or not finding.is_weighed_fully {
-      if fate(parcel, ranking, piece) returns its_fate { its_fate is not :cut(_) | :unmatched }
+      if fate(parcel, ranking, piece) returns its_fate {
+        if its_fate is :cut(it) { it.is_so_far } else { its_fate != :unmatched }
+      }
     }
-  }
-}
-
-pub fn Fate.outcome(self) -> Outcome? {
-  match self {
-    :cut(it) | :cut_so_far(it, _) => it
-    else => none
   }
 }
 

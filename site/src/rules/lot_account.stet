@@ -1,5 +1,5 @@
 // What a lot yielded, and whether that's final.
-import ./account { Fate }
+import ./confirmed_yield { Yield, awaited_strays }
 import ./counting { counted_pieces, may_be_cut }
 import ./doubt { Outcome, is_below_range, outcome_of }
 import ./parcel { Parcel }
@@ -52,27 +52,16 @@ pub spec fn is_lot_so_far(parcel: Parcel, ranking: Ranking, lot: Int) -> Bool {
     or any number, _ in parcel.polished { lot_waits_for(parcel, ranking, lot, number) }
 }
 
-pub fn lot_fate(parcel: Parcel, ranking: Ranking, lot: Int) -> Fate {
+pub fn lot_yield(parcel: Parcel, ranking: Ranking, lot: Int) -> Yield {
   require parcel.lots.has(lot)
-  claim result.outcome() == lot_outcome(parcel, lot)
-  claim (result is :cut_so_far(_, _)) == is_lot_so_far(parcel, ranking, lot)
-  claim if result is :cut_so_far(_, strays) {
-    every number: Int {
-      strays.has(number) == lot_waits_for(parcel, ranking, lot, number)
-    }
+  claim result.source == :lot and result.outcome == lot_outcome(parcel, lot)
+  claim result.is_so_far == is_lot_so_far(parcel, ranking, lot)
+  claim every number: Int {
+    result.strays.has(number) == lot_waits_for(parcel, ranking, lot, number)
   }
 
-  it = lot_outcome(parcel, lot)
-  strays = parcel.polished.keys().filter(number => {
-    it.is_low()
-      and ranking.findings.get(number) is some(finding)
-      and finding.is_stray()
-      and may_join(parcel, lot, number)
-  })
-
-  if is_short_of_stones(parcel, lot) or not strays.is_empty() {
-    :cut_so_far(it, strays)
-  } else {
-    :cut(it)
-  }
+  outcome = lot_outcome(parcel, lot)
+  strays = awaited_strays(parcel, ranking, outcome, number => may_join(parcel, lot, number))
+  is_so_far = is_short_of_stones(parcel, lot) or not strays.is_empty()
+  Yield { source: :lot, outcome, is_so_far, strays }
 }

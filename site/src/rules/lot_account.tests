@@ -4,22 +4,19 @@ import ./lot { LotRefusal, Members }
 import ./measures { Weight }
 import ./ranking { rank }
 import ./samples { as_lot, gem, hand_back, sapphires }
-import ./status { lot_remark, parcel_yield, piece_status, waiting_note, yield_remark }
+import ./status {
+  gauge_remark, parcel_yield, piece_status, waiting_note, yield_remark, yield_status,
+}
 import ./yields { Band }
 
 // L1's badge, its remarks in the report and in its panel, and the parcel's yield.
 fn shown(parcel: Parcel) -> List<Text> {
   ranking = rank(parcel)
-  its_fate = lot_fate(parcel, ranking, 1)
-  [
-    piece_status(its_fate).text,
-    yield_remark(its_fate) else "",
-    lot_remark(its_fate) else "",
-    parcel_yield(parcel, ranking) else "",
-  ]
+  it = lot_yield(parcel, ranking, 1)
+  [yield_status(it).text, yield_remark(it), gauge_remark(it), parcel_yield(parcel, ranking) else ""]
 }
 
-fn strays_named(parcel: Parcel) -> Text? { waiting_note(lot_fate(parcel, rank(parcel), 1)) }
+fn strays_named(parcel: Parcel) -> Text? { waiting_note(lot_yield(parcel, rank(parcel), 1)) }
 
 fn so_far(figure: Str) -> List<Text> {
   ["{figure} so far", "It could still rise", "The usual range is 25–50%", "{figure} so far"]

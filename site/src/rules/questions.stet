@@ -1,9 +1,10 @@
 // The questions to take back to the cutter. Each states a fact from the lists, and then asks.
 import ./account { fate, may_rise }
+import ./confirmed_yield { Yield, is_final_and_low }
 import ./counting { counted_pieces, is_possible_in_lot, may_be_cut, not_counting, uncounted_pieces }
-import ./doubt { Outcome, is_below_range }
+import ./doubt { Outcome }
 import ./lot { lot_tag }
-import ./lot_account { has_fewer_stones, is_lot_so_far, is_short_of_stones, lot_fate }
+import ./lot_account { has_fewer_stones, is_lot_so_far, is_short_of_stones, lot_yield }
 import ./measures { carats }
 import ./origin { could_give }
 import ./parcel { Parcel, polished_tag, rough_tag }
@@ -129,8 +130,8 @@ fn about_pieces(parcel: Parcel, ranking: Ranking) -> List<Question> {
         found.push(Question { topic: :unmatched, fact })
       }
       :maybe_unmatched => unsure.push(rough_tag(piece))
-      :cut(outcome) => if about_yield(parcel, piece, outcome) is some(it) { found.push(it) }
-      :cut_so_far(_, _) | :awaiting(_) | :in_lot(_) | :handed_back => {}
+      :cut(it) => if about_yield(parcel, piece, it) is some(question) { found.push(question) }
+      :awaiting(_) | :in_lot(_) | :handed_back => {}
     }
   }
 
@@ -142,19 +143,15 @@ fn about_pieces(parcel: Parcel, ranking: Ranking) -> List<Question> {
   found
 }
 
-fn about_yield(parcel: Parcel, piece: Int, outcome: Outcome) -> Question? {
-  claim (result?.topic == :low_yield) == is_below_range(outcome)
+fn about_yield(parcel: Parcel, piece: Int, it: Yield) -> Question? {
+  proved require it.source == :piece
+  claim (result?.topic == :low_yield) == is_final_and_low(it)
   claim if result is some(question) { question.topic is :low_yield | :high_yield }
   claim if result is some(question) { question.fact.starts_with("R{piece} ") }
 
-  topic: Topic = match outcome.band.level(outcome.tenths) {
-    :low => :low_yield
-    :high => :high_yield
-    :ordinary => return none
-  }
-
+  topic = try it.topic()
   stones = listed(parcel.stones_from(piece).map(polished_tag), "and")
-  share = share_text(outcome, parcel.rough[piece].handed_back else 0)
+  share = share_text(it.outcome, parcel.rough[piece].handed_back else 0)
   Question { topic, fact: "{piece_name(parcel, piece)} came back as {stones}, at {share}." }
 }
 
@@ -183,9 +180,10 @@ fn about_lot(parcel: Parcel, ranking: Ranking, lot: Int) -> List<Question> {
     found.push(Question { topic: :few_stones, fact: "{came_back}, which is {counts}{aside}." })
   }
 
-  if lot_fate(parcel, ranking, lot) is :cut(it) and it.band.level(it.tenths) != :ordinary {
-    fact = "{came_back}, at {share_text(it, handed_back)}{aside}."
-    found.push(Question { topic: if it.is_low() { :low_lot } else { :high_lot }, fact })
+  its_yield = lot_yield(parcel, ranking, lot)
+  if its_yield.topic() is some(topic) {
+    fact = "{came_back}, at {share_text(its_yield.outcome, handed_back)}{aside}."
+    found.push(Question { topic, fact })
   }
 
   recolored = stones.filter(number => {

@@ -84,7 +84,7 @@ test "the smallest confirmed stone counts in the totals" {
 test "a low yield isn't raised while the other half may be in a crowd" {
   var parcel = parcel_of([gem(1000)] + List.filled(20, gem(500)), List.filled(21, gem(150)))
   parcel.confirm(1, 1)
-  expect fate(parcel, rank(parcel), 1) is :cut_so_far(_, _)
+  expect fate(parcel, rank(parcel), 1) is :cut(it) and it.is_so_far
   expect asked(parcel).map(it => it.0) == [Topic.maybe_unmatched, :crowded]
   expect asked(parcel)[1].1.starts_with("I haven't yet placed P2, P3, P4, ")
 

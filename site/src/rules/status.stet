@@ -1,9 +1,10 @@
 // What the page says about where a stone or a piece stands, in a badge or in a sentence.
 import ./account { Fate, fate, may_rise, totals }
 import ./cluster { is_waiting }
+import ./confirmed_yield { Yield, is_final_and_low }
 import ./doubt { Outcome, is_below_range }
 import ./lot { lot_tag }
-import ./lot_account { is_lot_so_far, lot_fate, may_join }
+import ./lot_account { is_lot_so_far, lot_yield, may_join }
 import ./parcel { Parcel, polished_tag, rough_tag }
 import ./questions { origins_text }
 import ./ranking { Finding, Ranking, rank }
@@ -60,10 +61,14 @@ pub fn lead_status(finding: Finding, piece: Int) -> Status {
   Status { tone: :uncertain, text: "Uncertain" }
 }
 
+pub fn yield_status(it: Yield) -> Status {
+  figure = percent_text(it.outcome.tenths)
+  Status { tone: :confirmed, text: if it.is_so_far { "{figure} so far" } else { "{figure} yield" } }
+}
+
 pub fn piece_status(fate: Fate) -> Status {
   match fate {
-    :cut(it) => Status { tone: :confirmed, text: "{percent_text(it.tenths)} yield" }
-    :cut_so_far(it, _) => Status { tone: :confirmed, text: "{percent_text(it.tenths)} so far" }
+    :cut(it) => yield_status(it)
     :awaiting(stones) if not stones.is_empty() => {
       Status { tone: :likely, text: "Likely {stones.map(polished_tag).join(" + ")}" }
     }
@@ -97,7 +102,7 @@ pub fn advice_in_lot(lot: Int) -> Text {
 
 pub fn piece_advice(fate: Fate) -> Str? {
   match fate {
-    :cut(_) | :cut_so_far(_, _) | :in_lot(_) => none
+    :cut(_) | :in_lot(_) => none
     :handed_back => "All of this piece came back uncut, so it has no yield and isn't asked about."
     :awaiting(_) => "A stone seems to have come back from this piece. Open one to confirm it."
     :maybe_unmatched => "The numbers can't tell whether a stone came back from this piece."
@@ -107,49 +112,47 @@ pub fn piece_advice(fate: Fate) -> Str? {
 }
 
 // Says what a confirmed yield doesn't: that it may not be final, or that a low one proves nothing.
-pub fn yield_note(fate: Fate) -> Str? {
-  claim if fate is :cut(it) and is_below_range(it) { result == about_yields }
-  claim if fate is :cut_so_far(_, _) {
+pub fn yield_note(it: Yield) -> Text? {
+  claim if is_final_and_low(it) { result == about_yields }
+  claim if it.is_so_far {
     result is some(note) and note.ends_with("its yield could rise.")
   }
 
-  match fate {
-    :cut_so_far(_, _) => "Another stone may be from this piece too, so its yield could rise."
-    :cut(it) if it.is_low() => about_yields
-    else => none
-  }
-}
-
-pub fn lot_note(fate: Fate) -> Str? {
-  claim if fate is :cut(it) and is_below_range(it) { result == about_yields }
-
-  if fate is :cut_so_far(_, _) {
-    return "Another stone may belong in this lot, so its yield could rise."
-  }
-
-  yield_note(fate)
+  if it.is_so_far { return "{it.source.why_open}, so its yield could rise." }
+  if it.outcome.is_low() { about_yields } else { none }
 }
 
 // Names the strays that a low yield waits for.
-pub fn waiting_note(fate: Fate) -> Text? {
-  claim (result is not none) == (fate is :cut_so_far(_, strays) and not strays.is_empty())
-  claim if result is some(note) and fate is :cut_so_far(_, strays) {
-    every number in strays { note.contains("P{number}") }
+pub fn waiting_note(it: Yield) -> Text? {
+  claim (result is not none) == (it.is_so_far and not it.strays.is_empty())
+  claim if result is some(note) {
+    every number in it.strays { note.contains("P{number}") }
   }
 
-  :cut_so_far(_, strays) = fate else return none
-  if strays.is_empty() { return none }
-  "Waiting for {listed(strays.map(polished_tag), "and")} to be confirmed or turned down"
+  if it.strays.is_empty() { return none }
+  "Waiting for {listed(it.strays.map(polished_tag), "and")} to be confirmed or turned down"
 }
 
-// How a piece's yield compares with the usual range, for the report.
-pub fn yield_remark(fate: Fate) -> Str? {
+// How a yield compares with the usual range, for the report.
+pub fn yield_remark(it: Yield) -> Str {
   // Only a yield that's final is called low, and a final one that's low always is.
-  claim (result == Level.low.label) == (fate is :cut(it) and is_below_range(it))
+  claim (result == Level.low.label) == is_final_and_low(it)
 
-  if fate is :cut_so_far(_, _) { return "It could still rise" }
-  it = try fate.outcome()
-  it.band.level(it.tenths).label
+  it.level()?.label else "It could still rise"
+}
+
+// The same for the gauge in a piece's panel, or on a lot's card.
+pub fn gauge_remark(it: Yield) -> Text {
+  claim result.starts_with(Level.low.label) == is_final_and_low(it)
+  claim if it.source == :lot and it.is_so_far {
+    result == "The usual range is {it.outcome.band.text()}"
+  }
+
+  if it.is_so_far and (it.outcome.is_low() or not it.source.is_gauged_early) {
+    return "The usual range is {it.outcome.band.text()}"
+  }
+
+  against_range(it.outcome)
 }
 
 pub fn against_range(outcome: Outcome) -> Text {
@@ -163,23 +166,6 @@ pub fn against_range(outcome: Outcome) -> Text {
   text
 }
 
-// How a piece's yield compares with the usual range, for the gauge in a panel.
-pub fn gauge_remark(fate: Fate) -> Text? {
-  claim (result is some(text) and text.starts_with(Level.low.label))
-    == (fate is :cut(it) and is_below_range(it))
-
-  if fate is :cut_so_far(it, _) and it.is_low() { return "The usual range is {it.band.text()}" }
-  against_range(try fate.outcome())
-}
-
-// The same for a lot, which isn't called high either until it's final.
-pub fn lot_remark(fate: Fate) -> Text? {
-  claim if fate is :cut_so_far(it, _) { result == "The usual range is {it.band.text()}" }
-
-  if fate is :cut_so_far(it, _) { return "The usual range is {it.band.text()}" }
-  gauge_remark(fate)
-}
-
 // The cutter isn't held to weight that may be lying on the table. While the page finds no origin
 // for a stone that the digger could give to a piece, or hasn't been able to look for one, that
 // piece's yield isn't called low.
@@ -189,9 +175,8 @@ pub proof fn no_stray_is_overlooked(parcel: Parcel, number: Int, piece: Int) {
   claim if rank(parcel) returns ranking {
     if ranking.findings[number].verdict == :unexplained
         or not ranking.findings[number].is_weighed_fully {
-      if fate(parcel, ranking, piece) returns its_fate {
-        yield_remark(its_fate) != Level.low.label
-          and not (gauge_remark(its_fate) is some(text) and text.starts_with(Level.low.label))
+      if fate(parcel, ranking, piece) returns its_fate and its_fate is :cut(it) {
+        yield_remark(it) != Level.low.label and not gauge_remark(it).starts_with(Level.low.label)
       }
     }
   }
@@ -203,9 +188,7 @@ pub proof fn no_lot_overlooks_a_stray(parcel: Parcel, number: Int, lot: Int) {
   claim if rank(parcel) returns ranking and may_join(parcel, lot, number) returns true {
     if ranking.findings[number].verdict == :unexplained
         or not ranking.findings[number].is_weighed_fully {
-      if lot_fate(parcel, ranking, lot) returns its_fate {
-        yield_remark(its_fate) != Level.low.label
-      }
+      if lot_yield(parcel, ranking, lot) returns it { yield_remark(it) != Level.low.label }
     }
   }
 }
@@ -214,12 +197,11 @@ pub proof fn no_lot_overlooks_a_stray(parcel: Parcel, number: Int, lot: Int) {
 // it.
 pub proof fn no_lot_is_judged_too_soon(parcel: Parcel, ranking: Ranking, lot: Int) {
   require parcel.lots.has(lot)
-  claim if lot_fate(parcel, ranking, lot) returns its_fate {
+  claim if lot_yield(parcel, ranking, lot) returns it {
     if is_lot_so_far(parcel, ranking, lot) {
-      piece_status(its_fate).text.ends_with(" so far")
-        and yield_remark(its_fate) == "It could still rise"
-        and lot_remark(its_fate) is some(text)
-        and text.starts_with("The usual range is ")
+      yield_status(it).text.ends_with(" so far")
+        and yield_remark(it) == "It could still rise"
+        and gauge_remark(it).starts_with("The usual range is ")
     }
   }
 }
@@ -240,7 +222,8 @@ pub fn parcel_yield(parcel: Parcel, ranking: Ranking) -> Text? {
   sums = totals(parcel)
   if sums.paired_out == 0 { return none }
   figure = percent_text(yield_of(sums.paired_polished, sums.paired_out))
-  is_partial = parcel.rough.any((piece, _) => fate(parcel, ranking, piece) is :cut_so_far(_, _))
-    or parcel.lots.any((lot, _) => lot_fate(parcel, ranking, lot) is :cut_so_far(_, _))
+  is_partial = parcel.rough.any(
+    (piece, _) => fate(parcel, ranking, piece) is :cut(it) and it.is_so_far
+  ) or parcel.lots.any((lot, _) => lot_yield(parcel, ranking, lot).is_so_far)
   if is_partial { "{figure} so far" } else { figure }
 }

@@ -10,4 +10,3 @@ article {
 header { display: flex; align-items: baseline; justify-content: space-between; gap: 0.5rem; }
 h3 { margin: 0; font-size: 1rem; }
 p { margin: 0; }
-.note { font-size: 0.9em; color: var(--muted-foreground); }

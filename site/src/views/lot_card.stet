@@ -4,10 +4,10 @@ import ../desk
 import ../rules/counting { counted_pieces, uncounted_pieces }
 import ../rules/lot { Members, lot_tag }
 import ../rules/measures { carats }
-import ../rules/status { lot_note, lot_remark, piece_status, waiting_note }
+import ../rules/status { waiting_note, yield_status }
 import ../rules/weights { weight_handed_back, weight_kept, weight_polished }
 import ./labels { HandedBack, StatusBadge }
-import ./yield_bar { YieldGauge }
+import ./yield_bar { ConfirmedYield }
 
 // `on.break_up` comes just before the lot goes, with its first piece.
 pub view LotCard(lot: Int, on.change, on.break_up: Int) {
@@ -18,24 +18,22 @@ pub view LotCard(lot: Int, on.change, on.break_up: Int) {
 
   members = (desk.parcel.lots.get(lot) else return).members()
   counted = Members { ..members, pieces: counted_pieces(desk.parcel, lot) }
-  its_fate = desk.lot_fates.get(lot) else return
-  (some(outcome), some(remark)) = (its_fate.outcome(), lot_remark(its_fate)) else return
+  its_yield = desk.lot_yields.get(lot) else return
   polished = carats(weight_polished(desk.parcel, counted.stones))
   kept = carats(weight_kept(desk.parcel, counted.pieces))
 
   <article class="lot-card" data-tone="confirmed">
     <header>
       <h3>"{lot_tag(lot)} · {members.counts()}"</h3>
-      <StatusBadge status={piece_status(its_fate)}/>
+      <StatusBadge status={yield_status(its_yield)}/>
     </header>
     <p class="members">"{counted.pieces_text()} gave {counted.stones_text()}."</p>
     for group in uncounted_pieces(desk.parcel, lot) key group.reason {
       <p class="uncounted">{group.note()}</p>
     }
     <HandedBack weight={weight_handed_back(desk.parcel, members.pieces)}/>
-    <YieldGauge outcome={outcome} caption="yield, {polished} of {kept}" remark={remark}/>
-    if lot_note(its_fate) is some(note) { <p class="note">{note}</p> }
-    if waiting_note(its_fate) is some(text) { <p class="strays">"{text}."</p> }
+    <ConfirmedYield of={its_yield} caption="yield, {polished} of {kept}"/>
+    if waiting_note(its_yield) is some(text) { <p class="strays">"{text}."</p> }
     <div class="row">
       <button class="small" on.click={on.change()}>
         <Icon name={icons.pencil}/>"Change {lot_tag(lot)}…"

@@ -21,11 +21,10 @@ pub view PiecePanel(piece: Int, on.pick_stone: Int) {
   <PanelHeading tag={rough_tag(piece)} stone={rough}>
     <RoughGem stone={rough} number={piece} span={longest([rough])}/>
   </PanelHeading>
-  <ConfirmedYield
-    fate={its_fate}
-    caption="yield, {carats(polished)} of {carats(rough.net_weight())}"
-  />
-  if waiting_note(its_fate) is some(text) { <p class="strays">"{text}."</p> }
+  if its_fate is :cut(it) {
+    <ConfirmedYield of={it} caption="yield, {carats(polished)} of {carats(rough.net_weight())}"/>
+    if waiting_note(it) is some(text) { <p class="strays">"{text}."</p> }
+  }
   if piece_advice(its_fate) is some(text) { <p>{text}</p> }
   <Stones
     title="Confirmed"

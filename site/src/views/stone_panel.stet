@@ -172,10 +172,9 @@ view Confirmed(number: Int, piece: Int) {
   stones = desk.parcel.stones_from(piece)
 
   <Pairing number={number} piece={piece} status={Status { tone: :confirmed, text: "Confirmed" }}>
-    <ConfirmedYield
-      fate={fate(desk.parcel, desk.ranking, piece)}
-      caption="yield from {listed(stones.map(polished_tag), "and")}"
-    />
+    if fate(desk.parcel, desk.ranking, piece) is :cut(it) {
+      <ConfirmedYield of={it} caption="yield from {listed(stones.map(polished_tag), "and")}"/>
+    }
     <div class="row">
       <button class="small" on.click={desk.unpair(number)}>
         <Icon name={icons.unlink}/>"Unpair {polished_tag(number)}"

@@ -7,7 +7,7 @@ import ../rules/links { Link, Strength, links }
 import ../rules/lot { lot_tag }
 import ../rules/measures { carats }
 import ../rules/parcel { polished_tag, rough_tag }
-import ../rules/status { Status, piece_status, stone_status }
+import ../rules/status { Status, piece_status, stone_status, yield_status }
 import ../rules/stone { Stone }
 import ./labels { StatusBadge }
 
@@ -29,7 +29,7 @@ pub view Tray(picked: Pick?, on.pick: Pick) {
       <h2 class="polished">"Polished back"</h2>
     </div>
     for number, lot in desk.parcel.lots key number {
-      its_fate = desk.lot_fates.get(number) else continue
+      its_yield = desk.lot_yields.get(number) else continue
       <div class="lot" role="group" aria-label={lot_tag(number)} data-tone="confirmed">
         <button
           class="plain lot-name"
@@ -38,7 +38,7 @@ pub view Tray(picked: Pick?, on.pick: Pick) {
           on.click={on.pick(:lot(number))}
         >
           <span><b>{lot_tag(number)}</b> " · {lot.members().counts()} "</span>
-          <StatusBadge status={piece_status(its_fate)}/>
+          <StatusBadge status={yield_status(its_yield)}/>
         </button>
         <Group lot={number} all={@threads} picked={picked} on.pick={on.pick(value)}/>
       </div>

@@ -1,5 +1,5 @@
 // A yield as a figure, and as a mark on a bar that shows the usual range.
-import ../rules/account { Fate }
+import ../rules/confirmed_yield { Yield }
 import ../rules/doubt { Outcome }
 import ../rules/status { gauge_remark, yield_note }
 import ../rules/yields { percent_text }
@@ -23,10 +23,8 @@ pub view YieldGauge(outcome: Outcome, caption: Str, remark: Str) {
   </div>
 }
 
-// The yield of a piece's confirmed stones, if it has any.
-pub view ConfirmedYield(fate: Fate, caption: Str) {
-  (some(outcome), some(remark)) = (fate.outcome(), gauge_remark(fate)) else return
-
-  <YieldGauge outcome={outcome} caption={caption} remark={remark}/>
-  if yield_note(fate) is some(note) { <p class="note">{note}</p> }
+// The gauge for a piece or a lot, with its note.
+pub view ConfirmedYield(of: Yield, caption: Str) {
+  <YieldGauge outcome={of.outcome} caption={caption} remark={gauge_remark(of)}/>
+  if yield_note(of) is some(note) { <p class="note">{note}</p> }
 }

@@ -3,12 +3,13 @@ import fields
 import extra/data_table
 import ../desk
 import ../drawing/gems { PolishedGem, RoughGem }
-import ../rules/account { Fate, fate }
+import ../rules/account { fate }
+import ../rules/confirmed_yield { Yield }
 import ../rules/counting { uncounted_pieces }
 import ../rules/lot { lot_tag }
 import ../rules/measures { carats }
 import ../rules/parcel { polished_tag, rough_tag }
-import ../rules/status { piece_status, waiting_note, yield_remark }
+import ../rules/status { piece_status, waiting_note, yield_remark, yield_status }
 import ../rules/weights { weight_handed_back, weight_out, weight_polished }
 import ../rules/wording { listed, with_handed_back }
 import ../rules/yields { percent_text, yield_of }
@@ -19,15 +20,14 @@ import ./yield_bar { YieldBar }
 data Row { piece: Text, number: Int, lot: Int?, tenths: Int? }
 Row is fields.Fields
 
-fn fate_of(piece: Int, lot: Int?) -> Fate? {
-  if lot is some(it) { desk.lot_fates.get(it) } else { fate(desk.parcel, desk.ranking, piece) }
-}
-
 fn row_for(number: Int) -> Row? {
-  lot = desk.parcel.lot_of_piece(number)
-  if lot is some(it) and desk.parcel.lots[it].pieces.key_at(0) != number { return none }
-  piece = if lot is some(it) { lot_tag(it) } else { rough_tag(number) }
-  Row { piece, number, lot, tenths: (try fate_of(number, lot)).outcome()?.tenths }
+  lot = desk.parcel.lot_of_piece(number) else {
+    tenths = fate(desk.parcel, desk.ranking, number).own_yield()?.outcome.tenths
+    return Row { piece: rough_tag(number), number, lot: none, tenths }
+  }
+
+  if desk.parcel.lots[lot].pieces.key_at(0) != number { return none }
+  Row { piece: lot_tag(lot), number, lot, tenths: (try desk.lot_yields.get(lot)).outcome.tenths }
 }
 
 pub view YieldsTable() {
@@ -53,7 +53,11 @@ pub view YieldsTable() {
         } else {
           <PieceStones piece={row.number}/>
         }
-        else => <Yield piece={row.number} lot={row.lot}/>
+        else => if row.lot is some(lot) {
+          if desk.lot_yields.get(lot) is some(it) { <YieldCell of={it}/> }
+        } else {
+          <FateCell piece={row.number}/>
+        }
       }
     }
   </data_table.Table>
@@ -129,13 +133,18 @@ view PairedStone(number: Int) {
   </div>
 }
 
-view Yield(piece: Int, lot: Int?) {
-  its_fate = fate_of(piece, lot) else return
+view FateCell(piece: Int) {
+  match fate(desk.parcel, desk.ranking, piece) {
+    :cut(it) => <YieldCell of={it}/>
+    other => <div class="yield"><StatusBadge status={piece_status(other)}/></div>
+  }
+}
 
+view YieldCell(of: Yield) {
   <div class="yield">
-    <StatusBadge status={piece_status(its_fate)}/>
-    if its_fate.outcome() is some(outcome) { <YieldBar outcome={outcome}/> }
-    if yield_remark(its_fate) is some(remark) { <small>{remark}</small> }
-    if waiting_note(its_fate) is some(text) { <small class="strays">{text}</small> }
+    <StatusBadge status={yield_status(of)}/>
+    <YieldBar outcome={of.outcome}/>
+    <small>{yield_remark(of)}</small>
+    if waiting_note(of) is some(text) { <small class="strays">{text}</small> }
   </div>
 }
