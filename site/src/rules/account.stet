@@ -1,15 +1,12 @@
-// What became of each rough piece, and of the parcel as a whole. Only confirmed pairs and lots
-// count as yield.
-import ./cluster { is_waiting }
+// What became of each rough piece.
 import ./confirmed_yield { Yield, awaited_strays }
 import ./counting { is_counted, may_be_cut }
 import ./doubt { Outcome, is_below_range, outcome }
 import ./parcel { Parcel }
-import ./ranking { Ranking, is_stray, rank }
-import ./standing { has_room_for, is_suggestible, standing }
+import ./ranking { Ranking, is_stray }
+import ./standing { has_room_for, standing }
 import ./stories { gems_with }
 import ./verdict { names }
-import ./weights { weight_handed_back, weight_kept, weight_out, weight_polished }
 
 pub type Fate =
   // It has a confirmed stone, and is in no lot.
@@ -104,51 +101,4 @@ pub fn fate(parcel: Parcel, ranking: Ranking, piece: Int) -> Fate {
   if ranking.spoken_for.has(piece) { return :awaiting(ranking.likely_stones(piece)) }
 
   if is_in_running { :maybe_unmatched } else { :unmatched }
-}
-
-// A piece is never called finished or missing while the page suggests it for a stone, or hasn't
-// been able to work out whether it should.
-pub proof fn nothing_is_final_too_soon(parcel: Parcel, number: Int, piece: Int) {
-  require is_waiting(parcel, number) and is_suggestible(parcel, number, piece)
-  claim if rank(parcel) returns ranking {
-    finding = ranking.findings[number]
-    if names(finding.verdict, piece) or not finding.is_weighed_fully {
-      if fate(parcel, ranking, piece) returns its_fate {
-        if its_fate is :cut(it) { it.is_so_far } else { its_fate != :unmatched }
-      }
-    }
-  }
-}
-
-// The paired weights leave out pieces with no confirmed stone, which would make a yield look low.
-// They have the pieces that a lot counts, and nothing that was handed back.
-pub data Totals {
-  out: Int,
-  handed_back: Int = 0,
-  polished: Int,
-  paired_out: Int,
-  paired_polished: Int,
-  paired_count: Int,
-}
-
-pub fn totals(parcel: Parcel) -> Totals {
-  claim result.out == parcel.rough.values().sum(piece => Int(piece.weight))
-  claim result.paired_out == parcel.rough.keys().sum(piece => {
-    is_placed = parcel.polished_weight(piece) > 0 or parcel.lot_of_piece(piece) is not none
-    if is_placed and may_be_cut(parcel, piece) { parcel.rough[piece].net_weight() } else { 0 }
-  })
-
-  (pieces, stones) = (parcel.rough.keys(), parcel.polished.keys())
-  paired = stones.filter(number => {
-    parcel.polished[number].origin is not none or parcel.lot_of_stone(number) is not none
-  })
-
-  Totals {
-    out: weight_out(parcel, pieces),
-    handed_back: weight_handed_back(parcel, pieces),
-    polished: weight_polished(parcel, stones),
-    paired_out: weight_kept(parcel, pieces.filter(piece => is_counted(parcel, piece))),
-    paired_polished: weight_polished(parcel, paired),
-    paired_count: paired.size,
-  }
 }

@@ -1,12 +1,12 @@
-import ./account { Totals, fate, totals }
+import ./account { fate }
 import ./example { example_parcel }
 import ./lot { LotRefusal, Members }
 import ./measures { Weight }
 import ./ranking { rank }
+import ./remarks { gauge_remark, waiting_note, yield_remark }
 import ./samples { as_lot, gem, hand_back, sapphires }
-import ./status {
-  gauge_remark, parcel_yield, piece_status, waiting_note, yield_remark, yield_status,
-}
+import ./status { piece_status, yield_status }
+import ./totals { parcel_yield }
 import ./yields { Band }
 
 // L1's badge, its remarks in the report and in its panel, and the parcel's yield.
@@ -29,14 +29,12 @@ const low: List<Text> = [
   "12.0%",
 ]
 
-test "a lot counts once in the totals, with or without pairs inside it" {
+test "a lot has the same yield with or without pairs inside it" {
   var parcel = example_parcel()
   parcel.make_lot(Members { pieces: [2, 3], stones: [2, 5] })
   if each(false, true) { parcel.confirm(2, 2) }
   expect shown(parcel)
     == ["37.4% yield", "In the usual range", "In the usual range of 25–50%", "30.4%"]
-  expect totals(parcel)
-    == Totals { out: 4575, polished: 1687, paired_out: 1415, paired_polished: 430, paired_count: 3 }
 }
 
 test "a lot with fewer stones than pieces is neither low nor high" {

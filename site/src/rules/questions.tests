@@ -1,4 +1,3 @@
-import ./account { Totals, totals }
 import ./accusing { is_accusing }
 import ./model {
   arrangements, could_be_lot, joint_yield, plain_yield, plausible, possible_origins,
@@ -55,14 +54,6 @@ test "a high yield and a new color are asked about once they're confirmed" {
   ]
 }
 
-test "a sawn piece counts once in the totals, and an unpaired one isn't part of the yield" {
-  var parcel = parcel_of([gem(1000), gem(700)], [gem(150), gem(180), gem(40)])
-  parcel.confirm(1, 1)
-  parcel.confirm(2, 1)
-  expect totals(parcel)
-    == Totals { out: 1700, polished: 370, paired_out: 1000, paired_polished: 330, paired_count: 2 }
-}
-
 test "a crowd of look-alikes gets one question, and no piece is called missing" {
   parcel = parcel_of(List.filled(20, gem(500)) + [gem(5000)], List.filled(20, gem(200)))
   expect asked(parcel).map(it => it.0) == [Topic.maybe_unmatched, :crowded]
@@ -72,13 +63,6 @@ test "the question about a crowd leaves out the stones that were weighed" {
   rough = List.filled(20, gem(500)) + [gem(500, kind: :topaz)]
   parcel = parcel_of(rough, [gem(200, kind: :topaz)] + List.filled(17, gem(200)))
   expect tags_in(asked(parcel)[1].1) == List.filled_by(17, index => "P{index + 2}")
-}
-
-test "the smallest confirmed stone counts in the totals" {
-  var parcel = parcel_of([gem(3)], [gem(1)])
-  parcel.confirm(1, 1)
-  expect totals(parcel)
-    == Totals { out: 3, polished: 1, paired_out: 3, paired_polished: 1, paired_count: 1 }
 }
 
 test "a low yield isn't raised while the other half may be in a crowd" {

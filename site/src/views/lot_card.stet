@@ -4,7 +4,8 @@ import ../desk
 import ../rules/counting { counted_pieces, uncounted_pieces }
 import ../rules/lot { Members, lot_tag }
 import ../rules/measures { carats }
-import ../rules/status { waiting_note, yield_status }
+import ../rules/remarks { waiting_note }
+import ../rules/status { yield_status }
 import ../rules/weights { weight_handed_back, weight_kept, weight_polished }
 import ./labels { HandedBack, StatusBadge }
 import ./yield_bar { ConfirmedYield }

@@ -2,9 +2,11 @@
 import ../desk
 import ../drawing/gems { PolishedGem, RoughGem, longest }
 import ../rules/account { fate }
+import ../rules/advice { piece_advice }
 import ../rules/measures { carats }
 import ../rules/parcel { polished_tag, rough_tag }
-import ../rules/status { piece_advice, stone_status, waiting_note }
+import ../rules/remarks { waiting_note }
+import ../rules/status { stone_status }
 import ./labels { StatusBadge }
 import ./stone_panel { PanelHeading }
 import ./yield_bar { ConfirmedYield }

@@ -3,10 +3,9 @@ import browser
 import icons { Icon }
 import widgets/toasts
 import ../desk
-import ../rules/account { totals }
 import ../rules/measures { carats }
 import ../rules/questions { Question, questions }
-import ../rules/status { parcel_yield }
+import ../rules/totals { parcel_yield, totals }
 import ../rules/wording { about_yields }
 import ./norms_form { NormsForm }
 import ./yields_table { YieldsTable }

@@ -3,15 +3,15 @@ import icons { Icon }
 import ../desk
 import ../drawing/gems { GemInRough, PolishedGem, longest }
 import ../rules/account { fate }
+import ../rules/advice { advice_beside_lot, advice_in_lot, stone_advice }
 import ../rules/lot { lot_tag }
 import ../rules/lot_account { may_join }
 import ../rules/parcel { polished_tag, rough_tag }
 import ../rules/ranking { Lead }
 import ../rules/reasons { counted_with, reason_against, reasons_for, rival_reason }
+import ../rules/remarks { against_range }
 import ../rules/standing { standing }
-import ../rules/status {
-  Status, advice_beside_lot, advice_in_lot, against_range, lead_status, stone_advice,
-}
+import ../rules/status { Status, lead_status }
 import ../rules/stone { Stone }
 import ../rules/wording { listed, listed_briefly }
 import ./labels { HandedBack, StatusBadge }

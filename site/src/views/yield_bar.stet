@@ -1,7 +1,7 @@
 // A yield as a figure, and as a mark on a bar that shows the usual range.
 import ../rules/confirmed_yield { Yield }
 import ../rules/doubt { Outcome }
-import ../rules/status { gauge_remark, yield_note }
+import ../rules/remarks { gauge_remark, yield_note }
 import ../rules/yields { percent_text }
 
 pub view YieldBar(outcome: Outcome) {

@@ -9,7 +9,8 @@ import ../rules/counting { uncounted_pieces }
 import ../rules/lot { lot_tag }
 import ../rules/measures { carats }
 import ../rules/parcel { polished_tag, rough_tag }
-import ../rules/status { piece_status, waiting_note, yield_remark, yield_status }
+import ../rules/remarks { waiting_note, yield_remark }
+import ../rules/status { piece_status, yield_status }
 import ../rules/weights { weight_handed_back, weight_out, weight_polished }
 import ../rules/wording { listed, with_handed_back }
 import ../rules/yields { percent_text, yield_of }
