@@ -1,8 +1,8 @@
 // The sentence at the top of a stone's or a piece's panel, which says what to do next.
 import ./account { Fate }
+import ./facts { origins_text }
 import ./lot { lot_tag }
 import ./parcel { rough_tag }
-import ./questions { origins_text }
 import ./ranking { Finding }
 
 pub fn stone_advice(finding: Finding) -> Text {

@@ -1,6 +1,6 @@
-// What a lot yielded, and whether that's final.
+// What came back from a lot: its yield, whether that's final, and which stones changed color.
 import ./confirmed_yield { Yield, awaited_strays }
-import ./counting { counted_pieces, may_be_cut }
+import ./counting { counted_pieces, is_possible_in_lot, may_be_cut }
 import ./doubt { Outcome, is_below_range, outcome_of }
 import ./parcel { Parcel }
 import ./ranking { Ranking, is_stray }
@@ -64,4 +64,15 @@ pub fn lot_yield(parcel: Parcel, ranking: Ranking, lot: Int) -> Yield {
   strays = awaited_strays(parcel, ranking, outcome, number => may_join(parcel, lot, number))
   is_so_far = is_short_of_stones(parcel, lot) or not strays.is_empty()
   Yield { source: :lot, outcome, is_so_far, strays }
+}
+
+// The lot's unpaired stones that differ in color from every piece that could have given them.
+pub fn recolored_stones(parcel: Parcel, lot: Int) -> List<Int> {
+  pieces = parcel.lots[lot].pieces.keys()
+  parcel.lots[lot].stones().filter(number => {
+    gem = parcel.polished[number]
+    gem.origin is none and not pieces.any(piece => {
+      parcel.rough[piece].color == gem.stone.color and is_possible_in_lot(parcel, number, piece)
+    })
+  })
 }

@@ -1,17 +1,16 @@
-// The questions to take back to the cutter. Each states a fact from the lists, and then asks.
+// Which questions to take back to the cutter. Each states a fact from the lists, and then asks. The
+// words are in facts.stet and wording.stet.
 import ./account { fate, may_rise }
 import ./confirmed_yield { Yield, is_final_and_low }
-import ./counting { counted_pieces, is_possible_in_lot, may_be_cut, not_counting, uncounted_pieces }
-import ./doubt { Outcome }
-import ./lot { lot_tag }
-import ./lot_account { has_fewer_stones, is_lot_so_far, is_short_of_stones, lot_yield }
-import ./measures { carats }
+import ./counting { may_be_cut }
+import ./facts
+import ./lot_account {
+  has_fewer_stones, is_lot_so_far, is_short_of_stones, lot_yield, recolored_stones,
+}
 import ./origin { could_give }
-import ./parcel { Parcel, polished_tag, rough_tag }
+import ./parcel { Parcel }
 import ./ranking { Ranking }
-import ./weights { weight_handed_back, weight_out }
-import ./wording { Topic, listed, with_handed_back }
-import ./yields { percent_text }
+import ./wording { Topic }
 
 pub data Question { topic: Topic, fact: Text }
 
@@ -115,7 +114,7 @@ fn about_pieces(parcel: Parcel, ranking: Ranking) -> List<Question> {
     if is_missing_from_lot(parcel, piece) { asks_after(result, piece) }
   }
 
-  var found = List<Question>(), unsure = List<Text>()
+  var found = List<Question>(), unsure = List<Int>()
   for piece, _ in parcel.rough {
     invariant every question in found { misses_only_kept_rough(parcel, question) }
     invariant every other, _ in parcel.rough {
@@ -125,19 +124,18 @@ fn about_pieces(parcel: Parcel, ranking: Ranking) -> List<Question> {
     proof gave_nothing(parcel, piece)
     match fate(parcel, ranking, piece) {
       :unmatched => {
-        fact = "I haven't matched a polished stone to {piece_name(parcel, piece)}."
+        fact = facts.unmatched(parcel, piece)
         prove fact.starts_with("I haven't matched a polished stone to R{piece} ")
         found.push(Question { topic: :unmatched, fact })
       }
-      :maybe_unmatched => unsure.push(rough_tag(piece))
+      :maybe_unmatched => unsure.push(piece)
       :cut(it) => if about_yield(parcel, piece, it) is some(question) { found.push(question) }
       :awaiting(_) | :in_lot(_) | :handed_back => {}
     }
   }
 
   if not unsure.is_empty() {
-    fact = "I can't yet tell whether a stone came back from {listed(unsure, "or")}."
-    found.push(Question { topic: :maybe_unmatched, fact })
+    found.push(Question { topic: :maybe_unmatched, fact: facts.maybe_unmatched(unsure) })
   }
 
   found
@@ -149,14 +147,7 @@ fn about_yield(parcel: Parcel, piece: Int, it: Yield) -> Question? {
   claim if result is some(question) { question.topic is :low_yield | :high_yield }
   claim if result is some(question) { question.fact.starts_with("R{piece} ") }
 
-  topic = try it.topic()
-  stones = listed(parcel.stones_from(piece).map(polished_tag), "and")
-  share = share_text(it.outcome, parcel.rough[piece].handed_back else 0)
-  Question { topic, fact: "{piece_name(parcel, piece)} came back as {stones}, at {share}." }
-}
-
-fn share_text(outcome: Outcome, handed_back: Int) -> Text {
-  "{percent_text(outcome.tenths)} of {if handed_back == 0 { "its" } else { "the remaining" }} weight"
+  Question { topic: try it.topic(), fact: facts.piece_yield(parcel, piece, it.outcome) }
 }
 
 fn about_lot(parcel: Parcel, ranking: Ranking, lot: Int) -> List<Question> {
@@ -167,38 +158,20 @@ fn about_lot(parcel: Parcel, ranking: Ranking, lot: Int) -> List<Question> {
 
   claim every question in result { misses_only_kept_rough(parcel, question) }
 
-  (pieces, stones) = (counted_pieces(parcel, lot), parcel.lots[lot].stones())
-  handed_back = weight_handed_back(parcel, pieces)
-  sent = "{listed(pieces.map(rough_tag), "and")}, {carats(weight_out(parcel, pieces))} in all"
-  out = with_handed_back(sent, handed_back)
-  came_back = "{lot_tag(lot)} ({out}) came back as {listed(stones.map(polished_tag), "and")}"
-  aside = not_counting(uncounted_pieces(parcel, lot))
-
+  its_facts = facts.of_lot(parcel, lot)
   var found = List<Question>()
   if is_short_of_stones(parcel, lot) {
-    counts = "{stones.size.with_noun("stone", "stones")} so far from {pieces.size} pieces"
-    found.push(Question { topic: :few_stones, fact: "{came_back}, which is {counts}{aside}." })
+    found.push(Question { topic: :few_stones, fact: its_facts.few_stones() })
   }
 
   its_yield = lot_yield(parcel, ranking, lot)
   if its_yield.topic() is some(topic) {
-    fact = "{came_back}, at {share_text(its_yield.outcome, handed_back)}{aside}."
-    found.push(Question { topic, fact })
+    found.push(Question { topic, fact: its_facts.lot_yield(its_yield.outcome) })
   }
 
-  recolored = stones.filter(number => {
-    gem = parcel.polished[number]
-    gem.origin is none and not pieces.any(piece => {
-      parcel.rough[piece].color == gem.stone.color and is_possible_in_lot(parcel, number, piece)
-    })
-  })
-
+  recolored = recolored_stones(parcel, lot)
   if not recolored.is_empty() {
-    names = listed(recolored.map(number => stone_name(parcel, number)), "and")
-    (differ, it) = if recolored.size == 1 { ("differs", "it") } else { ("each differ", "them") }
-    fact =
-      "{came_back}{aside}. {names} {differ} in color from every piece that could have given {it}."
-    found.push(Question { topic: :new_color, fact })
+    found.push(Question { topic: :new_color, fact: its_facts.new_colors(parcel, recolored) })
   }
 
   found
@@ -206,19 +179,18 @@ fn about_lot(parcel: Parcel, ranking: Ranking, lot: Int) -> List<Question> {
 
 fn about_stone(parcel: Parcel, ranking: Ranking, number: Int) -> Question? {
   gem = parcel.polished[number]
-  name = stone_name(parcel, number)
   if gem.origin is some(piece) {
     if parcel.rough[piece].color == gem.stone.color { return none }
-    return Question { topic: :new_color, fact: "{piece_name(parcel, piece)} came back as {name}." }
+    return Question { topic: :new_color, fact: facts.new_color(parcel, number, piece) }
   }
 
   finding = try ranking.findings.get(number)
   if not finding.is_weighed_fully { return none }
   match finding.verdict {
     :likely(_) => none
-    :unexplained => Question { topic: :no_origin, fact: "I can't find the rough piece for {name}." }
+    :unexplained => Question { topic: :no_origin, fact: facts.no_origin(parcel, number) }
     :uncertain(origins) => {
-      Question { topic: :which_piece, fact: "{name} could be from {origins_text(origins)}." }
+      Question { topic: :which_piece, fact: facts.which_piece(parcel, number, origins) }
     }
   }
 }
@@ -227,25 +199,5 @@ fn about_stone(parcel: Parcel, ranking: Ranking, number: Int) -> Question? {
 fn about_crowd(ranking: Ranking) -> List<Question> {
   crowd = ranking.findings.keys().filter(number => not ranking.findings[number].is_weighed_fully)
   if crowd.is_empty() { return [] }
-  names = listed(crowd.sorted().map(polished_tag), "and")
-  [Question { topic: :crowded, fact: "I haven't yet placed {names}." }]
-}
-
-pub fn origins_text(origins: [Int?]) -> Text {
-  claim every origin in origins {
-    result.contains(if origin is some(piece) { "R{piece}" } else { "a piece that isn't listed" })
-  }
-
-  var names = origins.filter_map(origin => origin).sorted().map(rough_tag)
-  if origins.has(none) { names.push("a piece that isn't listed") }
-  listed(names, "or")
-}
-
-fn piece_name(parcel: Parcel, piece: Int) -> Text {
-  rough = parcel.rough[piece]
-  "{rough_tag(piece)} ({with_handed_back(rough.summary(), rough.handed_back else 0)})"
-}
-
-fn stone_name(parcel: Parcel, number: Int) -> Text {
-  "{polished_tag(number)} ({parcel.polished[number].stone.summary()})"
+  [Question { topic: :crowded, fact: facts.crowded(crowd.sorted()) }]
 }
