@@ -4,9 +4,10 @@ import widgets/tooltips
 import ./drawing/gems { PolishedGem, RoughGem }
 import ./rules/stone { Stone }
 import ./store
+import ./views/flaw_notices { FlawNotices }
 import ./views/parcel_files { ParcelFiles }
 import ./views/parcel_menu { NewParcelForm }
-import ./views/unread_notice { FlawNotices, UnreadNotice }
+import ./views/unread_notice { UnreadNotice }
 import ./views/unsaved_warning { UnsavedWarning }
 import ./views/workbench { Workbench }
 

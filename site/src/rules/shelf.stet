@@ -1,13 +1,15 @@
-// All of the digger's parcels, as they're saved in the browser or in a file.
+// All of the digger's parcels, as they're saved in the browser.
 import json { Json }
-import unicode
 import ./example { example_parcel }
 import ./parcel { Parcel }
-import ./recovery { is_all_read }
 
-// The parcel was opened from a copy that had more in it than the page could read.
+// What was wrong with the copy that a parcel was opened from: it had more in it than the page could
+// read. A Bool would be written into every saved parcel and copy, even when false. An optional case
+// is only written while there's a flaw, so a sound parcel's text has no such field.
 pub type Flaw = partly_read
 
+// `id` must stay first and `is_example` last. Fields are saved in this order, and recovery.stet
+// finds a sound folder in damaged text by those two.
 pub data Folder {
   key id: Text,
   name: Text,
@@ -67,29 +69,4 @@ pub fn Shelf.absorb(edit self, other: Shelf) {
 
 spec fn has_parcel(shelf: Shelf, folder: Folder) -> Bool {
   any it in shelf.folders { it.name == folder.name and it.parcel == folder.parcel }
-}
-
-// Nobody enters this many stones, so only a damaged file counts higher.
-const max_number = 1_000_000_000
-
-// Reads the text of a file that "Save a copy" wrote. The name and the numbers are checked here, and
-// not by the types, since a parcel that's already saved with others has to stay readable.
-pub fn read_copy(text: Str) -> Folder? {
-  claim if result is some(it) {
-    not unicode.trim(it.name).is_empty()
-      and (every number, _ in it.parcel.rough { number >= 1 })
-      and (every number, _ in it.parcel.polished { number >= 1 })
-      and (every number, _ in it.parcel.lots { number >= 1 })
-  }
-
-  folder = try json.try_decode<Folder>(text)
-  parcel = folder.parcel
-  counters = [parcel.next_rough, parcel.next_polished, parcel.next_lot]
-  is_sound = counters.all(next => 1 <= next <= max_number)
-    and (parcel.rough.keys() + parcel.polished.keys() + parcel.lots.keys()).all(
-      number => number >= 1
-    )
-    and not unicode.trim(folder.name).is_empty()
-  if not is_sound { return none }
-  Folder { ..folder, flaw: if is_all_read<Folder>(text) { none } else { :partly_read } }
 }

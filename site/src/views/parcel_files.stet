@@ -1,10 +1,10 @@
 // A copy of a parcel in a file, to keep safe or to move to another device.
 import browser
 import icons { Icon }
-import json
 import uploads
 import widgets/toasts
-import ../rules/shelf { Folder, read_copy }
+import ../rules/copies { copy_text, read_copy }
+import ../rules/shelf { Folder }
 import ../store
 
 const max_file_bytes = 1_000_000
@@ -28,7 +28,7 @@ pub view ParcelFiles() {
 }
 
 pub fn save_copy(folder: Folder) {
-  Files.download(File([json.encode(Folder { ..folder, flaw: none })], "{folder.name}.json"))
+  Files.download(File([copy_text(folder)], "{folder.name}.json"))
 }
 
 // The copy is added beside the other parcels, so opening an old one never overwrites newer work.

@@ -41,7 +41,7 @@ fn march() -> Text {
   json.encode(Folder { id: "a", name: "March", parcel })
 }
 
-const warning = ".partly-read"
+const warning = ".flaw"
 
 test "a sound copy opens with no warning, however it's laid out" {
   set_time_limit(120s)

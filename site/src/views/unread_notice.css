@@ -1,4 +1,4 @@
-.unread, .partly-read {
+.unread {
   display: flex;
   flex-wrap: wrap;
   align-items: center;
@@ -9,5 +9,5 @@
 p { flex: 1 1 20rem; margin: 0; }
 
 @media print {
-  .unread, .partly-read { display: none; }
+  .unread { display: none; }
 }

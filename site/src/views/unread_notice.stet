@@ -1,4 +1,4 @@
-// Says that some saved work, or part of a copy, couldn't be read.
+// Says that some of the work that's saved in the browser couldn't be read.
 import browser
 import icons { Icon }
 import widgets/dialog
@@ -16,26 +16,6 @@ pub view UnreadNotice() {
       </button>
       <button class="ghost" on.click={ask_to_discard(store.unread)}>"Discard it…"</button>
     </div>
-  </div>
-}
-
-pub view FlawNotices() {
-  <div id="flaws">
-    for folder in store.folders {
-      if folder.flaw is none { continue }
-      <div class="alert warning partly-read">
-        <p role="alert">
-          "“{folder.name}” was opened from a copy, but part of it couldn't be read. Something may be missing, so check its stones and pairs before you rely on its yields."
-        </p>
-        <button
-          class="ghost"
-          aria-label="Dismiss the warning about “{folder.name}”"
-          on.click={store.dismiss_flaw(folder.id)}
-        >
-          "Dismiss"
-        </button>
-      </div>
-    }
   </div>
 }
 
