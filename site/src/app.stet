@@ -3,7 +3,8 @@ import widgets/toasts
 import widgets/tooltips
 import ./drawing/gems { PolishedGem, RoughGem }
 import ./rules/stone { Stone }
-import ./store
+import ./store/parcels
+import ./store/unread
 import ./views/flaw_notices { FlawNotices }
 import ./views/parcel_files { ParcelFiles }
 import ./views/parcel_menu { NewParcelForm }
@@ -12,8 +13,8 @@ import ./views/unsaved_warning { UnsavedWarning }
 import ./views/workbench { Workbench }
 
 // Neither a parcel nor unread text can be brought back, so they're never deleted without asking.
-claim before store.discard(_) { dialog.confirm returned true }
-claim before store.discard_unread(_) { dialog.confirm returned true }
+claim before parcels.discard(_) { dialog.confirm returned true }
+claim before unread.discard(_) { dialog.confirm returned true }
 
 view Page() {
   var is_starting = false
@@ -23,7 +24,7 @@ view Page() {
   <main>
     <UnreadNotice/>
     <FlawNotices/>
-    if store.current is some(folder) {
+    if parcels.current is some(folder) {
       if folder.is_example { <ExampleNotice on.start={@is_starting = true}/> }
       <Workbench key={folder.id} folder={folder} on.start={@is_starting = true}/>
     } else {
@@ -67,7 +68,7 @@ view NoParcels(on.start) {
     <p>"There are no parcels here. Start one when you next take rough to the cutter."</p>
     <div class="row">
       <button class="primary" on.click={on.start()}>"Start a parcel"</button>
-      <button on.click={store.add_example()}>"Show the example"</button>
+      <button on.click={parcels.add_example()}>"Show the example"</button>
     </div>
   </div>
 }

@@ -8,9 +8,10 @@ import ./rules/ranking { rank }
 import ./rules/revision { Correction, revised, revised_members, revised_norms, revised_stone }
 import ./rules/stone { Cut, Stone }
 import ./rules/yields { Norms }
-import ./store { change }
+import ./store/editing { change }
+import ./store/parcels
 
-pub live parcel = store.current?.parcel else Parcel()
+pub live parcel = parcels.current?.parcel else Parcel()
 pub live ranking = rank(@parcel)
 pub live lot_yields = Map.of(@parcel.lots.keys(), lot => (lot, lot_yield(@parcel, @ranking, lot)))
 

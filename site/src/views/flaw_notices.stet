@@ -1,9 +1,10 @@
+import ../store/parcels
+
 // Warns of each parcel that has a flaw, whether or not it's the one that's open.
-import ../store
 
 pub view FlawNotices() {
   <div id="flaws">
-    for folder in store.folders {
+    for folder in parcels.folders {
       if folder.flaw is none { continue }
       <div class="alert warning flaw">
         <p role="alert">
@@ -12,7 +13,7 @@ pub view FlawNotices() {
         <button
           class="ghost"
           aria-label="Dismiss the warning about “{folder.name}”"
-          on.click={store.dismiss_flaw(folder.id)}
+          on.click={parcels.dismiss_flaw(folder.id)}
         >
           "Dismiss"
         </button>

@@ -5,13 +5,13 @@ import uploads
 import widgets/toasts
 import ../rules/copies { copy_text, read_copy }
 import ../rules/shelf { Folder }
-import ../store
+import ../store/parcels
 
 const max_file_bytes = 1_000_000
 
 pub view ParcelFiles() {
   <div class="row">
-    if store.current is some(folder) {
+    if parcels.current is some(folder) {
       <button class="ghost" on.click={save_copy(folder)}>
         <Icon name={icons.download}/>"Save a copy"
       </button>
@@ -37,9 +37,9 @@ action open_copy(file: File) {
 
   text = if Files.size(file) <= max_file_bytes { await Files.read_text(file) } else { none }
   if text is some(saved) and read_copy(saved) is some(folder) {
-    is_name_taken = store.folders.any(other => other.name == folder.name)
+    is_name_taken = parcels.folders.any(other => other.name == folder.name)
     name = if is_name_taken { "{folder.name} (copy)" } else { folder.name }
-    store.add(name, folder.parcel, flaw: folder.flaw)
+    parcels.add(name, folder.parcel, flaw: folder.flaw)
     if folder.flaw is none {
       toasts.show("Opened “{folder.name}”.", kind: :success)
     } else {

@@ -5,7 +5,7 @@ import widgets/dialog
 import widgets/menus
 import ../rules/parcel { Parcel }
 import ../rules/shelf { Folder }
-import ../store
+import ../store/parcels
 
 pub view ParcelMenu(folder: Folder, on.start) {
   var is_renaming = false
@@ -14,8 +14,8 @@ pub view ParcelMenu(folder: Folder, on.start) {
     view label() {
       <span>{folder.name}</span><Icon name={icons.chevron_down}/>
     }
-    for other in store.folders {
-      <menus.RadioItem checked={other.id == folder.id} on.click={store.open(other.id)}>
+    for other in parcels.folders {
+      <menus.RadioItem checked={other.id == folder.id} on.click={parcels.open(other.id)}>
         {other.name}
       </menus.RadioItem>
     }
@@ -29,7 +29,7 @@ pub view ParcelMenu(folder: Folder, on.start) {
       title="Rename this parcel"
       accept="Rename"
       start={folder.name}
-      on.name={store.rename(folder.id, value)}
+      on.name={parcels.rename(folder.id, value)}
       on.close={@is_renaming = false}
     />
   }
@@ -45,7 +45,7 @@ action ask_to_delete(folder: Folder) {
     accept: "Delete",
     is_destructive: true,
   ) {
-    store.discard(folder.id)
+    parcels.discard(folder.id)
   }
 }
 
@@ -54,7 +54,7 @@ pub view NewParcelForm(on.close) {
     title="Start a parcel"
     accept="Start"
     start=""
-    on.name={store.add(value, Parcel())}
+    on.name={parcels.add(value, Parcel())}
     on.close={on.close()}
   />
 }

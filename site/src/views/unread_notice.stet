@@ -2,19 +2,19 @@
 import browser
 import icons { Icon }
 import widgets/dialog
-import ../store
+import ../store/unread
 
 pub view UnreadNotice() {
-  if store.unread.is_empty() { return }
+  if unread.texts.is_empty() { return }
   <div class="alert warning unread">
     <p role="alert">
       "Some of the work saved in this browser couldn't be read. Its text is kept until you discard it. If you have a copy in a file, open that."
     </p>
     <div class="row">
-      <button on.click={Files.download(File([store.unread.join("\n\n")], "Unread work.txt"))}>
+      <button on.click={Files.download(File([unread.texts.join("\n\n")], "Unread work.txt"))}>
         <Icon name={icons.download}/>"Save the unread text"
       </button>
-      <button class="ghost" on.click={ask_to_discard(store.unread)}>"Discard it…"</button>
+      <button class="ghost" on.click={ask_to_discard(unread.texts)}>"Discard it…"</button>
     </div>
   </div>
 }
@@ -30,6 +30,6 @@ action ask_to_discard(texts: List<Text>) {
     accept: "Discard",
     is_destructive: true,
   ) {
-    store.discard_unread(texts)
+    unread.discard(texts)
   }
 }

@@ -3,7 +3,8 @@ import icons { Icon }
 import widgets/tabs
 import ../desk
 import ../rules/shelf { Folder }
-import ../store
+import ../store/editing
+import ../store/history
 import ./pairing_step { PairingStep }
 import ./parcel_menu { ParcelMenu }
 import ./report_step { ReportStep }
@@ -37,8 +38,8 @@ pub view Workbench(folder: Folder, on.start) {
         class="ghost icon"
         aria-label="Undo"
         data-tip="Undo"
-        disabled={not store.can_undo}
-        on.click={store.undo_step()}
+        disabled={not history.can_undo}
+        on.click={editing.undo_step()}
       >
         <Icon name={icons.undo_2}/>
       </button>
@@ -46,8 +47,8 @@ pub view Workbench(folder: Folder, on.start) {
         class="ghost icon"
         aria-label="Redo"
         data-tip="Redo"
-        disabled={not store.can_redo}
-        on.click={store.redo_step()}
+        disabled={not history.can_redo}
+        on.click={editing.redo_step()}
       >
         <Icon name={icons.redo_2}/>
       </button>

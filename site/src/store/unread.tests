@@ -2,9 +2,10 @@
 // text.
 import json
 import test_tabs { BrowserTab, css, open_tab, role }
-import ./rules/samples { gem, parcel_of }
-import ./testing/saved { open_parcel, open_saved, shelf_text }
-import ./testing/steps { add_stones, choose, delete_parcel, open_copy, start_parcel }
+import ../rules/samples { gem, parcel_of }
+import ../rules/shelf { Folder }
+import ../testing/saved { open_parcel, open_saved, shelf_text }
+import ../testing/steps { add_stones, choose, delete_parcel, open_copy, start_parcel }
 
 with test_tabs
 
