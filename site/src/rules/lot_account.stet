@@ -18,7 +18,12 @@ pub fn lot_outcome(parcel: Parcel, lot: Int) -> Outcome {
     )
   }
 
-  gems = parcel.lots[lot].stones().map(number => parcel.polished[number])
+  stones = parcel.lots[lot].stones()
+  gems = stones.map(number => parcel.polished[number])
+  prove if weight_polished(parcel, stones) returns polished {
+    gems.sum(gem => Int(gem.stone.weight)) == polished
+  }
+
   outcome_of(parcel.norms, weight_kept(parcel, counted_pieces(parcel, lot)), gems)
 }
 

@@ -11,7 +11,7 @@ pub fn weight_handed_back(parcel: Parcel, pieces: [Int]) -> Int {
 
 // What stayed with the cutter, which is the weight that a yield is a share of.
 pub fn weight_kept(parcel: Parcel, pieces: [Int]) -> Int {
-  pieces.sum(piece => parcel.rough[piece].net_weight())
+  weight_out(parcel, pieces) - weight_handed_back(parcel, pieces)
 }
 
 pub fn weight_polished(parcel: Parcel, stones: [Int]) -> Int {
