@@ -1,7 +1,43 @@
 import test_tabs { BrowserTab, css, open_tab, wait }
+import ./testing/shown { badges, report }
 import ./testing/steps { add_stones, choose, delete_parcel, rename_parcel, start_parcel }
 
 with test_tabs
+
+test "the example in README.md runs as it's shown" {
+  set_time_limit(120s)
+  tab = open_tab("/")
+  tab.click("Start my own parcel")
+  tab.type("Name", "March")
+  tab.click("Start")
+  for (side, tag, weight, kind, color) in [
+    ("rough", "R1", "10.00", "Sapphire or ruby", "Blue"),
+    ("rough", "R2", "4.00", "Spinel", "Red"),
+    ("rough", "R3", "3.00", "Tourmaline", "Green"),
+    ("polished", "P1", "0.60", "Spinel", "Red"),
+    ("polished", "P2", "3.80", "Sapphire or ruby", "Blue"),
+  ] {
+    if tag is "R1" | "P1" { tab.click("Add {side}") }
+    tab.type("Weight in carats", weight)
+    tab.type("Kind", kind)
+    tab.type("Color", color)
+    tab.click("Add {tag}")
+    if tag is "R3" | "P2" { tab.click("Done") }
+  }
+
+  tab.click("Pair them up")
+  expect badges(tab, within: "ul.polished") == ["Likely R2", "Likely R1"]
+  tab.click("Confirm 2 likely pairs")
+  tab.click("See yields and questions")
+  expect report(tab) == [
+    "38.0% yield", "15.0% yield", "No stone matched", "31.4%", "No stone matched",
+    "Smaller than usual",
+  ]
+  expect tab.texts(css(".questions p")) == [
+    "I haven't matched a polished stone to R3 (3.00 ct green tourmaline). Is it still being worked on, was it set aside, or did it break up in cutting?",
+    "R2 (4.00 ct red spinel) came back as P1, at 15.0% of its weight. Cracks, inclusions or cutting for the best color often cost this much. What did you find inside it?",
+  ]
+}
 
 test "a parcel goes from rough to yields, and outlasts a reload" {
   tab = open_tab("/")
