@@ -45,7 +45,7 @@ pub spec fn may_rise(parcel: Parcel, ranking: Ranking, piece: Int) -> Bool {
 }
 
 fn confirmed_outcome(parcel: Parcel, piece: Int) -> Outcome? {
-  claim (result is none) == (parcel.polished_weight(piece) == 0)
+  claim (result is none) == (parcel.confirmed_weight(piece) == 0)
 
   gems = gems_with(parcel, piece, [])
   if gems.is_empty() { none } else { outcome(parcel.norms, parcel.rough[piece], gems) }
@@ -54,7 +54,7 @@ fn confirmed_outcome(parcel: Parcel, piece: Int) -> Outcome? {
 pub fn fate(parcel: Parcel, ranking: Ranking, piece: Int) -> Fate {
   spec is_handed_back = parcel.rough.get(piece) is some(it) and it.handed_back == it.weight
   spec is_loose = not is_handed_back and parcel.lot_of_piece(piece) is none
-  spec is_cut = is_loose and parcel.polished_weight(piece) > 0
+  spec is_cut = is_loose and parcel.confirmed_weight(piece) > 0
   claim (result == :handed_back) == is_handed_back
   claim every lot: Int {
     (result == :in_lot(lot)) == (parcel.lot_of_piece(piece) == lot and may_be_cut(parcel, piece))

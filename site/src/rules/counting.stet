@@ -12,7 +12,7 @@ spec fn is_still_possible(parcel: Parcel, number: Int, piece: Int) -> Bool {
 
 // The piece has a confirmed stone, or could have given an unpaired one.
 pub spec fn may_be_cut(parcel: Parcel, piece: Int) -> Bool {
-  parcel.polished_weight(piece) > 0
+  parcel.confirmed_weight(piece) > 0
     or any number, _ in parcel.polished { is_still_possible(parcel, number, piece) }
 }
 
@@ -30,12 +30,12 @@ pub fn is_counted(parcel: Parcel, piece: Int) -> Bool {
   require parcel.rough.has(piece)
   claim result
     == if parcel.lot_of_piece(piece) is none {
-      parcel.polished_weight(piece) > 0
+      parcel.confirmed_weight(piece) > 0
     } else {
       may_be_cut(parcel, piece)
     }
 
-  if parcel.polished_weight(piece) > 0 { return true }
+  if parcel.confirmed_weight(piece) > 0 { return true }
   lot = parcel.lot_of_piece(piece) else return false
   parcel.lots[lot].stones().any(number => is_possible_in_lot(parcel, number, piece))
 }

@@ -114,7 +114,7 @@ pub spec fn matches_others(parcel: Parcel, number: Int, stone: Stone, piece: Int
 }
 
 // The weight of the stones that are confirmed to be from a piece.
-pub fn Parcel.polished_weight(self, piece: Int) -> Int {
+pub fn Parcel.confirmed_weight(self, piece: Int) -> Int {
   // Other claims rely on this, so it's held to a definition of its own.
   claim result
     == @polished.values().filter(gem => gem.origin == piece).sum(gem => Int(gem.stone.weight))
@@ -127,7 +127,7 @@ pub fn Parcel.stones_from(self, piece: Int) -> List<Int> {
     result.has(number) == (@polished.get(number)?.origin == piece)
   }
 
-  claim result.is_empty() == (@polished_weight(piece) == 0)
+  claim result.is_empty() == (@confirmed_weight(piece) == 0)
 
   @polished.keys().filter(number => @polished[number].origin == piece)
 }
@@ -200,7 +200,7 @@ pub fn Parcel.confirm(edit self, number: Int, piece: Int) {
     and old @lot_of_stone(number) == old @lot_of_piece(piece)
     and could_give(rough, gem.stone)
     and matches_others(old self, number, gem.stone, piece)
-    and old @polished_weight(piece) + gem.stone.weight <= rough.net_weight()
+    and old @confirmed_weight(piece) + gem.stone.weight <= rough.net_weight()
   claim if succeeds { is_allowed }
   claim if is_allowed and old @lot_of_stone(number) is none { succeeds }
   claim if fails { identical(self, old self) } else { @polished.get(number)?.origin == piece }
@@ -216,7 +216,7 @@ pub fn Parcel.confirm(edit self, number: Int, piece: Int) {
   if @lot_of_stone(number) != @lot_of_piece(piece) { fail Refusal.impossible }
   if obstacle(rough, gem.stone) is not none { fail Refusal.impossible }
   if @gave_other_kind(number, gem.stone, piece) { fail Refusal.impossible }
-  if @polished_weight(piece) + gem.stone.weight > rough.net_weight() { fail Refusal.no_room }
+  if @confirmed_weight(piece) + gem.stone.weight > rough.net_weight() { fail Refusal.no_room }
 
   var polished = copy @polished
   polished[number].origin = piece
@@ -323,7 +323,7 @@ spec fn turns_down(before: Parcel, after: Parcel, number: Int, piece: Int, is_do
 // A correction that contradicts a confirmed pair is refused, since either could be the mistake.
 pub fn Parcel.correct_rough(edit self, number: Int, take piece: Stone) {
   spec is_allowed = (old @rough).has(number)
-    and old @polished_weight(number) <= (old piece).net_weight()
+    and old @confirmed_weight(number) <= (old piece).net_weight()
     and (every _, gem in old @polished { gem.origin != number or could_give(old piece, gem.stone) })
   claim if succeeds { is_allowed }
   claim if is_allowed and old @lot_of_piece(number) is none { succeeds }
@@ -331,7 +331,7 @@ pub fn Parcel.correct_rough(edit self, number: Int, take piece: Stone) {
   claim differs_only_in_piece(old self, self, number)
 
   if not @rough.has(number) { fail Refusal.no_such_stone }
-  is_broken = @polished_weight(number) > piece.net_weight()
+  is_broken = @confirmed_weight(number) > piece.net_weight()
     or @polished.any((_, gem) => gem.origin == number and obstacle(piece, gem.stone) is not none)
   if is_broken { fail Refusal.breaks_pair }
 
@@ -346,7 +346,7 @@ pub fn Parcel.correct_polished(edit self, number: Int, take stone: Stone, cut: C
     and (if was.origin is some(piece) {
       could_give(old @rough[piece], old stone)
         and matches_others(old self, number, old stone, piece)
-        and old @polished_weight(piece) - was.stone.weight + old stone.weight
+        and old @confirmed_weight(piece) - was.stone.weight + old stone.weight
           <= old @rough[piece].net_weight()
     })
 
@@ -364,7 +364,7 @@ pub fn Parcel.correct_polished(edit self, number: Int, take stone: Stone, cut: C
   gem = @polished.get(number) else fail Refusal.no_such_stone
   if gem.origin is some(piece) {
     rough = @rough[piece]
-    weight = @polished_weight(piece) - gem.stone.weight + stone.weight
+    weight = @confirmed_weight(piece) - gem.stone.weight + stone.weight
     if weight > rough.net_weight() or obstacle(rough, stone) is not none {
       fail Refusal.breaks_pair
     }

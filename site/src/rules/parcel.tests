@@ -5,7 +5,7 @@ test "stones may add up to their piece, but not to a hundredth more" {
   parcel.confirm(1, 1)
   expect parcel.confirm(2, 1) fails Refusal.no_room
   parcel.confirm(3, 1)
-  expect parcel.polished_weight(1) == 30 and parcel.stones_from(1) == [1, 3]
+  expect parcel.confirmed_weight(1) == 30 and parcel.stones_from(1) == [1, 3]
 }
 
 test "a stone has to be unpaired before it takes another origin" {
@@ -14,7 +14,7 @@ test "a stone has to be unpaired before it takes another origin" {
   expect parcel.confirm(1, 2) fails Refusal.already_paired
   parcel.unpair(1)
   parcel.confirm(1, 2)
-  expect (parcel.polished_weight(1), parcel.polished_weight(2)) == (0, 100)
+  expect (parcel.confirmed_weight(1), parcel.confirmed_weight(2)) == (0, 100)
 }
 
 test "a correction is kept only if the confirmed pairs still hold" {
@@ -26,7 +26,7 @@ test "a correction is kept only if the confirmed pairs still hold" {
   expect parcel.correct_polished(1, gem(151), :oval) fails Refusal.breaks_pair
   parcel.correct_polished(1, gem(150), :pear)
   parcel.correct_rough(1, gem(300, color: :milky))
-  expect parcel.polished_weight(1) == 300
+  expect parcel.confirmed_weight(1) == 300
 }
 
 test "a piece of no known kind gives only one mineral, by confirming or by correcting" {

@@ -25,7 +25,7 @@ pub fn Question.text(self) -> Text {
 spec fn is_fair(parcel: Parcel, ranking: Ranking, question: Question) -> Bool {
   question.topic != :low_yield or any piece, _ in parcel.rough {
     question.fact.starts_with("R{piece} ")
-      and parcel.polished_weight(piece) > 0
+      and parcel.confirmed_weight(piece) > 0
       and parcel.lot_of_piece(piece) is none
       and not may_rise(parcel, ranking, piece)
   }
@@ -73,7 +73,7 @@ proof fn gave_nothing(parcel: Parcel, piece: Int) {
 
     // A stone that's confirmed from the piece would be in its lot, and possible from it.
     prove every number, gem in parcel.polished { gem.origin != piece }
-    prove parcel.polished_weight(piece) == 0
+    prove parcel.confirmed_weight(piece) == 0
   }
 }
 

@@ -118,7 +118,7 @@ fn expect_same_as_model(take parcel: Parcel) {
   }
 
   for piece, _ in parcel.rough {
-    if parcel.polished_weight(piece) > 0 { continue }
+    if parcel.confirmed_weight(piece) > 0 { continue }
     expect ranking.spoken_for.has(piece) == close.all(it => not it.stones_from(piece).is_empty())
   }
 
@@ -230,7 +230,7 @@ fn hard_cases(parcel: Parcel) -> Set<Text> {
     if rough.kind == :unknown { found.add("a piece of no known kind") }
     if parcel.norms != Norms {} { found.add("other usual yields") }
     if overhang(rough, it.stone) > 0 { found.add("a snug fit") }
-    if parcel.polished_weight(lead.piece) > 0 { found.add("a confirmed other half") }
+    if parcel.confirmed_weight(lead.piece) > 0 { found.add("a confirmed other half") }
     other = parcel.polished[lead.partners[0] else continue]
     if not both_fit(rough, it.stone, other.stone) { found.add("cramped halves") }
     if (it.cut == :cabochon) != (other.cut == :cabochon) { found.add("halves of two styles") }

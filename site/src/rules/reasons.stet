@@ -31,7 +31,7 @@ fn sawing_reasons(parcel: Parcel, stone: Stone, lead: Lead) -> List<Text> {
   first = halves.first() else return []
   names = listed(halves.map(polished_tag), "or")
   var reasons = [
-    if lead.partners.has(none) and parcel.polished_weight(lead.piece) == 0 {
+    if lead.partners.has(none) and parcel.confirmed_weight(lead.piece) == 0 {
       "Cut whole, or sawn in two with {names}"
     } else {
       "Sawn in two, with {names}"

@@ -28,7 +28,7 @@ pub fn standing(parcel: Parcel, number: Int, piece: Int) -> Standing {
   // Outside a lot, whatever isn't ruled out can be confirmed, so none of those pairs is refused.
   claim result.is_ruled_out() == not has_room_for(parcel, number, piece)
   claim if result is :no_room(left) {
-    left == parcel.rough[piece].net_weight() - parcel.polished_weight(piece)
+    left == parcel.rough[piece].net_weight() - parcel.confirmed_weight(piece)
       and left < parcel.polished[number].stone.weight
   }
 
@@ -49,7 +49,7 @@ pub fn standing(parcel: Parcel, number: Int, piece: Int) -> Standing {
   if piece_lot != stone_lot and (piece_lot else stone_lot) is some(lot) { return :across_lot(lot) }
   if parcel.gave_other_kind(number, gem.stone, piece) { return :gave_other_kind }
 
-  left = rough.net_weight() - parcel.polished_weight(piece)
+  left = rough.net_weight() - parcel.confirmed_weight(piece)
   if gem.stone.weight > left { return :no_room(left) }
   if gem.not_from.has(piece) { return :turned_down }
   if piece_lot is not none { return :same_lot }
@@ -65,14 +65,14 @@ pub spec fn has_room_for(parcel: Parcel, number: Int, piece: Int) -> Bool {
     and parcel.lot_of_stone(number) == parcel.lot_of_piece(piece)
     and could_give(rough, gem.stone)
     and matches_others(parcel, number, gem.stone, piece)
-    and parcel.polished_weight(piece) + gem.stone.weight <= rough.net_weight()
+    and parcel.confirmed_weight(piece) + gem.stone.weight <= rough.net_weight()
 }
 
 pub spec fn has_room_for_both(parcel: Parcel, first: Int, second: Int, piece: Int) -> Bool {
   has_room_for(parcel, first, piece)
     and has_room_for(parcel, second, piece)
     and could_share_piece(parcel.polished[first].stone, parcel.polished[second].stone)
-    and parcel.polished_weight(piece)
+    and parcel.confirmed_weight(piece)
         + parcel.polished[first].stone.weight
         + parcel.polished[second].stone.weight
       <= parcel.rough[piece].net_weight()

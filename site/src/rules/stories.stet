@@ -126,7 +126,7 @@ spec fn are_halves(parcel: Parcel, piece: Int, suitors: [Int], pair: [Int]) -> B
 // Every two stones that a piece could have given together.
 fn halves(parcel: Parcel, piece: Int, suitors: [Int]) -> List<List<Int>> {
   proved require are_suitors(parcel, piece, suitors)
-  proved require parcel.polished_weight(piece) == 0
+  proved require parcel.confirmed_weight(piece) == 0
   claim every pair in result { are_halves(parcel, piece, suitors, pair) }
 
   var found = List<List<Int>>()

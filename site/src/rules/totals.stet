@@ -21,7 +21,7 @@ pub data Totals {
 pub fn totals(parcel: Parcel) -> Totals {
   claim result.out == parcel.rough.values().sum(piece => Int(piece.weight))
   claim result.paired_out == parcel.rough.keys().sum(piece => {
-    is_placed = parcel.polished_weight(piece) > 0 or parcel.lot_of_piece(piece) is not none
+    is_placed = parcel.confirmed_weight(piece) > 0 or parcel.lot_of_piece(piece) is not none
     if is_placed and may_be_cut(parcel, piece) { parcel.rough[piece].net_weight() } else { 0 }
   })
 
@@ -44,7 +44,7 @@ pub fn totals(parcel: Parcel) -> Totals {
 pub fn parcel_yield(parcel: Parcel, ranking: Ranking) -> Text? {
   spec is_unsettled = any piece, _ in parcel.rough {
     parcel.lot_of_piece(piece) is none
-      and parcel.polished_weight(piece) > 0
+      and parcel.confirmed_weight(piece) > 0
       and may_rise(parcel, ranking, piece)
   }
 

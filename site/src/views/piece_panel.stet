@@ -18,7 +18,7 @@ pub view PiecePanel(piece: Int, on.pick_stone: Int) {
 
   rough = desk.parcel.rough.get(piece) else return
   its_fate = fate(desk.parcel, desk.ranking, piece)
-  polished = desk.parcel.polished_weight(piece)
+  polished = desk.parcel.confirmed_weight(piece)
 
   <PanelHeading tag={rough_tag(piece)} stone={rough}>
     <RoughGem stone={rough} number={piece} span={longest([rough])}/>
